@@ -1,0 +1,111 @@
+// Cuts text into digits, words and marks, so that other modules needn't know about scripts or case.
+import unicode
+
+pub type Kind = digits | word | mark
+
+// What comes before a token. A line break counts as one space, however the lines are padded.
+pub type Gap = joined | space | wide
+
+// `text` has ASCII digits and folded case. `start` and `end` are the bytes that it was read from.
+pub data Token { kind: Kind, text: Text, gap: Gap, is_capitalized: Bool, start: Size, end: Size }
+
+pub fn Token.is_one_of(self, texts: [Str]) -> Bool { texts.any(text => text == @text) }
+
+// In these scripts a word isn't set off from its neighbors, so each letter is a token.
+pub fn is_unspaced(letter: Char) -> Bool {
+  unicode.script(letter) is :han | :hiragana | :katakana | :hangul | :thai | :lao | :khmer
+    | :myanmar
+}
+
+fn kind_of(char: Char) -> Kind {
+  if unicode.is_digit(char) { return :digits }
+  is_accent = unicode.category(char) is :nonspacing_mark | :spacing_mark
+  if unicode.is_letter(char) or is_accent { :word } else { :mark }
+}
+
+fn gap_of(spaces: [Char]) -> Gap {
+  if spaces.is_empty() { return :joined }
+  is_one_space = spaces.size == 1 and spaces[0] != '\t'
+  if is_one_space or spaces.count(space => space == '\n') == 1 { :space } else { :wide }
+}
+
+pub fn split(text: Str) -> List<Token> {
+  var tokens = List<Token>(), spaces = List<Char>(), was_unspaced = false
+  for (start, char) in unicode.char_indices(text) {
+    if unicode.is_default_ignorable(char) { continue }
+    if char.is_space() {
+      spaces.push(char)
+      continue
+    }
+
+    kind = kind_of(char)
+    stands_alone = kind == :mark or (kind == :word and (was_unspaced or is_unspaced(char)))
+    if stands_alone or not spaces.is_empty() or tokens.last()?.kind != kind {
+      gap: Gap = if tokens.is_empty() { :wide } else { gap_of(spaces) }
+      is_capitalized = unicode.is_upper(char)
+      tokens.push(Token { kind, text: "", gap, is_capitalized, start, end: start })
+    }
+
+    edit token = tokens[tokens.size - 1]
+    token.end = start + char.utf8_size()
+    if unicode.digit_value(char) is some(digit) {
+      token.text.add_int(digit)
+    } else {
+      token.text.push_char(char)
+    }
+
+    was_unspaced = is_unspaced(char)
+    spaces.clear()
+  }
+
+  for edit token in tokens {
+    if token.kind == :word { token.text = unicode.fold_simple(unicode.nfkc(token.text)) }
+  }
+
+  tokens
+}
+
+// Something that was read from the start of some tokens, and how many of them it took.
+pub data Found<T> { value: T, size: Size }
+
+// Words and phrases, each with a meaning. They're looked up by their first token.
+pub type Phrases<T> { by_first: Map<Text, List<(List<Token>, T)>> }
+
+pub fn Phrases.new() -> Phrases<T> { Phrases { by_first: Map() } }
+
+pub type PhraseError = blank | has_two_meanings(Text)
+
+pub fn Phrases.add<T: Equal + Copy>(edit self, phrase: Str, take meaning: T) {
+  words = split(phrase)
+  first = words.first() else fail PhraseError.blank
+  if @find(words) is some(known) and known.size == words.size and known.value != meaning {
+    fail PhraseError.has_two_meanings(phrase)
+  }
+
+  @by_first.get_or_insert(first.text, []).push((words, meaning))
+}
+
+// A word that's supplied with a capital needs one in the text, which tells "May" from "may".
+fn begins_with(tokens: [Token], words: [Token]) -> Bool {
+  for at, word in words {
+    token = tokens.get(at) else return false
+    if token.text != word.text or (word.is_capitalized and not token.is_capitalized) {
+      return false
+    }
+  }
+
+  true
+}
+
+// Finds the longest phrase that `tokens` begin with.
+pub fn Phrases.find<T: Copy>(self, tokens: [Token]) -> Found<T>? {
+  first = try tokens.first()
+  var longest: Found<T>? = none
+  for (words, value) in try @by_first.get(first.text) {
+    if words.size > (longest?.size else 0) and begins_with(tokens, words) {
+      longest = Found { value, size: words.size }
+    }
+  }
+
+  longest
+}
