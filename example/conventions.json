@@ -1,0 +1,151 @@
+{
+  "en": {
+    "decimal": ".",
+    "grouping": [",", " "],
+    "months": [
+      ["January", "Jan"], ["February", "Feb"], ["March", "Mar"],
+      ["April", "Apr"], ["May"], ["June", "Jun"],
+      ["July", "Jul"], ["August", "Aug"], ["September", "Sept", "Sep"],
+      ["October", "Oct"], ["November", "Nov"], ["December", "Dec"]
+    ],
+    "multipliers": {"thousand": 3, "million": 6, "billion": 9},
+    "date_words": ["st", "nd", "rd", "th", "day", "of"],
+    "references": {
+      "article": ["article", "articles", "art."],
+      "paragraph": ["paragraph", "paragraphs", "para."],
+      "item": ["subparagraph", "subparagraphs", "sub-paragraph", "sub-paragraphs", "point", "points"],
+      "preamble": ["preamble"],
+      "chapter": ["chapter", "chapters"],
+      "annex": ["annex", "annexes"]
+    },
+    "list_words": ["and", "or", "to"]
+  },
+  "fr": {
+    "decimal": ",",
+    "grouping": [" ", "."],
+    "months": [
+      ["janvier"], ["février"], ["mars"],
+      ["avril"], ["mai"], ["juin"],
+      ["juillet"], ["août"], ["septembre"],
+      ["octobre"], ["novembre"], ["décembre"]
+    ],
+    "multipliers": {"million": 6, "millions": 6, "milliard": 9, "milliards": 9},
+    "date_words": ["er"],
+    "references": {
+      "article": ["article", "articles", "art."],
+      "paragraph": ["paragraphe", "paragraphes"],
+      "item": ["alinéa", "alinéas", "point", "points"],
+      "preamble": ["préambule"],
+      "chapter": ["chapitre", "chapitres"],
+      "annex": ["annexe", "annexes"]
+    },
+    "list_words": ["et", "ou", "à"],
+    "ordinals": {"premier": 1, "1er": 1}
+  },
+  "es": {
+    "decimal": ",",
+    "grouping": [".", " "],
+    "months": [
+      ["enero"], ["febrero"], ["marzo"],
+      ["abril"], ["mayo"], ["junio"],
+      ["julio"], ["agosto"], ["septiembre", "setiembre"],
+      ["octubre"], ["noviembre"], ["diciembre"]
+    ],
+    "multipliers": {"mil": 3, "millón": 6, "millones": 6, "mil millones": 9},
+    "date_words": ["de", "del", "º"],
+    "references": {
+      "article": ["artículo", "artículos", "art."],
+      "paragraph": ["párrafo", "párrafos"],
+      "item": ["apartado", "apartados", "inciso", "incisos", "letra", "letras"],
+      "preamble": ["preámbulo"],
+      "chapter": ["capítulo", "capítulos"],
+      "annex": ["anexo", "anexos"]
+    },
+    "list_words": ["y", "o", "a"],
+    "ordinals": {"primero": 1}
+  },
+  "de": {
+    "decimal": ",",
+    "grouping": [".", " "],
+    "months": [
+      ["Januar", "Jänner"], ["Februar"], ["März"],
+      ["April"], ["Mai"], ["Juni"],
+      ["Juli"], ["August"], ["September"],
+      ["Oktober"], ["November"], ["Dezember"]
+    ],
+    "multipliers": {"Million": 6, "Millionen": 6, "Milliarde": 9, "Milliarden": 9},
+    "references": {
+      "article": ["Artikel", "Artikels", "Artikeln", "Art."],
+      "paragraph": ["Absatz", "Absatzes", "Absätze", "Absätzen", "Abs."],
+      "item": ["Buchstabe", "Buchstaben", "Buchstabens", "Ziffer", "Ziffern"],
+      "preamble": ["Präambel"],
+      "chapter": ["Kapitel", "Kapitels"],
+      "annex": ["Anlage", "Anlagen", "Anhang", "Anhangs"]
+    },
+    "list_words": ["und", "oder", "bis"]
+  },
+  "ru": {
+    "decimal": ",",
+    "grouping": [" "],
+    "months": [
+      ["январь", "января", "январе"], ["февраль", "февраля", "феврале"], ["март", "марта", "марте"],
+      ["апрель", "апреля", "апреле"], ["май", "мая", "мае"], ["июнь", "июня", "июне"],
+      ["июль", "июля", "июле"], ["август", "августа", "августе"], ["сентябрь", "сентября", "сентябре"],
+      ["октябрь", "октября", "октябре"], ["ноябрь", "ноября", "ноябре"], ["декабрь", "декабря", "декабре"]
+    ],
+    "multipliers": {"тыс": 3, "млн": 6, "миллиона": 6, "миллионов": 6, "млрд": 9},
+    "references": {
+      "article": ["статья", "статьи", "статье", "статью", "статьей", "статей", "статьями", "статьях"],
+      "paragraph": ["пункт", "пункта", "пункту", "пунктом", "пункте", "пункты", "пунктов", "пунктами", "пунктах"],
+      "item": ["подпункт", "подпункта", "подпункту", "подпунктом", "подпункте", "подпунктах"],
+      "preamble": ["преамбула"],
+      "chapter": ["глава", "главы", "главе", "главой"],
+      "annex": ["приложение", "приложения", "приложению", "приложением", "приложении"]
+    },
+    "list_words": ["и", "или"],
+    "alphabet": "абвгдежзиклмнопрстуфхцчшщэюя"
+  },
+  "ar": {
+    "decimal": "٫",
+    "grouping": ["٬", " "],
+    "months": [
+      ["كانون الثاني", "يناير", "كانون الثاني/يناير"], ["شباط", "فبراير", "شباط/فبراير"], ["آذار", "مارس", "آذار/مارس"],
+      ["نيسان", "أبريل", "نيسان/أبريل"], ["أيار", "مايو", "أيار/مايو"], ["حزيران", "يونيه", "حزيران/يونيه"],
+      ["تموز", "يوليه", "تموز/يوليه"], ["آب", "أغسطس", "آب/أغسطس"], ["أيلول", "سبتمبر", "أيلول/سبتمبر"],
+      ["تشرين الأول", "أكتوبر", "تشرين الأول/أكتوبر"], ["تشرين الثاني", "نوفمبر", "تشرين الثاني/نوفمبر"], ["كانون الأول", "ديسمبر", "كانون الأول/ديسمبر"]
+    ],
+    "multipliers": {"مليون": 6, "مليار": 9},
+    "references": {
+      "article": ["المادة", "للمادة", "بالمادة", "المادتين", "المواد"],
+      "paragraph": ["الفقرة", "للفقرة", "بالفقرة", "الفقرتين", "الفقرات"],
+      "preamble": ["الديباجة"],
+      "annex": ["المرفق"],
+      "item": ["الفقرة الفرعية"]
+    },
+    "list_words": ["و", "أو", "إلى"],
+    "ordinals": {"الأول": 1, "الأولى": 1, "الثاني": 2, "الثانية": 2},
+    "alphabet": "أبجدهوزحطيكلمنسعفصقرشتثخذضظغ",
+    "insertions": ["مكررا"]
+  },
+  "zh": {
+    "decimal": ".",
+    "grouping": [",", " "],
+    "months": [
+      ["1月"], ["2月"], ["3月"],
+      ["4月"], ["5月"], ["6月"],
+      ["7月"], ["8月"], ["9月"],
+      ["10月"], ["11月"], ["12月"]
+    ],
+    "multipliers": {"万": 4, "亿": 8},
+    "date_words": ["年"],
+    "references": {
+      "article": ["条"],
+      "paragraph": ["款"],
+      "item": ["项"],
+      "preamble": ["序言"],
+      "chapter": ["章"],
+      "annex": ["附件"]
+    },
+    "list_words": ["、", "和", "或", "至"]
+  }
+}
