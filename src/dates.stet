@@ -1,0 +1,101 @@
+// Reads a date by a language's conventions. A day that its month doesn't have is read as it's
+// written, since 31 April is just the kind of slip that has to be compared.
+import ./conventions { Conventions }
+import ./numbers
+import ./tokens { Found, Token }
+
+type Field = day | month_name | month_number | year
+
+type Date { year: Int? = none, month: Int = 0, day: Int? = none }
+
+// As in ISO 8601, 5 May of no particular year is --05-05.
+fn Date.value(self) -> Text {
+  year = if @year is some(number) { "{number}" } else { "-" }
+  day = if @day is some(number) { "-{number.zero_pad(2)}" } else { "" }
+  "{year}-{@month.zero_pad(2)}{day}"
+}
+
+// Reads one field, and returns how many tokens it took.
+fn Date.read_field(edit self, field: Field, tokens: [Token], rules: Conventions) -> Size? {
+  match field {
+    :month_name => {
+      name = try rules.months.find(tokens)
+      @month = name.value
+      return name.size
+    }
+    :month_number => @month = try read_between(1, 12, tokens, rules)
+    :day => @day = try read_between(1, 31, tokens, rules)
+    // The range keeps most amounts, as in "in May 1500 tonnes", from being taken for years.
+    :year => @year = try read_between(1601, 2199, tokens, rules)
+  }
+
+  1
+}
+
+fn read_between(low: Int, high: Int, tokens: [Token], rules: Conventions) -> Int? {
+  number = try numbers.read_plain(tokens, rules)
+  if low <= number <= high { number } else { none }
+}
+
+// Counts the tokens between two fields, such as the "th day of" in "5th day of May". A comma may
+// only come before a year, so that "in May, 20 vessels" has no day.
+fn filler_size(tokens: [Token], next: Field, rules: Conventions) -> Size {
+  var size = 0
+  while tokens.get(size) is some(token) {
+    if rules.date_words.find(tokens[size..]) is some(word) {
+      size += word.size
+    } else if token.text == "." or (token.text == "," and next == :year) {
+      size += 1
+    } else {
+      break
+    }
+  }
+
+  size
+}
+
+fn read_named(fields: [Field], tokens: [Token], rules: Conventions) -> Found<Text>? {
+  var date = Date {}, size = 0
+  for field in fields {
+    if size > 0 { size += filler_size(tokens[size..], field, rules) }
+    size += try date.read_field(field, tokens[size..], rules)
+  }
+
+  Found { value: date.value(), size }
+}
+
+fn read_numeric(fields: [Field; 3], tokens: [Token], rules: Conventions) -> Found<Text>? {
+  [_, mark, _, second_mark, _, ..] = tokens else return none
+  if mark.text != second_mark.text or not mark.is_one_of(["/", ".", "-"]) { return none }
+  var date = Date {}
+  for at, field in fields {
+    _ = try date.read_field(field, tokens[2 * at..2 * at + 1], rules)
+  }
+
+  Found { value: date.value(), size: 5 }
+}
+
+// The fuller forms come first.
+const named_forms: List<List<Field>> = [
+  [:day, :month_name, :year],
+  [:month_name, :day, :year],
+  [:year, :month_name, :day],
+  [:day, :month_name],
+  [:month_name, :year],
+  [:month_name, :day],
+  [:year, :month_name],
+]
+
+pub fn read(tokens: [Token], rules: Conventions) -> Found<Text>? {
+  if tokens.first()?.kind != :digits and rules.months.find(tokens) is none { return none }
+  for fields in named_forms {
+    if read_named(fields, tokens, rules) is some(date) { return date }
+  }
+
+  local: [Field; 3] = match rules.date_order {
+    :day_first => [:day, :month_number, :year]
+    :month_first => [:month_number, :day, :year]
+  }
+
+  read_numeric(local, tokens, rules) else read_numeric([:year, :month_number, :day], tokens, rules)
+}

@@ -1,0 +1,128 @@
+// Reads a number by a language's conventions. Its value is text, such as "1500.25", so that it's
+// exact at any size. Equal numbers have the same text.
+import ./conventions { Conventions }
+import ./tokens { Found, Token }
+
+// The digits on each side of a decimal mark.
+type Digits { whole: Text, fraction: Text }
+
+// The value of these digits times ten to the power of `exponent`.
+fn Digits.value(self, exponent: conventions.Exponent) -> Text {
+  padded = @fraction.pad_end(exponent, '0')
+  whole = without_leading_zeros(@whole + padded[..exponent])
+  fraction = padded[exponent..]
+  last = fraction.bytes.find_last_where(digit => digit != '0') else return whole
+  "{whole}.{fraction[..last + 1]}"
+}
+
+pub fn without_leading_zeros(digits: Str) -> Text {
+  first = digits.bytes.find_where(digit => digit != '0') else return "0"
+  digits[first..]
+}
+
+// Translators leave other languages' marks in, so the usual ones count along with those supplied.
+fn is_number_mark(token: Token, rules: Conventions) -> Bool {
+  token.is_one_of([".", ",", "'", "’", rules.decimal]) or rules.grouping.has(token.text)
+}
+
+// The digits and marks that are written without a space at the start of `tokens`, as in 1,500.25.
+fn unspaced_run(tokens: [Token], rules: Conventions) -> [Token] {
+  if tokens.first()?.kind != :digits { return tokens[..0] }
+  var size = 1
+  while tokens[size..] is [mark, digits, ..] and digits.kind == :digits {
+    if mark.gap != :joined or digits.gap != :joined or not is_number_mark(mark, rules) { break }
+    size += 2
+  }
+
+  tokens[..size]
+}
+
+// The digits of a run, if it's a whole number: 1234567, 1,234,567, 12,34,567 or 123,4567.
+fn ungrouped(run: [Token], rules: Conventions) -> Text? {
+  [first, mark, ..] = run else return run[0].text
+  if first.text.starts_with("0") { return none }
+  if run.any(token => token.kind == :mark and token.text != mark.text) { return none }
+
+  groups = run.filter(token => token.kind == :digits).map(token => token.text)
+  sizes = groups.map(group => group.size)
+  is_grouped = has_groups(sizes, 3, last: 3)
+    or has_groups(sizes, 2, last: 3)
+    or (rules.grouping.has(mark.text) and has_groups(sizes, 4, last: 4))
+  if is_grouped { groups.join("") } else { none }
+}
+
+fn has_groups(sizes: [Int], width: Int, last: Int) -> Bool {
+  middle = sizes[1..sizes.size - 1]
+  sizes[0] <= width and middle.all(size => size == width) and sizes.last() == last
+}
+
+// A last mark that could be either kind, as in 1,500, is what the conventions say that it is.
+fn read_run(run: [Token], rules: Conventions) -> Digits? {
+  if run.size == 1 { return Digits { whole: run[0].text, fraction: "" } }
+
+  before = run[..run.size - 2]
+  mark = run[run.size - 2]
+  as_whole = ungrouped(run, rules).map(whole => Digits { whole, fraction: "" })
+  is_repeated = before.any(token => token.text == mark.text)
+  if is_repeated or not mark.is_one_of([".", ",", rules.decimal]) { return as_whole }
+
+  fraction = run[run.size - 1].text
+  as_decimal = ungrouped(before, rules).map(whole => Digits { whole, fraction })
+  if mark.text == rules.decimal { as_decimal } else { as_whole else as_decimal }
+}
+
+// Adds the groups that follow spaces, on either side of the decimal mark: 1 500 000,000 25.
+fn add_spaced_groups(edit number: Found<Digits>, tokens: [Token], rules: Conventions) {
+  edit digits = number.value
+  can_group = number.size == 1 and digits.whole.size <= 3 and not digits.whole.starts_with("0")
+  while can_group and digits.fraction.is_empty() and tokens.get(number.size)?.gap == :space {
+    run = unspaced_run(tokens[number.size..], rules)
+    if run.is_empty() or run[0].text.size != 3 { break }
+    group = read_run(run, rules) else break
+    if group.whole.size != 3 { break }
+    digits.whole.add(group.whole)
+    digits.fraction = group.fraction
+    number.size += run.size
+  }
+
+  var last_size = digits.fraction.size
+  while last_size == 3 and unspaced_run(tokens[number.size..], rules) is [group] {
+    if group.gap != :space or group.text.size > 3 { break }
+    digits.fraction.add(group.text)
+    last_size = group.text.size
+    number.size += 1
+  }
+}
+
+fn read_digits(tokens: [Token], rules: Conventions) -> Found<Digits>? {
+  if tokens is [mark, digits, ..] and mark.text == rules.decimal and mark.gap != :joined {
+    if digits.kind != :digits or digits.gap != :joined { return none }
+    return Found { value: Digits { whole: "", fraction: digits.text }, size: 2 }
+  }
+
+  run = unspaced_run(tokens, rules)
+  if run.is_empty() { return none }
+  var number = Found { value: try read_run(run, rules), size: run.size }
+  if rules.grouping.has(" ") { add_spaced_groups(edit number, tokens, rules) }
+  number
+}
+
+// Reads a number with no sign. Digits that no convention explains, such as the code 4.10.2, are
+// their own value.
+pub fn read(tokens: [Token], rules: Conventions) -> Found<Text>? {
+  number = read_digits(tokens, rules) else {
+    run = unspaced_run(tokens, rules)
+    if run.is_empty() { return none }
+    return Found { value: run.map(token => token.text).join(""), size: run.size }
+  }
+
+  multiplier = rules.multipliers.find(tokens[number.size..]) else Found { value: u8(0), size: 0 }
+  Found { value: number.value.value(multiplier.value), size: number.size + multiplier.size }
+}
+
+// Reads digits that are a number by themselves, and not the start of 1 500 or 1 million. Dates and
+// cross-references take only these, so that they never take a part of an amount.
+pub fn read_plain(tokens: [Token], rules: Conventions) -> Int? {
+  number = try read(tokens, rules)
+  if number.size == 1 { number.value.to_int() } else { none }
+}

@@ -1,0 +1,70 @@
+import ./helpers { language }
+
+fn value(code: Str, text: Str) -> Text? { read(tokens.split(text), language(code))?.value }
+
+test "marks and scripts don't change a number" {
+  expect value("en", each("1,500,000.50", "1 500 000.5", "15,00,000.5", "01500000.500"))
+    == "1500000.5"
+  expect value("fr", each("1\u{202f}500\u{a0}000,50", "1 500\n000,5", "1.500.000,5")) == "1500000.5"
+  expect value("ar", "١٬٥٠٠٬٠٠٠٫٥") == "1500000.5"
+  expect value("zh", "150,0000.5") == "1500000.5"
+  expect value("fr", "0,000 25") == "0.00025"
+  expect value("en", ".5") == "0.5"
+}
+
+test "the conventions settle a mark that could be either kind" {
+  expect value("en", "1,500") == "1500" and value("en", "1.500") == "1.5"
+  expect value("de", "1,500") == "1.5" and value("de", "1.500") == "1500"
+}
+
+test "another language's marks are understood where they can only mean one thing" {
+  expect value("ru", each("1,500,000.5", "1'500'000.5", "1 500 000.5")) == "1500000.5"
+  expect value("fr", "1,000,000") == "1000000"
+  expect value("en", "0,125") == "0.125"
+}
+
+test "a multiplier moves the decimal mark" {
+  expect value("en", "1.5 billion") == "1500000000"
+  expect value("es", each("1.500 millones", "1,5 mil millones")) == "1500000000"
+  expect value("zh", "1.23456万") == "12345.6"
+}
+
+test "neighbors and codes aren't taken for groups" {
+  expect value("fr", "2020 100") == "2020"
+  expect value("fr", each("1 50", "1  500", "1\t500", "1, 500", "1 5000")) == "1"
+  expect value("en", "1 200,000") == "1"
+  expect value("en", "4.10.2") == "4.10.2"
+}
+
+type Digit = u8 where it <= 9
+
+table Style | code: Str | grouping: Str | decimal: Str {
+  bare      | "en"      | ""            | "."
+  english   | "en"      | ","           | "."
+  french    | "fr"      | " "           | ","
+  typeset   | "ru"      | "\u{202f}"    | ","
+  german    | "de"      | "."           | ","
+  swiss     | "de"      | "’"           | ","
+  arabic    | "ar"      | "٬"           | "٫"
+}
+
+test "any number has its own value in every style" (
+  middle: List<Digit>,
+  places: List<Digit>?,
+  style: Style,
+) {
+  whole = "7" + middle.map(digit => "{digit}").join("")
+  var written = "", expected = copy whole
+  for at in 0..whole.size {
+    if at > 0 and (whole.size - at) % 3 == 0 { written.add(style.grouping) }
+    written.add(whole[at..at + 1])
+  }
+
+  if places is some(digits) {
+    fraction = digits.map(digit => "{digit}").join("") + "3"
+    written.add("{style.decimal}{fraction}")
+    expected.add(".{fraction}")
+  }
+
+  expect value(style.code, written) == expected
+}
