@@ -32,6 +32,7 @@ data Supplied {
   date_order: DateOrder = :day_first,
   date_words: List<Text> = [],
   references: Map<Text, List<Text>> = Map(),
+  number_first: Bool = false,
   list_words: List<Text> = [],
   ordinals: Map<Text, u32> = Map(),
   alphabet: Text = "",
@@ -48,6 +49,7 @@ pub data Conventions {
   date_order: DateOrder,
   date_words: Phrases<Bool>,
   references: Phrases<Division>,
+  number_first: Bool,
   list_words: Phrases<Bool>,
   ordinals: Phrases<u32>,
   alphabet: List<Text>,
@@ -123,6 +125,7 @@ fn check(supplied: Supplied) -> Conventions {
     date_order: supplied.date_order,
     date_words: phrases(supplied.date_words.map(word => (word, true))),
     references: division_names(supplied.references),
+    number_first: supplied.number_first,
     list_words: phrases(supplied.list_words.map(word => (word, true))),
     ordinals: phrases(supplied.ordinals.map((word, number) => (word, number))),
     alphabet: supplied.alphabet.char_list().map(letter => only_token("{letter}", :word)),

@@ -1,0 +1,81 @@
+import ./helpers { language }
+
+fn found_by(rules: Conventions, wording: Str) -> Text {
+  find(wording, rules).map(mention => mention.figure.describe()).sorted().join(", ")
+}
+
+fn found(code: Str, wording: Str) -> Text { found_by(language(code), wording) }
+
+test "a cross-reference has the same targets in every language" {
+  (code, wording) = each(
+    ("en", "(see Article 5(2)(c))"),
+    ("en", "article 5, paragraph 2 (c)"),
+    ("en", "paragraph (c) of article V(2)"),
+    ("fr", "à l'alinéa c) du paragraphe 2 de l’article 5"),
+    ("es", "el párrafo 2 c) del artículo 5"),
+    ("de", "Art. 5 Absatz 2 Buchstabe c"),
+    ("ru", "подпункте «в» пункта 2 статьи 5"),
+    ("ar", "الفقرة ٢ (ج) من المادة ٥"),
+    ("zh", "依照第五条第2款(c)项"),
+  )
+  expect found(code, wording) == "article 5, item 3, paragraph 2"
+}
+
+test "a language may put the number first" {
+  rules = Conventions { ..language("en"), number_first: true }
+  expect found_by(rules, "5. article (2) paragraph c) point") == "article 5, item 3, paragraph 2"
+}
+
+test "lists, ranges and insertions" {
+  expect found("en", "articles 5(1) and (2), 6, and 7")
+    == "article 5, article 6, article 7, paragraph 1, paragraph 2"
+  expect found("de", each("Artikel 5 bis 9", "Artikel 5–9")) == "article 5, article 9"
+  expect found("zh", "第五和第九条") == "article 5, article 9"
+  expect found("es", each("artículo 5 bis", "(artículo 5a)")) == "article 5+1"
+  expect found("es", "artículo 5 b) y a los Estados") == "article 5, item 2"
+  expect found("en", "Annexes I and II") == "annex 1, annex 2"
+}
+
+test "words, amounts and dates after a division's name aren't its targets" {
+  expect found("en", "under this article a State may") == ""
+  expect found("zh", "本条一般适用") == ""
+  expect found("fr", "du présent article 1 500 tonnes") == "1500"
+  expect found("en", "article 5, 1,500 tonnes") == "1500, article 5"
+  expect found("en", "article 5, 1 May 2027") == "2027-05-01, article 5"
+  expect found("en", "article 5 (30 days)") == "30, article 5"
+}
+
+test "signs and fractions count, and hyphens and units don't" {
+  expect found("en", "at -18 °C (−0.40 °F)") == "-0.4, -18"
+  expect found("zh", "低于-18度") == "-18"
+  expect found("en", "CFC-11 at 5%-7% over 2-3 km² and ½ mile") == "11, 2, 3, 5, 7, ½"
+}
+
+table Piece | text: Str {
+  article   | "article "
+  item      | "point "
+  month     | "May"
+  word      | "and"
+  letter    | "a"
+  space     | " "
+  comma     | ","
+  point     | "."
+  dash      | "-"
+  slash     | "/"
+  open      | "("
+  close     | ")"
+  day       | "5"
+  group     | "100"
+  year      | "2027"
+}
+
+test "no changed digit goes unnoticed, whatever surrounds it" (
+  before: List<Piece>,
+  after: List<Piece>,
+) {
+  start = before.map(piece => piece.text).join("")
+  end = after.map(piece => piece.text).join("")
+  expect found("en", "{start}3{end}") != found("en", "{start}4{end}")
+}
+
+test "any wording can be read" (wording: Text) { _ = found(each("fr", "zh"), wording) }
