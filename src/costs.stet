@@ -1,0 +1,155 @@
+// Says how unlikely it is that some paragraphs translate some others, by their labels, lengths and
+// figures. A cost is roughly a negative log likelihood, so costs add up.
+import unicode
+import ./conventions { Conventions }
+import ./figures
+import ./labels { Place }
+import ./records { Paragraph }
+
+pub const omission = 4.0
+
+// A split that the labels don't show costs more than an omission, so it needs lengths or figures to
+// speak for it. Otherwise a short paragraph that's missing would hide in its neighbor's row.
+const unmarked_split = 4.8
+const marked_split = 3.5
+
+// This is small because one split or omission can renumber all the rest of an article.
+const different_labels = 0.7
+const skipped_number = 9.0
+const skipped_letter = 3.0
+
+const shared_figure = -2.0
+const unshared_figure = 0.5
+
+// Together these are less than two omissions, so that paragraphs with the same label and place stay
+// paired, and have their figures compared, however much they differ.
+const most_for_figures = 1.5
+const most_for_lengths = 6.0
+
+// What the aligner knows of a paragraph. `gaps` are the labels that are skipped next to it.
+pub type Profile { length: F64, values: Set<Text>, places: List<Place>, gaps: List<Place> }
+
+// A length in Latin letters. A Chinese character says about as much as three of them.
+pub fn length(wording: Str) -> Int {
+  var total = 0
+  for char in wording.chars {
+    if char.is_space() { continue }
+    total += match unicode.script(char) {
+      :han => 3
+      :hangul => 2
+      :inherited => 0
+      else => 1
+    }
+  }
+
+  total
+}
+
+// The label before `place`, if the article hasn't had it.
+fn skipped_before(place: Place, seen: Set<(labels.Style, Int)>) -> Place? {
+  if seen.is_empty() { return none }
+  if place.readings.any(number => number <= 1 or seen.has((place.style, number - 1))) {
+    return none
+  }
+
+  Place { style: place.style, readings: [place.readings[0] - 1] }
+}
+
+// Describes an article's paragraphs. `scale` makes their lengths comparable with other languages'.
+pub fn profiles(paragraphs: [Paragraph], rules: Conventions, scale: F64) -> List<Profile> {
+  var all = List<Profile>(), seen = Set<(labels.Style, Int)>()
+  for paragraph in paragraphs {
+    var profile = Profile {
+      length: F64(length(paragraph.wording)) * scale,
+      values: Set.of(figures.find(paragraph.wording, rules).map(mention => mention.figure.value)),
+      places: labels.paragraph_places(paragraph.label, rules),
+      gaps: [],
+    }
+
+    if profile.places.last() is some(place) {
+      if skipped_before(place, seen) is some(gap) {
+        all[all.size - 1].gaps.push(gap)
+        profile.gaps.push(gap)
+      }
+
+      for number in place.readings { seen.add((place.style, number)) }
+    }
+
+    all.push(profile)
+  }
+
+  all
+}
+
+// Lengths vary less in proportion as they grow, and the tail is heavy, since some translations are
+// free.
+pub fn of_lengths(ours: F64, theirs: F64) -> F64 {
+  mean = (ours + theirs) / 2.0
+  variance = 25.0 + mean + (0.06 * mean).powi(2)
+  min(3.0 * (1.0 + (ours - theirs).powi(2) / (5.0 * variance)).ln(), most_for_lengths)
+}
+
+fn count_shared(ours: [Profile], theirs: [Profile]) -> Int {
+  ours.sum(our => our.values.count(value => theirs.any(their => their.values.has(value))))
+}
+
+fn of_figures(ours: [Profile], theirs: [Profile]) -> F64 {
+  shared = min(count_shared(ours, theirs), count_shared(theirs, ours))
+  unshared = ours.sum(our => our.values.size) + theirs.sum(their => their.values.size) - 2 * shared
+  shared_figure * F64(shared) + min(unshared_figure * F64(unshared), most_for_figures)
+}
+
+// One version may write 2(a) where another has just (a), or 2a for the first half of 2.
+fn of_labels(ours: [Place], theirs: [Place]) -> F64 {
+  size = min(ours.size, theirs.size)
+  is_alike = (size > 0 or ours.size == theirs.size)
+    and (labels.agree(ours[..size], theirs[..size])
+      or labels.agree(ours.last_items(size), theirs.last_items(size)))
+  if is_alike { 0.0 } else { different_labels }
+}
+
+// A version that goes from 1 to 3 says that neither of those is the other version's 2. That's less
+// sure of letters, since a translator may just leave out (j).
+fn of_gaps(ours: [Profile], theirs: [Profile]) -> F64 {
+  for our in ours {
+    for gap in our.gaps {
+      for their in theirs {
+        place = their.places.last() else continue
+        if place.style == gap.style and place.readings.has(gap.readings[0]) {
+          return if gap.style == :digits { skipped_number } else { skipped_letter }
+        }
+      }
+    }
+  }
+
+  0.0
+}
+
+// Whether the labels show a split: 2 and a blank, 2 and 2, 2 and 2 bis, or 2a and 2b.
+fn is_marked_split(whole: [Place], first: [Place], second: [Place]) -> Bool {
+  if first.is_empty() { return false }
+  if second.is_empty() or labels.agree(first, second) { return true }
+  stem = second[..second.size - 1]
+  if second.last()?.style == :spelled and labels.agree(first, stem) { return true }
+  not whole.is_empty()
+    and labels.agree(whole, stem)
+    and labels.agree(whole, first[..first.size - 1])
+}
+
+fn of_split(whole: [Profile], pieces: [Profile]) -> F64 {
+  if pieces.size <= whole.size { return 0.0 }
+  is_marked = is_marked_split(whole[0].places, pieces[0].places, pieces[1].places)
+  F64(pieces.size - whole.size) * (if is_marked { marked_split } else { unmarked_split })
+}
+
+pub fn of_pairing(ours: [Profile], theirs: [Profile]) -> F64 {
+  require ours.size > 0 and theirs.size > 0
+
+  of_labels(ours[0].places, theirs[0].places)
+    + of_gaps(ours, theirs)
+    + of_gaps(theirs, ours)
+    + of_lengths(ours.sum(our => our.length), theirs.sum(their => their.length))
+    + of_figures(ours, theirs)
+    + of_split(ours, theirs)
+    + of_split(theirs, ours)
+}

@@ -1,0 +1,30 @@
+import ./helpers { language }
+
+// The paragraphs of one article, from lines of "label|wording".
+fn article(lines: Str) -> List<Profile> {
+  file = lines.lines().map(line => "1\t" + line.replace("|", "\t")).join("\n")
+  profiles(records.parse(file)[0].paragraphs, language("en"), 1.0)
+}
+
+fn cost(ours: Str, theirs: Str) -> F64 { of_pairing(article(ours), article(theirs)) }
+
+expect length("e\u{301}t \n 条约") == 8
+
+test "labels, lengths and figures each count" {
+  worse = each("2|pay 1500 euros", "1|pay 1500 euros to the Fund each year", "1|pay 1600 euros")
+  expect cost("(a)|pay 1,500 euros", "1|pay 1500 euros") < cost("(a)|pay 1,500 euros", worse)
+}
+
+test "paragraphs with the same label are never better left apart" {
+  expect cost("1|1, 2, 3", "1|4, 5, 6" + " word".repeat(1000)) < 2.0 * omission
+}
+
+test "a split is cheaper than an omission only if its labels show it" {
+  marked = each("2|ab\n|cd", "2|ab\n2|cd", "2|ab\n2 bis|cd", "2a|ab\n2b|cd")
+  expect cost("2|abcd", marked) < omission
+  expect cost("2|abcd", each("2|ab\n3|cd", "2|ab\n(a)|cd", "2|ab\n2(a)|cd")) > omission
+}
+
+test "a skipped number isn't paired with its neighbor" {
+  expect of_pairing(article("1|a\n2|a")[1..], article("1|a\n3|a")[1..]) > 2.0 * omission
+}
