@@ -76,3 +76,22 @@ pub fn Grid.add(edit self, size: Size, allows_splits: Bool, cost: fn(Grid, Point
   cuts.push(path.map(point => point.item))
   self = Grid { row_count: path.size - 1, cuts }
 }
+
+// Cuts the items of a sequence into a piece for each row.
+pub fn Grid.cut<T: Copy>(self, sequence: Size, items: [T]) -> List<List<T>> {
+  cuts = @cuts[sequence]
+  var pieces = List<List<T>>()
+  for row in 0..@row_count { pieces.push(copy items[cuts[row]..cuts[row + 1]]) }
+  pieces
+}
+
+// The same, for a grid that has no splits.
+pub fn Grid.cut_singly<T: Copy>(self, sequence: Size, items: [T]) -> List<T?> {
+  cuts = @cuts[sequence]
+  var pieces = List<T?>()
+  for row in 0..@row_count {
+    pieces.push(if cuts[row] < cuts[row + 1] { some(items[cuts[row]]) } else { none })
+  }
+
+  pieces
+}
