@@ -1,0 +1,54 @@
+import ./helpers { language }
+
+fn passage(code: Str, wording: Str) -> Passage { :worded(figures.find(wording, language(code))) }
+
+// What's left on each side, as "English / French".
+fn difference(english: Str, french: Str) -> Text? {
+  :mismatch(left) =
+    try compare(passage("en", english), passage("fr", french)) else return "omission"
+  [left.ours, left.theirs].map(side => side.map(mention => mention.written).join("; ")).join(" / ")
+}
+
+test "marks and the order of clauses don't matter" {
+  expect difference("1,500.50 by 5 May", "avant le 5 mai, 1 500,5") is none
+}
+
+test "the words before an amount don't make its marks matter" {
+  (english, french) = each(
+    ("in May", "en mai"),
+    ("under this article", "au présent article"),
+    ("article 5,", "article 5,"),
+    ("articles 5 and", "articles 5 et"),
+    ("on 1 May 2027", "le 1er mai 2027"),
+    ("at -", "à -"),
+  )
+  ours = each("1500", "1,500", "1500.00")
+  theirs = each("1500", "1 500", "1.500,0")
+  expect difference("{english} {ours} tonnes", "{french} {theirs} tonnes") is none
+}
+
+test "the same marks can be different numbers" {
+  expect difference("1,500 tonnes", "1,500 tonnes") == "1,500 / 1,500"
+}
+
+test "a figure counts as often as it appears" {
+  expect difference("30, 30 or 60", "30, 60 ou 60") == "30 / 60"
+  expect difference("30 days", "un délai") == "30 / "
+}
+
+test "a cross-reference doesn't stand in for an amount or for another division" {
+  expect difference("article 5 in 6 days", "article 6 en 5 jours") == "article 5; 6 / article 6; 5"
+  expect difference("Annex II", "article 2") == "Annex II / article 2"
+}
+
+test "words that can be read two ways agree with either reading" {
+  expect difference("article 5, 30 days later", "article 5, dans les 30 jours") is none
+  expect difference("point (i)", each("point 1", "point 9")) is none
+}
+
+test "the base is the first version that has wording" {
+  worded = passage("en", "5")
+  expect review([:absent, :blank, worded, worded])
+    == Review { base: 2, findings: [:omission, :omission, none, none] }
+  expect review([:absent, :blank]) == Review { base: 1, findings: [:omission, none] }
+}
