@@ -6,8 +6,9 @@ import ./alignment { Version }
 import ./conventions
 import ./parallel_table
 import ./records
+import ./report
 
-// Aligns a treaty's language versions.
+// Aligns a treaty's language versions, and prints their omissions and mismatched figures.
 data Options {
   conventions: cli.File,  // each language's number conventions and month names, as JSON
   out: cli.File,          // where to write the parallel table
@@ -92,5 +93,10 @@ fn main() -> u8 {
     return report_error(3, "the table wasn't written: {e.unquoted()}")
   }
 
-  0
+  findings = report.render(versions, sections)
+  io.write_stdout(findings) catch e {
+    return report_error(3, "the findings weren't written: {e.unquoted()}")
+  }
+
+  if findings.is_empty() { 0 } else { 1 }
 }

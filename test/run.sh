@@ -14,3 +14,10 @@ code=0
 "$PROGRAM" -c "$example/conventions.json" -o link.tsv en.tsv fr.tsv 2> errors || code=$?
 test $code = 2
 grep -q 'would overwrite' errors
+
+# The example in README.md has one finding of each kind.
+code=0
+"$PROGRAM" -c "$example/conventions.json" -o table.tsv \
+  "$example/en.tsv" "$example/fr.tsv" "$example/ru.tsv" > findings.txt || code=$?
+test $code = 1
+diff "$example/findings.txt" findings.txt

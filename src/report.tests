@@ -1,0 +1,36 @@
+import ./helpers { version }
+
+fn report_on(versions: [Version]) -> Text { render(versions, alignment.align(versions)) }
+
+test "a split paragraph's figures are compared as one" {
+  whole = version("en", "1|1|Pay 1,500 now, and 2,500 later.")
+  expect report_on([whole, version("fr", "1|1|Payer 2 500 après.\n1||Payer 1 500.")]) == ""
+}
+
+test "a blank record and a missing article are omissions" {
+  versions = [version("fr", "1|1| "), version("en", "1|1|Ring\u{7} the\nbell"), version("es", "")]
+  expect report_on(versions) == """
+    row 1: missing from fr, es (no such article)
+      en 1, 1 (line 1): "Ring the bell"
+
+    """
+}
+
+test "each kind of disagreement has an entry" {
+  versions = [
+    version("en", "1||1,500 by 5 May under article 3"),
+    version("de", "1||1,500 bis 6. Mai"),
+  ]
+  expect report_on(versions) == """
+    row 1: figures differ
+      en 1 (line 1): "1,500" [1500]
+      de 1 (line 1): "1,500" [1.5]
+    row 1: dates differ
+      en 1 (line 1): "5 May" [--05-05]
+      de 1 (line 1): "6. Mai" [--05-06]
+    row 1: cross-references differ
+      en 1 (line 1): "article 3"
+      de 1 (line 1): no counterpart
+
+    """
+}
