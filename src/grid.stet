@@ -19,40 +19,96 @@ fn fits(move: Move, from: Point, end: Point, allows_splits: Bool) -> Bool {
     and (allows_splits or move is not :split | :join)
 }
 
+// The first move of the cheapest way from `from` to `end`, and that way's cost. `total` is the cost
+// of the cheapest way that goes straight to a given point.
+fn best_move(
+  from: Point,
+  end: Point,
+  allows_splits: Bool,
+  total: fn(Point) -> F64?,
+) -> (Move, F64) {
+  claim if from.row <= end.row and from.item <= end.item and from != end {
+    fits(result.0, from, end, allows_splits)
+  }
+
+  if from == end { return (:pair, 0.0) }
+  var best: Move = if from.row < end.row { :lone_row } else { :lone_item }, lowest = F64.infinity()
+  for move in Move.all {
+    invariant if from.row <= end.row and from.item <= end.item {
+      fits(best, from, end, allows_splits)
+    }
+
+    if not fits(move, from, end, allows_splits) { continue }
+    cost = total(Point { row: from.row + move.rows, item: from.item + move.items }) else continue
+    if cost < lowest {
+      best = move
+      lowest = cost
+    }
+  }
+
+  (best, lowest)
+}
+
+spec fn all_fit(moves: [Move], row: Size, first: Int, end: Point, allows_splits: Bool) -> Bool {
+  moves.size == end.item + 1 and every item in 0..moves.size {
+    item < first
+      or (row == end.row and item == end.item)
+      or fits(moves[item], Point { row, item }, end, allows_splits)
+  }
+}
+
 // For each point, the first move of the cheapest way from there to `end`.
 fn best_moves(end: Point, allows_splits: Bool, cost: fn(Point, Point) -> F64?) -> List<List<Move>> {
-  var moves = List.filled(end.row + 1, List.filled(end.item + 1, Move.pair))
+  claim result.size == end.row + 1
+  claim every row in 0..end.row + 1 { all_fit(result[row], row, 0, end, allows_splits) }
+
+  var moves = List.filled(end.row + 1, List<Move>())
 
   // No move passes more than two rows, so three rows of totals are enough.
   var totals = List.filled(3, List.filled(end.item + 1, 0.0))
   for row in reverse 0..end.row + 1 {
-    for item in reverse 0..end.item + 1 {
-      from = Point { row, item }
-      if from == end { continue }
-      var best: Move = if row < end.row { :lone_row } else { :lone_item }, lowest = F64.infinity()
-      for move in Move.all {
-        if not fits(move, from, end, allows_splits) { continue }
-        to = Point { row: row + move.rows, item: item + move.items }
-        total = (cost(from, to) else continue) + totals[to.row % 3][to.item]
-        if total < lowest {
-          best = move
-          lowest = total
-        }
-      }
+    invariant moves.size == end.row + 1
+    invariant every done in row..end.row + 1 { all_fit(moves[done], done, 0, end, allows_splits) }
 
-      moves[row][item] = best
-      totals[row % 3][item] = lowest
+    var line = List.filled(end.item + 1, Move.pair)
+    for item in reverse 0..end.item + 1 {
+      invariant all_fit(line, row, item, end, allows_splits)
+
+      (move, total) = best_move(Point { row, item }, end, allows_splits, to => {
+        (try cost(Point { row, item }, to)) + totals[to.row % 3][to.item]
+      })
+
+      line[item] = move
+      totals[row % 3][item] = total
     }
+
+    moves[row] = line
   }
 
   moves
 }
 
+spec fn leads_to(path: [Point], end: Point, allows_splits: Bool) -> Bool {
+  path.size > 0
+    and path[0].row == 0
+    and path[0].item == 0
+    and path[path.size - 1] == end
+    and (every point in path { point.row <= end.row and point.item <= end.item })
+    and every at in 0..path.size - 1 {
+      0 <= path[at + 1].row - path[at].row <= (if allows_splits { 2 } else { 1 })
+        and 0 <= path[at + 1].item - path[at].item <= (if allows_splits { 2 } else { 1 })
+    }
+}
+
 fn cheapest_path(end: Point, allows_splits: Bool, cost: fn(Point, Point) -> F64?) -> List<Point> {
+  claim leads_to(result, end, allows_splits)
+
   moves = best_moves(end, allows_splits, cost)
   var at = Point { row: 0, item: 0 }
   var path: List<Point> = [at]
   while at != end {
+    invariant leads_to(path, at, allows_splits) and at.row <= end.row and at.item <= end.item
+
     move = moves[at.row][at.item]
     at = Point { row: at.row + move.rows, item: at.item + move.items }
     path.push(at)
@@ -61,8 +117,30 @@ fn cheapest_path(end: Point, allows_splits: Bool, cost: fn(Point, Point) -> F64?
   path
 }
 
+// Whether `cuts` divide a sequence into this many consecutive pieces.
+spec fn divides(cuts: [Size], row_count: Int) -> Bool {
+  row_count >= 0
+    and cuts.size == row_count + 1
+    and cuts[0] == 0
+    and every row in 0..row_count { cuts[row] <= cuts[row + 1] <= cuts[row_count] }
+}
+
+pub spec fn has_no_split(cuts: [Size]) -> Bool {
+  every row in 0..cuts.size - 1 { cuts[row + 1] <= cuts[row] + 1 }
+}
+
+// An earlier sequence's cuts, once its rows have been joined and spread out along `path`.
+fn follow(cuts: [Size], path: [Point], end: Point, allows_splits: Bool) -> List<Size> {
+  proved require divides(cuts, end.row) and leads_to(path, end, allows_splits)
+  claim divides(result, path.size - 1) and result.last() == cuts.last()
+  claim if not allows_splits and has_no_split(cuts) { has_no_split(result) }
+
+  path.map(point => cuts[point.row])
+}
+
 // Row r has the items of sequence s from `cuts[s][r]` up to `cuts[s][r + 1]`.
 pub type Grid { pub readonly row_count: Size, pub readonly cuts: List<List<Size>> }
+  claim every cuts in @cuts { divides(cuts, @row_count) }
 
 pub fn Grid.new() -> Grid { Grid { row_count: 0, cuts: [] } }
 
@@ -70,26 +148,47 @@ pub fn Grid.new() -> Grid { Grid { row_count: 0, cuts: [] } }
 // old rows and the items between two points, or none if they can't share one. An item or an old row
 // can always be left by itself.
 pub fn Grid.add(edit self, size: Size, allows_splits: Bool, cost: fn(Grid, Point, Point) -> F64?) {
+  claim @cuts.size == (old @cuts).size + 1 and @cuts[@cuts.size - 1].last() == size
+  claim every at, cuts in old @cuts { @cuts[at].last() == cuts.last() }
+  claim if not allows_splits and (every cuts in old @cuts { has_no_split(cuts) }) {
+    every cuts in @cuts { has_no_split(cuts) }
+  }
+
   end = Point { row: @row_count, item: size }
   path = cheapest_path(end, allows_splits, (from, to) => cost(self, from, to))
-  var cuts = @cuts.map(earlier => path.map(point => earlier[point.row]))
+  var cuts = @cuts.map(earlier => follow(earlier, path, end, allows_splits))
   cuts.push(path.map(point => point.item))
   self = Grid { row_count: path.size - 1, cuts }
 }
 
 // Cuts the items of a sequence into a piece for each row.
 pub fn Grid.cut<T: Copy>(self, sequence: Size, items: [T]) -> List<List<T>> {
+  proved require sequence < @cuts.size and @cuts[sequence].last() == items.size
+  claim result.size == @row_count and identical(result.flat_map(piece => piece), items)
+
   cuts = @cuts[sequence]
   var pieces = List<List<T>>()
-  for row in 0..@row_count { pieces.push(copy items[cuts[row]..cuts[row + 1]]) }
+  for row in 0..@row_count {
+    invariant pieces.size == row and identical(pieces.flat_map(piece => piece), items[..cuts[row]])
+
+    pieces.push(copy items[cuts[row]..cuts[row + 1]])
+  }
+
   pieces
 }
 
 // The same, for a grid that has no splits.
 pub fn Grid.cut_singly<T: Copy>(self, sequence: Size, items: [T]) -> List<T?> {
+  proved require sequence < @cuts.size and @cuts[sequence].last() == items.size
+  proved require has_no_split(@cuts[sequence])
+  claim result.size == @row_count and identical(result.filter_map(piece => piece), items)
+
   cuts = @cuts[sequence]
   var pieces = List<T?>()
   for row in 0..@row_count {
+    invariant pieces.size == row
+      and identical(pieces.filter_map(piece => piece), items[..cuts[row]])
+
     pieces.push(if cuts[row] < cuts[row + 1] { some(items[cuts[row]]) } else { none })
   }
 
