@@ -8,10 +8,13 @@ import ./records { Article, Paragraph }
 pub data Version { language: Text, rules: Conventions, articles: List<Article> }
 
 // One version's side of an article, with a cell for each row. `article` is none if it lacks it.
-pub data Column { article: Article?, cells: List<List<Paragraph>> }
+pub type Column { pub readonly article: Article?, pub readonly cells: List<List<Paragraph>> }
+  // The cells hold that article's paragraphs and no others, each once, in order and unchanged.
+  claim @cells.flat_map(cell => cell) == (if @article is some(own) { own.paragraphs } else { [] })
 
 // One article, with a column for each version.
-pub data Section { row_count: Size, columns: List<Column> }
+pub type Section { pub readonly row_count: Size, pub readonly columns: List<Column> }
+  claim every column in @columns { column.cells.size == @row_count }
 
 fn paragraphs_of(article: Article?) -> List<Paragraph> {
   if article is some(found) { found.paragraphs } else { [] }
@@ -25,6 +28,11 @@ fn is_one_sided(from: Point, to: Point) -> Bool { from.row == to.row or from.ite
 
 // Articles share a row only if their labels mean the same. Lengths choose among those that do.
 fn article_grid(versions: [Version]) -> Grid {
+  claim result.cuts.size == versions.size
+  claim every at, cuts in result.cuts {
+    grid.has_no_split(cuts) and cuts.last() == versions[at].articles.size
+  }
+
   keys = versions.map(
     version => version.articles.map(each => labels.article_key(each.label, version.rules))
   )
@@ -45,6 +53,11 @@ fn article_grid(versions: [Version]) -> Grid {
 
 // For each version, its article in each section.
 fn match_articles(versions: [Version]) -> List<List<Article?>> {
+  claim result.size == versions.size
+  claim every at, found in result {
+    found.size == result[0].size and found.filter_map(each => each) == versions[at].articles
+  }
+
   articles = article_grid(versions)
   var matched = List<List<Article?>>()
   for index, version in versions { matched.push(articles.cut_singly(index, version.articles)) }
@@ -86,6 +99,9 @@ fn row_cost(profiles: [List<Profile>], so_far: Grid, from: Point, to: Point) -> 
 }
 
 fn align_paragraphs(articles: [Article?], profiles: [List<Profile>]) -> Section {
+  claim result.columns.size == articles.size
+  claim every at, column in result.columns { column.article == articles[at] }
+
   var rows = Grid.new()
   for article in articles {
     rows.add(
@@ -103,13 +119,29 @@ fn align_paragraphs(articles: [Article?], profiles: [List<Profile>]) -> Section 
   Section { row_count: rows.row_count, columns }
 }
 
+spec fn articles_in(sections: [Section], version: Int) -> [Article?] {
+  sections.map(section => section.columns.get(version)?.article)
+}
+
 pub fn align(versions: [Version]) -> List<Section> {
   require versions.size > 0
+  claim every section in result { section.columns.size == versions.size }
+
+  // Each of a version's articles is in one section, in its original order.
+  claim every at, version in versions {
+    articles_in(result, at).filter_map(each => each) == version.articles
+  }
 
   matched = match_articles(versions)
   scales = matched.map(articles => length_scale(matched[0], articles))
   var sections = List<Section>()
   for section in 0..matched[0].size {
+    invariant sections.size == section
+    invariant every done, made in sections {
+      made.columns.size == versions.size
+        and every at, column in made.columns { column.article == matched[at][done] }
+    }
+
     articles = matched.map(each => each[section])
     profiles = List.filled_by(versions.size, index => {
       costs.profiles(paragraphs_of(articles[index]), versions[index].rules, scales[index])
@@ -118,5 +150,6 @@ pub fn align(versions: [Version]) -> List<Section> {
     sections.push(align_paragraphs(articles, profiles))
   }
 
+  prove every at in 0..versions.size { articles_in(sections, at) == matched[at] }
   sections
 }
