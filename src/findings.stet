@@ -9,11 +9,32 @@ pub data Unmatched { ours: List<Mention>, theirs: List<Mention> }
 
 pub type Finding = omission | mismatch(Unmatched)
 
+spec fn times(mentions: [Mention], figure: Figure) -> Int {
+  mentions.count(mention => mention.figure == figure)
+}
+
 // Pairs equal figures off one for one, in any order, since languages order their clauses
 // differently.
 fn cancel_equal(ours: [Mention], theirs: [Mention]) -> Unmatched {
+  claim every figure: Figure {
+    times(result.ours, figure) == max(times(ours, figure) - times(theirs, figure), 0)
+      and times(result.theirs, figure) == max(times(theirs, figure) - times(ours, figure), 0)
+  }
+
+  claim every our in result.ours { ours.has(our) }
+  claim every their in result.theirs { theirs.has(their) }
+
   var left = Unmatched { ours: [], theirs }
-  for our in ours {
+  for done, our in ours {
+    invariant every figure: Figure {
+      times(left.ours, figure) == max(times(ours[..done], figure) - times(theirs, figure), 0)
+        and times(left.theirs, figure)
+          == max(times(theirs, figure) - times(ours[..done], figure), 0)
+    }
+
+    invariant every each in left.ours { ours.has(each) }
+    invariant every each in left.theirs { theirs.has(each) }
+
     if left.theirs.find_where(their => their.figure == our.figure) is some(at) {
       _ = left.theirs.remove(at)
     } else {
@@ -28,10 +49,36 @@ fn may_mean_the_same(our: Mention, their: Mention) -> Bool {
   our.alternatives.has(their.figure) or their.alternatives.has(our.figure)
 }
 
+// Whether none of these mentions can be read both as `figure` and as something else.
+spec fn is_certain(mentions: [Mention], figure: Figure) -> Bool {
+  every mention in mentions {
+    not mention.alternatives.has(figure)
+      and (mention.figure != figure or mention.alternatives.is_empty())
+  }
+}
+
 // This comes second, so that a guess never takes the counterpart of a figure that's certain.
 fn cancel_alternatives(unequal: Unmatched) -> Unmatched {
+  claim every our in result.ours { unequal.ours.has(our) }
+  claim every their in result.theirs { unequal.theirs.has(their) }
+  claim every figure: Figure {
+    if is_certain(unequal.ours, figure) and is_certain(unequal.theirs, figure) {
+      times(result.ours, figure) == times(unequal.ours, figure)
+        and times(result.theirs, figure) == times(unequal.theirs, figure)
+    }
+  }
+
   var left = Unmatched { ours: [], theirs: unequal.theirs }
-  for our in unequal.ours {
+  for done, our in unequal.ours {
+    invariant every each in left.ours { unequal.ours.has(each) }
+    invariant every each in left.theirs { unequal.theirs.has(each) }
+    invariant every figure: Figure {
+      if is_certain(unequal.ours, figure) and is_certain(unequal.theirs, figure) {
+        times(left.ours, figure) == times(unequal.ours[..done], figure)
+          and times(left.theirs, figure) == times(unequal.theirs, figure)
+      }
+    }
+
     if left.theirs.find_where(their => may_mean_the_same(our, their)) is some(at) {
       _ = left.theirs.remove(at)
     } else {
@@ -44,6 +91,26 @@ fn cancel_alternatives(unequal: Unmatched) -> Unmatched {
 
 // What's wrong with `other`, when it's set beside `base`.
 pub fn compare(base: Passage, other: Passage) -> Finding? {
+  claim (result == :omission)
+    == ((base is :worded(_) and other is not :worded(_)) or (base is :blank and other is :absent))
+
+  // A figure is only reported on a side that has it more often than the other does.
+  claim if base is :worded(ours) and other is :worded(theirs) and result is some(:mismatch(left)) {
+    (every our in left.ours { times(ours, our.figure) > times(theirs, our.figure) })
+      and every their in left.theirs { times(theirs, their.figure) > times(ours, their.figure) }
+  }
+
+  // A figure that one side has more often is reported, unless its reading is in doubt.
+  claim every figure: Figure {
+    if base is :worded(ours)
+        and other is :worded(theirs)
+        and is_certain(ours, figure)
+        and is_certain(theirs, figure)
+        and times(ours, figure) != times(theirs, figure) {
+      result is some(:mismatch(left)) and times(left.ours, figure) + times(left.theirs, figure) > 0
+    }
+  }
+
   match base {
     :absent => none
     :blank => if other is :absent { :omission } else { none }
@@ -61,6 +128,17 @@ pub data Review { base: Size, findings: List<Finding?> }
 // Compares each version with the first that has wording, or else with the first that has a record.
 pub fn review(passages: [Passage]) -> Review {
   require passages.any(passage => passage is not :absent)
+  claim result.findings.size == passages.size and result.base < passages.size
+  claim every at, passage in passages {
+    result.findings[at] == compare(passages[result.base], passage)
+  }
+
+  claim if passages.any(passage => passage is :worded(_)) { passages[result.base] is :worded(_) }
+
+  // No version is absent from a row without being reported.
+  claim every at, passage in passages {
+    if passage is :absent { result.findings[at] == :omission }
+  }
 
   base = passages.find_where(passage => passage is :worded(_))
     else passages.find_where(passage => passage is :blank)
