@@ -3,10 +3,10 @@
     "decimal": ".",
     "grouping": [",", " "],
     "months": [
-      ["January", "Jan"], ["February", "Feb"], ["March", "Mar"],
-      ["April", "Apr"], ["May"], ["June", "Jun"],
-      ["July", "Jul"], ["August", "Aug"], ["September", "Sept", "Sep"],
-      ["October", "Oct"], ["November", "Nov"], ["December", "Dec"]
+      ["January", "Jan", "Jan."], ["February", "Feb", "Feb."], ["March", "Mar", "Mar."],
+      ["April", "Apr", "Apr."], ["May"], ["June", "Jun", "Jun."],
+      ["July", "Jul", "Jul."], ["August", "Aug", "Aug."], ["September", "Sept", "Sept.", "Sep"],
+      ["October", "Oct", "Oct."], ["November", "Nov", "Nov."], ["December", "Dec", "Dec."]
     ],
     "multipliers": {"thousand": 3, "million": 6, "billion": 9},
     "date_words": ["st", "nd", "rd", "th", "day", "of"],

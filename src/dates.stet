@@ -38,13 +38,14 @@ fn read_between(low: Int, high: Int, tokens: [Token], rules: Conventions) -> Int
 }
 
 // Counts the tokens between two fields, such as the "th day of" in "5th day of May". A comma may
-// only come before a year, so that "in May, 20 vessels" has no day.
-fn filler_size(tokens: [Token], next: Field, rules: Conventions) -> Size {
+// only come before a year, so that "in May, 20 vessels" has no day. A point after a month's name
+// ends the sentence, unless the name was supplied with it.
+fn filler_size(tokens: [Token], last: Field, next: Field, rules: Conventions) -> Size {
   var size = 0
   while tokens.get(size) is some(token) {
     if rules.date_words.find(tokens[size..]) is some(word) {
       size += word.size
-    } else if token.text == "." or (token.text == "," and next == :year) {
+    } else if (token.text == "." and last != :month_name) or (token.text == "," and next == :year) {
       size += 1
     } else {
       break
@@ -56,8 +57,11 @@ fn filler_size(tokens: [Token], next: Field, rules: Conventions) -> Size {
 
 fn read_named(fields: [Field], tokens: [Token], rules: Conventions) -> Found<Text>? {
   var date = Date {}, size = 0
-  for field in fields {
-    if size > 0 { size += filler_size(tokens[size..], field, rules) }
+  for at, field in fields {
+    if at > 0 {
+      size += filler_size(tokens[size..], fields[at - 1], field, rules)
+    }
+
     size += try date.read_field(field, tokens[size..], rules)
   }
 

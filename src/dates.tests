@@ -32,6 +32,9 @@ test "the conventions give the order of a date in digits" {
 }
 
 test "verbs and amounts aren't dates" {
-  expect value("en", each("5 may be", "May, 20 vessels", "May 2,000", "May 2 million")) is none
+  expect value(
+    "en",
+    each("5 may be", "May, 20 vessels", "May. 20 vessels", "May 2,000", "May 2 million"),
+  ) is none
   expect value("fr", "mai 2 000 tonnes") is none
 }

@@ -60,6 +60,10 @@ fn read_number(words: [Token], at: Size, rules: Conventions) -> Found<Text>? {
     return if is_in_unit { none } else { Found { value: word.text, size: 1 } }
   }
 
+  // A decimal mark can begin a number, as in (.5), but not in "No.5".
+  is_after_opening =
+    words.get(at - 1) is some(before) and before.is_one_of(["(", "[", "$", "£", "€"])
+  if word.kind == :mark and word.gap == :joined and not is_after_opening { return none }
   numbers.read(words[at..], rules)
 }
 

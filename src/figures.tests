@@ -79,3 +79,6 @@ test "no changed digit goes unnoticed, whatever surrounds it" (
 }
 
 test "any wording can be read" (wording: Text) { _ = found(each("fr", "zh"), wording) }
+
+expect found("en", "No.7 (.5) -.25") == "-0.25, 0.5, 7"
+expect found("en", "45°30'15") == "15, 30, 45"

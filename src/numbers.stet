@@ -31,6 +31,9 @@ fn unspaced_run(tokens: [Token], rules: Conventions) -> [Token] {
   var size = 1
   while tokens[size..] is [mark, digits, ..] and digits.kind == :digits {
     if mark.gap != :joined or digits.gap != :joined or not is_number_mark(mark, rules) { break }
+
+    // These are minutes and seconds, as in 30'15".
+    if mark.is_one_of(["'", "’"]) and mark.text != rules.decimal and digits.text.size < 3 { break }
     size += 2
   }
 
@@ -95,7 +98,7 @@ fn add_spaced_groups(edit number: Found<Digits>, tokens: [Token], rules: Convent
 }
 
 fn read_digits(tokens: [Token], rules: Conventions) -> Found<Digits>? {
-  if tokens is [mark, digits, ..] and mark.text == rules.decimal and mark.gap != :joined {
+  if tokens is [mark, digits, ..] and mark.text == rules.decimal {
     if digits.kind != :digits or digits.gap != :joined { return none }
     return Found { value: Digits { whole: "", fraction: digits.text }, size: 2 }
   }
