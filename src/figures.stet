@@ -11,8 +11,10 @@ pub type Kind = number | date | reference(Division)
 // A figure is the same in every language, however it was written.
 pub data Figure { kind: Kind, value: Text }
 
-// `alternatives` are the less likely things that the words could mean.
-pub data Mention { figure: Figure, alternatives: List<Figure> = [], written: Text }
+// `alternatives` are the less likely ways to read the words, each as one figure or several.
+pub data Mention { figure: Figure, alternatives: List<List<Figure>> = [], written: Text }
+
+fn amount(value: Str) -> Figure { Figure { kind: :number, value } }
 
 fn cite(target: Target, written: Str) -> Mention {
   suffix = if target.insertion is some(position) { "+{position}" } else { "" }
@@ -21,9 +23,7 @@ fn cite(target: Target, written: Str) -> Mention {
   figure = readings.remove(0)
   if target.place.style == :digits {
     // "article 5, 30 days later" and "under this article 1500 tonnes" may end with amounts.
-    if target.is_listed or target.place.readings[0] >= 1000 {
-      readings.push(Figure { kind: :number, value: figure.value })
-    }
+    if target.is_listed or target.place.readings[0] >= 1000 { readings.push(amount(figure.value)) }
 
     // One language's "point 3" is another's "paragraph 3".
     if target.division == :item {
@@ -31,7 +31,7 @@ fn cite(target: Target, written: Str) -> Mention {
     }
   }
 
-  Mention { figure, alternatives: readings, written }
+  Mention { figure, alternatives: readings.map(reading => List.filled(1, reading)), written }
 }
 
 // A dash that's joined to a word, or that follows a number, isn't a minus sign.
@@ -71,6 +71,94 @@ fn quote(wording: Str, words: [Token], size: Size) -> Text {
   wording[words[0].start..words[size - 1].end]
 }
 
+// The end of a date may be an amount, as in "by 31 May, 2000 tonnes".
+fn mention_date(value: Str, written: Str, words: [Token], rules: Conventions) -> Mention {
+  var mention = Mention { figure: Figure { kind: :date, value }, written }
+  last = words.size - 1
+  if dates.read(words[..last], rules) is some(start)
+      and numbers.read(words[last..], rules) is some(end) {
+    mention.alternatives.push([Figure { kind: :date, value: start.value }, amount(end.value)])
+  }
+
+  mention
+}
+
+// What a number would have been taken for after these words, had it been written with no marks.
+fn reading_without_marks(value: Str, before: [Token], rules: Conventions) -> Figure? {
+  if rules.references.find_at_end(before) is some(name) {
+    return Figure { kind: :reference(name.value), value }
+  }
+
+  month = try rules.months.find_at_end(before)
+  date = try dates.read(before.last_items(month.size) + tokens.split(value), rules)
+  Figure { kind: :date, value: date.value }
+}
+
+// Reads each piece of a number as a number by itself, which a group such as 000 can't be.
+fn separate_amounts(pieces: [Str], rules: Conventions) -> List<Figure>? {
+  var amounts = List<Figure>()
+  for piece in pieces {
+    words = tokens.split(piece)
+    first = try words.first()
+    if first.text.size > 1 and first.text.starts_with("0") { return none }
+    amounts.push(amount((try read_number(words, 0, rules)).value))
+  }
+
+  amounts
+}
+
+// A space in a number may lie between two numbers, and so may each of its line breaks.
+fn separations(written: Str, rules: Conventions) -> List<List<Figure>> {
+  spaced = tokens.split(written).filter(word => word.gap == :space)
+
+  // No amount has more groups than this, and a long column of figures would be slow to cut at each.
+  var all = spaced.first_items(8)
+    .filter_map(word => separate_amounts([written[..word.start], written[word.start..]], rules))
+  if written.count("\n") > 1 and separate_amounts(written.lines(), rules) is some(amounts) {
+    all.push(amounts)
+  }
+
+  all
+}
+
+fn mention_number(value: Str, written: Str, before: [Token], rules: Conventions) -> Mention {
+  if mention_dotted_reference(value, written, before, rules) is some(reference) { return reference }
+  var alternatives = List<List<Figure>>()
+  if reading_without_marks(value, before, rules) is some(figure) { alternatives.push([figure]) }
+  for amounts in separations(written, rules) {
+    if reading_without_marks(amounts[0].value, before, rules) is some(first) {
+      alternatives.push(List.filled(1, first) + amounts[1..])
+    }
+
+    alternatives.push(amounts)
+  }
+
+  Mention { figure: amount(value), alternatives, written }
+}
+
+// "Article 9.10" isn't article 9.1. It may be paragraph 10 of article 9, or else an amount.
+fn mention_dotted_reference(
+  value: Str,
+  written: Str,
+  before: [Token],
+  rules: Conventions,
+) -> Mention? {
+  kind = Kind.reference((try rules.references.find_at_end(before)).value)
+  words = tokens.split(written)
+  [upper, mark, lower] = words else return none
+  if upper.kind != :digits or mark.text != "." { return none }
+  if lower.text.size > 2 or lower.text.starts_with("0") { return none }
+  levels: List<Figure> = [
+    Figure { kind, value: upper.text },
+    Figure { kind: :reference(:paragraph), value: lower.text },
+  ]
+  Mention {
+    figure: Figure { kind, value: "{upper.text}.{lower.text}" },
+    alternatives: [levels, [amount(value)]],
+    written,
+  }
+}
+
 pub fn find(wording: Str, rules: Conventions) -> List<Mention> {
   words = tokens.split(wording)
   var mentions = List<Mention>(), at: Size = 0
@@ -82,12 +170,14 @@ pub fn find(wording: Str, rules: Conventions) -> List<Mention> {
       for target in reference.value { mentions.push(cite(target, written)) }
       at += reference.size
     } else if dates.read(rest, rules) is some(date) {
-      figure = Figure { kind: :date, value: date.value }
-      mentions.push(Mention { figure, written: quote(wording, rest, date.size) })
+      mentions.push(
+        mention_date(date.value, quote(wording, rest, date.size), rest[..date.size], rules)
+      )
       at += date.size
     } else if read_number(words, at, rules) is some(number) {
-      figure = Figure { kind: :number, value: number.value }
-      mentions.push(Mention { figure, written: quote(wording, rest, number.size) })
+      mentions.push(
+        mention_number(number.value, quote(wording, rest, number.size), words[..at], rules)
+      )
       at += number.size
     } else {
       at += 1

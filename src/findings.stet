@@ -45,48 +45,77 @@ fn cancel_equal(ours: [Mention], theirs: [Mention]) -> Unmatched {
   left
 }
 
-fn may_mean_the_same(our: Mention, their: Mention) -> Bool {
-  our.alternatives.has(their.figure) or their.alternatives.has(our.figure)
-}
-
 // Whether none of these mentions can be read both as `figure` and as something else.
 spec fn is_certain(mentions: [Mention], figure: Figure) -> Bool {
   every mention in mentions {
-    not mention.alternatives.has(figure)
-      and (mention.figure != figure or mention.alternatives.is_empty())
+    every reading in mention.alternatives { mention.figure != figure and not reading.has(figure) }
   }
 }
 
-// This comes second, so that a guess never takes the counterpart of a figure that's certain.
-fn cancel_alternatives(unequal: Unmatched) -> Unmatched {
-  claim every our in result.ours { unequal.ours.has(our) }
-  claim every their in result.theirs { unequal.theirs.has(their) }
-  claim every figure: Figure {
-    if is_certain(unequal.ours, figure) and is_certain(unequal.theirs, figure) {
-      times(result.ours, figure) == times(unequal.ours, figure)
-        and times(result.theirs, figure) == times(unequal.theirs, figure)
+// Takes one mention out for each figure of `reading`, if they're all there.
+fn without(mentions: [Mention], reading: [Figure]) -> List<Mention>? {
+  claim if result is some(rest) {
+    (every each in rest { mentions.has(each) }) and every figure: Figure {
+      reading.has(figure) or times(rest, figure) == times(mentions, figure)
     }
   }
 
-  var left = Unmatched { ours: [], theirs: unequal.theirs }
-  for done, our in unequal.ours {
-    invariant every each in left.ours { unequal.ours.has(each) }
-    invariant every each in left.theirs { unequal.theirs.has(each) }
+  // This saves copying the list for most readings.
+  if not reading.all(figure => mentions.any(mention => mention.figure == figure)) { return none }
+  var left = copy mentions
+  for wanted in reading {
+    invariant every each in left { mentions.has(each) }
     invariant every figure: Figure {
-      if is_certain(unequal.ours, figure) and is_certain(unequal.theirs, figure) {
-        times(left.ours, figure) == times(unequal.ours[..done], figure)
-          and times(left.theirs, figure) == times(unequal.theirs, figure)
-      }
+      reading.has(figure) or times(left, figure) == times(mentions, figure)
     }
 
-    if left.theirs.find_where(their => may_mean_the_same(our, their)) is some(at) {
-      _ = left.theirs.remove(at)
-    } else {
-      left.ours.push(our)
-    }
+    _ = left.remove(try left.find_where(mention => mention.figure == wanted))
   }
 
   left
+}
+
+// Cancels each of our mentions that can be read in some other way as some of theirs.
+fn cancel_alternatives(ours: [Mention], theirs: [Mention]) -> Unmatched {
+  claim every our in result.ours { ours.has(our) }
+  claim every their in result.theirs { theirs.has(their) }
+  claim every figure: Figure {
+    if is_certain(ours, figure) {
+      times(result.ours, figure) == times(ours, figure)
+        and times(result.theirs, figure) == times(theirs, figure)
+    }
+  }
+
+  var left = Unmatched { ours: [], theirs }
+  for done, our in ours {
+    invariant every each in left.ours { ours.has(each) }
+    invariant every each in left.theirs { theirs.has(each) }
+    invariant every figure: Figure {
+      if is_certain(ours, figure) {
+        times(left.ours, figure) == times(ours[..done], figure)
+          and times(left.theirs, figure) == times(theirs, figure)
+      }
+    }
+
+    var is_explained = false
+    for reading in our.alternatives {
+      left.theirs = without(left.theirs, reading) else continue
+      is_explained = true
+      break
+    }
+
+    if not is_explained { left.ours.push(our) }
+  }
+
+  left
+}
+
+// Equal figures go first, so that a guess never takes the counterpart of one that's certain.
+fn unmatched(ours: [Mention], theirs: [Mention]) -> Unmatched {
+  unequal = cancel_equal(ours, theirs)
+  left = cancel_alternatives(unequal.ours, unequal.theirs)
+  swapped = cancel_alternatives(left.theirs, left.ours)
+  Unmatched { ours: swapped.theirs, theirs: swapped.ours }
 }
 
 // What's wrong with `other`, when it's set beside `base`.
@@ -116,7 +145,7 @@ pub fn compare(base: Passage, other: Passage) -> Finding? {
     :blank => if other is :absent { :omission } else { none }
     :worded(ours) => {
       :worded(theirs) = other else return :omission
-      left = cancel_alternatives(cancel_equal(ours, theirs))
+      left = unmatched(ours, theirs)
       if left.ours.is_empty() and left.theirs.is_empty() { none } else { :mismatch(left) }
     }
   }

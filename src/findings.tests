@@ -27,6 +27,28 @@ test "the words before an amount don't make its marks matter" {
   expect difference("{english} {ours} tonnes", "{french} {theirs} tonnes") is none
 }
 
+test "marks don't matter in an amount that looks like a year, a day or an article" {
+  expect difference("in May 2000 tonnes", "en mai 2 000 tonnes") is none
+  expect difference("by 31 May, 2000 tonnes", "au 31 mai, 2 000 tonnes") is none
+  expect difference("in May 20 tonnes", "en mai 20,0 tonnes") is none
+  expect difference("this article 5 tonnes", "présent article 5,0 tonnes") is none
+  expect difference("this article 2.50 tonnes", "présent article 2,5 tonnes") is none
+  expect difference("in May 2000", "en 2000") == "May 2000 / 2000"
+}
+
+test "grouping by spaces doesn't make neighbors disagree" {
+  expect difference("article 5, 100,000 tonnes", "article 5 100 000 tonnes") is none
+  expect difference("100,000 200,000", "100 000 200 000") is none
+  expect difference("1,500\n200\n300,000", "1 500\n200\n300 000") is none
+  expect difference("0.125 100", "0,125 ; 100") is none
+  expect difference("100,000 300,000", "100 000 200 000") == "100,000; 300,000 / 100 000 200 000"
+}
+
+test "a dotted cross-reference isn't a decimal" {
+  expect difference("Article 9.10", "article 9.1") == "9.10 / 9.1"
+  expect difference("Article 9.10", "paragraphe 10 de l'article 9") is none
+}
+
 test "the same marks can be different numbers" {
   expect difference("1,500 tonnes", "1,500 tonnes") == "1,500 / 1,500"
 }

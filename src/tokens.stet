@@ -97,6 +97,15 @@ fn begins_with(tokens: [Token], words: [Token]) -> Bool {
   true
 }
 
+// Finds a phrase of a few tokens that `tokens` end with.
+pub fn Phrases.find_at_end<T: Copy>(self, tokens: [Token]) -> Found<T>? {
+  for size in reverse 1..min(tokens.size, 5) + 1 {
+    if @find(tokens.last_items(size)) is some(found) and found.size == size { return found }
+  }
+
+  none
+}
+
 // Finds the longest phrase that `tokens` begin with.
 pub fn Phrases.find<T: Copy>(self, tokens: [Token]) -> Found<T>? {
   first = try tokens.first()
