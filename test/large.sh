@@ -1,0 +1,30 @@
+#!/bin/sh
+# Aligns 2,000 articles and an annex of 1,500 paragraphs, with one omission and one wrong figure.
+set -e
+
+write_version() {
+  awk -v language="$1" -v mark="$2" 'BEGIN {
+    for (n = 0; n < 11500; n++) {
+      if (language == "fr" && n == 10700) continue
+      article = n < 10000 ? "Article " (int(n / 5) + 1) : (language == "fr" ? "Annexe" : "Annex")
+      label = n < 10000 ? n % 5 + 1 : n - 9999
+      units = (language == "fr" && n == 4321) ? 999 : n % 1000
+      printf "%s\t%d\t", article, label
+      for (word = 0; word < 5 + n * 7 % 60; word++) printf "word "
+      printf "%d%s%03d\n", n % 97 + 1, mark, units
+    }
+  }' > "$1.tsv"
+}
+
+write_version en ','
+write_version fr ' '
+code=0
+"$PROGRAM" -c "$(dirname "$0")/../example/conventions.json" -o table.tsv en.tsv fr.tsv \
+  > findings.txt || code=$?
+test $code = 1
+printf 'row 4322: figures differ\nrow 10701: missing from fr\n' > expected.txt
+grep '^row' findings.txt | diff expected.txt -
+
+# Each version can be cut back out of the table.
+tail -n +2 table.tsv | cut -f 2-4 | cmp en.tsv -
+tail -n +2 table.tsv | cut -f 5-7 | grep word | cmp fr.tsv -
