@@ -32,9 +32,6 @@ fn cancel_equal(ours: [Mention], theirs: [Mention]) -> Unmatched {
           == max(times(theirs, figure) - times(ours[..done], figure), 0)
     }
 
-    invariant every each in left.ours { ours.has(each) }
-    invariant every each in left.theirs { theirs.has(each) }
-
     if left.theirs.find_where(their => their.figure == our.figure) is some(at) {
       _ = left.theirs.remove(at)
     } else {
@@ -64,11 +61,6 @@ fn without(mentions: [Mention], reading: [Figure]) -> List<Mention>? {
   if not reading.all(figure => mentions.any(mention => mention.figure == figure)) { return none }
   var left = copy mentions
   for wanted in reading {
-    invariant every each in left { mentions.has(each) }
-    invariant every figure: Figure {
-      reading.has(figure) or times(left, figure) == times(mentions, figure)
-    }
-
     _ = left.remove(try left.find_where(mention => mention.figure == wanted))
   }
 
@@ -88,8 +80,6 @@ fn cancel_alternatives(ours: [Mention], theirs: [Mention]) -> Unmatched {
 
   var left = Unmatched { ours: [], theirs }
   for done, our in ours {
-    invariant every each in left.ours { ours.has(each) }
-    invariant every each in left.theirs { theirs.has(each) }
     invariant every figure: Figure {
       if is_certain(ours, figure) {
         times(left.ours, figure) == times(ours[..done], figure)

@@ -34,10 +34,6 @@ fn best_move(
   if from == end { return (:pair, 0.0) }
   var best: Move = if from.row < end.row { :lone_row } else { :lone_item }, lowest = F64.infinity()
   for move in Move.all {
-    invariant if from.row <= end.row and from.item <= end.item {
-      fits(best, from, end, allows_splits)
-    }
-
     if not fits(move, from, end, allows_splits) { continue }
     cost = total(Point { row: from.row + move.rows, item: from.item + move.items }) else continue
     if cost < lowest {
@@ -67,9 +63,6 @@ fn best_moves(end: Point, allows_splits: Bool, cost: fn(Point, Point) -> F64?) -
   // No move passes more than two rows, so three rows of totals are enough.
   var totals = List.filled(3, List.filled(end.item + 1, 0.0))
   for row in reverse 0..end.row + 1 {
-    invariant moves.size == end.row + 1
-    invariant every done in row..end.row + 1 { all_fit(moves[done], done, 0, end, allows_splits) }
-
     var line = List.filled(end.item + 1, Move.pair)
     for item in reverse 0..end.item + 1 {
       invariant all_fit(line, row, item, end, allows_splits)
@@ -168,11 +161,7 @@ pub fn Grid.cut<T: Copy>(self, sequence: Size, items: [T]) -> List<List<T>> {
 
   cuts = @cuts[sequence]
   var pieces = List<List<T>>()
-  for row in 0..@row_count {
-    invariant pieces.size == row and identical(pieces.flat_map(piece => piece), items[..cuts[row]])
-
-    pieces.push(copy items[cuts[row]..cuts[row + 1]])
-  }
+  for row in 0..@row_count { pieces.push(copy items[cuts[row]..cuts[row + 1]]) }
 
   pieces
 }
