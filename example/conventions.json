@@ -18,6 +18,11 @@
       "chapter": ["chapter", "chapters"],
       "annex": ["annex", "annexes"]
     },
+    "headings": {
+      "title": ["title"], "recitals": ["recitals"], "part": ["part"], "section": ["section"],
+      "appendix": ["appendix"], "protocol": ["protocol"], "signatures": ["signatures"]
+    },
+    "label_numbers": ["one", "two", "three", "four", "five", "six", "seven", "eight", "nine", "ten", "eleven", "twelve"],
     "list_words": ["and", "or", "to"]
   },
   "fr": {
@@ -39,6 +44,11 @@
       "chapter": ["chapitre", "chapitres"],
       "annex": ["annexe", "annexes"]
     },
+    "headings": {
+      "title": ["titre"], "recitals": ["considérants"], "part": ["partie"], "section": ["section"],
+      "appendix": ["appendice"], "protocol": ["protocole"], "signatures": ["signatures"]
+    },
+    "label_numbers": ["un", "deux", "trois", "quatre", "cinq", "six", "sept", "huit", "neuf", "dix", "onze", "douze"],
     "list_words": ["et", "ou", "à"],
     "ordinals": {"premier": 1, "1er": 1}
   },
@@ -61,6 +71,10 @@
       "chapter": ["capítulo", "capítulos"],
       "annex": ["anexo", "anexos"]
     },
+    "headings": {
+      "title": ["título"], "recitals": ["considerandos"], "part": ["parte"], "section": ["sección"],
+      "appendix": ["apéndice"], "protocol": ["protocolo"], "signatures": ["firmas"]
+    },
     "list_words": ["y", "o", "a"],
     "ordinals": {"primero": 1}
   },
@@ -82,6 +96,10 @@
       "chapter": ["Kapitel", "Kapitels"],
       "annex": ["Anlage", "Anlagen", "Anhang", "Anhangs"]
     },
+    "headings": {
+      "title": ["Titel"], "recitals": ["Erwägungsgründe"], "part": ["Teil"], "section": ["Abschnitt"],
+      "protocol": ["Protokoll"], "signatures": ["Unterschriften"]
+    },
     "list_words": ["und", "oder", "bis"]
   },
   "ru": {
@@ -101,6 +119,10 @@
       "preamble": ["преамбула"],
       "chapter": ["глава", "главы", "главе", "главой"],
       "annex": ["приложение", "приложения", "приложению", "приложением", "приложении"]
+    },
+    "headings": {
+      "title": ["название"], "part": ["часть"], "section": ["раздел"], "appendix": ["добавление"],
+      "protocol": ["протокол"], "signatures": ["подписи"]
     },
     "list_words": ["и", "или"],
     "alphabet": "абвгдежзиклмнопрстуфхцчшщэюя"
@@ -122,8 +144,15 @@
       "annex": ["المرفق"],
       "item": ["الفقرة الفرعية"]
     },
+    "headings": {
+      "title": ["العنوان"], "part": ["الجزء"], "chapter": ["الفصل"], "section": ["الفرع"],
+      "appendix": ["التذييل"], "protocol": ["البروتوكول"], "signatures": ["التوقيعات"]
+    },
     "list_words": ["و", "أو", "إلى"],
-    "ordinals": {"الأول": 1, "الأولى": 1, "الثاني": 2, "الثانية": 2},
+    "ordinals": {
+      "الأول": 1, "الأولى": 1, "الثاني": 2, "الثانية": 2,
+      "الثاني عشر": 12, "الثانية عشرة": 12
+    },
     "alphabet": "أبجدهوزحطيكلمنسعفصقرشتثخذضظغ",
     "insertions": ["مكررا"]
   },
@@ -145,6 +174,10 @@
       "preamble": ["序言"],
       "chapter": ["章"],
       "annex": ["附件"]
+    },
+    "headings": {
+      "title": ["标题"], "part": ["部分"], "section": ["节"], "appendix": ["附录"],
+      "protocol": ["议定书"], "signatures": ["签字"]
     },
     "list_words": ["、", "和", "或", "至"]
   }

@@ -1,8 +1,8 @@
 // Aligns the versions' articles, and then the paragraphs within each article.
+import ./article_keys
 import ./conventions { Conventions }
 import ./costs { Profile }
 import ./grid { Grid, Point }
-import ./labels
 import ./records { Article, Paragraph }
 
 pub data Version { language: Text, rules: Conventions, articles: List<Article> }
@@ -34,7 +34,7 @@ fn article_grid(versions: [Version]) -> Grid {
   }
 
   keys = versions.map(
-    version => version.articles.map(each => labels.article_key(each.label, version.rules))
+    version => version.articles.map(each => article_keys.key_of(each.label, version.rules))
   )
   lengths = versions.map(version => version.articles.map(each => length_of(each)))
   var articles = Grid.new()

@@ -60,8 +60,28 @@ test "nothing is paired across an article boundary, however well it fits" {
   expect layout(["1|1|80 77", "{other}|1|80 77"]) == "1=- -=1"
 }
 
-test "articles that have no number are paired by order and length" {
-  expect layout(["Title||30;Recitals||400;1||50", "Considérants||420;1||50"]) == "1=- 2=1 3=2"
+// Aligns a list of English article labels with a list in another language.
+fn paired(english: Str, code: Str, other: Str) -> Text {
+  versions = [("en", english), (code, other)].map(((language, list)) => {
+    version(language, list.split(';').map(label => "{label}||text").join("\n"))
+  })
+
+  rows_of(versions).join(" ")
+}
+
+test "articles that have no number are paired by their headings, and never by a guess" {
+  expect paired("Title;Recitals;1", "fr", "Considérants;1") == "1=- 2=1 3=2"
+  expect paired("Final Act", "fr", "Déclarations") == "1=- -=1"
+}
+
+test "labels that only look alike aren't paired" {
+  expect paired("Article One;Article Two;Article Three", "fr", "Article un;Article trois")
+    == "1=1 2=- 3=2"
+  expect paired("Article Forty;Article Fifty", "fr", "Article cinquante") == "1=- 2=- -=1"
+  expect paired("2;12", "ar", "المادة الثانية عشرة") == "1=- 2=1"
+  expect paired("2;22", "ar", "المادة الثانية والعشرون") == "1=- 2=- -=1"
+  expect paired(each("Part II", "Schedule II"), "fr", "Article 2") == "1=- -=1"
+  expect paired("5.1", "fr", "5 bis") == "1=- -=1"
 }
 
 test "a language that runs much longer is scaled" {

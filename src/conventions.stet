@@ -35,8 +35,12 @@ data Supplied {
   number_first: Bool = false,
   list_words: List<Text> = [],
   ordinals: Map<Text, u32> = Map(),
+  headings: Map<Text, List<Text>> = Map(),
+  label_numbers: List<Text> = [],
   alphabet: Text = "",
-  insertions: List<Text> = ["bis", "ter", "quater", "quinquies", "sexies", "septies", "octies"],
+  insertions: List<Text> = [
+    "bis", "ter", "quater", "quinquies", "sexies", "septies", "octies", "nonies", "decies",
+  ],
 }
 
 Supplied is Json
@@ -52,6 +56,8 @@ pub data Conventions {
   number_first: Bool,
   list_words: Phrases<Bool>,
   ordinals: Phrases<u32>,
+  headings: Phrases<Text>,
+  label_numbers: Phrases<Int>,
   alphabet: List<Text>,
   insertions: List<Text>,
 }
@@ -110,6 +116,15 @@ fn division_names(references: Map<Text, List<Text>>) -> Phrases<Division> {
   phrases(meanings)
 }
 
+fn heading_names(headings: Map<Text, List<Text>>) -> Phrases<Text> {
+  var meanings = List<(Text, Text)>()
+  for key, names in headings {
+    for name in names { meanings.push((name, key)) }
+  }
+
+  phrases(meanings)
+}
+
 fn check(supplied: Supplied) -> Conventions {
   decimal = only_token(supplied.decimal, :mark)
   grouping = supplied.grouping.map(mark => grouping_mark(mark))
@@ -128,6 +143,10 @@ fn check(supplied: Supplied) -> Conventions {
     number_first: supplied.number_first,
     list_words: phrases(supplied.list_words.map(word => (word, true))),
     ordinals: phrases(supplied.ordinals.map((word, number) => (word, number))),
+    headings: heading_names(supplied.headings),
+    label_numbers: phrases(
+      List.filled_by(supplied.label_numbers.size, at => (copy supplied.label_numbers[at], at + 1))
+    ),
     alphabet: supplied.alphabet.char_list().map(letter => only_token("{letter}", :word)),
     insertions: supplied.insertions.map(word => only_token(word, :word)),
   }

@@ -40,8 +40,7 @@ fn is_minus(words: [Token], at: Size) -> Bool {
   before = words.get(at - 1) else return true
   match before.kind {
     :digits => false
-    :word =>
-      words[at].gap != :joined or before.text.char_list().all(letter => tokens.is_unspaced(letter))
+    :word => words[at].gap != :joined or before.is_unspaced()
     :mark => words[at].gap != :joined or before.is_one_of(["(", "（", "["])
   }
 }

@@ -1,11 +1,16 @@
 // Reads labels as positions, so that (c), в), iii., 3 and 三 all mean the third.
-import ./conventions { Conventions, Division }
+import ./conventions { Conventions }
 import ./tokens { Found, Token }
 
 pub type Style = digits | spelled | letters
 
 // What one level of a label could mean, with the likeliest first: (i) is the first or the ninth.
 pub data Place { style: Style, readings: List<Int> } where readings.size > 0
+
+// The likeliest reading. Annexes may be lettered, but Article L is the fiftieth.
+pub fn Place.position(self, is_article: Bool) -> Int {
+  if is_article and @readings is [_, roman] and roman >= 50 { roman } else { @readings[0] }
+}
 
 const roman_numerals: List<(Text, Int)> = [
   ("m", 1000),
@@ -36,7 +41,7 @@ fn roman_value(word: Str) -> Int? {
 }
 
 // Latin letters count in every language, and go on after (z) with (aa) and (bb).
-fn letter_value(word: Str, rules: Conventions) -> Int? {
+pub fn letter_value(word: Str, rules: Conventions) -> Int? {
   if rules.alphabet.find_where(letter => letter == word) is some(index) { return index + 1 }
   first = try word.get(0)
   if first is not 'a'..='z' or word.size > 2 or word.bytes.last() != first { return none }
@@ -53,6 +58,7 @@ fn read_han(tokens: [Token]) -> Found<Int>? {
       total += max(digit, 1) * (if token.text == "十" { 10 } else { 100 })
       digit = 0
     } else {
+      if digit > 0 { break }
       digit = han_digits.find(token.text) else break
     }
 
@@ -76,7 +82,11 @@ pub fn read_place(tokens: [Token], rules: Conventions) -> Found<Place>? {
     return Found { value: Place { style: :digits, readings: [try token.text.to_int()] }, size: 1 }
   }
 
-  var readings = [roman_value(token.text), letter_value(token.text, rules)].filter_map(each => each)
+  roman = roman_value(token.text)
+
+  // As doubled letters, II and XX would be the 35th and the 50th.
+  letter = if token.is_one_of(["ii", "xx"]) { none } else { letter_value(token.text, rules) }
+  var readings = [roman, letter].filter_map(each => each)
   if readings.is_empty() { return none }
 
   // Lists seldom reach 50, so (c) and (d) are likelier to be letters.
@@ -89,37 +99,28 @@ pub fn insertion_value(token: Token, rules: Conventions) -> Int? {
   rules.insertions.find(token.text).map(index => index + 1)
 }
 
-// "Annex II, 3(a)" names an annex, and has three places. Other words are ignored.
-pub data Label { divisions: List<Division>, places: List<Place> }
+// Chinese, Japanese and Korean mark an ordinal with a prefix, and name the division after it.
+pub fn is_ordinal_prefix(token: Token) -> Bool { token.is_one_of(["第", "제"]) }
 
-fn read_label(text: Str, rules: Conventions, is_heading: Bool) -> Label {
+// "Paragraph 3 bis (a)" has three places. Other words are ignored.
+pub fn paragraph_places(text: Str, rules: Conventions) -> List<Place> {
   words = tokens.split(text)
-  var label = Label { divisions: [], places: [] }, at = 0
+  var places = List<Place>(), at = 0
   while words.get(at) is some(word) {
     if rules.references.find(words[at..]) is some(name) {
-      label.divisions.push(name.value)
       at += name.size
     } else if insertion_value(word, rules) is some(position) {
-      label.places.push(Place { style: :spelled, readings: [position] })
+      places.push(Place { style: :spelled, readings: [position] })
       at += 1
     } else if read_place(words[at..], rules) is some(place) {
-      // A heading's small words, such as "y" and "di", aren't letters or Roman numerals.
-      is_small_word = place.value.style == :letters
-        and not word.is_capitalized
-        and words.get(at - 1)?.kind != :digits
-        and at + 1 < words.size
-      if not (is_heading and is_small_word) { label.places.push(place.value) }
+      places.push(place.value)
       at += place.size
     } else {
       at += 1
     }
   }
 
-  label
-}
-
-pub fn paragraph_places(text: Str, rules: Conventions) -> List<Place> {
-  read_label(text, rules, is_heading: false).places
+  places
 }
 
 // Whether two labels could mean the same at every level.
@@ -130,20 +131,4 @@ pub fn agree(ours: [Place], theirs: [Place]) -> Bool {
   }
 
   true
-}
-
-// What an article's label means in any language. "Article V", "5" and "第五条" have the same key.
-pub data ArticleKey { divisions: List<Division>, numbers: List<Int> }
-
-pub fn article_key(text: Str, rules: Conventions) -> ArticleKey {
-  label = read_label(text, rules, is_heading: true)
-  divisions = label.divisions.filter(division => division != :article)
-  var numbers = label.places.map(place => place.readings[0])
-
-  // Annexes may be lettered, but Article L is the fiftieth.
-  if divisions.is_empty() and label.places.first()?.readings is some([_, roman]) and roman >= 50 {
-    numbers[0] = roman
-  }
-
-  ArticleKey { divisions, numbers }
 }

@@ -22,8 +22,9 @@ fn is_next(tokens: [Token], texts: [Str]) -> Bool {
   tokens.first() is some(token) and token.is_one_of(texts)
 }
 
-// Chinese, Japanese and Korean mark an ordinal with a prefix, and name the division after it.
-fn has_ordinal_prefix(tokens: [Token]) -> Bool { is_next(tokens, ["第", "제"]) }
+fn has_ordinal_prefix(tokens: [Token]) -> Bool {
+  tokens.first() is some(token) and labels.is_ordinal_prefix(token)
+}
 
 fn read_citation(tokens: [Token], rules: Conventions) -> Citation? {
   is_opened = is_next(tokens, ["(", "（", "«", "“", "„", "\""])

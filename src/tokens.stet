@@ -12,10 +12,12 @@ pub data Token { kind: Kind, text: Text, gap: Gap, is_capitalized: Bool, start: 
 pub fn Token.is_one_of(self, texts: [Str]) -> Bool { texts.any(text => text == @text) }
 
 // In these scripts a word isn't set off from its neighbors, so each letter is a token.
-pub fn is_unspaced(letter: Char) -> Bool {
+fn is_unspaced(letter: Char) -> Bool {
   unicode.script(letter) is :han | :hiragana | :katakana | :hangul | :thai | :lao | :khmer
     | :myanmar
 }
+
+pub fn Token.is_unspaced(self) -> Bool { @text.char_list().all(letter => is_unspaced(letter)) }
 
 fn kind_of(char: Char) -> Kind {
   if unicode.is_digit(char) { return :digits }

@@ -1,0 +1,166 @@
+// Works out what an article's label means in any language. Articles are paired only if their keys
+// are equal, so a word that might change a label's meaning is never passed over.
+import ./conventions { Conventions }
+import ./labels { Place }
+import ./tokens { Found, Token }
+
+pub type Part =
+  | name(Text)
+  | number(Int)
+  | lettered(Int)  // 5(a)
+  | inserted(Int)  // 5a or 5 bis
+  | in_title(Int)  // Annex I, Table 2
+  | list_word      // 5 and 6
+
+// "Article V", "5" and "第五条" have the same key. A label that the conventions don't explain is
+// `unread`, and only matches one that has the very same words.
+pub type ArticleKey = known(List<Part>) | unread(Text)
+
+// The last thing in a label, apart from marks. A `leading_number` may be followed by its name.
+type Last = nothing | name | prefix | leading_number | number | title
+
+type Reader { parts: List<Part> = [], last: Last = :nothing, has_title: Bool = false }
+
+fn Reader.is_after_number(self) -> Bool { @last is :number | :leading_number }
+
+// A title's small words, such as "y", "di" and "L'", aren't letters or Roman numerals.
+fn is_small_word(words: [Token], at: Size) -> Bool {
+  next = words.get(at + 1) else return false
+  next.is_one_of(["'", "’"])
+    or (next.kind != :mark and not words[at].is_capitalized and words.get(at - 1)?.kind != :digits)
+}
+
+fn number_at(words: [Token], at: Size, rules: Conventions) -> Found<Place>? {
+  if rules.label_numbers.find(words[at..]) is some(word)
+      and word.size >= (rules.ordinals.find(words[at..])?.size else 0) {
+    return Found { value: Place { style: :spelled, readings: [word.value] }, size: word.size }
+  }
+
+  place = try labels.read_place(words[at..], rules)
+  if place.value.style == :letters and is_small_word(words, at) { none } else { place }
+}
+
+// Each of these reads one part at `at`, and returns how many tokens it took.
+fn Reader.add_name(edit self, words: [Token], at: Size, rules: Conventions) -> Size? {
+  division = rules.references.find(words[at..])
+  name = division.map(found => Found<Text> { value: found.value.name, size: found.size })
+    else try rules.headings.find(words[at..])
+  if @last == :leading_number and (rules.number_first or words[at - 1].kind != :mark) {
+    @parts.insert(@parts.size - 1, :name(name.value))
+    @last = :number
+    return name.size
+  }
+
+  // In "Article 9. Signatures", a heading's word is just the title.
+  if division is none and @last != :nothing and number_at(words, at + name.size, rules) is none {
+    return none
+  }
+
+  @parts.push(:name(name.value))
+  @last = :name
+  name.size
+}
+
+fn Reader.add_place(edit self, words: [Token], at: Size, rules: Conventions) -> Size? {
+  place = try number_at(words, at, rules)
+  style = place.value.style
+
+  // This is the rest of a number that the conventions don't have, as in "Twenty-One", or a title.
+  if style == :spelled and @last is not :nothing | :name | :prefix { return none }
+
+  if style == :letters and @is_after_number() {
+    letter = if words[at - 1].kind == :mark {
+      none
+    } else {
+      labels.letter_value(words[at].text, rules)
+    }
+
+    @parts.push(
+      if letter is some(value) { :inserted(value) } else { :lettered(place.value.readings[0]) }
+    )
+    @last = :number
+    return place.size
+  }
+
+  number = place.value.position(is_article: @parts.all(part => part == :name("article")))
+  @parts.push(if @last == :title { :in_title(number) } else { :number(number) })
+
+  // This is the "st" of "1st".
+  after = words[at + place.size..]
+  has_ending =
+    style == :digits and after.first()?.gap == :joined and labels.read_place(after, rules) is none
+  ending = if has_ending { rules.date_words.find(after)?.size else 0 } else { 0 }
+  is_ordinal = rules.number_first or style == :spelled or ending > 0
+  @last = if @last == :prefix or (@last != :name and is_ordinal) {
+    :leading_number
+  } else {
+    :number
+  }
+
+  place.size + ending
+}
+
+fn Reader.add_link(edit self, words: [Token], at: Size, rules: Conventions) -> Size? {
+  if labels.is_ordinal_prefix(words[at]) {
+    @last = :prefix
+    return 1
+  }
+
+  if not @is_after_number() { return none }
+  if labels.insertion_value(words[at], rules) is some(position) {
+    @parts.push(:inserted(position))
+    @last = :number
+    return 1
+  }
+
+  word = try rules.list_words.find(words[at..])
+  if words[at].gap == :joined or words.get(at + word.size)?.kind != :digits { return none }
+  @parts.push(:list_word)
+  @last = :name
+  word.size
+}
+
+// Whether the unknown word at `at` is plainly set off from the label, as a title is. Otherwise it
+// may be a part of the number, as in "Article Twenty One", "5 undecies" or "الثانية عشرة".
+fn Reader.begins_title(self, words: [Token], at: Size, rules: Conventions) -> Bool {
+  if @parts.all(part => part == :name("article")) { return false }
+  word = words[at]
+  is_hyphenated =
+    words[at - 1].is_one_of(["-", "‑"]) and words[at - 1].gap == :joined and word.gap == :joined
+  if words[at - 1].kind == :mark and not is_hyphenated { return true }
+  if not @is_after_number() { return false }
+  if word.gap == :wide or (word.gap == :space and word.is_unspaced()) { return true }
+
+  before = words[..if is_hyphenated { at - 1 } else { at }]
+  is_after_capitalized_word = before[before.size - 1].is_capitalized
+    and (rules.ordinals.find_at_end(before) is not none
+      or rules.label_numbers.find_at_end(before) is not none)
+  word.is_capitalized and not is_after_capitalized_word
+}
+
+// Reads a label's parts, or none if it has a word that can't be passed over. A title's other words
+// are, since they're translated, but its numbers and divisions count.
+fn read_parts(words: [Token], rules: Conventions) -> Reader? {
+  var reader = Reader {}, at: Size = 0
+  while words.get(at) is some(word) {
+    size = reader.add_link(words, at, rules)
+      else reader.add_name(words, at, rules)
+      else reader.add_place(words, at, rules)
+    if size is none and word.kind != :mark {
+      if not reader.has_title and not reader.begins_title(words, at, rules) { return none }
+      reader.has_title = true
+      reader.last = :title
+    }
+
+    at += size else 1
+  }
+
+  reader.parts.retain(part => part != :name("article"))
+  if reader.parts.is_empty() { none } else { reader }
+}
+
+pub fn key_of(label: Str, rules: Conventions) -> ArticleKey {
+  words = tokens.split(label)
+  reader = read_parts(words, rules) else return :unread(words.map(word => word.text).join(" "))
+  :known(reader.parts)
+}

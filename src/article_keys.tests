@@ -1,0 +1,79 @@
+import ./helpers { language }
+
+fn key(code: Str, text: Str) -> ArticleKey { key_of(text, language(code)) }
+
+test "an article has the same key in every language" {
+  expect key("fr", each("Article premier", "Art. 1er", "I")) == key("en", "1")
+  expect key("zh", "第一百一十二条") == key("en", "Article CXII")
+  expect key("ar", "المادة ٥٠") == key("en", "Article L")
+  expect key("de", "Artikel 5a") == key("en", "Article 5 bis")
+  expect key("ru", "Приложение В") == key("en", "Annex C")
+  expect key("es", "Artículo 9. Firma y ratificación") == key("en", "Article 9. Signature")
+}
+
+test "different articles have different keys" {
+  texts = [
+    "Preamble", "Signatures", "Article 1", "Article 1 bis", "Article 1 ter", "Article 11",
+    "Annex I", "Part I", "1.1", "1(a)", "1.10", "Articles 1 and 1", "Article 1, Annex 2",
+    "Annex 1, Article 2", "Annex I, Part A", "Annex I, Section A", "Annex I, Table 2",
+    "Annex I, Table 3", "Article 1 Annex", "*", "Article",
+  ]
+  expect Set.of(texts.map(text => key("en", text))).size == texts.size
+}
+
+test "headings and spelled numbers are read by the conventions" {
+  expect key("fr", "Article trois") == key("en", "Article Three")
+  expect key("ar", "المادة الثانية عشرة") == key("en", "12")
+  expect key("zh", "第二部分第五条") == key("en", "Part II, Article 5")
+  expect key("fr", "Considérants") == key("en", "Recitals")
+  expect key("es", "Artículos 5 y 6") == key("en", "Articles 5 and 6")
+}
+
+test "a title that's set off from the number is passed over" {
+  (code, text) = each(
+    ("en", "Article 1 Definitions"),
+    ("en", "ARTICLE I - DEFINITIONS"),
+    ("en", "1st Article: One Fund"),
+    ("en", "Article One (Signatures)"),
+    ("fr", "Article premier Définitions"),
+    ("fr", "Article 1. L'Assemblée d'un État Partie"),
+    ("ar", "المادة ١ - التعاريف"),
+    ("zh", "第一条 一般义务"),
+  )
+  expect key(code, text) == :known([:number(1)])
+}
+
+test "a word that may be a part of the number leaves the label unread" {
+  (code, text) = each(
+    ("en", "Article Forty"),
+    ("en", "Article One Hundred"),
+    ("en", "Annex Forty"),
+    ("en", "Schedule II"),
+    ("en", "Article 5 undecies"),
+    ("fr", "Article dix-sept"),
+    ("ar", "المادة الثانية والعشرون"),
+    ("ar", "المادة 5 مكررا ثانيا"),
+    ("zh", "第五条之二"),
+    ("zh", "第一二条"),
+    ("zh", "第一千条"),
+  )
+  expect key(code, text) is :unread(_)
+}
+
+test "an unread label matches only the same words" {
+  expect key("en", "Testimonium") == key("de", "TESTIMONIUM")
+  expect key("en", "Article Forty") != key("en", "Article Fifty")
+}
+
+test "every Roman numeral is its own article" {
+  hundreds = ["", "C", "CC", "CCC"]
+  tens = ["", "X", "XX", "XXX", "XL", "L", "LX", "LXX", "LXXX", "XC"]
+  units = ["", "I", "II", "III", "IV", "V", "VI", "VII", "VIII", "IX"]
+  rules = language("en")
+  for number in 1..400 {
+    label = "Article {hundreds[number / 100]}{tens[number / 10 % 10]}{units[number % 10]}"
+    expect key_of(label, rules) == :known([:number(number)])
+  }
+}
+
+test "any label can be read" (label: Text) { _ = key(each("fr", "zh"), label) }
