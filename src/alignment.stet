@@ -34,7 +34,7 @@ fn article_grid(versions: [Version]) -> Grid {
   }
 
   keys = versions.map(
-    version => version.articles.map(each => article_keys.key_of(each.label, version.rules))
+    version => article_keys.keys_of(version.articles.map(each => each.label), version.rules)
   )
   lengths = versions.map(version => version.articles.map(each => length_of(each)))
   var articles = Grid.new()

@@ -21,6 +21,10 @@ type Last = nothing | name | prefix | leading_number | number | title
 
 type Reader { parts: List<Part> = [], last: Last = :nothing, has_title: Bool = false }
 
+// The series that a version has lettered so far, such as its annexes, by the parts before the
+// letter.
+type Lettered = Set<List<Part>>
+
 fn Reader.is_after_number(self) -> Bool { @last is :number | :leading_number }
 
 // A title's small words, such as "y", "di" and "L'", aren't letters or Roman numerals.
@@ -61,7 +65,13 @@ fn Reader.add_name(edit self, words: [Token], at: Size, rules: Conventions) -> S
   name.size
 }
 
-fn Reader.add_place(edit self, words: [Token], at: Size, rules: Conventions) -> Size? {
+fn Reader.add_place(
+  edit self,
+  words: [Token],
+  at: Size,
+  rules: Conventions,
+  edit lettered: Lettered,
+) -> Size? {
   place = try number_at(words, at, rules)
   style = place.value.style
 
@@ -82,7 +92,17 @@ fn Reader.add_place(edit self, words: [Token], at: Size, rules: Conventions) -> 
     return place.size
   }
 
-  number = place.value.position(is_article: @parts.all(part => part == :name("article")))
+  var number = place.value.position(is_article: @parts.all(part => part == :name("article")))
+
+  // After Annex A, Annex I is the ninth.
+  if style == :letters
+      and @last != :title
+      and words[at].text.char_count() == 1
+      and labels.letter_value(words[at].text, rules) is some(letter) {
+    if place.value.readings.size == 1 { lettered.add(@parts) }
+    if lettered.has(@parts) { number = letter }
+  }
+
   @parts.push(if @last == :title { :in_title(number) } else { :number(number) })
 
   // This is the "st" of "1st".
@@ -140,12 +160,12 @@ fn Reader.begins_title(self, words: [Token], at: Size, rules: Conventions) -> Bo
 
 // Reads a label's parts, or none if it has a word that can't be passed over. A title's other words
 // are, since they're translated, but its numbers and divisions count.
-fn read_parts(words: [Token], rules: Conventions) -> Reader? {
+fn read_parts(words: [Token], rules: Conventions, edit lettered: Lettered) -> Reader? {
   var reader = Reader {}, at: Size = 0
   while words.get(at) is some(word) {
     size = reader.add_link(words, at, rules)
       else reader.add_name(words, at, rules)
-      else reader.add_place(words, at, rules)
+      else reader.add_place(words, at, rules, edit lettered)
     if size is none and word.kind != :mark {
       if not reader.has_title and not reader.begins_title(words, at, rules) { return none }
       reader.has_title = true
@@ -159,8 +179,53 @@ fn read_parts(words: [Token], rules: Conventions) -> Reader? {
   if reader.parts.is_empty() { none } else { reader }
 }
 
-pub fn key_of(label: Str, rules: Conventions) -> ArticleKey {
-  words = tokens.split(label)
-  reader = read_parts(words, rules) else return :unread(words.map(word => word.text).join(" "))
-  :known(reader.parts)
+// The unknown word that most of a version's numbered labels begin with, if there is one.
+fn usual_word(all: [List<Token>], rules: Conventions) -> Text? {
+  var counts = Map<Text, Int>(), numbered = 0
+  for words in all {
+    is_place = List.filled_by(words.size, at => labels.read_place(words[at..], rules) is not none)
+    if not is_place.has(true) { continue }
+    numbered += 1
+    for at, word in words {
+      if word.kind != :word or is_place[at] or labels.is_ordinal_prefix(word) { continue }
+      counts.increment(word.text)
+      break
+    }
+  }
+
+  counts.entry_list().first_where(entry => 2 * entry.value > numbered)?.key
+}
+
+// The conventions needn't give a word for "article". Then the version's usual word is taken for it.
+fn with_article_word(take rules: Conventions, all: [List<Token>]) -> Conventions {
+  if rules.references.has_meaning(:article) or rules.headings.has_meaning("article") {
+    return rules
+  }
+
+  word = usual_word(all, rules) else return rules
+
+  // This fails if the word is already some other heading, which it should stay.
+  rules.headings.add(word, "article") catch _ {}
+  rules
+}
+
+// The keys of one version's article labels, which are given in order.
+pub fn keys_of(texts: [Text], supplied: Conventions) -> List<ArticleKey> {
+  all = texts.map(text => tokens.split(text))
+  rules = with_article_word(supplied, all)
+  var lettered = Lettered(), readers = List<Reader?>()
+  for words in all { readers.push(read_parts(words, rules, edit lettered)) }
+
+  List.filled_by(all.size, at => {
+    // If only its title tells an article from its neighbor, the title can't be passed over.
+    if readers[at] is some(reader)
+        and not (reader.has_title
+          and [at - 1, at + 1].any(
+            next => readers.get(next) is some(some(other)) and other.parts == reader.parts
+          )) {
+      return ArticleKey.known(reader.parts)
+    }
+
+    :unread(all[at].map(word => word.text).join(" "))
+  })
 }

@@ -1,6 +1,7 @@
+import ./tokens { Phrases }
 import ./helpers { language }
 
-fn key(code: Str, text: Str) -> ArticleKey { key_of(text, language(code)) }
+fn key(code: Str, text: Str) -> ArticleKey { keys_of([text], language(code))[0] }
 
 test "an article has the same key in every language" {
   expect key("fr", each("Article premier", "Art. 1er", "I")) == key("en", "1")
@@ -72,8 +73,26 @@ test "every Roman numeral is its own article" {
   rules = language("en")
   for number in 1..400 {
     label = "Article {hundreds[number / 100]}{tens[number / 10 % 10]}{units[number % 10]}"
-    expect key_of(label, rules) == :known([:number(number)])
+    expect keys_of([label], rules) == [:known([:number(number)])]
   }
 }
 
 test "any label can be read" (label: Text) { _ = key(each("fr", "zh"), label) }
+
+test "a letter that's also a Roman numeral follows its series" {
+  lettered = keys_of(["Annex A", "Annex H", "Annex I", "Part I"], language("en"))
+  expect lettered == keys_of(["Annex 1", "Annex 8", "Annex 9", "Part 1"], language("en"))
+}
+
+test "a title counts if nothing else tells neighbors apart" {
+  keys = keys_of(["5", "5 Undecies", "Annex I: Fish", "Annex I: Crabs", "5. Scope"], language("en"))
+  expect keys.map(each => each is :unread(_)) == [false, true, true, true, false]
+}
+
+test "a version's usual word means article, if the conventions have no word for that" {
+  rules = Conventions { ..language("en"), references: Phrases.new() }
+  (first, second) = each(("Artykuł 1", "Artykuł 2"), ("第一条", "第二条"), ("1", "2"))
+  expect keys_of(["Wstęp", first, second, "Załącznik 1"], rules)
+    == [:unread("wstęp"), :known([:number(1)]), :known([:number(2)]), :unread("załącznik 1")]
+  expect keys_of(["Rule 1", "Rule 2"], language("en")) == [:unread("rule 1"), :unread("rule 2")]
+}

@@ -87,6 +87,10 @@ pub fn Phrases.add<T: Equal + Copy>(edit self, phrase: Str, take meaning: T) {
   @by_first.get_or_insert(first.text, []).push((words, meaning))
 }
 
+pub fn Phrases.has_meaning<T: Equal>(self, meaning: T) -> Bool {
+  @by_first.any((_, phrases) => phrases.any(phrase => phrase.1 == meaning))
+}
+
 // A word that's supplied with a capital needs one in the text, which tells "May" from "may".
 fn begins_with(tokens: [Token], words: [Token]) -> Bool {
   for at, word in words {
