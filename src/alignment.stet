@@ -1,8 +1,8 @@
 // Aligns the versions' articles, and then the paragraphs within each article.
-import ./article_keys
+import ./article_keys { ArticleKey }
 import ./conventions { Conventions }
 import ./costs { Profile }
-import ./grid { Grid, Point }
+import ./grid { ArticleGrid, Grid, Point }
 import ./records { Article, Paragraph }
 
 pub data Version { language: Text, rules: Conventions, articles: List<Article> }
@@ -13,7 +13,11 @@ pub type Column { pub readonly article: Article?, pub readonly cells: List<List<
   claim @cells.flat_map(cell => cell) == (if @article is some(own) { own.paragraphs } else { [] })
 
 // One article, with a column for each version.
-pub type Section { pub readonly row_count: Size, pub readonly columns: List<Column> }
+pub type Section {
+  pub readonly key: ArticleKey,
+  pub readonly row_count: Size,
+  pub readonly columns: List<Column>,
+}
   claim every column in @columns { column.cells.size == @row_count }
 
 fn paragraphs_of(article: Article?) -> List<Paragraph> {
@@ -26,43 +30,70 @@ fn length_of(article: Article) -> F64 {
 
 fn is_one_sided(from: Point, to: Point) -> Bool { from.row == to.row or from.item == to.item }
 
-// Articles share a row only if their labels mean the same. Lengths choose among those that do.
-fn article_grid(versions: [Version]) -> Grid {
-  claim result.cuts.size == versions.size
-  claim every at, cuts in result.cuts {
-    grid.has_no_split(cuts) and cuts.last() == versions[at].articles.size
-  }
+// What the labels of a version's articles mean.
+pub fn Version.keys(self) -> List<ArticleKey> {
+  claim result.size == @articles.size
 
-  keys = versions.map(
-    version => article_keys.keys_of(version.articles.map(each => each.label), version.rules)
-  )
+  article_keys.keys_of(@articles.map(article => article.label), @rules)
+}
+
+// Articles share a row only if their labels mean the same. Lengths choose among those that do.
+fn article_grid(versions: [Version], keys: [List<ArticleKey>]) -> ArticleGrid {
+  claim result.keys == keys
+
   lengths = versions.map(version => version.articles.map(each => length_of(each)))
-  var articles = Grid.new()
-  for added, version in versions {
-    articles.add(version.articles.size, false, (so_far, from, to) => {
+  var articles = ArticleGrid.new()
+  for added, added_keys in keys {
+    articles.add(added_keys, (so_far, from, to) => {
       if is_one_sided(from, to) { return costs.omission }
       earlier = try so_far.cuts.find_where(cuts => cuts[from.row] < cuts[to.row])
-      at = so_far.cuts[earlier][from.row]
-      if keys[earlier][at] != keys[added][from.item] { return none }
-      costs.of_lengths(lengths[earlier][at], lengths[added][from.item])
+      costs.of_lengths(lengths[earlier][so_far.cuts[earlier][from.row]], lengths[added][from.item])
     })
   }
 
   articles
 }
 
-// For each version, its article in each section.
-fn match_articles(versions: [Version]) -> List<List<Article?>> {
-  claim result.size == versions.size
-  claim every at, found in result {
-    found.size == result[0].size and found.filter_map(each => each) == versions[at].articles
+// The key of each section, and for each version, its article in each section.
+data Matched { keys: List<ArticleKey>, articles: List<List<Article?>> }
+
+// The key of each section, if it has an article.
+spec fn keys_where(keys: [ArticleKey], articles: [Article?]) -> [ArticleKey?] {
+  range_list(0, keys.size)
+    .map(at => if articles.get(at) is some(some(_)) { some(keys[at]) } else { none })
+}
+
+fn match_articles(versions: [Version], keys: [List<ArticleKey>]) -> Matched {
+  proved require keys.size == versions.size
+    and every at, version in versions { keys[at].size == version.articles.size }
+  claim result.articles.size == versions.size
+  claim every at, found in result.articles {
+    found.size == result.keys.size and found.filter_map(each => each) == versions[at].articles
   }
 
-  articles = article_grid(versions)
-  var matched = List<List<Article?>>()
-  for index, version in versions { matched.push(articles.cut_singly(index, version.articles)) }
+  claim every at, found in result.articles {
+    keys_where(result.keys, found).filter_map(each => each) == keys[at]
+  }
 
-  matched
+  rows = article_grid(versions, keys)
+  var articles = List<List<Article?>>()
+  for index, version in versions {
+    invariant articles.size == index
+    invariant every at, found in articles {
+      found.size == rows.row_keys.size and found.filter_map(each => each) == versions[at].articles
+    }
+
+    invariant every at, found in articles {
+      keys_where(rows.row_keys, found).filter_map(each => each) == keys[at]
+    }
+
+    found = rows.grid.cut_singly(index, version.articles)
+    own_keys = rows.grid.cut_singly(index, keys[index])
+    prove keys_where(rows.row_keys, found) == own_keys
+    articles.push(found)
+  }
+
+  Matched { keys: rows.row_keys, articles }
 }
 
 // How much longer the first version's wording runs than this one's. Articles with a split or an
@@ -98,15 +129,14 @@ fn row_cost(profiles: [List<Profile>], so_far: Grid, from: Point, to: Point) -> 
   total / F64(count)
 }
 
-fn align_paragraphs(articles: [Article?], profiles: [List<Profile>]) -> Section {
-  claim result.columns.size == articles.size
+fn align_paragraphs(key: ArticleKey, articles: [Article?], profiles: [List<Profile>]) -> Section {
+  claim result.key == key and result.columns.size == articles.size
   claim every at, column in result.columns { column.article == articles[at] }
 
   var rows = Grid.new()
   for article in articles {
     rows.add(
       paragraphs_of(article).size,
-      true,
       (so_far, from, to) => row_cost(profiles, so_far, from, to),
     )
   }
@@ -116,11 +146,19 @@ fn align_paragraphs(articles: [Article?], profiles: [List<Profile>]) -> Section 
     columns.push(Column { article, cells: rows.cut(index, paragraphs_of(article)) })
   }
 
-  Section { row_count: rows.row_count, columns }
+  Section { key, row_count: rows.row_count, columns }
 }
 
 spec fn articles_in(sections: [Section], version: Int) -> [Article?] {
   sections.map(section => section.columns.get(version)?.article)
+}
+
+spec fn keys_in(sections: [Section], version: Int) -> [ArticleKey?] {
+  sections.map(section => if section.columns.get(version)?.article is none {
+    none
+  } else {
+    some(section.key)
+  })
 }
 
 pub fn align(versions: [Version]) -> List<Section> {
@@ -132,13 +170,20 @@ pub fn align(versions: [Version]) -> List<Section> {
     articles_in(result, at).filter_map(each => each) == version.articles
   }
 
-  matched = match_articles(versions)
+  // And that section has the article's own key, so it has no article with any other.
+  claim every at, version in versions {
+    keys_in(result, at).filter_map(each => each) == version.keys()
+  }
+
+  Matched { keys, articles: matched } =
+    match_articles(versions, versions.map(version => version.keys()))
   scales = matched.map(articles => length_scale(matched[0], articles))
   var sections = List<Section>()
-  for section in 0..matched[0].size {
+  for section in 0..keys.size {
     invariant sections.size == section
     invariant every done, made in sections {
-      made.columns.size == versions.size
+      made.key == keys[done]
+        and made.columns.size == versions.size
         and every at, column in made.columns { column.article == matched[at][done] }
     }
 
@@ -147,9 +192,10 @@ pub fn align(versions: [Version]) -> List<Section> {
       costs.profiles(paragraphs_of(articles[index]), versions[index].rules, scales[index])
     })
 
-    sections.push(align_paragraphs(articles, profiles))
+    sections.push(align_paragraphs(keys[section], articles, profiles))
   }
 
   prove every at in 0..versions.size { articles_in(sections, at) == matched[at] }
+  prove every at in 0..versions.size { keys_in(sections, at) == keys_where(keys, matched[at]) }
   sections
 }

@@ -211,6 +211,8 @@ fn with_article_word(take rules: Conventions, all: [List<Token>]) -> Conventions
 
 // The keys of one version's article labels, which are given in order.
 pub fn keys_of(texts: [Text], supplied: Conventions) -> List<ArticleKey> {
+  claim result.size == texts.size
+
   all = texts.map(text => tokens.split(text))
   rules = with_article_word(supplied, all)
   var lettered = Lettered(), readers = List<Reader?>()

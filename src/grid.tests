@@ -29,7 +29,14 @@ fn lowest_cost(seed: u16, from: Point, end: Point, allows_splits: Bool) -> F64 {
 
 test "the path is as cheap as any" (rows: Few, items: Few, seed: u16, allows_splits: Bool) {
   end = Point { row: rows, item: items }
-  path = cheapest_path(end, allows_splits, (from, to) => scrambled_cost(seed, from, to))
+  key = ArticleKey.unread("same")
+  layout: Layout = if allows_splits {
+    :paragraphs
+  } else {
+    :articles(List.filled(rows, key), List.filled(items, key))
+  }
+
+  path = cheapest_path(end, layout, (from, to) => scrambled_cost(seed, from, to))
   var total = 0.0
   for at in 1..path.size {
     total += scrambled_cost(seed, path[at - 1], path[at]) else panic("a forbidden row was made")
@@ -40,17 +47,15 @@ test "the path is as cheap as any" (rows: Few, items: Few, seed: u16, allows_spl
 
 test "a later sequence can add rows between the earlier ones" {
   words = ["ac", "abc", "bd"]
-  var letters = Grid.new()
+  var letters = ArticleGrid.new()
   for word in words {
-    letters.add(word.size, false, (grid, from, to) => {
-      if from.row == to.row or from.item == to.item { return 1.0 }
-      for index, cuts in grid.cuts {
-        if words[index][cuts[from.row]..cuts[to.row]].has(word[from.item]) { return 0.0 }
-      }
-
-      none
+    keys = word.char_list().map(letter => ArticleKey.unread("{letter}"))
+    letters.add(keys, (_, from, to) => if from.row == to.row or from.item == to.item {
+      1.0
+    } else {
+      0.0
     })
   }
 
-  expect "{letters.cuts}" == "[[0, 1, 1, 2, 2], [0, 1, 2, 3, 3], [0, 0, 1, 1, 2]]"
+  expect "{letters.grid.cuts}" == "[[0, 1, 1, 2, 2], [0, 1, 2, 3, 3], [0, 0, 1, 1, 2]]"
 }
