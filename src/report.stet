@@ -81,6 +81,11 @@ fn describe_row(versions: [Version], section: Section, row: Size, number: Int) -
   if not lacking.is_empty() {
     opening = unicode.truncate(printable(columns[review.base].cells[row][0].wording), 50)
     text.add("row {number}: missing from {lacking.join(", ")}\n  {base}: \"{opening}\"\n")
+    if section.key is :unread(_) and columns.any(column => column.article is none) {
+      text.add(
+        "  This article's label wasn't understood. Check it, or add its words to the conventions.\n"
+      )
+    }
   }
 
   text
