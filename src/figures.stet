@@ -19,8 +19,15 @@ fn amount(value: Str) -> Figure { Figure { kind: :number, value } }
 fn cite(target: Target, written: Str) -> Mention {
   suffix = if target.insertion is some(position) { "+{position}" } else { "" }
   kind = Kind.reference(target.division)
-  var readings = target.place.readings.map(number => Figure { kind, value: "{number}{suffix}" })
-  figure = readings.remove(0)
+  position = target.place.position(is_article: target.division == :article)
+  figure = Figure { kind, value: "{position}{suffix}" }
+  var readings = List<Figure>()
+
+  // In a list, (i), (v) and (x) may be letters. Annex I is only ever the first.
+  if target.division == :item and target.place.readings is [roman, letter] and roman < letter < 26 {
+    readings.push(Figure { kind, value: "{letter}{suffix}" })
+  }
+
   if target.place.style == :digits {
     // "article 5, 30 days later" and "under this article 1500 tonnes" may end with amounts.
     if target.is_listed or target.place.readings[0] >= 1000 { readings.push(amount(figure.value)) }

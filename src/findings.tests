@@ -68,6 +68,21 @@ test "words that can be read two ways agree with either reading" {
   expect difference("point (i)", each("point 1", "point 9")) is none
 }
 
+test "a Roman numeral isn't taken for a letter outside a list" {
+  (english, french) = each(
+    ("Annex I", "annexe IX"),
+    ("Annex II", "annexe 35"),
+    ("Annex C", "annexe 100"),
+    ("article V", "article XXII"),
+    ("article XX", "article L"),
+    ("article L", "article 12"),
+    ("article 5i", "article 5 bis"),
+    ("point (c)", "point 100"),
+  )
+  expect difference(english, french) == "{english} / {french}"
+  expect difference("articles XX and L, Annex C", "articles 20 et 50, annexe 3") is none
+}
+
 test "the base is the first version that has wording" {
   worded = passage("en", "5")
   expect review([:absent, :blank, worded, worded])

@@ -52,7 +52,7 @@ fn read_insertion(tokens: [Token], division: Division, rules: Conventions) -> In
   letter = try read_citation(tokens, rules)
   is_item = letter.is_opened or (division == :paragraph and letter.is_closed)
   if token.gap != :joined or not letter.is_small_letter or is_item { return none }
-  letter.place.readings[0]
+  labels.letter_value(token.text, rules) else letter.place.readings[0]
 }
 
 // Adds the citation that comes next, and the levels that follow it in brackets.
