@@ -41,38 +41,6 @@ fn cite(target: Target, written: Str) -> Mention {
   Mention { figure, alternatives: readings.map(reading => List.filled(1, reading)), written }
 }
 
-// A dash that's joined to a word, or that follows a number, isn't a minus sign.
-fn is_minus(words: [Token], at: Size) -> Bool {
-  if not words[at].is_one_of(["-", "−", "–"]) or words.get(at + 1)?.gap != :joined { return false }
-  before = words.get(at - 1) else return true
-  match before.kind {
-    :digits => false
-    :word => words[at].gap != :joined or before.is_unspaced()
-    :mark => words[at].gap != :joined or before.is_one_of(["(", "（", "["])
-  }
-}
-
-fn read_number(words: [Token], at: Size, rules: Conventions) -> Found<Text>? {
-  if is_minus(words, at) {
-    number = try numbers.read(words[at + 1..], rules)
-    return Found { value: "-{number.value}", size: number.size + 1 }
-  }
-
-  // ½ and the ⁶ of 10⁶ are compared as they're written. The ² of km² belongs to its unit.
-  word = words[at]
-  if word.kind == :mark
-      and word.text.char_list().all(char => unicode.category(char) == :other_number) {
-    is_in_unit = word.gap == :joined and words.get(at - 1)?.kind == :word
-    return if is_in_unit { none } else { Found { value: word.text, size: 1 } }
-  }
-
-  // A decimal mark can begin a number, as in (.5), but not in "No.5".
-  is_after_opening =
-    words.get(at - 1) is some(before) and before.is_one_of(["(", "[", "$", "£", "€"])
-  if word.kind == :mark and word.gap == :joined and not is_after_opening { return none }
-  numbers.read(words[at..], rules)
-}
-
 fn quote(wording: Str, words: [Token], size: Size) -> Text {
   wording[words[0].start..words[size - 1].end]
 }
@@ -107,7 +75,7 @@ fn separate_amounts(pieces: [Str], rules: Conventions) -> List<Figure>? {
     words = tokens.split(piece)
     first = try words.first()
     if first.text.size > 1 and first.text.starts_with("0") { return none }
-    amounts.push(amount((try read_number(words, 0, rules)).value))
+    amounts.push(amount((try numbers.read_at(words, 0, rules)).value))
   }
 
   amounts
@@ -166,7 +134,11 @@ fn mention_dotted_reference(
 }
 
 pub fn find(wording: Str, rules: Conventions) -> List<Mention> {
-  words = tokens.split(wording)
+  find_in(wording, tokens.split(wording), rules)
+}
+
+// `words` are the wording's tokens, perhaps with its numbers cut or grouped in some other way.
+pub fn find_in(wording: Str, words: [Token], rules: Conventions) -> List<Mention> {
   var mentions = List<Mention>(), at: Size = 0
   while at < words.size {
     rest = words[at..]
@@ -180,7 +152,7 @@ pub fn find(wording: Str, rules: Conventions) -> List<Mention> {
         mention_date(date.value, quote(wording, rest, date.size), rest[..date.size], rules)
       )
       at += date.size
-    } else if read_number(words, at, rules) is some(number) {
+    } else if numbers.read_at(words, at, rules) is some(number) {
       mentions.push(
         mention_number(number.value, quote(wording, rest, number.size), words[..at], rules)
       )

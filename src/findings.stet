@@ -1,11 +1,14 @@
 // Decides what's missing from one row, and which of its figures disagree.
 import ./figures { Figure, Mention }
+import ./wording { Reading, Wording }
 
 // What one version has in a row. `blank` is a record with no wording.
-pub type Passage = absent | blank | worded(List<Mention>)
+pub type Passage = absent | blank | worded(Wording)
 
 // The mentions on each side that have no counterpart on the other.
 pub data Unmatched { ours: List<Mention>, theirs: List<Mention> }
+
+fn Unmatched.size(self) -> Int { @ours.size + @theirs.size }
 
 pub type Finding = omission | mismatch(Unmatched)
 
@@ -102,10 +105,39 @@ fn cancel_alternatives(ours: [Mention], theirs: [Mention]) -> Unmatched {
 
 // Equal figures go first, so that a guess never takes the counterpart of one that's certain.
 fn unmatched(ours: [Mention], theirs: [Mention]) -> Unmatched {
+  // A figure is only reported on a side that has it more often than the other does.
+  claim every our in result.ours { times(ours, our.figure) > times(theirs, our.figure) }
+  claim every their in result.theirs { times(theirs, their.figure) > times(ours, their.figure) }
+
+  // A figure that one side has more often is reported, unless its reading is in doubt.
+  claim every figure: Figure {
+    if is_certain(ours, figure)
+        and is_certain(theirs, figure)
+        and times(ours, figure) != times(theirs, figure) {
+      times(result.ours, figure) + times(result.theirs, figure) > 0
+    }
+  }
+
   unequal = cancel_equal(ours, theirs)
   left = cancel_alternatives(unequal.ours, unequal.theirs)
   swapped = cancel_alternatives(left.theirs, left.ours)
   Unmatched { ours: swapped.theirs, theirs: swapped.ours }
+}
+
+// The reading of two wordings that leaves least unmatched, and what it leaves.
+fn differences(ours: Wording, theirs: Wording) -> (Reading, Unmatched) {
+  claim result.1 == unmatched(result.0.ours, result.0.theirs)
+
+  var best = Reading { ours: ours.mentions, theirs: theirs.mentions }
+  var least = unmatched(best.ours, best.theirs)
+  if least.size() == 0 { return (best, least) }
+
+  for reading in wording.other_readings(ours, theirs) {
+    left = unmatched(reading.ours, reading.theirs)
+    if left.size() <= least.size() { (best, least) = (reading, left) }
+  }
+
+  (best, least)
 }
 
 // What's wrong with `other`, when it's set beside `base`.
@@ -113,21 +145,9 @@ pub fn compare(base: Passage, other: Passage) -> Finding? {
   claim (result == :omission)
     == ((base is :worded(_) and other is not :worded(_)) or (base is :blank and other is :absent))
 
-  // A figure is only reported on a side that has it more often than the other does.
-  claim if base is :worded(ours) and other is :worded(theirs) and result is some(:mismatch(left)) {
-    (every our in left.ours { times(ours, our.figure) > times(theirs, our.figure) })
-      and every their in left.theirs { times(theirs, their.figure) > times(ours, their.figure) }
-  }
-
-  // A figure that one side has more often is reported, unless its reading is in doubt.
-  claim every figure: Figure {
-    if base is :worded(ours)
-        and other is :worded(theirs)
-        and is_certain(ours, figure)
-        and is_certain(theirs, figure)
-        and times(ours, figure) != times(theirs, figure) {
-      result is some(:mismatch(left)) and times(left.ours, figure) + times(left.theirs, figure) > 0
-    }
+  claim if base is :worded(ours) and other is :worded(theirs) {
+    left = differences(ours, theirs).1
+    result == if left.size() == 0 { none } else { some(Finding.mismatch(left)) }
   }
 
   match base {
@@ -135,8 +155,8 @@ pub fn compare(base: Passage, other: Passage) -> Finding? {
     :blank => if other is :absent { :omission } else { none }
     :worded(ours) => {
       :worded(theirs) = other else return :omission
-      left = unmatched(ours, theirs)
-      if left.ours.is_empty() and left.theirs.is_empty() { none } else { :mismatch(left) }
+      left = differences(ours, theirs).1
+      if left.size() == 0 { none } else { :mismatch(left) }
     }
   }
 }

@@ -1,11 +1,14 @@
+import ./conventions { Conventions }
 import ./helpers { language }
 
-fn passage(code: Str, wording: Str) -> Passage { :worded(figures.find(wording, language(code))) }
+fn finding(ours: Str, our_rules: Conventions, theirs: Str, their_rules: Conventions) -> Finding? {
+  compare(:worded(Wording([ours], our_rules)), :worded(Wording([theirs], their_rules)))
+}
 
 // What's left on each side, as "English / French".
 fn difference(english: Str, french: Str) -> Text? {
   :mismatch(left) =
-    try compare(passage("en", english), passage("fr", french)) else return "omission"
+    try finding(english, language("en"), french, language("fr")) else return "omission"
   [left.ours, left.theirs].map(side => side.map(mention => mention.written).join("; ")).join(" / ")
 }
 
@@ -42,6 +45,16 @@ test "grouping by spaces doesn't make neighbors disagree" {
   expect difference("1,500\n200\n300,000", "1 500\n200\n300 000") is none
   expect difference("0.125 100", "0,125 ; 100") is none
   expect difference("100,000 300,000", "100 000 200 000") == "100,000; 300,000 / 100 000 200 000"
+}
+
+test "any number of space-grouped numbers may be neighbors" {
+  french = each("120 500 250 750 310 250", "120\u{202f}500 250\u{202f}750 310\u{202f}250")
+  expect difference("120,500 250,750 310,250", french) is none
+  expect difference("120,500 250,750 310,251", french) is not none
+}
+
+test "spaces that may lie between numbers don't hide a real difference" {
+  expect difference("12 500 and 13 600", "12 600 et 13 500") == "12 500; 13 600 / 12 600; 13 500"
 }
 
 test "a dotted cross-reference isn't a decimal" {
@@ -84,7 +97,8 @@ test "a Roman numeral isn't taken for a letter outside a list" {
 }
 
 test "the base is the first version that has wording" {
-  worded = passage("en", "5")
+  rules = language("en")
+  worded = Passage.worded(Wording(["5"], rules))
   expect review([:absent, :blank, worded, worded])
     == Review { base: 2, findings: [:omission, :omission, none, none] }
   expect review([:absent, :blank]) == Review { base: 1, findings: [:omission, none] }

@@ -1,5 +1,6 @@
 // Reads a number by a language's conventions. Its value is text, such as "1500.25", so that it's
 // exact at any size. Equal numbers have the same text.
+import unicode
 import ./conventions { Conventions }
 import ./tokens { Found, Token }
 
@@ -128,4 +129,37 @@ pub fn read(tokens: [Token], rules: Conventions) -> Found<Text>? {
 pub fn read_plain(tokens: [Token], rules: Conventions) -> Int? {
   number = try read(tokens, rules)
   if number.size == 1 { number.value.to_int() } else { none }
+}
+
+// A dash that's joined to a word, or that follows a number, isn't a minus sign.
+fn is_minus(words: [Token], at: Size) -> Bool {
+  if not words[at].is_one_of(["-", "−", "–"]) or words.get(at + 1)?.gap != :joined { return false }
+  before = words.get(at - 1) else return true
+  match before.kind {
+    :digits => false
+    :word => words[at].gap != :joined or before.is_unspaced()
+    :mark => words[at].gap != :joined or before.is_one_of(["(", "（", "["])
+  }
+}
+
+// Reads the number that begins at `at`, with its sign, if one can begin there.
+pub fn read_at(words: [Token], at: Size, rules: Conventions) -> Found<Text>? {
+  if is_minus(words, at) {
+    number = try read(words[at + 1..], rules)
+    return Found { value: "-{number.value}", size: number.size + 1 }
+  }
+
+  // ½ and the ⁶ of 10⁶ are compared as they're written. The ² of km² belongs to its unit.
+  word = words[at]
+  if word.kind == :mark
+      and word.text.char_list().all(char => unicode.category(char) == :other_number) {
+    is_in_unit = word.gap == :joined and words.get(at - 1)?.kind == :word
+    return if is_in_unit { none } else { Found { value: word.text, size: 1 } }
+  }
+
+  // A decimal mark can begin a number, as in (.5), but not in "No.5".
+  is_after_opening =
+    words.get(at - 1) is some(before) and before.is_one_of(["(", "[", "$", "£", "€"])
+  if word.kind == :mark and word.gap == :joined and not is_after_opening { return none }
+  read(words[at..], rules)
 }

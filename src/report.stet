@@ -4,6 +4,7 @@ import ./alignment { Column, Section, Version }
 import ./figures { Mention }
 import ./findings { Passage }
 import ./records { Paragraph }
+import ./wording { Wording }
 
 table Topic  | heading: Str {
   numbers    | "figures differ"
@@ -22,7 +23,7 @@ fn topic_of(mention: Mention) -> Topic {
 fn passage_of(cell: [Paragraph], version: Version) -> Passage {
   if cell.is_empty() { return :absent }
   if cell.all(paragraph => records.is_blank(paragraph.wording)) { return :blank }
-  :worded(cell.flat_map(paragraph => figures.find(paragraph.wording, version.rules)))
+  :worded(Wording(cell.map(paragraph => paragraph.wording), version.rules))
 }
 
 // Puts a treaty's text on one line, with nothing in it that a terminal would act on.

@@ -45,3 +45,8 @@ test "an article that's unpaired because its label wasn't understood says so" {
 
     """
 }
+
+test "no figure runs on from one piece of a split into the next" {
+  whole = version("en", "1|1|Pay by May. Then 20 ships sail.")
+  expect report_on([whole, version("en", "1|1|Pay by May\n1||20 ships sail.")]) == ""
+}
