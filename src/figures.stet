@@ -68,45 +68,10 @@ fn reading_without_marks(value: Str, before: [Token], rules: Conventions) -> Fig
   Figure { kind: :date, value: date.value }
 }
 
-// Reads each piece of a number as a number by itself, which a group such as 000 can't be.
-fn separate_amounts(pieces: [Str], rules: Conventions) -> List<Figure>? {
-  var amounts = List<Figure>()
-  for piece in pieces {
-    words = tokens.split(piece)
-    first = try words.first()
-    if first.text.size > 1 and first.text.starts_with("0") { return none }
-    amounts.push(amount((try numbers.read_at(words, 0, rules)).value))
-  }
-
-  amounts
-}
-
-// A space in a number may lie between two numbers, and so may each of its line breaks.
-fn separations(written: Str, rules: Conventions) -> List<List<Figure>> {
-  spaced = tokens.split(written).filter(word => word.gap == :space)
-
-  // No amount has more groups than this, and a long column of figures would be slow to cut at each.
-  var all = spaced.first_items(8)
-    .filter_map(word => separate_amounts([written[..word.start], written[word.start..]], rules))
-  if written.count("\n") > 1 and separate_amounts(written.lines(), rules) is some(amounts) {
-    all.push(amounts)
-  }
-
-  all
-}
-
 fn mention_number(value: Str, written: Str, before: [Token], rules: Conventions) -> Mention {
   if mention_dotted_reference(value, written, before, rules) is some(reference) { return reference }
   var alternatives = List<List<Figure>>()
   if reading_without_marks(value, before, rules) is some(figure) { alternatives.push([figure]) }
-  for amounts in separations(written, rules) {
-    if reading_without_marks(amounts[0].value, before, rules) is some(first) {
-      alternatives.push(List.filled(1, first) + amounts[1..])
-    }
-
-    alternatives.push(amounts)
-  }
-
   Mention { figure: amount(value), alternatives, written }
 }
 

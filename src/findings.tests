@@ -44,17 +44,27 @@ test "grouping by spaces doesn't make neighbors disagree" {
   expect difference("100,000 200,000", "100 000 200 000") is none
   expect difference("1,500\n200\n300,000", "1 500\n200\n300 000") is none
   expect difference("0.125 100", "0,125 ; 100") is none
-  expect difference("100,000 300,000", "100 000 200 000") == "100,000; 300,000 / 100 000 200 000"
+  expect difference("100,000 300,000", "100 000 200 000") == "300,000 / 200 000"
 }
 
 test "any number of space-grouped numbers may be neighbors" {
   french = each("120 500 250 750 310 250", "120\u{202f}500 250\u{202f}750 310\u{202f}250")
   expect difference("120,500 250,750 310,250", french) is none
-  expect difference("120,500 250,750 310,251", french) is not none
+  expect difference("120,500 250,750 310,251", french)?.replace("\u{202f}", " ")
+    == "310,251 / 310 250"
+}
+
+test "neighbors are cut apart whatever the order of the clauses" {
+  expect difference("310,250, 120,500 and 250,750", "120 500 250 750 310 250") is none
+  expect difference("100,200; 100; 200,300", "100 200 300 100 200") is none
+  expect difference("7, 1 000 2, 3,000 400", "3 000 400, 1.000 2, 7") is none
 }
 
 test "spaces that may lie between numbers don't hide a real difference" {
   expect difference("12 500 and 13 600", "12 600 et 13 500") == "12 500; 13 600 / 12 600; 13 500"
+  expect difference("120,500,250 750", "120\u{202f}500 250\u{202f}750") is not none
+  expect difference("500,000", "1 500 000") == "500,000 / 1 500 000"
+  expect difference("500,000,000", "1 500 000 000") == "500,000,000 / 1 500 000 000"
 }
 
 test "a dotted cross-reference isn't a decimal" {

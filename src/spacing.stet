@@ -125,3 +125,92 @@ pub fn cut_in_order(ours: [Piece], theirs: [Piece]) -> Cuts? {
 
   cuts
 }
+
+// The values of the numbers that are read if there's nothing else to go by.
+pub fn values(words: [Token], rules: Conventions) -> List<Text> {
+  numbers_in(words, rules).map(number => number.value)
+}
+
+// The cost of leaving a span with no counterpart, or none if that cut is too unlikely. So a slip
+// such as "1 500 000" for "500,000" is still quoted whole, and not as a stray 1.
+fn cost_of_leaving(pieces: [Piece], from: Size, span: Span) -> Int? {
+  piece = pieces[from]
+  size = span.end - from
+  is_likely = piece.usual == span or piece.run_size > 4 or (piece.run_size == 4 and size == 2)
+  if is_likely { 2 * size + 1 } else { none }
+}
+
+// A span that the search may take next, after `depth` others. `cost` includes theirs and its own.
+type Step { from: Size, span: Span, is_matched: Bool, cost: Int, depth: Size }
+
+// The steps from a piece, given how many of each value the other version has to spare.
+fn steps_from(
+  pieces: [Piece],
+  from: Size,
+  spare: Map<Text, Int>,
+  cost: Int,
+  depth: Size,
+) -> List<Step> {
+  pieces[from].spans.filter_map(span => {
+    if pieces[from].run_size == 1 { return Step { from, span, is_matched: false, cost, depth } }
+    is_matched = (spare.get(span.value) else 0) > 0
+    own_cost = if is_matched { 0 } else { try cost_of_leaving(pieces, from, span) }
+    Step { from, span, is_matched, cost: cost + own_cost, depth }
+  })
+}
+
+// For each piece, the least that the rest could cost if no spare value ever ran out.
+fn least_costs(pieces: [Piece], spare: Map<Text, Int>) -> List<Int?> {
+  var least = List<Int?>.filled(pieces.size + 1, some(0))
+  for from in reverse 0..pieces.size {
+    least[from] = steps_from(pieces, from, spare, 0, 0)
+      .filter_map(step => step.cost + (try least[step.span.end]))
+      .min()
+  }
+
+  least
+}
+
+// The search can take exponential time, so after this many extra steps it keeps the best so far.
+const most_extra_steps = 100_000
+
+// Cuts our runs so that as much as possible is among `theirs`, in any order. Their numbers stay
+// whole, since cutting both sides would make "12 500, 13 600" agree with "12 600, 13 500".
+pub fn cut_to_match(ours: [Piece], theirs: [Text]) -> List<Size> {
+  if ours.all(piece => piece.run_size == 1) { return [] }
+  var spare = Map<Text, Int>()
+  for value in theirs { spare.increment(value) }
+  for piece in ours {
+    if piece.run_size == 1 { spare.get_or_insert(piece.spans[0].value, 0) -= 1 }
+  }
+
+  least = least_costs(ours, spare)
+  var best = List<Size>(), lowest = Int.max_value()
+  var path = List<Step>(), pending = most_promising_last(steps_from(ours, 0, spare, 0, 0), least)
+  for _ in 0..ours.size + most_extra_steps {
+    (bound, step) = pending.pop() else break
+    if bound >= lowest { continue }
+    for undone in path.split_off(step.depth) {
+      if undone.is_matched { spare.increment(undone.span.value) }
+    }
+
+    if step.is_matched { spare.get_or_insert(step.span.value, 0) -= 1 }
+    path.push(step)
+    if step.span.end == ours.size {
+      (best, lowest) = (path.map(taken => ours[taken.from].start), step.cost)
+    } else {
+      pending.append(
+        most_promising_last(steps_from(ours, step.span.end, spare, step.cost, path.size), least)
+      )
+    }
+  }
+
+  best
+}
+
+// Each step that can lead to the end, with the least that it could cost. The longer wins a tie.
+fn most_promising_last(steps: [Step], least: [Int?]) -> List<(Int, Step)> {
+  steps
+    .filter_map(step => (step.cost + (try least[step.span.end]), copy step))
+    .sorted_by(each => (-each.0, each.1.span.end))
+}

@@ -24,6 +24,8 @@ pub fn Wording.new(paragraphs: [Text], rules: Conventions) -> Wording {
 
 fn Wording.pieces(self) -> List<Piece> { spacing.pieces(@text, @words, @rules) }
 
+fn Wording.values(self) -> List<Text> { spacing.values(@words, @rules) }
+
 fn Wording.cut(self, starts: [Size]) -> Wording {
   read_as(@text, spacing.widen(@words, starts), @rules)
 }
@@ -31,8 +33,20 @@ fn Wording.cut(self, starts: [Size]) -> Wording {
 // The mentions on each side, when both are read in some one way.
 pub data Reading { ours: List<Mention>, theirs: List<Mention> }
 
+// Cuts both wordings' runs of digits where that makes them agree.
+fn cut_alike(ours: Wording, theirs: Wording) -> (Wording, Wording) {
+  (our_pieces, their_pieces) = (ours.pieces(), theirs.pieces())
+  if spacing.cut_in_order(our_pieces, their_pieces) is some(cuts) {
+    return (ours.cut(cuts.ours), theirs.cut(cuts.theirs))
+  }
+
+  our_cut = ours.cut(spacing.cut_to_match(our_pieces, theirs.values()))
+  their_cut = theirs.cut(spacing.cut_to_match(their_pieces, our_cut.values()))
+  (our_cut, their_cut)
+}
+
 // The other ways to read two wordings, which differ only in where a space lies between numbers.
 pub fn other_readings(ours: Wording, theirs: Wording) -> List<Reading> {
-  cuts = spacing.cut_in_order(ours.pieces(), theirs.pieces()) else return []
-  [Reading { ours: ours.cut(cuts.ours).mentions, theirs: theirs.cut(cuts.theirs).mentions }]
+  (our_cut, their_cut) = cut_alike(ours, theirs)
+  [Reading { ours: our_cut.mentions, theirs: their_cut.mentions }]
 }
