@@ -69,7 +69,10 @@ fn read_named(fields: [Field], tokens: [Token], rules: Conventions) -> Found<Tex
 }
 
 fn read_numeric(fields: [Field; 3], tokens: [Token], rules: Conventions) -> Found<Text>? {
-  [_, mark, _, second_mark, _, ..] = tokens else return none
+  [_, mark, middle, second_mark, last, ..] = tokens else return none
+
+  // "1. 5. 2027" is a date, but "1.5. 2027" is a decimal at the end of a sentence.
+  if mark.gap != second_mark.gap or middle.gap != last.gap { return none }
   if mark.text != second_mark.text or not mark.is_one_of(["/", ".", "-"]) { return none }
   var date = Date {}
   for at, field in fields {

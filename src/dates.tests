@@ -13,6 +13,7 @@ test "a date has one value however it's written" {
     ("es", "1.º de mayo de 2027"),
     ("de", "1. Mai 2027"),
     ("de", "1.5.2027"),
+    ("de", "1. 5. 2027"),
     ("ru", "1 мая 2027 года"),
     ("ar", "١ أيار/مايو ٢٠٢٧"),
     ("zh", "2027年5月1日"),

@@ -39,6 +39,15 @@ test "marks don't matter in an amount that looks like a year, a day or an articl
   expect difference("in May 2000", "en 2000") == "May 2000 / 2000"
 }
 
+test "marks don't matter in an amount that comes before a month or a bracket" {
+  expect difference("quota: 2000 May: 300", "quota : 2 000 mai : 300") is none
+  expect difference("this article 1500 (20) tonnes", "présent article 1 500 (20) tonnes") is none
+}
+
+test "a decimal at the end of a sentence doesn't begin a date" {
+  expect difference("by 1.5. 2000 tonnes", "de 1,5. 2000 tonnes") is none
+}
+
 test "grouping by spaces doesn't make neighbors disagree" {
   expect difference("article 5, 100,000 tonnes", "article 5 100 000 tonnes") is none
   expect difference("100,000 200,000", "100 000 200 000") is none
@@ -57,6 +66,8 @@ test "any number of space-grouped numbers may be neighbors" {
 test "neighbors are cut apart whatever the order of the clauses" {
   expect difference("310,250, 120,500 and 250,750", "120 500 250 750 310 250") is none
   expect difference("100,200; 100; 200,300", "100 200 300 100 200") is none
+  expect difference("1.125 100 250.5 1,000; 7", "7 ; 1,125 100.250,5 1 000") is none
+  expect difference("article 5 100 250; 5 100 250", "5 100 250 ; article 5 100250") is none
   expect difference("7, 1 000 2, 3,000 400", "3 000 400, 1.000 2, 7") is none
 }
 

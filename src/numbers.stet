@@ -163,3 +163,25 @@ pub fn read_at(words: [Token], at: Size, rules: Conventions) -> Found<Text>? {
   if word.kind == :mark and word.gap == :joined and not is_after_opening { return none }
   read(words[at..], rules)
 }
+
+// Joins the groups of each number's whole part into one token, as if it had no grouping marks.
+pub fn without_grouping(words: [Token], rules: Conventions) -> List<Token> {
+  var plain = List<Token>(), at: Size = 0
+  while words.get(at) is some(first) {
+    var token = copy first
+    number = if first.kind == :digits { read_digits(words[at..], rules) } else { none }
+    end = at + (number?.size else max(unspaced_run(words[at..], rules).size, 1))
+    at += 1
+    while token.text.size < (number?.value.whole.size else 0) {
+      if words[at].kind == :digits { token.text.add(words[at].text) }
+      token.end = words[at].end
+      at += 1
+    }
+
+    plain.push(token)
+    plain.extend(words[at..end])
+    at = end
+  }
+
+  plain
+}

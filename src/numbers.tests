@@ -68,3 +68,8 @@ test "any number has its own value in every style" (
 
   expect value(style.code, written) == expected
 }
+
+test "taking the grouping out leaves decimals, codes and neighbors alone" {
+  words = without_grouping(tokens.split("2 000,125 100 250 et 1.500 200 et 4.10.2"), language("fr"))
+  expect words.map(word => word.text).join("|") == "2000|,|125|100|250|et|1500|200|et|4|.|10|.|2"
+}

@@ -9,7 +9,7 @@ pub data Span { value: Text, end: Size }
 
 // Digits that no space divides. `start` is a token's index. A `run` is a row of pieces with single
 // spaces between, and the `usual` span is the one that's read if there's nothing else to go by.
-pub data Piece { start: Size, run_size: Size, spans: List<Span>, usual: Span? }
+pub data Piece { value: Text, start: Size, run_size: Size, spans: List<Span>, usual: Span? }
 
 // No amount has more groups than this, and a long column of figures would be slow to join at each.
 const most_groups = 12
@@ -80,7 +80,13 @@ pub fn pieces(text: Str, words: [Token], rules: Conventions) -> List<Piece> {
       })
 
       if whole is some(span) { spans.push_unique(span) }
-      all.push(Piece { start: piece.start, run_size: run.size, spans, usual: whole })
+      all.push(Piece {
+        value: piece.value,
+        start: piece.start,
+        run_size: run.size,
+        spans,
+        usual: whole,
+      })
     }
   }
 
@@ -100,12 +106,15 @@ pub fn widen(words: [Token], starts: [Size]) -> List<Token> {
 // For each of two versions, the tokens at which its numbers begin.
 pub data Cuts { ours: List<Size>, theirs: List<Size> }
 
-// Finds a way to read both versions as the same numbers in the same order, if there is one.
-pub fn cut_in_order(ours: [Piece], theirs: [Piece]) -> Cuts? {
-  // Each pair of places up to which the two can agree, with the pair that comes before it.
-  var before = Map<(Size, Size), (Size, Size)>(), pending: List<(Size, Size)> = [(0, 0)]
+// A place among our pieces, and one among theirs.
+type Places = (Size, Size)
+
+// Finds a way to read what lies between two places as the same numbers in the same order.
+fn cut_between(ours: [Piece], theirs: [Piece], start: Places, end: Places) -> Cuts? {
+  // All the places up to which the two can agree, each with the one that comes before it.
+  var before = Map<Places, Places>(), pending: List<Places> = [start]
   while pending.pop() is some(at) {
-    if at.0 == ours.size or at.1 == theirs.size { continue }
+    if at.0 >= end.0 or at.1 >= end.1 { continue }
     for our in ours[at.0].spans {
       for their in theirs[at.1].spans {
         next = (our.end, their.end)
@@ -116,14 +125,52 @@ pub fn cut_in_order(ours: [Piece], theirs: [Piece]) -> Cuts? {
     }
   }
 
-  var cuts = Cuts { ours: [], theirs: [] }, at: (Size, Size) = (ours.size, theirs.size)
-  while at != (0, 0) {
+  var cuts = Cuts { ours: [], theirs: [] }, at = end
+  while at != start {
     at = try before.get(at)
     cuts.ours.push(ours[at.0].start)
     cuts.theirs.push(theirs[at.1].start)
   }
 
   cuts
+}
+
+// Finds a way to read both versions as the same numbers in the same order, if there is one.
+pub fn cut_in_order(ours: [Piece], theirs: [Piece]) -> Cuts? {
+  cut_between(ours, theirs, (0, 0), (ours.size, theirs.size))
+}
+
+// The first piece of each run that could be cut, by the run's digits other than 0.
+fn runs_by_digits(pieces: [Piece]) -> Map<List<u8>, List<Size>> {
+  var runs = Map<List<u8>, List<Size>>(), first: Size = 0
+  while pieces.get(first) is some(piece) {
+    run = pieces[first..first + piece.run_size]
+    digits = run.flat_map(each => each.value.bytes.filter(byte => byte is '1'..='9'))
+    if run.size > 1 { runs.get_or_insert(digits, []).push(first) }
+    first += run.size
+  }
+
+  runs
+}
+
+// Does the same for each of our runs and one of theirs, wherever a clause has moved it to.
+pub fn cut_like_runs(ours: [Piece], theirs: [Piece]) -> Cuts {
+  var all = Cuts { ours: [], theirs: [] }, their_runs = runs_by_digits(theirs)
+  for digits, firsts in runs_by_digits(ours) {
+    edit unused = their_runs.get(digits) else continue
+    for our in firsts {
+      for index, their in copy unused {
+        end = (our + ours[our].run_size, their + theirs[their].run_size)
+        cuts = cut_between(ours, theirs, (our, their), end) else continue
+        all.ours.extend(cuts.ours)
+        all.theirs.extend(cuts.theirs)
+        _ = unused.remove(index)
+        break
+      }
+    }
+  }
+
+  all
 }
 
 // The values of the numbers that are read if there's nothing else to go by.
@@ -181,7 +228,7 @@ pub fn cut_to_match(ours: [Piece], theirs: [Text]) -> List<Size> {
   var spare = Map<Text, Int>()
   for value in theirs { spare.increment(value) }
   for piece in ours {
-    if piece.run_size == 1 { spare.get_or_insert(piece.spans[0].value, 0) -= 1 }
+    if piece.run_size == 1 { spare.get_or_insert(piece.value, 0) -= 1 }
   }
 
   least = least_costs(ours, spare)

@@ -1,7 +1,10 @@
 // One version's wording in a row, and the other ways in which its numbers can be read.
 import ./conventions { Conventions }
+import ./dates
 import ./figures { Mention }
-import ./spacing { Piece }
+import ./numbers
+import ./references
+import ./spacing
 import ./tokens { Token }
 
 pub type Wording {
@@ -11,42 +14,75 @@ pub type Wording {
   pub readonly mentions: List<Mention>,
 }
 
-fn read_as(text: Str, take words: List<Token>, rules: Conventions) -> Wording {
+// No figure runs on from one piece of a split paragraph into the next.
+pub fn Wording.new(paragraphs: [Text], rules: Conventions) -> Wording {
+  text = paragraphs.join(" ¶ ")
+  words = tokens.split(text)
   mentions = figures.find_in(text, words, rules)
   Wording { text, rules, words, mentions }
 }
 
-// No figure runs on from one piece of a split paragraph into the next.
-pub fn Wording.new(paragraphs: [Text], rules: Conventions) -> Wording {
-  text = paragraphs.join(" ¶ ")
-  read_as(text, tokens.split(text), rules)
+// Cuts whatever could be a cross-reference or a date out of its run, as in "article 5 100 000".
+fn Wording.with_citations_apart(self) -> List<Token> {
+  apart = spacing.widen(@words, List.filled_by(@words.size, at => at))
+  var starts = List<Size>(), at: Size = 0
+  while at < apart.size {
+    size =
+      references.read(apart[at..], @rules)?.size else dates.read(apart[at..], @rules)?.size else 0
+    if size > 0 { starts.extend([at, at + size]) }
+    at += max(size, 1)
+  }
+
+  spacing.widen(@words, starts.filter(start => start < apart.size))
 }
 
-fn Wording.pieces(self) -> List<Piece> { spacing.pieces(@text, @words, @rules) }
+// The tokens of two wordings.
+data Words { ours: List<Token>, theirs: List<Token> }
 
-fn Wording.values(self) -> List<Text> { spacing.values(@words, @rules) }
+// Cuts both wordings' runs of digits where that makes them agree.
+fn cut_alike(ours: Wording, theirs: Wording, words: Words) -> Words {
+  our_pieces = spacing.pieces(ours.text, words.ours, ours.rules)
+  their_pieces = spacing.pieces(theirs.text, words.theirs, theirs.rules)
+  in_order = spacing.cut_in_order(our_pieces, their_pieces)
+  cuts = in_order else spacing.cut_like_runs(our_pieces, their_pieces)
+  var cut = Words {
+    ours: spacing.widen(words.ours, cuts.ours),
+    theirs: spacing.widen(words.theirs, cuts.theirs),
+  }
 
-fn Wording.cut(self, starts: [Size]) -> Wording {
-  read_as(@text, spacing.widen(@words, starts), @rules)
+  if in_order is none {
+    cut.ours = ours.cut_to_match(cut.ours, spacing.values(cut.theirs, theirs.rules))
+    cut.theirs = theirs.cut_to_match(cut.theirs, spacing.values(cut.ours, ours.rules))
+  }
+
+  cut
+}
+
+fn Wording.cut_to_match(self, words: [Token], values: [Text]) -> List<Token> {
+  spacing.widen(words, spacing.cut_to_match(spacing.pieces(@text, words, @rules), values))
 }
 
 // The mentions on each side, when both are read in some one way.
 pub data Reading { ours: List<Mention>, theirs: List<Mention> }
 
-// Cuts both wordings' runs of digits where that makes them agree.
-fn cut_alike(ours: Wording, theirs: Wording) -> (Wording, Wording) {
-  (our_pieces, their_pieces) = (ours.pieces(), theirs.pieces())
-  if spacing.cut_in_order(our_pieces, their_pieces) is some(cuts) {
-    return (ours.cut(cuts.ours), theirs.cut(cuts.theirs))
-  }
-
-  our_cut = ours.cut(spacing.cut_to_match(our_pieces, theirs.values()))
-  their_cut = theirs.cut(spacing.cut_to_match(their_pieces, our_cut.values()))
-  (our_cut, their_cut)
-}
-
-// The other ways to read two wordings, which differ only in where a space lies between numbers.
+// The other ways to read two wordings, with the likelier last. Grouping marks tell an amount from a
+// year or an article, as in "May 2,000", so they're also read as if neither had any.
 pub fn other_readings(ours: Wording, theirs: Wording) -> List<Reading> {
-  (our_cut, their_cut) = cut_alike(ours, theirs)
-  [Reading { ours: our_cut.mentions, theirs: their_cut.mentions }]
+  var starts: List<Words> = [
+    Words { ours: ours.with_citations_apart(), theirs: theirs.with_citations_apart() },
+    Words { ours: ours.words, theirs: theirs.words },
+  ]
+
+  starts.flat_map(words => {
+    cut = cut_alike(ours, theirs, words)
+    plain = Words {
+      ours: numbers.without_grouping(cut.ours, ours.rules),
+      theirs: numbers.without_grouping(cut.theirs, theirs.rules),
+    }
+
+    [plain, cut].map(each => Reading {
+      ours: figures.find_in(ours.text, each.ours, ours.rules),
+      theirs: figures.find_in(theirs.text, each.theirs, theirs.rules),
+    })
+  })
 }
