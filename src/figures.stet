@@ -1,18 +1,11 @@
 // Finds the numbers, dates and cross-references in a paragraph's wording.
 import unicode
-import ./conventions { Conventions, Division }
+import ./conventions { Conventions }
 import ./dates
+import ./mentions { Figure, Kind, Mention }
 import ./numbers
 import ./references { Target }
 import ./tokens { Found, Token }
-
-pub type Kind = number | date | reference(Division)
-
-// A figure is the same in every language, however it was written.
-pub data Figure { kind: Kind, value: Text }
-
-// `alternatives` are the less likely ways to read the words, each as one figure or several.
-pub data Mention { figure: Figure, alternatives: List<List<Figure>> = [], written: Text }
 
 fn amount(value: Str) -> Figure { Figure { kind: :number, value } }
 
@@ -38,7 +31,7 @@ fn cite(target: Target, written: Str) -> Mention {
     }
   }
 
-  Mention { figure, alternatives: readings.map(reading => List.filled(1, reading)), written }
+  Mention(figure, readings.map(reading => List.filled(1, reading)), written)
 }
 
 fn quote(wording: Str, words: [Token], size: Size) -> Text {
@@ -47,14 +40,14 @@ fn quote(wording: Str, words: [Token], size: Size) -> Text {
 
 // The end of a date may be an amount, as in "by 31 May, 2000 tonnes".
 fn mention_date(value: Str, written: Str, words: [Token], rules: Conventions) -> Mention {
-  var mention = Mention { figure: Figure { kind: :date, value }, written }
+  var guesses = List<List<Figure>>()
   last = words.size - 1
   if dates.read(words[..last], rules) is some(start)
       and numbers.read(words[last..], rules) is some(end) {
-    mention.alternatives.push([Figure { kind: :date, value: start.value }, amount(end.value)])
+    guesses.push([Figure { kind: :date, value: start.value }, amount(end.value)])
   }
 
-  mention
+  Mention(Figure { kind: :date, value }, guesses, written)
 }
 
 // What a number would have been taken for after these words, had it been written with no marks.
@@ -70,9 +63,9 @@ fn reading_without_marks(value: Str, before: [Token], rules: Conventions) -> Fig
 
 fn mention_number(value: Str, written: Str, before: [Token], rules: Conventions) -> Mention {
   if mention_dotted_reference(value, written, before, rules) is some(reference) { return reference }
-  var alternatives = List<List<Figure>>()
-  if reading_without_marks(value, before, rules) is some(figure) { alternatives.push([figure]) }
-  Mention { figure: amount(value), alternatives, written }
+  var guesses = List<List<Figure>>()
+  if reading_without_marks(value, before, rules) is some(figure) { guesses.push([figure]) }
+  Mention(amount(value), guesses, written)
 }
 
 // "Article 9.10" isn't article 9.1. It may be paragraph 10 of article 9, or else an amount.
@@ -91,11 +84,7 @@ fn mention_dotted_reference(
     Figure { kind, value: upper.text },
     Figure { kind: :reference(:paragraph), value: lower.text },
   ]
-  Mention {
-    figure: Figure { kind, value: "{upper.text}.{lower.text}" },
-    alternatives: [levels, [amount(value)]],
-    written,
-  }
+  Mention(Figure { kind, value: "{upper.text}.{lower.text}" }, [levels, [amount(value)]], written)
 }
 
 pub fn find(wording: Str, rules: Conventions) -> List<Mention> {
@@ -104,21 +93,21 @@ pub fn find(wording: Str, rules: Conventions) -> List<Mention> {
 
 // `words` are the wording's tokens, perhaps with its numbers cut or grouped in some other way.
 pub fn find_in(wording: Str, words: [Token], rules: Conventions) -> List<Mention> {
-  var mentions = List<Mention>(), at: Size = 0
+  var found = List<Mention>(), at: Size = 0
   while at < words.size {
     rest = words[at..]
     if references.read(rest, rules) is some(reference) {
       // A long list is quoted for each of its targets, so only its start is kept.
       written = unicode.truncate(quote(wording, rest, reference.size), 60)
-      for target in reference.value { mentions.push(cite(target, written)) }
+      for target in reference.value { found.push(cite(target, written)) }
       at += reference.size
     } else if dates.read(rest, rules) is some(date) {
-      mentions.push(
+      found.push(
         mention_date(date.value, quote(wording, rest, date.size), rest[..date.size], rules)
       )
       at += date.size
     } else if numbers.read_at(words, at, rules) is some(number) {
-      mentions.push(
+      found.push(
         mention_number(number.value, quote(wording, rest, number.size), words[..at], rules)
       )
       at += number.size
@@ -127,12 +116,5 @@ pub fn find_in(wording: Str, words: [Token], rules: Conventions) -> List<Mention
     }
   }
 
-  mentions
-}
-
-pub fn Figure.describe(self) -> Text {
-  match @kind {
-    :number | :date => @value
-    :reference(division) => "{division.name} {@value}"
-  }
+  found
 }

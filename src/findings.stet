@@ -1,5 +1,5 @@
 // Decides what's missing from one row, and which of its figures disagree.
-import ./figures { Figure, Mention }
+import ./mentions { Figure, Mention }
 import ./wording { Reading, Wording }
 
 // What one version has in a row. `blank` is a record with no wording.

@@ -1,8 +1,8 @@
 // Lists the findings for a person to read, by the table's row numbers.
 import unicode
 import ./alignment { Column, Section, Version }
-import ./figures { Mention }
 import ./findings { Passage }
+import ./mentions { Mention }
 import ./records { Paragraph }
 import ./wording { Wording }
 

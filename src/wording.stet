@@ -1,7 +1,8 @@
 // One version's wording in a row, and the other ways in which its numbers can be read.
 import ./conventions { Conventions }
 import ./dates
-import ./figures { Mention }
+import ./figures
+import ./mentions { Mention }
 import ./numbers
 import ./references
 import ./spacing

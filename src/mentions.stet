@@ -1,0 +1,106 @@
+// A figure as a wording mentions it. Each second reading can hide a disagreement, so this module
+// lists the ones that are allowed, and a mention can't be given any other.
+import ./conventions { Division }
+
+pub type Kind = number | date | reference(Division)
+
+// A figure is the same in every language, however it was written.
+pub data Figure { kind: Kind, value: Text }
+
+pub fn Figure.describe(self) -> Text {
+  match @kind {
+    :number | :date => @value
+    :reference(division) => "{division.name} {@value}"
+  }
+}
+
+// Whether `whole` is just these three, one after the other.
+fn is_joined(whole: Str, start: Str, middle: Str, end: Str) -> Bool {
+  whole.size == start.size + middle.size + end.size
+    and whole.starts_with(start)
+    and whole.bytes[start.size..].starts_with(middle)
+    and whole.ends_with(end)
+}
+
+// Whether `date` is `partial` with this day or year added, as 2000-05-31 is --05-31 with 2000.
+fn completes(date: Str, partial: Str, number: Str) -> Bool {
+  if partial.strip_prefix("--") is some(rest) { return is_joined(date, number, "-", rest) }
+  is_joined(date, partial, if number.size == 1 { "-0" } else { "-" }, number)
+}
+
+// Whether this is the year of 2000-05, or the day of --05-31.
+fn is_year_or_day(number: Str, date: Str) -> Bool {
+  if date.size != 7 { return false }
+  if not date.starts_with("--") { return date.bytes[..4] == number }
+  date.bytes[5..] == number or (date[5] == '0' and date.bytes[6..] == number)
+}
+
+// (i), (v) and (x) are also the 9th, 22nd and 24th letters.
+fn is_letter_of(roman: Str, letter: Str) -> Bool {
+  (roman == "1" and letter == "9")
+    or (roman == "5" and letter == "22")
+    or (roman == "10" and letter == "24")
+}
+
+fn may_stand_for(figure: Figure, other: Figure) -> Bool {
+  match (figure.kind, other.kind) {
+    // "this article 5.0 tonnes" and "in May 2,000 tonnes"
+    (:number, :reference(_)) => other.value == figure.value
+    (:number, :date) => is_year_or_day(figure.value, other.value)
+    // "article 5, 30 days later" and "this article 2.50 tonnes"
+    (:reference(_), :number) => other.value == figure.value
+      or (other.value.has('.') and is_joined(figure.value, other.value, "0", ""))
+    (:reference(:item), :reference(:paragraph)) => other.value == figure.value
+    (:reference(:item), :reference(:item)) => is_letter_of(figure.value, other.value)
+    else => false
+  }
+}
+
+fn may_divide_into(figure: Figure, first: Figure, second: Figure) -> Bool {
+  first.kind == figure.kind and match (figure.kind, second.kind) {
+    // "by 31 May, 2000 tonnes"
+    (:date, :number) => completes(figure.value, first.value, second.value)
+    // "Article 9.10"
+    (:reference(_), :reference(:paragraph)) =>
+      is_joined(figure.value, first.value, ".", second.value)
+    else => false
+  }
+}
+
+fn is_allowed(figure: Figure, reading: [Figure]) -> Bool {
+  match reading {
+    [other] => may_stand_for(figure, other)
+    [first, second] => may_divide_into(figure, first, second)
+    else => false
+  }
+}
+
+// What no second reading may do, whatever the list above comes to allow.
+pub spec fn is_harmless(figure: Figure, reading: [Figure]) -> Bool {
+  // It never makes a figure vanish, or turns one into a different one of its own kind, such as
+  // 1,500 into 1.5 or Annex I into Annex IX. Only an item may be a letter.
+  reading.size > 0
+    and (reading.size > 1 or reading[0].kind != figure.kind or figure.kind == :reference(:item))
+    // An amount is never several figures, and an article or an annex is never some other division.
+    and (figure.kind != :number or reading.size == 1)
+    and (figure.kind is not :reference(_)
+      or figure.kind == :reference(:item)
+      or reading[0].kind == figure.kind
+      or reading[0].kind == :number)
+}
+
+// `alternatives` are the less likely ways to read the words, each as one figure or two.
+pub type Mention {
+  pub readonly figure: Figure,
+  pub readonly alternatives: List<List<Figure>>,
+  pub readonly written: Text,
+}
+  claim every reading in @alternatives {
+    is_allowed(@figure, reading) and is_harmless(@figure, reading)
+  }
+
+// Keeps only the guesses that are allowed.
+pub fn Mention.new(take figure: Figure, guesses: [List<Figure>], written: Str) -> Mention {
+  alternatives = guesses.filter(guess => is_allowed(figure, guess))
+  Mention { figure, alternatives, written }
+}
