@@ -56,84 +56,170 @@ spec fn is_certain(mentions: [Mention], figure: Figure) -> Bool {
 fn without(mentions: [Mention], reading: [Figure]) -> List<Mention>? {
   claim if result is some(rest) {
     (every each in rest { mentions.has(each) }) and every figure: Figure {
-      reading.has(figure) or times(rest, figure) == times(mentions, figure)
+      times(rest, figure) == times(mentions, figure) - reading.count_of(figure)
     }
   }
 
   // This saves copying the list for most readings.
   if not reading.all(figure => mentions.any(mention => mention.figure == figure)) { return none }
   var left = copy mentions
-  for wanted in reading {
+  for done, wanted in reading {
+    invariant every figure: Figure {
+      times(left, figure) == times(mentions, figure) - reading[..done].count_of(figure)
+    }
+
     _ = left.remove(try left.find_where(mention => mention.figure == wanted))
   }
 
   left
 }
 
+// A mention that was let off, since the other side has the figures of this reading of it.
+pub data Excuse { mention: Mention, reading: List<Figure> }
+
+spec fn are_from(excuses: [Excuse], mentions: [Mention]) -> Bool {
+  every excuse in excuses {
+    mentions.has(excuse.mention) and excuse.mention.alternatives.has(excuse.reading)
+  }
+}
+
+// How often some excuses take a figure away, and how often they put it in another's place.
+spec fn taken(excuses: [Excuse], figure: Figure) -> Int {
+  excuses.count(excuse => excuse.mention.figure == figure)
+}
+
+spec fn given(excuses: [Excuse], figure: Figure) -> Int {
+  excuses.sum(excuse => excuse.reading.count_of(figure))
+}
+
+proof fn certain_is_never_excused(excuses: [Excuse], mentions: [Mention], figure: Figure) {
+  require are_from(excuses, mentions)
+  claim if is_certain(mentions, figure) {
+    taken(excuses, figure) == 0 and given(excuses, figure) == 0
+  }
+}
+
 // Cancels each of our mentions that can be read in some other way as some of theirs.
-fn cancel_alternatives(ours: [Mention], theirs: [Mention]) -> Unmatched {
-  claim every our in result.ours { ours.has(our) }
-  claim every their in result.theirs { theirs.has(their) }
+fn cancel_alternatives(ours: [Mention], theirs: [Mention]) -> (Unmatched, List<Excuse>) {
+  claim every our in result.0.ours { ours.has(our) }
+  claim every their in result.0.theirs { theirs.has(their) }
+  claim are_from(result.1, ours)
   claim every figure: Figure {
-    if is_certain(ours, figure) {
-      times(result.ours, figure) == times(ours, figure)
-        and times(result.theirs, figure) == times(theirs, figure)
-    }
+    times(result.0.ours, figure) == times(ours, figure) - taken(result.1, figure)
+      and times(result.0.theirs, figure) == times(theirs, figure) - given(result.1, figure)
   }
 
-  var left = Unmatched { ours: [], theirs }
+  var left = Unmatched { ours: [], theirs }, excuses = List<Excuse>()
   for done, our in ours {
+    invariant are_from(excuses, ours)
     invariant every figure: Figure {
-      if is_certain(ours, figure) {
-        times(left.ours, figure) == times(ours[..done], figure)
-          and times(left.theirs, figure) == times(theirs, figure)
-      }
+      times(left.ours, figure) == times(ours[..done], figure) - taken(excuses, figure)
+        and times(left.theirs, figure) == times(theirs, figure) - given(excuses, figure)
     }
 
-    var is_explained = false
-    for reading in our.alternatives {
-      left.theirs = without(left.theirs, reading) else continue
-      is_explained = true
-      break
+    if first_explained(our, left.theirs) is some((reading, rest)) {
+      excuses.push(Excuse { mention: our, reading })
+      left.theirs = rest
+    } else {
+      left.ours.push(our)
     }
-
-    if not is_explained { left.ours.push(our) }
   }
 
-  left
+  (left, excuses)
+}
+
+// The first other reading of a mention whose figures are all among `theirs`, and the rest of those.
+fn first_explained(mention: Mention, theirs: [Mention]) -> (List<Figure>, List<Mention>)? {
+  claim if result is some((reading, rest)) {
+    mention.alternatives.has(reading)
+      and (every each in rest { theirs.has(each) })
+      and every figure: Figure {
+        times(rest, figure) == times(theirs, figure) - reading.count_of(figure)
+      }
+  }
+
+  for reading in mention.alternatives {
+    if without(theirs, reading) is some(rest) { return (copy reading, rest) }
+  }
+
+  none
+}
+
+// What's left when two sides' mentions are paired off, and the second readings that it took.
+pub data Account { left: Unmatched, our_excuses: List<Excuse>, their_excuses: List<Excuse> }
+
+// How often a side has a figure, once its excused mentions are read anew and `left` is set aside.
+spec fn agreed(mentions: [Mention], left: [Mention], excuses: [Excuse], figure: Figure) -> Int {
+  times(mentions, figure) - times(left, figure) - taken(excuses, figure) + given(excuses, figure)
 }
 
 // Equal figures go first, so that a guess never takes the counterpart of one that's certain.
-fn unmatched(ours: [Mention], theirs: [Mention]) -> Unmatched {
+fn unmatched(ours: [Mention], theirs: [Mention]) -> Account {
   // A figure is only reported on a side that has it more often than the other does.
-  claim every our in result.ours { times(ours, our.figure) > times(theirs, our.figure) }
-  claim every their in result.theirs { times(theirs, their.figure) > times(ours, their.figure) }
+  claim every our in result.left.ours { times(ours, our.figure) > times(theirs, our.figure) }
+  claim every their in result.left.theirs {
+    times(theirs, their.figure) > times(ours, their.figure)
+  }
 
-  // A figure that one side has more often is reported, unless its reading is in doubt.
+  // All that isn't reported agrees exactly, when each mention is read in one of its allowed ways.
+  claim are_from(result.our_excuses, ours) and are_from(result.their_excuses, theirs)
+  claim every figure: Figure {
+    agreed(ours, result.left.ours, result.our_excuses, figure)
+        == agreed(theirs, result.left.theirs, result.their_excuses, figure)
+      and times(result.left.ours, figure) + taken(result.our_excuses, figure) <= times(ours, figure)
+      and times(result.left.theirs, figure) + taken(result.their_excuses, figure)
+        <= times(theirs, figure)
+  }
+
+  // So a figure that one side has more often is reported, unless its reading is in doubt.
   claim every figure: Figure {
     if is_certain(ours, figure)
         and is_certain(theirs, figure)
         and times(ours, figure) != times(theirs, figure) {
-      times(result.ours, figure) + times(result.theirs, figure) > 0
+      times(result.left.ours, figure) + times(result.left.theirs, figure) > 0
     }
   }
 
-  unequal = cancel_equal(ours, theirs)
-  left = cancel_alternatives(unequal.ours, unequal.theirs)
-  swapped = cancel_alternatives(left.theirs, left.ours)
-  Unmatched { ours: swapped.theirs, theirs: swapped.ours }
+  unequal = cancel_equal(surest_first(ours), surest_first(theirs))
+  (left, our_excuses) = cancel_alternatives(unequal.ours, unequal.theirs)
+  (swapped, their_excuses) = cancel_alternatives(left.theirs, left.ours)
+  prove every figure: Figure {
+    if is_certain(ours, figure) and is_certain(theirs, figure) {
+      taken(our_excuses, figure) == 0
+        and given(our_excuses, figure) == 0
+        and taken(their_excuses, figure) == 0
+        and given(their_excuses, figure) == 0
+    }
+  } by {
+    certain_is_never_excused(our_excuses, ours, figure)
+    certain_is_never_excused(their_excuses, theirs, figure)
+  }
+
+  Account {
+    left: Unmatched { ours: swapped.theirs, theirs: swapped.ours },
+    our_excuses,
+    their_excuses,
+  }
+}
+
+// Of two mentions of one figure, the one that has another reading should be the one that's left.
+fn surest_first(mentions: [Mention]) -> List<Mention> {
+  claim every each in result { mentions.has(each) }
+  claim every figure: Figure { times(result, figure) == times(mentions, figure) }
+
+  mentions.sorted_by(mention => mention.alternatives.size)
 }
 
 // The reading of two wordings that leaves least unmatched, and what it leaves.
 fn differences(ours: Wording, theirs: Wording) -> (Reading, Unmatched) {
-  claim result.1 == unmatched(result.0.ours, result.0.theirs)
+  claim result.1 == unmatched(result.0.ours, result.0.theirs).left
 
   var best = Reading { ours: ours.mentions, theirs: theirs.mentions }
-  var least = unmatched(best.ours, best.theirs)
+  var least = unmatched(best.ours, best.theirs).left
   if least.size() == 0 { return (best, least) }
 
   for reading in wording.other_readings(ours, theirs) {
-    left = unmatched(reading.ours, reading.theirs)
+    left = unmatched(reading.ours, reading.theirs).left
     if left.size() <= least.size() { (best, least) = (reading, left) }
   }
 

@@ -36,6 +36,7 @@ test "marks don't matter in an amount that looks like a year, a day or an articl
   expect difference("in May 20 tonnes", "en mai 20,0 tonnes") is none
   expect difference("this article 5 tonnes", "présent article 5,0 tonnes") is none
   expect difference("this article 2.50 tonnes", "présent article 2,5 tonnes") is none
+  expect difference("in May 20.0 tonnes, or 20", "en mai 20 tonnes, ou 20") is none
   expect difference("in May 2000", "en 2000") == "May 2000 / 2000"
 }
 
