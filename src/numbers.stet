@@ -166,22 +166,36 @@ pub fn read_at(words: [Token], at: Size, rules: Conventions) -> Found<Text>? {
 
 // Joins the groups of each number's whole part into one token, as if it had no grouping marks.
 pub fn without_grouping(words: [Token], rules: Conventions) -> List<Token> {
+  claim tokens.unmarked(result) == tokens.unmarked(words)
+
   var plain = List<Token>(), at: Size = 0
   while words.get(at) is some(first) {
-    var token = copy first
+    invariant at <= words.size and tokens.unmarked(plain) == tokens.unmarked(words[..at])
+
     number = if first.kind == :digits { read_digits(words[at..], rules) } else { none }
     end = at + (number?.size else max(unspaced_run(words[at..], rules).size, 1))
-    at += 1
-    while token.text.size < (number?.value.whole.size else 0) {
-      if words[at].kind == :digits { token.text.add(words[at].text) }
-      token.end = words[at].end
-      at += 1
-    }
-
-    plain.push(token)
-    plain.extend(words[at..end])
+    whole = join_groups(words[at..end], number?.value.whole.size else 0)
+    plain.push(whole.value)
+    plain.extend(words[at + whole.size..end])
     at = end
   }
 
   plain
+}
+
+// Joins the first of some tokens to those after it, less their marks, until it has enough digits.
+fn join_groups(words: [Token], digit_count: Size) -> Found<Token> {
+  claim result.size <= words.size
+    and tokens.unmarked([result.value]) == tokens.unmarked(words[..result.size])
+
+  var token = copy words[0], size: Size = 1
+  while token.kind == :digits and token.text.size < digit_count {
+    invariant size <= words.size and tokens.unmarked([token]) == tokens.unmarked(words[..size])
+
+    if words[size].kind != :mark { token.text.add(words[size].text) }
+    token.end = words[size].end
+    size += 1
+  }
+
+  Found { value: token, size }
 }

@@ -95,8 +95,14 @@ pub fn pieces(text: Str, words: [Token], rules: Conventions) -> List<Piece> {
 
 // Makes the single space before each of these tokens too wide to lie inside a number.
 pub fn widen(words: [Token], starts: [Size]) -> List<Token> {
+  claim tokens.unmarked(result) == tokens.unmarked(words)
+
   var widened = copy words
   for start in starts {
+    invariant widened.size == words.size and every at, word in words {
+      widened[at].kind == word.kind and widened[at].text == word.text
+    }
+
     if widened[start].gap == :space { widened[start].gap = :wide }
   }
 
@@ -109,25 +115,126 @@ pub data Cuts { ours: List<Size>, theirs: List<Size> }
 // A place among our pieces, and one among theirs.
 type Places = (Size, Size)
 
-// Finds a way to read what lies between two places as the same numbers in the same order.
-fn cut_between(ours: [Piece], theirs: [Piece], start: Places, end: Places) -> Cuts? {
-  // All the places up to which the two can agree, each with the one that comes before it.
+// Whether both can go from one place to the next by reading the same number.
+spec fn is_shared(ours: [Piece], theirs: [Piece], from: Places, to: Places) -> Bool {
+  from.0 < ours.size and from.1 < theirs.size and any our in ours[from.0].spans {
+    any their in theirs[from.1].spans {
+      our.value == their.value and to.0 == our.end and to.1 == their.end
+    }
+  }
+}
+
+// Whether `way` reads what lies between two places as the same numbers in the same order.
+spec fn is_agreement(
+  ours: [Piece],
+  theirs: [Piece],
+  way: [Places],
+  start: Places,
+  end: Places,
+) -> Bool {
+  way.size > 0 and way[0] == start and way[way.size - 1] == end and every at in 0..way.size - 1 {
+    way[at].0 < end.0 and way[at].1 < end.1 and is_shared(ours, theirs, way[at], way[at + 1])
+  }
+}
+
+// Whether every place that can come after `from` has been found.
+spec fn is_explored(
+  ours: [Piece],
+  theirs: [Piece],
+  from: Places,
+  end: Places,
+  before: Map<Places, Places>,
+) -> Bool {
+  from.0 >= end.0 or from.1 >= end.1 or every to: Places {
+    if is_shared(ours, theirs, from, to) { before.has(to) }
+  }
+}
+
+// The places that can come after `from`.
+fn next_places(ours: [Piece], theirs: [Piece], from: Places) -> List<Places> {
+  claim every to: Places {
+    if is_shared(ours, theirs, from, to) { result.has(to) }
+  }
+
+  ours[from.0].spans.flat_map(our => {
+    theirs[from.1].spans
+      .filter(their => their.value == our.value)
+      .map(their => (our.end, their.end))
+  })
+}
+
+// All the places up to which the two can agree, each with the one that comes before it.
+fn explore(ours: [Piece], theirs: [Piece], start: Places, end: Places) -> Map<Places, Places> {
+  claim every at: Places {
+    if at == start or result.has(at) { is_explored(ours, theirs, at, end, result) }
+  }
+
   var before = Map<Places, Places>(), pending: List<Places> = [start]
-  while pending.pop() is some(at) {
-    if at.0 >= end.0 or at.1 >= end.1 { continue }
-    for our in ours[at.0].spans {
-      for their in theirs[at.1].spans {
-        next = (our.end, their.end)
-        if our.value != their.value or before.has(next) { continue }
-        before[next] = at
-        pending.push(next)
+  while pending.size > 0 {
+    invariant every each: Places {
+      if each == start or before.has(each) {
+        pending.has(each) or is_explored(ours, theirs, each, end, before)
       }
+    }
+
+    at = pending.remove(pending.size - 1)
+    if at.0 >= end.0 or at.1 >= end.1 { continue }
+    nexts = next_places(ours, theirs, at)
+    for done, next in nexts {
+      invariant every each in nexts[..done] { before.has(each) }
+      invariant every each: Places {
+        if each != at and (each == start or before.has(each)) {
+          pending.has(each) or is_explored(ours, theirs, each, end, before)
+        }
+      }
+
+      if before.has(next) { continue }
+      before[next] = at
+      pending.push(next)
     }
   }
 
+  before
+}
+
+proof fn explored_all_along(
+  ours: [Piece],
+  theirs: [Piece],
+  way: [Places],
+  start: Places,
+  end: Places,
+  before: Map<Places, Places>,
+  step: Int,
+) {
+  require is_agreement(ours, theirs, way, start, end), 0 <= step < way.size
+  require every at: Places {
+    if at == start or before.has(at) { is_explored(ours, theirs, at, end, before) }
+  }
+
+  claim way[step] == start or before.has(way[step])
+
+  if step > 0 {
+    explored_all_along(ours, theirs, way, start, end, before, step - 1)
+  }
+}
+
+// Finds a way to read what lies between two places as the same numbers in the same order.
+fn cut_between(ours: [Piece], theirs: [Piece], start: Places, end: Places) -> Cuts? {
+  claim every way: List<Places> {
+    if is_agreement(ours, theirs, way, start, end) { result is not none }
+  }
+
+  before = explore(ours, theirs, start, end)
+  prove every way: List<Places> {
+    if is_agreement(ours, theirs, way, start, end) { end == start or before.has(end) }
+  } by {
+    explored_all_along(ours, theirs, way, start, end, before, way.size - 1)
+  }
+
+  if end != start and not before.has(end) { return none }
   var cuts = Cuts { ours: [], theirs: [] }, at = end
   while at != start {
-    at = try before.get(at)
+    at = before.get(at) else panic("each place leads back to the start")
     cuts.ours.push(ours[at.0].start)
     cuts.theirs.push(theirs[at.1].start)
   }
@@ -137,6 +244,10 @@ fn cut_between(ours: [Piece], theirs: [Piece], start: Places, end: Places) -> Cu
 
 // Finds a way to read both versions as the same numbers in the same order, if there is one.
 pub fn cut_in_order(ours: [Piece], theirs: [Piece]) -> Cuts? {
+  claim every way: List<Places> {
+    if is_agreement(ours, theirs, way, (0, 0), (ours.size, theirs.size)) { result is not none }
+  }
+
   cut_between(ours, theirs, (0, 0), (ours.size, theirs.size))
 }
 

@@ -124,3 +124,8 @@ pub fn Phrases.find<T: Copy>(self, tokens: [Token]) -> Found<T>? {
 
   longest
 }
+
+// All the digits and letters of some tokens, in order.
+pub spec fn unmarked(words: [Token]) -> [u8] {
+  words.flat_map(word => if word.kind == :mark { [] } else { word.text.bytes })
+}

@@ -25,6 +25,8 @@ pub fn Wording.new(paragraphs: [Text], rules: Conventions) -> Wording {
 
 // Cuts whatever could be a cross-reference or a date out of its run, as in "article 5 100 000".
 fn Wording.with_citations_apart(self) -> List<Token> {
+  claim tokens.unmarked(result) == tokens.unmarked(@words)
+
   apart = spacing.widen(@words, List.filled_by(@words.size, at => at))
   var starts = List<Size>(), at: Size = 0
   while at < apart.size {
@@ -40,8 +42,16 @@ fn Wording.with_citations_apart(self) -> List<Token> {
 // The tokens of two wordings.
 data Words { ours: List<Token>, theirs: List<Token> }
 
+// Whether these have the two wordings' own digits and letters, in order, and no others.
+spec fn are_faithful(words: Words, ours: Wording, theirs: Wording) -> Bool {
+  tokens.unmarked(words.ours) == tokens.unmarked(ours.words)
+    and tokens.unmarked(words.theirs) == tokens.unmarked(theirs.words)
+}
+
 // Cuts both wordings' runs of digits where that makes them agree.
 fn cut_alike(ours: Wording, theirs: Wording, words: Words) -> Words {
+  claim if are_faithful(words, ours, theirs) { are_faithful(result, ours, theirs) }
+
   our_pieces = spacing.pieces(ours.text, words.ours, ours.rules)
   their_pieces = spacing.pieces(theirs.text, words.theirs, theirs.rules)
   in_order = spacing.cut_in_order(our_pieces, their_pieces)
@@ -60,30 +70,38 @@ fn cut_alike(ours: Wording, theirs: Wording, words: Words) -> Words {
 }
 
 fn Wording.cut_to_match(self, words: [Token], values: [Text]) -> List<Token> {
+  claim tokens.unmarked(result) == tokens.unmarked(words)
+
   spacing.widen(words, spacing.cut_to_match(spacing.pieces(@text, words, @rules), values))
+}
+
+// The other ways to cut and group two wordings' numbers, with the likelier last. Grouping marks
+// tell an amount from a year or an article, as in "May 2,000", so they're also read as if neither
+// had any.
+fn other_words(ours: Wording, theirs: Wording) -> List<Words> {
+  claim every words in result { are_faithful(words, ours, theirs) }
+
+  apart = Words { ours: ours.with_citations_apart(), theirs: theirs.with_citations_apart() }
+  var all = List<Words>()
+  for words in [apart, Words { ours: ours.words, theirs: theirs.words }] {
+    cut = cut_alike(ours, theirs, words)
+    all.push(Words {
+      ours: numbers.without_grouping(cut.ours, ours.rules),
+      theirs: numbers.without_grouping(cut.theirs, theirs.rules),
+    })
+
+    all.push(cut)
+  }
+
+  all
 }
 
 // The mentions on each side, when both are read in some one way.
 pub data Reading { ours: List<Mention>, theirs: List<Mention> }
 
-// The other ways to read two wordings, with the likelier last. Grouping marks tell an amount from a
-// year or an article, as in "May 2,000", so they're also read as if neither had any.
 pub fn other_readings(ours: Wording, theirs: Wording) -> List<Reading> {
-  var starts: List<Words> = [
-    Words { ours: ours.with_citations_apart(), theirs: theirs.with_citations_apart() },
-    Words { ours: ours.words, theirs: theirs.words },
-  ]
-
-  starts.flat_map(words => {
-    cut = cut_alike(ours, theirs, words)
-    plain = Words {
-      ours: numbers.without_grouping(cut.ours, ours.rules),
-      theirs: numbers.without_grouping(cut.theirs, theirs.rules),
-    }
-
-    [plain, cut].map(each => Reading {
-      ours: figures.find_in(ours.text, each.ours, ours.rules),
-      theirs: figures.find_in(theirs.text, each.theirs, theirs.rules),
-    })
+  other_words(ours, theirs).map(words => Reading {
+    ours: figures.find_in(ours.text, words.ours, ours.rules),
+    theirs: figures.find_in(theirs.text, words.theirs, theirs.rules),
   })
 }
