@@ -41,13 +41,44 @@ fn unspaced_run(tokens: [Token], rules: Conventions) -> [Token] {
   tokens[..size]
 }
 
+// Whether `run` is bare digits, or digits in groups of three with one kind of mark between.
+spec fn is_in_threes(run: [Token], mark: Str) -> Bool {
+  run.size % 2 == 1
+    and (run.size == 1 or (run[0].text.size <= 3 and not run[0].text.starts_with("0")))
+    and every at, token in run {
+      if at % 2 == 1 {
+        token.kind == :mark and token.text == mark
+      } else {
+        token.kind == :digits and (at == 0 or token.text.size == 3)
+      }
+    }
+}
+
+proof fn groups_are_the_digits(run: [Token]) {
+  require every token in run { token.kind != :word }
+  claim run.filter(token => token.kind == :digits).map(token => token.text).join("")
+    == tokens.unmarked(run)
+
+  if run.size > 0 { groups_are_the_digits(run[..run.size - 1]) }
+}
+
 // The digits of a run, if it's a whole number: 1234567, 1,234,567, 12,34,567 or 123,4567.
 fn ungrouped(run: [Token], rules: Conventions) -> Text? {
+  claim every any_mark: Text {
+    if is_in_threes(run, any_mark) { result is some(digits) and digits == tokens.unmarked(run) }
+  }
+
   [first, mark, ..] = run else return run[0].text
   if first.text.starts_with("0") { return none }
   if run.any(token => token.kind == :mark and token.text != mark.text) { return none }
 
   groups = run.filter(token => token.kind == :digits).map(token => token.text)
+  prove if (every token in run { token.kind != :word }) {
+    groups.join("") == tokens.unmarked(run)
+  } by {
+    groups_are_the_digits(run)
+  }
+
   sizes = groups.map(group => group.size)
   is_grouped = has_groups(sizes, 3, last: 3)
     or has_groups(sizes, 2, last: 3)
@@ -62,6 +93,26 @@ fn has_groups(sizes: [Int], width: Int, last: Int) -> Bool {
 
 // A last mark that could be either kind, as in 1,500, is what the conventions say that it is.
 fn read_run(run: [Token], rules: Conventions) -> Digits? {
+  // Whichever marks a language has, a whole number is just its digits.
+  claim every grouping: Text {
+    if grouping != rules.decimal and is_in_threes(run, grouping) {
+      result is some(number) and number.whole == tokens.unmarked(run) and number.fraction == ""
+    }
+  }
+
+  // And one with decimals is its digits on each side of the decimal mark.
+  claim every grouping: Text {
+    if grouping != rules.decimal
+        and run.size >= 3
+        and is_in_threes(run[..run.size - 2], grouping)
+        and run[run.size - 2].text == rules.decimal
+        and not run.any(token => token.kind != :mark and token.text == rules.decimal) {
+      result is some(number)
+        and number.whole == tokens.unmarked(run[..run.size - 2])
+        and number.fraction == run[run.size - 1].text
+    }
+  }
+
   if run.size == 1 { return Digits { whole: run[0].text, fraction: "" } }
 
   before = run[..run.size - 2]
