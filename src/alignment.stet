@@ -149,7 +149,12 @@ fn align_paragraphs(key: ArticleKey, articles: [Article?], profiles: [List<Profi
   Section { key, row_count: rows.row_count, columns }
 }
 
-spec fn articles_in(sections: [Section], version: Int) -> [Article?] {
+// The table and the findings both number their rows from 1, through all the sections.
+pub spec fn rows_before(sections: [Section], at: Int) -> Int {
+  sections[..at.clamp(0, sections.size)].sum(section => section.row_count)
+}
+
+pub spec fn articles_in(sections: [Section], version: Int) -> [Article?] {
   sections.map(section => section.columns.get(version)?.article)
 }
 

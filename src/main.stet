@@ -88,7 +88,7 @@ fn main() -> u8 {
   sections = alignment.align(versions)
   io.save_or_print(
     options.out.path(),
-    add => add(parallel_table.render(languages, sections)),
+    add => add(parallel_table.render(languages, parallel_table.body(sections))),
   ) catch e {
     return report_error(3, "the table wasn't written: {e.unquoted()}")
   }
