@@ -1,9 +1,10 @@
 // Lists the findings for a person to read, by the table's row numbers.
 import unicode
 import ./alignment { Column, Section, Version }
-import ./findings { Passage }
+import ./findings { Finding, Passage, Review, Unmatched }
 import ./mentions { Mention }
 import ./records { Paragraph }
+import ./texts { append, listed, shows }
 import ./wording { Wording }
 
 table Topic  | heading: Str {
@@ -20,10 +21,35 @@ fn topic_of(mention: Mention) -> Topic {
   }
 }
 
+pub spec fn is_worded(cell: [Paragraph]) -> Bool {
+  any paragraph in cell { not records.is_blank(paragraph.wording) }
+}
+
 fn passage_of(cell: [Paragraph], version: Version) -> Passage {
+  claim (result is :absent) == cell.is_empty() and (result is :worded(_)) == is_worded(cell)
+
   if cell.is_empty() { return :absent }
   if cell.all(paragraph => records.is_blank(paragraph.wording)) { return :blank }
   :worded(Wording(cell.map(paragraph => paragraph.wording), version.rules))
+}
+
+// A version lacks a row if it has no paragraph there, or no wording where another has some.
+pub spec fn lacks(section: Section, row: Int, version: Int) -> Bool {
+  0 <= row < section.row_count and 0 <= version < section.columns.size and {
+    cell = section.columns[version].cells[row]
+    cell.size == 0
+      or (not is_worded(cell) and any column in section.columns { is_worded(column.cells[row]) })
+  }
+}
+
+pub fn review_row(versions: [Version], section: Section, row: Size) -> Review {
+  proved require versions.size == section.columns.size and row < section.row_count
+  claim result.findings.size == versions.size
+  claim every at, finding in result.findings { (finding == :omission) == lacks(section, row, at) }
+
+  findings.review(
+    List.filled_by(versions.size, at => passage_of(section.columns[at].cells[row], versions[at]))
+  )
 }
 
 // Puts a treaty's text on one line, with nothing in it that a terminal would act on.
@@ -44,49 +70,178 @@ fn location(version: Version, column: Column, row: Size) -> Text {
 }
 
 // Shows what was written, and how it was read if that's any different.
-fn quotation(mention: Mention) -> Text {
+pub fn quotation(mention: Mention) -> Text {
   written = printable(mention.written)
   reading = mention.figure.describe()
   if written == reading { "\"{written}\"" } else { "\"{written}\" [{reading}]" }
 }
 
-fn quotations(mentions: [Mention], topic: Topic) -> Text? {
+fn quotations(mentions: [Mention], topic: Topic) -> Text {
+  claim every mention in mentions {
+    if topic_of(mention) == topic { shows(result, quotation(mention)) }
+  }
+
   quoted = mentions.filter(mention => topic_of(mention) == topic).map(mention => quotation(mention))
-  if quoted.is_empty() { none } else { quoted.join(", ") }
+  if quoted.is_empty() { "no counterpart" } else { listed(quoted) }
 }
 
-fn describe_row(versions: [Version], section: Section, row: Size, number: Int) -> Text {
-  columns = section.columns
-  review = findings.review(
-    List.filled_by(versions.size, at => passage_of(columns[at].cells[row], versions[at]))
-  )
-  base = location(versions[review.base], columns[review.base], row)
-  var text = "", lacking = List<Text>()
-  for at, version in versions {
-    match review.findings[at] else continue {
-      :omission => {
-        remark = if columns[at].article is none { " (no such article)" } else { "" }
-        lacking.push("{printable(version.language)}{remark}")
-      }
-      :mismatch(left) => for topic in Topic.all {
-        ours = quotations(left.ours, topic)
-        theirs = quotations(left.theirs, topic)
-        if ours is none and theirs is none { continue }
-        text.add("row {number}: {topic.heading}\n")
-        text.add("  {base}: {ours else "no counterpart"}\n")
-        text.add("  {location(version, columns[at], row)}: {theirs else "no counterpart"}\n")
-      }
+// Whether `text` quotes each figure that these findings have.
+pub spec fn quotes_all(text: [u8], found: [Finding?]) -> Bool {
+  every finding in found {
+    if finding is some(:mismatch(left)) {
+      every mention in left.ours + left.theirs { shows(text, quotation(mention)) }
+    }
+  }
+}
+
+fn describe_mismatch(left: Unmatched, number: Int, base: Str, other: Str) -> Text {
+  claim every mention in left.ours + left.theirs { shows(result, quotation(mention)) }
+
+  mentions = left.ours + left.theirs
+  var text = ""
+  for done, topic in Topic.all {
+    invariant every mention in left.ours + left.theirs {
+      if Topic.all[..done].has(topic_of(mention)) { shows(text, quotation(mention)) }
+    }
+
+    if not mentions.any(mention => topic_of(mention) == topic) { continue }
+    append(edit text, "row {number}: {topic.heading}\n  {base}: ")
+    append(edit text, quotations(left.ours, topic))
+    append(edit text, "\n  {other}: ")
+    append(edit text, quotations(left.theirs, topic))
+    append(edit text, "\n")
+  }
+
+  text
+}
+
+fn name_of(version: Version, column: Column) -> Text {
+  remark = if column.article is none { " (no such article)" } else { "" }
+  "{printable(version.language)}{remark}"
+}
+
+pub spec fn omission_heading(number: Int) -> [u8] {
+  "row " + signed_decimal(number) + ": missing from "
+}
+
+// The line that names the versions that lack a row, or nothing if none does.
+fn omission_line(versions: [Version], section: Section, review: Review, number: Int) -> Text {
+  proved require versions.size == section.columns.size and review.findings.size == versions.size
+  claim if not review.findings.has(:omission) { result == "" }
+  claim every at, finding in review.findings {
+    if finding == :omission {
+      shows(result, omission_heading(number))
+        and shows(result, name_of(versions[at], section.columns[at]))
     }
   }
 
-  if not lacking.is_empty() {
-    opening = unicode.truncate(printable(columns[review.base].cells[row][0].wording), 50)
-    text.add("row {number}: missing from {lacking.join(", ")}\n  {base}: \"{opening}\"\n")
-    if section.key is :unread(_) and columns.any(column => column.article is none) {
-      text.add(
-        "  This article's label wasn't understood. Check it, or add its words to the conventions.\n"
-      )
+  var names = List<Text>(), line = ""
+  for at, finding in review.findings {
+    invariant if not review.findings.has(:omission) { names.is_empty() }
+    invariant every done, each in review.findings[..at] {
+      if each == :omission { names.has(name_of(versions[done], section.columns[done])) }
     }
+
+    if finding == :omission { names.push(name_of(versions[at], section.columns[at])) }
+  }
+
+  if names.is_empty() { return "" }
+  append(edit line, "row {number}: missing from ")
+  append(edit line, listed(names))
+  append(edit line, "\n")
+  line
+}
+
+// What helps a reader to find a row that some version lacks.
+fn omission_details(section: Section, row: Size, base: Size, location: Str) -> Text {
+  opening = unicode.truncate(printable(section.columns[base].cells[row][0].wording), 50)
+  is_unpaired = section.key is :unread(_) and section.columns.any(column => column.article is none)
+  advice =
+    "  This article's label wasn't understood. Check it, or add its words to the conventions.\n"
+  "  {location}: \"{opening}\"\n{if is_unpaired { advice } else { "" }}"
+}
+
+fn describe_row(
+  versions: [Version],
+  section: Section,
+  row: Size,
+  review: Review,
+  number: Int,
+) -> Text {
+  proved require versions.size == section.columns.size and review.findings.size == versions.size
+  claim if every finding in review.findings { finding is none } { result == "" }
+  claim every at, finding in review.findings {
+    if finding == :omission {
+      shows(result, omission_heading(number))
+        and shows(result, name_of(versions[at], section.columns[at]))
+    }
+  }
+
+  claim quotes_all(result, review.findings)
+
+  base = location(versions[review.base], section.columns[review.base], row)
+  var text = ""
+  for at, finding in review.findings {
+    invariant if every each in review.findings { each is none } { text == "" }
+    invariant quotes_all(text, review.findings[..at])
+
+    some(:mismatch(left)) = finding else continue
+    append(
+      edit text,
+      describe_mismatch(left, number, base, location(versions[at], section.columns[at], row)),
+    )
+  }
+
+  if review.findings.has(:omission) {
+    append(edit text, omission_line(versions, section, review, number))
+    append(edit text, omission_details(section, row, review.base, base))
+  }
+
+  text
+}
+
+// Whether `text` says of each of a section's rows that some version lacks it, if one does.
+pub spec fn reports_omissions(text: [u8], section: Section, rows_before: Int) -> Bool {
+  every row in 0..section.row_count {
+    every at in 0..section.columns.size {
+      if lacks(section, row, at) { shows(text, omission_heading(rows_before + row + 1)) }
+    }
+  }
+}
+
+fn describe_section(versions: [Version], section: Section, rows_before: Int) -> Text {
+  proved require versions.size == section.columns.size
+  claim reports_omissions(result, section, rows_before)
+  claim every row in 0..section.row_count {
+    quotes_all(result, review_row(versions, section, row).findings)
+  }
+
+  claim if every row in 0..section.row_count {
+    every finding in review_row(versions, section, row).findings { finding is none }
+  } {
+    result == ""
+  }
+
+  var text = ""
+  for row in 0..section.row_count {
+    invariant every done in 0..row {
+      every at in 0..section.columns.size {
+        if lacks(section, done, at) { shows(text, omission_heading(rows_before + done + 1)) }
+      }
+    }
+
+    invariant every done in 0..row {
+      quotes_all(text, review_row(versions, section, done).findings)
+    }
+
+    invariant if every done in 0..row {
+      every finding in review_row(versions, section, done).findings { finding is none }
+    } {
+      text == ""
+    }
+
+    review = review_row(versions, section, row)
+    append(edit text, describe_row(versions, section, row, review, rows_before + row + 1))
   }
 
   text
@@ -94,12 +249,34 @@ fn describe_row(versions: [Version], section: Section, row: Size, number: Int) -
 
 // The list is empty if there are no findings.
 pub fn render(versions: [Version], sections: [Section]) -> Text {
-  var text = "", number = 0
-  for section in sections {
-    for row in 0..section.row_count {
-      number += 1
-      text.add(describe_row(versions, section, row, number))
+  proved require every section in sections { section.columns.size == versions.size }
+  claim every at, section in sections {
+    reports_omissions(result, section, alignment.rows_before(sections, at))
+  }
+
+  claim every section in sections {
+    every row in 0..section.row_count {
+      quotes_all(result, review_row(versions, section, row).findings)
     }
+  }
+
+  claim if every section in sections {
+    every row in 0..section.row_count {
+      every finding in review_row(versions, section, row).findings { finding is none }
+    }
+  } {
+    result == ""
+  }
+
+  var text = "", rows_before = 0
+  for done, section in sections {
+    invariant rows_before == alignment.rows_before(sections, done)
+    invariant every at in 0..done {
+      reports_omissions(text, sections[at], alignment.rows_before(sections, at))
+    }
+
+    append(edit text, describe_section(versions, section, rows_before))
+    rows_before += section.row_count
   }
 
   text
