@@ -158,6 +158,14 @@ pub spec fn articles_in(sections: [Section], version: Int) -> [Article?] {
   sections.map(section => section.columns.get(version)?.article)
 }
 
+// Whether each of each version's articles is in one section, in its original order.
+pub spec fn keeps_articles(sections: [Section], versions: [Version]) -> Bool {
+  (every section in sections { section.columns.size == versions.size })
+    and every at, version in versions {
+      articles_in(sections, at).filter_map(each => each) == version.articles
+    }
+}
+
 spec fn keys_in(sections: [Section], version: Int) -> [ArticleKey?] {
   sections.map(section => if section.columns.get(version)?.article is none {
     none
@@ -168,14 +176,9 @@ spec fn keys_in(sections: [Section], version: Int) -> [ArticleKey?] {
 
 pub fn align(versions: [Version]) -> List<Section> {
   require versions.size > 0
-  claim every section in result { section.columns.size == versions.size }
+  claim keeps_articles(result, versions)
 
-  // Each of a version's articles is in one section, in its original order.
-  claim every at, version in versions {
-    articles_in(result, at).filter_map(each => each) == version.articles
-  }
-
-  // And that section has the article's own key, so it has no article with any other.
+  // An article's section has its key, so that section has no article with any other.
   claim every at, version in versions {
     keys_in(result, at).filter_map(each => each) == version.keys()
   }

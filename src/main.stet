@@ -75,7 +75,34 @@ fn report_error(exit_code: u8, message: Str) -> u8 {
   io.report(exit_code, "treaty-align: {system.unquoted_line(message)}")
 }
 
+fn write_table(out: Path, table: Str) { io.save_or_print(out, add => add(table)) }
+
+// The table is all that's written to a file, and never to one that was read.
+claim never uses files except [files.read, write_table]
+
+claim before write_table(out, _) {
+  every io.read(input, _) returned _ { io.is_same_file(input, out) returned false }
+}
+
+// It's the table of the versions that were read.
+claim before write_table(_, table) {
+  any alignment.align(versions) returned sections {
+    parallel_table.is_table_of(table, versions, sections)
+      and any read_versions(_) returned read { identical(read, versions) }
+  }
+}
+
 fn main() -> u8 {
+  // Unless there's an error, the table is written and all of the findings are printed.
+  claim if result < 2 { write_table returned _ }
+  claim if result < 2 {
+    any alignment.align(versions) returned sections {
+      any io.write_stdout(printed) returned _ {
+        printed == report.render(versions, sections) and (result == 0) == (printed.size == 0)
+      }
+    }
+  }
+
   options = cli.read<Options>("treaty-align") catch e { return cli.report(e) }
   versions = read_versions(options) catch e {
     return match e {
@@ -84,12 +111,8 @@ fn main() -> u8 {
     }
   }
 
-  languages = versions.map(version => version.language)
   sections = alignment.align(versions)
-  io.save_or_print(
-    options.out.path(),
-    add => add(parallel_table.render(languages, parallel_table.body(sections))),
-  ) catch e {
+  write_table(options.out.path(), parallel_table.render(versions, sections)) catch e {
     return report_error(3, "the table wasn't written: {e.unquoted()}")
   }
 

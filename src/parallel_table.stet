@@ -1,7 +1,7 @@
 // Writes the alignment as tab-delimited text. Each paragraph has a cell of its own, so a row with a
 // split takes more than one line, all with the same row number.
 import csv
-import ./alignment { Column, Section }
+import ./alignment { Column, Section, Version }
 import ./records { Article, Paragraph }
 
 // An article's label, a paragraph's label and its wording.
@@ -128,7 +128,7 @@ pub spec fn is_of_one_row(line: [Text], sections: [Section]) -> Bool {
   }
 }
 
-pub fn body(sections: [Section]) -> List<List<Text>> {
+fn body(sections: [Section]) -> List<List<Text>> {
   claim every line in result { line.size > 0 }
   claim every at: Size {
     if every section in sections { at < section.columns.size } {
@@ -167,7 +167,7 @@ pub spec fn reads_as(text: [u8], lines: [List<Text>]) -> Bool {
   }
 }
 
-pub fn render(languages: [Text], lines: [List<Text>]) -> Text {
+fn write(languages: [Text], lines: [List<Text>]) -> Text {
   proved require every line in lines { line.size > 0 }
   claim reads_as(result, lines)
 
@@ -189,4 +189,37 @@ pub fn render(languages: [Text], lines: [List<Text>]) -> Text {
   text = writer.take_text()
   proof csv.written_table_reads_back(text, table, '\t', false)
   text
+}
+
+// Whether `text` is a table that has each version's paragraphs once, in order and unchanged, and
+// whose every line is from one row of `sections`.
+pub spec fn is_table_of(text: [u8], versions: [Version], sections: [Section]) -> Bool {
+  any lines: List<List<Text>> {
+    reads_as(text, lines)
+      and (every line in lines { is_of_one_row(line, sections) })
+      and every at, version in versions {
+        read_down(lines, at) == version.articles.flat_map(each => in_article(each))
+      }
+  }
+}
+
+proof fn missing_articles_add_nothing(articles: [Article?]) {
+  claim articles.flat_map(each => in_article(each))
+    == articles.filter_map(each => each).flat_map(each => in_article(each))
+
+  if articles.size > 0 { missing_articles_add_nothing(articles[..articles.size - 1]) }
+}
+
+pub fn render(versions: [Version], sections: [Section]) -> Text {
+  proved require alignment.keeps_articles(sections, versions)
+  claim is_table_of(result, versions, sections)
+
+  lines = body(sections)
+  prove every at, version in versions {
+    read_down(lines, at) == version.articles.flat_map(each => in_article(each))
+  } by {
+    missing_articles_add_nothing(alignment.articles_in(sections, at))
+  }
+
+  write(versions.map(version => version.language), lines)
 }

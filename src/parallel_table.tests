@@ -4,7 +4,7 @@ import ./records { Article }
 
 test "a split takes two lines, and an omission leaves blanks" {
   versions = [version("en", "1|1|Yes. No.\n2||End"), version("fr", "I|1|Oui.\nI||\"Non\"")]
-  expect render(["en", "fr"], body(alignment.align(versions))).replace("\t", "|") == """
+  expect render(versions, alignment.align(versions)).replace("\t", "|") == """
     row|en article|en paragraph|en wording|fr article|fr paragraph|fr wording
     1|1|1|Yes. No.|I|1|Oui.
     1||||I||\"\"\"Non\"\"\"
@@ -18,7 +18,7 @@ test "each version can be read back from the table, untouched and in order" (
 ) {
   rules = language("en")
   versions = texts.map(articles => Version { language: "en", rules, articles })
-  lines = csv.rows(render(["a", "b", "c"], body(alignment.align(versions))), '\t')
+  lines = csv.rows(render(versions, alignment.align(versions)), '\t')
   for index, articles in texts {
     var expected = List<List<Text>>()
     for article in articles {
