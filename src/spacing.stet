@@ -93,7 +93,7 @@ pub fn pieces(text: Str, words: [Token], rules: Conventions) -> List<Piece> {
   all
 }
 
-// Makes the single space before each of these tokens too wide to lie inside a number.
+// Makes a single space between digits and each of these tokens too wide to lie inside a number.
 pub fn widen(words: [Token], starts: [Size]) -> List<Token> {
   claim tokens.unmarked(result) == tokens.unmarked(words)
 
@@ -103,7 +103,9 @@ pub fn widen(words: [Token], starts: [Size]) -> List<Token> {
       widened[at].kind == word.kind and widened[at].text == word.text
     }
 
-    if widened[start].gap == :space { widened[start].gap = :wide }
+    if words[start].gap == :space and words.get(start - 1)?.kind == :digits {
+      widened[start].gap = :wide
+    }
   }
 
   widened

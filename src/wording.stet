@@ -81,16 +81,23 @@ fn Wording.cut_to_match(self, words: [Token], values: [Text]) -> List<Token> {
 fn other_words(ours: Wording, theirs: Wording) -> List<Words> {
   claim every words in result { are_faithful(words, ours, theirs) }
 
-  apart = Words { ours: ours.with_citations_apart(), theirs: theirs.with_citations_apart() }
+  written = Words { ours: ours.words, theirs: theirs.words }
+  var starts: List<Words> = [
+    Words { ours: ours.with_citations_apart(), theirs: theirs.with_citations_apart() },
+  ]
+  starts.push_unique(written)
+
   var all = List<Words>()
-  for words in [apart, Words { ours: ours.words, theirs: theirs.words }] {
+  for words in starts {
     cut = cut_alike(ours, theirs, words)
-    all.push(Words {
+    plain = Words {
       ours: numbers.without_grouping(cut.ours, ours.rules),
       theirs: numbers.without_grouping(cut.theirs, theirs.rules),
-    })
+    }
 
-    all.push(cut)
+    // Most are just what's written, which has been compared already.
+    if plain != written { all.push_unique(plain) }
+    if cut != written { all.push_unique(cut) }
   }
 
   all
