@@ -1,4 +1,5 @@
 // These tests run the real main on a simulated machine.
+import csv
 import server/scenarios { CommandResult, check_all_or_nothing, read_file, run_command, write_file }
 import ./helpers { example_conventions }
 
@@ -68,5 +69,56 @@ test "whatever fails, the table is the old one or the new one" with scenarios {
   with_tool(() => {
     write_file("t", "old")
     check_all_or_nothing("-c c.json -o t en.tsv a.fr.tsv")
+  })
+}
+
+type Few = Int where 1 <= it <= 3
+data Record { article: Few, label: Few, wording: Text, amount: Few }
+type Records = List<Record> where it.size <= 6
+
+// This ends with a word, since blank lines at a record's end aren't part of it.
+fn wording_of(record: Record) -> Text {
+  record.wording.replace("\r", "\r\n") + " {record.amount} t"
+}
+
+fn fields_of(record: Record) -> List<Text> {
+  ["{record.article}", "{record.label}", wording_of(record)]
+}
+
+// This covers what the proofs leave out: reading the files, and the bytes that reach the disk.
+test "any files come back in the table, and each gap in it is printed" (files: [Records; 3])
+    with scenarios {
+  languages = ["en", "fr", "ru"]
+  with_tool(() => {
+    for at, file in files {
+      lines = file.map(
+        each => "{each.article}\t{each.label}\t" + wording_of(each).replace("\n", "\n\t\t")
+      )
+      write_file("{languages[at]}.tsv", lines.join("\n"))
+    }
+
+    result = run_command("-c c.json -o t en.tsv fr.tsv ru.tsv")
+    expect result.exit_code == Int(not result.stdout.is_empty())
+    lines = copy csv.rows(read_file("t") else panic("the table is missing"), '\t')[1..]
+    for at, file in files {
+      cells = lines.map(line => copy line[1 + 3 * at..4 + 3 * at]).filter(cell => cell[0] != "")
+      expect cells == file.map(each => fields_of(each))
+    }
+
+    var omissions = List<Text>()
+    for row in lines.chunks_by(line => copy line[0]) {
+      expect Set.of(
+        row.flat_map(line => [line[1], line[4], line[7]]).filter(label => label != "")
+      ).size == 1
+      lacking = [0, 1, 2].filter(at => row.all(line => line[1 + 3 * at] == ""))
+      if lacking.is_empty() { continue }
+      omissions.push("row {row[0][0]}: missing from {lacking.map(at => languages[at]).join(", ")}")
+    }
+
+    printed = result.stdout.replace(" (no such article)", "")
+    expect printed.lines()
+        .filter(line => line.starts_with("row ") and line.contains("missing"))
+        .join("\n")
+      == omissions.join("\n")
   })
 }

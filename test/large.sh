@@ -28,3 +28,23 @@ grep '^row' findings.txt | diff expected.txt -
 # Each version can be cut back out of the table.
 tail -n +2 table.tsv | cut -f 2-4 | cmp en.tsv -
 tail -n +2 table.tsv | cut -f 5-7 | grep word | cmp fr.tsv -
+
+# In one run of 5,000 space-grouped numbers, just the wrong one is reported.
+write_run() {
+  awk -v mark="$2" -v wrong="$3" 'BEGIN {
+    printf "1\t1\t"
+    for (n = 1; n <= 5000; n++) printf "%d%s%03d ", n * 37 % 900 + 100, mark, (n == wrong ? 999 : n % 997)
+  }' > "$1.tsv"
+}
+
+write_run en ',' 0
+write_run fr ' ' 2500
+code=0
+"$PROGRAM" -c "$(dirname "$0")/../example/conventions.json" -o table.tsv en.tsv fr.tsv \
+  > findings.txt || code=$?
+test $code = 1
+diff - findings.txt <<'END'
+row 1: figures differ
+  en 1, 1 (line 1): "800,506" [800506]
+  fr 1, 1 (line 1): "800 999" [800999]
+END
