@@ -163,6 +163,9 @@ fn Reader.begins_title(self, words: [Token], at: Size, rules: Conventions) -> Bo
 fn read_parts(words: [Token], rules: Conventions, edit lettered: Lettered) -> Reader? {
   var reader = Reader {}, at: Size = 0
   while words.get(at) is some(word) {
+    // Статья 5¹ is inserted after Статья 5, and ⑤ is a number of its own.
+    if word.is_number_sign() and not reader.has_title { return none }
+
     size = reader.add_link(words, at, rules)
       else reader.add_name(words, at, rules)
       else reader.add_place(words, at, rules, edit lettered)

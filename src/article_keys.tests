@@ -54,6 +54,7 @@ test "a word that may be a part of the number leaves the label unread" {
     ("fr", "Article dix-sept"),
     ("ar", "المادة الثانية والعشرون"),
     ("ar", "المادة 5 مكررا ثانيا"),
+    ("ru", "Статья 5¹"),
     ("zh", "第五条之二"),
     ("zh", "第一二条"),
     ("zh", "第一千条"),

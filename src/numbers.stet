@@ -1,6 +1,5 @@
 // Reads a number by a language's conventions. Its value is text, such as "1500.25", so that it's
 // exact at any size. Equal numbers have the same text.
-import unicode
 import ./conventions { Conventions }
 import ./tokens { Found, Token }
 
@@ -202,8 +201,7 @@ pub fn read_at(words: [Token], at: Size, rules: Conventions) -> Found<Text>? {
 
   // ½ and the ⁶ of 10⁶ are compared as they're written. The ² of km² belongs to its unit.
   word = words[at]
-  if word.kind == :mark
-      and word.text.char_list().all(char => unicode.category(char) == :other_number) {
+  if word.is_number_sign() {
     is_in_unit = word.gap == :joined and words.get(at - 1)?.kind == :word
     return if is_in_unit { none } else { Found { value: word.text, size: 1 } }
   }

@@ -19,6 +19,11 @@ fn is_unspaced(letter: Char) -> Bool {
 
 pub fn Token.is_unspaced(self) -> Bool { @text.char_list().all(letter => is_unspaced(letter)) }
 
+// ½ and ⁶ are marks, and not digits.
+pub fn Token.is_number_sign(self) -> Bool {
+  @kind == :mark and @text.char_list().all(char => unicode.category(char) == :other_number)
+}
+
 fn kind_of(char: Char) -> Kind {
   if unicode.is_digit(char) { return :digits }
   is_accent = unicode.category(char) is :nonspacing_mark | :spacing_mark
