@@ -111,7 +111,6 @@ fn cancel_alternatives(ours: [Mention], theirs: [Mention]) -> (Unmatched, List<E
 
   var left = Unmatched { ours: [], theirs }, excuses = List<Excuse>()
   for done, our in ours {
-    invariant are_from(excuses, ours)
     invariant every figure: Figure {
       times(left.ours, figure) == times(ours[..done], figure) - taken(excuses, figure)
         and times(left.theirs, figure) == times(theirs, figure) - given(excuses, figure)

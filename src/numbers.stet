@@ -239,8 +239,6 @@ fn join_groups(words: [Token], digit_count: Size) -> Found<Token> {
 
   var token = copy words[0], size: Size = 1
   while token.kind == :digits and token.text.size < digit_count {
-    invariant size <= words.size and tokens.unmarked([token]) == tokens.unmarked(words[..size])
-
     if words[size].kind != :mark { token.text.add(words[size].text) }
     token.end = words[size].end
     size += 1

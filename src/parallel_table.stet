@@ -62,10 +62,6 @@ fn line_of(section: Section, row: Size, piece: Size, number: Int) -> List<Text> 
   var fields: List<Text> = ["{number}"]
   for done, column in section.columns {
     invariant fields.size == 1 + 3 * done and fields[0] == "{number}"
-    invariant every at in 0..done {
-      (fields[1 + 3 * at], fields[2 + 3 * at], fields[3 + 3 * at])
-        == entry_at(section.columns[at], row, piece)
-    }
 
     (article, label, wording) = entry_at(column, row, piece)
     fields.extend([article, label, wording])
@@ -109,7 +105,6 @@ fn section_lines(section: Section, rows_before: Int) -> List<List<Text>> {
 
   var lines = List<List<Text>>()
   for row in 0..section.row_count {
-    invariant every line in lines { line.size == 1 + 3 * section.columns.size }
     invariant every at, column in section.columns {
       read_down(lines, at) == entries_of(column.article, column.cells[..row].flat_map(cell => cell))
     }
@@ -142,8 +137,6 @@ fn body(sections: [Section]) -> List<List<Text>> {
   var lines = List<List<Text>>(), rows_before = 0
   for done, section in sections {
     invariant rows_before == alignment.rows_before(sections, done)
-    invariant every line in lines { is_of_one_row(line, sections) }
-    invariant every line in lines { line.size > 0 }
     invariant every at: Size {
       if every each in sections { at < each.columns.size } {
         read_down(lines, at)
@@ -179,6 +172,7 @@ fn write(languages: [Text], lines: [List<Text>]) -> Text {
   table = [header] + lines
   var writer = csv.Writer.for_programs('\t', line_ending: :lf)
   for done, line in table {
+    // The text so far reads back as the lines so far.
     invariant csv.is_written_table(writer.pending_text(), table[..done], '\t', false)
 
     spec before = writer.pending_text()

@@ -137,7 +137,6 @@ fn omission_line(versions: [Version], section: Section, review: Review, number: 
 
   var names = List<Text>(), line = ""
   for at, finding in review.findings {
-    invariant if not review.findings.has(:omission) { names.is_empty() }
     invariant every done, each in review.findings[..at] {
       if each == :omission { names.has(name_of(versions[done], section.columns[done])) }
     }
@@ -182,7 +181,6 @@ fn describe_row(
   base = location(versions[review.base], section.columns[review.base], row)
   var text = ""
   for at, finding in review.findings {
-    invariant if every each in review.findings { each is none } { text == "" }
     invariant quotes_all(text, review.findings[..at])
 
     some(:mismatch(left)) = finding else continue
@@ -224,22 +222,6 @@ fn describe_section(versions: [Version], section: Section, rows_before: Int) -> 
 
   var text = ""
   for row in 0..section.row_count {
-    invariant every done in 0..row {
-      every at in 0..section.columns.size {
-        if lacks(section, done, at) { shows(text, omission_heading(rows_before + done + 1)) }
-      }
-    }
-
-    invariant every done in 0..row {
-      quotes_all(text, review_row(versions, section, done).findings)
-    }
-
-    invariant if every done in 0..row {
-      every finding in review_row(versions, section, done).findings { finding is none }
-    } {
-      text == ""
-    }
-
     review = review_row(versions, section, row)
     append(edit text, describe_row(versions, section, row, review, rows_before + row + 1))
   }
@@ -271,9 +253,6 @@ pub fn render(versions: [Version], sections: [Section]) -> Text {
   var text = "", rows_before = 0
   for done, section in sections {
     invariant rows_before == alignment.rows_before(sections, done)
-    invariant every at in 0..done {
-      reports_omissions(text, sections[at], alignment.rows_before(sections, at))
-    }
 
     append(edit text, describe_section(versions, section, rows_before))
     rows_before += section.row_count

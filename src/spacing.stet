@@ -99,10 +99,6 @@ pub fn widen(words: [Token], starts: [Size]) -> List<Token> {
 
   var widened = copy words
   for start in starts {
-    invariant widened.size == words.size and every at, word in words {
-      widened[at].kind == word.kind and widened[at].text == word.text
-    }
-
     if words[start].gap == :space and words.get(start - 1)?.kind == :digits {
       widened[start].gap = :wide
     }

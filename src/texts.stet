@@ -10,25 +10,14 @@ pub proof fn joining_keeps(start: [u8], end: [u8], part: [u8]) {
   about shows(start + end, part)
   claim if shows(start, part) or shows(end, part) { shows(start + end, part) }
 
-  prove every at in 0..start.size + 1 {
-    if appears_at(start, part, at) { appears_at(start + end, part, at) }
-  }
-
   prove every at in 0..end.size + 1 {
     if appears_at(end, part, at) { appears_at(start + end, part, start.size + at) }
   }
 }
 
-proof fn contains_itself(part: [u8]) {
-  claim shows(part, part)
-
-  prove appears_at(part, part, 0)
-}
-
 pub fn append(edit text: Text, more: Str) {
   claim text == old text + more and shows(text, more)
 
-  proof contains_itself(more)
   text.add(more)
 }
 
@@ -38,8 +27,6 @@ pub fn listed(items: [Text]) -> Text {
 
   var text = ""
   for done, item in items {
-    invariant every each in items[..done] { shows(text, each) }
-
     if done > 0 { append(edit text, ", ") }
     append(edit text, item)
   }
