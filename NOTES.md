@@ -3,7 +3,9 @@
 ## Open questions
 - SPEC.md names no authentic text. Each version's figures are compared with those of the first version on the command line that has the paragraph, and a finding doesn't say which is right.
 - Are amounts in words figures? Only digits are compared, so "thirty" against "soixante" isn't reported, and "30" against "trente" is.
-- Some words can be read two ways: "100 000 200 000" may be one number or two, and "in May 2000 tonnes" may hold a year. Rules 4 and 5 pull apart there, and rule 4 wins: nothing is reported if a second reading is just what the other version has. Rarer cases, such as three space-grouped numbers on a line with only single spaces between them, are still reported.
+- Some words can be read two ways: "100 000 200 000" may be one number or two, and "in May 2000 tonnes" may hold a year. Rules 4 and 5 pull apart there, and rule 4 wins: nothing is reported if a second reading is just what the other version has. So "120 500" agrees with both "120,500" and "120 and 500".
+- Should an article whose label isn't understood be paired by its position? That could break rule 3, so it isn't. It's reported as missing on both sides, and its figures aren't compared until the conventions have its words.
+- The conventions needn't have a word for "article". If they don't, the word that most of a version's numbered labels begin with is taken for it. Rule 3 then relies on that word not meaning, say, "annex".
 - SPEC.md gives no layout for continued wording, the conventions or the outputs. README.md has the ones that were chosen.
 
 ## Rules that must always hold
@@ -17,14 +19,18 @@
 
 ## Other rules
 - An article is a run of records with one label. A label that comes back later starts another article.
-- Articles are paired, in order, only if their labels have the same numbers and name the same divisions. "Article V", "5" and "第五条" match, and so do "5 bis" and "5a". One that's renumbered or out of order is reported as missing on both sides.
-- Labels with no number and no known word are paired by order and length.
+- Articles are paired, in order, only if their labels have the same numbers and name the same divisions. "Article V", "5" and "第五条" match, and so do "5 bis" and "5a". "5 bis", "5.1" and "5(a)" are all different. One that's renumbered or out of order is reported as missing on both sides. Where a label comes up twice, order and length decide.
+- A label isn't understood if it has an unknown word outside its title. It then matches only a label with the very same words.
+- A title follows the number, after punctuation or with a capital, or in Chinese after a space. Its numbers and divisions count, and its other words don't. If only their titles tell two neighboring articles apart, neither label is understood.
+- "Annex I" is the first, except in a label that comes after a lettered one such as "Annex A". In a cross-reference, only an item's (i), (v) or (x) may also be a letter.
 - A paragraph's label is its position, so (c), в), iii. and 3 are alike. A difference in labels isn't a finding.
 - A paragraph may be split in two. A third piece is reported as missing from the other versions.
 - If neither labels, lengths nor figures speak for a split, the extra paragraph is reported as an omission.
 - A record with blank wording is an omission if another version has wording there. A sentence that's missing from a paragraph only shows if it has a figure.
 - A row's figures are compared in any order, each as often as it appears. So two that have changed places aren't reported. Units, currencies and per cent signs aren't compared.
 - Leading zeros, and trailing zeros after the decimal mark, don't change a number. A minus sign does.
-- A mark that the language doesn't use is still understood, so 2.5 in Russian is 2,5. Digits that fit no convention, such as 4.10.2, are compared as they're written.
+- A mark that the language doesn't use is still understood, so 2.5 in Russian is 2,5. Before exactly three digits it's a grouping mark. Digits that fit no convention, such as 4.10.2, are compared as they're written.
+- A single space between digits may lie between two numbers, except before a group such as 000. Nor may a no-break space, in a run of digits that has plain spaces too.
+- If a run of space-grouped digits is partly wrong, just that part is reported. One that's short enough to be one amount is quoted whole.
 - A date's year is from 1601 to 2199. Any other is compared as a number.
 - A cross-reference is compared level by level, by position, so "article 5(2)(c)" matches "alinéa c) du paragraphe 2 de l'article 5". It isn't followed to its target.
