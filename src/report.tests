@@ -50,3 +50,16 @@ test "no figure runs on from one piece of a split into the next" {
   whole = version("en", "1|1|Pay by May. Then 20 ships sail.")
   expect report_on([whole, version("en", "1|1|Pay by May\n1||20 ships sail.")]) == ""
 }
+
+test "wording that's only a right-to-left mark is an omission" {
+  expect report_on([version("en", "1|1|No whaling."), version("ar", "1|1|\u{200f}")]) == """
+    row 1: missing from ar
+      en 1, 1 (line 1): "No whaling."
+
+    """
+}
+
+test "a no-break space in a label doesn't start another article" {
+  english = version("en", "Article 1|1|Yes\nArticle\u{a0}1|2|No")
+  expect report_on([english, version("fr", "1|1|Oui\n1|2|Non")]) == ""
+}
