@@ -63,3 +63,37 @@ test "a no-break space in a label doesn't start another article" {
   english = version("en", "Article 1|1|Yes\nArticle\u{a0}1|2|No")
   expect report_on([english, version("fr", "1|1|Oui\n1|2|Non")]) == ""
 }
+
+table Unseen    | text: Str {
+  nothing       | ""
+  space         | " "
+  no_break      | "\u{a0}"
+  ideographic   | "\u{3000}"
+  zero_width    | "\u{200b}"
+  right_to_left | "\u{200f}"
+  isolate       | "\u{2067}\u{2069}"
+  soft_hyphen   | "\u{ad}"
+  order_mark    | "\u{feff}"
+}
+
+type Few = Int where 0 <= it <= 2
+data Record { article: Few, wording: Few, unseen: Unseen }
+type Records = List<Record> where it.size <= 6
+
+// The first line of each finding, for files that have `pad` at each end of each word.
+fn headings(files: [Records; 2], pad: fn(Record) -> Text) -> List<Text> {
+  versions = List.filled_by(2, at => {
+    lines = files[at].map(each => {
+      line = "_Article_ _{each.article}_|_1_|_{["", "Yes", "Pay_ _5"][each.wording]}_"
+      line.replace("_", pad(each))
+    })
+
+    version(["en", "fr"][at], lines.join("\n"))
+  })
+
+  report_on(versions).lines().filter(line => line.starts_with("row ")).map(line => "{line}")
+}
+
+test "what a reader can't see changes no finding" (files: [Records; 2]) {
+  expect headings(files, each => each.unseen.text) == headings(files, _ => "")
+}
