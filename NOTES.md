@@ -18,7 +18,8 @@
 7. A run never overwrites one of its inputs.
 
 ## Other rules
-- An article is a run of records with one label. A label that comes back later starts another article.
+- Invisible characters, such as direction marks, count for nothing, so a field that has only those and spaces is blank.
+- An article is a run of records with one label, whatever kind of spaces it has. The table shows it as its first record has it. A label that comes back later starts another article.
 - Articles are paired, in order, only if their labels have the same numbers and name the same divisions. "Article V", "5" and "第五条" match, and so do "5 bis" and "5a". "5 bis", "5.1" and "5(a)" are all different. One that's renumbered or out of order is reported as missing on both sides. Where a label comes up twice, order and length decide.
 - A label isn't understood if it has an unknown word outside its title. It then matches only a label with the very same words.
 - A title follows the number, after punctuation or with a capital, or in Chinese after a space. Its numbers and divisions count, and its other words don't. If only their titles tell two neighboring articles apart, neither label is understood.

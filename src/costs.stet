@@ -33,7 +33,7 @@ pub type Profile { length: F64, values: Set<Text>, places: List<Place>, gaps: Li
 pub fn length(wording: Str) -> Int {
   var total = 0
   for char in wording.chars {
-    if char.is_space() { continue }
+    if records.is_unseen(char) { continue }
     total += match unicode.script(char) {
       :han => 3
       :hangul => 2

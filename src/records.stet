@@ -18,7 +18,17 @@ pub data BadLine { line: Int, problem: Problem }
 
 type Line = record(article: Str, label: Str, wording: Str) | continuation(Str) | two_fields
 
-pub fn is_blank(text: Str) -> Bool { unicode.trim(text).is_empty() }
+// Word processors leave direction marks, soft hyphens and the like even in an empty cell.
+pub fn is_unseen(char: Char) -> Bool { char.is_space() or unicode.is_default_ignorable(char) }
+
+pub fn is_blank(text: Str) -> Bool { unicode.trim_where(text, is_unseen).is_empty() }
+
+// A label's words, as a reader sees them.
+fn visible_words(label: Str) -> List<List<Char>> {
+  unicode.words(label)
+    .map(word => word.char_list().filter(char => not is_unseen(char)))
+    .filter(word => not word.is_empty())
+}
 
 fn classify(line: Str) -> Line {
   (article, some(rest)) = line.cut('\t') else return :continuation(line)
@@ -33,7 +43,7 @@ fn classify(line: Str) -> Line {
 // A record with no article label belongs to the article above it.
 fn add_record(edit articles: List<Article>, label: Str, take paragraph: Paragraph) {
   if edit articles.last() is some(article) {
-    if is_blank(label) or unicode.trim(label) == unicode.trim(article.label) {
+    if is_blank(label) or visible_words(label) == visible_words(article.label) {
       article.paragraphs.push(paragraph)
       return
     }
