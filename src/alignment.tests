@@ -84,6 +84,11 @@ test "labels that only look alike aren't paired" {
   expect paired("5.1", "fr", "5 bis") == "1=- -=1"
 }
 
+test "a numeral that's typed as one character is a part of its label" {
+  expect paired("Annex Ⅱ;Annex III", "zh", "附件Ⅲ") == "1=- 2=1"
+  expect paired("Article 1", "zh", "第一〇一条") == "1=- -=1"
+}
+
 test "a language that runs much longer is scaled" {
   expect layout(["1||3000;2|1|100;2|2|100", "1||6000;2|1|200"]) == "1=1 2=2 3=-"
 }

@@ -118,6 +118,11 @@ test "a Roman numeral isn't taken for a letter outside a list" {
   expect difference("articles XX and L, Annex C", "articles 20 et 50, annexe 3") is none
 }
 
+test "a Roman numeral may be typed as one character" {
+  expect difference("Annex Ⅱ", "annexe Ⅲ") == "Annex Ⅱ / annexe Ⅲ"
+  expect difference("Annex XIII", "annexe ⅩⅢ") is none
+}
+
 test "the base is the first version that has wording" {
   rules = language("en")
   worded = Passage.worded(Wording(["5"], rules))
