@@ -1,3 +1,4 @@
+import unicode
 import ./tokens { Phrases }
 import ./helpers { language }
 
@@ -75,6 +76,16 @@ test "every Roman numeral is its own article" {
   for number in 1..400 {
     label = "Article {hundreds[number / 100]}{tens[number / 10 % 10]}{units[number % 10]}"
     expect keys_of([label], rules) == [:known([:number(number)])]
+  }
+}
+
+test "no numeral in all of Unicode is passed over" {
+  rules = language("en")
+  for range in (unicode.category_ranges("N") else panic("N is a category")).chunks(2) {
+    for code in range[0]..=range[1] {
+      numeral = Char.of(u32(code)) else panic("a numeral is a character")
+      expect keys_of(["Annex {numeral}"], rules) != keys_of(["Annex"], rules)
+    }
   }
 }
 
