@@ -26,8 +26,10 @@ pub fn Token.is_number_sign(self) -> Bool {
 
 fn kind_of(char: Char) -> Kind {
   if unicode.is_digit(char) { return :digits }
-  is_accent = unicode.category(char) is :nonspacing_mark | :spacing_mark
-  if unicode.is_letter(char) or is_accent { :word } else { :mark }
+
+  // Accents are a part of their word, and a numeral such as Ⅻ is the word XII.
+  is_like_letter = unicode.category(char) is :nonspacing_mark | :spacing_mark | :letter_number
+  if unicode.is_letter(char) or is_like_letter { :word } else { :mark }
 }
 
 fn gap_of(spaces: [Char]) -> Gap {
