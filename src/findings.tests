@@ -123,6 +123,20 @@ test "a Roman numeral may be typed as one character" {
   expect difference("Annex XIII", "annexe ⅩⅢ") is none
 }
 
+test "a cross-reference is compared to its end" {
+  (english, french) = each(
+    ("Article 5.2(a)", "article 5.2 b)"),
+    ("Articles 5.1 and 5.10", "articles 5.1 et 5.1"),
+    ("Article XX:1(a)", "article XX:1 b)"),
+    ("Annex 1A", "annexe 1B"),
+    ("Annex IA", "annexe IB"),
+    ("Annex I.A", "annexe I.B"),
+    ("Annex II B", "annexe II A"),
+    ("article 5A", "article 5"),
+  )
+  expect difference(english, french) is not none
+}
+
 test "the base is the first version that has wording" {
   rules = language("en")
   worded = Passage.worded(Wording(["5"], rules))
