@@ -78,6 +78,41 @@ test "no changed digit goes unnoticed, whatever surrounds it" (
   expect found("en", "{start}3{end}") != found("en", "{start}4{end}")
 }
 
+// Ways in which treaties cite. Each # is a number, % a Roman numeral, and @ and & are letters.
+const citations: List<Text> = [
+  "#", "#@", "#&", "# &", "#-&", "#.&", "#(#)", "#(#)(@)", "# @)", "#.@)", "#.#", "#.#(@)",
+  "#.# @)", "#.#@", "#.#.@)", "#.#.#(@)", "#.#(@)(@)", "#.#(@) and (@)", "#:#(@)", "%", "%@", "%&",
+  "% &", "%.&", "%.#(@)", "%:#", "%:#(@)", "%(@)", "&",
+]
+
+fn cited(pattern: Str, changed: Int?) -> Text {
+  var text = ""
+  for at, char in pattern.char_list() {
+    (usual, other) = match char {
+      '#' => ("1", "10")
+      '%' => ("II", "IV")
+      '@' => ("a", "b")
+      '&' => ("A", "B")
+      else => ("{char}", "{char}")
+    }
+
+    text.add(if at == changed { other } else { usual })
+  }
+
+  text
+}
+
+test "no changed level of a cross-reference goes unnoticed, alone or in a list" {
+  rules = language("en")
+  last = each(citations)
+  lists = citations.filter(first => first[0] == last[0]).map(first => "Annexes {first} and {last}")
+  for pattern in ["Annex {last}"] + lists {
+    usual = found_by(rules, cited(pattern, changed: none))
+    levels = List.filled_by(pattern.size, at => at).filter(at => "#%@&".has(pattern[at]))
+    expect levels.map(at => cited(pattern, at)).filter(text => found_by(rules, text) == usual) == []
+  }
+}
+
 test "any wording can be read" (wording: Text) { _ = found(each("fr", "zh"), wording) }
 
 expect found("en", "No.7 (.5) -.25") == "-0.25, 0.5, 7"
