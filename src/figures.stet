@@ -4,13 +4,17 @@ import ./conventions { Conventions }
 import ./dates
 import ./mentions { Figure, Kind, Mention }
 import ./numbers
-import ./references { Target }
+import ./references { Dotted, Target }
 import ./tokens { Found, Token }
 
 fn amount(value: Str) -> Figure { Figure { kind: :number, value } }
 
+fn suffix_of(target: Target) -> Text {
+  if target.insertion is some(position) { "+{position}" } else { "" }
+}
+
 fn cite(target: Target, written: Str) -> Mention {
-  suffix = if target.insertion is some(position) { "+{position}" } else { "" }
+  suffix = suffix_of(target)
   kind = Kind.reference(target.division)
   position = target.place.position(is_article: target.division == :article)
   figure = Figure { kind, value: "{position}{suffix}" }
@@ -38,6 +42,23 @@ fn quote(wording: Str, words: [Token], size: Size) -> Text {
   wording[words[0].start..words[size - 1].end]
 }
 
+// "Article 9.10" isn't article 9.1. It may be paragraph 10 of article 9, or else an amount.
+fn cite_dotted(target: Target, dotted: Dotted, wording: Str) -> Mention {
+  written = quote(wording, dotted.words, dotted.words.size)
+  kind = Kind.reference(target.division)
+  number = amount(dotted.value + suffix_of(target))
+  if dotted.words is [upper, mark, lower] and mark.text == "." and not lower.text.starts_with("0") {
+    below = lower.text + suffix_of(target)
+    levels: List<Figure> = [
+      Figure { kind, value: upper.text },
+      Figure { kind: :reference(:paragraph), value: below },
+    ]
+    return Mention(Figure { kind, value: "{upper.text}.{below}" }, [levels, [number]], written)
+  }
+
+  Mention(number, [[Figure { kind, value: number.value }]], written)
+}
+
 // The end of a date may be an amount, as in "by 31 May, 2000 tonnes".
 fn mention_date(value: Str, written: Str, words: [Token], rules: Conventions) -> Mention {
   var guesses = List<List<Figure>>()
@@ -62,29 +83,9 @@ fn reading_without_marks(value: Str, before: [Token], rules: Conventions) -> Fig
 }
 
 fn mention_number(value: Str, written: Str, before: [Token], rules: Conventions) -> Mention {
-  if mention_dotted_reference(value, written, before, rules) is some(reference) { return reference }
   var guesses = List<List<Figure>>()
   if reading_without_marks(value, before, rules) is some(figure) { guesses.push([figure]) }
   Mention(amount(value), guesses, written)
-}
-
-// "Article 9.10" isn't article 9.1. It may be paragraph 10 of article 9, or else an amount.
-fn mention_dotted_reference(
-  value: Str,
-  written: Str,
-  before: [Token],
-  rules: Conventions,
-) -> Mention? {
-  kind = Kind.reference((try rules.references.find_at_end(before)).value)
-  words = tokens.split(written)
-  [upper, mark, lower] = words else return none
-  if upper.kind != :digits or mark.text != "." { return none }
-  if lower.text.size > 2 or lower.text.starts_with("0") { return none }
-  levels: List<Figure> = [
-    Figure { kind, value: upper.text },
-    Figure { kind: :reference(:paragraph), value: lower.text },
-  ]
-  Mention(Figure { kind, value: "{upper.text}.{lower.text}" }, [levels, [amount(value)]], written)
 }
 
 pub fn find(wording: Str, rules: Conventions) -> List<Mention> {
@@ -99,7 +100,13 @@ pub fn find_in(wording: Str, words: [Token], rules: Conventions) -> List<Mention
     if references.read(rest, rules) is some(reference) {
       // A long list is quoted for each of its targets, so only its start is kept.
       written = unicode.truncate(quote(wording, rest, reference.size), 60)
-      for target in reference.value { found.push(cite(target, written)) }
+      for target in reference.value {
+        found.push(match target.dotted {
+          some(dotted) => cite_dotted(target, dotted, wording)
+          none => cite(target, written)
+        })
+      }
+
       at += reference.size
     } else if dates.read(rest, rules) is some(date) {
       found.push(

@@ -36,6 +36,25 @@ test "lists, ranges and insertions" {
   expect found("en", "Annexes I and II") == "annex 1, annex 2"
 }
 
+test "a letter or a level may be joined to its number in several ways" {
+  expect found(
+    "en",
+    each(
+      "Annex 2a",
+      "Annex 2A",
+      "Annex 2-A",
+      "Annex IIA",
+      "Annex II.A",
+      "Annex II A",
+      "Annex IIbis",
+    ),
+  ) == "annex 2+1"
+  expect found("es", "artículos 5.1.a) y 5.10") == "article 5.1, article 5.10, item 1"
+  expect found("en", "Article XX:1(a)") == "article 20, item 1, paragraph 1"
+  expect found("en", each("Annex II. A State", "(see Annex II) A State", "Annex II\n\nA State"))
+    == "annex 2"
+}
+
 test "words, amounts and dates after a division's name aren't its targets" {
   expect found("en", "under this article a State may") == ""
   expect found("zh", "本条一般适用") == ""

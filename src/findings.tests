@@ -82,6 +82,8 @@ test "spaces that may lie between numbers don't hide a real difference" {
 test "a dotted cross-reference isn't a decimal" {
   expect difference("Article 9.10", "article 9.1") == "9.10 / 9.1"
   expect difference("Article 9.10", "paragraphe 10 de l'article 9") is none
+  expect difference("Article 9.10(a)", "alinéa a) du paragraphe 10 de l'article 9") is none
+  expect difference("article 5, 2.50 (a) and 6", "article 5, 2,5 (a) et 6") is none
 }
 
 test "the same marks can be different numbers" {

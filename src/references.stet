@@ -1,22 +1,35 @@
 // Reads a cross-reference as a target for each of its levels. So "article 5(2)(a)" has the same
 // three targets as "alinéa a) du paragraphe 2 de l'article 5".
+import unicode
 import ./conventions { Conventions, Division }
 import ./dates
 import ./labels { Place }
 import ./numbers
 import ./tokens { Found, Token }
 
-// `is_listed` means that it follows a comma or an "and", where it could also be an amount.
+// Digits such as 5.2, 5,2 or 4.10.2, which may be levels or an amount. `value` is the amount.
+pub data Dotted { value: Text, words: List<Token> }
+
+// `is_listed` means that it follows a mark or an "and", where it could also be an amount.
 pub data Target {
   division: Division,
   place: Place,
+  dotted: Dotted?,
   insertion: Int?,
   is_bracketed: Bool,
   is_listed: Bool = false,
 }
 
-// A place as it's cited: 5, (2), a) or «б».
-type Citation { place: Place, is_opened: Bool, is_closed: Bool, is_small_letter: Bool, size: Size }
+// A place as it's cited: 5, 5.2, (2), a), «б» or IIa.
+type Citation {
+  place: Place,
+  dotted: Dotted? = none,
+  insertion: Int? = none,
+  is_opened: Bool = false,
+  is_closed: Bool = false,
+  is_small_letter: Bool = false,
+  size: Size,
+}
 
 fn is_next(tokens: [Token], texts: [Str]) -> Bool {
   tokens.first() is some(token) and token.is_one_of(texts)
@@ -26,11 +39,40 @@ fn has_ordinal_prefix(tokens: [Token]) -> Bool {
   tokens.first() is some(token) and labels.is_ordinal_prefix(token)
 }
 
+// Any mark will do, so that the marks of an amount don't decide how the words after it are read.
+fn read_dotted(tokens: [Token], rules: Conventions) -> Dotted? {
+  number = try numbers.read(tokens, rules)
+  words = tokens[..number.size]
+  is_dotted = words.size >= 3
+    and words[1..].all(word => word.kind != :word and word.gap == :joined)
+    and words[1..].all(word => word.kind == :mark or word.text.size <= 2)
+  if is_dotted { Dotted { value: number.value, words } } else { none }
+}
+
+// Reads a Roman numeral that has a letter or a "bis" in the same word, as in "Annex IIa".
+fn read_inserted_numeral(token: Token, rules: Conventions) -> Citation? {
+  if not token.is_capitalized { return none }
+  (numeral, ending) = unicode.split_prefix_where(token.text, char => char is 'i' | 'v' | 'x')
+  if numeral.is_empty() { return none }
+  inserted = Token { ..token, text: ending }
+  letter = if ending.char_count() == 1 { labels.letter_value(ending, rules) } else { none }
+  Citation {
+    place: (try labels.read_place([Token { ..token, text: numeral }], rules)).value,
+    insertion: try (labels.insertion_value(inserted, rules) else letter),
+    size: 1,
+  }
+}
+
 fn read_citation(tokens: [Token], rules: Conventions) -> Citation? {
   is_opened = is_next(tokens, ["(", "（", "«", "“", "„", "\""])
   rest = tokens[if is_opened { 1 } else { 0 }..]
-  place = try labels.read_place(rest, rules)
-  if place.value.style == :digits and numbers.read_plain(rest, rules) is none { return none }
+  place =
+    labels.read_place(rest, rules) else return read_inserted_numeral(try tokens.first(), rules)
+
+  if place.value.style == :digits and numbers.read_plain(rest, rules) is none {
+    dotted = try read_dotted(tokens, rules)
+    return Citation { place: place.value, size: dotted.words.size, dotted }
+  }
 
   is_closed = is_next(rest[place.size..], [")", "）", "»", "”", "“", "\""])
   if is_opened and not is_closed { return none }
@@ -55,7 +97,23 @@ fn read_insertion(tokens: [Token], division: Division, rules: Conventions) -> In
   labels.letter_value(token.text, rules) else letter.place.readings[0]
 }
 
-// Adds the citation that comes next, and the levels that follow it in brackets.
+// Whether `tokens` begin with one of these marks, and there's no space on either side of it.
+fn is_link(tokens: [Token], marks: [Str]) -> Bool {
+  is_next(tokens, marks) and tokens[0].gap == :joined and tokens.get(1)?.gap == :joined
+}
+
+// Reads the capital of 5A, 5 A, 5.A or 5-A, which is the same as 5a. "Annexes A-C" is a range.
+fn read_capital(tokens: [Token], after: Citation, rules: Conventions) -> Found<Int>? {
+  is_linked =
+    is_link(tokens, ["."]) or (after.place.style == :digits and is_link(tokens, ["-", "‑"]))
+  start = if is_linked { 1 } else { 0 }
+  token = try tokens.get(start)
+  if after.is_closed or token.gap == :wide { return none }
+  if not token.is_capitalized or token.text.char_count() > 1 { return none }
+  Found { value: try labels.letter_value(token.text, rules), size: start + 1 }
+}
+
+// Adds the citation that comes next, and the levels below it.
 fn add_levels(
   edit found: Found<List<Target>>,
   tokens: [Token],
@@ -64,12 +122,16 @@ fn add_levels(
   rules: Conventions,
 ) {
   found.size += citation.size
-  insertion = read_insertion(tokens[found.size..], division, rules)
-  if insertion is not none { found.size += 1 }
+  insertion = citation.insertion.map(value => Found { value, size: 0 })
+    else read_insertion(tokens[found.size..], division, rules)
+      .map(value => Found { value, size: 1 })
+    else read_capital(tokens[found.size..], citation, rules)
+  found.size += insertion?.size else 0
   found.value.push(Target {
     division,
     place: citation.place,
-    insertion,
+    dotted: citation.dotted,
+    insertion: insertion?.value,
     is_bracketed: citation.is_opened,
     is_listed: not found.value.is_empty(),
   })
@@ -77,6 +139,7 @@ fn add_levels(
   add_lower_levels(edit found, tokens, division, rules)
 }
 
+// A lower level is in brackets, or follows a point or a colon, as in XX:1(a) and 5.1.a).
 fn add_lower_levels(
   edit found: Found<List<Target>>,
   tokens: [Token],
@@ -84,18 +147,25 @@ fn add_lower_levels(
   rules: Conventions,
 ) {
   var above = division
-  while read_citation(tokens[found.size..], rules) is some(level) and level.is_closed {
-    if not level.is_opened and not level.is_small_letter { break }
+  loop {
+    is_linked = is_link(tokens[found.size..], [".", ":"])
+    start = found.size + (if is_linked { 1 } else { 0 })
+    level = read_citation(tokens[start..], rules) else return
+    is_bracketed = level.is_closed and (level.is_opened or level.is_small_letter)
+    if not is_linked and not is_bracketed { return }
+
     is_paragraph = above is not :paragraph | :item and level.place.style == :digits
     above = if is_paragraph { :paragraph } else { :item }
     found.value.push(Target {
       division: above,
       place: level.place,
-      insertion: none,
+      dotted: level.dotted,
+      insertion: level.insertion,
       is_bracketed: level.is_opened,
+      is_listed: not is_bracketed,
     })
 
-    found.size += level.size
+    found.size = start + level.size
   }
 }
 
