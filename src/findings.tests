@@ -139,6 +139,16 @@ test "a cross-reference is compared to its end" {
   expect difference(english, french) is not none
 }
 
+test "the start of a French word isn't a cross-reference" {
+  (english, french) = each(
+    ("this subparagraph applies", "le présent alinéa s'applique"),
+    ("the port of entry", "le point d’entrée"),
+    ("the subparagraph above", "l'alinéa ci-dessus"),
+    ("subparagraph a and the State", "l'alinéa a et l'État"),
+  )
+  expect difference(english, french) is none
+}
+
 test "the base is the first version that has wording" {
   rules = language("en")
   worded = Passage.worded(Wording(["5"], rules))
