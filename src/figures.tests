@@ -64,6 +64,21 @@ test "words, amounts and dates after a division's name aren't its targets" {
   expect found("en", "article 5 (30 days)") == "30, article 5"
 }
 
+test "the start of a longer word is never cited" {
+  before =
+    each("alinéa", "alinéa a et", "alinéa a),", "annexe", "annexe I,", "article 5", "article 5.2")
+  starts = "abcdefghijklmnopqrstuvwxyz".char_list().map(letter => "{letter}") + ["ci", "mi", "dix"]
+  words = starts.flat_map(start => {
+    ["{start}'un", "{start.upper_ascii()}’État", "{start}-dessus", "{start}‑après"]
+  })
+
+  rules = language("fr")
+  expect words.filter(word => found_by(rules, "{before} {word}") != found_by(rules, before)) == []
+}
+
+expect found("en", "points a-c") == "item 1, item 3"
+expect found("en", "Annex I's Annex I-listed") == "annex 1, annex 1"
+
 test "signs and fractions count, and hyphens and units don't" {
   expect found("en", "at -18 °C (−0.40 °F)") == "-0.4, -18"
   expect found("zh", "低于-18度") == "-18"
