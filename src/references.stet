@@ -35,6 +35,24 @@ fn is_next(tokens: [Token], texts: [Str]) -> Bool {
   tokens.first() is some(token) and token.is_one_of(texts)
 }
 
+// Whether `tokens` begin with one of these marks, and there's no space on either side of it.
+fn is_link(tokens: [Token], marks: [Str]) -> Bool {
+  is_next(tokens, marks) and tokens[0].gap == :joined and tokens.get(1)?.gap == :joined
+}
+
+// Whether the first token only begins a word, as in "s'applique" and "ci-dessus". It doesn't in
+// "Annex I's", "Annex I-listed" or "points a-c".
+fn begins_word(tokens: [Token], rules: Conventions) -> Bool {
+  [first, _, rest, ..] = tokens else return false
+  if first.kind != :word or rest.kind != :word { return false }
+  if is_link(tokens[1..], ["'", "’"]) { return rest.text != "s" }
+  is_link(tokens[1..], ["-", "‑"])
+    and not first.is_capitalized
+    and not first.is_unspaced()
+    and labels.read_place(tokens[2..], rules) is none
+    and labels.insertion_value(rest, rules) is none
+}
+
 fn has_ordinal_prefix(tokens: [Token]) -> Bool {
   tokens.first() is some(token) and labels.is_ordinal_prefix(token)
 }
@@ -64,6 +82,7 @@ fn read_inserted_numeral(token: Token, rules: Conventions) -> Citation? {
 }
 
 fn read_citation(tokens: [Token], rules: Conventions) -> Citation? {
+  if begins_word(tokens, rules) { return none }
   is_opened = is_next(tokens, ["(", "（", "«", "“", "„", "\""])
   rest = tokens[if is_opened { 1 } else { 0 }..]
   place =
@@ -97,18 +116,13 @@ fn read_insertion(tokens: [Token], division: Division, rules: Conventions) -> In
   labels.letter_value(token.text, rules) else letter.place.readings[0]
 }
 
-// Whether `tokens` begin with one of these marks, and there's no space on either side of it.
-fn is_link(tokens: [Token], marks: [Str]) -> Bool {
-  is_next(tokens, marks) and tokens[0].gap == :joined and tokens.get(1)?.gap == :joined
-}
-
 // Reads the capital of 5A, 5 A, 5.A or 5-A, which is the same as 5a. "Annexes A-C" is a range.
 fn read_capital(tokens: [Token], after: Citation, rules: Conventions) -> Found<Int>? {
   is_linked =
     is_link(tokens, ["."]) or (after.place.style == :digits and is_link(tokens, ["-", "‑"]))
   start = if is_linked { 1 } else { 0 }
   token = try tokens.get(start)
-  if after.is_closed or token.gap == :wide { return none }
+  if after.is_closed or token.gap == :wide or begins_word(tokens[start..], rules) { return none }
   if not token.is_capitalized or token.text.char_count() > 1 { return none }
   Found { value: try labels.letter_value(token.text, rules), size: start + 1 }
 }
