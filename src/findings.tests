@@ -149,6 +149,19 @@ test "the start of a French word isn't a cross-reference" {
   expect difference(english, french) is none
 }
 
+test "a lost minus sign or a changed power of ten is a finding" {
+  (english, french) = each(
+    ("at 18 °C", "à ‑18 °C"),
+    ("at 18 °C", "à − 18 °C"),
+    ("at ≤-18 °C", "à ≤18 °C"),
+    ("Zone 1\n-18 °C", "Zone 1\n18 °C"),
+    ("-$500", "500 $"),
+    ("10⁶", "10⁻⁶"),
+    ("10¹²", "10²¹"),
+  )
+  expect difference(english, french) is not none
+}
+
 test "the base is the first version that has wording" {
   rules = language("en")
   worded = Passage.worded(Wording(["5"], rules))
