@@ -85,6 +85,33 @@ test "signs and fractions count, and hyphens and units don't" {
   expect found("en", "CFC-11 at 5%-7% over 2-3 km² and ½ mile") == "11, 2, 3, 5, 7, ½"
 }
 
+test "a minus sign counts however it's typed, wherever a number can begin" {
+  before =
+    each("", "at ", "7 ", "7\n", "(", "“", "T=", "≤", "<", "T:", "$", "7～", "低于", "度，", "度、")
+  rules = language("en")
+  for sign in ["-", "‐", "‑", "–", "－", "−", "− "] {
+    for number in ["18", "1,500.5", ".5", "$18", "½"] {
+      text = "{before}{sign}{number}"
+      expect (text, find(text, rules).last()?.figure.value.starts_with("-")) == (text, true)
+    }
+  }
+}
+
+test "a dash that joins or sets off isn't a minus sign" {
+  dash = each("-", "‐", "‑", "–", "－")
+  text =
+    each("7_18", "7 _ 18", "7%_18%", "7°_18°", "$7_$18", "7 €_18 €", "(7)_18", "7 +/_18", "7 A_18")
+  expect found("en", text.replace("_", dash)) == "18, 7"
+}
+
+test "each power of ten is a figure of its own" {
+  digits = "⁰¹²³⁴⁵⁶⁷⁸⁹".char_list()
+  powers = List.filled_by(100, at => "{at}".bytes.map(digit => "{digits[digit - '0']}").join(""))
+  all = powers.flat_map(power => [found("en", "10{power}"), found("en", "10⁻{power}")])
+  expect Set.of(all).size == 200
+  expect found("en", "5 mg·m⁻³") == "5"
+}
+
 table Piece | text: Str {
   article   | "article "
   item      | "point "
