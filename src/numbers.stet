@@ -181,22 +181,45 @@ pub fn read_plain(tokens: [Token], rules: Conventions) -> Int? {
   if number.size == 1 { number.value.to_int() } else { none }
 }
 
-// A dash that's joined to a word, or that follows a number, isn't a minus sign.
-fn is_minus(words: [Token], at: Size) -> Bool {
-  if not words[at].is_one_of(["-", "−", "–"]) or words.get(at + 1)?.gap != :joined { return false }
-  before = words.get(at - 1) else return true
-  match before.kind {
+// Whether a number can begin right after the token at `at`, with no space between. It can't after
+// what ends a word or an amount, as in "CFC-11", "5%-7%" and "5 €-7 €".
+fn leads_to_number(words: [Token], at: Size) -> Bool {
+  token = words[at]
+  match token.kind {
     :digits => false
-    :word => words[at].gap != :joined or before.is_unspaced()
-    :mark => words[at].gap != :joined or before.is_one_of(["(", "（", "["])
+    :word => token.is_unspaced()
+    :mark if token.is_mark_of(:currency_symbol) => words.get(at - 1)?.kind != :digits
+    :mark => token.is_one_of([":", ",", ";", "：", "，", "；", "、"])
+      or token.is_mark_of(:open_punctuation)
+      or token.is_mark_of(:initial_punctuation)
+      or token.is_mark_of(:math_symbol)
   }
+}
+
+// Counts the tokens of a minus sign at `at`, with the currency of -$5. A space may only follow
+// the true sign, since it shows that any other is a dash.
+fn minus_size(words: [Token], at: Size) -> Size {
+  sign = words[at]
+  next = words.get(at + 1) else return 0
+  is_close = next.gap == :joined or (next.gap == :space and sign.text == "−")
+  if not sign.is_one_of(["-", "−", "–"]) or not is_close { return 0 }
+  if sign.gap == :joined and not leads_to_number(words, at - 1) { return 0 }
+  if next.is_mark_of(:currency_symbol) { 2 } else { 1 }
 }
 
 // Reads the number that begins at `at`, with its sign, if one can begin there.
 pub fn read_at(words: [Token], at: Size, rules: Conventions) -> Found<Text>? {
-  if is_minus(words, at) {
-    number = try read(words[at + 1..], rules)
-    return Found { value: "-{number.value}", size: number.size + 1 }
+  sign_size = minus_size(words, at)
+  if sign_size > 0 {
+    rest = words[at + sign_size..]
+    first = try rest.first()
+    number = if first.is_number_sign() {
+      Found { value: first.text, size: 1 }
+    } else {
+      try read(rest, rules)
+    }
+
+    return Found { value: "-{number.value}", size: sign_size + number.size }
   }
 
   // ½ and the ⁶ of 10⁶ are compared as they're written. The ² of km² belongs to its unit.

@@ -46,7 +46,7 @@ fn begins_word(tokens: [Token], rules: Conventions) -> Bool {
   [first, _, rest, ..] = tokens else return false
   if first.kind != :word or rest.kind != :word { return false }
   if is_link(tokens[1..], ["'", "’"]) { return rest.text != "s" }
-  is_link(tokens[1..], ["-", "‑"])
+  is_link(tokens[1..], ["-"])
     and not first.is_capitalized
     and not first.is_unspaced()
     and labels.read_place(tokens[2..], rules) is none
@@ -118,8 +118,7 @@ fn read_insertion(tokens: [Token], division: Division, rules: Conventions) -> In
 
 // Reads the capital of 5A, 5 A, 5.A or 5-A, which is the same as 5a. "Annexes A-C" is a range.
 fn read_capital(tokens: [Token], after: Citation, rules: Conventions) -> Found<Int>? {
-  is_linked =
-    is_link(tokens, ["."]) or (after.place.style == :digits and is_link(tokens, ["-", "‑"]))
+  is_linked = is_link(tokens, ["."]) or (after.place.style == :digits and is_link(tokens, ["-"]))
   start = if is_linked { 1 } else { 0 }
   token = try tokens.get(start)
   if after.is_closed or token.gap == :wide or begins_word(tokens[start..], rules) { return none }
@@ -185,7 +184,7 @@ fn add_lower_levels(
 
 // Counts the tokens that lead to a list's next entry, such as ", and".
 fn separator_size(tokens: [Token], rules: Conventions) -> Size {
-  var size: Size = if is_next(tokens, [",", "-", "‑", "–"]) { 1 } else { 0 }
+  var size: Size = if is_next(tokens, [",", "-", "–"]) { 1 } else { 0 }
   if rules.list_words.find(tokens[size..]) is some(word) { size += word.size }
   if size > 0 and has_ordinal_prefix(tokens[size..]) { size += 1 }
   size

@@ -6,7 +6,8 @@ pub type Kind = digits | word | mark
 // What comes before a token. A line break counts as one space, however the lines are padded.
 pub type Gap = joined | space | wide
 
-// `text` has ASCII digits and folded case. `start` and `end` are the bytes that it was read from.
+// `text` has ASCII digits and hyphens, and folded case. `start` and `end` are the bytes that it was
+// read from.
 pub data Token { kind: Kind, text: Text, gap: Gap, is_capitalized: Bool, start: Size, end: Size }
 
 pub fn Token.is_one_of(self, texts: [Str]) -> Bool { texts.any(text => text == @text) }
@@ -19,9 +20,18 @@ fn is_unspaced(letter: Char) -> Bool {
 
 pub fn Token.is_unspaced(self) -> Bool { @text.char_list().all(letter => is_unspaced(letter)) }
 
-// ½ and ⁶ are marks, and not digits.
-pub fn Token.is_number_sign(self) -> Bool {
-  @kind == :mark and @text.char_list().all(char => unicode.category(char) == :other_number)
+// ½ and ⁻¹² are each one mark, and not digits.
+pub fn Token.is_number_sign(self) -> Bool { @is_mark_of(:other_number) }
+
+pub fn Token.is_mark_of(self, category: unicode.Category) -> Bool {
+  @kind == :mark and @text.char_list().any(char => unicode.category(char) == category)
+}
+
+fn is_superscript(char: Char) -> Bool { char is '⁻' | '⁰' | '¹' | '²' | '³' | '⁴'..='⁹' }
+
+// The usual form of a mark that can be typed in several ways.
+fn usual_form(char: Char) -> Char {
+  if char is '‐' | '‑' | '－' { '-' } else { char }
 }
 
 fn kind_of(char: Char) -> Kind {
@@ -39,7 +49,7 @@ fn gap_of(spaces: [Char]) -> Gap {
 }
 
 pub fn split(text: Str) -> List<Token> {
-  var tokens = List<Token>(), spaces = List<Char>(), was_unspaced = false
+  var tokens = List<Token>(), spaces = List<Char>(), last = ' '
   for (start, char) in unicode.char_indices(text) {
     if unicode.is_default_ignorable(char) { continue }
     if char.is_space() {
@@ -48,7 +58,12 @@ pub fn split(text: Str) -> List<Token> {
     }
 
     kind = kind_of(char)
-    stands_alone = kind == :mark or (kind == :word and (was_unspaced or is_unspaced(char)))
+    stands_alone = match kind {
+      :digits => false
+      :word => is_unspaced(last) or is_unspaced(char)
+      :mark => not (is_superscript(last) and is_superscript(char))
+    }
+
     if stands_alone or not spaces.is_empty() or tokens.last()?.kind != kind {
       gap: Gap = if tokens.is_empty() { :wide } else { gap_of(spaces) }
       is_capitalized = unicode.is_upper(char)
@@ -60,10 +75,10 @@ pub fn split(text: Str) -> List<Token> {
     if unicode.digit_value(char) is some(digit) {
       token.text.add_int(digit)
     } else {
-      token.text.push_char(char)
+      token.text.push_char(usual_form(char))
     }
 
-    was_unspaced = is_unspaced(char)
+    last = char
     spaces.clear()
   }
 
