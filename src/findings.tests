@@ -162,6 +162,11 @@ test "a lost minus sign or a changed power of ten is a finding" {
   expect difference(english, french) is not none
 }
 
+test "a month that has no day or year is compared" {
+  expect difference("closed from March to June 2027", "fermée de mai à juin 2027") == "March / mai"
+  expect finding("each January", language("en"), "每年1月", language("zh")) is none
+}
+
 test "the base is the first version that has wording" {
   rules = language("en")
   worded = Passage.worded(Wording(["5"], rules))
