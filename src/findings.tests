@@ -167,6 +167,33 @@ test "a month that has no day or year is compared" {
   expect finding("each January", language("en"), "每年1月", language("zh")) is none
 }
 
+test "two months are a finding just when they differ, in any form of date" {
+  english = "January February March April May June July August September October November December"
+  french = "janvier février mars avril mai juin juillet août septembre octobre novembre décembre"
+  (our_form, their_form) = each(
+    ("in _", "en _"),
+    ("_ to June 2027", "de _ à juin 2027"),
+    ("5 _", "5 _"),
+    ("_ 5", "5 _"),
+    ("_ 2027", "_ 2027"),
+    ("_ 5, 2027", "5 _ 2027"),
+    ("in _ 2,000 tonnes", "en _ 2000 tonnes"),
+    ("in _ 20 tonnes", "en _ 20,0 tonnes"),
+  )
+  (our_rules, their_rules) = (language("en"), language("fr"))
+  for our_month, ours in english.words().list() {
+    for their_month, theirs in french.words().list() {
+      found = finding(
+        our_form.replace("_", ours),
+        our_rules,
+        their_form.replace("_", theirs),
+        their_rules,
+      )
+      expect (found is none) == (our_month == their_month)
+    }
+  }
+}
+
 test "the base is the first version that has wording" {
   rules = language("en")
   worded = Passage.worded(Wording(["5"], rules))
