@@ -33,5 +33,6 @@
 - A mark that the language doesn't use is still understood, so 2.5 in Russian is 2,5. Before exactly three digits it's a grouping mark. Digits that fit no convention, such as 4.10.2, are compared as they're written.
 - A single space between digits may lie between two numbers, except before a group such as 000. Nor may a no-break space, in a run of digits that has plain spaces too.
 - If a run of space-grouped digits is partly wrong, just that part is reported. One that's short enough to be one amount is quoted whole.
+- A month's name is a date even by itself, so a name such as "Jan Mayen" can be reported.
 - A date's year is from 1601 to 2199. Any other is compared as a number.
 - A cross-reference is compared level by level, by position, so "article 5(2)(c)" matches "alinéa c) du paragraphe 2 de l'article 5". It isn't followed to its target. "5.2(c)" and "V:2(c)" are the same, and so are Annex 2a, 2A, IIA, II A and II.A.

@@ -91,6 +91,7 @@ const named_forms: List<List<Field>> = [
   [:month_name, :year],
   [:month_name, :day],
   [:year, :month_name],
+  [:month_name],
 ]
 
 pub fn read(tokens: [Token], rules: Conventions) -> Found<Text>? {

@@ -32,10 +32,9 @@ test "the conventions give the order of a date in digits" {
   expect read(tokens.split("5/1/2027"), american)?.value == "2027-05-01"
 }
 
-test "verbs and amounts aren't dates" {
-  expect value(
-    "en",
-    each("5 may be", "May, 20 vessels", "May. 20 vessels", "May 2,000", "May 2 million"),
-  ) is none
-  expect value("fr", "mai 2 000 tonnes") is none
+test "verbs and amounts aren't a part of a date" {
+  expect value("en", each("5 may be", "may be")) is none
+  expect value("en", each("May, 20 vessels", "May. 20 vessels", "May 2,000", "May 2 million"))
+    == "--05"
+  expect value("fr", "mai 2 000 tonnes") == "--05"
 }

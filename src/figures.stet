@@ -59,7 +59,7 @@ fn cite_dotted(target: Target, dotted: Dotted, wording: Str) -> Mention {
   Mention(number, [[Figure { kind, value: number.value }]], written)
 }
 
-// The end of a date may be an amount, as in "by 31 May, 2000 tonnes".
+// The end of a date may be an amount, as in "by 31 May, 2000 tonnes" and "in May 20 tonnes".
 fn mention_date(value: Str, written: Str, words: [Token], rules: Conventions) -> Mention {
   var guesses = List<List<Figure>>()
   last = words.size - 1
@@ -71,20 +71,13 @@ fn mention_date(value: Str, written: Str, words: [Token], rules: Conventions) ->
   Mention(Figure { kind: :date, value }, guesses, written)
 }
 
-// What a number would have been taken for after these words, had it been written with no marks.
-fn reading_without_marks(value: Str, before: [Token], rules: Conventions) -> Figure? {
-  if rules.references.find_at_end(before) is some(name) {
-    return Figure { kind: :reference(name.value), value }
-  }
-
-  month = try rules.months.find_at_end(before)
-  date = try dates.read(before.last_items(month.size) + tokens.split(value), rules)
-  Figure { kind: :date, value: date.value }
-}
-
+// After a division's name, a number would have been a cross-reference if it had no marks.
 fn mention_number(value: Str, written: Str, before: [Token], rules: Conventions) -> Mention {
   var guesses = List<List<Figure>>()
-  if reading_without_marks(value, before, rules) is some(figure) { guesses.push([figure]) }
+  if rules.references.find_at_end(before) is some(name) {
+    guesses.push([Figure { kind: :reference(name.value), value }])
+  }
+
   Mention(amount(value), guesses, written)
 }
 

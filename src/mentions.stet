@@ -24,15 +24,8 @@ fn is_joined(whole: Str, start: Str, middle: Str, end: Str) -> Bool {
 
 // Whether `date` is `partial` with this day or year added, as 2000-05-31 is --05-31 with 2000.
 fn completes(date: Str, partial: Str, number: Str) -> Bool {
-  if partial.strip_prefix("--") is some(rest) { return is_joined(date, number, "-", rest) }
-  is_joined(date, partial, if number.size == 1 { "-0" } else { "-" }, number)
-}
-
-// Whether this is the year of 2000-05, or the day of --05-31.
-fn is_year_or_day(number: Str, date: Str) -> Bool {
-  if date.size != 7 { return false }
-  if not date.starts_with("--") { return date.bytes[..4] == number }
-  date.bytes[5..] == number or (date[5] == '0' and date.bytes[6..] == number)
+  (partial.strip_prefix("--") is some(rest) and is_joined(date, number, "-", rest))
+    or is_joined(date, partial, if number.size == 1 { "-0" } else { "-" }, number)
 }
 
 // (i), (v) and (x) are also the 9th, 22nd and 24th letters.
@@ -44,9 +37,8 @@ fn is_letter_of(roman: Str, letter: Str) -> Bool {
 
 fn may_stand_for(figure: Figure, other: Figure) -> Bool {
   match (figure.kind, other.kind) {
-    // "this article 5.0 tonnes" and "in May 2,000 tonnes"
+    // "this article 5.0 tonnes"
     (:number, :reference(_)) => other.value == figure.value
-    (:number, :date) => is_year_or_day(figure.value, other.value)
     // "article 5, 30 days later" and "this article 2.50 tonnes"
     (:reference(_), :number) => other.value == figure.value
       or (other.value.has('.') and is_joined(figure.value, other.value, "0", ""))
@@ -58,7 +50,7 @@ fn may_stand_for(figure: Figure, other: Figure) -> Bool {
 
 fn may_divide_into(figure: Figure, first: Figure, second: Figure) -> Bool {
   first.kind == figure.kind and match (figure.kind, second.kind) {
-    // "by 31 May, 2000 tonnes"
+    // "by 31 May, 2000 tonnes" and "in May 20 tonnes"
     (:date, :number) => completes(figure.value, first.value, second.value)
     // "Article 9.10"
     (:reference(_), :reference(:paragraph)) =>

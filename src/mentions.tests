@@ -9,9 +9,9 @@ fn doubts(wording: Str) -> Text {
 
 test doubts {
   "this article 5.0 tonnes"  => "article 5"
-  "in May 2,000 tonnes"      => "2000-05"
-  "in May 5.0 tonnes"        => "--05-05"
-  "in May 20.0 tonnes"       => "--05-20"
+  "in May 2000 tonnes"       => "--05 + 2000"
+  "in May 5 tonnes"          => "--05 + 5"
+  "in May 20 tonnes"         => "--05 + 20"
   "article 5, 30 days"       => "30"
   "this article 1500 tonnes" => "1500"
   "article 9.10"             => "article 9 + paragraph 10, 9.1"
@@ -22,8 +22,9 @@ test doubts {
 }
 
 test "other figures have one reading" {
-  expect doubts(each("1,500", "1.500", "-5", "1 500", "2 million", "May 2000", "5 May", "1/5/2027"))
-    == ""
+  expect doubts(
+    each("1,500", "1.500", "-5", "1 500", "2 million", "May 2,000", "May", "5 May", "1/5/2027")
+  ) == ""
   expect doubts(each("article 5", "article 5(2)(c)", "Annexes I and II", "article V", "point (ii)"))
     == ""
 }
