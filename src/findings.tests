@@ -194,6 +194,13 @@ test "two months are a finding just when they differ, in any form of date" {
   }
 }
 
+test "marks that a language doesn't use aren't a finding" {
+  commas_only = Conventions { ..language("en"), grouping: [","] }
+  expect finding("1 500 000", commas_only, "1 500 000", language("fr")) is none
+  expect finding("1,500.125", language("en"), "1 500.125", language("ru")) is none
+  expect finding("12.5", language("en"), "12．5", language("zh")) is none
+}
+
 test "the base is the first version that has wording" {
   rules = language("en")
   worded = Passage.worded(Wording(["5"], rules))
