@@ -1,4 +1,5 @@
 // Writes the same numbers among the same words in two languages, each with marks of its own.
+import ./conventions { Conventions }
 import ./findings { Finding }
 import ./helpers { language }
 
@@ -80,6 +81,42 @@ test "marks are never a finding, whatever surrounds the numbers" (entries: Entri
 test "marks are never a finding when clauses change places" (first: Entries, second: Entries) {
   expect findings_of("{english(first)}; {english(second)}", "{french(second)}; {french(first)}")
     == [none, none]
+}
+
+test "a number agrees in any marks, whichever marks were supplied" {
+  (decimal, grouping) = each((".", ","), (",", "."), (",", " "), (".", "’"), ("٫", "٬"))
+  rules = Conventions { ..language("fr"), decimal, grouping: [grouping] }
+  english_rules = language("en")
+  for between in ["", ",", ".", "’", " ", "\u{202f}"] {
+    for point in [".", ",", "．"].filter(mark => mark.replace("．", ".") != between) {
+      for whole in Whole.all {
+        for fraction in Fraction.all {
+          entry = Entry { word: none, whole, fraction, ours: :bare, theirs: :bare }
+          text = written(entry, between, point)
+          if is_settled_otherwise(text, entry, rules) { continue }
+          found = findings.compare(
+            :worded(Wording([english([entry])], english_rules)),
+            :worded(Wording([text], rules)),
+          )
+          expect (text, found) == (text, none)
+        }
+      }
+    }
+  }
+}
+
+// A point or a comma before three digits, as in 100.250, can be either kind of mark. It's the
+// decimal mark if it was supplied as that, and otherwise it groups, unless it follows other groups.
+fn is_settled_otherwise(text: Str, entry: Entry, rules: Conventions) -> Bool {
+  marks = text.replace("．", ".").trim().char_list().filter(char => not char.is_digit())
+  last = "{marks.last() else return false}"
+  match entry.fraction {
+    :whole => marks.size == 1 and last == rules.decimal
+    :tenths => false
+    :thousandths => last != rules.decimal
+      and ((marks.size == 1 and entry.whole is :day | :group | :other)
+        or (marks[0].is_space() and rules.grouping.has(last)))
+  }
 }
 
 test "a changed digit is always a finding, whatever the marks" (entries: Entries, choice: u16) {
