@@ -201,6 +201,13 @@ test "marks that a language doesn't use aren't a finding" {
   expect finding("12.5", language("en"), "12．5", language("zh")) is none
 }
 
+test "spaces still lie between numbers in a language that doesn't group by them" {
+  rules = Conventions { ..language("en"), grouping: [","] }
+  expect finding("100 200", rules, "200 100", rules) is none
+  some(:mismatch(left)) = finding("5 100", rules, "5 101", rules) else panic("they differ")
+  expect (left.ours + left.theirs).map(mention => mention.written) == ["100", "101"]
+}
+
 test "the base is the first version that has wording" {
   rules = language("en")
   worded = Passage.worded(Wording(["5"], rules))

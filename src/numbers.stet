@@ -125,6 +125,13 @@ fn read_run(run: [Token], rules: Conventions) -> Digits? {
   if mark.text == rules.decimal { as_decimal } else { as_whole else as_decimal }
 }
 
+// After a space has grouped, another language's point or comma is a decimal mark, as in 1 500.125.
+fn read_last_group(run: [Token], rules: Conventions) -> Digits? {
+  [group, mark, fraction] = run else return none
+  if not mark.is_one_of([".", ","]) or rules.grouping.has(mark.text) { return none }
+  Digits { whole: group.text, fraction: fraction.text }
+}
+
 // Adds the groups that follow spaces, on either side of the decimal mark: 1 500 000,000 25.
 fn add_spaced_groups(edit number: Found<Digits>, tokens: [Token], rules: Conventions) {
   edit digits = number.value
@@ -132,7 +139,7 @@ fn add_spaced_groups(edit number: Found<Digits>, tokens: [Token], rules: Convent
   while can_group and digits.fraction.is_empty() and tokens.get(number.size)?.gap == :space {
     run = unspaced_run(tokens[number.size..], rules)
     if run.is_empty() or run[0].text.size != 3 { break }
-    group = read_run(run, rules) else break
+    group = read_last_group(run, rules) else read_run(run, rules) else break
     if group.whole.size != 3 { break }
     digits.whole.add(group.whole)
     digits.fraction = group.fraction

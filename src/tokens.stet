@@ -6,8 +6,8 @@ pub type Kind = digits | word | mark
 // What comes before a token. A line break counts as one space, however the lines are padded.
 pub type Gap = joined | space | wide
 
-// `text` has ASCII digits and hyphens, and folded case. `start` and `end` are the bytes that it was
-// read from.
+// `text` has ASCII digits, points and hyphens, and folded case. `start` and `end` are the bytes
+// that it was read from.
 pub data Token { kind: Kind, text: Text, gap: Gap, is_capitalized: Bool, start: Size, end: Size }
 
 pub fn Token.is_one_of(self, texts: [Str]) -> Bool { texts.any(text => text == @text) }
@@ -31,7 +31,11 @@ fn is_superscript(char: Char) -> Bool { char is '⁻' | '⁰' | '¹' | '²' | '�
 
 // The usual form of a mark that can be typed in several ways.
 fn usual_form(char: Char) -> Char {
-  if char is '‐' | '‑' | '－' { '-' } else { char }
+  match char {
+    '‐' | '‑' | '－' => '-'
+    '．' => '.'
+    else => char
+  }
 }
 
 fn kind_of(char: Char) -> Kind {

@@ -106,9 +106,29 @@ fn other_words(ours: Wording, theirs: Wording) -> List<Words> {
 // The mentions on each side, when both are read in some one way.
 pub data Reading { ours: List<Mention>, theirs: List<Mention> }
 
-pub fn other_readings(ours: Wording, theirs: Wording) -> List<Reading> {
+fn regrouped(ours: Wording, theirs: Wording) -> List<Reading> {
   other_words(ours, theirs).map(words => Reading {
     ours: figures.find_in(ours.text, words.ours, ours.rules),
     theirs: figures.find_in(theirs.text, words.theirs, theirs.rules),
   })
+}
+
+fn with_space_grouping(rules: Conventions) -> Conventions {
+  Conventions { ..rules, grouping: rules.grouping + [" "] }
+}
+
+// The likelier readings are last. The least likely are those that group by spaces in a language
+// that isn't meant to.
+pub fn other_readings(ours: Wording, theirs: Wording) -> List<Reading> {
+  usual = regrouped(ours, theirs)
+  if ours.rules.grouping.has(" ") and theirs.rules.grouping.has(" ") { return usual }
+
+  our_rules = with_space_grouping(ours.rules)
+  their_rules = with_space_grouping(theirs.rules)
+  (our_spaced, their_spaced) =
+    (Wording([ours.text], our_rules), Wording([theirs.text], their_rules))
+  var all = regrouped(our_spaced, their_spaced)
+  all.push(Reading { ours: our_spaced.mentions, theirs: their_spaced.mentions })
+  all.push(Reading { ours: ours.mentions, theirs: theirs.mentions })
+  all + usual
 }
