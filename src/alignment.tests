@@ -50,6 +50,13 @@ test "later versions are aligned where the first has nothing" {
   expect layout(["1|1|80", "1|1|80;1|2|99;2||40", "1|1|80;1|2|99;2||40"]) == "1=1=1 -=2=2 -=3=3"
 }
 
+test "a third version is paired where the first two lack neighbors" {
+  expect layout(["1||50;3||50;4||50", "1||50;2||50;4||50", "1||50;2||50;3||50;4||50"])
+    == "1=1=1 -=2=2 2=-=3 3=3=4"
+  expect layout(["1|1|50;1|3|50;1|4|50", "1|1|50;1|2|50;1|4|50", "1|1|50;1|2|50;1|3|50;1|4|50"])
+    == "1=1=1 -=2=2 2=-=3 3=3=4"
+}
+
 test "one version's split doesn't hide another's omission" {
   expect layout(["1|1|100;1|2|100", "1|1|100", "1|1|200"]) == "1=1=1 2=-=-"
 }
