@@ -125,6 +125,37 @@ test "any versions keep their order, and their articles apart" (files: [List<Rec
   }
 }
 
+// Checks that no record has two rows, when each of three versions is one of these.
+fn expect_one_row_each(choices: [Version]) {
+  for first in choices {
+    for second in choices {
+      for third in choices {
+        versions = [first, second, third]
+        labels = versions.flat_map(each => each.articles.flat_map(article => {
+          article.paragraphs.map(paragraph => "{article.label} {paragraph.label}")
+        }))
+
+        expect (labels, rows_of(versions).size) == (labels, Set.of(labels).size)
+      }
+    }
+  }
+}
+
+test "an article has one row, whichever articles each version lacks" {
+  var files: List<Text> = [""]
+  for label in ["Preamble", "1", "1 bis", "Annex I"] {
+    files = files + files.map(file => "{file}{label}||x\n")
+  }
+
+  expect_one_row_each(files.map(file => version("en", file)))
+}
+
+test "a numbered paragraph has one row, whichever middle one each version lacks" {
+  whole = "1|1|x\n1|2|x\n1|3|x\n1|4|x\n1|5|x\n"
+  files = ["none", "2", "3", "4"].map(lost => whole.replace("1|{lost}|x\n", ""))
+  expect_one_row_each(files.map(file => version("en", file)))
+}
+
 // This is the hard case: the translator renumbers after every split and omission, lengths vary by a
 // sixth, and only a third of the paragraphs have a figure.
 test "at least 95% of a made-up translation's rows are recovered" {
