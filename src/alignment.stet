@@ -28,13 +28,28 @@ fn length_of(article: Article) -> F64 {
   F64(article.paragraphs.sum(paragraph => costs.length(paragraph.wording)))
 }
 
-fn is_one_sided(from: Point, to: Point) -> Bool { from.row == to.row or from.item == to.item }
-
 // What the labels of a version's articles mean.
 pub fn Version.keys(self) -> List<ArticleKey> {
   claim result.size == @articles.size
 
   article_keys.keys_of(@articles.map(article => article.label), @rules)
+}
+
+// Where a version that's still to be added has the articles of the rows, and those being added.
+// An added one that it lacks takes the place of the next that it has.
+type Order { rows: List<Size?>, items: List<Size?> }
+
+fn Order.new(row_keys: [ArticleKey], item_keys: [ArticleKey], later: [ArticleKey]) -> Order {
+  var places = Map<ArticleKey, Size>()
+  for place, key in reverse later { places[key] = place }
+
+  var items = List<Size?>.filled(item_keys.size + 1, none)
+  for at, key in reverse item_keys { items[at] = places.get(key) else items[at + 1] }
+  Order { rows: row_keys.map(key => places.get(key)), items }
+}
+
+fn Order.has_item_first(self, at: Point) -> Bool {
+  @items[at.item] is some(item) and @rows[at.row] is some(row) and item < row
 }
 
 // Articles share a row only if their labels mean the same. Lengths choose among those that do.
@@ -44,8 +59,13 @@ fn article_grid(versions: [Version], keys: [List<ArticleKey>]) -> ArticleGrid {
   lengths = versions.map(version => version.articles.map(each => length_of(each)))
   var articles = ArticleGrid.new()
   for added, added_keys in keys {
+    orders = keys[added + 1..].map(later => Order(articles.row_keys, added_keys, later))
     articles.add(added_keys, (so_far, from, to) => {
-      if is_one_sided(from, to) { return costs.omission }
+      if from.row == to.row { return costs.omission }
+      if from.item == to.item {
+        return costs.of_lone_row(is_early: orders.any(order => order.has_item_first(from)))
+      }
+
       earlier = try so_far.cuts.find_where(cuts => cuts[from.row] < cuts[to.row])
       costs.of_lengths(lengths[earlier][so_far.cuts[earlier][from.row]], lengths[added][from.item])
     })
@@ -110,9 +130,21 @@ fn length_scale(first: [Article?], articles: [Article?]) -> F64 {
   first_total / total
 }
 
+// Whether the added version's next paragraph is labeled as coming before the next row.
+fn has_item_first(profiles: [List<Profile>], so_far: Grid, at: Point) -> Bool {
+  item = profiles[so_far.cuts.size].get(at.item) else return false
+  earlier = so_far.cuts.find_where(cuts => cuts[at.row] < cuts[at.row + 1])
+    else panic("some version is in every row")
+  item.comes_before(profiles[earlier][so_far.cuts[earlier][at.row]])
+}
+
 // The average cost of pairing the added version's paragraphs with each earlier version's.
 fn row_cost(profiles: [List<Profile>], so_far: Grid, from: Point, to: Point) -> F64? {
-  if is_one_sided(from, to) { return costs.omission }
+  if from.row == to.row { return costs.omission }
+  if from.item == to.item {
+    return costs.of_lone_row(is_early: has_item_first(profiles, so_far, from))
+  }
+
   added = profiles[so_far.cuts.size][from.item..to.item]
   var total = 0.0, count = 0
   for earlier, cuts in so_far.cuts {

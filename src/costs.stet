@@ -8,6 +8,12 @@ import ./records { Paragraph }
 
 pub const omission = 4.0
 
+// When two versions each lack something that the other has next, either could go first. This only
+// breaks the tie, so that a later version that has both can be paired with both.
+pub fn of_lone_row(is_early: Bool) -> F64 {
+  if is_early { omission + 0.001 } else { omission }
+}
+
 // A split that the labels don't show costs more than an omission, so it needs lengths or figures to
 // speak for it. Otherwise a short paragraph that's missing would hide in its neighbor's row.
 const unmarked_split = 4.8
@@ -28,6 +34,17 @@ const most_for_lengths = 6.0
 
 // What the aligner knows of a paragraph. `gaps` are the labels that are skipped next to it.
 pub type Profile { length: F64, values: Set<Text>, places: List<Place>, gaps: List<Place> }
+
+// Whether the labels first differ in one list, where this paragraph's is the earlier.
+pub fn Profile.comes_before(self, other: Profile) -> Bool {
+  for level, ours in @places {
+    theirs = other.places.get(level) else return false
+    if ours.style != theirs.style { return false }
+    if ours.readings[0] != theirs.readings[0] { return ours.readings[0] < theirs.readings[0] }
+  }
+
+  @places.size < other.places.size
+}
 
 // A length in Latin letters. A Chinese character says about as much as three of them.
 pub fn length(wording: Str) -> Int {
