@@ -208,6 +208,17 @@ test "spaces still lie between numbers in a language that doesn't group by them"
   expect (left.ours + left.theirs).map(mention => mention.written) == ["100", "101"]
 }
 
+test "the example's conventions read large amounts and padded months" {
+  (english, chinese) = each(
+    ("1.5 trillion", "1.5万亿"),
+    ("2 thousand million", "20亿"),
+    ("30 million", "3千万"),
+    ("5 million", "5百万"),
+    ("1 May 2027", "2027年05月01日"),
+  )
+  expect finding(english, language("en"), chinese, language("zh")) is none
+}
+
 test "the base is the first version that has wording" {
   rules = language("en")
   worded = Passage.worded(Wording(["5"], rules))
