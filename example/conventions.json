@@ -8,7 +8,7 @@
       ["July", "Jul", "Jul."], ["August", "Aug", "Aug."], ["September", "Sept", "Sept.", "Sep"],
       ["October", "Oct", "Oct."], ["November", "Nov", "Nov."], ["December", "Dec", "Dec."]
     ],
-    "multipliers": {"thousand": 3, "million": 6, "billion": 9},
+    "multipliers": {"thousand": 3, "million": 6, "billion": 9, "thousand million": 9, "trillion": 12},
     "date_words": ["st", "nd", "rd", "th", "day", "of"],
     "references": {
       "article": ["article", "articles", "art."],
@@ -160,12 +160,12 @@
     "decimal": ".",
     "grouping": [",", " "],
     "months": [
-      ["1月"], ["2月"], ["3月"],
-      ["4月"], ["5月"], ["6月"],
-      ["7月"], ["8月"], ["9月"],
+      ["1月", "01月"], ["2月", "02月"], ["3月", "03月"],
+      ["4月", "04月"], ["5月", "05月"], ["6月", "06月"],
+      ["7月", "07月"], ["8月", "08月"], ["9月", "09月"],
       ["10月"], ["11月"], ["12月"]
     ],
-    "multipliers": {"万": 4, "亿": 8},
+    "multipliers": {"万": 4, "百万": 6, "千万": 7, "亿": 8, "万亿": 12},
     "date_words": ["年"],
     "references": {
       "article": ["条"],
