@@ -28,6 +28,11 @@ fn length_of(article: Article) -> F64 {
   F64(article.paragraphs.sum(paragraph => costs.length(paragraph.wording)))
 }
 
+// The first version that has anything in a row.
+fn first_in(rows: Grid, row: Size) -> Size {
+  rows.cuts.find_where(cuts => cuts[row] < cuts[row + 1]) else panic("some version is in every row")
+}
+
 // What the labels of a version's articles mean.
 pub fn Version.keys(self) -> List<ArticleKey> {
   claim result.size == @articles.size
@@ -66,7 +71,7 @@ fn article_grid(versions: [Version], keys: [List<ArticleKey>]) -> ArticleGrid {
         return costs.of_lone_row(is_early: orders.any(order => order.has_item_first(from)))
       }
 
-      earlier = try so_far.cuts.find_where(cuts => cuts[from.row] < cuts[to.row])
+      earlier = first_in(so_far, from.row)
       costs.of_lengths(lengths[earlier][so_far.cuts[earlier][from.row]], lengths[added][from.item])
     })
   }
@@ -133,8 +138,7 @@ fn length_scale(first: [Article?], articles: [Article?]) -> F64 {
 // Whether the added version's next paragraph is labeled as coming before the next row.
 fn has_item_first(profiles: [List<Profile>], so_far: Grid, at: Point) -> Bool {
   item = profiles[so_far.cuts.size].get(at.item) else return false
-  earlier = so_far.cuts.find_where(cuts => cuts[at.row] < cuts[at.row + 1])
-    else panic("some version is in every row")
+  earlier = first_in(so_far, at.row)
   item.comes_before(profiles[earlier][so_far.cuts[earlier][at.row]])
 }
 
