@@ -145,7 +145,10 @@ fn Reader.add_link(edit self, words: [Token], at: Size, rules: Conventions) -> S
 fn Reader.begins_title(self, words: [Token], at: Size, rules: Conventions) -> Bool {
   if @parts.all(part => part == :name("article")) { return false }
   word = words[at]
-  is_hyphenated = words[at - 1].text == "-" and words[at - 1].gap == :joined and word.gap == :joined
+  is_hyphenated = words[at - 1].text == "-"
+    and words[at - 1].gap == :joined
+    and word.gap == :joined
+    and not word.is_unspaced()
   if words[at - 1].kind == :mark and not is_hyphenated { return true }
   if not @is_after_number() { return false }
   if word.gap == :wide or (word.gap == :space and word.is_unspaced()) { return true }

@@ -41,6 +41,7 @@ test "a title that's set off from the number is passed over" {
     ("fr", "Article 1. L'Assemblée d'un État Partie"),
     ("ar", "المادة ١ - التعاريف"),
     ("zh", "第一条 一般义务"),
+    ("zh", "第一条－范围"),
   )
   expect key(code, text) == :known([:number(1)])
 }
