@@ -3,7 +3,13 @@
 ## Open questions
 - SPEC.md names no authentic text. Each version's figures are compared with those of the first version on the command line that has the paragraph, and a finding doesn't say which is right.
 - Are amounts in words figures? Only digits are compared, so "thirty" against "soixante" isn't reported, and "30" against "trente" is.
-- Some words can be read two ways: "100 000 200 000" may be one number or two, and "in May 2000 tonnes" may hold a year. Rules 4 and 5 pull apart there, and rule 4 wins: nothing is reported if a second reading is just what the other version has. So "120 500" agrees with both "120,500" and "120 and 500".
+- Some words can be read two ways: "100 000 200 000" may be one number or two, and "in May 2000 tonnes" may hold a year. Rules 4 and 5 pull apart there, and rule 4 wins: nothing is reported if a second reading is just what the other version has. So "120 500" agrees with both "120,500" and "120 and 500", even in one run, since each version is only compared with the first.
+- Should splits be listed for a person to check? They aren't. So if a short paragraph is missing and the translation of its neighbor runs long, the two are taken for a split, and nothing is reported.
+- Should the order of a row's figures count? It doesn't, since languages order their clauses differently. So "2/3" agrees with "3/2", and "article 5(2) and article 6(3)" with "article 5(3) and article 6(2)".
+- Should a range differ from a list? The conventions don't tell "to" from "and", so "articles 5 to 9" agrees with "articles 5 et 9". A range isn't spread over its ends either, so "May 1-15, 2027" is reported against "du 1er au 15 mai 2027".
+- What is 1.125 in a language that has no point, such as Russian or Arabic? It's read as 1125, so it's reported against an English 1.125, and agrees with 1,125. The alternative is to report it always, as unclear.
+- Is a bare letter a cross-reference? After a word for "item" it is, for the sake of "Buchstabe a", so "este apartado y el" is reported as citing item 25. After "paragraph" it isn't, so "paragraph a" agrees with "paragraphe b".
+- Should a division's name count in a title, if no number follows it? It does, so "Article 12. Focal points" isn't paired with "Article 12. Correspondants", and both are reported as missing.
 - Should an article whose label isn't understood be paired by its position? That could break rule 3, so it isn't. It's reported as missing on both sides, and its figures aren't compared until the conventions have its words.
 - The conventions needn't have a word for "article". If they don't, the word that most of a version's numbered labels begin with is taken for it. Rule 3 then relies on that word not meaning, say, "annex".
 - SPEC.md gives no layout for continued wording, the conventions or the outputs. README.md has the ones that were chosen.
@@ -32,7 +38,8 @@
 - Leading zeros, and trailing zeros after the decimal mark, don't change a number. A minus sign does. A dash is one if it touches its number and not a word or an amount before it, so "5 -18" has one and "5-18" doesn't. Only − may have a space after it.
 - A point, comma, apostrophe or space is understood even if the language doesn't use it, so 2.5 in Russian is 2,5. Any other mark has to be supplied. Before exactly three digits, such a point or comma groups if it can, as in 1.125, but not in 0.125 or 1 500.125. Digits that fit no convention, such as 4.10.2, are compared as they're written.
 - A single space between digits may lie between two numbers, except before a group such as 000. Nor may a no-break space, in a run of digits that has plain spaces too.
-- If a run of space-grouped digits is partly wrong, just that part is reported. One that's short enough to be one amount is quoted whole.
+- If a run of space-grouped digits is partly wrong, just that part is reported, provided that the other version shows where its numbers end. Otherwise the run is quoted whole, as is one that's short enough to be one amount.
 - A month's name is a date even by itself, so a name such as "Jan Mayen" can be reported.
 - A date's year is from 1601 to 2199. Any other is compared as a number.
+- A cross-reference is only found by a word in the conventions' `references`. So "(a) above" isn't compared, and with the example's conventions, nor is "Part II" or "Appendix I". Nor is an insertion that they don't list, such as 之二.
 - A cross-reference is compared level by level, by position, so "article 5(2)(c)" matches "alinéa c) du paragraphe 2 de l'article 5". It isn't followed to its target. "5.2(c)" and "V:2(c)" are the same, and so are Annex 2a, 2A, IIA, II A and II.A.
