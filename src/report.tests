@@ -97,3 +97,46 @@ fn headings(files: [Records; 2], pad: fn(Record) -> Text) -> List<Text> {
 test "what a reader can't see changes no finding" (files: [Records; 2]) {
   expect headings(files, each => each.unseen.text) == headings(files, _ => "")
 }
+
+test "a missing paragraph that's taken for a split is reported" {
+  english = """
+    Article 4|1.|Each Party shall keep a register of its vessels.
+    Article 4|2.|The register shall be open to all.
+    Article 4|3.|The Commission shall review the registers at each of its ordinary sessions.
+    """
+  french = """
+    Article 4|1.|Chacune des Parties contractantes tient à jour un registre des navires qui battent son pavillon.
+    Article 4|2.|La Commission examine les registres à chacune de ses sessions ordinaires.
+    """
+  expect report_on([version("en", english), version("fr", french)]) == """
+    row 1: split in en
+      en Article 4, 1. (line 1): "Each Party shall keep a register of its vessels."
+      en Article 4, 2. (line 2): "The register shall be open to all."
+
+    """
+}
+
+test "a split comes after a row's other findings, with each version that has one" {
+  versions = [
+    version("en", "Article 7|1.|The quota is 1,500 tonnes. It lapses after 90 days."),
+    version(
+      "fr",
+      "Article 7|1.|Le quota est de 1 500 tonnes.\nArticle 7||Il expire après 60 jours.",
+    ),
+    version("es", "Artículo 7|1.|La cuota es de 1.500 toneladas.\n|1 bis.|Caduca a los 90 días."),
+    version("de", ""),
+  ]
+  expect report_on(versions) == """
+    row 1: figures differ
+      en Article 7, 1. (line 1): "90"
+      fr Article 7, 1. (line 1): "60"
+    row 1: missing from de (no such article)
+      en Article 7, 1. (line 1): "The quota is 1,500 tonnes. It lapses after 90 day…"
+    row 1: split in fr, es
+      fr Article 7, 1. (line 1): "Le quota est de 1 500 tonnes."
+      fr Article 7 (line 2): "Il expire après 60 jours."
+      es Artículo 7, 1. (line 1): "La cuota es de 1.500 toneladas."
+      es Artículo 7, 1 bis. (line 2): "Caduca a los 90 días."
+
+    """
+}
