@@ -229,9 +229,21 @@ fn describe_section(versions: [Version], section: Section, rows_before: Int) -> 
   text
 }
 
+// Whether two versions of an article have different numbers of paragraphs.
+spec fn is_uneven(section: Section) -> Bool {
+  any ours in section.columns {
+    any theirs in section.columns { paragraph_count(ours) != paragraph_count(theirs) }
+  }
+}
+
+spec fn paragraph_count(column: Column) -> Int { column.article?.paragraphs.size else 0 }
+
 // The list is empty if there are no findings.
 pub fn render(versions: [Version], sections: [Section]) -> Text {
   proved require every section in sections { section.columns.size == versions.size }
+
+  // However the rows were chosen, a paragraph can't go missing in silence.
+  claim if any section in sections { is_uneven(section) } { result != "" }
   claim every at, section in sections {
     reports_omissions(result, section, alignment.rows_before(sections, at))
   }
