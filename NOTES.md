@@ -4,7 +4,6 @@
 - SPEC.md names no authentic text. Each version's figures are compared with those of the first version on the command line that has the paragraph, and a finding doesn't say which is right.
 - Are amounts in words figures? Only digits are compared, so "thirty" against "soixante" isn't reported, and "30" against "trente" is.
 - Some words can be read two ways: "100 000 200 000" may be one number or two, and "in May 2000 tonnes" may hold a year. Rules 4 and 5 pull apart there, and rule 4 wins: nothing is reported if a second reading is just what the other version has. So "120 500" agrees with both "120,500" and "120 and 500", even in one run, since each version is only compared with the first.
-- Should splits be listed for a person to check? They aren't. So if a short paragraph is missing and the translation of its neighbor runs long, the two are taken for a split, and nothing is reported.
 - Should the order of a row's figures count? It doesn't, since languages order their clauses differently. So "2/3" agrees with "3/2", and "article 5(2) and article 6(3)" with "article 5(3) and article 6(2)".
 - Should a range differ from a list? The conventions don't tell "to" from "and", so "articles 5 to 9" agrees with "articles 5 et 9". A range isn't spread over its ends either, so "May 1-15, 2027" is reported against "du 1er au 15 mai 2027".
 - What is 1.125 in a language that has no point, such as Russian or Arabic? It's read as 1125, so it's reported against an English 1.125, and agrees with 1,125. The alternative is to report it always, as unclear.
@@ -22,6 +21,7 @@
 5. A figure, date or cross-reference that one version of a row has and another lacks is always reported, unless its words can be read so that they agree.
 6. A paragraph that has no counterpart in some version is always reported.
 7. A run never overwrites one of its inputs.
+8. If two versions of an article have different numbers of paragraphs, the run says so and exits with 1.
 
 ## Other rules
 - Invisible characters, such as direction marks, count for nothing, so a field that has only those and spaces is blank.
@@ -32,6 +32,7 @@
 - "Annex I" is the first, except in a label that comes after a lettered one such as "Annex A". In a cross-reference, only an item's (i), (v) or (x) may also be a letter.
 - A paragraph's label is its position, so (c), в), iii. and 3 are alike. A difference in labels isn't a finding.
 - A paragraph may be split in two. A third piece is reported as missing from the other versions.
+- A split is listed after its row's other findings, with the start of each of its paragraphs.
 - If neither labels, lengths nor figures speak for a split, the extra paragraph is reported as an omission.
 - A record with blank wording is an omission if another version has wording there. A sentence that's missing from a paragraph only shows if it has a figure.
 - A row's figures are compared in any order, each as often as it appears. So two that have changed places aren't reported. Units, currencies and per cent signs aren't compared.

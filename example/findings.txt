@@ -1,6 +1,9 @@
 row 3: dates differ
   en Article 1, 2. (line 4): "May 1, 2027" [2027-05-01]
   fr Article premier, 2. (line 4): "1er mars 2027" [2027-03-01]
+row 3: split in fr
+  fr Article premier, 2. (line 4): "La campagne s'ouvre le 1er mars 2027."
+  fr Article premier (line 5): "Tout navire de plus de 24 mètres communique sa po…"
 row 6: missing from ru
   en Article 2, (a) (line 7): "keep a register of its vessels;"
 row 7: figures differ

@@ -62,11 +62,20 @@ fn printable(text: Str) -> Text {
   line
 }
 
-fn location(version: Version, column: Column, row: Size) -> Text {
+fn location(version: Version, column: Column, paragraph: Paragraph) -> Text {
   article = column.article else panic("only a version that's in the row is quoted")
-  first = column.cells[row][0]
-  label = if records.is_blank(first.label) { "" } else { ", {first.label}" }
-  printable("{version.language} {article.label}{label} (line {first.line})")
+  label = if records.is_blank(paragraph.label) { "" } else { ", {paragraph.label}" }
+  printable("{version.language} {article.label}{label} (line {paragraph.line})")
+}
+
+fn row_location(version: Version, column: Column, row: Size) -> Text {
+  location(version, column, column.cells[row][0])
+}
+
+// A line that says where a paragraph is and how it begins.
+fn opening(version: Version, column: Column, paragraph: Paragraph) -> Text {
+  start = unicode.truncate(printable(paragraph.wording), 50)
+  "  {location(version, column, paragraph)}: \"{start}\"\n"
 }
 
 // Shows what was written, and how it was read if that's any different.
@@ -152,12 +161,36 @@ fn omission_line(versions: [Version], section: Section, review: Review, number: 
 }
 
 // What helps a reader to find a row that some version lacks.
-fn omission_details(section: Section, row: Size, base: Size, location: Str) -> Text {
-  opening = unicode.truncate(printable(section.columns[base].cells[row][0].wording), 50)
+fn omission_details(versions: [Version], section: Section, row: Size, base: Size) -> Text {
+  quoted = opening(versions[base], section.columns[base], section.columns[base].cells[row][0])
   is_unpaired = section.key is :unread(_) and section.columns.any(column => column.article is none)
   advice =
     "  This article's label wasn't understood. Check it, or add its words to the conventions.\n"
-  "  {location}: \"{opening}\"\n{if is_unpaired { advice } else { "" }}"
+  if is_unpaired { quoted + advice } else { quoted }
+}
+
+pub spec fn is_split(section: Section, row: Int) -> Bool {
+  0 <= row < section.row_count and any column in section.columns { column.cells[row].size > 1 }
+}
+
+pub spec fn split_heading(number: Int) -> [u8] { "row " + signed_decimal(number) + ": split in " }
+
+// Only a reader can tell a split from a short paragraph that's missing, so each piece is quoted.
+fn describe_split(versions: [Version], section: Section, row: Size, number: Int) -> Text {
+  proved require versions.size == section.columns.size and row < section.row_count
+  claim if is_split(section, row) { shows(result, split_heading(number)) } else { result == "" }
+
+  if section.columns.all(column => column.cells[row].size <= 1) { return "" }
+  var names = List<Text>(), pieces = "", text = ""
+  for at, column in section.columns {
+    if column.cells[row].size <= 1 { continue }
+    names.push(printable(versions[at].language))
+    for paragraph in column.cells[row] { pieces.add(opening(versions[at], column, paragraph)) }
+  }
+
+  append(edit text, "row {number}: split in ")
+  append(edit text, "{listed(names)}\n{pieces}")
+  text
 }
 
 fn describe_row(
@@ -178,7 +211,7 @@ fn describe_row(
 
   claim quotes_all(result, review.findings)
 
-  base = location(versions[review.base], section.columns[review.base], row)
+  base = row_location(versions[review.base], section.columns[review.base], row)
   var text = ""
   for at, finding in review.findings {
     invariant quotes_all(text, review.findings[..at])
@@ -186,13 +219,13 @@ fn describe_row(
     some(:mismatch(left)) = finding else continue
     append(
       edit text,
-      describe_mismatch(left, number, base, location(versions[at], section.columns[at], row)),
+      describe_mismatch(left, number, base, row_location(versions[at], section.columns[at], row)),
     )
   }
 
   if review.findings.has(:omission) {
     append(edit text, omission_line(versions, section, review, number))
-    append(edit text, omission_details(section, row, review.base, base))
+    append(edit text, omission_details(versions, section, row, review.base))
   }
 
   text
@@ -207,15 +240,23 @@ pub spec fn reports_omissions(text: [u8], section: Section, rows_before: Int) ->
   }
 }
 
+pub spec fn reports_splits(text: [u8], section: Section, rows_before: Int) -> Bool {
+  every row in 0..section.row_count {
+    if is_split(section, row) { shows(text, split_heading(rows_before + row + 1)) }
+  }
+}
+
 fn describe_section(versions: [Version], section: Section, rows_before: Int) -> Text {
   proved require versions.size == section.columns.size
   claim reports_omissions(result, section, rows_before)
+  claim reports_splits(result, section, rows_before)
   claim every row in 0..section.row_count {
     quotes_all(result, review_row(versions, section, row).findings)
   }
 
   claim if every row in 0..section.row_count {
-    every finding in review_row(versions, section, row).findings { finding is none }
+    not is_split(section, row)
+      and every finding in review_row(versions, section, row).findings { finding is none }
   } {
     result == ""
   }
@@ -224,6 +265,7 @@ fn describe_section(versions: [Version], section: Section, rows_before: Int) -> 
   for row in 0..section.row_count {
     review = review_row(versions, section, row)
     append(edit text, describe_row(versions, section, row, review, rows_before + row + 1))
+    append(edit text, describe_split(versions, section, row, rows_before + row + 1))
   }
 
   text
@@ -238,6 +280,26 @@ spec fn is_uneven(section: Section) -> Bool {
 
 spec fn paragraph_count(column: Column) -> Int { column.article?.paragraphs.size else 0 }
 
+proof fn one_in_each(cells: [List<Paragraph>]) {
+  require every cell in cells { cell.size == 1 }
+  claim cells.flat_map(cell => cell).size == cells.size
+
+  if cells.size > 0 { one_in_each(cells[..cells.size - 1]) }
+}
+
+proof fn silence_is_even(section: Section, rows_before: Int) {
+  require reports_omissions("", section, rows_before), reports_splits("", section, rows_before)
+  claim not is_uneven(section)
+
+  prove every at, column in section.columns { paragraph_count(column) == section.row_count } by {
+    prove every row, cell in column.cells {
+      not lacks(section, row, at) and not is_split(section, row)
+    }
+
+    one_in_each(column.cells)
+  }
+}
+
 // The list is empty if there are no findings.
 pub fn render(versions: [Version], sections: [Section]) -> Text {
   proved require every section in sections { section.columns.size == versions.size }
@@ -246,6 +308,7 @@ pub fn render(versions: [Version], sections: [Section]) -> Text {
   claim if any section in sections { is_uneven(section) } { result != "" }
   claim every at, section in sections {
     reports_omissions(result, section, alignment.rows_before(sections, at))
+      and reports_splits(result, section, alignment.rows_before(sections, at))
   }
 
   claim every section in sections {
@@ -256,7 +319,8 @@ pub fn render(versions: [Version], sections: [Section]) -> Text {
 
   claim if every section in sections {
     every row in 0..section.row_count {
-      every finding in review_row(versions, section, row).findings { finding is none }
+      not is_split(section, row)
+        and every finding in review_row(versions, section, row).findings { finding is none }
     }
   } {
     result == ""
@@ -268,6 +332,14 @@ pub fn render(versions: [Version], sections: [Section]) -> Text {
 
     append(edit text, describe_section(versions, section, rows_before))
     rows_before += section.row_count
+  }
+
+  prove every at, section in sections {
+    if text == "" { not is_uneven(section) }
+  } by {
+    if text == "" {
+      silence_is_even(section, alignment.rows_before(sections, at))
+    }
   }
 
   text

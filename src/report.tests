@@ -2,9 +2,14 @@ import ./helpers { version }
 
 fn report_on(versions: [Version]) -> Text { render(versions, alignment.align(versions)) }
 
+fn headings_of(versions: [Version]) -> List<Text> {
+  report_on(versions).lines().filter(line => line.starts_with("row ")).map(line => "{line}")
+}
+
 test "a split paragraph's figures are compared as one" {
   whole = version("en", "1|1|Pay 1,500 now, and 2,500 later.")
-  expect report_on([whole, version("fr", "1|1|Payer 2 500 après.\n1||Payer 1 500.")]) == ""
+  expect headings_of([whole, version("fr", "1|1|Payer 2 500 après.\n1||Payer 1 500.")])
+    == ["row 1: split in fr"]
 }
 
 test "a blank record and a missing article are omissions" {
@@ -48,7 +53,8 @@ test "an article that's unpaired because its label wasn't understood says so" {
 
 test "no figure runs on from one piece of a split into the next" {
   whole = version("en", "1|1|Pay by May. Then 20 ships sail.")
-  expect report_on([whole, version("en", "1|1|Pay by May\n1||20 ships sail.")]) == ""
+  expect headings_of([whole, version("en", "1|1|Pay by May\n1||20 ships sail.")])
+    == ["row 1: split in en"]
 }
 
 test "wording that's only a right-to-left mark is an omission" {
@@ -91,7 +97,7 @@ fn headings(files: [Records; 2], pad: fn(Record) -> Text) -> List<Text> {
     version(["en", "fr"][at], lines.join("\n"))
   })
 
-  report_on(versions).lines().filter(line => line.starts_with("row ")).map(line => "{line}")
+  headings_of(versions)
 }
 
 test "what a reader can't see changes no finding" (files: [Records; 2]) {

@@ -3,6 +3,9 @@
 // Whether `part` is somewhere in `text`.
 pub spec fn shows(text: [u8], part: [u8]) -> Bool {
   opaque
+
+  claim if result { part.size <= text.size }
+
   any at in 0..text.size + 1 { appears_at(text, part, at) }
 }
 
