@@ -146,3 +146,22 @@ test "a split comes after a row's other findings, with each version that has one
 
     """
 }
+
+test "a division's name in a title doesn't unpair its article" {
+  english = """
+    Article 12. Focal points|1.|Each Party names one within 90 days.
+    Article 13. Amendment of annexes|1.|Any Party may propose one.
+    Article 14. Annexes|1.|They are part of this Convention.
+    """
+  french = """
+    Article 12. Correspondants|1.|Chaque Partie en désigne un sous 60 jours.
+    Article 13. Amendements techniques|1.|Toute Partie peut en proposer.
+    Article 14. Annexes|1.|Elles font corps avec la Convention.
+    """
+  expect report_on([version("en", english), version("fr", french)]) == """
+    row 1: figures differ
+      en Article 12. Focal points, 1. (line 1): "90"
+      fr Article 12. Correspondants, 1. (line 1): "60"
+
+    """
+}
