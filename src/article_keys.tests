@@ -1,6 +1,7 @@
+import json
 import unicode
 import ./tokens { Phrases }
-import ./helpers { language }
+import ./helpers { example_conventions, language }
 
 fn key(code: Str, text: Str) -> ArticleKey { keys_of([text], language(code))[0] }
 
@@ -108,4 +109,64 @@ test "a version's usual word means article, if the conventions have no word for 
   expect keys_of(["Wstęp", first, second, "Załącznik 1"], rules)
     == [:unread("wstęp"), :known([:number(1)]), :known([:number(2)]), :unread("załącznik 1")]
   expect keys_of(["Rule 1", "Rule 2"], language("en")) == [:unread("rule 1"), :unread("rule 2")]
+}
+
+// Each of the example's words for a division.
+fn division_words(code: Str) -> List<Text> {
+  entries = json.decode<Map<Text, Names>>(example_conventions)
+  entries[code].references.values().flat_map(words => words)
+}
+
+data Names { references: Map<Text, List<Text>> }
+
+Names is json.Json
+
+test "no division's name counts among a title's other words" {
+  (code, label, word) = each(
+    ("en", "Article 12", "Focal"),
+    ("fr", "Article 12", "Focaux"),
+    ("es", "Artículo 12", "Focales"),
+    ("de", "Artikel 12", "Neue"),
+    ("ru", "Статья 12", "Новые"),
+    ("ar", "المادة 12", "تعديل"),
+    ("zh", "第十二条", "最后"),
+  )
+  rules = language(code)
+  for name in division_words(code) {
+    for title in [
+      "{word} {name}",
+      "{name} {word}",
+      "{word} {name} {word}",
+      "{name} {name} {word}",
+    ] {
+      for text in ["{label}. {title}", "{label} - {title}", "{label} ({title})"] {
+        expect (text, keys_of([text], rules)) == (text, [:known([:number(12)])])
+      }
+    }
+  }
+}
+
+expect key("zh", each("第十二条 最后条款", "第十二条 条约的修正", "第十二条 条款"))
+  == key("en", "12")
+
+expect key("en", each("Annex I. Points of entry", "Annex I Points Of Entry"))
+  == key("en", "Annex I")
+
+test "a division that has a number, or is the whole title, tells labels apart" {
+  (plain, fuller) = each(
+    ("Article 1", "Article 1 (Annex)"),
+    ("Article 1", "Article 1. Annexes"),
+    ("Article 1. Scope", "Article 1 (Annex) Scope"),
+    ("Article 1. Scope", "Article 1, Annex: Scope"),
+    ("Article 1. Review of chapter 2", "Article 1. Review of annex 2"),
+    ("Article 1. Review of paragraph (2)", "Article 1. Review of annex (2)"),
+    ("Article 1. Chapter II reviewed", "Article 1. Annex II reviewed"),
+    ("Protocol 1. Article 3", "Protocol 1. Annex. Article 3"),
+  )
+  expect key("en", plain) != key("en", fuller)
+}
+
+test "a level whose number is unknown isn't taken for a title" {
+  text = each("Annex I. Article Forty", "Annex I, Chapter Forty", "Article 1, Annex Forty")
+  expect key("en", text) is :unread(_)
 }
