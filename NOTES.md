@@ -8,7 +8,6 @@
 - Should a range differ from a list? The conventions don't tell "to" from "and", so "articles 5 to 9" agrees with "articles 5 et 9". A range isn't spread over its ends either, so "May 1-15, 2027" is reported against "du 1er au 15 mai 2027".
 - What is 1.125 in a language that has no point, such as Russian or Arabic? It's read as 1125, so it's reported against an English 1.125, and agrees with 1,125. The alternative is to report it always, as unclear.
 - Is a bare letter a cross-reference? After a word for "item" it is, for the sake of "Buchstabe a", so "este apartado y el" is reported as citing item 25. After "paragraph" it isn't, so "paragraph a" agrees with "paragraphe b".
-- Should a division's name count in a title, if no number follows it? It does, so "Article 12. Focal points" isn't paired with "Article 12. Correspondants", and both are reported as missing.
 - Should an article whose label isn't understood be paired by its position? That could break rule 3, so it isn't. It's reported as missing on both sides, and its figures aren't compared until the conventions have its words.
 - The conventions needn't have a word for "article". If they don't, the word that most of a version's numbered labels begin with is taken for it. Rule 3 then relies on that word not meaning, say, "annex".
 - SPEC.md gives no layout for continued wording, the conventions or the outputs. README.md has the ones that were chosen.
@@ -28,7 +27,8 @@
 - An article is a run of records with one label, whatever kind of spaces it has. The table shows it as its first record has it. A label that comes back later starts another article.
 - Articles are paired, in order, only if their labels have the same numbers and name the same divisions. "Article V", "5" and "第五条" match, and so do "5 bis" and "5a". "5 bis", "5.1" and "5(a)" are all different. One that's renumbered or out of order is reported as missing on both sides. Where a label comes up twice, order and length decide.
 - A label isn't understood if it has an unknown word outside its title. It then matches only a label with the very same words.
-- A title follows the number, after punctuation or with a capital, or in Chinese after a space. Its numbers and divisions count, and its other words don't. If only their titles tell two neighboring articles apart, neither label is understood.
+- A title follows the number, after punctuation or with a capital, or in Chinese after a space. Its numbers count, and its other words don't. A division's name in it counts only if it has a number, or is the whole title, as in "Article 1 (Annex)". If only their titles tell two neighboring articles apart, neither label is understood.
+- A division's name doesn't begin a title after a comma, and nor does "Article" in a label that has no article yet. The next word could be its number, as in "Annex I, Chapter Forty", so such a label isn't understood.
 - "Annex I" is the first, except in a label that comes after a lettered one such as "Annex A". In a cross-reference, only an item's (i), (v) or (x) may also be a letter.
 - A paragraph's label is its position, so (c), в), iii. and 3 are alike. A difference in labels isn't a finding.
 - A paragraph may be split in two. A third piece is reported as missing from the other versions.

@@ -1,6 +1,6 @@
 // Works out what an article's label means in any language. Articles are paired only if their keys
 // are equal, so a word that might change a label's meaning is never passed over.
-import ./conventions { Conventions }
+import ./conventions { Conventions, Division }
 import ./labels { Place }
 import ./tokens { Found, Token }
 
@@ -44,6 +44,48 @@ fn number_at(words: [Token], at: Size, rules: Conventions) -> Found<Place>? {
   if place.value.style == :letters and is_small_word(words, at) { none } else { place }
 }
 
+// Whether a number comes next, if marks and the names of divisions are passed over.
+fn leads_to_number(words: [Token], start: Size, rules: Conventions) -> Bool {
+  var at = start
+  while words.get(at) is some(word) {
+    if labels.is_ordinal_prefix(word) or number_at(words, at, rules) is not none { return true }
+    at += if word.kind == :mark {
+      1
+    } else {
+      rules.references.find(words[at..])?.size else return false
+    }
+  }
+
+  false
+}
+
+// Whether the division that's named at `at` is a part of the label, and not just a word of its
+// title, as in "Focal points" or "Points of contact".
+fn Reader.is_level(
+  self,
+  words: [Token],
+  at: Size,
+  name: Found<Division>,
+  rules: Conventions,
+) -> Bool {
+  end = at + name.size
+  next = words.get(end)
+  if @has_title {
+    is_opened =
+      next?.is_mark_of(:open_punctuation) == true or next?.is_mark_of(:initial_punctuation) == true
+    return number_at(words, if is_opened { end + 1 } else { end }, rules) is not none
+  }
+
+  is_whole_title =
+    words[end..].all(word => word.kind == :mark) or next?.is_mark_of(:close_punctuation) == true
+
+  // The next word may be a number that the conventions lack, as in "Annex I, Chapter Forty".
+  lacks_article = @parts.any(part => part is :name(_)) and not @parts.has(:name("article"))
+  may_be_numbered = words[at - 1].text == ","
+    or (name.value == :article and lacks_article and not words[at].is_unspaced())
+  is_whole_title or may_be_numbered or leads_to_number(words, end, rules)
+}
+
 // Each of these reads one part at `at`, and returns how many tokens it took.
 fn Reader.add_name(edit self, words: [Token], at: Size, rules: Conventions) -> Size? {
   division = rules.references.find(words[at..])
@@ -56,9 +98,12 @@ fn Reader.add_name(edit self, words: [Token], at: Size, rules: Conventions) -> S
   }
 
   // In "Article 9. Signatures", a heading's word is just the title.
-  if division is none and @last != :nothing and number_at(words, at + name.size, rules) is none {
-    return none
+  counts = @last == :nothing or match division {
+    some(found) => @is_level(words, at, found, rules)
+    none => number_at(words, at + name.size, rules) is not none
   }
+
+  if not counts { return none }
 
   @parts.push(:name(name.value))
   @last = :name
@@ -161,7 +206,7 @@ fn Reader.begins_title(self, words: [Token], at: Size, rules: Conventions) -> Bo
 }
 
 // Reads a label's parts, or none if it has a word that can't be passed over. A title's other words
-// are, since they're translated, but its numbers and divisions count.
+// are, since they're translated, but its numbers and numbered divisions count.
 fn read_parts(words: [Token], rules: Conventions, edit lettered: Lettered) -> Reader? {
   var reader = Reader {}, at: Size = 0
   while words.get(at) is some(word) {
