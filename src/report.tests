@@ -165,3 +165,39 @@ test "a division's name in a title doesn't unpair its article" {
 
     """
 }
+
+test "what a range cites between its ends is quoted as a list's entry is" {
+  english =
+    "Article 1|1.|Subject to articles 5 to 7.\nArticle 2|1.|Subject to subparagraphs (a) and (c)."
+  french =
+    "Article 1|1.|Sous réserve des articles 5 et 7.\nArticle 2|1.|Sous réserve des alinéas a) à c)."
+  expect report_on([version("en", english), version("fr", french)]) == """
+    row 1: cross-references differ
+      en Article 1, 1. (line 1): "articles 5 to 7" [article 6]
+      fr Article 1, 1. (line 1): no counterpart
+    row 2: cross-references differ
+      en Article 2, 1. (line 2): no counterpart
+      fr Article 2, 1. (line 2): "alinéas a) à c)" [item 2]
+
+    """
+}
+
+// The report on one paragraph in English, French and Chinese.
+fn report_on_three(wordings: [Str; 3]) -> Text {
+  report_on(List.filled_by(3, at => version(["en", "fr", "zh"][at], "1|1|{wordings[at]}")))
+}
+
+test "a range of references agrees with a list of all that it cites" {
+  expect report_on_three(
+    each(
+      ["articles 5, 6 and 7.", "articles 5 à 7.", "以第五条至第七条为限。"],
+      ["articles 10 to 14.", "articles 10-14.", "以第十条至第十四条为限。"],
+      ["annexes I to III.", "annexes I, II et III.", "以附件一至三为限。"],
+      [
+        "article 5 to 30 days.",
+        "l'article 5 est désormais de 30 jours.",
+        "第五条的期限延长为30天。",
+      ],
+    )
+  ) == ""
+}
