@@ -1,6 +1,8 @@
 import ./alignment { Version }
 import ./conventions { Conventions }
+import ./findings
 import ./records
+import ./wording { Wording }
 
 pub const example_conventions: [u8] = embed "../example/conventions.json"
 
@@ -15,4 +17,17 @@ pub fn version(code: Str, file: Str) -> Version {
     rules: language(code),
     articles: records.parse(file.replace("|", "\t")),
   }
+}
+
+// Whether two wordings agree, which mustn't depend on which of them comes first.
+pub fn agree(ours: Str, our_rules: Conventions, theirs: Str, their_rules: Conventions) -> Bool {
+  first = findings.Passage.worded(Wording([ours], our_rules))
+  second = findings.Passage.worded(Wording([theirs], their_rules))
+  is_agreed = findings.compare(first, second) is none
+  expect (ours, theirs, findings.compare(second, first) is none) == (ours, theirs, is_agreed)
+  is_agreed
+}
+
+pub fn agrees_with_english(english: Str, code: Str, other: Str) -> Bool {
+  agree(english, language("en"), other, language(code))
 }
