@@ -23,7 +23,8 @@
       "appendix": ["appendix"], "protocol": ["protocol"], "signatures": ["signatures"]
     },
     "label_numbers": ["one", "two", "three", "four", "five", "six", "seven", "eight", "nine", "ten", "eleven", "twelve"],
-    "list_words": ["and", "or", "to"]
+    "list_words": ["and", "or"],
+    "range_words": ["to", "through", "until"]
   },
   "fr": {
     "decimal": ",",
@@ -49,7 +50,8 @@
       "appendix": ["appendice"], "protocol": ["protocole"], "signatures": ["signatures"]
     },
     "label_numbers": ["un", "deux", "trois", "quatre", "cinq", "six", "sept", "huit", "neuf", "dix", "onze", "douze"],
-    "list_words": ["et", "ou", "à"],
+    "list_words": ["et", "ou"],
+    "range_words": ["à", "au", "jusqu'à", "jusqu’à", "jusqu'au", "jusqu’au"],
     "ordinals": {"premier": 1, "1er": 1}
   },
   "es": {
@@ -75,7 +77,8 @@
       "title": ["título"], "recitals": ["considerandos"], "part": ["parte"], "section": ["sección"],
       "appendix": ["apéndice"], "protocol": ["protocolo"], "signatures": ["firmas"]
     },
-    "list_words": ["y", "o", "a"],
+    "list_words": ["y", "o"],
+    "range_words": ["a", "al", "hasta", "hasta el"],
     "ordinals": {"primero": 1}
   },
   "de": {
@@ -100,7 +103,8 @@
       "title": ["Titel"], "recitals": ["Erwägungsgründe"], "part": ["Teil"], "section": ["Abschnitt"],
       "protocol": ["Protokoll"], "signatures": ["Unterschriften"]
     },
-    "list_words": ["und", "oder", "bis"]
+    "list_words": ["und", "oder"],
+    "range_words": ["bis", "bis zum"]
   },
   "ru": {
     "decimal": ",",
@@ -125,6 +129,7 @@
       "protocol": ["протокол"], "signatures": ["подписи"]
     },
     "list_words": ["и", "или"],
+    "range_words": ["по", "до"],
     "alphabet": "абвгдежзиклмнопрстуфхцчшщэюя"
   },
   "ar": {
@@ -148,7 +153,8 @@
       "title": ["العنوان"], "part": ["الجزء"], "chapter": ["الفصل"], "section": ["الفرع"],
       "appendix": ["التذييل"], "protocol": ["البروتوكول"], "signatures": ["التوقيعات"]
     },
-    "list_words": ["و", "أو", "إلى"],
+    "list_words": ["و", "أو"],
+    "range_words": ["إلى", "حتى"],
     "ordinals": {
       "الأول": 1, "الأولى": 1, "الثاني": 2, "الثانية": 2,
       "الثاني عشر": 12, "الثانية عشرة": 12
@@ -179,6 +185,7 @@
       "title": ["标题"], "part": ["部分"], "section": ["节"], "appendix": ["附录"],
       "protocol": ["议定书"], "signatures": ["签字"]
     },
-    "list_words": ["、", "和", "或", "至"]
+    "list_words": ["、", "和", "或"],
+    "range_words": ["至", "到"]
   }
 }

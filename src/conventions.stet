@@ -34,6 +34,7 @@ data Supplied {
   references: Map<Text, List<Text>> = Map(),
   number_first: Bool = false,
   list_words: List<Text> = [],
+  range_words: List<Text> = [],
   ordinals: Map<Text, u32> = Map(),
   headings: Map<Text, List<Text>> = Map(),
   label_numbers: List<Text> = [],
@@ -54,7 +55,8 @@ pub data Conventions {
   date_words: Phrases<Bool>,
   references: Phrases<Division>,
   number_first: Bool,
-  list_words: Phrases<Bool>,
+  list_words: Phrases<Bool>,  // These include the range words.
+  range_words: Phrases<Bool>,
   ordinals: Phrases<u32>,
   headings: Phrases<Text>,
   label_numbers: Phrases<Int>,
@@ -141,7 +143,8 @@ fn check(supplied: Supplied) -> Conventions {
     date_words: phrases(supplied.date_words.map(word => (word, true))),
     references: division_names(supplied.references),
     number_first: supplied.number_first,
-    list_words: phrases(supplied.list_words.map(word => (word, true))),
+    list_words: phrases((supplied.list_words + supplied.range_words).map(word => (word, true))),
+    range_words: phrases(supplied.range_words.map(word => (word, true))),
     ordinals: phrases(supplied.ordinals.map((word, number) => (word, number))),
     headings: heading_names(supplied.headings),
     label_numbers: phrases(

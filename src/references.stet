@@ -3,6 +3,7 @@
 import unicode
 import ./conventions { Conventions, Division }
 import ./dates
+import ./joiners { Joiner }
 import ./labels { Place }
 import ./numbers
 import ./tokens { Found, Token }
@@ -182,12 +183,11 @@ fn add_lower_levels(
   }
 }
 
-// Counts the tokens that lead to a list's next entry, such as ", and".
-fn separator_size(tokens: [Token], rules: Conventions) -> Size {
-  var size: Size = if is_next(tokens, [",", "-", "–"]) { 1 } else { 0 }
-  if rules.list_words.find(tokens[size..]) is some(word) { size += word.size }
-  if size > 0 and has_ordinal_prefix(tokens[size..]) { size += 1 }
-  size
+// Reads the tokens that lead to a list's next entry, such as ", and".
+fn read_separator(tokens: [Token], rules: Conventions) -> Found<Joiner>? {
+  var joiner = try joiners.read(tokens, rules)
+  if has_ordinal_prefix(tokens[joiner.size..]) { joiner.size += 1 }
+  joiner
 }
 
 // Reads a list such as "5(1) and (2), 6 and 7". Each entry is on the latest level that was written
@@ -202,8 +202,9 @@ fn read_list(tokens: [Token], division: Division, rules: Conventions) -> Found<L
   is_item = division == :paragraph and first.is_small_letter
   add_levels(edit found, tokens, if is_item { :item } else { division }, first, rules)
   loop {
-    start = found.size + separator_size(tokens[found.size..], rules)
-    if start == found.size or dates.read(tokens[start..], rules) is not none { return found }
+    separator = read_separator(tokens[found.size..], rules) else return found
+    start = found.size + separator.size
+    if dates.read(tokens[start..], rules) is not none { return found }
     next = read_citation(tokens[start..], rules) else return found
     if next.is_small_letter and not next.is_closed and (first.is_closed or division != :item) {
       return found
