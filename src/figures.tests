@@ -36,6 +36,13 @@ test "lists, ranges and insertions" {
   expect found("en", "Annexes I and II") == "annex 1, annex 2"
 }
 
+test "a list goes on after a spelled number, a long dash or a Chinese item" {
+  expect found("fr", "articles premier à 5") == "article 1, article 5"
+  expect found("ru", "статьи 5—9") == "article 5, article 9"
+  expect found("ru", "в статье 5 — 9 дней") == "9, article 5"
+  expect found("zh", each("第2款(a)和(c)项", "第2款(a)项至(c)项")) == "item 1, item 3, paragraph 2"
+}
+
 test "a letter or a level may be joined to its number in several ways" {
   expect found(
     "en",

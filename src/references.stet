@@ -11,7 +11,8 @@ import ./tokens { Found, Token }
 // Digits such as 5.2, 5,2 or 4.10.2, which may be levels or an amount. `value` is the amount.
 pub data Dotted { value: Text, words: List<Token> }
 
-// `is_listed` means that it follows a mark or an "and", where it could also be an amount.
+// `is_listed` means that it follows a mark or an "and", where it could also be an amount. A list's
+// first entry has no `joiner`, and nor has a lower level.
 pub data Target {
   division: Division,
   place: Place,
@@ -19,6 +20,7 @@ pub data Target {
   insertion: Int?,
   is_bracketed: Bool,
   is_listed: Bool = false,
+  joiner: Joiner? = none,
 }
 
 // A place as it's cited: 5, 5.2, (2), a), «б» or IIa.
@@ -133,6 +135,7 @@ fn add_levels(
   tokens: [Token],
   division: Division,
   citation: Citation,
+  joiner: Joiner?,
   rules: Conventions,
 ) {
   found.size += citation.size
@@ -147,7 +150,8 @@ fn add_levels(
     dotted: citation.dotted,
     insertion: insertion?.value,
     is_bracketed: citation.is_opened,
-    is_listed: not found.value.is_empty(),
+    is_listed: joiner is not none,
+    joiner,
   })
 
   add_lower_levels(edit found, tokens, division, rules)
@@ -190,8 +194,37 @@ fn read_separator(tokens: [Token], rules: Conventions) -> Found<Joiner>? {
   joiner
 }
 
-// Reads a list such as "5(1) and (2), 6 and 7". Each entry is on the latest level that was written
-// as it is.
+// Whether `next` is written as `target` is. Digits may follow a word, as in "articles premier à 5".
+fn is_written_like(target: Target, next: Citation) -> Bool {
+  styles = (target.place.style, next.place.style)
+  (styles.0 == styles.1 or styles is (:spelled, :digits)) and target.is_bracketed == next.is_opened
+}
+
+// Adds a list's next entry, if one follows the separator at `at`. It's on the latest level that was
+// written as it is.
+fn add_entry(
+  edit found: Found<List<Target>>,
+  tokens: [Token],
+  at: Size,
+  takes_bare_letters: Bool,
+  rules: Conventions,
+) -> Bool {
+  var separator = read_separator(tokens[at..], rules) else return false
+  start = at + separator.size
+  if dates.read(tokens[start..], rules) is not none { return false }
+  next = read_citation(tokens[start..], rules) else return false
+  if next.is_small_letter and not next.is_closed and not takes_bare_letters { return false }
+  level =
+    found.value.last_where(target => is_written_like(target, next))?.division else return false
+
+  // A range that repeats the division's name is no surer than a dash.
+  if at > found.size and separator.value.kind == :range_word { separator.value.kind = :dash }
+  found.size = start
+  add_levels(edit found, tokens, level, next, separator.value, rules)
+  true
+}
+
+// Reads a list such as "5(1) and (2), 6 and 7".
 fn read_list(tokens: [Token], division: Division, rules: Conventions) -> Found<List<Target>>? {
   first = try read_citation(tokens, rules)
 
@@ -200,22 +233,26 @@ fn read_list(tokens: [Token], division: Division, rules: Conventions) -> Found<L
 
   var found = Found { value: List<Target>(), size: 0 }
   is_item = division == :paragraph and first.is_small_letter
-  add_levels(edit found, tokens, if is_item { :item } else { division }, first, rules)
+  add_levels(edit found, tokens, if is_item { :item } else { division }, first, none, rules)
+  takes_bare_letters = division == :item and not first.is_closed
+  while add_entry(edit found, tokens, found.size, takes_bare_letters, rules) {}
+  found
+}
+
+// Reads the levels that follow a division's name at `start`, as in 第2款(a)项至(c)项.
+fn read_levels_after(
+  tokens: [Token],
+  start: Size,
+  division: Division,
+  rules: Conventions,
+) -> Found<List<Target>> {
+  var found = Found { value: List<Target>(), size: start }
+  add_lower_levels(edit found, tokens, division, rules)
   loop {
-    separator = read_separator(tokens[found.size..], rules) else return found
-    start = found.size + separator.size
-    if dates.read(tokens[start..], rules) is not none { return found }
-    next = read_citation(tokens[start..], rules) else return found
-    if next.is_small_letter and not next.is_closed and (first.is_closed or division != :item) {
+    name_size = rules.references.find(tokens[found.size..])?.size else 0
+    if not add_entry(edit found, tokens, found.size + name_size, takes_bare_letters: false, rules) {
       return found
     }
-
-    level = found.value.last_where(target => {
-      target.place.style == next.place.style and target.is_bracketed == next.is_opened
-    })?.division else return found
-
-    found.size = start
-    add_levels(edit found, tokens, level, next, rules)
   }
 }
 
@@ -227,9 +264,12 @@ fn read_number_first(tokens: [Token], rules: Conventions) -> Found<List<Target>>
   name_start = if is_next(tokens[end..], ["."]) { end + 1 } else { end }
   name = try rules.references.find(tokens[name_start..])
   list = try read_list(tokens[start..end], name.value, rules)
-  var found = Found { value: list.value, size: name_start + name.size }
-  if start > 0 { add_lower_levels(edit found, tokens, name.value, rules) }
-  found
+  if start == 0 {
+    return Found { value: list.value, size: name_start + name.size }
+  }
+
+  lower = read_levels_after(tokens, name_start + name.size, name.value, rules)
+  Found { value: list.value + lower.value, size: lower.size }
 }
 
 pub fn read(tokens: [Token], rules: Conventions) -> Found<List<Target>>? {
