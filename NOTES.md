@@ -5,7 +5,6 @@
 - Are amounts in words figures? Only digits are compared, so "thirty" against "soixante" isn't reported, and "30" against "trente" is.
 - Some words can be read two ways: "100 000 200 000" may be one number or two, and "in May 2000 tonnes" may hold a year. Rules 4 and 5 pull apart there, and rule 4 wins: nothing is reported if a second reading is just what the other version has. So "120 500" agrees with both "120,500" and "120 and 500", even in one run, since each version is only compared with the first.
 - Should the order of a row's figures count? It doesn't, since languages order their clauses differently. So "2/3" agrees with "3/2", and "article 5(2) and article 6(3)" with "article 5(3) and article 6(2)".
-- Should a range differ from a list? The conventions don't tell "to" from "and", so "articles 5 to 9" agrees with "articles 5 et 9". A range isn't spread over its ends either, so "May 1-15, 2027" is reported against "du 1er au 15 mai 2027".
 - What is 1.125 in a language that has no point, such as Russian or Arabic? It's read as 1125, so it's reported against an English 1.125, and agrees with 1,125. The alternative is to report it always, as unclear.
 - Is a bare letter a cross-reference? After a word for "item" it is, for the sake of "Buchstabe a", so "este apartado y el" is reported as citing item 25. After "paragraph" it isn't, so "paragraph a" agrees with "paragraphe b".
 - Should an article whose label isn't understood be paired by its position? That could break rule 3, so it isn't. It's reported as missing on both sides, and its figures aren't compared until the conventions have its words.
@@ -21,6 +20,7 @@
 6. A paragraph that has no counterpart in some version is always reported.
 7. A run never overwrites one of its inputs.
 8. If two versions of an article have different numbers of paragraphs, the run says so and exits with 1.
+9. A range never hides a wrong end, whether of references or of dates.
 
 ## Other rules
 - Invisible characters, such as direction marks, count for nothing, so a field that has only those and spaces is blank.
@@ -44,3 +44,6 @@
 - A date's year is from 1601 to 2199. Any other is compared as a number.
 - A cross-reference is only found by a word in the conventions' `references`. So "(a) above" isn't compared, and with the example's conventions, nor is "Part II" or "Appendix I". Nor is an insertion that they don't list, such as 之二.
 - A cross-reference is compared level by level, by position, so "article 5(2)(c)" matches "alinéa c) du paragraphe 2 de l'article 5". It isn't followed to its target. "5.2(c)" and "V:2(c)" are the same, and so are Annex 2a, 2A, IIA, II A and II.A.
+- A range's letters decide what (i), (v) and (x) are, so "(h) to (j)" has (i) inside it, and "(i) to (iv)" has four items. "(v) to (x)" may be letters or numerals.
+- A range's last end is an amount, as in "article 5 to 30 days", only if the other version has that amount. Then nothing between the ends is cited.
+- A range that's followed by a lower level's name, as in "articles 5 to 9, paragraph 2", may be read as just its ends. A long dash marks a range only if it has no spaces around it.

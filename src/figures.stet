@@ -2,7 +2,7 @@
 import unicode
 import ./conventions { Conventions }
 import ./dates
-import ./mentions { Figure, Kind, Mention }
+import ./mentions { Figure, Kind, Mention, Range }
 import ./numbers
 import ./references { Dotted, Target }
 import ./tokens { Found, Token }
@@ -59,6 +59,78 @@ fn cite_dotted(target: Target, dotted: Dotted, wording: Str) -> Mention {
   Mention(number, [[Figure { kind, value: number.value }]], written)
 }
 
+// A reference, and the tokens that it was read from.
+type Cited { targets: List<Target>, start: Size, end: Size }
+
+// A long list is quoted for each of its targets, so only its start is kept.
+fn excerpt(wording: Str, words: [Token]) -> Text {
+  unicode.truncate(quote(wording, words, words.size), 60)
+}
+
+// The range that ends with one of a reference's targets, if one does. It begins at the target
+// before, which is in the `earlier` reference if the division's name is repeated.
+fn range_to(
+  at: Size,
+  cited: Cited,
+  earlier: Cited?,
+  wording: Str,
+  words: [Token],
+  rules: Conventions,
+) -> Range? {
+  last = cited.targets[at]
+  next = cited.targets.get(at + 1)
+  if next is some(lower) and lower.joiner is none { return none }
+
+  if at > 0 {
+    joiner = try last.joiner
+    if not joiner.is_range() { return none }
+    has_level = next is none and references.names_level_below(last, words[cited.end..], rules)
+    return range_of(
+      cited.targets[at - 1],
+      last,
+      is_sure: joiner.kind == :range_word and not has_level,
+      excerpt(wording, words[cited.start..cited.end]),
+    )
+  }
+
+  before = try earlier
+  if not references.is_range_link(words[before.end..cited.start], rules) { return none }
+  range_of(
+    try before.targets.last(),
+    last,
+    is_sure: false,
+    excerpt(wording, words[before.start..cited.end]),
+  )
+}
+
+fn range_of(first: Target, last: Target, is_sure: Bool, written: Str) -> Range? {
+  spans = references.spans(first, last)
+  if spans.is_empty() { none } else { Range { spans, is_sure, written } }
+}
+
+fn mention_targets(
+  cited: Cited,
+  earlier: Cited?,
+  wording: Str,
+  words: [Token],
+  rules: Conventions,
+) -> List<Mention> {
+  written = excerpt(wording, words[cited.start..cited.end])
+  List.filled_by(cited.targets.size, at => {
+    target = cited.targets[at]
+    var mention = match target.dotted {
+      some(dotted) => cite_dotted(target, dotted, wording)
+      none => cite(target, written)
+    }
+
+    if range_to(at, cited, earlier, wording, words, rules) is some(range) {
+      mention.role = :range_end(range)
+    }
+
+    mention
+  })
+}
+
 // The end of a date may be an amount, as in "by 31 May, 2000 tonnes" and "in May 20 tonnes".
 fn mention_date(value: Str, written: Str, words: [Token], rules: Conventions) -> Mention {
   var guesses = List<List<Figure>>()
@@ -88,28 +160,27 @@ pub fn find(wording: Str, rules: Conventions) -> List<Mention> {
 // `words` are the wording's tokens, perhaps with its numbers cut or grouped in some other way.
 pub fn find_in(wording: Str, words: [Token], rules: Conventions) -> List<Mention> {
   var found = List<Mention>(), at: Size = 0
+
+  // The reference that was found last, unless some other figure has come since.
+  var earlier: Cited? = none
   while at < words.size {
     rest = words[at..]
     if references.read(rest, rules) is some(reference) {
-      // A long list is quoted for each of its targets, so only its start is kept.
-      written = unicode.truncate(quote(wording, rest, reference.size), 60)
-      for target in reference.value {
-        found.push(match target.dotted {
-          some(dotted) => cite_dotted(target, dotted, wording)
-          none => cite(target, written)
-        })
-      }
-
+      cited = Cited { targets: reference.value, start: at, end: at + reference.size }
+      found.append(mention_targets(cited, earlier, wording, words, rules))
+      earlier = cited
       at += reference.size
     } else if dates.read(rest, rules) is some(date) {
       found.push(
         mention_date(date.value, quote(wording, rest, date.size), rest[..date.size], rules)
       )
+      earlier = none
       at += date.size
     } else if numbers.read_at(words, at, rules) is some(number) {
       found.push(
         mention_number(number.value, quote(wording, rest, number.size), words[..at], rules)
       )
+      earlier = none
       at += number.size
     } else {
       at += 1

@@ -214,11 +214,11 @@ fn differences(ours: Wording, theirs: Wording) -> (Reading, Unmatched) {
   claim result.1 == unmatched(result.0.ours, result.0.theirs).left
 
   // Other readings never add to what's reported, so the same figures are never a finding.
-  claim result.1.size() <= unmatched(ours.mentions, theirs.mentions).left.size()
-  claim (result.0.ours == ours.mentions and result.0.theirs == theirs.mentions)
-    or wording.other_readings(ours, theirs).has(result.0)
+  spec first = wording.first_reading(ours, theirs)
+  claim result.1.size() <= unmatched(first.ours, first.theirs).left.size()
+  claim result.0 == first or wording.other_readings(ours, theirs).has(result.0)
 
-  var best = Reading { ours: ours.mentions, theirs: theirs.mentions }
+  var best = wording.first_reading(ours, theirs)
   var least = unmatched(best.ours, best.theirs).left
   if least.size() == 0 { return (best, least) }
 

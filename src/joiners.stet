@@ -7,6 +7,8 @@ pub type Kind = comma | dash | list_word | range_word
 // `has_comma` is true of ", and" as well as of a comma by itself.
 pub data Joiner { kind: Kind, has_comma: Bool }
 
+pub fn Joiner.is_range(self) -> Bool { @kind is :dash | :range_word }
+
 pub fn read(tokens: [Token], rules: Conventions) -> Found<Joiner>? {
   first = try tokens.first()
   has_comma = first.text == ","

@@ -1,15 +1,40 @@
 // Reads labels as positions, so that (c), в), iii., 3 and 三 all mean the third.
-import ./conventions { Conventions }
+import ./conventions { Conventions, Division }
 import ./tokens { Found, Token }
 
 pub type Style = digits | spelled | letters
 
 // What one level of a label could mean, with the likeliest first: (i) is the first or the ninth.
-pub data Place { style: Style, readings: List<Int> } where readings.size > 0
+// `letter` is its place in the alphabet, if it has one.
+pub data Place { style: Style, readings: List<Int>, letter: Int? = none } where readings.size > 0
 
 // The likeliest reading. Annexes may be lettered, but Article L is the fiftieth.
 pub fn Place.position(self, is_article: Bool) -> Int {
   if is_article and @readings is [_, roman] and roman >= 50 { roman } else { @readings[0] }
+}
+
+// A range's ends may be this far apart, if what lies between them is to be compared.
+const longest_span = 100
+
+pub data Span { from: Int, to: Int } where 0 <= from < to and to - from <= longest_span
+
+// The ways to count up from one place to another, with the likelier first. (i) to (k) can only be
+// letters, and (i) to (iv) only numerals, but (v) to (x) may be either.
+pub fn spans(first: Place, last: Place, division: Division) -> List<Span> {
+  if (first.style == :letters) != (last.style == :letters) { return [] }
+  (low, high) = (first.position(division == :article), last.position(division == :article))
+  are_numbers = first.letter != low and last.letter != high
+
+  var ends = List<(Int, Int)>()
+  if are_numbers { ends.push((low, high)) }
+  if (first.letter, last.letter) is (some(start), some(end))
+      and (division == :item or not are_numbers) {
+    ends.push((start, end))
+  }
+
+  ends
+    .filter(((from, to)) => from < to and to - from <= longest_span)
+    .map(((from, to)) => Span { from, to })
 }
 
 const roman_numerals: List<(Text, Int)> = [
@@ -91,7 +116,7 @@ pub fn read_place(tokens: [Token], rules: Conventions) -> Found<Place>? {
 
   // Lists seldom reach 50, so (c) and (d) are likelier to be letters.
   if readings[0] >= 50 { readings.reverse() }
-  Found { value: Place { style: :letters, readings }, size: 1 }
+  Found { value: Place { style: :letters, readings, letter }, size: 1 }
 }
 
 // The position of something inserted after a number: 5 bis, like 5a, is the first after 5.

@@ -1,6 +1,7 @@
 // A figure as a wording mentions it. Each second reading can hide a disagreement, so this module
 // lists the ones that are allowed, and a mention can't be given any other.
 import ./conventions { Division }
+import ./labels { Span }
 
 pub type Kind = number | date | reference(Division)
 
@@ -81,11 +82,19 @@ pub spec fn is_harmless(figure: Figure, reading: [Figure]) -> Bool {
       or reading[0].kind == :number)
 }
 
+// `spans` are the ways to count from one end to the other. A range that isn't sure, such as 5-9,
+// may be just its ends.
+pub data Range { spans: List<Span>, is_sure: Bool, written: Text } where spans.size > 0
+
+// What a mention may be besides its figure. A range begins at the mention before its `range_end`.
+pub type Role = plain | range_end(Range)
+
 // `alternatives` are the less likely ways to read the words, each as one figure or two.
 pub type Mention {
   pub readonly figure: Figure,
   pub readonly alternatives: List<List<Figure>>,
   pub readonly written: Text,
+  pub role: Role = :plain,
 }
   claim every reading in @alternatives {
     is_allowed(@figure, reading) and is_harmless(@figure, reading)
@@ -95,4 +104,34 @@ pub type Mention {
 pub fn Mention.new(take figure: Figure, guesses: [List<Figure>], written: Str) -> Mention {
   alternatives = guesses.filter(guess => is_allowed(figure, guess))
   Mention { figure, alternatives, written }
+}
+
+// One of the references inside the range that this one ends.
+pub fn Mention.inside(self, number: Int) -> Mention {
+  :range_end(range) = @role else panic("only a range has an inside")
+  paragraphs = @alternatives
+    .filter(reading => reading[0].kind == :reference(:paragraph))
+    .map(reading => List.filled(1, Figure { ..reading[0], value: "{number}" }))
+  Mention(Figure { ..@figure, value: "{number}" }, paragraphs, range.written)
+}
+
+// This mention as the end of a range that has this number there, as (i) has 9 in "(a) to (i)". Once
+// the range is spread it can't be an amount, or what lies inside could make up for a wrong end.
+pub fn Mention.as_end(self, number: Int, is_spread: Bool) -> Mention {
+  claim result.figure == @figure or @alternatives.has([result.figure])
+
+  member = Figure { ..@figure, value: "{number}" }
+  others = @alternatives.filter(reading => {
+    reading[0].kind != member.kind and not (is_spread and reading[0].kind == :number)
+  })
+
+  Mention(if @alternatives.has([member]) { member } else { @figure }, others, @written)
+}
+
+// How many more times we have each figure than they do.
+pub fn surplus(ours: [Mention], theirs: [Mention]) -> Map<Figure, Int> {
+  var counts = Map<Figure, Int>()
+  for our in ours { counts.increment(our.figure) }
+  for their in theirs { counts.get_or_insert(their.figure, 0) -= 1 }
+  counts
 }

@@ -4,7 +4,7 @@ import unicode
 import ./conventions { Conventions, Division }
 import ./dates
 import ./joiners { Joiner }
-import ./labels { Place }
+import ./labels { Place, Span }
 import ./numbers
 import ./tokens { Found, Token }
 
@@ -21,6 +21,36 @@ pub data Target {
   is_bracketed: Bool,
   is_listed: Bool = false,
   joiner: Joiner? = none,
+}
+
+// The ways in which a range from one target to another can cite what lies between them. There are
+// none unless they're on one level, with no insertion. 5.2 has a lower level, but 5.0 is just 5.
+pub fn spans(first: Target, last: Target) -> List<Span> {
+  is_plain = first.insertion is none
+    and last.insertion is none
+    and (first.dotted is none or first.dotted?.value == "{first.place.readings[0]}")
+    and last.dotted is none
+  is_one_level = first.division == last.division and first.is_bracketed == last.is_bracketed
+  if is_plain and is_one_level { labels.spans(first.place, last.place, last.division) } else { [] }
+}
+
+// Whether these tokens make a range of the references on each side of them. A short word may follow
+// the range word, as in "de l'article 5 à l'article 9".
+pub fn is_range_link(tokens: [Token], rules: Conventions) -> Bool {
+  joiner = joiners.read(tokens, rules) else return false
+  joiner.value.is_range() and match tokens[joiner.size..] {
+    [] => true
+    [word] => word.kind == :word and word.text.char_count() <= 3
+    [_, mark] => mark.is_one_of(["'", "’"])
+    else => false
+  }
+}
+
+// Whether `tokens` begin with what may be a lower level of `above`, as in "9, paragraph 2".
+pub fn names_level_below(above: Target, tokens: [Token], rules: Conventions) -> Bool {
+  next = read(tokens[if is_next(tokens, [","]) { 1 } else { 0 }..], rules) else return false
+  below = next.value[0].division
+  below is :paragraph | :item and above.division != :item and above.division != below
 }
 
 // A place as it's cited: 5, 5.2, (2), a), «б» or IIa.

@@ -1,9 +1,10 @@
-// One version's wording in a row, and the other ways in which its numbers can be read.
+// One version's wording in a row, and the other ways in which its figures can be read.
 import ./conventions { Conventions }
 import ./dates
 import ./figures
 import ./mentions { Mention }
 import ./numbers
+import ./ranges
 import ./references
 import ./spacing
 import ./tokens { Token }
@@ -41,6 +42,10 @@ fn Wording.with_citations_apart(self) -> List<Token> {
 
 // The tokens of two wordings.
 data Words { ours: List<Token>, theirs: List<Token> }
+
+fn written_words(ours: Wording, theirs: Wording) -> Words {
+  Words { ours: ours.words, theirs: theirs.words }
+}
 
 // Whether these have the two wordings' own digits and letters, in order, and no others.
 spec fn are_faithful(words: Words, ours: Wording, theirs: Wording) -> Bool {
@@ -81,7 +86,7 @@ fn Wording.cut_to_match(self, words: [Token], values: [Text]) -> List<Token> {
 fn other_words(ours: Wording, theirs: Wording) -> List<Words> {
   claim every words in result { are_faithful(words, ours, theirs) }
 
-  written = Words { ours: ours.words, theirs: theirs.words }
+  written = written_words(ours, theirs)
   var starts: List<Words> = [
     Words { ours: ours.with_citations_apart(), theirs: theirs.with_citations_apart() },
   ]
@@ -95,7 +100,7 @@ fn other_words(ours: Wording, theirs: Wording) -> List<Words> {
       theirs: numbers.without_grouping(cut.theirs, theirs.rules),
     }
 
-    // Most are just what's written, which has been compared already.
+    // Most are just what's written, which is compared anyway.
     if plain != written { all.push_unique(plain) }
     if cut != written { all.push_unique(cut) }
   }
@@ -106,10 +111,26 @@ fn other_words(ours: Wording, theirs: Wording) -> List<Words> {
 // The mentions on each side, when both are read in some one way.
 pub data Reading { ours: List<Mention>, theirs: List<Mention> }
 
-fn regrouped(ours: Wording, theirs: Wording) -> List<Reading> {
-  other_words(ours, theirs).map(words => Reading {
-    ours: figures.find_in(ours.text, words.ours, ours.rules),
-    theirs: figures.find_in(theirs.text, words.theirs, theirs.rules),
+fn reading_of(ours: [Mention], theirs: [Mention], is_free: Bool) -> Reading {
+  Reading {
+    ours: ranges.spread(ours, theirs, with_unsure: is_free),
+    theirs: ranges.spread(theirs, ours, with_unsure: is_free),
+  }
+}
+
+// Two wordings as they're written.
+pub fn first_reading(ours: Wording, theirs: Wording) -> Reading {
+  reading_of(ours.mentions, theirs.mentions, is_free: false)
+}
+
+// A free reading of each of these tokens, in which a dash may be a range, and then a plain one.
+fn readings(ours: Wording, theirs: Wording, choices: [Words]) -> List<Reading> {
+  choices.flat_map(words => {
+    our_mentions = figures.find_in(ours.text, words.ours, ours.rules)
+    their_mentions = figures.find_in(theirs.text, words.theirs, theirs.rules)
+    var both: List<Reading> = [reading_of(our_mentions, their_mentions, is_free: true)]
+    both.push_unique(reading_of(our_mentions, their_mentions, is_free: false))
+    both
   })
 }
 
@@ -120,15 +141,13 @@ fn with_space_grouping(rules: Conventions) -> Conventions {
 // The likelier readings are last. The least likely are those that group by spaces in a language
 // that isn't meant to.
 pub fn other_readings(ours: Wording, theirs: Wording) -> List<Reading> {
-  usual = regrouped(ours, theirs)
+  usual = readings(ours, theirs, [written_words(ours, theirs)] + other_words(ours, theirs))
   if ours.rules.grouping.has(" ") and theirs.rules.grouping.has(" ") { return usual }
 
   our_rules = with_space_grouping(ours.rules)
   their_rules = with_space_grouping(theirs.rules)
   (our_spaced, their_spaced) =
     (Wording([ours.text], our_rules), Wording([theirs.text], their_rules))
-  var all = regrouped(our_spaced, their_spaced)
-  all.push(Reading { ours: our_spaced.mentions, theirs: their_spaced.mentions })
-  all.push(Reading { ours: ours.mentions, theirs: theirs.mentions })
-  all + usual
+  spaced = other_words(our_spaced, their_spaced) + [written_words(our_spaced, their_spaced)]
+  readings(our_spaced, their_spaced, spaced) + usual
 }

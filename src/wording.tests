@@ -8,6 +8,7 @@ table Word | english: Str | french: Str {
   point    | "point "     | "point "
   month    | "May "       | "mai "
   list     | "and "       | "et "
+  range    | "to "        | "à "
   unit     | "tonnes "    | "tonnes "
   comma    | ", "         | ", "
   stop     | ". "         | ". "

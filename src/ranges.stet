@@ -1,0 +1,130 @@
+// Decides which ranges of cross-references cite what lies between their ends, by what the other
+// version cites.
+import ./labels { Span }
+import ./mentions { Figure, Mention, Range }
+
+// A range, and the place of its last end among a wording's mentions. Its first end is just before.
+type Placed { at: Size, range: Range }
+
+// The sure ones come first, and then the longer, which may have the shorter inside them.
+fn ranges_in(side: [Mention]) -> List<Placed> {
+  var all = List<Placed>()
+  for at, mention in side {
+    if mention.role is :range_end(range) { all.push(Placed { at, range }) }
+  }
+
+  all.sorted_by(each => (not each.range.is_sure, each.range.spans[0].from - each.range.spans[0].to))
+}
+
+fn between(span: Span) -> List<Int> {
+  List.filled_by(span.to - span.from - 1, at => span.from + 1 + at)
+}
+
+// An item is counted as a paragraph here, since "point 3" may be "paragraph 3".
+fn member(kind: mentions.Kind, value: Str) -> Figure {
+  Figure { kind: if kind == :reference(:item) { :reference(:paragraph) } else { kind }, value }
+}
+
+fn members(end: Mention, span: Span) -> List<Figure> {
+  between(span).map(number => member(end.figure.kind, "{number}"))
+}
+
+// How many more times they may cite each member than we name it.
+fn wanted_by(theirs: [Mention], ours: [Mention]) -> Map<Figure, Int> {
+  var wanted = Map<Figure, Int>()
+  for our in ours {
+    wanted.get_or_insert(member(our.figure.kind, our.figure.value), 0) -= 1
+  }
+
+  for their in theirs {
+    wanted.increment(member(their.figure.kind, their.figure.value))
+    for reading in their.alternatives {
+      if reading is [letter] and letter.kind == their.figure.kind {
+        wanted.increment(member(letter.kind, letter.value))
+      }
+    }
+
+    if their.role is :range_end(range) {
+      for each in members(their, range.spans[0]) { wanted.increment(each) }
+    }
+  }
+
+  wanted
+}
+
+// The places of our ranges that end with an amount, as "article 5 to 30 days" does. They have to
+// have that amount to spare, and mustn't have a range from the same start to some other end.
+fn ending_with_amounts(ours: [Mention], theirs: [Mention]) -> Set<Size> {
+  var surplus = mentions.surplus(ours, theirs), places = Set<Size>()
+  rival_starts = Set.of(
+    ranges_in(theirs)
+      .filter(each => surplus[theirs[each.at].figure] < 0)
+      .map(each => theirs[each.at - 1].figure)
+  )
+
+  for each in ranges_in(ours) {
+    end = ours[each.at]
+    amount = Figure { kind: :number, value: end.figure.value }
+    if not end.alternatives.has([amount]) or rival_starts.has(ours[each.at - 1].figure) { continue }
+    if surplus[end.figure] <= 0 or (surplus.get(amount) else 0) >= 0 { continue }
+    surplus[end.figure] -= 1
+    surplus[amount] += 1
+    places.add(each.at)
+  }
+
+  places
+}
+
+// The span of each range that's to be spread, by the place of its last end.
+fn choose_spans(ours: [Mention], theirs: [Mention], with_unsure: Bool) -> Map<Size, Span> {
+  var chosen = Map<Size, Span>()
+  ranges = ranges_in(ours).filter(each => with_unsure or each.range.is_sure)
+  if ranges.is_empty() { return chosen }
+
+  amounts = ending_with_amounts(ours, theirs)
+  var wanted = wanted_by(theirs, ours)
+  for each in ranges {
+    if amounts.has(each.at) { continue }
+    end = ours[each.at]
+    counts =
+      each.range.spans.map(span => members(end, span).count(one => (wanted.get(one) else 0) > 0))
+    best = if counts is [first, second] and second > first { 1 } else { 0 }
+    span = each.range.spans[best]
+    if not each.range.is_sure and 2 * counts[best] < span.to - span.from { continue }
+    for one in members(end, span) { wanted.get_or_insert(one, 0) -= 1 }
+    chosen[each.at] = span
+  }
+
+  chosen
+}
+
+// Our mentions, with one more for each reference that lies inside a range. A range that isn't sure
+// is only spread `with_unsure`, and if they cite most of what's inside it.
+pub fn spread(ours: [Mention], theirs: [Mention], with_unsure: Bool) -> List<Mention> {
+  chosen = choose_spans(ours, theirs, with_unsure)
+  var all = List<Mention>()
+  for at, mention in ours {
+    var own = copy mention
+    if span_to(ours, at, chosen) is some(span) {
+      if chosen.has(at) {
+        all.extend(between(span).map(number => mention.inside(number)))
+      }
+
+      own = own.as_end(span.to, is_spread: chosen.has(at))
+    }
+
+    if span_to(ours, at + 1, chosen) is some(span) {
+      own = own.as_end(span.from, is_spread: chosen.has(at + 1))
+    }
+
+    all.push(own)
+  }
+
+  all
+}
+
+// The span of a range that ends at `at`, if it's been chosen or there's only the one.
+fn span_to(ours: [Mention], at: Size, chosen: Map<Size, Span>) -> Span? {
+  :range_end(range) = (try ours.get(at)).role else return none
+  if range.spans is [only] { only } else { chosen.get(at) }
+}
