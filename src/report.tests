@@ -201,3 +201,32 @@ test "a range of references agrees with a list of all that it cites" {
     )
   ) == ""
 }
+
+test "a range of dates may give its month or its year only once" {
+  expect report_on_three(
+    each(
+      ["on June 3-14, 1992.", "du 3 au 14 juin 1992.", "于1992年6月3日至14日举行。"],
+      [
+        "from 17 October to 21 November 1972.",
+        "du 17 octobre 1972 au 21 novembre 1972.",
+        "于1972年10月17日至11月21日举行。",
+      ],
+      ["on 3 and 4 May 2001.", "le 3 mai 2001 et le 4 mai 2001.", "于2001年5月3日和4日举行。"],
+    )
+  ) == ""
+}
+
+test "a wrong end of a range of dates is reported" {
+  english =
+    "1||It met from 3 to 14 June 1992.\n2||The season runs from 1 November to 31 March 2028."
+  french = "1||Du 3 au 15 juin 1992.\n2||La saison va du 1er novembre 2028 au 31 mars 2028."
+  expect report_on([version("en", english), version("fr", french)]) == """
+    row 1: dates differ
+      en 1 (line 1): "14 June 1992" [1992-06-14]
+      fr 1 (line 1): "15 juin 1992" [1992-06-15]
+    row 2: dates differ
+      en 2 (line 2): "1 November" [--11-01]
+      fr 2 (line 2): "1er novembre 2028" [2028-11-01]
+
+    """
+}
