@@ -1,0 +1,125 @@
+import ./helpers { agree, agrees_with_english, language }
+
+data Day { year: Int, month: Int, day: Int }
+
+// Ways to write a range. $d, $m and $y are from its first date, and #d, #m and #y from its last.
+const forms: List<(Text, Text)> = [
+  ("en", "$d $m $y to #d #m #y"),
+  ("en", "from $d $m to #d #m #y"),
+  ("en", "between $d and #d #m #y"),
+  ("en", "$m $d-#d, #y"),
+  ("en", "$m $dth through #m #dth, #y"),
+  ("fr", "du $d au #d #m #y"),
+  ("es", "del $d de $m al #d de #m de #y"),
+  ("de", "vom $d. bis zum #d. #m #y"),
+  ("de", "$d.–#d. #m #y"),
+  ("ru", "с $d по #d #m #y года"),
+  ("ar", "من $d إلى #d #m #y"),
+  ("zh", "$y年$m$d日至#d日"),
+  ("zh", "$y年$m$d日-#d日"),
+  ("zh", "$y年$m$d日至#m#d日"),
+]
+
+fn month_names(code: Str) -> Str {
+  match code {
+    "en" => "June July"
+    "fr" => "juin juillet"
+    "es" => "junio julio"
+    "de" => "Juni Juli"
+    "ru" => "июня июля"
+    "ar" => "حزيران/يونيه تموز/يوليه"
+    else => "6月 7月"
+  }
+}
+
+// Fills in a form, unless it has just one month or year where the dates have two.
+fn filled(code: Str, form: Str, first: Day, last: Day) -> Text? {
+  if first.month != last.month and form.count("$m") + form.count("#m") < 2 { return none }
+  if first.year != last.year and form.count("$y") + form.count("#y") < 2 { return none }
+  months = month_names(code).words().list()
+  var text: Text = form
+  for (mark, date) in [("$", first), ("#", last)] {
+    text = text.replace("{mark}d", "{date.day}").replace("{mark}y", "{date.year}")
+    text = text.replace("{mark}m", months[date.month])
+  }
+
+  text
+}
+
+// Each rising pair of these.
+fn all_ranges() -> List<(Day, Day)> {
+  days = [
+    (1992, 0, 4),
+    (1992, 0, 14),
+    (1992, 0, 20),
+    (1992, 1, 4),
+    (1992, 1, 14),
+    (1993, 0, 4),
+    (1993, 0, 14),
+  ].map(((year, month, day)) => Day { year, month, day })
+  List.filled_by(days.size, at => days[..at].map(first => (first, days[at]))).flat_map(each => each)
+}
+
+test "two ranges of dates agree just when their ends do, in any forms" {
+  (our_code, our_form) = each(forms)
+  rules = Map.of(forms, ((code, _)) => (code, language(code)))
+  ranges = all_ranges()
+  for our_range in ranges {
+    ours = filled(our_code, our_form, our_range.0, our_range.1) else continue
+    for (code, form) in forms {
+      for range in ranges {
+        theirs = filled(code, form, range.0, range.1) else continue
+        expect (ours, theirs, agree(ours, rules[our_code], theirs, rules[code]))
+          == (ours, theirs, range == our_range)
+      }
+    }
+  }
+}
+
+test "a month or a year is shared along a list" {
+  (english, chinese) = each(
+    ("March to June 2027", "2027年3月至6月"),
+    ("3, 4 and 5 May 2001", "2001年5月3日、4日和5日"),
+    ("May 3, 4, and 5, 2001", "2001年5月3日、5月4日和5月5日"),
+    ("3-14 June and 20-25 July 1992", "1992年6月3日至14日和7月20日至25日"),
+    ("June 3-14 and July 20-25, 1992", "1992年6月3日至14日和7月20日至25日"),
+    ("between the 3rd and the 14th of June", "6月3日至14日"),
+    ("3-14/6/1992", "1992年6月3日至14日"),
+  )
+  expect agrees_with_english(english, "zh", chinese)
+}
+
+test "nothing is shared if that would put the first date after the second" {
+  (english, french) = each(
+    ("28 to 3 June", "28 juin au 3 juin"),
+    ("June 28-3", "28 juin au 3 juin"),
+    ("November to March 2028", "novembre 2028 à mars 2028"),
+    ("1 November 2027 to 31 March", "1er novembre 2027 au 31 mars 2027"),
+    (
+      "1 November to 31 March and 5 December 2028",
+      "1er novembre 2028, 31 mars 2028, 5 décembre 2028",
+    ),
+  )
+  expect not agrees_with_english(english, "fr", french)
+}
+
+test "nothing is shared by dates that aren't joined, and a day never is" {
+  expect not agrees_with_english("1 May, 3 June 2027", "fr", "1er mai 2027, 3 juin 2027")
+  expect not agrees_with_english("3 days to 14 June", "fr", "3 juin au 14 juin")
+  expect not agrees_with_english("May to 14 June", "fr", "14 mai au 14 juin")
+}
+
+test "what may be joined to a date may still be an amount" {
+  (english, french) = each(
+    ("by 1 May and 20 days later", "le 1er mai, puis 20 jours après"),
+    ("on June 3 and 14, 2000 tonnes", "les 3 et 14 juin, 2 000 tonnes"),
+    (
+      "June 3-14, 1992; by 1 May and 20 days later",
+      "du 3 au 14 juin 1992 ; 1er mai, puis 20 jours",
+    ),
+    ("3 to 14 June 1992", "le 3 juin, puis le 14 juin 1992"),
+  )
+  expect agrees_with_english(english, "fr", french)
+}
+
+expect not agrees_with_english("May 1 -18 °C", "fr", "1er mai, 18 °C")
