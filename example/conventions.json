@@ -78,7 +78,7 @@
       "appendix": ["apéndice"], "protocol": ["protocolo"], "signatures": ["firmas"]
     },
     "list_words": ["y", "o"],
-    "range_words": ["a", "al", "hasta", "hasta el"],
+    "range_words": ["a", "al", "hasta"],
     "ordinals": {"primero": 1}
   },
   "de": {
@@ -104,7 +104,7 @@
       "protocol": ["Protokoll"], "signatures": ["Unterschriften"]
     },
     "list_words": ["und", "oder"],
-    "range_words": ["bis", "bis zum"]
+    "range_words": ["bis"]
   },
   "ru": {
     "decimal": ",",
@@ -172,7 +172,7 @@
       ["10月"], ["11月"], ["12月"]
     ],
     "multipliers": {"万": 4, "百万": 6, "千万": 7, "亿": 8, "万亿": 12},
-    "date_words": ["年"],
+    "date_words": ["年", "日"],
     "references": {
       "article": ["条"],
       "paragraph": ["款"],

@@ -4,15 +4,17 @@ import ./conventions { Conventions }
 import ./numbers
 import ./tokens { Found, Token }
 
-type Field = day | month_name | month_number | year
+pub type Field = day | month_name | month_number | year
 
-type Date { year: Int? = none, month: Int = 0, day: Int? = none }
+// `first` is the field that was written first. Only a day in a range lacks a month.
+pub data Date { first: Field, year: Int? = none, month: Int? = none, day: Int? = none }
 
 // As in ISO 8601, 5 May of no particular year is --05-05.
-fn Date.value(self) -> Text {
+pub fn Date.text(self) -> Text {
+  month = @month else panic("a day by itself is only a number")
   year = if @year is some(number) { "{number}" } else { "-" }
   day = if @day is some(number) { "-{number.zero_pad(2)}" } else { "" }
-  "{year}-{@month.zero_pad(2)}{day}"
+  "{year}-{month.zero_pad(2)}{day}"
 }
 
 // Reads one field, and returns how many tokens it took.
@@ -55,8 +57,8 @@ fn filler_size(tokens: [Token], last: Field, next: Field, rules: Conventions) ->
   size
 }
 
-fn read_named(fields: [Field], tokens: [Token], rules: Conventions) -> Found<Text>? {
-  var date = Date {}, size = 0
+fn read_named(fields: [Field], tokens: [Token], rules: Conventions) -> Found<Date>? {
+  var date = Date { first: fields[0] }, size = 0
   for at, field in fields {
     if at > 0 {
       size += filler_size(tokens[size..], fields[at - 1], field, rules)
@@ -65,21 +67,21 @@ fn read_named(fields: [Field], tokens: [Token], rules: Conventions) -> Found<Tex
     size += try date.read_field(field, tokens[size..], rules)
   }
 
-  Found { value: date.value(), size }
+  Found { value: date, size }
 }
 
-fn read_numeric(fields: [Field; 3], tokens: [Token], rules: Conventions) -> Found<Text>? {
+fn read_numeric(fields: [Field; 3], tokens: [Token], rules: Conventions) -> Found<Date>? {
   [_, mark, middle, second_mark, last, ..] = tokens else return none
 
   // "1. 5. 2027" is a date, but "1.5. 2027" is a decimal at the end of a sentence.
   if mark.gap != second_mark.gap or middle.gap != last.gap { return none }
   if mark.text != second_mark.text or not mark.is_one_of(["/", ".", "-"]) { return none }
-  var date = Date {}
+  var date = Date { first: fields[0] }
   for at, field in fields {
     _ = try date.read_field(field, tokens[2 * at..2 * at + 1], rules)
   }
 
-  Found { value: date.value(), size: 5 }
+  Found { value: date, size: 5 }
 }
 
 // The fuller forms come first.
@@ -94,7 +96,7 @@ const named_forms: List<List<Field>> = [
   [:month_name],
 ]
 
-pub fn read(tokens: [Token], rules: Conventions) -> Found<Text>? {
+pub fn read(tokens: [Token], rules: Conventions) -> Found<Date>? {
   if tokens.first()?.kind != :digits and rules.months.find(tokens) is none { return none }
   for fields in named_forms {
     if read_named(fields, tokens, rules) is some(date) { return date }
@@ -106,4 +108,21 @@ pub fn read(tokens: [Token], rules: Conventions) -> Found<Text>? {
   }
 
   read_numeric(local, tokens, rules) else read_numeric([:year, :month_number, :day], tokens, rules)
+}
+
+fn read_whole(fields: [Field], tokens: [Token], rules: Conventions) -> Date? {
+  date = try read_named(fields, tokens, rules)
+  if date.size == tokens.size { date.value } else { none }
+}
+
+// These read all of `tokens` as an end of a range that has no month: "14", or "14th, 1992".
+pub fn whole_day(tokens: [Token], rules: Conventions) -> Date? { read_whole([:day], tokens, rules) }
+
+pub fn whole_day_and_year(tokens: [Token], rules: Conventions) -> Date? {
+  read_whole([:day, :year], tokens, rules)
+}
+
+// Counts the tokens that end a date, such as the "rd" of "3rd", the point of "3." or the 日 of 3日.
+pub fn ending_size(tokens: [Token], rules: Conventions) -> Size {
+  filler_size(tokens, last: :day, next: :day, rules)
 }

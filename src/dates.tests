@@ -1,6 +1,6 @@
 import ./helpers { language }
 
-fn value(code: Str, text: Str) -> Text? { read(tokens.split(text), language(code))?.value }
+fn value(code: Str, text: Str) -> Text? { read(tokens.split(text), language(code))?.value.text() }
 
 test "a date has one value however it's written" {
   (code, text) = each(
@@ -29,7 +29,7 @@ test "a date may lack its day or its year, or be impossible" {
 
 test "the conventions give the order of a date in digits" {
   american = Conventions { ..language("en"), date_order: :month_first }
-  expect read(tokens.split("5/1/2027"), american)?.value == "2027-05-01"
+  expect read(tokens.split("5/1/2027"), american)?.value.text() == "2027-05-01"
 }
 
 test "verbs and amounts aren't a part of a date" {

@@ -1,7 +1,9 @@
 // Finds the numbers, dates and cross-references in a paragraph's wording.
 import unicode
 import ./conventions { Conventions }
+import ./date_ranges { Placed }
 import ./dates
+import ./joiners
 import ./mentions { Figure, Kind, Mention, Range }
 import ./numbers
 import ./references { Dotted, Target }
@@ -94,7 +96,7 @@ fn range_to(
   }
 
   before = try earlier
-  if not references.is_range_link(words[before.end..cited.start], rules) { return none }
+  if not (try joiners.read_whole(words[before.end..cited.start], rules)).is_range() { return none }
   range_of(
     try before.targets.last(),
     last,
@@ -137,7 +139,7 @@ fn mention_date(value: Str, written: Str, words: [Token], rules: Conventions) ->
   last = words.size - 1
   if dates.read(words[..last], rules) is some(start)
       and numbers.read(words[last..], rules) is some(end) {
-    guesses.push([Figure { kind: :date, value: start.value }, amount(end.value)])
+    guesses.push([Figure { kind: :date, value: start.value.text() }, amount(end.value)])
   }
 
   Mention(Figure { kind: :date, value }, guesses, written)
@@ -159,32 +161,45 @@ pub fn find(wording: Str, rules: Conventions) -> List<Mention> {
 
 // `words` are the wording's tokens, perhaps with its numbers cut or grouped in some other way.
 pub fn find_in(wording: Str, words: [Token], rules: Conventions) -> List<Mention> {
-  var found = List<Mention>(), at: Size = 0
+  locate(wording, words, rules).map(placed => placed.mention)
+}
+
+// The same, but dates that are joined share their months and years.
+pub fn find_freely(wording: Str, words: [Token], rules: Conventions) -> List<Mention> {
+  date_ranges.share(locate(wording, words, rules), wording, words, rules)
+}
+
+fn locate(wording: Str, words: [Token], rules: Conventions) -> List<Placed> {
+  var found = List<Placed>(), start: Size = 0
 
   // The reference that was found last, unless some other figure has come since.
   var earlier: Cited? = none
-  while at < words.size {
-    rest = words[at..]
+  while start < words.size {
+    rest = words[start..]
+    var end = start + 1
     if references.read(rest, rules) is some(reference) {
-      cited = Cited { targets: reference.value, start: at, end: at + reference.size }
-      found.append(mention_targets(cited, earlier, wording, words, rules))
+      end = start + reference.size
+      cited = Cited { targets: reference.value, start, end }
+      for mention in take mention_targets(cited, earlier, wording, words, rules) {
+        found.push(Placed { mention, start, end })
+      }
+
       earlier = cited
-      at += reference.size
     } else if dates.read(rest, rules) is some(date) {
-      found.push(
-        mention_date(date.value, quote(wording, rest, date.size), rest[..date.size], rules)
-      )
+      end = start + date.size
+      mention =
+        mention_date(date.value.text(), quote(wording, rest, date.size), rest[..date.size], rules)
+      found.push(Placed { mention, start, end })
       earlier = none
-      at += date.size
-    } else if numbers.read_at(words, at, rules) is some(number) {
-      found.push(
-        mention_number(number.value, quote(wording, rest, number.size), words[..at], rules)
-      )
+    } else if numbers.read_at(words, start, rules) is some(number) {
+      end = start + number.size
+      mention =
+        mention_number(number.value, quote(wording, rest, number.size), words[..start], rules)
+      found.push(Placed { mention, start, end })
       earlier = none
-      at += number.size
-    } else {
-      at += 1
     }
+
+    start = end
   }
 
   found

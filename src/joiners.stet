@@ -25,3 +25,17 @@ pub fn read(tokens: [Token], rules: Conventions) -> Found<Joiner>? {
   if start == 0 { return none }
   Found { value: Joiner { kind: if has_comma { :comma } else { :dash }, has_comma }, size: 1 }
 }
+
+// Reads all of `tokens` as a joiner, which a short word may follow, as in "le 3 et le 4 mai" and
+// "de l'article 5 à l'article 9".
+pub fn read_whole(tokens: [Token], rules: Conventions) -> Joiner? {
+  joiner = try read(tokens, rules)
+  is_whole = match tokens[joiner.size..] {
+    [] => true
+    [word] => word.kind == :word and word.text.char_count() <= 3
+    [word, mark] => word.kind == :word and mark.is_one_of(["'", "’"])
+    else => false
+  }
+
+  if is_whole { joiner.value } else { none }
+}

@@ -68,12 +68,39 @@ fn is_allowed(figure: Figure, reading: [Figure]) -> Bool {
   }
 }
 
-// What no second reading may do, whatever the list above comes to allow.
+// Whether `partial` is `date` without its year, as --05-31 is 2000-05-31.
+fn is_yearless(date: Str, partial: Str) -> Bool {
+  partial.strip_prefix("--") is some(rest) and date.size == rest.size + 5 and date.ends_with(rest)
+}
+
+// The day's dash may have been read as a minus sign.
+fn is_day_of(date: Str, day: Figure) -> Bool {
+  day.kind == :number and date.ends_with("-" + day.value.trim_prefix("-").pad_start(2, '0'))
+}
+
+// A date that took a month or a year from its neighbor may be just what was written: "17 October",
+// "3" or "14, 1992".
+fn may_shrink_to(date: Figure, reading: [Figure]) -> Bool {
+  date.kind == :date and match reading {
+    [other] if other.kind == :date => is_yearless(date.value, other.value)
+    [day] => is_day_of(date.value, day)
+    [day, year] => is_day_of(date.value, day)
+      and year.kind == :number
+      and date.value.starts_with(year.value + "-")
+    else => false
+  }
+}
+
+// What no second reading may do, whatever the lists above come to allow.
 pub spec fn is_harmless(figure: Figure, reading: [Figure]) -> Bool {
   // It never makes a figure vanish, or turns one into a different one of its own kind, such as
-  // 1,500 into 1.5 or Annex I into Annex IX. Only an item may be a letter.
+  // 1,500 into 1.5 or Annex I into Annex IX. Only an item may be a letter, and a date its own
+  // day and month.
   reading.size > 0
-    and (reading.size > 1 or reading[0].kind != figure.kind or figure.kind == :reference(:item))
+    and (reading.size > 1
+      or reading[0].kind != figure.kind
+      or figure.kind == :reference(:item)
+      or (figure.kind == :date and is_yearless(figure.value, reading[0].value)))
     // An amount is never several figures, and an article or an annex is never some other division.
     and (figure.kind != :number or reading.size == 1)
     and (figure.kind is not :reference(_)
@@ -94,16 +121,24 @@ pub type Mention {
   pub readonly figure: Figure,
   pub readonly alternatives: List<List<Figure>>,
   pub readonly written: Text,
+  pub readonly is_completed: Bool = false,
   pub role: Role = :plain,
 }
   claim every reading in @alternatives {
-    is_allowed(@figure, reading) and is_harmless(@figure, reading)
+    (is_allowed(@figure, reading) or (@is_completed and may_shrink_to(@figure, reading)))
+      and is_harmless(@figure, reading)
   }
 
 // Keeps only the guesses that are allowed.
 pub fn Mention.new(take figure: Figure, guesses: [List<Figure>], written: Str) -> Mention {
   alternatives = guesses.filter(guess => is_allowed(figure, guess))
   Mention { figure, alternatives, written }
+}
+
+// The same, for a date that has taken a month or a year from its neighbor.
+pub fn Mention.completed(take figure: Figure, guesses: [List<Figure>], written: Str) -> Mention {
+  alternatives = guesses.filter(guess => is_allowed(figure, guess) or may_shrink_to(figure, guess))
+  Mention { figure, alternatives, written, is_completed: true }
 }
 
 // One of the references inside the range that this one ends.

@@ -34,18 +34,6 @@ pub fn spans(first: Target, last: Target) -> List<Span> {
   if is_plain and is_one_level { labels.spans(first.place, last.place, last.division) } else { [] }
 }
 
-// Whether these tokens make a range of the references on each side of them. A short word may follow
-// the range word, as in "de l'article 5 à l'article 9".
-pub fn is_range_link(tokens: [Token], rules: Conventions) -> Bool {
-  joiner = joiners.read(tokens, rules) else return false
-  joiner.value.is_range() and match tokens[joiner.size..] {
-    [] => true
-    [word] => word.kind == :word and word.text.char_count() <= 3
-    [_, mark] => mark.is_one_of(["'", "’"])
-    else => false
-  }
-}
-
 // Whether `tokens` begin with what may be a lower level of `above`, as in "9, paragraph 2".
 pub fn names_level_below(above: Target, tokens: [Token], rules: Conventions) -> Bool {
   next = read(tokens[if is_next(tokens, [","]) { 1 } else { 0 }..], rules) else return false

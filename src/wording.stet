@@ -123,13 +123,23 @@ pub fn first_reading(ours: Wording, theirs: Wording) -> Reading {
   reading_of(ours.mentions, theirs.mentions, is_free: false)
 }
 
-// A free reading of each of these tokens, in which a dash may be a range, and then a plain one.
+// A free reading of each of these tokens, and then a plain one. In a free one, a dash may be a
+// range and dates share their months and years.
 fn readings(ours: Wording, theirs: Wording, choices: [Words]) -> List<Reading> {
   choices.flat_map(words => {
-    our_mentions = figures.find_in(ours.text, words.ours, ours.rules)
-    their_mentions = figures.find_in(theirs.text, words.theirs, theirs.rules)
-    var both: List<Reading> = [reading_of(our_mentions, their_mentions, is_free: true)]
-    both.push_unique(reading_of(our_mentions, their_mentions, is_free: false))
+    free = reading_of(
+      figures.find_freely(ours.text, words.ours, ours.rules),
+      figures.find_freely(theirs.text, words.theirs, theirs.rules),
+      is_free: true,
+    )
+    var both: List<Reading> = [free]
+    both.push_unique(
+      reading_of(
+        figures.find_in(ours.text, words.ours, ours.rules),
+        figures.find_in(theirs.text, words.theirs, theirs.rules),
+        is_free: false,
+      )
+    )
     both
   })
 }
