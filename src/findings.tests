@@ -226,3 +226,10 @@ test "the base is the first version that has wording" {
     == Review { base: 2, findings: [:omission, :omission, none, none] }
   expect review([:absent, :blank]) == Review { base: 1, findings: [:omission, none] }
 }
+
+test "an amount may follow a reference that's cited in the other order" {
+  expect difference(
+    "under article 5, paragraph 2, 30 days after notice.",
+    "selon le paragraphe 2 de l'article 5, 30 jours après l'avis.",
+  ) is none
+}
