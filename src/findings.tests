@@ -1,5 +1,5 @@
 import ./conventions { Conventions }
-import ./helpers { language }
+import ./helpers { agree, language }
 
 fn finding(ours: Str, our_rules: Conventions, theirs: Str, their_rules: Conventions) -> Finding? {
   compare(:worded(Wording([ours], our_rules)), :worded(Wording([theirs], their_rules)))
@@ -232,4 +232,38 @@ test "an amount may follow a reference that's cited in the other order" {
     "under article 5, paragraph 2, 30 days after notice.",
     "selon le paragraphe 2 de l'article 5, 30 jours après l'avis.",
   ) is none
+}
+
+test "an amount after a reference agrees just when it's the same, however that's cited" {
+  citations = [
+    "article 5, paragraph 2",
+    "paragraph 2 of article 5",
+    "article 5(2)",
+    "point 2 of article 5",
+    "paragraph 2 of article V",
+  ]
+  (ours, theirs) = (each(citations), each(citations))
+  rules = language("en")
+  for lead in [", ", ", and ", ", to "] {
+    for (amount, other) in [("30 days", "31 days"), ("1500 t", "1501 t"), ("2.5%", "2.6%")] {
+      for their_lead in [", ", lead.trim_prefix(",")] {
+        text = "{ours}{lead}{amount}"
+        expect (text, agree(text, rules, "{theirs}{their_lead}{amount}", rules)) == (text, true)
+        expect (text, agree(text, rules, "{theirs}{their_lead}{other}", rules)) == (text, false)
+      }
+    }
+  }
+}
+
+test "a list's entry isn't an amount on both sides unless it's set off like one" {
+  (english, french) = each(
+    ("article 5, paragraphs 2 and 6 apply", "le paragraphe 2 des articles 5 et 6 vaut"),
+    ("article 5, paragraphs 2, 6.", "le paragraphe 2 des articles 5, 6."),
+    (
+      "article 5, paragraphs 1, 2, and 6 apply",
+      "les paragraphes 1 et 2 des articles 5 et 6 valent",
+    ),
+    ("articles 5 to 7.", "articles 5, 7."),
+  )
+  expect difference(english, french) is not none
 }
