@@ -110,6 +110,17 @@ fn range_of(first: Target, last: Target, is_sure: Bool, written: Str) -> Range? 
   if spans.is_empty() { none } else { Range { spans, is_sure, written } }
 }
 
+// Whether a reference's last entry is set off as an amount would be: by a comma that a list
+// wouldn't have, and with more of its clause to come, as in "paragraph 2, 30 days" or "2, and 30
+// days".
+fn ends_like_amount(cited: Cited, words: [Token]) -> Bool {
+  joiner = cited.targets.last()?.joiner else return false
+  next = words.get(cited.end) else return false
+  is_second = cited.targets.count(target => target.joiner is not none) == 1
+  (joiner.kind == :comma or (joiner.has_comma and is_second))
+    and not next.is_one_of([".", ",", ";", ":", ")", "¶"])
+}
+
 fn mention_targets(
   cited: Cited,
   earlier: Cited?,
@@ -161,15 +172,16 @@ pub fn find(wording: Str, rules: Conventions) -> List<Mention> {
 
 // `words` are the wording's tokens, perhaps with its numbers cut or grouped in some other way.
 pub fn find_in(wording: Str, words: [Token], rules: Conventions) -> List<Mention> {
-  locate(wording, words, rules).map(placed => placed.mention)
+  locate(wording, words, rules, prefers_amounts: false).map(placed => placed.mention)
 }
 
-// The same, but dates that are joined share their months and years.
+// The same, but dates that are joined share their months and years, and what's set off like an
+// amount is read as one first.
 pub fn find_freely(wording: Str, words: [Token], rules: Conventions) -> List<Mention> {
-  date_ranges.share(locate(wording, words, rules), wording, words, rules)
+  date_ranges.share(locate(wording, words, rules, prefers_amounts: true), wording, words, rules)
 }
 
-fn locate(wording: Str, words: [Token], rules: Conventions) -> List<Placed> {
+fn locate(wording: Str, words: [Token], rules: Conventions, prefers_amounts: Bool) -> List<Placed> {
   var found = List<Placed>(), start: Size = 0
 
   // The reference that was found last, unless some other figure has come since.
@@ -182,6 +194,11 @@ fn locate(wording: Str, words: [Token], rules: Conventions) -> List<Placed> {
       cited = Cited { targets: reference.value, start, end }
       for mention in take mention_targets(cited, earlier, wording, words, rules) {
         found.push(Placed { mention, start, end })
+      }
+
+      if prefers_amounts and ends_like_amount(cited, words) {
+        edit last = found[found.size - 1]
+        last.mention = last.mention.as_amount() else last.mention
       }
 
       earlier = cited

@@ -267,3 +267,10 @@ test "a list's entry isn't an amount on both sides unless it's set off like one"
   )
   expect difference(english, french) is not none
 }
+
+test "a list that may end with an amount is still a list" {
+  expect difference(
+    "articles 5 to 7 apply on June 3-14, 1992",
+    "les articles 5, 6, 7 valent du 3 au 14 juin 1992",
+  ) is none
+}

@@ -163,6 +163,13 @@ pub fn Mention.as_end(self, number: Int, is_spread: Bool) -> Mention {
   Mention(if @alternatives.has([member]) { member } else { @figure }, others, @written)
 }
 
+// This mention with its reading as an amount first, if it has one.
+pub fn Mention.as_amount(self) -> Mention? {
+  amount = try @alternatives.first_where(reading => reading[0].kind == :number)
+  guesses: List<List<Figure>> = [[@figure]]
+  Mention(amount[0], guesses + @alternatives, @written)
+}
+
 // How many more times we have each figure than they do.
 pub fn surplus(ours: [Mention], theirs: [Mention]) -> Map<Figure, Int> {
   var counts = Map<Figure, Int>()

@@ -53,7 +53,8 @@ fn wanted_by(theirs: [Mention], ours: [Mention]) -> Map<Figure, Int> {
 }
 
 // The places of our ranges that end with an amount, as "article 5 to 30 days" does. They have to
-// have that amount to spare, and mustn't have a range from the same start to some other end.
+// have that amount to spare, and mustn't list the range's inside, or have a range from the same
+// start to some other end.
 fn ending_with_amounts(ours: [Mention], theirs: [Mention]) -> Set<Size> {
   var surplus = mentions.surplus(ours, theirs), places = Set<Size>()
   rival_starts = Set.of(
@@ -67,6 +68,8 @@ fn ending_with_amounts(ours: [Mention], theirs: [Mention]) -> Set<Size> {
     amount = Figure { kind: :number, value: end.figure.value }
     if not end.alternatives.has([amount]) or rival_starts.has(ours[each.at - 1].figure) { continue }
     if surplus[end.figure] <= 0 or (surplus.get(amount) else 0) >= 0 { continue }
+    inside = between(each.range.spans[0]).map(number => Figure { ..end.figure, value: "{number}" })
+    if inside.size > 0 and inside.all(figure => (surplus.get(figure) else 0) < 0) { continue }
     surplus[end.figure] -= 1
     surplus[amount] += 1
     places.add(each.at)

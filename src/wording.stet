@@ -124,7 +124,7 @@ pub fn first_reading(ours: Wording, theirs: Wording) -> Reading {
 }
 
 // A free reading of each of these tokens, and then a plain one. In a free one, a dash may be a
-// range and dates share their months and years.
+// range, dates share their months and years, and a list may end with an amount.
 fn readings(ours: Wording, theirs: Wording, choices: [Words]) -> List<Reading> {
   choices.flat_map(words => {
     free = reading_of(
