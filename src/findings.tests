@@ -274,3 +274,12 @@ test "a list that may end with an amount is still a list" {
     "les articles 5, 6, 7 valent du 3 au 14 juin 1992",
   ) is none
 }
+
+test "a list word after a word for an item isn't a cross-reference" {
+  expect finding(
+    "This subparagraph and the next apply.",
+    language("en"),
+    "Se aplican este apartado y el siguiente.",
+    language("es"),
+  ) is none
+}
