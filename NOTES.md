@@ -6,7 +6,6 @@
 - Some words can be read two ways: "100 000 200 000" may be one number or two, and "in May 2000 tonnes" may hold a year. Rules 4 and 5 pull apart there, and rule 4 wins: nothing is reported if a second reading is just what the other version has. So "120 500" agrees with both "120,500" and "120 and 500", even in one run, since each version is only compared with the first.
 - Should the order of a row's figures count? It doesn't, since languages order their clauses differently. So "2/3" agrees with "3/2", and "article 5(2) and article 6(3)" with "article 5(3) and article 6(2)".
 - What is 1.125 in a language that has no point, such as Russian or Arabic? It's read as 1125, so it's reported against an English 1.125, and agrees with 1,125. The alternative is to report it always, as unclear.
-- Is a bare letter a cross-reference? After a word for "item" it is, for the sake of "Buchstabe a", so "este apartado y el" is reported as citing item 25. After "paragraph" it isn't, so "paragraph a" agrees with "paragraphe b".
 - Should an article whose label isn't understood be paired by its position? That could break rule 3, so it isn't. It's reported as missing on both sides, and its figures aren't compared until the conventions have its words.
 - The conventions needn't have a word for "article". If they don't, the word that most of a version's numbered labels begin with is taken for it. Rule 3 then relies on that word not meaning, say, "annex".
 - SPEC.md gives no layout for continued wording, the conventions or the outputs. README.md has the ones that were chosen.
@@ -49,3 +48,4 @@
 - A range that's followed by a lower level's name, as in "articles 5 to 9, paragraph 2", may be read as just its ends. A long dash marks a range only if it has no spaces around it.
 - Where a range word, a list word or a dash joins two dates, or a date and a day, a month or year that only one gives may belong to both, unless that puts the first after the second. It's handed on along a list, with its commas, as in "3, 4 and 5 May". A word of up to three letters may follow the joining word, as in "le 3 et le 4 mai".
 - The last number of a list of references may be an amount in both versions if, in one of them, a comma sets it off and its clause goes on, as in "paragraph 2, 30 days after". After just "and" or "to" in both, it's a reference.
+- A small letter with no bracket is a cross-reference only after a word for "item", as in "Buchstabe a". So "paragraph a" agrees with "paragraphe b".

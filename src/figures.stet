@@ -121,6 +121,11 @@ fn ends_like_amount(cited: Cited, words: [Token]) -> Bool {
     and not next.is_one_of([".", ",", ";", ":", ")", "¶"])
 }
 
+// Whether a target is either end of a range, even of one that can't be spread.
+fn is_in_range(cited: Cited, at: Size) -> Bool {
+  cited.targets[at..].first_items(2).any(target => target.joiner?.is_range() == true)
+}
+
 fn mention_targets(
   cited: Cited,
   earlier: Cited?,
@@ -138,6 +143,8 @@ fn mention_targets(
 
     if range_to(at, cited, earlier, wording, words, rules) is some(range) {
       mention.role = :range_end(range)
+    } else if target.may_be_word and not is_in_range(cited, at) {
+      mention.role = :letter
     }
 
     mention

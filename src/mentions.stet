@@ -113,8 +113,11 @@ pub spec fn is_harmless(figure: Figure, reading: [Figure]) -> Bool {
 // may be just its ends.
 pub data Range { spans: List<Span>, is_sure: Bool, written: Text } where spans.size > 0
 
-// What a mention may be besides its figure. A range begins at the mention before its `range_end`.
-pub type Role = plain | range_end(Range)
+// What a mention may be besides its figure.
+pub type Role =
+  | plain
+  | range_end(Range)  // The range begins at the mention before.
+  | letter            // It's also a list word, and may be just that.
 
 // `alternatives` are the less likely ways to read the words, each as one figure or two.
 pub type Mention {

@@ -21,6 +21,7 @@ pub data Target {
   is_bracketed: Bool,
   is_listed: Bool = false,
   joiner: Joiner? = none,
+  may_be_word: Bool = false,
 }
 
 // The ways in which a range from one target to another can cite what lies between them. There are
@@ -49,6 +50,7 @@ type Citation {
   is_opened: Bool = false,
   is_closed: Bool = false,
   is_small_letter: Bool = false,
+  may_be_word: Bool = false,
   size: Size,
 }
 
@@ -102,6 +104,13 @@ fn read_inserted_numeral(token: Token, rules: Conventions) -> Citation? {
   }
 }
 
+// Whether the first token can be a list word. A capital can't, as in "el Anexo A del Convenio",
+// unless the next word has one too.
+fn is_list_word(tokens: [Token], rules: Conventions) -> Bool {
+  rules.list_words.find(tokens[..1]) is not none
+    and (not tokens[0].is_capitalized or tokens.get(1)?.is_capitalized == true)
+}
+
 fn read_citation(tokens: [Token], rules: Conventions) -> Citation? {
   if begins_word(tokens, rules) { return none }
   is_opened = is_next(tokens, ["(", "（", "«", "“", "„", "\""])
@@ -121,6 +130,7 @@ fn read_citation(tokens: [Token], rules: Conventions) -> Citation? {
     is_opened,
     is_closed,
     is_small_letter: place.value.style == :letters and not rest[0].is_capitalized,
+    may_be_word: place.value.style == :letters and not is_closed and is_list_word(rest, rules),
     size: tokens.size - rest.size + place.size + (if is_closed { 1 } else { 0 }),
   }
 }
@@ -170,6 +180,7 @@ fn add_levels(
     is_bracketed: citation.is_opened,
     is_listed: joiner is not none,
     joiner,
+    may_be_word: citation.may_be_word,
   })
 
   add_lower_levels(edit found, tokens, division, rules)

@@ -4,6 +4,7 @@ import ./dates
 import ./figures
 import ./mentions { Mention }
 import ./numbers
+import ./plain_words
 import ./ranges
 import ./references
 import ./spacing
@@ -112,9 +113,11 @@ fn other_words(ours: Wording, theirs: Wording) -> List<Words> {
 pub data Reading { ours: List<Mention>, theirs: List<Mention> }
 
 fn reading_of(ours: [Mention], theirs: [Mention], is_free: Bool) -> Reading {
+  our_spread = ranges.spread(ours, theirs, with_unsure: is_free)
+  their_spread = ranges.spread(theirs, ours, with_unsure: is_free)
   Reading {
-    ours: ranges.spread(ours, theirs, with_unsure: is_free),
-    theirs: ranges.spread(theirs, ours, with_unsure: is_free),
+    ours: plain_words.without_letters(our_spread, their_spread),
+    theirs: plain_words.without_letters(their_spread, our_spread),
   }
 }
 
