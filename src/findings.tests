@@ -283,3 +283,7 @@ test "a list word after a word for an item isn't a cross-reference" {
     language("es"),
   ) is none
 }
+
+test "a name that has a month in it agrees with itself" {
+  expect difference("This includes Jan Mayen.", "Cela comprend Jan Mayen.") is none
+}
