@@ -1,4 +1,6 @@
-import ./helpers { agree, agrees_with_english, language }
+import json
+import ./conventions
+import ./helpers { agree, agrees_with_english, example_conventions, language }
 
 test "a list word or a range word needn't be cited, wherever a letter can be" {
   (code, name, word) = each(
@@ -48,3 +50,42 @@ test "any other letter has to be" {
 }
 
 expect agrees_with_english("THIS SUBPARAGRAPH AND THE NEXT", "es", "ESTE APARTADO Y EL SIGUIENTE")
+
+test "each month's name agrees with the very same word, once, in any language" {
+  codes = ["en", "fr", "es", "de", "ru", "ar"]
+  code = each(codes)
+  (rules, others) = (language(code), codes.map(other => language(other)))
+  names = json.decode<Map<Text, Months>>(example_conventions)[code].months.flat_map(each => each)
+  for name in names {
+    for other in others {
+      expect (name, agree("Cape {name} Bay", rules, "Cap {name} Baie", other)) == (name, true)
+      expect (name, agree("{name}; {name}", rules, "{name}", other)) == (name, false)
+      expect (name, agree("{name}", rules, "Cap", other)) == (name, false)
+      expect (name, agree("5 {name}", rules, "6 {name}", other)) == (name, false)
+    }
+  }
+}
+
+data Months { months: List<List<Text>> }
+
+Months is json.Json
+
+test "a name agrees with itself even if it's another month there" {
+  shifted = example_conventions.replace(`["février"]`, `["février", "Jan"]`)
+  (english, french) = (language("en"), conventions.parse(shifted)["fr"])
+  expect agree("Jan Mayen", english, "Jan Mayen", french)
+  expect agree("Jan and Feb", english, "janvier et Jan", french)
+  expect not agree("Jan Mayen in February", english, "Jan Mayen", french)
+}
+
+test "a name doesn't stand in for a month" {
+  expect agrees_with_english("Jan Mayen in January", "fr", "en janvier, Jan Mayen")
+  (english, french) = each(
+    ("in January, Jan Mayen", "Jan Mayen"),
+    ("Jan Mayen in March", "Jan Mayen en janvier"),
+    ("5 Jan", "5 Jan"),
+    ("Jan 2027", "Jan 2027"),
+    ("closed in Mar", "fermé en mar"),
+  )
+  expect not agrees_with_english(english, "fr", french)
+}
