@@ -39,7 +39,7 @@
 - A point, comma, apostrophe or space is understood even if the language doesn't use it, so 2.5 in Russian is 2,5. Any other mark has to be supplied. Before exactly three digits, such a point or comma groups if it can, as in 1.125, but not in 0.125 or 1 500.125. Digits that fit no convention, such as 4.10.2, are compared as they're written.
 - A single space between digits may lie between two numbers, except before a group such as 000. Nor may a no-break space, in a run of digits that has plain spaces too.
 - If a run of space-grouped digits is partly wrong, just that part is reported, provided that the other version shows where its numbers end. Otherwise the run is quoted whole, as is one that's short enough to be one amount.
-- A month's name is a date even by itself, so a name such as "Jan Mayen" can be reported.
+- A month's name is a date even by itself. With no day or year, it also agrees with the very same word in the other version, one for one, so "Jan Mayen" isn't reported. "Mar" and "mar" aren't the same word.
 - A date's year is from 1601 to 2199. Any other is compared as a number.
 - A cross-reference is only found by a word in the conventions' `references`. So "(a) above" isn't compared, and with the example's conventions, nor is "Part II" or "Appendix I". Nor is an insertion that they don't list, such as 之二.
 - A cross-reference is compared level by level, by position, so "article 5(2)(c)" matches "alinéa c) du paragraphe 2 de l'article 5". It isn't followed to its target. "5.2(c)" and "V:2(c)" are the same, and so are Annex 2a, 2A, IIA, II A and II.A.

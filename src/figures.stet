@@ -2,7 +2,7 @@
 import unicode
 import ./conventions { Conventions }
 import ./date_ranges { Placed }
-import ./dates
+import ./dates { Date }
 import ./joiners
 import ./mentions { Figure, Kind, Mention, Range }
 import ./numbers
@@ -152,7 +152,7 @@ fn mention_targets(
 }
 
 // The end of a date may be an amount, as in "by 31 May, 2000 tonnes" and "in May 20 tonnes".
-fn mention_date(value: Str, written: Str, words: [Token], rules: Conventions) -> Mention {
+fn mention_date(date: Date, written: Str, words: [Token], rules: Conventions) -> Mention {
   var guesses = List<List<Figure>>()
   last = words.size - 1
   if dates.read(words[..last], rules) is some(start)
@@ -160,7 +160,9 @@ fn mention_date(value: Str, written: Str, words: [Token], rules: Conventions) ->
     guesses.push([Figure { kind: :date, value: start.value.text() }, amount(end.value)])
   }
 
-  Mention(Figure { kind: :date, value }, guesses, written)
+  var mention = Mention(Figure { kind: :date, value: date.text() }, guesses, written)
+  if date.day is none and date.year is none { mention.role = :month }
+  mention
 }
 
 // After a division's name, a number would have been a cross-reference if it had no marks.
@@ -211,8 +213,7 @@ fn locate(wording: Str, words: [Token], rules: Conventions, prefers_amounts: Boo
       earlier = cited
     } else if dates.read(rest, rules) is some(date) {
       end = start + date.size
-      mention =
-        mention_date(date.value.text(), quote(wording, rest, date.size), rest[..date.size], rules)
+      mention = mention_date(date.value, quote(wording, rest, date.size), rest[..date.size], rules)
       found.push(Placed { mention, start, end })
       earlier = none
     } else if numbers.read_at(words, start, rules) is some(number) {

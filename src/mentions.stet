@@ -118,6 +118,7 @@ pub type Role =
   | plain
   | range_end(Range)  // The range begins at the mention before.
   | letter            // It's also a list word, and may be just that.
+  | month             // It has no day or year, and may be a name.
 
 // `alternatives` are the less likely ways to read the words, each as one figure or two.
 pub type Mention {

@@ -1,5 +1,7 @@
 // Leaves out a figure that may be just a word, if the other version has nothing for it to match.
+import ./conventions { Conventions }
 import ./mentions { Figure, Mention }
+import ./tokens { Token }
 
 // How many of each figure we have that they haven't. Their (i) may be our ninth item.
 fn unmatched_counts(ours: [Mention], theirs: [Mention]) -> Map<Figure, Int> {
@@ -22,6 +24,63 @@ pub fn without_letters(ours: [Mention], theirs: [Mention]) -> List<Mention> {
   for our in ours {
     if our.role == :letter and spare[our.figure] > 0 {
       spare[our.figure] -= 1
+    } else {
+      kept.push(our)
+    }
+  }
+
+  kept
+}
+
+// A word's letters, and whether it has a capital, so that "Mar" isn't "mar".
+type Spelling = List<(Text, Bool)>
+
+fn spelling_of(words: [Token]) -> Spelling { words.map(word => (word.text, word.is_capitalized)) }
+
+// The point of "Jan." is left off.
+fn name_of(month: Mention) -> Spelling {
+  words = tokens.split(month.written)
+  spelling_of(words[..(words.find_last_where(word => word.kind != :mark) else 0) + 1])
+}
+
+// How often a name is among some words, where it's no month.
+fn count_as_word(name: Spelling, words: [Token], rules: Conventions) -> Int {
+  var count = 0
+  for at, word in words {
+    if word.text != name[0].0 or rules.months.find(words[at..]) is not none { continue }
+    if spelling_of(words[at..].first_items(name.size)) == name { count += 1 }
+  }
+
+  count
+}
+
+// Our mentions, less each lone month that they have as the very same word, as in "Jan Mayen". There
+// it has to be no month, or a month that we have nothing else for.
+pub fn without_names(
+  ours: [Mention],
+  theirs: [Mention],
+  their_words: [Token],
+  their_rules: Conventions,
+) -> List<Mention> {
+  claim result.filter(each => each.role != :month) == ours.filter(each => each.role != :month)
+
+  if ours.all(our => our.role != :month) { return ours }
+  var spare = mentions.surplus(ours, theirs), namesakes = Map<Spelling, Int>()
+  for name in Set.of(ours.filter(our => our.role == :month).map(our => name_of(our))) {
+    namesakes[name] = count_as_word(name, their_words, their_rules)
+  }
+
+  for their in theirs {
+    if their.role != :month or spare[their.figure] >= 0 { continue }
+    spare[their.figure] += 1
+    namesakes.increment(name_of(their))
+  }
+
+  var kept = List<Mention>()
+  for our in ours {
+    if our.role == :month and spare[our.figure] > 0 and namesakes[name_of(our)] > 0 {
+      spare[our.figure] -= 1
+      namesakes[name_of(our)] -= 1
     } else {
       kept.push(our)
     }

@@ -112,37 +112,45 @@ fn other_words(ours: Wording, theirs: Wording) -> List<Words> {
 // The mentions on each side, when both are read in some one way.
 pub data Reading { ours: List<Mention>, theirs: List<Mention> }
 
-fn reading_of(ours: [Mention], theirs: [Mention], is_free: Bool) -> Reading {
-  our_spread = ranges.spread(ours, theirs, with_unsure: is_free)
-  their_spread = ranges.spread(theirs, ours, with_unsure: is_free)
-  Reading {
-    ours: plain_words.without_letters(our_spread, their_spread),
-    theirs: plain_words.without_letters(their_spread, our_spread),
+// Settles what's in doubt among the mentions that were found in each wording, by the other's.
+fn settled(found: Reading, ours: Wording, theirs: Wording, is_free: Bool) -> Reading {
+  spread = Reading {
+    ours: ranges.spread(found.ours, found.theirs, with_unsure: is_free),
+    theirs: ranges.spread(found.theirs, found.ours, with_unsure: is_free),
   }
+
+  Reading {
+    ours: theirs.without_plain_words(spread.ours, own: spread.theirs),
+    theirs: ours.without_plain_words(spread.theirs, own: spread.ours),
+  }
+}
+
+// Another wording's mentions, less those that this one shows to be just words.
+fn Wording.without_plain_words(self, other: [Mention], own: [Mention]) -> List<Mention> {
+  plain_words.without_names(plain_words.without_letters(other, own), own, @words, @rules)
 }
 
 // Two wordings as they're written.
 pub fn first_reading(ours: Wording, theirs: Wording) -> Reading {
-  reading_of(ours.mentions, theirs.mentions, is_free: false)
+  settled(Reading { ours: ours.mentions, theirs: theirs.mentions }, ours, theirs, is_free: false)
 }
 
 // A free reading of each of these tokens, and then a plain one. In a free one, a dash may be a
 // range, dates share their months and years, and a list may end with an amount.
 fn readings(ours: Wording, theirs: Wording, choices: [Words]) -> List<Reading> {
   choices.flat_map(words => {
-    free = reading_of(
-      figures.find_freely(ours.text, words.ours, ours.rules),
-      figures.find_freely(theirs.text, words.theirs, theirs.rules),
-      is_free: true,
-    )
-    var both: List<Reading> = [free]
-    both.push_unique(
-      reading_of(
-        figures.find_in(ours.text, words.ours, ours.rules),
-        figures.find_in(theirs.text, words.theirs, theirs.rules),
-        is_free: false,
-      )
-    )
+    free = Reading {
+      ours: figures.find_freely(ours.text, words.ours, ours.rules),
+      theirs: figures.find_freely(theirs.text, words.theirs, theirs.rules),
+    }
+
+    plain = Reading {
+      ours: figures.find_in(ours.text, words.ours, ours.rules),
+      theirs: figures.find_in(theirs.text, words.theirs, theirs.rules),
+    }
+
+    var both: List<Reading> = [settled(free, ours, theirs, is_free: true)]
+    both.push_unique(settled(plain, ours, theirs, is_free: false))
     both
   })
 }
