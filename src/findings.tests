@@ -287,3 +287,7 @@ test "a list word after a word for an item isn't a cross-reference" {
 test "a name that has a month in it agrees with itself" {
   expect difference("This includes Jan Mayen.", "Cela comprend Jan Mayen.") is none
 }
+
+test "the example's conventions compare parts" {
+  expect difference("under Part XI", "selon la partie XII") == "Part XI / partie XII"
+}
