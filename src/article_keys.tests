@@ -170,3 +170,10 @@ test "a level whose number is unknown isn't taken for a title" {
   text = each("Annex I. Article Forty", "Annex I, Chapter Forty", "Article 1, Annex Forty")
   expect key("en", text) is :unread(_)
 }
+
+test "the Parties aren't a part of the treaty" {
+  expect key("en", "Article 2. Parties") == key("fr", each("Article 2. Parties", "Article 2"))
+  expect key("en", "Article 2. Parties") == key("es", "Artículo 2. Partes")
+  expect key("en", "Parties") == key("fr", "Parties")
+  expect key("en", "Part XI, Article 2") == key("fr", "Partie XI, article 2")
+}

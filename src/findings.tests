@@ -291,3 +291,30 @@ test "a name that has a month in it agrees with itself" {
 test "the example's conventions compare parts" {
   expect difference("under Part XI", "selon la partie XII") == "Part XI / partie XII"
 }
+
+test "parts and sections are compared in each of the example's languages" {
+  (code, eleventh, twelfth, both, second) = each(
+    ("en", "part XI", "part XII", "Parts XI to XII", "Section 2"),
+    ("fr", "la Partie XI", "la partie XII", "les parties XI à XII", "la section 2"),
+    ("es", "la Parte XI", "la parte XII", "las Partes XI a XII", "la sección 2"),
+    ("de", "Teil XI", "des Teiles XII", "Teile XI bis XII", "Abschnitt 2"),
+    ("ru", "в части XI", "частью XII", "части XI–XII", "в разделе 2"),
+    ("ar", "الجزء الحادي عشر", "للجزء الثاني عشر", "الأجزاء 11 إلى 12", "الفرع 2"),
+    ("zh", "第十一部分", "第十二部分", "第十一至十二部分", "第2节"),
+  )
+  english = ["Part XI", "Part XII", "Parts XI and XII", "section II", "Part II", "2 days", "none"]
+  (english_rules, rules) = (language("en"), language(code))
+  for at, text in [eleventh, twelfth, both, second] {
+    expect english.filter(each => agree(each, english_rules, text, rules)) == [english[at]]
+  }
+}
+
+test "a Party isn't a part" {
+  (english, french) = each(
+    ("the other Parties 30 days before", "aux autres Parties 30 jours avant"),
+    ("the Party 30 to 60 days before", "la Partie 30 à 60 jours avant"),
+    ("if a Party (a) signs or (b) accedes", "si une Partie a) signe ou b) adhère"),
+  )
+  expect difference(english, french) is none
+  expect difference("part 5 in 6 days", "partie 6 en 5 jours") is not none
+}
