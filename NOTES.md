@@ -41,7 +41,7 @@
 - If a run of space-grouped digits is partly wrong, just that part is reported, provided that the other version shows where its numbers end. Otherwise the run is quoted whole, as is one that's short enough to be one amount.
 - A month's name is a date even by itself. With no day or year, it also agrees with the very same word in the other version, one for one, so "Jan Mayen" isn't reported. "Mar" and "mar" aren't the same word.
 - A date's year is from 1601 to 2199. Any other is compared as a number.
-- A cross-reference is only found by a word in the conventions' `references`. So "(a) above" isn't compared, and with the example's conventions, nor is "Part II" or "Appendix I". Nor is an insertion that they don't list, such as 之二.
+- A cross-reference is only found by a word in the conventions' `references`. So "(a) above" isn't compared, and with the example's conventions, nor is "Appendix I". Nor is an insertion that they don't list, such as 之二. "Part II" is reported against "deuxième partie", whose number comes first.
 - A cross-reference is compared level by level, by position, so "article 5(2)(c)" matches "alinéa c) du paragraphe 2 de l'article 5". It isn't followed to its target. "5.2(c)" and "V:2(c)" are the same, and so are Annex 2a, 2A, IIA, II A and II.A.
 - A range's letters decide what (i), (v) and (x) are, so "(h) to (j)" has (i) inside it, and "(i) to (iv)" has four items. "(v) to (x)" may be letters or numerals.
 - A range's last end is an amount, as in "article 5 to 30 days", only if the other version has that amount. Then nothing between the ends is cited.
@@ -49,3 +49,4 @@
 - Where a range word, a list word or a dash joins two dates, or a date and a day, a month or year that only one gives may belong to both, unless that puts the first after the second. It's handed on along a list, with its commas, as in "3, 4 and 5 May". A word of up to three letters may follow the joining word, as in "le 3 et le 4 mai".
 - The last number of a list of references may be an amount in both versions if, in one of them, a comma sets it off and its clause goes on, as in "paragraph 2, 30 days after". After just "and" or "to" in both, it's a reference.
 - A small letter with no bracket is a cross-reference only after a word for "item", as in "Buchstabe a". So "paragraph a" agrees with "paragraphe b".
+- A word that's both a division's name and some other heading, as "Partie" is a part and a Party, may be followed by an amount or a list's letter, as in "aux Parties 30 jours avant". In a label it's the division only if it has a number.

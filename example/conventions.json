@@ -15,11 +15,13 @@
       "paragraph": ["paragraph", "paragraphs", "para."],
       "item": ["subparagraph", "subparagraphs", "sub-paragraph", "sub-paragraphs", "point", "points"],
       "preamble": ["preamble"],
+      "part": ["part", "parts"],
+      "section": ["section", "sections"],
       "chapter": ["chapter", "chapters"],
       "annex": ["annex", "annexes"]
     },
     "headings": {
-      "title": ["title"], "recitals": ["recitals"], "part": ["part"], "section": ["section"],
+      "title": ["title"], "recitals": ["recitals"], "parties": ["parties"],
       "appendix": ["appendix"], "protocol": ["protocol"], "signatures": ["signatures"]
     },
     "label_numbers": ["one", "two", "three", "four", "five", "six", "seven", "eight", "nine", "ten", "eleven", "twelve"],
@@ -42,11 +44,13 @@
       "paragraph": ["paragraphe", "paragraphes"],
       "item": ["alinéa", "alinéas", "point", "points"],
       "preamble": ["préambule"],
+      "part": ["partie", "parties"],
+      "section": ["section", "sections"],
       "chapter": ["chapitre", "chapitres"],
       "annex": ["annexe", "annexes"]
     },
     "headings": {
-      "title": ["titre"], "recitals": ["considérants"], "part": ["partie"], "section": ["section"],
+      "title": ["titre"], "recitals": ["considérants"], "parties": ["partie", "parties"],
       "appendix": ["appendice"], "protocol": ["protocole"], "signatures": ["signatures"]
     },
     "label_numbers": ["un", "deux", "trois", "quatre", "cinq", "six", "sept", "huit", "neuf", "dix", "onze", "douze"],
@@ -70,11 +74,13 @@
       "paragraph": ["párrafo", "párrafos"],
       "item": ["apartado", "apartados", "inciso", "incisos", "letra", "letras"],
       "preamble": ["preámbulo"],
+      "part": ["parte", "partes"],
+      "section": ["sección", "secciones"],
       "chapter": ["capítulo", "capítulos"],
       "annex": ["anexo", "anexos"]
     },
     "headings": {
-      "title": ["título"], "recitals": ["considerandos"], "part": ["parte"], "section": ["sección"],
+      "title": ["título"], "recitals": ["considerandos"], "parties": ["parte", "partes"],
       "appendix": ["apéndice"], "protocol": ["protocolo"], "signatures": ["firmas"]
     },
     "list_words": ["y", "o"],
@@ -96,11 +102,13 @@
       "paragraph": ["Absatz", "Absatzes", "Absätze", "Absätzen", "Abs."],
       "item": ["Buchstabe", "Buchstaben", "Buchstabens", "Ziffer", "Ziffern"],
       "preamble": ["Präambel"],
+      "part": ["Teil", "Teils", "Teiles", "Teile", "Teilen"],
+      "section": ["Abschnitt", "Abschnitts", "Abschnitte", "Abschnitten"],
       "chapter": ["Kapitel", "Kapitels"],
       "annex": ["Anlage", "Anlagen", "Anhang", "Anhangs"]
     },
     "headings": {
-      "title": ["Titel"], "recitals": ["Erwägungsgründe"], "part": ["Teil"], "section": ["Abschnitt"],
+      "title": ["Titel"], "recitals": ["Erwägungsgründe"],
       "protocol": ["Protokoll"], "signatures": ["Unterschriften"]
     },
     "list_words": ["und", "oder"],
@@ -121,11 +129,13 @@
       "paragraph": ["пункт", "пункта", "пункту", "пунктом", "пункте", "пункты", "пунктов", "пунктами", "пунктах"],
       "item": ["подпункт", "подпункта", "подпункту", "подпунктом", "подпункте", "подпунктах"],
       "preamble": ["преамбула"],
+      "part": ["часть", "части", "частью", "частей", "частям", "частями", "частях"],
+      "section": ["раздел", "раздела", "разделу", "разделом", "разделе", "разделы", "разделов", "разделам", "разделами", "разделах"],
       "chapter": ["глава", "главы", "главе", "главой"],
       "annex": ["приложение", "приложения", "приложению", "приложением", "приложении"]
     },
     "headings": {
-      "title": ["название"], "part": ["часть"], "section": ["раздел"], "appendix": ["добавление"],
+      "title": ["название"], "appendix": ["добавление"],
       "protocol": ["протокол"], "signatures": ["подписи"]
     },
     "list_words": ["и", "или"],
@@ -146,18 +156,22 @@
       "article": ["المادة", "للمادة", "بالمادة", "المادتين", "المواد"],
       "paragraph": ["الفقرة", "للفقرة", "بالفقرة", "الفقرتين", "الفقرات"],
       "preamble": ["الديباجة"],
+      "part": ["الجزء", "للجزء", "بالجزء", "الجزأين", "الأجزاء"],
+      "section": ["الفرع", "للفرع", "بالفرع", "الفرعين", "الفروع"],
       "annex": ["المرفق"],
       "item": ["الفقرة الفرعية"]
     },
     "headings": {
-      "title": ["العنوان"], "part": ["الجزء"], "chapter": ["الفصل"], "section": ["الفرع"],
+      "title": ["العنوان"], "chapter": ["الفصل"],
       "appendix": ["التذييل"], "protocol": ["البروتوكول"], "signatures": ["التوقيعات"]
     },
     "list_words": ["و", "أو"],
     "range_words": ["إلى", "حتى"],
     "ordinals": {
       "الأول": 1, "الأولى": 1, "الثاني": 2, "الثانية": 2,
-      "الثاني عشر": 12, "الثانية عشرة": 12
+      "الثالث": 3, "الرابع": 4, "الخامس": 5, "السادس": 6, "السابع": 7, "الثامن": 8, "التاسع": 9, "العاشر": 10,
+      "الحادي عشر": 11, "الثاني عشر": 12, "الثانية عشرة": 12, "الثالث عشر": 13, "الرابع عشر": 14,
+      "الخامس عشر": 15, "السادس عشر": 16, "السابع عشر": 17, "الثامن عشر": 18, "التاسع عشر": 19, "العشرون": 20
     },
     "alphabet": "أبجدهوزحطيكلمنسعفصقرشتثخذضظغ",
     "insertions": ["مكررا"]
@@ -178,11 +192,13 @@
       "paragraph": ["款"],
       "item": ["项"],
       "preamble": ["序言"],
+      "part": ["部分"],
+      "section": ["节"],
       "chapter": ["章"],
       "annex": ["附件"]
     },
     "headings": {
-      "title": ["标题"], "part": ["部分"], "section": ["节"], "appendix": ["附录"],
+      "title": ["标题"], "appendix": ["附录"],
       "protocol": ["议定书"], "signatures": ["签字"]
     },
     "list_words": ["、", "和", "或"],

@@ -86,9 +86,16 @@ fn Reader.is_level(
   is_whole_title or may_be_numbered or leads_to_number(words, end, rules)
 }
 
+// A homonym only names a division if it has a number, so "Article 2. Parties" has just a title.
+fn Reader.division_at(self, words: [Token], at: Size, rules: Conventions) -> Found<Division>? {
+  name = try rules.references.find(words[at..])
+  has_number = @last == :leading_number or number_at(words, at + name.size, rules) is not none
+  if has_number or not rules.has_homonym(words[at..]) { name } else { none }
+}
+
 // Each of these reads one part at `at`, and returns how many tokens it took.
 fn Reader.add_name(edit self, words: [Token], at: Size, rules: Conventions) -> Size? {
-  division = rules.references.find(words[at..])
+  division = @division_at(words, at, rules)
   name = division.map(found => Found<Text> { value: found.value.name, size: found.size })
     else try rules.headings.find(words[at..])
   if @last == :leading_number and (rules.number_first or words[at - 1].kind != :mark) {

@@ -64,6 +64,15 @@ pub data Conventions {
   insertions: List<Text>,
 }
 
+// Whether `words` begin with a division's name that's some other heading too, as "Partie" is both a
+// part and a Party.
+pub fn Conventions.has_homonym(self, words: [tokens.Token]) -> Bool {
+  name = @references.find(words) else return false
+  @headings.find(words) is some(heading)
+    and heading.size == name.size
+    and heading.value != name.value.name
+}
+
 pub data Invalid { message: Text }
 
 fn only_token(text: Str, kind: tokens.Kind) -> Text {

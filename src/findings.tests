@@ -312,7 +312,7 @@ test "parts and sections are compared in each of the example's languages" {
 test "a Party isn't a part" {
   (english, french) = each(
     ("the other Parties 30 days before", "aux autres Parties 30 jours avant"),
-    ("the Party 30 to 60 days before", "la Partie 30 à 60 jours avant"),
+    ("the Party 30 to 60 days before", "la partie 30 à 60 jours avant"),
     ("if a Party (a) signs or (b) accedes", "si une Partie a) signe ou b) adhère"),
   )
   expect difference(english, french) is none

@@ -117,7 +117,7 @@ pub data Range { spans: List<Span>, is_sure: Bool, written: Text } where spans.s
 pub type Role =
   | plain
   | range_end(Range)  // The range begins at the mention before.
-  | letter            // It's also a list word, and may be just that.
+  | letter            // It may cite nothing, as a list word such as "y" doesn't.
   | month             // It has no day or year, and may be a name.
 
 // `alternatives` are the less likely ways to read the words, each as one figure or two.

@@ -11,8 +11,8 @@ import ./tokens { Found, Token }
 // Digits such as 5.2, 5,2 or 4.10.2, which may be levels or an amount. `value` is the amount.
 pub data Dotted { value: Text, words: List<Token> }
 
-// `is_listed` means that it follows a mark or an "and", where it could also be an amount. A list's
-// first entry has no `joiner`, and nor has a lower level.
+// `is_listed` means that it follows a mark, an "and" or a homonym, where it could also be an
+// amount. A list's first entry has no `joiner`, and nor has a lower level.
 pub data Target {
   division: Division,
   place: Place,
@@ -306,6 +306,15 @@ pub fn read(tokens: [Token], rules: Conventions) -> Found<List<Target>>? {
 
   // A name of one letter, such as 条, only follows its number. 本条一般 cites nothing.
   if name.size == 1 and tokens[0].kind == :word and tokens[0].text.char_count() == 1 { return none }
-  list = try read_list(tokens[name.size..], name.value, rules)
+  var list = try read_list(tokens[name.size..], name.value, rules)
+
+  // "Parties 30 jours avant" and "si une Partie a) signe" cite nothing.
+  if rules.has_homonym(tokens) {
+    list.value[0].is_listed = true
+    if read_citation(tokens[name.size..], rules)?.is_small_letter == true {
+      list.value[0].may_be_word = true
+    }
+  }
+
   Found { value: list.value, size: name.size + list.size }
 }
