@@ -45,7 +45,7 @@
 - A cross-reference is compared level by level, by position, so "article 5(2)(c)" matches "alinéa c) du paragraphe 2 de l'article 5". It isn't followed to its target. "5.2(c)" and "V:2(c)" are the same, and so are Annex 2a, 2A, IIA, II A and II.A.
 - A range's letters decide what (i), (v) and (x) are, so "(h) to (j)" has (i) inside it, and "(i) to (iv)" has four items. "(v) to (x)" may be letters or numerals.
 - A range's last end is an amount, as in "article 5 to 30 days", only if the other version has that amount. Then nothing between the ends is cited.
-- A range that's followed by a lower level's name, as in "articles 5 to 9, paragraph 2", may be read as just its ends. A long dash marks a range only if it has no spaces around it.
+- A range that's followed by a lower level's name, as in "articles 5 to 9, paragraph 2", may be read as just its ends. A long dash marks a range of references only if it has no spaces around it.
 - Where a range word, a list word or a dash joins two dates, or a date and a day, a month or year that only one gives may belong to both, unless that puts the first after the second. It's handed on along a list, with its commas, as in "3, 4 and 5 May". A word of up to three letters may follow the joining word, as in "le 3 et le 4 mai".
 - The last number of a list of references may be an amount in both versions if, in one of them, a comma sets it off and its clause goes on, as in "paragraph 2, 30 days after". After just "and" or "to" in both, it's a reference.
 - A small letter with no bracket is a cross-reference only after a word for "item", as in "Buchstabe a". So "paragraph a" agrees with "paragraphe b".

@@ -125,14 +125,14 @@
     ],
     "multipliers": {"тыс": 3, "млн": 6, "миллиона": 6, "миллионов": 6, "млрд": 9},
     "references": {
-      "article": ["статья", "статьи", "статье", "статью", "статьей", "статей", "статьями", "статьях"],
-      "paragraph": ["пункт", "пункта", "пункту", "пунктом", "пункте", "пункты", "пунктов", "пунктами", "пунктах"],
-      "item": ["подпункт", "подпункта", "подпункту", "подпунктом", "подпункте", "подпунктах"],
+      "article": ["статья", "статьи", "статье", "статью", "статьей", "статей", "статьям", "статьями", "статьях"],
+      "paragraph": ["пункт", "пункта", "пункту", "пунктом", "пункте", "пункты", "пунктов", "пунктам", "пунктами", "пунктах"],
+      "item": ["подпункт", "подпункта", "подпункту", "подпунктом", "подпункте", "подпункты", "подпунктов", "подпунктам", "подпунктами", "подпунктах"],
       "preamble": ["преамбула"],
       "part": ["часть", "части", "частью", "частей", "частям", "частями", "частях"],
       "section": ["раздел", "раздела", "разделу", "разделом", "разделе", "разделы", "разделов", "разделам", "разделами", "разделах"],
       "chapter": ["глава", "главы", "главе", "главой"],
-      "annex": ["приложение", "приложения", "приложению", "приложением", "приложении"]
+      "annex": ["приложение", "приложения", "приложению", "приложением", "приложении", "приложений", "приложениям", "приложениями", "приложениях"]
     },
     "headings": {
       "title": ["название"], "appendix": ["добавление"],
@@ -153,13 +153,13 @@
     ],
     "multipliers": {"مليون": 6, "مليار": 9},
     "references": {
-      "article": ["المادة", "للمادة", "بالمادة", "المادتين", "المواد"],
-      "paragraph": ["الفقرة", "للفقرة", "بالفقرة", "الفقرتين", "الفقرات"],
+      "article": ["المادة", "للمادة", "بالمادة", "المادتين", "المواد", "المواد من"],
+      "paragraph": ["الفقرة", "للفقرة", "بالفقرة", "الفقرتين", "الفقرات", "الفقرات من"],
       "preamble": ["الديباجة"],
-      "part": ["الجزء", "للجزء", "بالجزء", "الجزأين", "الأجزاء"],
+      "part": ["الجزء", "للجزء", "بالجزء", "الجزأين", "الأجزاء", "الأجزاء من"],
       "section": ["الفرع", "للفرع", "بالفرع", "الفرعين", "الفروع"],
-      "annex": ["المرفق"],
-      "item": ["الفقرة الفرعية"]
+      "annex": ["المرفق", "المرفقات", "المرفقات من"],
+      "item": ["الفقرة الفرعية", "الفقرات الفرعية", "الفقرات الفرعية من"]
     },
     "headings": {
       "title": ["العنوان"], "chapter": ["الفصل"],
@@ -202,6 +202,6 @@
       "protocol": ["议定书"], "signatures": ["签字"]
     },
     "list_words": ["、", "和", "或"],
-    "range_words": ["至", "到"]
+    "range_words": ["至", "到", "～"]
   }
 }

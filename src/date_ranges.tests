@@ -14,9 +14,11 @@ const forms: List<(Text, Text)> = [
   ("de", "vom $d. bis zum #d. #m #y"),
   ("de", "$d.–#d. #m #y"),
   ("ru", "с $d по #d #m #y года"),
+  ("ru", "$d $m — #d #m #y года"),
   ("ar", "من $d إلى #d #m #y"),
   ("zh", "$y年$m$d日至#d日"),
   ("zh", "$y年$m$d日-#d日"),
+  ("zh", "$y年$m$d日～#d日"),
   ("zh", "$y年$m$d日至#m#d日"),
 ]
 

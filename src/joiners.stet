@@ -12,10 +12,7 @@ pub fn Joiner.is_range(self) -> Bool { @kind is :dash | :range_word }
 pub fn read(tokens: [Token], rules: Conventions) -> Found<Joiner>? {
   first = try tokens.first()
   has_comma = first.text == ","
-
-  // A long dash that has spaces around it is punctuation.
-  is_long_dash = first.text == "—" and first.gap == :joined and tokens.get(1)?.gap == :joined
-  start = if is_long_dash or first.is_one_of([",", "-", "–"]) { 1 } else { 0 }
+  start = if first.is_one_of([",", "-", "–", "—"]) { 1 } else { 0 }
   if rules.list_words.find(tokens[start..]) is some(word) {
     is_range = rules.range_words.find(tokens[start..])?.size == word.size
     kind: Kind = if is_range { :range_word } else { :list_word }

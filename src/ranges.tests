@@ -69,6 +69,7 @@ test "a range is understood in each of the example's languages" {
     ("ru", "статьи 1—4"),
     ("ru", "со статьи 1 по статью 4"),
     ("ar", "المواد ١ إلى 4"),
+    ("ar", "المواد من 1 إلى 4"),
     ("zh", "第一条至第4条"),
     ("zh", "第1至第4条"),
   )
@@ -80,6 +81,8 @@ test "a range of items agrees however they're lettered" {
   (code, text) = each(
     ("fr", "paragraphe 2 i) à iv)"),
     ("ru", "подпунктах а)–г) пункта 2"),
+    ("ru", "подпункты «а» – «г» пункта 2"),
+    ("ar", "الفقرات الفرعية (أ) إلى (د) من الفقرة 2"),
     ("zh", "第2款(a)至(d)项"),
     ("zh", "第2款(a)项至(d)项"),
   )

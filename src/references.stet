@@ -218,6 +218,8 @@ fn add_lower_levels(
 
 // Reads the tokens that lead to a list's next entry, such as ", and".
 fn read_separator(tokens: [Token], rules: Conventions) -> Found<Joiner>? {
+  // A long dash that has spaces around it is punctuation, as in "в статье 5 — 30 дней".
+  if is_next(tokens, ["—"]) and not is_link(tokens, ["—"]) { return none }
   var joiner = try joiners.read(tokens, rules)
   if has_ordinal_prefix(tokens[joiner.size..]) { joiner.size += 1 }
   joiner
