@@ -144,7 +144,10 @@ pub fn share(all: [Placed], wording: Str, words: [Token], rules: Conventions) ->
     take_year(edit run, all, words, rules)
     for index, date in completed(run.map(member => member.date)) {
       member = run[index]
-      if date.month is none or date == member.date { continue }
+
+      // A dash before a run's first day joins nothing, so it's a minus sign.
+      is_negative = index == 0 and member.start > all[member.at].start
+      if is_negative or date.month is none or date == member.date { continue }
       found[member.at] = mention_of(member, date, wording, words)
       if member.figures.size > 1 { found[member.at + 1] = none }
     }

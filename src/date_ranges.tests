@@ -125,3 +125,4 @@ test "what may be joined to a date may still be an amount" {
 }
 
 expect not agrees_with_english("May 1 -18 °C", "fr", "1er mai, 18 °C")
+expect not agrees_with_english("at -3 and 4 May", "fr", "à 3 et 4 mai")
