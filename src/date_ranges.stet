@@ -2,17 +2,14 @@
 import ./conventions { Conventions }
 import ./dates { Date }
 import ./joiners
-import ./mentions { Figure, Mention }
+import ./mentions { Figure, Mention, Placed }
 import ./tokens { Token }
-
-// A mention, and the tokens that it was read from.
-pub data Placed { mention: Mention, start: Size, end: Size }
 
 // A date or a day. It's read from the mention at `at`, whose `figures` it takes the place of.
 type Member { date: Date, at: Size, figures: List<Figure>, start: Size, end: Size }
 
 fn member_at(all: [Placed], at: Size, words: [Token], rules: Conventions) -> Member? {
-  Placed { mention, start, end } = all[at]
+  Placed { mention, start, end, .. } = all[at]
   figures: List<Figure> = [mention.figure]
   match mention.figure.kind {
     :date => Member {

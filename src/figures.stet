@@ -1,10 +1,10 @@
 // Finds the numbers, dates and cross-references in a paragraph's wording.
 import unicode
 import ./conventions { Conventions }
-import ./date_ranges { Placed }
+import ./date_ranges
 import ./dates { Date }
 import ./joiners
-import ./mentions { Figure, Kind, Mention, Range }
+import ./mentions { Figure, Kind, Mention, Placed, Range }
 import ./numbers
 import ./references { Dotted, Target }
 import ./tokens { Found, Token }
@@ -176,21 +176,23 @@ fn mention_number(value: Str, written: Str, before: [Token], rules: Conventions)
 }
 
 pub fn find(wording: Str, rules: Conventions) -> List<Mention> {
-  find_in(wording, tokens.split(wording), rules)
+  plainly(find_in(wording, tokens.split(wording), rules))
+}
+
+pub fn plainly(found: [Placed]) -> List<Mention> { found.map(placed => placed.mention) }
+
+// Dates that are joined share their months and years, and what's set off like an amount is one.
+pub fn freely(found: [Placed], wording: Str, words: [Token], rules: Conventions) -> List<Mention> {
+  date_ranges.share(found.map(placed => with_amount_first(placed)), wording, words, rules)
+}
+
+fn with_amount_first(placed: Placed) -> Placed {
+  if not placed.is_like_amount { return placed }
+  Placed { ..placed, mention: placed.mention.as_amount() else placed.mention }
 }
 
 // `words` are the wording's tokens, perhaps with its numbers cut or grouped in some other way.
-pub fn find_in(wording: Str, words: [Token], rules: Conventions) -> List<Mention> {
-  locate(wording, words, rules, prefers_amounts: false).map(placed => placed.mention)
-}
-
-// The same, but dates that are joined share their months and years, and what's set off like an
-// amount is read as one first.
-pub fn find_freely(wording: Str, words: [Token], rules: Conventions) -> List<Mention> {
-  date_ranges.share(locate(wording, words, rules, prefers_amounts: true), wording, words, rules)
-}
-
-fn locate(wording: Str, words: [Token], rules: Conventions, prefers_amounts: Bool) -> List<Placed> {
+pub fn find_in(wording: Str, words: [Token], rules: Conventions) -> List<Placed> {
   var found = List<Placed>(), start: Size = 0
 
   // The reference that was found last, unless some other figure has come since.
@@ -205,11 +207,7 @@ fn locate(wording: Str, words: [Token], rules: Conventions, prefers_amounts: Boo
         found.push(Placed { mention, start, end })
       }
 
-      if prefers_amounts and ends_like_amount(cited, words) {
-        edit last = found[found.size - 1]
-        last.mention = last.mention.as_amount() else last.mention
-      }
-
+      found[found.size - 1].is_like_amount = ends_like_amount(cited, words)
       earlier = cited
     } else if dates.read(rest, rules) is some(date) {
       end = start + date.size

@@ -27,19 +27,33 @@ fn cancel_equal(ours: [Mention], theirs: [Mention]) -> Unmatched {
   claim every our in result.ours { ours.has(our) }
   claim every their in result.theirs { theirs.has(their) }
 
-  var left = Unmatched { ours: [], theirs }
+  Unmatched { ours: beyond(ours, theirs), theirs: beyond(theirs, ours) }
+}
+
+// Our mentions, less the first of each figure for each time that they have it. This counts, and
+// doesn't search, since a range can have a hundred mentions.
+fn beyond(ours: [Mention], theirs: [Mention]) -> List<Mention> {
+  claim every figure: Figure {
+    times(result, figure) == max(times(ours, figure) - times(theirs, figure), 0)
+  }
+
+  claim every our in result { ours.has(our) }
+
+  var spare = Map<Figure, Int>(), left = List<Mention>()
+  for done, their in theirs {
+    invariant every figure: Figure { (spare.get(figure) else 0) == times(theirs[..done], figure) }
+
+    spare.increment(their.figure)
+  }
+
   for done, our in ours {
     invariant every figure: Figure {
-      times(left.ours, figure) == max(times(ours[..done], figure) - times(theirs, figure), 0)
-        and times(left.theirs, figure)
+      times(left, figure) == max(times(ours[..done], figure) - times(theirs, figure), 0)
+        and (spare.get(figure) else 0)
           == max(times(theirs, figure) - times(ours[..done], figure), 0)
     }
 
-    if left.theirs.find_where(their => their.figure == our.figure) is some(at) {
-      _ = left.theirs.remove(at)
-    } else {
-      left.ours.push(our)
-    }
+    if (spare.get(our.figure) else 0) > 0 { spare[our.figure] -= 1 } else { left.push(our) }
   }
 
   left

@@ -174,6 +174,10 @@ pub fn Mention.as_amount(self) -> Mention? {
   Mention(amount[0], guesses + @alternatives, @written)
 }
 
+// A mention, and the tokens that it was read from. `is_like_amount` is true of a list's last entry
+// if it's set off as an amount would be.
+pub data Placed { mention: Mention, start: Size, end: Size, is_like_amount: Bool = false }
+
 // How many more times we have each figure than they do.
 pub fn surplus(ours: [Mention], theirs: [Mention]) -> Map<Figure, Int> {
   var counts = Map<Figure, Int>()

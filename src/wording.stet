@@ -2,7 +2,7 @@
 import ./conventions { Conventions }
 import ./dates
 import ./figures
-import ./mentions { Mention }
+import ./mentions { Mention, Placed }
 import ./numbers
 import ./plain_words
 import ./ranges
@@ -10,19 +10,18 @@ import ./references
 import ./spacing
 import ./tokens { Token }
 
-pub type Wording {
-  text: Text,
-  rules: read Conventions,
-  words: List<Token>,
-  pub readonly mentions: List<Mention>,
-}
+pub type Wording { text: Text, rules: read Conventions, words: List<Token>, found: List<Placed> }
 
 // No figure runs on from one piece of a split paragraph into the next.
 pub fn Wording.new(paragraphs: [Text], rules: Conventions) -> Wording {
   text = paragraphs.join(" ¶ ")
   words = tokens.split(text)
-  mentions = figures.find_in(text, words, rules)
-  Wording { text, rules, words, mentions }
+  found = figures.find_in(text, words, rules)
+  Wording { text, rules, words, found }
+}
+
+fn Wording.find_in(self, words: List<Token>) -> List<Placed> {
+  if words == @words { @found } else { figures.find_in(@text, words, @rules) }
 }
 
 // Cuts whatever could be a cross-reference or a date out of its run, as in "article 5 100 000".
@@ -132,21 +131,19 @@ fn Wording.without_plain_words(self, other: [Mention], own: [Mention]) -> List<M
 
 // Two wordings as they're written.
 pub fn first_reading(ours: Wording, theirs: Wording) -> Reading {
-  settled(Reading { ours: ours.mentions, theirs: theirs.mentions }, ours, theirs, is_free: false)
+  plain = Reading { ours: figures.plainly(ours.found), theirs: figures.plainly(theirs.found) }
+  settled(plain, ours, theirs, is_free: false)
 }
 
 // A free reading of each of these tokens, and then a plain one. In a free one, a dash may be a
 // range, dates share their months and years, and a list may end with an amount.
 fn readings(ours: Wording, theirs: Wording, choices: [Words]) -> List<Reading> {
   choices.flat_map(words => {
+    (our_found, their_found) = (ours.find_in(words.ours), theirs.find_in(words.theirs))
+    plain = Reading { ours: figures.plainly(our_found), theirs: figures.plainly(their_found) }
     free = Reading {
-      ours: figures.find_freely(ours.text, words.ours, ours.rules),
-      theirs: figures.find_freely(theirs.text, words.theirs, theirs.rules),
-    }
-
-    plain = Reading {
-      ours: figures.find_in(ours.text, words.ours, ours.rules),
-      theirs: figures.find_in(theirs.text, words.theirs, theirs.rules),
+      ours: figures.freely(our_found, ours.text, words.ours, ours.rules),
+      theirs: figures.freely(their_found, theirs.text, words.theirs, theirs.rules),
     }
 
     var both: List<Reading> = [settled(free, ours, theirs, is_free: true)]

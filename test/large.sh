@@ -48,3 +48,23 @@ row 1: figures differ
   en 1, 1 (line 1): "800,506" [800506]
   fr 1, 1 (line 1): "800 999" [800999]
 END
+
+# In one paragraph of 1,000 of the longest ranges, just the one wrong end is reported.
+write_ranges() {
+  awk -v word="$2" -v wrong="$3" 'BEGIN {
+    printf "1\t1\t"
+    for (n = 1; n <= 1000; n++) printf "articles %d%s%d; ", 200 * n, word, 200 * n + 100 - (n == wrong)
+  }' > "$1.tsv"
+}
+
+write_ranges en ' to ' 0
+write_ranges fr '-' 500
+code=0
+"$PROGRAM" -c "$(dirname "$0")/../example/conventions.json" -o table.tsv en.tsv fr.tsv \
+  > findings.txt || code=$?
+test $code = 1
+diff - findings.txt <<'END'
+row 1: cross-references differ
+  en 1, 1 (line 1): "articles 100000 to 100100" [article 100100]
+  fr 1, 1 (line 1): no counterpart
+END
