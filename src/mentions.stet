@@ -133,6 +133,10 @@ pub type Mention {
       and is_harmless(@figure, reading)
   }
 
+pub spec fn Mention.can_be(self, figure: Figure) -> Bool {
+  @figure == figure or any reading in @alternatives { reading.size == 1 and reading[0] == figure }
+}
+
 // Keeps only the guesses that are allowed.
 pub fn Mention.new(take figure: Figure, guesses: [List<Figure>], written: Str) -> Mention {
   alternatives = guesses.filter(guess => is_allowed(figure, guess))
@@ -157,7 +161,9 @@ pub fn Mention.inside(self, number: Int) -> Mention {
 // This mention as the end of a range that has this number there, as (i) has 9 in "(a) to (i)". Once
 // the range is spread it can't be an amount, or what lies inside could make up for a wrong end.
 pub fn Mention.as_end(self, number: Int, is_spread: Bool) -> Mention {
-  claim result.figure == @figure or @alternatives.has([result.figure])
+  claim every figure: Figure {
+    if result.can_be(figure) { @can_be(figure) }
+  }
 
   member = Figure { ..@figure, value: "{number}" }
   others = @alternatives.filter(reading => {

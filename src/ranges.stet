@@ -104,9 +104,18 @@ fn choose_spans(ours: [Mention], theirs: [Mention], with_unsure: Bool) -> Map<Si
 // Our mentions, with one more for each reference that lies inside a range. A range that isn't sure
 // is only spread `with_unsure`, and if they cite most of what's inside it.
 pub fn spread(ours: [Mention], theirs: [Mention], with_unsure: Bool) -> List<Mention> {
+  // Spreading never loses a figure that was written, such as an end.
+  claim every mention in ours {
+    any each in result { mention.can_be(each.figure) }
+  }
+
   chosen = choose_spans(ours, theirs, with_unsure)
   var all = List<Mention>()
   for at, mention in ours {
+    invariant every done in ours[..at] {
+      any each in all { done.can_be(each.figure) }
+    }
+
     var own = copy mention
     if span_to(ours, at, chosen) is some(span) {
       if chosen.has(at) {
