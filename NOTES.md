@@ -1,14 +1,7 @@
 # Notes
 
 ## Open questions
-- SPEC.md names no authentic text. Each version's figures are compared with those of the first version on the command line that has the paragraph, and a finding doesn't say which is right.
 - Are amounts in words figures? Only digits are compared, so "thirty" against "soixante" isn't reported, and "30" against "trente" is.
-- Some words can be read two ways: "100 000 200 000" may be one number or two, and "in May 2000 tonnes" may hold a year. Rules 4 and 5 pull apart there, and rule 4 wins: nothing is reported if a second reading is just what the other version has. So "120 500" agrees with both "120,500" and "120 and 500", even in one run, since each version is only compared with the first.
-- Should the order of a row's figures count? It doesn't, since languages order their clauses differently. So "2/3" agrees with "3/2", and "article 5(2) and article 6(3)" with "article 5(3) and article 6(2)".
-- What is 1.125 in a language that has no point, such as Russian or Arabic? It's read as 1125, so it's reported against an English 1.125, and agrees with 1,125. The alternative is to report it always, as unclear.
-- Should an article whose label isn't understood be paired by its position? That could break rule 3, so it isn't. It's reported as missing on both sides, and its figures aren't compared until the conventions have its words.
-- The conventions needn't have a word for "article". If they don't, the word that most of a version's numbered labels begin with is taken for it. Rule 3 then relies on that word not meaning, say, "annex".
-- SPEC.md gives no layout for continued wording, the conventions or the outputs. README.md has the ones that were chosen.
 
 ## Rules that must always hold
 1. Every paragraph is in the table exactly once, in its original order.
@@ -22,10 +15,13 @@
 9. A range never hides a wrong end, whether of references or of dates.
 
 ## Other rules
+- No text is taken as authentic. Each version's figures are compared with those of the first version on the command line that has the paragraph, and a finding doesn't say which is right.
+- Some words can be read two ways: "100 000 200 000" may be one number or two, and "in May 2000 tonnes" may hold a year. Rule 4 then outranks rule 5: nothing is reported if a second reading is just what the other version has. So "120 500" agrees with both "120,500" and "120 and 500", even in one run.
 - Invisible characters, such as direction marks, count for nothing, so a field that has only those and spaces is blank.
 - An article is a run of records with one label, whatever kind of spaces it has. The table shows it as its first record has it. A label that comes back later starts another article.
 - Articles are paired, in order, only if their labels have the same numbers and name the same divisions. "Article V", "5" and "第五条" match, and so do "5 bis" and "5a". "5 bis", "5.1" and "5(a)" are all different. One that's renumbered or out of order is reported as missing on both sides. Where a label comes up twice, order and length decide.
-- A label isn't understood if it has an unknown word outside its title. It then matches only a label with the very same words.
+- A label isn't understood if it has an unknown word outside its title. It then matches only a label with the very same words, and is never paired by its position. Otherwise it's reported as missing on both sides, and its figures aren't compared.
+- If the conventions have no word for "article", the word that most of a version's numbered labels begin with is taken for it. Rule 3 then relies on that word not meaning, say, "annex".
 - A title follows the number, after punctuation or with a capital, or in Chinese after a space. Its numbers count, and its other words don't. A division's name in it counts only if it has a number, or is the whole title, as in "Article 1 (Annex)". If only their titles tell two neighboring articles apart, neither label is understood.
 - A division's name doesn't begin a title after a comma, and nor does "Article" in a label that has no article yet. The next word could be its number, as in "Annex I, Chapter Forty", so such a label isn't understood.
 - "Annex I" is the first, except in a label that comes after a lettered one such as "Annex A". In a cross-reference, only an item's (i), (v) or (x) may also be a letter.
@@ -34,15 +30,17 @@
 - A split is listed after its row's other findings, with the start of each of its paragraphs.
 - If neither labels, lengths nor figures speak for a split, the extra paragraph is reported as an omission.
 - A record with blank wording is an omission if another version has wording there. A sentence that's missing from a paragraph only shows if it has a figure.
-- A row's figures are compared in any order, each as often as it appears. So two that have changed places aren't reported. Units, currencies and per cent signs aren't compared.
+- A row's figures are compared in any order, each as often as it appears. So two that have changed places aren't reported: "2/3" agrees with "3/2", and "article 5(2) and article 6(3)" with "article 5(3) and article 6(2)". That goes for the days of two ranges of dates too. Units, currencies and per cent signs aren't compared.
 - Leading zeros, and trailing zeros after the decimal mark, don't change a number. A minus sign does. A dash is one if it touches its number and not a word or an amount before it, so "5 -18" has one and "5-18" doesn't. Only − may have a space after it.
-- A point, comma, apostrophe or space is understood even if the language doesn't use it, so 2.5 in Russian is 2,5. Any other mark has to be supplied. Before exactly three digits, such a point or comma groups if it can, as in 1.125, but not in 0.125 or 1 500.125. Digits that fit no convention, such as 4.10.2, are compared as they're written.
+- A point, comma, apostrophe or space is understood even if the language doesn't use it, so 2.5 in Russian is 2,5. Any other mark has to be supplied. Before exactly three digits, such a point or comma groups if it can, as in 1.125, but not in 0.125 or 1 500.125. So 1.125 in Russian or Arabic is 1125: it agrees with an English 1,125, and is reported against 1.125. Digits that fit no convention, such as 4.10.2, are compared as they're written.
 - A single space between digits may lie between two numbers, except before a group such as 000. Nor may a no-break space, in a run of digits that has plain spaces too.
 - If a run of space-grouped digits is partly wrong, just that part is reported, provided that the other version shows where its numbers end. Otherwise the run is quoted whole, as is one that's short enough to be one amount.
+- A run of bare, space-grouped numbers can be reported if its numbers have changed places, as README.md says under its limits.
 - A month's name is a date even by itself. With no day or year, it also agrees with the very same word in the other version, one for one, so "Jan Mayen" isn't reported. "Mar" and "mar" aren't the same word.
 - A date's year is from 1601 to 2199. Any other is compared as a number.
 - A cross-reference is only found by a word in the conventions' `references`. So "(a) above" isn't compared, and with the example's conventions, nor is "Appendix I". Nor is an insertion that they don't list, such as 之二. "Part II" is reported against "deuxième partie", whose number comes first.
 - A cross-reference is compared level by level, by position, so "article 5(2)(c)" matches "alinéa c) du paragraphe 2 de l'article 5". It isn't followed to its target. "5.2(c)" and "V:2(c)" are the same, and so are Annex 2a, 2A, IIA, II A and II.A.
+- A rising range of references on one level cites everything from end to end, within the limits that README.md gives. What the other version lacks is quoted as a list's entry is.
 - A range's letters decide what (i), (v) and (x) are, so "(h) to (j)" has (i) inside it, and "(i) to (iv)" has four items. "(v) to (x)" may be letters or numerals.
 - A range's last end is an amount, as in "article 5 to 30 days", only if the other version has that amount. Then nothing between the ends is cited.
 - A range that's followed by a lower level's name, as in "articles 5 to 9, paragraph 2", may be read as just its ends. A long dash marks a range of references only if it has no spaces around it.
