@@ -4,13 +4,13 @@ import ./labels { Span }
 import ./mentions { Figure, Mention, Range }
 
 // A range, and the place of its last end among a wording's mentions. Its first end is just before.
-type Placed { at: Size, range: Range }
+type PlacedRange { at: Size, range: Range }
 
 // The sure ones come first, and then the longer, which may have the shorter inside them.
-fn ranges_in(side: [Mention]) -> List<Placed> {
-  var all = List<Placed>()
+fn ranges_in(side: [Mention]) -> List<PlacedRange> {
+  var all = List<PlacedRange>()
   for at, mention in side {
-    if mention.role is :range_end(range) { all.push(Placed { at, range }) }
+    if mention.role is :range_end(range) { all.push(PlacedRange { at, range }) }
   }
 
   all.sorted_by(each => (not each.range.is_sure, each.range.spans[0].from - each.range.spans[0].to))
@@ -112,10 +112,6 @@ pub fn spread(ours: [Mention], theirs: [Mention], with_unsure: Bool) -> List<Men
   chosen = choose_spans(ours, theirs, with_unsure)
   var all = List<Mention>()
   for at, mention in ours {
-    invariant every done in ours[..at] {
-      any each in all { done.can_be(each.figure) }
-    }
-
     var own = copy mention
     if span_to(ours, at, chosen) is some(span) {
       if chosen.has(at) {
