@@ -126,3 +126,12 @@ test "what may be joined to a date may still be an amount" {
 
 expect not agrees_with_english("May 1 -18 °C", "fr", "1er mai, 18 °C")
 expect not agrees_with_english("at -3 and 4 May", "fr", "à 3 et 4 mai")
+
+test "an end that has changed places with another number is still wrong" {
+  (english, french) = each(
+    ("3 to 14 June and 5 to 20 July", "du 5 au 14 juin et du 3 au 20 juillet"),
+    ("June 3-14, 1992; July 5-20, 1992", "juin 3-20, 1992 ; juillet 5-14, 1992"),
+    ("4 ships from 3 to 14 June", "3 navires du 4 au 14 juin"),
+  )
+  expect not agrees_with_english(english, "fr", french)
+}
