@@ -30,7 +30,7 @@
 - A split is listed after its row's other findings, with the start of each of its paragraphs.
 - If neither labels, lengths nor figures speak for a split, the extra paragraph is reported as an omission.
 - A record with blank wording is an omission if another version has wording there. A sentence that's missing from a paragraph only shows if it has a figure.
-- A row's figures are compared in any order, each as often as it appears. So two that have changed places aren't reported: "2/3" agrees with "3/2", and "article 5(2) and article 6(3)" with "article 5(3) and article 6(2)". That goes for the days of two ranges of dates too. Units, currencies and per cent signs aren't compared.
+- A row's figures are compared in any order, each as often as it appears. So two that have changed places aren't reported: "2/3" agrees with "3/2", and "article 5(2) and article 6(3)" with "article 5(3) and article 6(2)". Units, currencies and per cent signs aren't compared.
 - Leading zeros, and trailing zeros after the decimal mark, don't change a number. A minus sign does. A dash is one if it touches its number and not a word or an amount before it, so "5 -18" has one and "5-18" doesn't. Only − may have a space after it.
 - A point, comma, apostrophe or space is understood even if the language doesn't use it, so 2.5 in Russian is 2,5. Any other mark has to be supplied. Before exactly three digits, such a point or comma groups if it can, as in 1.125, but not in 0.125 or 1 500.125. So 1.125 in Russian or Arabic is 1125: it agrees with an English 1,125, and is reported against 1.125. Digits that fit no convention, such as 4.10.2, are compared as they're written.
 - A single space between digits may lie between two numbers, except before a group such as 000. Nor may a no-break space, in a run of digits that has plain spaces too.
@@ -45,6 +45,7 @@
 - A range's last end is an amount, as in "article 5 to 30 days", only if the other version has that amount. Then nothing between the ends is cited.
 - A range that's followed by a lower level's name, as in "articles 5 to 9, paragraph 2", may be read as just its ends. A long dash marks a range of references only if it has no spaces around it.
 - Where a range word, a list word or a dash joins two dates, or a date and a day, a month or year that only one gives may belong to both, unless that puts the first after the second. It's handed on along a list, with its commas, as in "3, 4 and 5 May". A word of up to three letters may follow the joining word, as in "le 3 et le 4 mai".
+- If both versions have a range in one month, a day that differs is reported even if that number is elsewhere in the row.
 - The last number of a list of references may be an amount in both versions if, in one of them, a comma sets it off and its clause goes on, as in "paragraph 2, 30 days after". After just "and" or "to" in both, it's a reference.
 - A small letter with no bracket is a cross-reference only after a word for "item", as in "Buchstabe a". So "paragraph a" agrees with "paragraphe b".
 - A word that's both a division's name and some other heading, as "Partie" is a part and a Party, may be followed by an amount or a list's letter, as in "aux Parties 30 jours avant". In a label it's the division only if it has a number.

@@ -55,6 +55,10 @@ fn runs_in(all: [Placed], words: [Token], rules: Conventions) -> List<List<Membe
   runs.filter(each => each.size > 1)
 }
 
+pub fn is_any_joined(all: [Placed], words: [Token], rules: Conventions) -> Bool {
+  not runs_in(all, words, rules).is_empty()
+}
+
 // Gives a run's last day the year that follows it, as in "June 3-14, 1992".
 fn take_year(edit run: List<Member>, all: [Placed], words: [Token], rules: Conventions) {
   if run.any(member => member.date.first == :year) { return }
@@ -151,4 +155,43 @@ pub fn share(all: [Placed], wording: Str, words: [Token], rules: Conventions) ->
   }
 
   found.filter_map(each => each)
+}
+
+// A day that has taken its month from a neighbor, as the number that was written.
+fn bare_day(mention: Mention) -> Figure? {
+  if not mention.is_completed { return none }
+  mention.alternatives.first_where(reading => reading[0].kind == :number)?.first()
+}
+
+fn month_of(day: Mention) -> Text { day.figure.value.cut_last('-').0 }
+
+// Our days that they lack, where their range in the same month has a day that we lack.
+fn disputed_days(ours: [Mention], theirs: [Mention]) -> List<Mention> {
+  surplus = mentions.surplus(ours, theirs)
+  months = Set.of(
+    theirs
+      .filter(their => bare_day(their) is not none and surplus[their.figure] < 0)
+      .map(their => month_of(their))
+  )
+  ours.filter(
+    our => bare_day(our) is not none and surplus[our.figure] > 0 and months.has(month_of(our))
+  )
+}
+
+// Our shared dates with no second reading for a disputed day, if each of those would otherwise pass
+// as some other number that they have. So "4 ships from 3 to 14 June" isn't "3 ships from 4 to 14
+// June". `written_surplus` counts the figures as they were before sharing.
+pub fn with_days_fixed(
+  ours: [Mention],
+  theirs: [Mention],
+  written_surplus: Map<Figure, Int>,
+) -> List<Mention>? {
+  disputed = disputed_days(ours, theirs)
+  if disputed.is_empty()
+      or disputed.filter_map(day => bare_day(day)).any(day => written_surplus[day] != 0) {
+    return none
+  }
+
+  figures = Set.of(disputed.map(day => day.figure))
+  ours.map(our => if figures.has(our.figure) { Mention(our.figure, [], our.written) } else { our })
 }

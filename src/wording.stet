@@ -1,5 +1,6 @@
 // One version's wording in a row, and the other ways in which its figures can be read.
 import ./conventions { Conventions }
+import ./date_ranges
 import ./dates
 import ./figures
 import ./mentions { Mention, Placed }
@@ -129,23 +130,45 @@ fn Wording.without_plain_words(self, other: [Mention], own: [Mention]) -> List<M
   plain_words.without_names(plain_words.without_letters(other, own), own, @words, @rules)
 }
 
+// The mentions of some tokens before their doubts are settled. In the `free` ones, dates share
+// their months and years, and a list may end with an amount.
+type Unsettled { plain: Reading, free: Reading }
+
+fn unsettled(ours: Wording, theirs: Wording, words: Words) -> Unsettled {
+  (our_found, their_found) = (ours.find_in(words.ours), theirs.find_in(words.theirs))
+  plain = Reading { ours: figures.plainly(our_found), theirs: figures.plainly(their_found) }
+  free = Reading {
+    ours: figures.freely(our_found, ours.text, words.ours, ours.rules),
+    theirs: figures.freely(their_found, theirs.text, words.theirs, theirs.rules),
+  }
+
+  // No reading may hide a range's wrong day.
+  surplus = mentions.surplus(plain.ours, plain.theirs)
+  fixed = Reading {
+    ours: date_ranges.with_days_fixed(free.ours, free.theirs, surplus)
+      else return Unsettled { plain, free },
+    theirs: date_ranges.with_days_fixed(free.theirs, free.ours, surplus) else free.theirs,
+  }
+
+  Unsettled { plain: fixed, free: fixed }
+}
+
 // Two wordings as they're written.
 pub fn first_reading(ours: Wording, theirs: Wording) -> Reading {
-  plain = Reading { ours: figures.plainly(ours.found), theirs: figures.plainly(theirs.found) }
+  // Most rows have no range of dates, and so need no free reading yet.
+  plain = if date_ranges.is_any_joined(ours.found, ours.words, ours.rules) {
+    unsettled(ours, theirs, written_words(ours, theirs)).plain
+  } else {
+    Reading { ours: figures.plainly(ours.found), theirs: figures.plainly(theirs.found) }
+  }
+
   settled(plain, ours, theirs, is_free: false)
 }
 
-// A free reading of each of these tokens, and then a plain one. In a free one, a dash may be a
-// range, dates share their months and years, and a list may end with an amount.
+// A free reading of each of these tokens, in which a dash may be a range, and then a plain one.
 fn readings(ours: Wording, theirs: Wording, choices: [Words]) -> List<Reading> {
   choices.flat_map(words => {
-    (our_found, their_found) = (ours.find_in(words.ours), theirs.find_in(words.theirs))
-    plain = Reading { ours: figures.plainly(our_found), theirs: figures.plainly(their_found) }
-    free = Reading {
-      ours: figures.freely(our_found, ours.text, words.ours, ours.rules),
-      theirs: figures.freely(their_found, theirs.text, words.theirs, theirs.rules),
-    }
-
+    Unsettled { plain, free } = unsettled(ours, theirs, words)
     var both: List<Reading> = [settled(free, ours, theirs, is_free: true)]
     both.push_unique(settled(plain, ours, theirs, is_free: false))
     both
