@@ -1,7 +1,7 @@
 # Notes
 
 ## Open questions
-- Are amounts in words figures? Only digits are compared, so "thirty" against "soixante" isn't reported, and "30" against "trente" is.
+None.
 
 ## Rules that must always hold
 1. Every paragraph is in the table exactly once, in its original order.
@@ -13,6 +13,8 @@
 7. A run never overwrites one of its inputs.
 8. If two versions of an article have different numbers of paragraphs, the run says so and exits with 1.
 9. A range never hides a wrong end, whether of references or of dates.
+10. No part of a spelled number is ever dropped, so "vingt et un" never agrees with "twenty".
+11. A doubtful word never hides an amount that the other version has in digits.
 
 ## Other rules
 - No text is taken as authentic. Each version's figures are compared with those of the first version on the command line that has the paragraph, and a finding doesn't say which is right.
@@ -22,15 +24,15 @@
 - Articles are paired, in order, only if their labels have the same numbers and name the same divisions. "Article V", "5" and "第五条" match, and so do "5 bis" and "5a". "5 bis", "5.1" and "5(a)" are all different. One that's renumbered or out of order is reported as missing on both sides. Where a label comes up twice, order and length decide.
 - A label isn't understood if it has an unknown word outside its title. It then matches only a label with the very same words, and is never paired by its position. Otherwise it's reported as missing on both sides, and its figures aren't compared.
 - If the conventions have no word for "article", the word that most of a version's numbered labels begin with is taken for it. Rule 3 then relies on that word not meaning, say, "annex".
-- A title follows the number, after punctuation or with a capital, or in Chinese after a space. Its numbers count, and its other words don't. A division's name in it counts only if it has a number, or is the whole title, as in "Article 1 (Annex)". If only their titles tell two neighboring articles apart, neither label is understood.
-- A division's name doesn't begin a title after a comma, and nor does "Article" in a label that has no article yet. The next word could be its number, as in "Annex I, Chapter Forty", so such a label isn't understood.
+- A title follows the number, after punctuation or with a capital, or in Chinese after a space. Its numbers count, unless they're spelled, and its other words don't. A division's name in it counts only if it has a number, or is the whole title, as in "Article 1 (Annex)". If only their titles tell two neighboring articles apart, neither label is understood.
+- A division's name doesn't begin a title after a comma, and nor does "Article" in a label that has no article yet. The next word could be its number, as in "Annex I, Chapter Umpteen", so such a label isn't understood.
 - "Annex I" is the first, except in a label that comes after a lettered one such as "Annex A". In a cross-reference, only an item's (i), (v) or (x) may also be a letter.
 - A paragraph's label is its position, so (c), в), iii. and 3 are alike. A difference in labels isn't a finding.
 - A paragraph may be split in two. A third piece is reported as missing from the other versions.
 - A split is listed after its row's other findings, with the start of each of its paragraphs.
 - If neither labels, lengths nor figures speak for a split, the extra paragraph is reported as an omission.
 - A record with blank wording is an omission if another version has wording there. A sentence that's missing from a paragraph only shows if it has a figure.
-- A row's figures are compared in any order, each as often as it appears. So two that have changed places aren't reported: "2/3" agrees with "3/2", and "article 5(2) and article 6(3)" with "article 5(3) and article 6(2)". Units, currencies and per cent signs aren't compared.
+- A row's figures are compared in any order, each as often as it appears. So two that have changed places aren't reported: "12/30" agrees with "30/12", and "article 5(2) and article 6(3)" with "article 5(3) and article 6(2)". Units, currencies and per cent signs aren't compared.
 - Leading zeros, and trailing zeros after the decimal mark, don't change a number. A minus sign does. A dash is one if it touches its number and not a word or an amount before it, so "5 -18" has one and "5-18" doesn't. Only − may have a space after it.
 - A point, comma, apostrophe or space is understood even if the language doesn't use it, so 2.5 in Russian is 2,5. Any other mark has to be supplied. Before exactly three digits, such a point or comma groups if it can, as in 1.125, but not in 0.125 or 1 500.125. So 1.125 in Russian or Arabic is 1125: it agrees with an English 1,125, and is reported against 1.125. Digits that fit no convention, such as 4.10.2, are compared as they're written.
 - A single space between digits may lie between two numbers, except before a group such as 000. Nor may a no-break space, in a run of digits that has plain spaces too.
@@ -38,7 +40,7 @@
 - A run of bare, space-grouped numbers can be reported if its numbers have changed places, as README.md says under its limits.
 - A month's name is a date even by itself. With no day or year, it also agrees with the very same word in the other version, one for one, so "Jan Mayen" isn't reported. "Mar" and "mar" aren't the same word.
 - A date's year is from 1601 to 2199. Any other is compared as a number.
-- A cross-reference is only found by a word in the conventions' `references`. So "(a) above" isn't compared, and with the example's conventions, nor is "Appendix I". Nor is an insertion that they don't list, such as 之二. "Part II" is reported against "deuxième partie", whose number comes first.
+- A cross-reference is only found by a word in the conventions' `references`. So "(a) above" isn't compared, and with the example's conventions, nor is "Appendix I". Nor is an insertion that they don't list, such as 之二.
 - A cross-reference is compared level by level, by position, so "article 5(2)(c)" matches "alinéa c) du paragraphe 2 de l'article 5". It isn't followed to its target. "5.2(c)" and "V:2(c)" are the same, and so are Annex 2a, 2A, IIA, II A and II.A.
 - A rising range of references on one level cites everything from end to end, within the limits that README.md gives. What the other version lacks is quoted as a list's entry is.
 - A range's letters decide what (i), (v) and (x) are, so "(h) to (j)" has (i) inside it, and "(i) to (iv)" has four items. "(v) to (x)" may be letters or numerals.
@@ -49,3 +51,10 @@
 - The last number of a list of references may be an amount in both versions if, in one of them, a comma sets it off and its clause goes on, as in "paragraph 2, 30 days after". After just "and" or "to" in both, it's a reference.
 - A small letter with no bracket is a cross-reference only after a word for "item", as in "Buchstabe a". So "paragraph a" agrees with "paragraphe b".
 - A word that's both a division's name and some other heading, as "Partie" is a part and a Party, may be followed by an amount or a list's letter, as in "aux Parties 30 jours avant". In a label it's the division only if it has a number.
+- Spelled numbers are figures only between two languages that both have `number_words`, in aligning as in comparing. An article label reads its own language's.
+- A spelled number is the same figure as its digits. A fraction is one figure, unreduced, so "two fourths" is reported against "half".
+- A joiner may separate two numbers only if the other version has both, and neither is doubtful there.
+- A doubtful number is never reported. It makes up, one for one, for that number spelled out in the other version.
+- A spelled number and its digits count once if either follows the other, alone in brackets.
+- A day or a year may be spelled, even by a doubtful word.
+- A spelled number after a division's name, or an ordinal before one, may be read as citing it, even if it's doubtful.
