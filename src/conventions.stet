@@ -1,5 +1,6 @@
 // How each language writes numbers, dates and cross-references, as the secretariat supplies it.
 import json { Json }
+import ./number_words { NumberWords }
 import ./tokens { Phrases }
 
 // What a cross-reference can point to.
@@ -38,6 +39,7 @@ data Supplied {
   ordinals: Map<Text, u32> = Map(),
   headings: Map<Text, List<Text>> = Map(),
   label_numbers: List<Text> = [],
+  number_words: number_words.Supplied?,
   alphabet: Text = "",
   insertions: List<Text> = [
     "bis", "ter", "quater", "quinquies", "sexies", "septies", "octies", "nonies", "decies",
@@ -60,6 +62,7 @@ pub data Conventions {
   ordinals: Phrases<u32>,
   headings: Phrases<Text>,
   label_numbers: Phrases<Int>,
+  number_words: Frozen<NumberWords>?,  // They're many, so copies share them.
   alphabet: List<Text>,
   insertions: List<Text>,
 }
@@ -84,7 +87,7 @@ fn grouping_mark(text: Str) -> Text {
   if text.char_list() is [char] and char.is_space() { " " } else { only_token(text, :mark) }
 }
 
-fn phrases<T: Equal + Copy>(meanings: [(Text, T)]) -> Phrases<T> {
+pub fn phrases<T: Equal + Copy>(meanings: [(Text, T)]) -> Phrases<T> {
   var all = Phrases<T>.new()
   for (phrase, meaning) in meanings {
     all.add(phrase, meaning) catch e {
@@ -159,6 +162,9 @@ fn check(supplied: Supplied) -> Conventions {
     label_numbers: phrases(
       List.filled_by(supplied.label_numbers.size, at => (copy supplied.label_numbers[at], at + 1))
     ),
+    number_words: supplied.number_words.map(
+      words => Frozen.of(number_words.check(words, supplied.multipliers))
+    ),
     alphabet: supplied.alphabet.char_list().map(letter => only_token("{letter}", :word)),
     insertions: supplied.insertions.map(word => only_token(word, :word)),
   }
@@ -168,7 +174,9 @@ fn check(supplied: Supplied) -> Conventions {
 pub fn parse(file: [u8]) -> Map<Text, Conventions> {
   text = file.strip_prefix("\u{feff}") else file
   entries = json.decode_strict<Map<Text, Supplied>>(text) catch e {
-    fail Invalid { message: "{e}" }
+    // The library's message leaves out names, such as that of a word that's listed twice.
+    is_about_word = e.path.contains(".number_words.")
+    fail Invalid { message: if is_about_word { "\"{e.path}\" {e.reason}" } else { "{e}" } }
   }
 
   var languages = Map<Text, Conventions>()

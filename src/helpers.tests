@@ -10,6 +10,11 @@ pub fn language(code: Str) -> Conventions {
   conventions.parse(example_conventions).get(code) else panic("the example has no such language")
 }
 
+// Conventions that have just a few number words, and none in Spanish.
+pub const few_words_file: [u8] = embed "../test/few_words.json"
+
+pub fn few_words(code: Str) -> Conventions { conventions.parse(few_words_file)[code] }
+
 // A version from records that have bars for tabs.
 pub fn version(code: Str, file: Str) -> Version {
   Version {
