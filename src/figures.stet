@@ -214,6 +214,14 @@ pub fn find_in(wording: Str, words: [Token], rules: Conventions) -> List<Placed>
       mention = mention_date(date.value, quote(wording, rest, date.size), rest[..date.size], rules)
       found.push(Placed { mention, start, end })
       earlier = none
+    } else if rest[0].numeral is not none {
+      found.push(Placed {
+        mention: Mention(amount(rest[0].text), [], quote(wording, rest, 1)),
+        start,
+        end,
+      })
+
+      earlier = none
     } else if numbers.read_at(words, start, rules) is some(number) {
       end = start + number.size
       mention =

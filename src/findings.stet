@@ -244,13 +244,24 @@ fn differences(ours: Wording, theirs: Wording) -> (Reading, Unmatched) {
   (best, least)
 }
 
+// What two wordings leave unmatched, with their spelled numbers if those are to be compared.
+fn left_between(ours: Wording, theirs: Wording) -> Unmatched {
+  claim result == match wording.with_numerals(ours, theirs) {
+    some(both) => differences(both.0, both.1).1
+    none => differences(ours, theirs).1
+  }
+
+  both = wording.with_numerals(ours, theirs) else return differences(ours, theirs).1
+  differences(both.0, both.1).1
+}
+
 // What's wrong with `other`, when it's set beside `base`.
 pub fn compare(base: Passage, other: Passage) -> Finding? {
   claim (result == :omission)
     == ((base is :worded(_) and other is not :worded(_)) or (base is :blank and other is :absent))
 
   claim if base is :worded(ours) and other is :worded(theirs) {
-    left = differences(ours, theirs).1
+    left = left_between(ours, theirs)
     result == if left.size() == 0 { none } else { some(Finding.mismatch(left)) }
   }
 
@@ -259,7 +270,7 @@ pub fn compare(base: Passage, other: Passage) -> Finding? {
     :blank => if other is :absent { :omission } else { none }
     :worded(ours) => {
       :worded(theirs) = other else return :omission
-      left = differences(ours, theirs).1
+      left = left_between(ours, theirs)
       if left.size() == 0 { none } else { :mismatch(left) }
     }
   }

@@ -2,6 +2,7 @@ import ./alignment { Version }
 import ./conventions { Conventions }
 import ./findings
 import ./records
+import ./report
 import ./wording { Wording }
 
 pub const example_conventions: [u8] = embed "../example/conventions.json"
@@ -35,4 +36,23 @@ pub fn agree(ours: Str, our_rules: Conventions, theirs: Str, their_rules: Conven
 
 pub fn agrees_with_english(english: Str, code: Str, other: Str) -> Bool {
   agree(english, language("en"), other, language(code))
+}
+
+// These two compare English with French, by the conventions that have a few number words.
+pub fn agrees_in_words(english: Str, french: Str) -> Bool {
+  agree(english, few_words("en"), french, few_words("fr"))
+}
+
+pub fn left_in_words(english: Str, french: Str) -> Text {
+  left_over(english, few_words("en"), french, few_words("fr"))
+}
+
+// What's quoted on each side, as "ours / theirs".
+pub fn left_over(ours: Str, our_rules: Conventions, theirs: Str, their_rules: Conventions) -> Text {
+  first = findings.Passage.worded(Wording([ours], our_rules))
+  second = findings.Passage.worded(Wording([theirs], their_rules))
+  some(:mismatch(left)) = findings.compare(first, second) else return ""
+  [left.ours, left.theirs]
+    .map(side => side.map(each => report.quotation(each)).join(", "))
+    .join(" / ")
 }

@@ -284,7 +284,8 @@ pub fn cut_like_runs(ours: [Piece], theirs: [Piece]) -> Cuts {
 
 // The values of the numbers that are read if there's nothing else to go by.
 pub fn values(words: [Token], rules: Conventions) -> List<Text> {
-  numbers_in(words, rules).map(number => number.value)
+  spelled = words.filter(word => word.numeral is not none).map(word => word.text)
+  numbers_in(words, rules).map(number => number.value) + spelled
 }
 
 // The cost of leaving a span with no counterpart, or none if that cut is too unlikely. So a slip

@@ -1,5 +1,6 @@
 // Cuts text into digits, words and marks, so that other modules needn't know about scripts or case.
 import unicode
+import ./numerals { Numeral }
 
 pub type Kind = digits | word | mark
 
@@ -7,8 +8,16 @@ pub type Kind = digits | word | mark
 pub type Gap = joined | space | wide
 
 // `text` has ASCII digits, points and hyphens, and folded case. `start` and `end` are the bytes
-// that it was read from.
-pub data Token { kind: Kind, text: Text, gap: Gap, is_capitalized: Bool, start: Size, end: Size }
+// that it was read from. Only src/numerals.stet gives a token a `numeral`.
+pub data Token {
+  kind: Kind,
+  text: Text,
+  gap: Gap,
+  is_capitalized: Bool,
+  start: Size,
+  end: Size,
+  numeral: Numeral? = none,
+}
 
 pub fn Token.is_one_of(self, texts: [Str]) -> Bool { texts.any(text => text == @text) }
 

@@ -5,6 +5,7 @@ import ./dates
 import ./figures
 import ./mentions { Mention, Placed }
 import ./numbers
+import ./numerals
 import ./plain_words
 import ./ranges
 import ./references
@@ -23,6 +24,24 @@ pub fn Wording.new(paragraphs: [Text], rules: Conventions) -> Wording {
 
 fn Wording.find_in(self, words: List<Token>) -> List<Placed> {
   if words == @words { @found } else { figures.find_in(@text, words, @rules) }
+}
+
+fn Wording.with_rules(self, rules: Conventions) -> Wording {
+  Wording { text: @text, rules, words: @words, found: figures.find_in(@text, @words, rules) }
+}
+
+fn Wording.with_words(self, take words: List<Token>) -> Wording {
+  found = @find_in(words)
+  Wording { text: @text, rules: @rules, words, found }
+}
+
+// Both wordings with their spelled numbers as figures, if both languages have number words.
+pub fn with_numerals(ours: Wording, theirs: Wording) -> (Wording, Wording)? {
+  (our_words, their_words) = (try ours.rules.number_words, try theirs.rules.number_words)
+  (
+    ours.with_words(numerals.gather(ours.words, ours.found, our_words.value)),
+    theirs.with_words(numerals.gather(theirs.words, theirs.found, their_words.value)),
+  )
 }
 
 // Cuts whatever could be a cross-reference or a date out of its run, as in "article 5 100 000".
@@ -187,8 +206,7 @@ pub fn other_readings(ours: Wording, theirs: Wording) -> List<Reading> {
 
   our_rules = with_space_grouping(ours.rules)
   their_rules = with_space_grouping(theirs.rules)
-  (our_spaced, their_spaced) =
-    (Wording([ours.text], our_rules), Wording([theirs.text], their_rules))
+  (our_spaced, their_spaced) = (ours.with_rules(our_rules), theirs.with_rules(their_rules))
   spaced = other_words(our_spaced, their_spaced) + [written_words(our_spaced, their_spaced)]
   readings(our_spaced, their_spaced, spaced) + usual
 }

@@ -1,0 +1,36 @@
+import ./conventions { Conventions }
+import ./helpers { agree, agrees_in_words, few_words, left_in_words }
+
+test "a spelled number is the same figure as its digits" {
+  expect agrees_in_words("twelve months", each("12 mois", "douze mois"))
+  expect agrees_in_words("the ninetieth day", each("le 90e jour", "le quatre-vingt-dixième jour"))
+  expect agrees_in_words("two million", each("2 000 000", "2 millions", "deux millions"))
+  expect left_in_words("three months", "six mois") == `"three" [3] / "six" [6]`
+  expect left_in_words("twenty days", "vingt et un jours") == `"twenty" [20] / "vingt et un" [21]`
+}
+
+test "words are no figures unless both languages have number words" {
+  (english, spanish) = (few_words("en"), few_words("es"))
+  expect agree("three months", english, "seis meses", spanish)
+  expect not agree("twelve months", english, "12 meses", spanish)
+}
+
+test "a spelled number never groups with digits, and takes no sign" {
+  expect agrees_in_words("two 500-tonne ships", "deux 500 tonnes")
+  expect not agrees_in_words("2,500 tonnes", "deux 500 tonnes")
+  expect agrees_in_words("Parties -three of them- sign", "3 parties signent")
+}
+
+test "spelled numbers show where a run of digits is cut" {
+  expect agrees_in_words("one hundred or two hundred", "100 200")
+}
+
+test "spelled numbers are still read where spaces aren't meant to group" {
+  expect agrees_in_words("1 500 000 in six days", "1 500 000 en 6 jours")
+  expect not agrees_in_words("1 500 000 in six days", "1 500 000")
+}
+
+test "a word that's a part of some other figure isn't a number too" {
+  french = Conventions { ..few_words("fr"), ordinals: conventions.phrases([("vingt", u32(20))]) }
+  expect agree("article 20, 2,000,000", few_words("en"), "article vingt, 2 millions", french)
+}
