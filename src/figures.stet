@@ -6,6 +6,7 @@ import ./dates { Date }
 import ./joiners
 import ./mentions { Figure, Kind, Mention, Placed, Range }
 import ./numbers
+import ./numerals { Numeral }
 import ./references { Dotted, Target }
 import ./tokens { Found, Token }
 
@@ -175,6 +176,16 @@ fn mention_number(value: Str, written: Str, before: [Token], rules: Conventions)
   Mention(amount(value), guesses, written)
 }
 
+fn mention_numeral(value: Str, numeral: Numeral, written: Str) -> Mention {
+  var mention = Mention(amount(value), [], written)
+  mention.role = match numeral.standing {
+    :sure => :spelled
+    :doubtful => :doubtful
+  }
+
+  mention
+}
+
 pub fn find(wording: Str, rules: Conventions) -> List<Mention> {
   plainly(find_in(wording, tokens.split(wording), rules))
 }
@@ -214,13 +225,9 @@ pub fn find_in(wording: Str, words: [Token], rules: Conventions) -> List<Placed>
       mention = mention_date(date.value, quote(wording, rest, date.size), rest[..date.size], rules)
       found.push(Placed { mention, start, end })
       earlier = none
-    } else if rest[0].numeral is not none {
-      found.push(Placed {
-        mention: Mention(amount(rest[0].text), [], quote(wording, rest, 1)),
-        start,
-        end,
-      })
-
+    } else if rest[0].numeral is some(numeral) {
+      mention = mention_numeral(rest[0].text, numeral, quote(wording, rest, 1))
+      found.push(Placed { mention, start, end })
       earlier = none
     } else if numbers.read_at(words, start, rules) is some(number) {
       end = start + number.size

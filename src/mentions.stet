@@ -119,6 +119,8 @@ pub type Role =
   | range_end(Range)  // The range begins at the mention before.
   | letter            // It may cite nothing, as a list word such as "y" doesn't.
   | month             // It has no day or year, and may be a name.
+  | spelled           // A number in words, which a doubtful one may make up for.
+  | doubtful          // A number in words that may be no figure, as "un" often isn't.
 
 // `alternatives` are the less likely ways to read the words, each as one figure or two.
 pub type Mention {

@@ -34,3 +34,37 @@ test "a word that's a part of some other figure isn't a number too" {
   french = Conventions { ..few_words("fr"), ordinals: conventions.phrases([("vingt", u32(20))]) }
   expect agree("article 20, 2,000,000", few_words("en"), "article vingt, 2 millions", french)
 }
+
+test "a number that's wholly inside a doubtful phrase is never reported" {
+  expect agrees_in_words("A member may name one or more", "Un membre peut en nommer")
+  expect agrees_in_words("Both States pay 5%", "Les deux États paient cinq pour cent")
+  expect agrees_in_words("many people", "des millions de personnes")
+  expect left_in_words("after one year", "après deux ans") == ` / "deux" [2]`
+}
+
+test "a number that runs past a doubtful phrase is sure" {
+  expect left_in_words("the ships", "les deux cent dix navires") == ` / "deux cent dix" [210]`
+  expect left_in_words("for twenty days", "pour cent et vingt jours")
+    == `"twenty" [20] / "cent et vingt" [120]`
+}
+
+test "per cent doesn't run on into the next percentage" {
+  expect agrees_in_words(
+    "between 5% and 10%",
+    "entre {each("5", "cinq")} pour cent et dix pour cent",
+  )
+}
+
+test "a doubtful number makes up for a spelled one, one for one, and never for digits" {
+  expect agrees_in_words("the two States", "les deux États")
+  expect left_in_words("the two States, two years", "les deux États") == `"two" [2] / `
+  expect left_in_words("the 2 States", "les deux États") == `"2" / `
+  expect left_in_words("100 votes and 5%", "5 pour cent") == `"100" / `
+  expect left_in_words("two States, 2 years", "les deux États") == `"2" / `
+  expect agrees_in_words("two States, 2 years", "les deux États, deux ans")
+  expect not agrees_in_words("article 5, 2 years", "article 5, les deux ans")
+}
+
+test "a spelled number goes first to digits that need it" {
+  expect agrees_in_words("two years after article 5", "les deux États, article 5, 2 ans après")
+}

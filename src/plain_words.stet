@@ -9,7 +9,9 @@ fn unmatched_counts(ours: [Mention], theirs: [Mention]) -> Map<Figure, Int> {
   var counts = copy surplus
   for their in theirs {
     if surplus[their.figure] >= 0 { continue }
-    for reading in their.alternatives { counts.get_or_insert(reading[0], 0) -= 1 }
+    for reading in their.alternatives {
+      for figure in reading { counts.get_or_insert(figure, 0) -= 1 }
+    }
   }
 
   counts
@@ -24,6 +26,34 @@ pub fn without_letters(ours: [Mention], theirs: [Mention]) -> List<Mention> {
   for our in ours {
     if our.role == :letter and spare[our.figure] > 0 {
       spare[our.figure] -= 1
+    } else {
+      kept.push(our)
+    }
+  }
+
+  kept
+}
+
+fn is_in_words(mention: Mention) -> Bool { mention.role is :spelled | :doubtful }
+
+// Our mentions, less our doubtful numbers, and less each spelled number that one of their doubtful
+// ones makes up for.
+pub fn without_doubtful(ours: [Mention], theirs: [Mention]) -> List<Mention> {
+  // No doubtful number is left to be reported, or to be paired with digits.
+  claim every our in result { our.role != :doubtful }
+
+  // And all that's in digits is left to be compared.
+  claim result.filter(each => not is_in_words(each)) == ours.filter(each => not is_in_words(each))
+
+  sure = ours.filter(our => our.role != :doubtful)
+  if sure.all(our => our.role != :spelled) { return sure }
+  var spare = unmatched_counts(sure, theirs.filter(their => their.role != :doubtful))
+  var doubtful = mentions.surplus(theirs.filter(their => their.role == :doubtful), [])
+  var kept = List<Mention>()
+  for our in sure {
+    if our.role == :spelled and spare[our.figure] > 0 and (doubtful.get(our.figure) else 0) > 0 {
+      spare[our.figure] -= 1
+      doubtful[our.figure] -= 1
     } else {
       kept.push(our)
     }

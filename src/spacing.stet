@@ -284,7 +284,9 @@ pub fn cut_like_runs(ours: [Piece], theirs: [Piece]) -> Cuts {
 
 // The values of the numbers that are read if there's nothing else to go by.
 pub fn values(words: [Token], rules: Conventions) -> List<Text> {
-  spelled = words.filter(word => word.numeral is not none).map(word => word.text)
+  spelled = words
+    .filter(word => word.numeral is some(numeral) and numeral.standing != :doubtful)
+    .map(word => word.text)
   numbers_in(words, rules).map(number => number.value) + spelled
 }
 

@@ -131,6 +131,13 @@ fn other_words(ours: Wording, theirs: Wording) -> List<Words> {
 // The mentions on each side, when both are read in some one way.
 pub data Reading { ours: List<Mention>, theirs: List<Mention> }
 
+fn without_doubtful(ours: [Mention], theirs: [Mention]) -> Reading {
+  Reading {
+    ours: plain_words.without_doubtful(ours, theirs),
+    theirs: plain_words.without_doubtful(theirs, ours),
+  }
+}
+
 // Settles what's in doubt among the mentions that were found in each wording, by the other's.
 fn settled(found: Reading, ours: Wording, theirs: Wording, is_free: Bool) -> Reading {
   spread = Reading {
@@ -155,11 +162,11 @@ type Unsettled { plain: Reading, free: Reading }
 
 fn unsettled(ours: Wording, theirs: Wording, words: Words) -> Unsettled {
   (our_found, their_found) = (ours.find_in(words.ours), theirs.find_in(words.theirs))
-  plain = Reading { ours: figures.plainly(our_found), theirs: figures.plainly(their_found) }
-  free = Reading {
-    ours: figures.freely(our_found, ours.text, words.ours, ours.rules),
-    theirs: figures.freely(their_found, theirs.text, words.theirs, theirs.rules),
-  }
+  plain = without_doubtful(figures.plainly(our_found), figures.plainly(their_found))
+  free = without_doubtful(
+    figures.freely(our_found, ours.text, words.ours, ours.rules),
+    figures.freely(their_found, theirs.text, words.theirs, theirs.rules),
+  )
 
   // No reading may hide a range's wrong day.
   surplus = mentions.surplus(plain.ours, plain.theirs)
@@ -178,7 +185,7 @@ pub fn first_reading(ours: Wording, theirs: Wording) -> Reading {
   plain = if date_ranges.is_any_joined(ours.found, ours.words, ours.rules) {
     unsettled(ours, theirs, written_words(ours, theirs)).plain
   } else {
-    Reading { ours: figures.plainly(ours.found), theirs: figures.plainly(theirs.found) }
+    without_doubtful(figures.plainly(ours.found), figures.plainly(theirs.found))
   }
 
   settled(plain, ours, theirs, is_free: false)
