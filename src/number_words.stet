@@ -26,11 +26,71 @@ pub data Word {
   is_multiplier: Bool = false,
 }
 
+// `beginnings` are all the ways in which a word or a joiner starts, to find them inside longer
+// words.
 pub data NumberWords {
   words: Phrases<Word>,
   joiners: Phrases<Bool>,
   doubtful: Phrases<Bool>,
   units_first: Bool,
+  beginnings: Set<Text>,
+}
+
+// A part of a word. It keeps the whole word's place, so that's what is quoted.
+fn piece_of(word: Token, start: Size, end: Size) -> Token {
+  Token { ..word, text: word.text[start..end], gap: if start == 0 { word.gap } else { :joined } }
+}
+
+// Where each number word or joiner ends that begins at `start` in a word. A joiner can't be last.
+fn NumberWords.piece_ends(self, word: Token, start: Size) -> List<Size> {
+  var ends = List<Size>(), end = start
+  for char in word.text[start..].chars {
+    end += char.utf8_size()
+    if not @beginnings.has(word.text[start..end]) { break }
+    piece = [piece_of(word, start, end)]
+    is_joiner = end < word.text.size and @joiners.find(piece) is not none
+    if is_joiner or @words.find(piece) is not none { ends.push(end) }
+  }
+
+  ends
+}
+
+// The pieces of a word that's made wholly of number words and joiners, each as long as it can be.
+fn NumberWords.pieces(self, word: Token) -> List<Token>? {
+  // Each place that has been reached, with where the piece before it starts.
+  var starts = Map<Size, Size>(), pending = @piece_ends(word, 0).map(end => (Size(0), end))
+  while not starts.has(word.text.size) {
+    (start, end) = try pending.pop()
+    if starts.has(end) { continue }
+    starts[end] = start
+    pending.extend(@piece_ends(word, end).map(next => (end, next)))
+  }
+
+  var pieces = List<Token>(), end = word.text.size
+  while end > 0 {
+    pieces.push(piece_of(word, starts[end], end))
+    end = starts[end]
+  }
+
+  pieces.reversed()
+}
+
+// Cuts each word such as "hundertachtzig" into its pieces, unless it's in a listed phrase.
+pub fn NumberWords.split_compounds(self, all: [Token]) -> List<Token> {
+  var split = List<Token>(), at: Size = 0
+  while all.get(at) is some(token) {
+    listed = @words.find(all[at..])
+    size = listed?.size else 1
+    if listed is none and token.kind == :word and @pieces(token) is some(pieces) {
+      split.extend(pieces)
+    } else {
+      split.extend(all[at..at + size])
+    }
+
+    at += size
+  }
+
+  split
 }
 
 fn positive(digits: Str) -> Int? {
@@ -86,6 +146,20 @@ fn listed_words(supplied: Supplied, multipliers: Map<Text, Exponent>) -> List<(T
   all
 }
 
+fn beginnings_of(phrases: [Text]) -> Set<Text> {
+  var all = Set<Text>()
+  for phrase in phrases {
+    [word] = key_of(phrase) else continue
+    var beginning = ""
+    for char in word.chars {
+      beginning.push_char(char)
+      all.add(beginning)
+    }
+  }
+
+  all
+}
+
 pub fn check(supplied: Supplied, multipliers: Map<Text, Exponent>) -> NumberWords {
   listed = listed_words(supplied, multipliers)
   var meanings = Map<List<Text>, Word>()
@@ -94,10 +168,20 @@ pub fn check(supplied: Supplied, multipliers: Map<Text, Exponent>) -> NumberWord
     meaning = meaning.merged(word) else fail Invalid { message: "\"{phrase}\" has two values" }
   }
 
-  NumberWords {
+  var all = NumberWords {
     words: conventions.phrases(listed.map(((phrase, _)) => (phrase, meanings[key_of(phrase)]))),
     joiners: conventions.phrases(supplied.joiners.map(word => (word, true))),
-    doubtful: conventions.phrases(supplied.doubtful.map(phrase => (phrase, true))),
+    doubtful: Phrases.new(),
     units_first: supplied.units_first,
+    beginnings: beginnings_of(listed.map(((phrase, _)) => phrase) + supplied.joiners),
   }
+
+  // These are looked for in wording whose compounds have been cut.
+  for phrase in supplied.doubtful {
+    all.doubtful.add_words(phrase, all.split_compounds(tokens.split(phrase)), true) catch _ {
+      fail Invalid { message: "a word is blank" }
+    }
+  }
+
+  all
 }

@@ -66,7 +66,9 @@ fn figure_at(token: Token, written: [Token], found: [Placed]) -> read Placed? {
 // `found` are the figures that `written` has without number words. No number begins inside one, so
 // the "premier" of "article premier" and the "million" of "2 million" stay as they are.
 pub fn gather(written: [Token], found: [Placed], words: NumberWords) -> List<Token> {
-  source = Source { all: written, doubts: doubts_in(written, words), words }
+  all = words.split_compounds(written)
+  doubts = doubts_in(all, words)
+  source = Source { all, doubts, words }
   var gathered = List<Token>(), at: Size = 0
   while source.all.get(at) is some(token) {
     if source.read(at) is some(number) and figure_at(token, written, found) is none {

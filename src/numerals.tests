@@ -1,5 +1,5 @@
 import ./conventions { Conventions }
-import ./helpers { agree, agrees_in_words, few_words, left_in_words }
+import ./helpers { agree, agrees_in_words, few_words, few_words_file, left_in_words, left_over }
 
 test "a spelled number is the same figure as its digits" {
   expect agrees_in_words("twelve months", each("12 mois", "douze mois"))
@@ -67,4 +67,31 @@ test "a doubtful number makes up for a spelled one, one for one, and never for d
 
 test "a spelled number goes first to digits that need it" {
   expect agrees_in_words("two years after article 5", "les deux États, article 5, 2 ans après")
+}
+
+test "words combine inside a word that's made wholly of them" {
+  (english, german) = (few_words("en"), few_words("de"))
+  (digits, word) = each(
+    ("180", "hundertachtzig"),
+    ("118", "Hundertachtzehn"),
+    ("825", "achthundertfünfundzwanzig"),
+    ("1888", "achtzehnhundertachtundachtzig"),
+    ("105", "hundert undfünf"),
+    ("8 and 5", "achtfünf"),
+  )
+  expect agree(digits, english, word, german)
+  expect left_over("", english, "hundertachtzehn", german) == ` / "hundertachtzehn" [118]`
+  expect agree("", english, "Achtung, Jahrhundert, fünfund, hundertfach", german)
+}
+
+test "a compound may be doubtful, or be a part of a listed phrase" {
+  german = conventions.parse(
+    few_words_file.replace(
+      `"units_first": true`,
+      `"units_first": true, "doubtful": ["achthundert"], "ordinals": {"zehn undacht": 99}`,
+    )
+  )["de"]
+  expect agree("", few_words("en"), "achthundert", german)
+  expect agree("eight hundred", few_words("en"), "achthundert", german)
+  expect agree("99", few_words("en"), "zehn undacht", german)
 }

@@ -113,7 +113,16 @@ pub fn Phrases.new() -> Phrases<T> { Phrases { by_first: Map() } }
 pub type PhraseError = blank | has_two_meanings(Text)
 
 pub fn Phrases.add<T: Equal + Copy>(edit self, phrase: Str, take meaning: T) {
-  words = split(phrase)
+  @add_words(phrase, split(phrase), meaning)
+}
+
+// The same, for a phrase that's to be matched as these tokens.
+pub fn Phrases.add_words<T: Equal + Copy>(
+  edit self,
+  phrase: Str,
+  take words: List<Token>,
+  take meaning: T,
+) {
   first = words.first() else fail PhraseError.blank
   if @find(words) is some(known) and known.size == words.size and known.value != meaning {
     fail PhraseError.has_two_meanings(phrase)
