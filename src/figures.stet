@@ -181,6 +181,7 @@ fn mention_numeral(value: Str, numeral: Numeral, written: Str) -> Mention {
   mention.role = match numeral.standing {
     :sure => :spelled
     :doubtful => :doubtful
+    :like_digits => :plain
   }
 
   mention

@@ -95,3 +95,34 @@ test "a compound may be doubtful, or be a part of a listed phrase" {
   expect agree("eight hundred", few_words("en"), "achthundert", german)
   expect agree("99", few_words("en"), "zehn undacht", german)
 }
+
+test "a fraction is one figure, in words or in digits" {
+  expect agrees_in_words("a two-thirds majority", each("les deux tiers", "les 2/3", "les ⅔"))
+  expect agrees_in_words("under article 5, 2/3 may", "selon l'article 5, les deux tiers")
+  expect left_in_words("two-thirds", "trois quarts") == `"two-thirds" [2/3] / "trois quarts" [3/4]`
+  expect left_in_words("2/3", "3/2") == `"2/3" / "3", "2"`
+  expect not agrees_in_words("two fourths", each("la moitié", "2 ou 4"))
+}
+
+test "a doubtful fraction makes up for a spelled one, but not for digits" {
+  expect agrees_in_words(each("one third", "a third State"), "un tiers")
+  expect left_in_words(each("1/3", "⅓"), "un tiers").ends_with(" / ")
+}
+
+test "other digits that a slash divides are no fraction" {
+  (english, french) = each(
+    ("2/30", "30/2"),
+    ("12/3", "3/12"),
+    ("3/3", "3 et 3"),
+    ("2/3.5", "2 et 3,5"),
+    ("1.2/3", "1,2 et 3"),
+    ("1/2/3", "1, 2, 3"),
+    ("1/5/2027", "1 mai 2027"),
+    ("2/3 May", "2 et 3 mai"),
+    ("article 2/3", "3 de l'article 2"),
+    ("⑴ -½", "⑴ -½"),
+  )
+  expect agrees_in_words(english, french)
+}
+
+expect not agrees_in_words(each("half a million", "half million"), "la moitié")

@@ -3,7 +3,7 @@ import ./number_words { NumberWords, Word }
 import ./tokens { Found, Token }
 
 // A `multiplier` is one by itself, as in "a million".
-pub type Kind = cardinal | ordinal | multiplier
+pub type Kind = cardinal | ordinal | fraction | multiplier
 
 pub data Number { value: Text, kind: Kind }
 
@@ -99,8 +99,9 @@ fn second_number_at(terms: [Term], first: Size, zeros: Str) -> Size {
   start
 }
 
-// Reads the longest number that `tokens` begin with.
-pub fn read(tokens: [Token], words: NumberWords) -> Found<Number>? {
+// Reads the longest whole number that `tokens` begin with. It stops short of a word that could be a
+// fraction of it, as in "one hundredth", if that's to be read `with_fractions`.
+fn read_whole(tokens: [Token], words: NumberWords, with_fractions: Bool) -> Found<Number>? {
   var terms = List<Term>(), size: Size = 0, kind = Kind.cardinal, takes_cardinal = true
   loop {
     link = if terms.is_empty() {
@@ -116,6 +117,7 @@ pub fn read(tokens: [Token], words: NumberWords) -> Found<Number>? {
     can_multiply =
       is_scale(word) and takes_cardinal and not link.value and terms.first()?.value != "0"
     first = if can_multiply { first_factor(terms, term.value) } else { terms.size }
+    if first < terms.size and with_fractions and word.fraction is not none { break }
     zeros = copy term.value[1..]
     if first < terms.size {
       term = Term { ..terms[first], value: sum(terms[first..]) + zeros }
@@ -137,4 +139,26 @@ pub fn read(tokens: [Token], words: NumberWords) -> Found<Number>? {
   }
 
   if terms.is_empty() { none } else { Found { value: Number { value: sum(terms), kind }, size } }
+}
+
+// Reads a fraction word, and multiplies it by the cardinal before it, which is `times`.
+fn read_fraction(tokens: [Token], times: Found<Number>, words: NumberWords) -> Found<Number>? {
+  start = if times.size == 0 { 0 } else { times.size + (try gap_size(tokens[times.size..])) }
+  word = try words.words.find(tokens[start..])
+  fraction = try word.value.fraction
+  numerator = try (try times.value.value.to_int()).checked_mul(fraction.numerator)
+  Found {
+    value: Number { value: "{numerator}/{fraction.denominator}", kind: :fraction },
+    size: start + word.size,
+  }
+}
+
+// Reads the longest number that `tokens` begin with.
+pub fn read(tokens: [Token], words: NumberWords) -> Found<Number>? {
+  whole = read_whole(tokens, words, with_fractions: true) else {
+    one = Found { value: Number { value: "1", kind: :cardinal }, size: 0 }
+    return read_fraction(tokens, one, words)
+  }
+
+  if whole.value.kind == :cardinal { read_fraction(tokens, whole, words) else whole } else { whole }
 }

@@ -70,3 +70,13 @@ test "a unit may come before its ten" {
   expect values("de", "zwanzig und fünf und zwanzig") == "20 25"
   expect values("de", "fünf zwanzig, fünf und achtzehn, fünf und hundert") == "5 20 5 18 5 100"
 }
+
+test "a fraction word is multiplied by the cardinal just before it, and isn't reduced" {
+  expect values("en", "half, two-thirds, two fourths, twenty-one thirds") == "1/2 2/3 2/4 21/3"
+  expect values("en", "two and half, the first half") == "2 1/2 1 1/2"
+}
+
+test "a fraction word that's also an ordinal is one, unless it can't add to a cardinal" {
+  expect values("en", "a fifth, twenty-fifth, one hundred and fifth") == "5 25 105"
+  expect values("en", "one fifth, twenty-one fifth, two and fifth") == "1/5 21/5 2 5"
+}
