@@ -3,7 +3,7 @@
 import unicode
 import ./mentions { Figure, Placed }
 import ./number_words { NumberWords }
-import ./spelled
+import ./spelled { Number }
 import ./tokens { Found, Token }
 
 pub type Standing =
@@ -65,22 +65,72 @@ fn Source.follows_fraction(self, at: Size) -> Bool {
   [at, max(at - 1, 0)].any(end => @words.words.find_at_end(@all[..end])?.value.fraction is not none)
 }
 
-// No spelled number begins inside another figure, so the "premier" of "article premier" and the
-// "million" of "2 million" stay as they are.
-fn Source.read_spelled(self, at: Size) -> Found<Token>? {
-  Found { value: number, size } = try spelled.read(@all[at..@limit(at)], @words)
-  if @figure_at(at) is not none { return none }
+// The token for a spelled number that begins at `at`.
+fn Source.token_for(self, at: Size, number: Found<Number>) -> Found<Token> {
+  Found { value: Number { value, kind }, size } = number
 
   // A multiplier by itself is often no amount, as in "millions of people", but not "half a
   // million".
-  is_vague = number.kind == :multiplier and not @follows_fraction(at)
-  is_doubtful = is_vague or at + size <= @doubts[at].end
+  is_vague = kind == :multiplier and not @follows_fraction(at)
   numeral = Numeral {
-    standing: if is_doubtful { :doubtful } else { :sure },
-    is_ordinal: number.kind == :ordinal,
+    standing: if is_vague or at + size <= @doubts[at].end { :doubtful } else { :sure },
+    is_ordinal: kind == :ordinal,
   }
 
-  Found { value: token_for(@all[at..at + size], number.value, numeral), size }
+  Found { value: token_for(@all[at..at + size], value, numeral), size }
+}
+
+// No spelled number begins inside another figure, so the "premier" of "article premier" and the
+// "million" of "2 million" stay as they are.
+fn Source.read_spelled(self, at: Size) -> Found<Token>? {
+  number = try spelled.read(@all[at..@limit(at)], @words)
+  if @figure_at(at) is none { @token_for(at, number) } else { none }
+}
+
+pub type ChoiceKind = two_numbers | ordinal
+
+// Another way to read a spelled number's words. It begins and ends with a number.
+pub data Choice { kind: ChoiceKind, words: List<Token> }
+
+// Reads all of these tokens as one of the numbers that a joiner separates. It's never doubtful, or
+// "vingt et un" could be just twenty.
+fn read_part(part: [Token], words: NumberWords) -> Token? {
+  number = try spelled.read(part, words)
+  if number.size < part.size { return none }
+  numeral = Numeral { standing: :like_digits, is_ordinal: number.value.kind == :ordinal }
+  token_for(part, number.value.value, numeral)
+}
+
+// A number's tokens as two numbers, if there's a joiner at `at` that has a space before it.
+fn cut_at(number: [Token], at: Size, words: NumberWords) -> Choice? {
+  if number[at].gap != :space { return none }
+  end = at + (try words.joiners.find(number[at..])).size
+  (first, last) = (try read_part(number[..at], words), try read_part(number[end..], words))
+  Choice { kind: :two_numbers, words: [first] + number[at..end] + [last] }
+}
+
+// A fraction's tokens as an ordinal, as in "one hundredth", or as a cardinal and then an ordinal.
+fn Source.as_ordinal(self, start: Size, end: Size) -> Choice? {
+  var words = List<Token>(), at = start
+  while at < end {
+    number = spelled.read_whole(@all[at..end], @words, with_fractions: false)
+    next = if number is some(found) {
+      @token_for(at, found)
+    } else {
+      Found { value: @all[at], size: 1 }
+    }
+
+    words.push(next.value)
+    at += next.size
+  }
+
+  if words.last()?.numeral?.is_ordinal == true { Choice { kind: :ordinal, words } } else { none }
+}
+
+fn Source.choices(self, start: Size, number: Found<Token>) -> List<Choice> {
+  words = @all[start..start + number.size]
+  ordinal = if number.value.text.has('/') { @as_ordinal(start, start + number.size) } else { none }
+  (List.filled_by(words.size, at => cut_at(words, at, @words)) + [ordinal]).filter_map(each => each)
 }
 
 // Whether the token at `at` is one digit that can be an amount by itself, as the 2 of "article 5,
@@ -118,19 +168,27 @@ fn Source.read_digit_fraction(self, at: Size) -> Found<Token>? {
   Found { value: token_for(@all[at..at + 3], "{above.text}/{below.text}", numeral), size: 3 }
 }
 
+// A wording's tokens, and the other ways to read some of its numbers, by their places.
+pub data Gathered { words: List<Token>, choices: Map<Size, List<Choice>> }
+
 // `found` are the figures that `written` has without number words.
-pub fn gather(written: [Token], found: [Placed], words: NumberWords) -> List<Token> {
+pub fn gather(written: [Token], found: [Placed], words: NumberWords) -> Gathered {
   all = words.split_compounds(written)
   doubts = doubts_in(all, words)
   source = Source { all, doubts, written, found, words }
-  var gathered = List<Token>(), at: Size = 0
+  var gathered = Gathered { words: [], choices: Map() }, at: Size = 0
   while source.all.get(at) is some(token) {
     next = source.read_spelled(at)
       else source.read_digit_fraction(at)
       else Found { value: copy token, size: 1 }
+    if next.size > 1 {
+      gathered.choices[gathered.words.size] = source.choices(at, next)
+    }
+
     at += next.size
-    gathered.push(next.value)
+    gathered.words.push(next.value)
   }
 
+  gathered.choices.retain((_, choices) => not choices.is_empty())
   gathered
 }

@@ -101,7 +101,7 @@ fn second_number_at(terms: [Term], first: Size, zeros: Str) -> Size {
 
 // Reads the longest whole number that `tokens` begin with. It stops short of a word that could be a
 // fraction of it, as in "one hundredth", if that's to be read `with_fractions`.
-fn read_whole(tokens: [Token], words: NumberWords, with_fractions: Bool) -> Found<Number>? {
+pub fn read_whole(tokens: [Token], words: NumberWords, with_fractions: Bool) -> Found<Number>? {
   var terms = List<Term>(), size: Size = 0, kind = Kind.cardinal, takes_cardinal = true
   loop {
     link = if terms.is_empty() {

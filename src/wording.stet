@@ -1,4 +1,5 @@
 // One version's wording in a row, and the other ways in which its figures can be read.
+import ./choices
 import ./conventions { Conventions }
 import ./date_ranges
 import ./dates
@@ -12,7 +13,12 @@ import ./references
 import ./spacing
 import ./tokens { Token }
 
-pub type Wording { text: Text, rules: read Conventions, words: List<Token>, found: List<Placed> }
+pub type Wording {
+  text: Text,
+  pub readonly rules: read Conventions,
+  pub readonly words: List<Token>,
+  pub readonly found: List<Placed>,
+}
 
 // No figure runs on from one piece of a split paragraph into the next.
 pub fn Wording.new(paragraphs: [Text], rules: Conventions) -> Wording {
@@ -38,10 +44,26 @@ fn Wording.with_words(self, take words: List<Token>) -> Wording {
 // Both wordings with their spelled numbers as figures, if both languages have number words.
 pub fn with_numerals(ours: Wording, theirs: Wording) -> (Wording, Wording)? {
   (our_words, their_words) = (try ours.rules.number_words, try theirs.rules.number_words)
-  (
-    ours.with_words(numerals.gather(ours.words, ours.found, our_words.value)),
-    theirs.with_words(numerals.gather(theirs.words, theirs.found, their_words.value)),
+  our_side = numerals.gather(ours.words, ours.found, our_words.value)
+  their_side = numerals.gather(theirs.words, theirs.found, their_words.value)
+  var both = (ours.with_words(our_side.words), theirs.with_words(their_side.words))
+  revise(
+    edit both,
+    choices.reread(both.0, our_side.choices, both.1),
+    choices.reread(both.1, their_side.choices, both.0),
   )
+  both
+}
+
+// Gives either wording new tokens, if there are any for it.
+fn revise(edit both: (Wording, Wording), take ours: List<Token>?, take theirs: List<Token>?) {
+  if take ours is some(words) { both.0.set_words(words) }
+  if take theirs is some(words) { both.1.set_words(words) }
+}
+
+fn Wording.set_words(edit self, take words: List<Token>) {
+  @found = @find_in(words)
+  @words = words
 }
 
 // Cuts whatever could be a cross-reference or a date out of its run, as in "article 5 100 000".

@@ -1,0 +1,94 @@
+// Settles the spelled numbers that can be read two ways, by what the other version has.
+import ./labels
+import ./mentions { Mention }
+import ./numbers
+import ./numerals { Choice }
+import ./tokens { Token }
+import ./wording { Wording }
+
+// The numbers in a figure, which for a date are its year and its day.
+fn numbers_of(mention: Mention) -> List<Text> {
+  value = mention.figure.value
+  if mention.figure.kind != :date { return [value] }
+  fields = value.replace("--", "-").split('-').list()
+  [fields.get(0), fields.get(2)].filter_map(field => numbers.without_leading_zeros(try field))
+}
+
+// How many more times we have each number than they do.
+fn surplus(ours: Wording, theirs: Wording, with_doubtful: Bool) -> Map<Text, Int> {
+  var counts = Map<Text, Int>()
+  for (found, step) in [(ours.found[..], 1), (theirs.found[..], -1)] {
+    for placed in found {
+      if placed.mention.role == :doubtful and not with_doubtful { continue }
+      for number in numbers_of(placed.mention) { counts.get_or_insert(number, 0) += step }
+    }
+  }
+
+  counts
+}
+
+// Digits are an ordinal if they have an ending or a prefix, as in 5th, 5., 5-й and 第5.
+fn is_ordinal(words: [Token], at: Size) -> Bool {
+  if words[at].numeral is some(numeral) { return numeral.is_ordinal }
+  if words[at].kind != :digits { return false }
+  if words.get(at - 1) is some(before) and labels.is_ordinal_prefix(before) { return true }
+  next = words.get(at + 1) else return false
+  next.gap == :joined
+    and (next.is_one_of([".", "-", "°"]) or (next.kind == :word and not next.is_unspaced()))
+}
+
+// A division's number is an ordinal too.
+fn ordinals_in(side: Wording) -> Set<Text> {
+  Set.of(
+    side.found
+      .filter(
+        each => each.mention.figure.kind is :reference(_) or is_ordinal(side.words, each.start)
+      )
+      .map(each => each.mention.figure.value)
+  )
+}
+
+// What's still to be paired off between two wordings, as one's choices are made.
+type Tally { all: Map<Text, Int>, sure: Map<Text, Int>, their_ordinals: Set<Text> }
+
+fn is_wanted(counts: Map<Text, Int>, number: Token) -> Bool { (counts.get(number.text) else 0) < 0 }
+
+fn Tally.favors(self, choice: Choice) -> Bool {
+  last = choice.words[choice.words.size - 1]
+  match choice.kind {
+    :two_numbers => is_wanted(@sure, choice.words[0]) and is_wanted(@sure, last)
+    :ordinal => is_wanted(@all, last) and @their_ordinals.has(last.text)
+  }
+}
+
+fn Tally.count(edit self, word: Token, step: Int) {
+  numeral = word.numeral else return
+  @all.get_or_insert(word.text, 0) += step
+  if numeral.standing != :doubtful { @sure.get_or_insert(word.text, 0) += step }
+}
+
+// Our tokens, with another reading for each number that they lack, if they have that reading.
+// `choices` are by the place of the number's token.
+pub fn reread(ours: Wording, choices: Map<Size, List<Choice>>, theirs: Wording) -> List<Token>? {
+  if choices.is_empty() { return none }
+  var words = List<Token>()
+  var tally = Tally {
+    all: surplus(ours, theirs, with_doubtful: true),
+    sure: surplus(ours, theirs, with_doubtful: false),
+    their_ordinals: ordinals_in(theirs),
+  }
+
+  for at, word in ours.words {
+    if choices.get(at) is some(others)
+        and (tally.all.get(word.text) else 0) > 0
+        and others.first_where(each => tally.favors(each)) is some(choice) {
+      tally.count(word, -1)
+      for each in choice.words { tally.count(each, 1) }
+      words.extend(choice.words)
+    } else {
+      words.push(word)
+    }
+  }
+
+  words
+}
