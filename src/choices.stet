@@ -32,9 +32,7 @@ fn is_ordinal(words: [Token], at: Size) -> Bool {
   if words[at].numeral is some(numeral) { return numeral.is_ordinal }
   if words[at].kind != :digits { return false }
   if words.get(at - 1) is some(before) and labels.is_ordinal_prefix(before) { return true }
-  next = words.get(at + 1) else return false
-  next.gap == :joined
-    and (next.is_one_of([".", "-", "°"]) or (next.kind == :word and not next.is_unspaced()))
+  labels.ordinal_ending_size(words[at + 1..]) > 0
 }
 
 // A division's number is an ordinal too.

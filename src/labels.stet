@@ -127,6 +127,15 @@ pub fn insertion_value(token: Token, rules: Conventions) -> Int? {
 // Chinese, Japanese and Korean mark an ordinal with a prefix, and name the division after it.
 pub fn is_ordinal_prefix(token: Token) -> Bool { token.is_one_of(["第", "제"]) }
 
+// Counts the tokens that make an ordinal of the digits before them, as in 5th, 5., 5.º and 5-й.
+pub fn ordinal_ending_size(tokens: [Token]) -> Size {
+  ending = tokens.first_items(2)
+  ending.find_where(token => {
+    is_letters = token.kind == :word and not token.is_unspaced()
+    token.gap != :joined or not (is_letters or token.is_one_of([".", "-", "°"]))
+  }) else ending.size
+}
+
 // "Paragraph 3 bis (a)" has three places. Other words are ignored.
 pub fn paragraph_places(text: Str, rules: Conventions) -> List<Place> {
   words = tokens.split(text)

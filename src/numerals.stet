@@ -1,8 +1,11 @@
 // Turns each spelled number or fraction of a wording into one token, so that it's read as its
 // digits would be.
 import unicode
+import ./conventions { Conventions }
 import ./mentions { Figure, Placed }
 import ./number_words { NumberWords }
+import ./numbers
+import ./repeats { Form, Repeat }
 import ./spelled { Number }
 import ./tokens { Found, Token }
 
@@ -40,6 +43,7 @@ type Source {
   doubts: List<Doubt>,
   written: [Token],
   found: [Placed],
+  rules: read Conventions,
   words: read NumberWords,
 }
 
@@ -168,27 +172,72 @@ fn Source.read_digit_fraction(self, at: Size) -> Found<Token>? {
   Found { value: token_for(@all[at..at + 3], "{above.text}/{below.text}", numeral), size: 3 }
 }
 
+fn Source.read_form(self, at: Size) -> Form? {
+  if at >= @all.size { return none }
+  if spelled.read(@all[at..], @words) is some(number) {
+    Number { value, kind } = number.value
+    return Form { value, is_spelled: true, is_ordinal: kind == :ordinal, size: number.size }
+  }
+
+  digits = @read_digit_fraction(at).map(each => Found { value: each.value.text, size: each.size })
+    else try numbers.read_at(@all, at, @rules)
+  repeats.digits_form(digits, @all[at + digits.size..])
+}
+
+// A repeat is one spelled number. A multiplier may follow it, as in "two (2) million".
+fn Source.token_for_repeat(self, at: Size, repeat: Repeat) -> Found<Token> {
+  var value = copy repeat.first.value, size = repeat.size
+  if @rules.multipliers.find(@all[at + size..]) is some(multiplier)
+      and value.to_int() is some(1..) {
+    value.add("0".repeat(multiplier.value))
+    size += multiplier.size
+  }
+
+  numeral = Numeral { standing: :sure, is_ordinal: repeat.is_ordinal }
+  Found { value: token_for(@all[at..at + size], value, numeral), size }
+}
+
+// The tokens that stand for a repeat at `at`. In a date or a cross-reference, those are its first
+// form as it's written.
+fn Source.read_repeat(self, at: Size) -> Found<List<Token>>? {
+  repeat = try repeats.read(@all, at, start => @read_form(start))
+  if @figure_at(at) is some(placed) and @read_digit_fraction(at) is none {
+    if placed.mention.figure.kind != :number {
+      if repeat.first.is_spelled { return none }
+      return Found { value: copy @all[at..at + repeat.first.size], size: repeat.size }
+    }
+
+    if @written[placed.start].start != @all[at].start { return none }
+  }
+
+  number = @token_for_repeat(at, repeat)
+  Found { value: [number.value], size: number.size }
+}
+
 // A wording's tokens, and the other ways to read some of its numbers, by their places.
 pub data Gathered { words: List<Token>, choices: Map<Size, List<Choice>> }
 
 // `found` are the figures that `written` has without number words.
-pub fn gather(written: [Token], found: [Placed], words: NumberWords) -> Gathered {
+pub fn gather(written: [Token], found: [Placed], rules: Conventions) -> Gathered? {
+  words = (try rules.number_words).value
   all = words.split_compounds(written)
   doubts = doubts_in(all, words)
-  source = Source { all, doubts, written, found, words }
+  source = Source { all, doubts, written, found, rules, words }
   var gathered = Gathered { words: [], choices: Map() }, at: Size = 0
   while source.all.get(at) is some(token) {
-    next = source.read_spelled(at)
-      else source.read_digit_fraction(at)
-      else Found { value: copy token, size: 1 }
-    if next.size > 1 {
-      gathered.choices[gathered.words.size] = source.choices(at, next)
+    if source.read_repeat(at) is some(repeat) {
+      gathered.words.extend(repeat.value)
+      at += repeat.size
+    } else if (source.read_spelled(at) else source.read_digit_fraction(at)) is some(number) {
+      choices = source.choices(at, number)
+      if not choices.is_empty() { gathered.choices[gathered.words.size] = choices }
+      gathered.words.push(number.value)
+      at += number.size
+    } else {
+      gathered.words.push(token)
+      at += 1
     }
-
-    at += next.size
-    gathered.words.push(next.value)
   }
 
-  gathered.choices.retain((_, choices) => not choices.is_empty())
   gathered
 }

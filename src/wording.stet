@@ -43,9 +43,9 @@ fn Wording.with_words(self, take words: List<Token>) -> Wording {
 
 // Both wordings with their spelled numbers as figures, if both languages have number words.
 pub fn with_numerals(ours: Wording, theirs: Wording) -> (Wording, Wording)? {
-  (our_words, their_words) = (try ours.rules.number_words, try theirs.rules.number_words)
-  our_side = numerals.gather(ours.words, ours.found, our_words.value)
-  their_side = numerals.gather(theirs.words, theirs.found, their_words.value)
+  if theirs.rules.number_words is none { return none }
+  our_side = try numerals.gather(ours.words, ours.found, ours.rules)
+  their_side = try numerals.gather(theirs.words, theirs.found, theirs.rules)
   var both = (ours.with_words(our_side.words), theirs.with_words(their_side.words))
   revise(
     edit both,
