@@ -1,6 +1,8 @@
 // Settles the spelled numbers that can be read two ways, by what the other version has.
+import ./dates
+import ./figures
 import ./labels
-import ./mentions { Mention }
+import ./mentions { Figure, Mention, Placed }
 import ./numbers
 import ./numerals { Choice }
 import ./tokens { Token }
@@ -85,6 +87,45 @@ pub fn reread(ours: Wording, choices: Map<Size, List<Choice>>, theirs: Wording) 
       words.extend(choice.words)
     } else {
       words.push(word)
+    }
+  }
+
+  words
+}
+
+// Whether the spelled number that ends a date is better read as counting the next word, as in "en
+// mai un État". A doubtful cardinal always is. Any other is if they have the rest of the date to
+// spare, and either version has that number as a doubtful word.
+fn ends_with_amount(
+  date: Placed,
+  ours: Wording,
+  counts: Map<Figure, Int>,
+  doubtful: Set<Text>,
+) -> Bool {
+  last = ours.words[date.end - 1]
+  if numerals.is_doubtful(last) and last.numeral?.is_ordinal == false { return true }
+  rest = dates.read(ours.words[date.start..date.end - 1], ours.rules) else return false
+  counts[date.mention.figure] > 0
+    and (counts.get(Figure { kind: :date, value: rest.value.text() }) else 0) < 0
+    and (numerals.is_doubtful(last) or doubtful.has(last.text))
+}
+
+// Our tokens, with each such number taken off its date.
+pub fn with_dates_shortened(ours: Wording, theirs: Wording) -> List<Token>? {
+  open = ours.found.filter(each => {
+    each.mention.figure.kind == :date
+      and ours.words[each.end - 1].numeral is not none
+      and dates.begins_with_noun(ours.words[each.end..], ours.rules)
+  })
+
+  if open.is_empty() { return none }
+  counts = mentions.surplus(figures.plainly(ours.found), figures.plainly(theirs.found))
+  doubtful = Set.of(theirs.words.filter(word => numerals.is_doubtful(word)).map(word => word.text))
+  var words = copy ours.words
+  for date in open {
+    if ends_with_amount(date, ours, counts, doubtful)
+        and edit words[date.end - 1].numeral is some(numeral) {
+      numeral.may_be_in_date = false
     }
   }
 

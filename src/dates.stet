@@ -35,7 +35,8 @@ fn Date.read_field(edit self, field: Field, tokens: [Token], rules: Conventions)
 }
 
 fn read_between(low: Int, high: Int, tokens: [Token], rules: Conventions) -> Int? {
-  number = try numbers.read_plain(tokens, rules)
+  is_spelled = tokens.first()?.numeral?.may_be_in_date == true
+  number = try if is_spelled { tokens[0].text.to_int() } else { numbers.read_plain(tokens, rules) }
   if low <= number <= high { number } else { none }
 }
 
@@ -65,6 +66,10 @@ fn read_named(fields: [Field], tokens: [Token], rules: Conventions) -> Found<Dat
     }
 
     size += try date.read_field(field, tokens[size..], rules)
+
+    // A spelled day doesn't touch what leads to its month, as in "shall be one. May" and 下一年1月.
+    is_spelled_day = size == 1 and field == :day and tokens[0].numeral is not none
+    if is_spelled_day and fields.has(:month_name) and tokens.get(1)?.gap == :joined { return none }
   }
 
   Found { value: date, size }
@@ -97,7 +102,11 @@ const named_forms: List<List<Field>> = [
 ]
 
 pub fn read(tokens: [Token], rules: Conventions) -> Found<Date>? {
-  if tokens.first()?.kind != :digits and rules.months.find(tokens) is none { return none }
+  first = try tokens.first()
+  if first.kind != :digits and first.numeral is none and rules.months.find(tokens) is none {
+    return none
+  }
+
   for fields in named_forms {
     if read_named(fields, tokens, rules) is some(date) { return date }
   }
@@ -125,4 +134,10 @@ pub fn whole_day_and_year(tokens: [Token], rules: Conventions) -> Date? {
 // Counts the tokens that end a date, such as the "rd" of "3rd", the point of "3." or the 日 of 3日.
 pub fn ending_size(tokens: [Token], rules: Conventions) -> Size {
   filler_size(tokens, last: :day, next: :day, rules)
+}
+
+// Whether `tokens` begin with a word that a number before them could be counting.
+pub fn begins_with_noun(tokens: [Token], rules: Conventions) -> Bool {
+  next = tokens.first() else return false
+  next.kind == :word and not (next.is_unspaced() and rules.date_words.find(tokens) is not none)
 }

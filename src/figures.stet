@@ -152,13 +152,18 @@ fn mention_targets(
   })
 }
 
+fn sure_amount(word: Token, rules: Conventions) -> Text? {
+  if word.numeral is none { return numbers.read([word], rules)?.value }
+  if numerals.is_doubtful(word) { none } else { word.text }
+}
+
 // The end of a date may be an amount, as in "by 31 May, 2000 tonnes" and "in May 20 tonnes".
 fn mention_date(date: Date, written: Str, words: [Token], rules: Conventions) -> Mention {
   var guesses = List<List<Figure>>()
   last = words.size - 1
   if dates.read(words[..last], rules) is some(start)
-      and numbers.read(words[last..], rules) is some(end) {
-    guesses.push([Figure { kind: :date, value: start.value.text() }, amount(end.value)])
+      and sure_amount(words[last], rules) is some(end) {
+    guesses.push([Figure { kind: :date, value: start.value.text() }, amount(end)])
   }
 
   var mention = Mention(Figure { kind: :date, value: date.text() }, guesses, written)

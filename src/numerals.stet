@@ -15,7 +15,9 @@ pub type Standing =
   | like_digits  // No doubtful word can make up for it.
 
 // What a token is, if it stands for all of a number's words. Its text is then the number's value.
-pub data Numeral { standing: Standing, is_ordinal: Bool = false }
+pub data Numeral { standing: Standing, is_ordinal: Bool = false, may_be_in_date: Bool = true }
+
+pub fn is_doubtful(token: Token) -> Bool { token.numeral?.standing == :doubtful }
 
 fn token_for(words: [Token], value: Str, numeral: Numeral) -> Token {
   Token { ..words[0], kind: :word, text: value, end: words[words.size - 1].end, numeral }

@@ -2,6 +2,7 @@
 // spaces that lie between numbers, by the numbers that another version has.
 import ./conventions { Conventions }
 import ./numbers
+import ./numerals
 import ./tokens { Token }
 
 // One way to read the pieces from some piece up to `end`, as one number.
@@ -285,7 +286,7 @@ pub fn cut_like_runs(ours: [Piece], theirs: [Piece]) -> Cuts {
 // The values of the numbers that are read if there's nothing else to go by.
 pub fn values(words: [Token], rules: Conventions) -> List<Text> {
   spelled = words
-    .filter(word => word.numeral is some(numeral) and numeral.standing != :doubtful)
+    .filter(word => word.numeral is not none and not numerals.is_doubtful(word))
     .map(word => word.text)
   numbers_in(words, rules).map(number => number.value) + spelled
 }

@@ -52,6 +52,11 @@ pub fn with_numerals(ours: Wording, theirs: Wording) -> (Wording, Wording)? {
     choices.reread(both.0, our_side.choices, both.1),
     choices.reread(both.1, their_side.choices, both.0),
   )
+  revise(
+    edit both,
+    choices.with_dates_shortened(both.0, both.1),
+    choices.with_dates_shortened(both.1, both.0),
+  )
   both
 }
 
