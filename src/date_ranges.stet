@@ -3,6 +3,7 @@ import ./conventions { Conventions }
 import ./dates { Date }
 import ./joiners
 import ./mentions { Figure, Mention, Placed }
+import ./numerals
 import ./tokens { Token }
 
 // A date or a day. It's read from the mention at `at`, whose `figures` it takes the place of.
@@ -52,7 +53,47 @@ fn runs_in(all: [Placed], words: [Token], rules: Conventions) -> List<List<Membe
   }
 
   runs.push(run.reversed())
-  runs.filter(each => each.size > 1)
+  runs.map(each => without_mere_words(each, words, rules)).filter(each => each.size > 1)
+}
+
+// Whether a number in a run can hardly be anything but a day. It leads up to a date, as in "du
+// premier au 3 juin", or it rises from one, as in "May first to third" but not "1 May to a third
+// State".
+fn is_plainly_day(run: [Member], at: Size, words: [Token], rules: Conventions) -> Bool {
+  Member { date, start, end, .. } = run[at]
+  if run[at..].first_where(each => each.date.month is not none)?.date.first == :day { return true }
+  day_before = run.get(at - 1)?.date.day else return false
+  ends_range = words[start].numeral?.is_ordinal == true
+    and rules.range_words.find_at_end(words[..start]) is not none
+  (date.day else 0) > day_before and (ends_range or not dates.begins_with_noun(words[end..], rules))
+}
+
+// A doubtful word is only a member of a run if it's plainly a day.
+fn without_mere_words(run: [Member], words: [Token], rules: Conventions) -> List<Member> {
+  var kept = List<Member>()
+  for at, member in run {
+    is_doubtful = member.date.month is none and numerals.is_doubtful(words[member.start])
+    if not is_doubtful or is_plainly_day(run, at, words, rules) { kept.push(member) }
+  }
+
+  kept
+}
+
+// Has each spelled day of a range compared as its digits would be, so that it's neither left out as
+// doubtful nor made up for by a doubtful word.
+pub fn mark_spelled_days(edit all: List<Placed>, words: [Token], rules: Conventions) {
+  if not all.any(placed => placed.mention.role is :spelled | :doubtful) { return }
+  for run in runs_in(all, words, rules) {
+    for index, date in completed(run.map(member => member.date)) {
+      edit mention = all[run[index].at].mention
+      if date.month is none { continue }
+      if mention.role == :doubtful {
+        mention.role = :doubtful_day
+      } else if mention.role == :spelled and is_plainly_day(run, index, words, rules) {
+        mention.role = :plain
+      }
+    }
+  }
 }
 
 pub fn is_any_joined(all: [Placed], words: [Token], rules: Conventions) -> Bool {
@@ -125,11 +166,13 @@ fn completed(written: [Date]) -> List<Date> {
   run
 }
 
-// A member as a fuller date. It may still be just what was written, or share only a month.
+// A member as a fuller date. It may still be just what was written, or share only a month. A
+// doubtful word is never an amount, or it could hide one that's in digits.
 fn mention_of(member: Member, date: Date, wording: Str, words: [Token]) -> Mention {
   yearless = Figure { kind: :date, value: Date { ..date, year: none }.text() }
   var guesses: List<List<Figure>> = [member.figures]
   if date.year is not none { guesses.push_unique([yearless] + member.figures[1..]) }
+  if numerals.is_doubtful(words[member.start]) { guesses.retain(guess => guess[0].kind == :date) }
   Mention.completed(
     Figure { kind: :date, value: date.text() },
     guesses,
@@ -155,6 +198,13 @@ pub fn share(all: [Placed], wording: Str, words: [Token], rules: Conventions) ->
   }
 
   found.filter_map(each => each)
+}
+
+// Whether we have a doubtful word as a day, and they have that number as an amount. Then the dates
+// have to be shared, or the one would pass for the other.
+pub fn would_hide_amount(our_plain: [Mention], their_shared: [Mention]) -> Bool {
+  days = our_plain.filter(our => our.role == :doubtful_day).map(our => our.figure)
+  not days.is_empty() and their_shared.any(their => days.has(their.figure))
 }
 
 // A day that has taken its month from a neighbor, as the number that was written.

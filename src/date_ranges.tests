@@ -1,4 +1,4 @@
-import ./helpers { agree, agrees_with_english, language }
+import ./helpers { agree, agrees_in_words, agrees_with_english, few_words, language, left_in_words }
 
 data Day { year: Int, month: Int, day: Int }
 
@@ -134,4 +134,47 @@ test "an end that has changed places with another number is still wrong" {
     ("4 ships from 3 to 14 June", "3 navires du 4 au 14 juin"),
   )
   expect not agrees_with_english(english, "fr", french)
+}
+
+test "two ranges with spelled days agree just when their ends do" {
+  (english_rules, french_rules) = (few_words("en"), few_words("fr"))
+  english_days = each(["first", "second", "third", "fourth"], ["1", "2", "3", "4"])
+  french_days = each(["premier", "deux", "trois", "quatre"], ["1", "2", "3", "4"])
+  form = each("from $ to # June 1992", "June $ to #, 1992", "between $ June and # June 1992")
+  ranges = [(0, 1), (0, 2), (1, 2), (1, 3), (2, 3)]
+  for ours in ranges {
+    english = form.replace("$", english_days[ours.0]).replace("#", english_days[ours.1])
+    expect not agree(english, english_rules, "le {french_days[ours.1]} juin 1992", french_rules)
+    for theirs in ranges {
+      french = "du {french_days[theirs.0]} au {french_days[theirs.1]} juin 1992"
+      expect (english, french, agree(english, english_rules, french, french_rules))
+        == (english, french, ours == theirs)
+    }
+  }
+}
+
+test "a spelled day of a range is reported as digits are, even if it's doubtful" {
+  expect left_in_words("2 to 12 June", "du premier au douze juin") == `"2" / "premier" [1]`
+  expect not agrees_in_words("a third State on 12 June", "du trois au douze juin")
+  expect not agrees_in_words("June first to third inclusive", "le premier juin")
+  expect not agrees_in_words("4 ships of a third State from 3 to 14 June", "3 du 4 au 14 juin")
+}
+
+test "a doubtful word that's joined to a date needn't be a day" {
+  english = each("1 May to a third State", "1 May and one or more", "1 May and one.")
+  expect agrees_in_words(english, "le 1 mai")
+}
+
+test "a doubtful word that's joined to a date never hides digits" {
+  (english, french) = each(
+    ("1 ship on 12 June", "du premier au douze juin"),
+    ("1 ship on 12 June, 3 to 4 May", "du premier au douze juin, du 3 au 4 mai"),
+    ("on 1 May and 1 day", "le 1 mai et un jour"),
+  )
+  expect not agrees_in_words(english, french)
+  expect agrees_in_words("1 ship from 1 to 12 June", "1 navire du premier au douze juin")
+}
+
+test "a joiner may separate two days" {
+  expect agree("5 to 20 June 1992", few_words("en"), "fünf und zwanzig Juni 1992", few_words("de"))
 }

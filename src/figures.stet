@@ -246,5 +246,6 @@ pub fn find_in(wording: Str, words: [Token], rules: Conventions) -> List<Placed>
     start = end
   }
 
+  date_ranges.mark_spelled_days(edit found, words, rules)
   found
 }

@@ -121,6 +121,7 @@ pub type Role =
   | month             // It has no day or year, and may be a name.
   | spelled           // A number in words, which a doubtful one may make up for.
   | doubtful          // A number in words that may be no figure, as "un" often isn't.
+  | doubtful_day      // Such a word as a day in a range, as in "du premier au 3 juin".
 
 // `alternatives` are the less likely ways to read the words, each as one figure or two.
 pub type Mention {

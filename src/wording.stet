@@ -195,11 +195,14 @@ fn unsettled(ours: Wording, theirs: Wording, words: Words) -> Unsettled {
     figures.freely(their_found, theirs.text, words.theirs, theirs.rules),
   )
 
+  must_share = date_ranges.would_hide_amount(plain.ours, free.theirs)
+    or date_ranges.would_hide_amount(plain.theirs, free.ours)
+
   // No reading may hide a range's wrong day.
   surplus = mentions.surplus(plain.ours, plain.theirs)
   fixed = Reading {
     ours: date_ranges.with_days_fixed(free.ours, free.theirs, surplus)
-      else return Unsettled { plain, free },
+      else return Unsettled { plain: if must_share { free } else { plain }, free },
     theirs: date_ranges.with_days_fixed(free.theirs, free.ours, surplus) else free.theirs,
   }
 
@@ -209,7 +212,9 @@ fn unsettled(ours: Wording, theirs: Wording, words: Words) -> Unsettled {
 // Two wordings as they're written.
 pub fn first_reading(ours: Wording, theirs: Wording) -> Reading {
   // Most rows have no range of dates, and so need no free reading yet.
-  plain = if date_ranges.is_any_joined(ours.found, ours.words, ours.rules) {
+  has_range = date_ranges.is_any_joined(ours.found, ours.words, ours.rules)
+    or theirs.found.any(placed => placed.mention.role == :doubtful_day)
+  plain = if has_range {
     unsettled(ours, theirs, written_words(ours, theirs)).plain
   } else {
     without_doubtful(figures.plainly(ours.found), figures.plainly(theirs.found))
