@@ -31,11 +31,11 @@ fn cite(target: Target, written: Str) -> Mention {
   if target.place.style == :digits {
     // "article 5, 30 days later" and "under this article 1500 tonnes" may end with amounts.
     if target.is_listed or target.place.readings[0] >= 1000 { readings.push(amount(figure.value)) }
+  }
 
-    // One language's "point 3" is another's "paragraph 3".
-    if target.division == :item {
-      readings.push(Figure { kind: :reference(:paragraph), value: figure.value })
-    }
+  // One language's "point 3" is another's "paragraph 3".
+  if target.division == :item and (target.place.style == :digits or target.is_numeral) {
+    readings.push(Figure { kind: :reference(:paragraph), value: figure.value })
   }
 
   Mention(figure, readings.map(reading => List.filled(1, reading)), written)

@@ -1,7 +1,7 @@
 // Turns each spelled number or fraction of a wording into one token, so that it's read as its
 // digits would be.
 import unicode
-import ./conventions { Conventions }
+import ./conventions { Conventions, Division }
 import ./mentions { Figure, Placed }
 import ./number_words { NumberWords }
 import ./numbers
@@ -15,7 +15,12 @@ pub type Standing =
   | like_digits  // No doubtful word can make up for it.
 
 // What a token is, if it stands for all of a number's words. Its text is then the number's value.
-pub data Numeral { standing: Standing, is_ordinal: Bool = false, may_be_in_date: Bool = true }
+pub data Numeral {
+  standing: Standing,
+  is_ordinal: Bool = false,
+  may_be_in_date: Bool = true,
+  division: Division? = none,  // The one that it's read as citing.
+}
 
 pub fn is_doubtful(token: Token) -> Bool { token.numeral?.standing == :doubtful }
 
@@ -87,10 +92,19 @@ fn Source.token_for(self, at: Size, number: Found<Number>) -> Found<Token> {
 }
 
 // No spelled number begins inside another figure, so the "premier" of "article premier" and the
-// "million" of "2 million" stay as they are.
+// "million" of "2 million" stay as they are. But a reference that has misread its last number is
+// put right, as when it has only the start of "الثانية والعشرون", or takes "DIX" for 509.
 fn Source.read_spelled(self, at: Size) -> Found<Token>? {
   number = try spelled.read(@all[at..@limit(at)], @words)
-  if @figure_at(at) is none { @token_for(at, number) } else { none }
+  var token = @token_for(at, number)
+  placed = @figure_at(at) else return token
+  :reference(division) = placed.mention.figure.kind else return none
+  is_misread = number.value.kind is :cardinal | :ordinal
+    and token.value.end >= @written[placed.end - 1].end
+    and number.value.value != placed.mention.figure.value
+  if not is_misread { return none }
+  token.value.numeral = Numeral { standing: :sure, division }
+  token
 }
 
 pub type ChoiceKind = two_numbers | ordinal

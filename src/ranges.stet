@@ -16,7 +16,7 @@ fn ranges_in(side: [Mention]) -> List<PlacedRange> {
   all.sorted_by(each => (not each.range.is_sure, each.range.spans[0].from - each.range.spans[0].to))
 }
 
-fn between(span: Span) -> List<Int> {
+pub fn between(span: Span) -> List<Int> {
   List.filled_by(span.to - span.from - 1, at => span.from + 1 + at)
 }
 

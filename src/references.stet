@@ -22,6 +22,7 @@ pub data Target {
   is_listed: Bool = false,
   joiner: Joiner? = none,
   may_be_word: Bool = false,
+  is_numeral: Bool = false,
 }
 
 // The ways in which a range from one target to another can cite what lies between them. There are
@@ -42,7 +43,8 @@ pub fn names_level_below(above: Target, tokens: [Token], rules: Conventions) -> 
   below is :paragraph | :item and above.division != :item and above.division != below
 }
 
-// A place as it's cited: 5, 5.2, (2), a), «б» or IIa.
+// A place as it's cited: 5, 5.2, (2), a), «б» or IIa. A spelled number says which `division` it
+// cites.
 type Citation {
   place: Place,
   dotted: Dotted? = none,
@@ -51,6 +53,7 @@ type Citation {
   is_closed: Bool = false,
   is_small_letter: Bool = false,
   may_be_word: Bool = false,
+  division: Division? = none,
   size: Size,
 }
 
@@ -111,7 +114,15 @@ fn is_list_word(tokens: [Token], rules: Conventions) -> Bool {
     and (not tokens[0].is_capitalized or tokens.get(1)?.is_capitalized == true)
 }
 
+// Reads a spelled number that has been found to cite a division.
+fn read_numeral(tokens: [Token]) -> Citation? {
+  division = try tokens.first()?.numeral?.division
+  place = Place { style: :spelled, readings: [try tokens[0].text.to_int()] }
+  Citation { place, division, size: 1 }
+}
+
 fn read_citation(tokens: [Token], rules: Conventions) -> Citation? {
+  if read_numeral(tokens) is some(citation) { return citation }
   if begins_word(tokens, rules) { return none }
   is_opened = is_next(tokens, ["(", "（", "«", "“", "„", "\""])
   rest = tokens[if is_opened { 1 } else { 0 }..]
@@ -181,6 +192,7 @@ fn add_levels(
     is_listed: joiner is not none,
     joiner,
     may_be_word: citation.may_be_word,
+    is_numeral: citation.division is not none,
   })
 
   add_lower_levels(edit found, tokens, division, rules)
@@ -245,8 +257,9 @@ fn add_entry(
   if dates.read(tokens[start..], rules) is not none { return false }
   next = read_citation(tokens[start..], rules) else return false
   if next.is_small_letter and not next.is_closed and not takes_bare_letters { return false }
-  level =
-    found.value.last_where(target => is_written_like(target, next))?.division else return false
+  level = next.division
+    else found.value.last_where(target => is_written_like(target, next))?.division
+    else return false
 
   // A range that repeats the division's name is no surer than a dash.
   if at > found.size and separator.value.kind == :range_word { separator.value.kind = :dash }
@@ -258,6 +271,7 @@ fn add_entry(
 // Reads a list such as "5(1) and (2), 6 and 7".
 fn read_list(tokens: [Token], division: Division, rules: Conventions) -> Found<List<Target>>? {
   first = try read_citation(tokens, rules)
+  if first.division is some(cited) and cited != division { return none }
 
   // A bare letter is usually a word, as in "under this article a State may".
   if first.is_small_letter and not first.is_closed and division != :item { return none }
@@ -303,11 +317,15 @@ fn read_number_first(tokens: [Token], rules: Conventions) -> Found<List<Target>>
   Found { value: list.value + lower.value, size: lower.size }
 }
 
-pub fn read(tokens: [Token], rules: Conventions) -> Found<List<Target>>? {
-  name = rules.references.find(tokens) else return read_number_first(tokens, rules)
+// A name of one letter, such as 条, only follows its number. 本条一般 cites nothing.
+pub fn only_follows_number(name: [Token]) -> Bool {
+  name is [word] and word.kind == :word and word.text.char_count() == 1
+}
 
-  // A name of one letter, such as 条, only follows its number. 本条一般 cites nothing.
-  if name.size == 1 and tokens[0].kind == :word and tokens[0].text.char_count() == 1 { return none }
+pub fn read(tokens: [Token], rules: Conventions) -> Found<List<Target>>? {
+  if read_numeral(tokens)?.division is some(division) { return read_list(tokens, division, rules) }
+  name = rules.references.find(tokens) else return read_number_first(tokens, rules)
+  if only_follows_number(tokens[..name.size]) { return none }
   var list = try read_list(tokens[name.size..], name.value, rules)
 
   // "Parties 30 jours avant" and "si une Partie a) signe" cite nothing.

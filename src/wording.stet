@@ -1,5 +1,6 @@
 // One version's wording in a row, and the other ways in which its figures can be read.
 import ./choices
+import ./citing
 import ./conventions { Conventions }
 import ./date_ranges
 import ./dates
@@ -57,6 +58,7 @@ pub fn with_numerals(ours: Wording, theirs: Wording) -> (Wording, Wording)? {
     choices.with_dates_shortened(both.0, both.1),
     choices.with_dates_shortened(both.1, both.0),
   )
+  revise(edit both, citing.with_citations(both.0, both.1), citing.with_citations(both.1, both.0))
   both
 }
 

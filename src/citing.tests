@@ -1,0 +1,77 @@
+import ./conventions { Conventions }
+import ./helpers { agree, agrees_in_words, few_words, left_in_words }
+
+test "a spelled number after a division's name, or an ordinal before one, may cite it" {
+  (english, french) = each(
+    ("Part II", "la deuxième partie"),
+    ("Part I", "la partie un"),
+    ("article five", "l'article 5"),
+    ("article twenty-one", "l'article XXI"),
+    ("article five (5)", "l'article 5"),
+    ("the second paragraph", "le paragraphe 2"),
+    ("the second paragraph", "l'alinéa 2"),
+    ("the second paragraph", "le deuxième alinéa"),
+    ("paragraph 2", "le deuxième alinéa"),
+    ("paragraph 5", "un cinquième paragraphe"),
+    ("the second paragraph of article five", "l'article 5.2"),
+    ("this article second paragraph", "le paragraphe 2"),
+  )
+  expect agrees_in_words(english, french)
+}
+
+test "it may still be an amount, or nothing if it's doubtful" {
+  expect agrees_in_words("under this article two States", "2 États, selon cet article")
+  expect agrees_in_words("under this article one State", "selon cet article")
+  expect agrees_in_words("article five: five States", "5 États : article 5")
+}
+
+test "it cites no other division and no other number" {
+  expect left_in_words("article five", "l'article 6") == `"five" [5] / "article 6"`
+  (english, french) = each(
+    ("Part III", "la deuxième partie"),
+    ("article 2", "la deuxième partie"),
+    ("Part II", "deux partie"),
+    ("Part II and Part II", "la deuxième partie"),
+    ("the second paragraph", "l'alinéa b)"),
+    ("the second paragraph", "2 jours"),
+    ("article five", "l'article 5 bis"),
+    ("article five bis", "l'article 5"),
+  )
+  expect not agrees_in_words(english, french)
+}
+
+test "such a reference goes on as one in digits does" {
+  (english, french) = each(
+    ("article five bis", "article 5 bis"),
+    ("article five (2)(a)", "article 5, paragraphe 2, alinéa a)"),
+    ("article five to seven", "article 5, 6 et 7"),
+    ("article five, six and seven", "article V à VII"),
+    ("the first and the second paragraph", "paragraphe 1 et 2"),
+    ("the first to third paragraph", "paragraphe 1 à 3"),
+    ("article 5, second paragraph", "article 5, paragraphe 2"),
+  )
+  expect agrees_in_words(english, french)
+  expect not agrees_in_words(
+    each("article five and seven", "article five to eight"),
+    "article 5 à 7",
+  )
+}
+
+test "a doubtful word doesn't hide an amount that follows a reference" {
+  english = each("article 5, one State may", "article 5 and the first article")
+  expect not agrees_in_words(english, "article 5, 1 État peut")
+
+  rules = Conventions { ..few_words("fr"), headings: conventions.phrases([("partie", "parties")]) }
+  expect not agree("la Partie un mois avant", rules, "la Partie 1 mois avant", rules)
+}
+
+test "what's a reference without number words stays one, and has all of its number" {
+  ordinals = conventions.phrases([("premier", u32(1)), ("vingt", u32(20))])
+  (english, french) = (few_words("en"), Conventions { ..few_words("fr"), ordinals })
+  expect not agree(each("this article", "1 day"), english, "article premier", french)
+  expect agree("the first article", english, "article premier", french)
+  expect agree("article 1 to 3", english, "article premier à trois", french)
+  expect agree("article 21", english, "article vingt et un", french)
+  expect not agree(each("article 20", "21 days"), english, "article vingt et un", french)
+  expect agree("article 10, article 17", english, "ARTICLE DIX, Article Dix-sept", french)
+}
