@@ -2,6 +2,7 @@
 // are equal, so a word that might change a label's meaning is never passed over.
 import ./conventions { Conventions, Division }
 import ./labels { Place }
+import ./spelled
 import ./tokens { Found, Token }
 
 pub type Part =
@@ -34,7 +35,24 @@ fn is_small_word(words: [Token], at: Size) -> Bool {
     or (next.kind != :mark and not words[at].is_capitalized and words.get(at - 1)?.kind != :digits)
 }
 
-fn number_at(words: [Token], at: Size, rules: Conventions) -> Found<Place>? {
+fn read_number_words(words: [Token], rules: Conventions) -> Found<Place>? {
+  number = try spelled.read(words, (try rules.number_words).value)
+  if number.value.kind is not :cardinal | :ordinal { return none }
+  place = Place { style: :spelled, readings: [try number.value.value.to_int()] }
+  Found { value: place, size: number.size }
+}
+
+// Number words begin a label, or come straight after a name or a list word. After a mark they're a
+// title, as in "Annex: Third States".
+fn may_be_spelled(words: [Token], at: Size, rules: Conventions) -> Bool {
+  before = words[..at]
+  before.all(word => word.kind == :mark)
+    or words[at - 1].kind != :mark
+    or rules.references.find_at_end(before) is not none
+    or rules.headings.find_at_end(before) is not none
+}
+
+fn listed_number_at(words: [Token], at: Size, rules: Conventions) -> Found<Place>? {
   if rules.label_numbers.find(words[at..]) is some(word)
       and word.size >= (rules.ordinals.find(words[at..])?.size else 0) {
     return Found { value: Place { style: :spelled, readings: [word.value] }, size: word.size }
@@ -44,11 +62,24 @@ fn number_at(words: [Token], at: Size, rules: Conventions) -> Found<Place>? {
   if place.value.style == :letters and is_small_word(words, at) { none } else { place }
 }
 
+// The longer reading wins, so "Twenty-One" is never twenty. "Dix" is no Roman numeral.
+fn Reader.number_at(self, words: [Token], at: Size, rules: Conventions) -> Found<Place>? {
+  listed = listed_number_at(words, at, rules)
+  if not @has_title
+      and read_number_words(words[at..], rules) is some(number)
+      and may_be_spelled(words, at, rules)
+      and (number.size > (listed?.size else 0) or listed?.value.style == :letters) {
+    return number
+  }
+
+  listed
+}
+
 // Whether a number comes next, if marks and the names of divisions are passed over.
-fn leads_to_number(words: [Token], start: Size, rules: Conventions) -> Bool {
+fn Reader.leads_to_number(self, words: [Token], start: Size, rules: Conventions) -> Bool {
   var at = start
   while words.get(at) is some(word) {
-    if labels.is_ordinal_prefix(word) or number_at(words, at, rules) is not none { return true }
+    if labels.is_ordinal_prefix(word) or @number_at(words, at, rules) is not none { return true }
     at += if word.kind == :mark {
       1
     } else {
@@ -73,23 +104,23 @@ fn Reader.is_level(
   if @has_title {
     is_opened =
       next?.is_mark_of(:open_punctuation) == true or next?.is_mark_of(:initial_punctuation) == true
-    return number_at(words, if is_opened { end + 1 } else { end }, rules) is not none
+    return @number_at(words, if is_opened { end + 1 } else { end }, rules) is not none
   }
 
   is_whole_title =
     words[end..].all(word => word.kind == :mark) or next?.is_mark_of(:close_punctuation) == true
 
-  // The next word may be a number that the conventions lack, as in "Annex I, Chapter Forty".
+  // The next word may be a number that the conventions lack, as in "Annex I, Chapter Umpteen".
   lacks_article = @parts.any(part => part is :name(_)) and not @parts.has(:name("article"))
   may_be_numbered = words[at - 1].text == ","
     or (name.value == :article and lacks_article and not words[at].is_unspaced())
-  is_whole_title or may_be_numbered or leads_to_number(words, end, rules)
+  is_whole_title or may_be_numbered or @leads_to_number(words, end, rules)
 }
 
 // A homonym only names a division if it has a number, so "Article 2. Parties" has just a title.
 fn Reader.division_at(self, words: [Token], at: Size, rules: Conventions) -> Found<Division>? {
   name = try rules.references.find(words[at..])
-  has_number = @last == :leading_number or number_at(words, at + name.size, rules) is not none
+  has_number = @last == :leading_number or @number_at(words, at + name.size, rules) is not none
   if has_number or not rules.has_homonym(words[at..]) { name } else { none }
 }
 
@@ -107,7 +138,7 @@ fn Reader.add_name(edit self, words: [Token], at: Size, rules: Conventions) -> S
   // In "Article 9. Signatures", a heading's word is just the title.
   counts = @last == :nothing or match division {
     some(found) => @is_level(words, at, found, rules)
-    none => number_at(words, at + name.size, rules) is not none
+    none => @number_at(words, at + name.size, rules) is not none
   }
 
   if not counts { return none }
@@ -124,7 +155,7 @@ fn Reader.add_place(
   rules: Conventions,
   edit lettered: Lettered,
 ) -> Size? {
-  place = try number_at(words, at, rules)
+  place = try @number_at(words, at, rules)
   style = place.value.style
 
   // This is the rest of a number that the conventions don't have, as in "Twenty-One", or a title.
@@ -186,16 +217,29 @@ fn Reader.add_link(edit self, words: [Token], at: Size, rules: Conventions) -> S
   }
 
   word = try rules.list_words.find(words[at..])
-  if words[at].gap == :joined or words.get(at + word.size)?.kind != :digits { return none }
+  after = words[at + word.size..]
+  has_number = after.first()?.kind == :digits
+    or (not @has_title and read_number_words(after, rules) is not none)
+  if words[at].gap == :joined or not has_number { return none }
   @parts.push(:list_word)
   @last = :name
   word.size
+}
+
+// Whether only spaces or a closed-up dash lie between two number words, as in "Twenty–One".
+fn may_continue_number(words: [Token], at: Size, rules: Conventions) -> Bool {
+  known = rules.number_words else return false
+  has_dash = words[at - 1].text == "–" and words[at - 1].gap == :joined and words[at].gap == :joined
+  not words[at].is_unspaced()
+    and known.words.find(words[at..]) is not none
+    and known.words.find_at_end(words[..if has_dash { at - 1 } else { at }]) is not none
 }
 
 // Whether the unknown word at `at` is plainly set off from the label, as a title is. Otherwise it
 // may be a part of the number, as in "Article Twenty One", "5 undecies" or "الثانية عشرة".
 fn Reader.begins_title(self, words: [Token], at: Size, rules: Conventions) -> Bool {
   if @parts.all(part => part == :name("article")) { return false }
+  if may_continue_number(words, at, rules) { return false }
   word = words[at]
   is_hyphenated = words[at - 1].text == "-"
     and words[at - 1].gap == :joined
@@ -208,7 +252,8 @@ fn Reader.begins_title(self, words: [Token], at: Size, rules: Conventions) -> Bo
   before = words[..if is_hyphenated { at - 1 } else { at }]
   is_after_capitalized_word = before[before.size - 1].is_capitalized
     and (rules.ordinals.find_at_end(before) is not none
-      or rules.label_numbers.find_at_end(before) is not none)
+      or rules.label_numbers.find_at_end(before) is not none
+      or rules.number_words?.words.find_at_end(before) is not none)
   word.is_capitalized and not is_after_capitalized_word
 }
 
@@ -240,7 +285,11 @@ fn read_parts(words: [Token], rules: Conventions, edit lettered: Lettered) -> Re
 fn usual_word(all: [List<Token>], rules: Conventions) -> Text? {
   var counts = Map<Text, Int>(), numbered = 0
   for words in all {
-    is_place = List.filled_by(words.size, at => labels.read_place(words[at..], rules) is not none)
+    is_place = List.filled_by(
+      words.size,
+      at => (labels.read_place(words[at..], rules) else read_number_words(words[at..], rules))
+        is not none,
+    )
     if not is_place.has(true) { continue }
     numbered += 1
     for at, word in words {
@@ -270,7 +319,8 @@ fn with_article_word(take rules: Conventions, all: [List<Token>]) -> Conventions
 pub fn keys_of(texts: [Text], supplied: Conventions) -> List<ArticleKey> {
   claim result.size == texts.size
 
-  all = texts.map(text => tokens.split(text))
+  written = texts.map(text => tokens.split(text))
+  all = written.map(words => supplied.number_words?.split_compounds(words) else words)
   rules = with_article_word(supplied, all)
   var lettered = Lettered(), readers = List<Reader?>()
   for words in all { readers.push(read_parts(words, rules, edit lettered)) }
@@ -285,6 +335,6 @@ pub fn keys_of(texts: [Text], supplied: Conventions) -> List<ArticleKey> {
       return ArticleKey.known(reader.parts)
     }
 
-    :unread(all[at].map(word => word.text).join(" "))
+    :unread(written[at].map(word => word.text).join(" "))
   })
 }

@@ -1,7 +1,7 @@
 import json
 import unicode
 import ./tokens { Phrases }
-import ./helpers { example_conventions, language }
+import ./helpers { example_conventions, few_words, language }
 
 fn key(code: Str, text: Str) -> ArticleKey { keys_of([text], language(code))[0] }
 
@@ -176,4 +176,57 @@ test "the Parties aren't a part of the treaty" {
   expect key("en", "Article 2. Parties") == key("es", "Artículo 2. Partes")
   expect key("en", "Parties") == key("fr", "Parties")
   expect key("en", "Part XI, Article 2") == key("fr", "Partie XI, article 2")
+}
+
+fn spelled_key(code: Str, text: Str) -> ArticleKey { keys_of([text], few_words(code))[0] }
+
+test "a label reads its own language's number words" {
+  (code, text, digits) = each(
+    ("en", "Article Thirteen", "Article 13"),
+    ("en", "ARTICLE ONE HUNDRED AND TWENTY-ONE", "121"),
+    ("en", "Article One bis", "1 bis"),
+    ("en", "Twenty-first Article", "21"),
+    ("en", "Part Two, Article Forty", "Part II, Article 40"),
+    ("en", "Article Five and Six", "Article 5 and 6"),
+    ("fr", "Article Dix", "10"),
+    ("fr", "Article trente et un", "31"),
+    ("fr", "Deuxième partie", "Part II"),
+    ("de", "Artikel Fünfundzwanzig", "25"),
+  )
+  expect spelled_key(code, text) is :known(_)
+  expect spelled_key(code, text) == key("en", digits)
+}
+
+test "number words don't count in a title" {
+  (text, plain) = each(
+    ("Article Twenty-One. Rights of third States", "21"),
+    ("Article Twenty. One Fund", "20"),
+    ("Article Twenty - Two Chambers", "20"),
+    ("Article 20 Two Chambers", "20"),
+    ("Article 20 (Third States)", "20"),
+    ("Article 20. Review of Part Two and three others", "20"),
+    ("Article 20. Rule 5 and three others", "20. Rule 5"),
+    ("Part: Third States", "Part"),
+  )
+  expect spelled_key("en", text) == key("en", plain)
+}
+
+test "a label whose number may not have been read whole isn't understood" {
+  text = each(
+    "Article Twenty-Umpth",
+    "Article Twenty Umpteen",
+    "Article Hundred and Nineteen",
+    "Article Two Five",
+    "Article Twenty–One",
+    "Article Twenty  One",
+    "Article One Third",
+    "Article Million",
+    "Third States",
+  )
+  expect spelled_key("en", text) is :unread(_)
+}
+
+test "the usual word for an article may come before a spelled number" {
+  rules = Conventions { ..few_words("en"), references: Phrases.new() }
+  expect keys_of(["Rule One", "Rule Two"], rules) == [:known([:number(1)]), :known([:number(2)])]
 }
