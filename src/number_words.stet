@@ -1,5 +1,6 @@
 // The words that a language spells its numbers with.
 import ./conventions { Exponent, Invalid }
+import ./han
 import ./tokens { Phrases, Token }
 
 type Whole = Int where it >= 0
@@ -161,11 +162,18 @@ fn beginnings_of(phrases: [Text]) -> Set<Text> {
 }
 
 pub fn check(supplied: Supplied, multipliers: Map<Text, Exponent>) -> NumberWords {
-  listed = listed_words(supplied, multipliers)
+  var listed = listed_words(supplied, multipliers)
   var meanings = Map<List<Text>, Word>()
   for (phrase, word) in listed {
     edit meaning = meanings.get_or_insert(key_of(phrase), Word {})
     meaning = meaning.merged(word) else fail Invalid { message: "\"{phrase}\" has two values" }
+  }
+
+  // A language may give a Chinese numeral a value of its own.
+  for (numeral, word) in han.words() {
+    edit meaning = meanings.get_or_insert(key_of(numeral), Word {})
+    meaning = meaning.merged(word) else continue
+    listed.push((numeral, word))
   }
 
   var all = NumberWords {

@@ -4,10 +4,10 @@ import ./conventions { Conventions }
 import ./tokens { Found, Token }
 
 // The digits on each side of a decimal mark.
-type Digits { whole: Text, fraction: Text }
+pub data Digits { whole: Text, fraction: Text }
 
 // The value of these digits times ten to the power of `exponent`.
-fn Digits.value(self, exponent: conventions.Exponent) -> Text {
+pub fn Digits.value(self, exponent: conventions.Exponent) -> Text {
   padded = @fraction.pad_end(exponent, '0')
   whole = without_leading_zeros(@whole + padded[..exponent])
   fraction = padded[exponent..]

@@ -2,6 +2,7 @@
 // digits would be.
 import unicode
 import ./conventions { Conventions, Division }
+import ./labels
 import ./mentions { Figure, Placed }
 import ./number_words { NumberWords }
 import ./numbers
@@ -85,7 +86,7 @@ fn Source.token_for(self, at: Size, number: Found<Number>) -> Found<Token> {
   is_vague = kind == :multiplier and not @follows_fraction(at)
   numeral = Numeral {
     standing: if is_vague or at + size <= @doubts[at].end { :doubtful } else { :sure },
-    is_ordinal: kind == :ordinal,
+    is_ordinal: kind == :ordinal or (at > 0 and labels.is_ordinal_prefix(@all[at - 1])),
   }
 
   Found { value: token_for(@all[at..at + size], value, numeral), size }

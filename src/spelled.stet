@@ -1,4 +1,5 @@
 // Reads a number that's written in words. Its value is the text that its digits would have.
+import ./han
 import ./number_words { NumberWords, Word }
 import ./tokens { Found, Token }
 
@@ -17,6 +18,7 @@ fn gap_size(tokens: [Token]) -> Size? {
 // Reads what leads to a number's next word, and says whether that has a joiner.
 fn read_link(tokens: [Token], words: NumberWords) -> Found<Bool>? {
   start = try gap_size(tokens)
+  if han.is_zero(tokens[start]) { return Found { value: true, size: start + 1 } }
   joiner = words.joiners.find(tokens[start..]) else return Found { value: false, size: start }
 
   // This hyphen waits for a later word, as in "ten- and five-year terms".
@@ -155,10 +157,11 @@ fn read_fraction(tokens: [Token], times: Found<Number>, words: NumberWords) -> F
 
 // Reads the longest number that `tokens` begin with.
 pub fn read(tokens: [Token], words: NumberWords) -> Found<Number>? {
-  whole = read_whole(tokens, words, with_fractions: true) else {
+  whole = han.read_digits(tokens) else read_whole(tokens, words, with_fractions: true) else {
     one = Found { value: Number { value: "1", kind: :cardinal }, size: 0 }
     return read_fraction(tokens, one, words)
   }
 
-  if whole.value.kind == :cardinal { read_fraction(tokens, whole, words) else whole } else { whole }
+  fraction = if whole.value.kind == :cardinal { read_fraction(tokens, whole, words) } else { none }
+  fraction else han.read_rest(whole, tokens, words) else whole
 }
