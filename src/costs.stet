@@ -2,9 +2,10 @@
 // figures. A cost is roughly a negative log likelihood, so costs add up.
 import unicode
 import ./conventions { Conventions }
-import ./figures
 import ./labels { Place }
+import ./mentions { Placed }
 import ./records { Paragraph }
+import ./wording { Wording }
 
 pub const omission = 4.0
 
@@ -32,8 +33,15 @@ const unshared_figure = 0.5
 const most_for_figures = 1.5
 const most_for_lengths = 6.0
 
-// What the aligner knows of a paragraph. `gaps` are the labels that are skipped next to it.
-pub type Profile { length: F64, values: Set<Text>, places: List<Place>, gaps: List<Place> }
+// What the aligner knows of a paragraph. `gaps` are the labels that are skipped next to it. If its
+// language has number words, `spelled_values` are its figures once those are read too.
+pub type Profile {
+  length: F64,
+  values: Set<Text>,
+  spelled_values: Set<Text>?,
+  places: List<Place>,
+  gaps: List<Place>,
+}
 
 // Whether the labels first differ in one list, where this paragraph's is the earlier.
 pub fn Profile.comes_before(self, other: Profile) -> Bool {
@@ -72,13 +80,21 @@ fn skipped_before(place: Place, seen: Set<(labels.Style, Int)>) -> Place? {
   Place { style: place.style, readings: [place.readings[0] - 1] }
 }
 
+fn values_of(found: [Placed]) -> Set<Text> {
+  Set.of(
+    found.filter(each => each.mention.role != :doubtful).map(each => each.mention.figure.value)
+  )
+}
+
 // Describes an article's paragraphs. `scale` makes their lengths comparable with other languages'.
 pub fn profiles(paragraphs: [Paragraph], rules: Conventions, scale: F64) -> List<Profile> {
   var all = List<Profile>(), seen = Set<(labels.Style, Int)>()
   for paragraph in paragraphs {
+    text = Wording([paragraph.wording], rules)
     var profile = Profile {
       length: F64(length(paragraph.wording)) * scale,
-      values: Set.of(figures.find(paragraph.wording, rules).map(mention => mention.figure.value)),
+      values: values_of(text.found),
+      spelled_values: text.found_with_numerals().map(found => values_of(found)),
       places: labels.paragraph_places(paragraph.label, rules),
       gaps: [],
     }
@@ -106,13 +122,29 @@ pub fn of_lengths(ours: F64, theirs: F64) -> F64 {
   min(3.0 * (1.0 + (ours - theirs).powi(2) / (5.0 * variance)).ln(), most_for_lengths)
 }
 
+// Spelled numbers only count if both languages have number words.
+fn Profile.values_against(self, other: Profile) -> read Set<Text> {
+  if other.spelled_values is not none and @spelled_values is some(values) {
+    values
+  } else {
+    @values
+  }
+}
+
 fn count_shared(ours: [Profile], theirs: [Profile]) -> Int {
-  ours.sum(our => our.values.count(value => theirs.any(their => their.values.has(value))))
+  ours.sum(our => {
+    our.values_against(theirs[0])
+      .count(value => theirs.any(their => their.values_against(our).has(value)))
+  })
+}
+
+fn count_values(ours: [Profile], theirs: [Profile]) -> Int {
+  ours.sum(our => our.values_against(theirs[0]).size)
 }
 
 fn of_figures(ours: [Profile], theirs: [Profile]) -> F64 {
   shared = min(count_shared(ours, theirs), count_shared(theirs, ours))
-  unshared = ours.sum(our => our.values.size) + theirs.sum(their => their.values.size) - 2 * shared
+  unshared = count_values(ours, theirs) + count_values(theirs, ours) - 2 * shared
   shared_figure * F64(shared) + min(unshared_figure * F64(unshared), most_for_figures)
 }
 

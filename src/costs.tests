@@ -1,4 +1,4 @@
-import ./helpers { language }
+import ./helpers { few_words, language }
 
 // The paragraphs of one article, from lines of "label|wording".
 fn article(lines: Str) -> List<Profile> {
@@ -27,4 +27,19 @@ test "a split is cheaper than an omission only if its labels show it" {
 
 test "a skipped number isn't paired with its neighbor" {
   expect of_pairing(article("1|a\n2|a")[1..], article("1|a\n3|a")[1..]) > 2.0 * omission
+}
+
+fn cost_between(english: Str, code: Str, other: Str) -> F64 {
+  (ours, theirs) = (
+    Paragraph { label: "1", wording: english.pad_end(40, '.'), line: 1 },
+    Paragraph { label: "1", wording: other.pad_end(40, '.'), line: 1 },
+  )
+  of_pairing(profiles([ours], few_words("en"), 1.0), profiles([theirs], few_words(code), 1.0))
+}
+
+test "a spelled number counts as its digits do, if both languages have number words" {
+  expect cost_between("twelve", "fr", each("douze", "12")) == cost_between("12", "fr", "12")
+  expect cost_between("twelve", "fr", "treize") == cost_between("12", "fr", "13")
+  expect cost_between("twelve", "es", "12") == cost_between("dozens", "es", "12")
+  expect cost_between("one", "fr", "1") == cost_between("any", "fr", "1")
 }

@@ -192,10 +192,6 @@ fn mention_numeral(value: Str, numeral: Numeral, written: Str) -> Mention {
   mention
 }
 
-pub fn find(wording: Str, rules: Conventions) -> List<Mention> {
-  plainly(find_in(wording, tokens.split(wording), rules))
-}
-
 pub fn plainly(found: [Placed]) -> List<Mention> { found.map(placed => placed.mention) }
 
 // Dates that are joined share their months and years, and what's set off like an amount is one.

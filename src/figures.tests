@@ -1,4 +1,4 @@
-import ./helpers { language }
+import ./helpers { find, language }
 
 fn found_by(rules: Conventions, wording: Str) -> Text {
   find(wording, rules).map(mention => mention.figure.describe()).sorted().join(", ")

@@ -1,6 +1,8 @@
 import ./alignment { Version }
 import ./conventions { Conventions }
+import ./figures
 import ./findings
+import ./mentions { Mention }
 import ./records
 import ./report
 import ./wording { Wording }
@@ -15,6 +17,10 @@ pub fn language(code: Str) -> Conventions {
 pub const few_words_file: [u8] = embed "../test/few_words.json"
 
 pub fn few_words(code: Str) -> Conventions { conventions.parse(few_words_file)[code] }
+
+pub fn find(text: Str, rules: Conventions) -> List<Mention> {
+  figures.plainly(Wording([text], rules).found)
+}
 
 // A version from records that have bars for tabs.
 pub fn version(code: Str, file: Str) -> Version {

@@ -1,9 +1,8 @@
-import ./figures
-import ./helpers { language }
+import ./helpers { find, language }
 
 // The other ways to read each figure in some English wording.
 fn doubts(wording: Str) -> Text {
-  readings = figures.find(wording, language("en")).flat_map(mention => mention.alternatives)
+  readings = find(wording, language("en")).flat_map(mention => mention.alternatives)
   readings.map(reading => reading.map(figure => figure.describe()).join(" + ")).join(", ")
 }
 

@@ -42,6 +42,11 @@ fn Wording.with_words(self, take words: List<Token>) -> Wording {
   Wording { text: @text, rules: @rules, words, found }
 }
 
+// The figures with spelled numbers among them, if the language has number words.
+pub fn Wording.found_with_numerals(self) -> List<Placed>? {
+  @find_in((try numerals.gather(@words, @found, @rules)).words)
+}
+
 // Both wordings with their spelled numbers as figures, if both languages have number words.
 pub fn with_numerals(ours: Wording, theirs: Wording) -> (Wording, Wording)? {
   if theirs.rules.number_words is none { return none }
