@@ -31,6 +31,10 @@ pub fn words() -> List<(Text, Word)> {
   all
 }
 
+pub fn is_compound(phrase: [Text]) -> Bool {
+  phrase.size > 1 and phrase.all(word => words().any(each => each.0 == word))
+}
+
 // It stands for the places that a number skips, as in 一百零五.
 pub fn is_zero(token: Token) -> Bool { token.is_one_of(["零", "〇", "○"]) }
 

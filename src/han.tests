@@ -24,7 +24,8 @@ fn numeral(number: Int) -> Text {
 }
 
 test "every numeral below 10,000 has its value, alone and in tens of thousands" {
-  known = few_words("zh").number_words else panic("Chinese has the object")
+  compounds = conventions.parse(few_words_file.replace(`"万": 4`, `"百万": 6, "千万": 7`))["zh"]
+  known = each(few_words("zh"), compounds).number_words else panic("Chinese has the object")
   for number in 1..10_000 {
     for (ending, value) in [
       ("", number),

@@ -125,6 +125,8 @@ fn Word.merged(self, other: Word) -> Word? {
 fn listed_words(supplied: Supplied, multipliers: Map<Text, Exponent>) -> List<(Text, Word)> {
   var all = List<(Text, Word)>()
   for phrase, exponent in multipliers {
+    // The 百万 of 二千五百万 has to be read as two words.
+    if han.is_compound(key_of(phrase)) { continue }
     all.push((phrase, Word { whole: power_of_ten(exponent), is_multiplier: true }))
   }
 
