@@ -1,4 +1,4 @@
-import ./conventions { Conventions }
+import ./conventions { Conventions, Division }
 import ./helpers { agree, agrees_in_words, few_words, left_in_words }
 
 test "a spelled number after a division's name, or an ordinal before one, may cite it" {
@@ -74,4 +74,16 @@ test "what's a reference without number words stays one, and has all of its numb
   expect agree("article 21", english, "article vingt et un", french)
   expect not agree(each("article 20", "21 days"), english, "article vingt et un", french)
   expect agree("article 10, article 17", english, "ARTICLE DIX, Article Dix-sept", french)
+}
+
+test "the end of a reference's number isn't taken for all of it" {
+  ordinals = conventions.phrases([("vingt et un", u32(21))])
+  english = few_words("en")
+  expect agree("article 21", english, "article vingt et un", Conventions {
+    ..few_words("fr"),
+    ordinals,
+  })
+
+  references = conventions.phrases([("附件", Division.article)])
+  expect agree("article 23", english, "附件二十三", Conventions { ..few_words("zh"), references })
 }

@@ -108,6 +108,14 @@ fn Source.read_spelled(self, at: Size) -> Found<Token>? {
   token
 }
 
+// Counts the tokens at `at` that stay as they are. A number that another figure has is passed over
+// whole, so that the 十三 of 附件二十三 isn't read by itself.
+fn Source.size_passed_over(self, at: Size) -> Size {
+  placed = @figure_at(at) else return 1
+  number = spelled.read(@all[at..], @words) else return 1
+  @all[at..at + number.size].count(token => token.start < @written[placed.end - 1].end)
+}
+
 pub type ChoiceKind = two_numbers | ordinal
 
 // Another way to read a spelled number's words. It begins and ends with a number.
@@ -241,7 +249,7 @@ pub fn gather(written: [Token], found: [Placed], rules: Conventions) -> Gathered
   doubts = doubts_in(all, words)
   source = Source { all, doubts, written, found, rules, words }
   var gathered = Gathered { words: [], choices: Map() }, at: Size = 0
-  while source.all.get(at) is some(token) {
+  while at < source.all.size {
     if source.read_repeat(at) is some(repeat) {
       gathered.words.extend(repeat.value)
       at += repeat.size
@@ -251,8 +259,9 @@ pub fn gather(written: [Token], found: [Placed], rules: Conventions) -> Gathered
       gathered.words.push(number.value)
       at += number.size
     } else {
-      gathered.words.push(token)
-      at += 1
+      size = source.size_passed_over(at)
+      gathered.words.extend(source.all[at..at + size])
+      at += size
     }
   }
 
