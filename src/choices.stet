@@ -48,8 +48,28 @@ fn ordinals_in(side: Wording) -> Set<Text> {
   )
 }
 
+// The words that they have as a month with no day or year, where we have no such month.
+fn spare_months(ours: Wording, theirs: Wording) -> List<Token> {
+  months = theirs.found.filter(their => their.mention.role == :month)
+  if months.is_empty() { return [] }
+  counts = mentions.surplus(figures.plainly(ours.found), figures.plainly(theirs.found))
+  months.filter(month => counts[month.mention.figure] < 0).map(month => theirs.words[month.start])
+}
+
 // What's still to be paired off between two wordings, as one's choices are made.
-type Tally { all: Map<Text, Int>, sure: Map<Text, Int>, their_ordinals: Set<Text> }
+type Tally {
+  all: Map<Text, Int>,
+  sure: Map<Text, Int>,
+  their_ordinals: Set<Text>,
+  their_months: List<Token>,
+}
+
+// One language's "Sept" is a month, and another's is a number, but "Sept-Îles" agrees with itself.
+fn Tally.find_namesake(self, word: Token) -> Size? {
+  @their_months.find_where(
+    month => month.text == word.text and month.is_capitalized == word.is_capitalized
+  )
+}
 
 fn is_wanted(counts: Map<Text, Int>, number: Token) -> Bool { (counts.get(number.text) else 0) < 0 }
 
@@ -58,11 +78,16 @@ fn Tally.favors(self, choice: Choice) -> Bool {
   match choice.kind {
     :two_numbers => is_wanted(@sure, choice.words[0]) and is_wanted(@sure, last)
     :ordinal => is_wanted(@all, last) and @their_ordinals.has(last.text)
+    :name => @find_namesake(last) is not none
   }
 }
 
 fn Tally.count(edit self, word: Token, step: Int) {
-  numeral = word.numeral else return
+  numeral = word.numeral else {
+    if @find_namesake(word) is some(at) { _ = @their_months.swap_remove(at) }
+    return
+  }
+
   @all.get_or_insert(word.text, 0) += step
   if numeral.standing != :doubtful { @sure.get_or_insert(word.text, 0) += step }
 }
@@ -76,6 +101,7 @@ pub fn reread(ours: Wording, choices: Map<Size, List<Choice>>, theirs: Wording) 
     all: surplus(ours, theirs, with_doubtful: true),
     sure: surplus(ours, theirs, with_doubtful: false),
     their_ordinals: ordinals_in(theirs),
+    their_months: spare_months(ours, theirs),
   }
 
   for at, word in ours.words {

@@ -1,4 +1,5 @@
-import ./helpers { agree, agrees_in_words, few_words, left_in_words }
+import ./conventions
+import ./helpers { agree, agrees_in_words, few_words, few_words_file, left_in_words }
 
 test "a joiner may separate two numbers that the other version has" {
   (english, french) = each(
@@ -39,4 +40,11 @@ test "it stays a fraction against any other number" {
   english = each("five members", "5 members", "5%", "a fourth member", "a member")
   expect left_in_words(english, "un cinquième").ends_with(` / "un cinquième" [1/5]`)
   expect left_in_words("two fifth", "le cinquième") == `"two" [2] / `
+}
+
+test "a lone month still agrees with the very same word, if that's a number there" {
+  english = conventions.parse(few_words_file.replace(`"September"`, `"September", "Sept"`))["en"]
+  expect agree("at Sept-Îles", english, "à Sept-Îles", few_words("fr"))
+  french = each("Sept-Îles, Sept navires", "Sept navires en septembre", "sept navires")
+  expect not agree("Sept", english, french, few_words("fr"))
 }

@@ -116,9 +116,9 @@ fn Source.size_passed_over(self, at: Size) -> Size {
   @all[at..at + number.size].count(token => token.start < @written[placed.end - 1].end)
 }
 
-pub type ChoiceKind = two_numbers | ordinal
+pub type ChoiceKind = two_numbers | ordinal | name
 
-// Another way to read a spelled number's words. It begins and ends with a number.
+// Another way to read a spelled number's words. As a `name`, it's just the word that was written.
 pub data Choice { kind: ChoiceKind, words: List<Token> }
 
 // Reads all of these tokens as one of the numbers that a joiner separates. It's never doubtful, or
@@ -158,6 +158,7 @@ fn Source.as_ordinal(self, start: Size, end: Size) -> Choice? {
 
 fn Source.choices(self, start: Size, number: Found<Token>) -> List<Choice> {
   words = @all[start..start + number.size]
+  if words is [word] and word.kind == :word { return [Choice { kind: :name, words }] }
   ordinal = if number.value.text.has('/') { @as_ordinal(start, start + number.size) } else { none }
   (List.filled_by(words.size, at => cut_at(words, at, @words)) + [ordinal]).filter_map(each => each)
 }
