@@ -42,15 +42,21 @@ fn piece_of(word: Token, start: Size, end: Size) -> Token {
   Token { ..word, text: word.text[start..end], gap: if start == 0 { word.gap } else { :joined } }
 }
 
-// Where each number word or joiner ends that begins at `start` in a word. A joiner can't be last.
+// Where each number word or joiner ends that begins at `start` in a word. A joiner can't be last,
+// and the last piece may begin a phrase, as in "واثني عشر".
 fn NumberWords.piece_ends(self, word: Token, start: Size) -> List<Size> {
   var ends = List<Size>(), end = start
   for char in word.text[start..].chars {
     end += char.utf8_size()
     if not @beginnings.has(word.text[start..end]) { break }
     piece = [piece_of(word, start, end)]
-    is_joiner = end < word.text.size and @joiners.find(piece) is not none
-    if is_joiner or @words.find(piece) is not none { ends.push(end) }
+    fits = if end < word.text.size {
+      @joiners.find(piece) is not none
+    } else {
+      @words.has_first(piece[0])
+    }
+
+    if fits or @words.find(piece) is not none { ends.push(end) }
   }
 
   ends
@@ -152,7 +158,7 @@ fn listed_words(supplied: Supplied, multipliers: Map<Text, Exponent>) -> List<(T
 fn beginnings_of(phrases: [Text]) -> Set<Text> {
   var all = Set<Text>()
   for phrase in phrases {
-    [word] = key_of(phrase) else continue
+    [word, ..] = key_of(phrase) else continue
     var beginning = ""
     for char in word.chars {
       beginning.push_char(char)

@@ -126,3 +126,9 @@ test "other digits that a slash divides are no fraction" {
 }
 
 expect not agrees_in_words(each("half a million", "half million"), "la moitié")
+
+test "a compound may end with the start of a listed phrase" {
+  german =
+    conventions.parse(few_words_file.replace(`"zehn": 10`, `"zehn": 10, "zwo zehn": 12`))["de"]
+  expect agree("112", few_words("en"), "hundert undzwo zehn", german)
+}

@@ -131,6 +131,8 @@ pub fn Phrases.add_words<T: Equal + Copy>(
   @by_first.get_or_insert(first.text, []).push((words, meaning))
 }
 
+pub fn Phrases.has_first(self, token: Token) -> Bool { @by_first.has(token.text) }
+
 pub fn Phrases.has_meaning<T: Equal>(self, meaning: T) -> Bool {
   @by_first.any((_, phrases) => phrases.any(phrase => phrase.1 == meaning))
 }
