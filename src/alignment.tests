@@ -84,9 +84,11 @@ test "articles that have no number are paired by their headings, and never by a 
 test "labels that only look alike aren't paired" {
   expect paired("Article One;Article Two;Article Three", "fr", "Article un;Article trois")
     == "1=1 2=- 3=2"
-  expect paired("Article Forty;Article Fifty", "fr", "Article cinquante") == "1=- 2=- -=1"
+  expect paired("Article Forty;Article Fifty", "fr", "Article cinquante") == "1=- 2=1"
+  expect paired("Article Forty;Article Umpty", "fr", "Article tantième") == "1=- 2=- -=1"
   expect paired("2;12", "ar", "المادة الثانية عشرة") == "1=- 2=1"
-  expect paired("2;22", "ar", "المادة الثانية والعشرون") == "1=- 2=- -=1"
+  expect paired("2;22", "ar", "المادة الثانية والعشرون") == "1=- 2=1"
+  expect paired("2;102", "ar", "المادة الثانية بعد المائة") == "1=- 2=- -=1"
   expect paired(each("Part II", "Schedule II"), "fr", "Article 2") == "1=- -=1"
   expect paired("5.1", "fr", "5 bis") == "1=- -=1"
 }

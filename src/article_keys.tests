@@ -1,7 +1,7 @@
 import json
 import unicode
 import ./tokens { Phrases }
-import ./helpers { example_conventions, few_words, language }
+import ./helpers { example_conventions, few_words, language, without_number_words }
 
 fn key(code: Str, text: Str) -> ArticleKey { keys_of([text], language(code))[0] }
 
@@ -62,7 +62,7 @@ test "a word that may be a part of the number leaves the label unread" {
     ("zh", "第一二条"),
     ("zh", "第一千条"),
   )
-  expect key(code, text) is :unread(_)
+  expect keys_of([text], without_number_words(code))[0] is :unread(_)
 }
 
 test "an unread label matches only the same words" {
@@ -168,7 +168,9 @@ test "a division that has a number, or is the whole title, tells labels apart" {
 
 test "a level whose number is unknown isn't taken for a title" {
   text = each("Annex I. Article Forty", "Annex I, Chapter Forty", "Article 1, Annex Forty")
-  expect key("en", text) is :unread(_)
+  expect keys_of([text], without_number_words("en"))[0] is :unread(_)
+  expect key("en", text.replace("Forty", "Umpteen")) is :unread(_)
+  expect key("en", text) == key("en", text.replace("Forty", "40"))
 }
 
 test "the Parties aren't a part of the treaty" {

@@ -13,6 +13,11 @@ pub fn language(code: Str) -> Conventions {
   conventions.parse(example_conventions).get(code) else panic("the example has no such language")
 }
 
+// The example's conventions for a language, as they'd be with no number words.
+pub fn without_number_words(code: Str) -> Conventions {
+  Conventions { ..language(code), number_words: none }
+}
+
 // Conventions that have just a few number words, and none in Spanish.
 pub const few_words_file: [u8] = embed "../test/few_words.json"
 

@@ -41,9 +41,9 @@ test "each kind of disagreement has an entry" {
 }
 
 test "an article that's unpaired because its label wasn't understood says so" {
-  expect report_on([version("en", "Article Forty||Yes"), version("fr", "Article 40||Oui")]) == """
+  expect report_on([version("en", "Article Umpteen||Yes"), version("fr", "Article 40||Oui")]) == """
     row 1: missing from fr (no such article)
-      en Article Forty (line 1): "Yes"
+      en Article Umpteen (line 1): "Yes"
       This article's label wasn't understood. Check it, or add its words to the conventions.
     row 2: missing from en (no such article)
       fr Article 40 (line 1): "Oui"
