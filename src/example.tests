@@ -217,6 +217,30 @@ test "each cardinal up to 999 is read" {
   expect_all("ar", 999, arabic)
 }
 
+// Doubtful words stand by, in case one could make up for what's missing.
+fn expect_whole(code: Str, spell: fn(Int) -> Text) {
+  (english_rules, rules) = (language("en"), language(code))
+  for number in 11..1000 {
+    text = spell(number)
+    parts = Set.of([number % 10, number % 100, number / 10 * 10, number / 100 * 100, number / 100])
+    for part in parts {
+      if part == 0 { continue }
+      other = "{english(part)}; one; both; third"
+      expect (text, other, helpers.agree(other, english_rules, text, rules))
+        == (text, other, part == number)
+    }
+  }
+}
+
+test "no spelled number agrees with just a part of itself" {
+  match each("fr", "es", "de", "ar") {
+    "fr" => expect_whole("fr", french)
+    "es" => expect_whole("es", spanish)
+    "de" => expect_whole("de", german)
+    else => expect_whole("ar", arabic)
+  }
+}
+
 fn expect_ordinals(code: Str, article: Str, spell: fn(Int) -> Text) {
   expect_all(code, 100, spell)
   labels = List.filled_by(100, at => "{article} {spell(at + 1)}")

@@ -132,3 +132,44 @@ test "a compound may end with the start of a listed phrase" {
     conventions.parse(few_words_file.replace(`"zehn": 10`, `"zehn": 10, "zwo zehn": 12`))["de"]
   expect agree("112", few_words("en"), "hundert undzwo zehn", german)
 }
+
+// What may surround a number. None of these is a sure number in words.
+table Piece | text: Str {
+  one       | "one ship "
+  first     | "first "
+  article   | "article "
+  month     | "May "
+  list      | "and "
+  range     | "to "
+  comma     | ", "
+  open      | "("
+  close     | ") "
+  dash      | "-"
+  noun      | "ships "
+  day       | "12 "
+  year      | "1995 "
+}
+
+type Pieces = List<Piece> where it.size <= 10
+
+fn joined(pieces: [Piece]) -> Text { pieces.map(piece => piece.text).join("") }
+
+test "no doubtful word hides digits, whatever surrounds it" (ours: Pieces, theirs: Pieces) {
+  rules = few_words("en")
+  expect not agree("{joined(ours)}; 1 ship", rules, joined(theirs), rules)
+  expect not agree("{joined(ours)}; 1 ship", rules, "{joined(ours)}; one ship", rules)
+}
+
+const vocabulary = """
+  one two twenty hundred thousand million first third fifth thirds half and to , - ( ) / May article
+  paragraph bis 1 2 20 100 1995 ½ 一 十 百 零 分之 点 第 twentyone andone
+  """
+
+test "any run of number words agrees with itself, and not with one more number" (
+  choices: List<u8>,
+) {
+  (rules, all) = (few_words("en"), vocabulary.words().list())
+  text = choices.map(each => all[each % all.size] + if each < 200 { " " } else { "" }).join("")
+  expect agree(text, rules, text, rules)
+  expect not agree(text, rules, "{text}; {each("two", "2")} ships; ninety", rules)
+}
