@@ -251,7 +251,11 @@ pub fn gather(written: [Token], found: [Placed], rules: Conventions) -> Gathered
   source = Source { all, doubts, written, found, rules, words }
   var gathered = Gathered { words: [], choices: Map() }, at: Size = 0
   while at < source.all.size {
-    if source.read_repeat(at) is some(repeat) {
+    if source.all[at].kind == :word and not words.words.has_first(source.all[at]) {
+      // Most words begin no number, and this saves trying each way to read one.
+      gathered.words.push(source.all[at])
+      at += 1
+    } else if source.read_repeat(at) is some(repeat) {
       gathered.words.extend(repeat.value)
       at += repeat.size
     } else if (source.read_spelled(at) else source.read_digit_fraction(at)) is some(number) {
