@@ -53,8 +53,17 @@ fn named_before(words: [Token], at: Size, rules: Conventions) -> Division? {
   if is_article_word { none } else { name.value }
 }
 
+// A doubtful word only goes on with a list as an ordinal after another word, as in "artículos
+// primero y segundo", and not in "article 5, one State".
+fn is_entry(side: Wording, at: Size) -> Bool {
+  if at == 0 or not is_joined(side, at) { return false }
+  word = side.words[side.found[at].start]
+  not numerals.is_doubtful(word)
+    or (word.numeral?.is_ordinal == true and side.words[side.found[at - 1].end - 1].kind == :word)
+}
+
 // For each of a wording's figures, the division that it may cite as the number after a name, or as
-// a later entry of such a list. A doubtful word is no such entry, as in "article 5, one State".
+// a later entry of such a list.
 fn after_names(side: Wording) -> List<Division?> {
   var divisions = List<Division?>()
   for at, placed in side.found {
@@ -63,8 +72,7 @@ fn after_names(side: Wording) -> List<Division?> {
     } else if not is_spelled(side, at) {
       divisions.push(none)
     } else {
-      is_entry = at > 0 and placed.mention.role != :doubtful and is_joined(side, at)
-      listed = if is_entry { divisions[at - 1] } else { none }
+      listed = if is_entry(side, at) { divisions[at - 1] } else { none }
       divisions.push(named_before(side.words, placed.start, side.rules) else listed)
     }
   }

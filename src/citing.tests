@@ -46,6 +46,7 @@ test "such a reference goes on as one in digits does" {
     ("article five (2)(a)", "article 5, paragraphe 2, alinéa a)"),
     ("article five to seven", "article 5, 6 et 7"),
     ("article five, six and seven", "article V à VII"),
+    ("article first and second", "article I et II"),
     ("the first and the second paragraph", "paragraphe 1 et 2"),
     ("the first to third paragraph", "paragraphe 1 à 3"),
     ("article 5, second paragraph", "article 5, paragraphe 2"),
@@ -60,6 +61,8 @@ test "such a reference goes on as one in digits does" {
 test "a doubtful word doesn't hide an amount that follows a reference" {
   english = each("article 5, one State may", "article 5 and the first article")
   expect not agrees_in_words(english, "article 5, 1 État peut")
+
+  expect not agrees_in_words("article 5 and third States", "article 5 et 3 États")
 
   rules = Conventions { ..few_words("fr"), headings: conventions.phrases([("partie", "parties")]) }
   expect not agree("la Partie un mois avant", rules, "la Partie 1 mois avant", rules)
