@@ -132,6 +132,12 @@ fn read_part(part: [Token], words: NumberWords) -> Token? {
 
 // A number's tokens as two numbers, if there's a joiner at `at` that has a space before it.
 fn cut_at(number: [Token], at: Size, words: NumberWords) -> Choice? {
+  // Neither number can then be left out as doubtful, or be made up for by a doubtful word.
+  claim if result is some(choice) {
+    choice.words.first()?.numeral?.standing == :like_digits
+      and choice.words.last()?.numeral?.standing == :like_digits
+  }
+
   if number[at].gap != :space { return none }
   end = at + (try words.joiners.find(number[at..])).size
   (first, last) = (try read_part(number[..at], words), try read_part(number[end..], words))

@@ -1,6 +1,6 @@
 // Leaves out a figure that may be just a word, if the other version has nothing for it to match.
 import ./conventions { Conventions }
-import ./mentions { Figure, Mention }
+import ./mentions { Figure, Mention, Role }
 import ./tokens { Token }
 
 // How many of each figure we have that they haven't. Their (i) may be our ninth item.
@@ -36,6 +36,34 @@ pub fn without_letters(ours: [Mention], theirs: [Mention]) -> List<Mention> {
 
 fn is_in_words(mention: Mention) -> Bool { mention.role is :spelled | :doubtful }
 
+spec fn count_of(all: [Mention], role: Role, figure: Figure) -> Int {
+  all.count(each => each.role == role and each.figure == figure)
+}
+
+fn doubtful_counts(all: [Mention]) -> Map<Figure, Int> {
+  claim every figure: Figure {
+    (result.get(figure) else 0) == count_of(all, :doubtful, figure)
+  }
+
+  var counts = Map<Figure, Int>()
+  for done, each in all {
+    invariant every figure: Figure {
+      (counts.get(figure) else 0) == count_of(all[..done], :doubtful, figure)
+    }
+
+    if each.role == :doubtful { counts.increment(each.figure) }
+  }
+
+  counts
+}
+
+proof fn dropping_doubtful_keeps_digits(all: [Mention]) {
+  claim all.filter(each => each.role != :doubtful).filter(each => not is_in_words(each))
+    == all.filter(each => not is_in_words(each))
+
+  if all.size > 0 { dropping_doubtful_keeps_digits(all[..all.size - 1]) }
+}
+
 // Our mentions, less our doubtful numbers, and less each spelled number that one of their doubtful
 // ones makes up for.
 pub fn without_doubtful(ours: [Mention], theirs: [Mention]) -> List<Mention> {
@@ -45,12 +73,27 @@ pub fn without_doubtful(ours: [Mention], theirs: [Mention]) -> List<Mention> {
   // And all that's in digits is left to be compared.
   claim result.filter(each => not is_in_words(each)) == ours.filter(each => not is_in_words(each))
 
+  // Each of their doubtful numbers makes up for at most one of ours, which is the same number.
+  claim every figure: Figure {
+    count_of(result, :spelled, figure)
+      >= count_of(ours, :spelled, figure) - count_of(theirs, :doubtful, figure)
+  }
+
   sure = ours.filter(our => our.role != :doubtful)
+  proof dropping_doubtful_keeps_digits(ours)
   if sure.all(our => our.role != :spelled) { return sure }
   var spare = unmatched_counts(sure, theirs.filter(their => their.role != :doubtful))
-  var doubtful = mentions.surplus(theirs.filter(their => their.role == :doubtful), [])
+  var doubtful = doubtful_counts(theirs)
   var kept = List<Mention>()
-  for our in sure {
+  for done, our in sure {
+    invariant kept.filter(each => not is_in_words(each))
+      == sure[..done].filter(each => not is_in_words(each))
+    invariant every figure: Figure {
+      (doubtful.get(figure) else 0) >= 0
+        and count_of(kept, :spelled, figure) + count_of(theirs, :doubtful, figure)
+          == count_of(sure[..done], :spelled, figure) + (doubtful.get(figure) else 0)
+    }
+
     if our.role == :spelled and spare[our.figure] > 0 and (doubtful.get(our.figure) else 0) > 0 {
       spare[our.figure] -= 1
       doubtful[our.figure] -= 1

@@ -29,6 +29,13 @@ fn read_link(tokens: [Token], words: NumberWords) -> Found<Bool>? {
 
 // The sum of two numbers, if the second fills zeros of the first.
 fn filled(larger: Str, smaller: Str) -> Text? {
+  // Adding never loses a digit of either, other than the zeros that are filled.
+  claim if result is some(total) {
+    total.size == larger.size
+      and total.ends_with(smaller)
+      and every at, digit in larger.bytes { digit == '0' or total[at] == digit }
+  }
+
   kept = larger.size - smaller.size
   if kept <= 0 or smaller == "0" or larger.bytes[kept..].any(digit => digit != '0') { return none }
   larger[..kept] + smaller
