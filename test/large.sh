@@ -68,3 +68,25 @@ row 1: cross-references differ
   en 1, 1 (line 1): "articles 100000 to 100100" [article 100100]
   fr 1, 1 (line 1): no counterpart
 END
+
+# In one paragraph of 5,000 spelled periods, dates and references, just the wrong one is reported.
+write_spelled() {
+  awk -v right="$2" -v wrong="$3" 'BEGIN {
+    printf "1\t1\t"
+    for (n = 1; n <= 5000; n++) printf "%s; ", (n == 2500 ? wrong : right)
+  }' > "$1.tsv"
+}
+
+english='one of them, under Part II, from 1 to 3 June'
+french='selon la deuxième partie, du premier au trois juin'
+write_spelled en "$english, for twenty-one days" "$english, for twenty days"
+write_spelled fr "$french, vingt et un jours" "$french, vingt et un jours"
+code=0
+"$PROGRAM" -c "$(dirname "$0")/../example/conventions.json" -o table.tsv en.tsv fr.tsv \
+  > findings.txt || code=$?
+test $code = 1
+diff - findings.txt <<'END'
+row 1: figures differ
+  en 1, 1 (line 1): "twenty" [20]
+  fr 1, 1 (line 1): "vingt et un" [21]
+END
