@@ -24,7 +24,7 @@ None.
 - Articles are paired, in order, only if their labels have the same numbers and name the same divisions. "Article V", "5" and "第五条" match, and so do "5 bis" and "5a". "5 bis", "5.1" and "5(a)" are all different. One that's renumbered or out of order is reported as missing on both sides. Where a label comes up twice, order and length decide.
 - A label isn't understood if it has an unknown word outside its title. It then matches only a label with the very same words, and is never paired by its position. Otherwise it's reported as missing on both sides, and its figures aren't compared.
 - If the conventions have no word for "article", the word that most of a version's numbered labels begin with is taken for it. Rule 3 then relies on that word not meaning, say, "annex".
-- A title follows the number, after punctuation or with a capital, or in Chinese after a space. Its numbers count, unless they're spelled, and its other words don't. A division's name in it counts only if it has a number, or is the whole title, as in "Article 1 (Annex)". If only their titles tell two neighboring articles apart, neither label is understood.
+- A title follows the number, after punctuation or with a capital, or in Chinese after a space. Its numbers count, and its other words don't, not even those in `number_words`. A division's name in it counts only if it has a number, or is the whole title, as in "Article 1 (Annex)". If only their titles tell two neighboring articles apart, neither label is understood.
 - A division's name doesn't begin a title after a comma, and nor does "Article" in a label that has no article yet. The next word could be its number, as in "Annex I, Chapter Umpteen", so such a label isn't understood.
 - "Annex I" is the first, except in a label that comes after a lettered one such as "Annex A". In a cross-reference, only an item's (i), (v) or (x) may also be a letter.
 - A paragraph's label is its position, so (c), в), iii. and 3 are alike. A difference in labels isn't a finding.
@@ -51,10 +51,14 @@ None.
 - The last number of a list of references may be an amount in both versions if, in one of them, a comma sets it off and its clause goes on, as in "paragraph 2, 30 days after". After just "and" or "to" in both, it's a reference.
 - A small letter with no bracket is a cross-reference only after a word for "item", as in "Buchstabe a". So "paragraph a" agrees with "paragraphe b".
 - A word that's both a division's name and some other heading, as "Partie" is a part and a Party, may be followed by an amount or a list's letter, as in "aux Parties 30 jours avant". In a label it's the division only if it has a number.
-- Spelled numbers are figures only between two languages that both have `number_words`, in aligning as in comparing. An article label reads its own language's.
-- A spelled number is the same figure as its digits. A fraction is one figure, unreduced, so "two fourths" is reported against "half".
-- A joiner may separate two numbers only if the other version has both, and neither is doubtful there.
-- A doubtful number is never reported. It makes up, one for one, for that number spelled out in the other version.
-- A spelled number and its digits count once if either follows the other, alone in brackets.
-- A day or a year may be spelled, even by a doubtful word.
-- A spelled number after a division's name, or an ordinal before one, may be read as citing it, even if it's doubtful.
+- Spelled numbers are figures only between two languages that both have `number_words`, in aligning as in comparing. A doubtful one doesn't count in aligning.
+- Nothing is multiplied across a joiner, so "deux et cent" and "twenty and two hundred" are each two numbers. A joiner inside a word or between hyphens never separates, and one separates only if the other version has both numbers and neither is doubtful there.
+- A doubtful phrase that follows an amount ends at a joiner, so "cinq pour cent et dix pour cent" has no 110.
+- A multiplier by itself is doubtful, as in "des millions", unless it's listed as a cardinal or follows a fraction. So are 百, 千, 万 and 亿.
+- "One fifth" is the ordinal only if the other version has an ordinal or a cross-reference with that number. Digits need an ending or 第 for that, so it's reported against "5%" and "cinq".
+- Between two languages with number words, ½ is 1/2. A fraction isn't added to a whole number or multiplied, so "two and a half" is 2 and 1/2, and is reported against 2.5.
+- A repeat may have an ordinal's ending, as in "thirtieth (30th)", or a multiplier after it. In "article 5 (five)" and "May 30 (thirty)", the reference or the date stays as it is.
+- A doubtful word is a day of a range if it leads up to the date, or rises from it with no word to count. After a month, a doubtful cardinal that a word follows is no day, as in "en mai un État".
+- A spelled reference may go on as a list or a range, or have an insertion. One that the conventions' `ordinals` begin takes all of its number, so "المادة الثانية والعشرون" is article 22.
+- Three or more Chinese digits in a row are one number, and two are two. 点 is a decimal point. The forms for cheques, such as 壹, have to be listed.
+- In an article label, a number word after a mark begins a title, as in "Annex: Third States". A label such as "Article Twenty–One" or "Article Thirteen Definitions" isn't understood, since its number may go on.
