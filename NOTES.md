@@ -15,6 +15,8 @@ None.
 9. A range never hides a wrong end, whether of references or of dates.
 10. No part of a spelled number is ever dropped, so "vingt et un" never agrees with "twenty".
 11. A doubtful word never hides an amount that the other version has in digits.
+12. With `--queries`, every printed entry is, word for word, in the sheet of each language that it concerns, and in no other.
+13. When a run with `--queries` exits with 0 or 1, its table, its printed findings and its exit code are the same as without it.
 
 ## Other rules
 - No text is taken as authentic. Each version's figures are compared with those of the first version on the command line that has the paragraph, and a finding doesn't say which is right.
@@ -62,3 +64,6 @@ None.
 - A spelled reference may go on as a list or a range, or have an insertion. One that the conventions' `ordinals` begin takes all of its number, so "المادة الثانية والعشرون" is article 22.
 - Three or more Chinese digits in a row are one number, and two are two. 点 is a decimal point. The forms for cheques, such as 壹, have to be listed.
 - In an article label, a number word after a mark begins a title, as in "Annex: Third States". A label such as "Article Twenty–One" or "Article Thirteen Definitions" isn't understood, since its number may go on.
+- A sheet that would be one of the inputs, or the table, is bad input, so nothing is written. Rules 7 and 13 outrank the replacing of a file that's already there.
+- The table is written first, and then the sheets in the versions' order. A run stops at the first that fails, so after exit code 3 some may be from an earlier run. Each is whole.
+- A sheet can't be written if it's a symbolic link, if its language's name has a slash, or if it turns out to be a file that the run has just written, as on a disk that ignores case.
