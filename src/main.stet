@@ -98,7 +98,8 @@ fn main() -> u8 {
   claim if result < 2 {
     any alignment.align(versions) returned sections {
       any io.write_stdout(printed) returned _ {
-        printed == report.render(versions, sections) and (result == 0) == (printed.size == 0)
+        printed == report.joined(report.describe(versions, sections))
+          and (result == 0) == (printed.size == 0)
       }
     }
   }
@@ -116,7 +117,7 @@ fn main() -> u8 {
     return report_error(3, "the table wasn't written: {e.unquoted()}")
   }
 
-  findings = report.render(versions, sections)
+  findings = report.render(report.describe(versions, sections))
   io.write_stdout(findings) catch e {
     return report_error(3, "the findings weren't written: {e.unquoted()}")
   }

@@ -7,6 +7,12 @@ import ./records { Paragraph }
 import ./texts { append, listed, shows }
 import ./wording { Wording }
 
+// A line that begins with "row", and the indented lines under it. `concerns` has the position of
+// each version that the first line names, or that one of the others locates.
+pub data Entry { text: Text, concerns: List<Size> }
+
+pub spec fn joined(entries: [Entry]) -> [u8] { entries.flat_map(entry => entry.text.bytes) }
+
 table Topic  | heading: Str {
   numbers    | "figures differ"
   dates      | "dates differ"
@@ -103,25 +109,32 @@ pub spec fn quotes_all(text: [u8], found: [Finding?]) -> Bool {
   }
 }
 
-fn describe_mismatch(left: Unmatched, number: Int, base: Str, other: Str) -> Text {
-  claim every mention in left.ours + left.theirs { shows(result, quotation(mention)) }
+fn describe_mismatch(
+  left: Unmatched,
+  number: Int,
+  base: Str,
+  other: Str,
+  sides: [Size],
+) -> List<Entry> {
+  claim every mention in left.ours + left.theirs { shows(joined(result), quotation(mention)) }
 
   mentions = left.ours + left.theirs
-  var text = ""
+  var entries = List<Entry>()
   for done, topic in Topic.all {
     invariant every mention in left.ours + left.theirs {
-      if Topic.all[..done].has(topic_of(mention)) { shows(text, quotation(mention)) }
+      if Topic.all[..done].has(topic_of(mention)) { shows(joined(entries), quotation(mention)) }
     }
 
     if not mentions.any(mention => topic_of(mention) == topic) { continue }
-    append(edit text, "row {number}: {topic.heading}\n  {base}: ")
+    var text = "row {number}: {topic.heading}\n  {base}: "
     append(edit text, quotations(left.ours, topic))
     append(edit text, "\n  {other}: ")
     append(edit text, quotations(left.theirs, topic))
     append(edit text, "\n")
+    entries.push(Entry { text, concerns: sides })
   }
 
-  text
+  entries
 }
 
 fn name_of(version: Version, column: Column) -> Text {
@@ -169,6 +182,25 @@ fn omission_details(versions: [Version], section: Section, row: Size, base: Size
   if is_unpaired { quoted + advice } else { quoted }
 }
 
+// This concerns the versions that lack the row, and the one that's quoted.
+fn describe_omission(
+  versions: [Version],
+  section: Section,
+  row: Size,
+  review: Review,
+  number: Int,
+) -> Entry {
+  proved require versions.size == section.columns.size and review.findings.size == versions.size
+
+  var text = omission_line(versions, section, review, number), concerns = List<Size>()
+  append(edit text, omission_details(versions, section, row, review.base))
+  for at, finding in review.findings {
+    if finding == :omission or at == review.base { concerns.push(at) }
+  }
+
+  Entry { text, concerns }
+}
+
 pub spec fn is_split(section: Section, row: Int) -> Bool {
   0 <= row < section.row_count and any column in section.columns { column.cells[row].size > 1 }
 }
@@ -176,21 +208,26 @@ pub spec fn is_split(section: Section, row: Int) -> Bool {
 pub spec fn split_heading(number: Int) -> [u8] { "row " + signed_decimal(number) + ": split in " }
 
 // Only a reader can tell a split from a short paragraph that's missing, so each piece is quoted.
-fn describe_split(versions: [Version], section: Section, row: Size, number: Int) -> Text {
+fn describe_split(versions: [Version], section: Section, row: Size, number: Int) -> List<Entry> {
   proved require versions.size == section.columns.size and row < section.row_count
-  claim if is_split(section, row) { shows(result, split_heading(number)) } else { result == "" }
+  claim if is_split(section, row) {
+    shows(joined(result), split_heading(number))
+  } else {
+    result.size == 0
+  }
 
-  if section.columns.all(column => column.cells[row].size <= 1) { return "" }
-  var names = List<Text>(), pieces = "", text = ""
+  if section.columns.all(column => column.cells[row].size <= 1) { return [] }
+  var names = List<Text>(), concerns = List<Size>(), pieces = "", text = ""
   for at, column in section.columns {
     if column.cells[row].size <= 1 { continue }
     names.push(printable(versions[at].language))
+    concerns.push(at)
     for paragraph in column.cells[row] { pieces.add(opening(versions[at], column, paragraph)) }
   }
 
   append(edit text, "row {number}: split in ")
   append(edit text, "{listed(names)}\n{pieces}")
-  text
+  [Entry { text, concerns }]
 }
 
 fn describe_row(
@@ -199,36 +236,33 @@ fn describe_row(
   row: Size,
   review: Review,
   number: Int,
-) -> Text {
+) -> List<Entry> {
   proved require versions.size == section.columns.size and review.findings.size == versions.size
-  claim if every finding in review.findings { finding is none } { result == "" }
+  claim if every finding in review.findings { finding is none } { joined(result) == "" }
   claim every at, finding in review.findings {
     if finding == :omission {
-      shows(result, omission_heading(number))
-        and shows(result, name_of(versions[at], section.columns[at]))
+      shows(joined(result), omission_heading(number))
+        and shows(joined(result), name_of(versions[at], section.columns[at]))
     }
   }
 
-  claim quotes_all(result, review.findings)
+  claim quotes_all(joined(result), review.findings)
 
   base = row_location(versions[review.base], section.columns[review.base], row)
-  var text = ""
+  var entries = List<Entry>()
   for at, finding in review.findings {
-    invariant quotes_all(text, review.findings[..at])
+    invariant quotes_all(joined(entries), review.findings[..at])
 
     some(:mismatch(left)) = finding else continue
-    append(
-      edit text,
-      describe_mismatch(left, number, base, row_location(versions[at], section.columns[at], row)),
-    )
+    other = row_location(versions[at], section.columns[at], row)
+    entries.append(describe_mismatch(left, number, base, other, [review.base, at]))
   }
 
   if review.findings.has(:omission) {
-    append(edit text, omission_line(versions, section, review, number))
-    append(edit text, omission_details(versions, section, row, review.base))
+    entries.push(describe_omission(versions, section, row, review, number))
   }
 
-  text
+  entries
 }
 
 // Whether `text` says of each of a section's rows that some version lacks it, if one does.
@@ -246,29 +280,29 @@ pub spec fn reports_splits(text: [u8], section: Section, rows_before: Int) -> Bo
   }
 }
 
-fn describe_section(versions: [Version], section: Section, rows_before: Int) -> Text {
+fn describe_section(versions: [Version], section: Section, rows_before: Int) -> List<Entry> {
   proved require versions.size == section.columns.size
-  claim reports_omissions(result, section, rows_before)
-  claim reports_splits(result, section, rows_before)
+  claim reports_omissions(joined(result), section, rows_before)
+  claim reports_splits(joined(result), section, rows_before)
   claim every row in 0..section.row_count {
-    quotes_all(result, review_row(versions, section, row).findings)
+    quotes_all(joined(result), review_row(versions, section, row).findings)
   }
 
   claim if every row in 0..section.row_count {
     not is_split(section, row)
       and every finding in review_row(versions, section, row).findings { finding is none }
   } {
-    result == ""
+    joined(result) == ""
   }
 
-  var text = ""
+  var entries = List<Entry>()
   for row in 0..section.row_count {
     review = review_row(versions, section, row)
-    append(edit text, describe_row(versions, section, row, review, rows_before + row + 1))
-    append(edit text, describe_split(versions, section, row, rows_before + row + 1))
+    entries.append(describe_row(versions, section, row, review, rows_before + row + 1))
+    entries.append(describe_split(versions, section, row, rows_before + row + 1))
   }
 
-  text
+  entries
 }
 
 // Whether two versions of an article have different numbers of paragraphs.
@@ -287,19 +321,19 @@ proof fn silence_is_even(section: Section, rows_before: Int) {
 }
 
 // The list is empty if there are no findings.
-pub fn render(versions: [Version], sections: [Section]) -> Text {
+pub fn describe(versions: [Version], sections: [Section]) -> List<Entry> {
   proved require every section in sections { section.columns.size == versions.size }
 
   // However the rows were chosen, a paragraph can't go missing in silence.
-  claim if any section in sections { is_uneven(section) } { result != "" }
+  claim if any section in sections { is_uneven(section) } { joined(result) != "" }
   claim every at, section in sections {
-    reports_omissions(result, section, alignment.rows_before(sections, at))
-      and reports_splits(result, section, alignment.rows_before(sections, at))
+    reports_omissions(joined(result), section, alignment.rows_before(sections, at))
+      and reports_splits(joined(result), section, alignment.rows_before(sections, at))
   }
 
   claim every section in sections {
     every row in 0..section.row_count {
-      quotes_all(result, review_row(versions, section, row).findings)
+      quotes_all(joined(result), review_row(versions, section, row).findings)
     }
   }
 
@@ -309,24 +343,39 @@ pub fn render(versions: [Version], sections: [Section]) -> Text {
         and every finding in review_row(versions, section, row).findings { finding is none }
     }
   } {
-    result == ""
+    joined(result) == ""
   }
 
-  var text = "", rows_before = 0
+  var entries = List<Entry>(), rows_before = 0
   for done, section in sections {
     invariant rows_before == alignment.rows_before(sections, done)
 
-    append(edit text, describe_section(versions, section, rows_before))
+    entries.append(describe_section(versions, section, rows_before))
     rows_before += section.row_count
   }
 
   prove every at, section in sections {
-    if text == "" { not is_uneven(section) }
+    if joined(entries) == "" { not is_uneven(section) }
   } by {
-    if text == "" {
+    if joined(entries) == "" {
       silence_is_even(section, alignment.rows_before(sections, at))
     }
   }
 
+  entries
+}
+
+pub fn render(entries: [Entry]) -> Text {
+  claim result == joined(entries)
+
+  var text = ""
+  for entry in entries { text.add(entry.text) }
   text
+}
+
+// What's sent to the translators of the version at this position.
+pub fn sheet(entries: [Entry], version: Size) -> Text {
+  claim result == joined(entries.filter(entry => entry.concerns.has(version)))
+
+  render(entries.filter(entry => entry.concerns.has(version)))
 }

@@ -1,6 +1,6 @@
 import ./helpers { version }
 
-fn report_on(versions: [Version]) -> Text { render(versions, alignment.align(versions)) }
+fn report_on(versions: [Version]) -> Text { render(describe(versions, alignment.align(versions))) }
 
 fn headings_of(versions: [Version]) -> List<Text> {
   report_on(versions).lines().filter(line => line.starts_with("row ")).map(line => "{line}")
@@ -229,4 +229,44 @@ test "a wrong end of a range of dates is reported" {
       fr 2 (line 2): "1er novembre 2028" [2028-11-01]
 
     """
+}
+
+// The first line of each entry in each version's sheet.
+fn sheet_headings(versions: [Version]) -> List<Text> {
+  entries = describe(versions, alignment.align(versions))
+  List.filled_by(versions.size, at => {
+    sheet(entries, at).lines().filter(line => line.starts_with("row ")).join("; ")
+  })
+}
+
+test "each of a row's entries goes to just the versions that it concerns" {
+  versions = [
+    version("en", "1|1|The quota is 1,500 tonnes. It lapses on 5 May."),
+    version("fr", "1|1|Le quota est de 1 600 tonnes. Il expire le 5 mai."),
+    version("es", "1|1|La cuota es de 1.500 toneladas.\n1||Caduca el 6 de mayo."),
+    version("de", ""),
+    version("ru", "1|1|Квота составляет 1 500 тонн. Она истекает 5 мая."),
+  ]
+  expect sheet_headings(versions) == [
+    "row 1: figures differ; row 1: dates differ; row 1: missing from de (no such article)",
+    "row 1: figures differ",
+    "row 1: dates differ; row 1: split in es",
+    "row 1: missing from de (no such article)",
+    "",
+  ]
+}
+
+test "where the first version is blank, entries go to the one that stands in for it" {
+  versions = [
+    version("en", "1|1| "),
+    version("fr", "1|1|30 jours"),
+    version("de", "1|1|60 Tage"),
+    version("es", "1|1|30 días"),
+  ]
+  expect sheet_headings(versions) == [
+    "row 1: missing from en",
+    "row 1: figures differ; row 1: missing from en",
+    "row 1: figures differ",
+    "",
+  ]
 }
