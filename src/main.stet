@@ -6,12 +6,13 @@ import ./alignment { Version }
 import ./conventions
 import ./parallel_table
 import ./records
-import ./report
+import ./report { Entry }
 
 // Aligns a treaty's language versions, and prints their omissions and mismatched figures.
 data Options {
   conventions: cli.File,  // each language's number conventions and month names, as JSON
-  out: cli.File,          // where to write the parallel table
+  out: cli.File,  // where to write the parallel table
+  queries: cli.File?,  // an existing folder in which to write each language's findings, as fr.txt
   languages: List<Text>,  // each version's language in turn, if it isn't named as in fr.tsv
   files: List<cli.File>,  // tab-delimited records, in a file for each language
 }
@@ -22,6 +23,7 @@ data Options {
 Options is cli.Cli {
   conventions as "-c --conventions"
   out as "-o --out"
+  queries as "-q --queries DIR"
   languages as "-l --language NAME"
   files as "VERSION"
 }
@@ -71,14 +73,77 @@ fn read_versions(options: Options) -> List<Version> {
   versions
 }
 
+fn sheet_path(folder: cli.File, language: Str) -> Path {
+  path: Path = "{folder.path()}/{language}.txt"
+  if not path.is_valid() {
+    fail io.Error { path: "{folder.text()}/{language}.txt", reason: :invalid }
+  }
+
+  path
+}
+
+// On a first run neither exists yet, so only their names can tell.
+fn is_table(sheet: Path, out: Path) -> Bool {
+  if io.exists(out) { return io.is_same_file(sheet, out) }
+  io.is_within(sheet, out) and io.is_within(out, sheet)
+}
+
+fn spare_input(file: cli.File, sheet: Path) {
+  if io.is_same_file(file.path(), sheet) {
+    fail BadInput { message: "{file.text()}: a query sheet would overwrite this input" }
+  }
+}
+
+// Where each version's sheet goes, or nothing if there are to be no sheets.
+fn place_sheets(options: Options, versions: [Version]) -> List<Path> {
+  folder = options.queries else return []
+  var sheets = List<Path>()
+  for version in versions {
+    sheet = sheet_path(folder, version.language)
+    spare_input(options.conventions, sheet)
+    for file in options.files { spare_input(file, sheet) }
+    if is_table(sheet, options.out.path()) {
+      fail BadInput { message: "{options.out.text()}: a query sheet would overwrite the table" }
+    }
+
+    sheets.push(sheet)
+  }
+
+  sheets
+}
+
+// Some names only show themselves to be one file once it's written, as fr.txt and FR.txt may.
+fn spare_output(written: Path, sheet: Path) {
+  if io.is_same_file(written, sheet) {
+    fail io.Error {
+      path: "{sheet.display()} (just written as {written.display()})",
+      reason: :exists,
+    }
+  }
+}
+
+fn write_sheet(sheet: Path, text: Str) { io.save(sheet, text) }
+
+fn write_sheets(sheets: [Path], entries: [Entry], out: Path) {
+  for version, sheet in sheets {
+    spare_output(out, sheet)
+    for earlier in sheets[..version] { spare_output(earlier, sheet) }
+    write_sheet(sheet, report.sheet(entries, version))
+  }
+}
+
 fn report_error(exit_code: u8, message: Str) -> u8 {
   io.report(exit_code, "treaty-align: {system.unquoted_line(message)}")
 }
 
+fn report_unwritten_sheet(failure: io.Error) -> u8 {
+  report_error(3, "a query sheet wasn't written: {failure.unquoted()}")
+}
+
 fn write_table(out: Path, table: Str) { io.save_or_print(out, add => add(table)) }
 
-// The table is all that's written to a file, and never to one that was read.
-claim never uses files except [files.read, write_table]
+// The table and the sheets are all that's written to a file, and never to one that was read.
+claim never uses files except [files.read, write_table, write_sheet]
 
 claim before write_table(out, _) {
   every io.read(input, _) returned _ { io.is_same_file(input, out) returned false }
@@ -112,12 +177,22 @@ fn main() -> u8 {
     }
   }
 
+  sheets = place_sheets(options, versions) catch e {
+    return match e {
+      BadInput(bad) => report_error(2, bad.message)
+      io.Error(failure) => report_unwritten_sheet(failure)
+    }
+  }
+
   sections = alignment.align(versions)
   write_table(options.out.path(), parallel_table.render(versions, sections)) catch e {
     return report_error(3, "the table wasn't written: {e.unquoted()}")
   }
 
-  findings = report.render(report.describe(versions, sections))
+  entries = report.describe(versions, sections)
+  write_sheets(sheets, entries, options.out.path()) catch e { return report_unwritten_sheet(e) }
+
+  findings = report.render(entries)
   io.write_stdout(findings) catch e {
     return report_error(3, "the findings weren't written: {e.unquoted()}")
   }
