@@ -568,3 +568,93 @@ test "the help describes the sheets" with scenarios {
     expect run_command("--help").stdout.contains("-q, --queries DIR")
   })
 }
+
+// The languages that a printed line says a row is missing from or split in, or that it locates.
+fn languages_in(line: Str) -> List<Text> {
+  if line.starts_with("  ") { return ["{line.trim().cut(' ').0}"] }
+  names = line.cut_text(": missing from ").1 else line.cut_text(": split in ").1 else return []
+  names.split(',').map(name => "{name.trim().cut(' ').0}")
+}
+
+// Cuts the printed list up as a reviser would, by its words alone.
+fn cut_by_hand(printed: Str, language: Str) -> Text {
+  var entries = List<List<Text>>()
+  for line in printed.lines() {
+    if line.starts_with("row ") { entries.push([]) }
+    entries[entries.size - 1].push("{line}\n")
+  }
+
+  entries
+    .filter(lines => lines.any(line => languages_in(line.trim_end()).has(language)))
+    .map(lines => lines.join(""))
+    .join("")
+}
+
+table Heading | text: Str {
+  first       | "1"
+  second      | "2"
+  unread      | "Final clause"
+}
+
+table Phrase | text: Str {
+  blank      | " "
+  plain      | "Yes."
+  amount     | "30 t"
+  other      | "60 t"
+  date       | "2027-05-01"
+  all_kinds  | "30 t, 2027-03-01, article 3"
+  lookalike  | "Yes\nrow 1: split in de\n  fr 1 (line 1): 60"
+}
+
+data Clause { heading: Heading, is_labeled: Bool, phrase: Phrase }
+type Clauses = List<Clause> where it.size <= 4
+
+test "the sheets are the printed list, cut up, and change nothing else" (files: [Clauses; 4])
+    with scenarios {
+  languages = ["en", "fr", "de", "es"]
+  with_queries(() => {
+    write_file("c.json", few_words_file)
+    for at, file in files {
+      lines = file.map(
+        each => "{each.heading.text}|{if each.is_labeled { "1" } else { "" }}|{each.phrase.text}"
+      )
+      write_records("{languages[at]}.tsv", lines.join("\n"))
+    }
+
+    plain = run_command("-c c.json -o plain en.tsv fr.tsv de.tsv es.tsv")
+    expect plain.exit_code < 2
+    expect_nothing_written()
+    expect run_command("-c c.json -o t -q queries en.tsv fr.tsv de.tsv es.tsv") == plain
+    expect read_file("t") == read_file("plain")
+    for language in languages {
+      expect read_file("queries/{language}.txt") == cut_by_hand(plain.stdout, language)
+    }
+  })
+}
+
+test "a language isn't taken for another whose name it's part of" with scenarios {
+  with_queries(() => {
+    write_file("c.json", three_languages.replace(`"de":`, `"en, fr":`))
+    write_records("en, fr.tsv", quota_de)
+    write_records("fr.tsv", quota_fr.replace("1 600", "1 500").replace("\nArticle 4||", " "))
+    result = run_command(`-c c.json -o t -q queries en.tsv fr.tsv "en, fr.tsv"`)
+    expect result.stdout.contains("row 3: missing from en, fr (no such article)\n")
+    expect read_file("queries/en, fr.txt") == result.stdout
+    expect read_file("queries/fr.txt") == ""
+  })
+}
+
+test "wherever the disk fails, each sheet is whole, and no findings are printed" with scenarios {
+  with_queries(() => {
+    plain = run_command("-c c.json -o plain en.tsv fr.tsv de.tsv")
+    change = each(0..30)
+    scenarios.main_host().edit_disk(disk => { disk.failing_changes = [change] })
+    result = run_command("-c c.json -o t -q queries en.tsv fr.tsv de.tsv")
+    expect result == plain or (result.exit_code == 3 and result.stdout == "")
+    for (language, before) in [("en", none), ("fr", some(stale_sheet)), ("de", none)] {
+      sheet = read_file("queries/{language}.txt")
+      expect sheet == cut_by_hand(plain.stdout, language)
+        or (result.exit_code == 3 and sheet == before)
+    }
+  })
+}

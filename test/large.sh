@@ -29,6 +29,17 @@ grep '^row' findings.txt | diff expected.txt -
 tail -n +2 table.tsv | cut -f 2-4 | cmp en.tsv -
 tail -n +2 table.tsv | cut -f 5-7 | grep word | cmp fr.tsv -
 
+# When every row has an entry, each sheet has all of its own.
+sed 's/word/7 t/; s/,/./; s/^Article/Artículo/; s/^Annex/Anexo/' en.tsv > es.tsv
+mkdir queries
+code=0
+"$PROGRAM" -c "$(dirname "$0")/../example/conventions.json" -o table.tsv -q queries \
+  en.tsv fr.tsv es.tsv > findings.txt || code=$?
+test $code = 1
+cmp findings.txt queries/en.txt
+grep '^row' queries/fr.txt | diff expected.txt -
+test "$(grep -c '^row' queries/es.txt)" = 11500
+
 # In one run of 5,000 space-grouped numbers, just the wrong one is reported.
 write_run() {
   awk -v mark="$2" -v wrong="$3" 'BEGIN {
