@@ -46,6 +46,11 @@ fn read_input(file: cli.File, out: cli.File) -> List<u8> {
 }
 
 fn read_versions(options: Options) -> List<Version> {
+  claim every io.read(input, _) returned _ {
+    identical(input, options.conventions.path())
+      or any file in options.files { identical(input, file.path()) }
+  }
+
   supplied = read_input(options.conventions, options.out)
   known = conventions.parse(supplied) catch e {
     fail BadInput { message: "{options.conventions.text()}: {e.message}" }
@@ -94,11 +99,27 @@ fn spare_input(file: cli.File, sheet: Path) {
   }
 }
 
+spec fn spares_inputs(options: Options, sheet: Path) -> Bool {
+  io.is_same_file(options.conventions.path(), sheet) returned false
+    and every file in options.files { io.is_same_file(file.path(), sheet) returned false }
+}
+
 // Where each version's sheet goes, or nothing if there are to be no sheets.
 fn place_sheets(options: Options, versions: [Version]) -> List<Path> {
+  claim if succeeds {
+    result.size == if options.queries is none { 0 } else { versions.size }
+  }
+
+  claim if succeeds {
+    every sheet in result { spares_inputs(options, sheet) }
+  }
+
   folder = options.queries else return []
   var sheets = List<Path>()
-  for version in versions {
+  for done, version in versions {
+    invariant sheets.size == done
+    invariant every placed in sheets { spares_inputs(options, placed) }
+
     sheet = sheet_path(folder, version.language)
     spare_input(options.conventions, sheet)
     for file in options.files { spare_input(file, sheet) }
@@ -125,9 +146,29 @@ fn spare_output(written: Path, sheet: Path) {
 fn write_sheet(sheet: Path, text: Str) { io.save(sheet, text) }
 
 fn write_sheets(sheets: [Path], entries: [Entry], out: Path) {
+  claim if succeeds { write_sheet never failed }
+  claim if succeeds {
+    every version, sheet in sheets {
+      write_sheet(sheet, report.sheet(entries, version)) returned _
+    }
+  }
+
   for version, sheet in sheets {
+    invariant every write_sheet(earlier, _) returned _ {
+      any at in 0..version { identical(earlier, sheets[at]) }
+    }
+
+    invariant every done, earlier in sheets[..version] {
+      write_sheet(earlier, report.sheet(entries, done)) returned _
+    }
+
     spare_output(out, sheet)
-    for earlier in sheets[..version] { spare_output(earlier, sheet) }
+    for earlier in 0..version {
+      invariant every at in 0..earlier { io.is_same_file(sheets[at], sheet) returned false }
+
+      spare_output(sheets[earlier], sheet)
+    }
+
     write_sheet(sheet, report.sheet(entries, version))
   }
 }
@@ -149,6 +190,20 @@ claim before write_table(out, _) {
   every io.read(input, _) returned _ { io.is_same_file(input, out) returned false }
 }
 
+claim before write_sheet(sheet, _) {
+  every io.read(input, _) returned _ { io.is_same_file(input, sheet) returned false }
+}
+
+// No sheet takes the place of the table.
+claim before write_sheet(sheet, _) {
+  any write_table(out, _) returned _ { io.is_same_file(out, sheet) returned false }
+}
+
+// Nor of another sheet.
+claim before write_sheet(sheet, _) {
+  every write_sheet(earlier, _) returned _ { io.is_same_file(earlier, sheet) returned false }
+}
+
 // It's the table of the versions that were read.
 claim before write_table(_, table) {
   any alignment.align(versions) returned sections {
@@ -168,6 +223,17 @@ fn main() -> u8 {
       }
     }
   }
+
+  // So is each sheet, from the same entries. After bad input, nothing is written.
+  claim if result < 2 {
+    any write_sheets(sheets, entries, _) returned _ {
+      (any place_sheets(_, _) returned placed { identical(placed, sheets) })
+        and any io.write_stdout(printed) returned _ { printed == report.joined(entries) }
+    }
+  }
+
+  claim if result == 2 { write_table never called and write_sheet never called }
+  claim if write_sheet failed _ { result == 3 and io.write_stdout never called }
 
   options = cli.read<Options>("treaty-align") catch e { return cli.report(e) }
   versions = read_versions(options) catch e {

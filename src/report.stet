@@ -13,6 +13,25 @@ pub data Entry { text: Text, concerns: List<Size> }
 
 pub spec fn joined(entries: [Entry]) -> [u8] { entries.flat_map(entry => entry.text.bytes) }
 
+// Whether some entry that concerns this version has `part` in it.
+pub spec fn tells(entries: [Entry], version: Size, part: [u8]) -> Bool {
+  opaque
+
+  any entry in entries { entry.concerns.has(version) and shows(entry.text, part) }
+}
+
+proof fn joining_still_tells(start: [Entry], end: [Entry], version: Size, part: [u8]) {
+  about tells(start + end, version, part)
+  claim if tells(start, version, part) or tells(end, version, part) {
+    tells(start + end, version, part)
+  }
+}
+
+proof fn joining_entries(start: [Entry], end: [Entry]) {
+  about joined(start + end)
+  claim joined(start + end) == joined(start) + joined(end)
+}
+
 table Topic  | heading: Str {
   numbers    | "figures differ"
   dates      | "dates differ"
@@ -117,6 +136,7 @@ fn describe_mismatch(
   sides: [Size],
 ) -> List<Entry> {
   claim every mention in left.ours + left.theirs { shows(joined(result), quotation(mention)) }
+  claim every entry in result { entry.concerns == sides }
 
   mentions = left.ours + left.theirs
   var entries = List<Entry>()
@@ -191,6 +211,11 @@ fn describe_omission(
   number: Int,
 ) -> Entry {
   proved require versions.size == section.columns.size and review.findings.size == versions.size
+  claim every at in 0..versions.size {
+    result.concerns.has(at) == (review.findings[at] == :omission or at == review.base)
+  }
+
+  claim if review.findings.has(:omission) { shows(result.text, omission_heading(number)) }
 
   var text = omission_line(versions, section, review, number), concerns = List<Size>()
   append(edit text, omission_details(versions, section, row, review.base))
@@ -216,9 +241,21 @@ fn describe_split(versions: [Version], section: Section, row: Size, number: Int)
     result.size == 0
   }
 
+  claim every at, column in section.columns {
+    if column.cells[row].size > 1 {
+      tells(result, at, split_heading(number))
+    } else {
+      every entry in result { not entry.concerns.has(at) }
+    }
+  }
+
   if section.columns.all(column => column.cells[row].size <= 1) { return [] }
   var names = List<Text>(), concerns = List<Size>(), pieces = "", text = ""
   for at, column in section.columns {
+    invariant every each: Size {
+      concerns.has(each) == (each < at and section.columns[each].cells[row].size > 1)
+    }
+
     if column.cells[row].size <= 1 { continue }
     names.push(printable(versions[at].language))
     concerns.push(at)
@@ -227,7 +264,9 @@ fn describe_split(versions: [Version], section: Section, row: Size, number: Int)
 
   append(edit text, "row {number}: split in ")
   append(edit text, "{listed(names)}\n{pieces}")
-  [Entry { text, concerns }]
+  entries: List<Entry> = [Entry { text, concerns }]
+  prove shows(entries[0].text, split_heading(number))
+  entries
 }
 
 fn describe_row(
@@ -247,6 +286,9 @@ fn describe_row(
   }
 
   claim quotes_all(joined(result), review.findings)
+  claim every at, finding in review.findings {
+    if finding == :omission { tells(result, at, omission_heading(number)) }
+  }
 
   base = row_location(versions[review.base], section.columns[review.base], row)
   var entries = List<Entry>()
@@ -280,10 +322,23 @@ pub spec fn reports_splits(text: [u8], section: Section, rows_before: Int) -> Bo
   }
 }
 
+// Whether each version that lacks the row, or splits it, is told so.
+spec fn tells_row(entries: [Entry], section: Section, row: Int, number: Int) -> Bool {
+  0 <= row < section.row_count and every at, column in section.columns {
+    (not lacks(section, row, at) or tells(entries, at, omission_heading(number)))
+      and (column.cells[row].size <= 1 or tells(entries, at, split_heading(number)))
+  }
+}
+
+pub spec fn tells_each(entries: [Entry], section: Section, rows_before: Int) -> Bool {
+  every row in 0..section.row_count { tells_row(entries, section, row, rows_before + row + 1) }
+}
+
 fn describe_section(versions: [Version], section: Section, rows_before: Int) -> List<Entry> {
   proved require versions.size == section.columns.size
   claim reports_omissions(joined(result), section, rows_before)
   claim reports_splits(joined(result), section, rows_before)
+  claim tells_each(result, section, rows_before)
   claim every row in 0..section.row_count {
     quotes_all(joined(result), review_row(versions, section, row).findings)
   }
@@ -297,6 +352,11 @@ fn describe_section(versions: [Version], section: Section, rows_before: Int) -> 
 
   var entries = List<Entry>()
   for row in 0..section.row_count {
+    invariant every done in 0..row { tells_row(entries, section, done, rows_before + done + 1) }
+    invariant every done in 0..row {
+      quotes_all(joined(entries), review_row(versions, section, done).findings)
+    }
+
     review = review_row(versions, section, row)
     entries.append(describe_row(versions, section, row, review, rows_before + row + 1))
     entries.append(describe_split(versions, section, row, rows_before + row + 1))
@@ -329,6 +389,11 @@ pub fn describe(versions: [Version], sections: [Section]) -> List<Entry> {
   claim every at, section in sections {
     reports_omissions(joined(result), section, alignment.rows_before(sections, at))
       and reports_splits(joined(result), section, alignment.rows_before(sections, at))
+  }
+
+  // Nor can it be kept from the translators who would have to mend it.
+  claim every at, section in sections {
+    tells_each(result, section, alignment.rows_before(sections, at))
   }
 
   claim every section in sections {
