@@ -137,6 +137,8 @@ fn body(sections: [Section]) -> List<List<Text>> {
   var lines = List<List<Text>>(), rows_before = 0
   for done, section in sections {
     invariant rows_before == alignment.rows_before(sections, done)
+
+    // Read downward, each version's columns so far hold just its articles so far.
     invariant every at: Size {
       if every each in sections { at < each.columns.size } {
         read_down(lines, at)

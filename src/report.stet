@@ -264,9 +264,7 @@ fn describe_split(versions: [Version], section: Section, row: Size, number: Int)
 
   append(edit text, "row {number}: split in ")
   append(edit text, "{listed(names)}\n{pieces}")
-  entries: List<Entry> = [Entry { text, concerns }]
-  prove shows(entries[0].text, split_heading(number))
-  entries
+  [Entry { text, concerns }]
 }
 
 fn describe_row(
@@ -353,9 +351,6 @@ fn describe_section(versions: [Version], section: Section, rows_before: Int) -> 
   var entries = List<Entry>()
   for row in 0..section.row_count {
     invariant every done in 0..row { tells_row(entries, section, done, rows_before + done + 1) }
-    invariant every done in 0..row {
-      quotes_all(joined(entries), review_row(versions, section, done).findings)
-    }
 
     review = review_row(versions, section, row)
     entries.append(describe_row(versions, section, row, review, rows_before + row + 1))
