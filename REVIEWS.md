@@ -47,3 +47,60 @@ README.md or NOTES.md names each of these, or leaves it to the conventions. Each
 - **One paragraph dropped and another added can pass.** English items (a) register, (b) inspect, (c) report were paired in silence with French a) register, b) report, c) pay, all of about one length and with no figures. Rule 6 says "always".
 - **A long annex under one label is slow in six versions.** 3,000 paragraphs took 51 s and 5,000 took 150 s. In articles of 30, the 3,000 took 0.9 s. README.md only gives times for two versions.
 - **`-q .` refuses an input that's a link to another folder,** with exit code 2 and advice to edit package.stet.
+
+## 2027-01-09, second review, of 35727e0
+
+The program is the same as in the review above, whose bugs and gaps aren't repeated. The terms are the same too, and so are the conventions, unless others are named.
+
+### What was tried
+- 4,000 generated articles with a known alignment, in two to five versions, with omissions and five ways of labeling a split. Bugs 2 and 3 began here.
+- About 650 handwritten pairs: scientific notation, inserted provisions, Chinese forms, broken lines, and newly written conventions for Hungarian, Japanese, Korean, Turkish, Greek, Portuguese and Italian.
+- 26 odd conventions files, and inputs that were cut short, doubled, piped, in UTF-16 or laid out as a spreadsheet exports them. Nothing panicked. A replaced table or sheet kept its permissions.
+- Tables of up to 9,000 figures in one paragraph, long runs of one word or mark, and long schedules.
+
+### Bugs, worst first
+1. **A number with four decimals is read as 10,000 times as large, if it has another language's decimal mark.**
+   - en "a rate of 1.0825", es "un tipo de 1.0825" are the same number, so rule 4 wants a pass. NOTES.md says that such a point is understood, and only groups before exactly three digits. It's reported as `"1.0825" [10825]`, though 1.08 and 1.08255 pass. So are "46.2044° N" in both English and French, "1,0825" in both, and en "1,234.5678" against fr "1 234.5678".
+   - en "31,416 tonnes", de "3.1416 Tonnen" differ, so rule 5 wants a finding. It passes.
+2. **Labels that show an omission don't get it reported, or get the wrong paragraph reported.** Each of these is one article.
+   - en has 1 "Each Party shall keep a register." and 2 "Each Party shall inspect its vessels." fr has 2 "Chaque Partie inspecte ses navires." and 3 "Chaque Partie fait rapport chaque année." The two 2s are counterparts, and rule 6 wants 1 and 3 reported. It passes. Unlike the gap above, nothing was renumbered.
+   - Add es as the third version, with 1 "Cada Parte llevará un registro.", 2 "Cada Parte inspeccionará sus buques." and 3 "Cada Parte informará cada año." The only finding is that 3 is "missing from en, fr". French has 3, and its lack of 1 isn't reported. With es named first, the findings are right.
+   - en has 1 "Each Party shall keep a register of its vessels.", 2 "The register shall be public." and 3 "Any Party may withdraw." fr has 2 "Le registre est tenu à la disposition du public." and 3 "Toute Partie peut se retirer." French lacks 1. The program says that it lacks 2.
+3. **A split labeled 2a and 2b isn't aligned if paragraph 3 follows.** en has 1 "Each Party shall keep a register.", 2 "The quota is 500 tonnes. It is reviewed every 3 years." and 3 "Any Party may withdraw." fr has 1 "Chaque Partie tient un registre.", 2a "Le quota est de 500 tonnes.", 2b "Il est révisé tous les 3 ans." and 3 "Toute Partie peut se retirer."
+   - SPEC.md names this job, and the answer is one row and "split in fr". That's what is printed if there's no paragraph 3, or if the pieces are 2 and 2bis, or even 2 and 3.
+   - The program gives 2b its own row, as "missing from en", and says that the English "3" has no counterpart. If 2b has "4 ans", the 4 isn't quoted as a figure. 2(a) and 2(b) fare the same. All 26 generated pairs with just such a split were misaligned.
+   - With nothing split, en 1, 2, 3 against fr 1, 2(a), 3 reports paragraph 2 as missing on both sides, and its "500" isn't compared with "600". NOTES.md says that a difference in labels isn't a finding.
+4. **References to different inserted provisions agree.** Rule 5 wants a finding for each of these, and each passes.
+   - en "Article 5(1a)", fr "article 5(1b)" or "article 5(1 ter)". The right "article 5, paragraphe 1 bis" is reported, as is de "Artikel 5 Absatz 1a".
+   - en "article 5-bis", fr "article 5-ter" or "article 5". The right "article 5 bis" is reported.
+   - en "paragraph 1(a) bis", fr "paragraphe 1 a) ter" or "paragraphe 1 a)".
+   - en "Article 2(1)(ba)", fr "article 2, paragraphe 1, point ca)".
+5. **A minus sign is lost after a slash, a caret or an ellipsis.** NOTES.md says that a dash is one if it touches its number, and not a word or an amount before it.
+   - en "a tolerance of +5/-3 mm", fr "une tolérance de +5/+3 mm" should be reported. It passes, as do "1.5 × 10^-6" against "1,5 × 10^6", and "between −25 and 18 °C" against ru "−25…−18 °C".
+   - The right "+5 mm et -3 mm" is reported, and so is the right "between −25 and −18 °C".
+6. **A multiplier that doesn't come straight after its digits is lost.**
+   - en "150 tonnes", zh "150多万吨", which is over 1.5 million tonnes, should be reported. It passes, as does fr "un fonds de 5 dollars" against de "ein 5-Millionen-Dollar-Fonds".
+   - en "a 5-million-dollar fund", fr "un fonds de 5 millions de dollars" should pass. It's reported as `"5", "million"` against `"5 millions"`.
+   - en "from 20 to 30 thousand tonnes", fr "de 20 000 à 30 000 tonnes" should pass. It's reported as `"20"` against `"20 000"`. So is en "between 5 and 10 million dollars" against zh "500万至1000万美元".
+7. **Some levels of a reference aren't read, so a wrong one passes.** Rule 5 wants a finding for each.
+   - en "article 5, paragraph 2, (a)", fr "article 5, paragraphe 2, b)" passes.
+   - en "paragraph 1(a)", zh "第1款(a)项(ii)目" passes, and the right "paragraph 1(a)(ii)" is reported. So is "subparagraph (b)" against the right "(b)项".
+   - With `number_first`, and "melléklet" and "és" listed, en "Annex II" agrees with Hungarian "az I. és II. melléklet". The right "Annexes I and II" is reported, and so is "Articles 5 and 6" against "az 5. és 6. cikk".
+8. **The advice for a Chinese inserted article can't be followed.** Labels en "Article 5 bis", zh "第五条之二" are reported as missing on both sides, with advice to add the words to the conventions. NOTES.md gives 之二 as an insertion that they don't list. Listing it in `insertions` should pair them. It's refused with exit code 2: `expected one word, but found "之二"`. Listing 之, with or without 二, doesn't pair them either.
+9. **A subscript isn't a figure, but the same digit on the line is.** en "emissions of CO2", fr "émissions de CO₂" should pass. It's reported, as is "500 km2" against "500 km²". en "CFCl₃", fr "CFCl₂" are different substances, and pass, as does "U²³⁵" against "U²³⁸".
+10. **Other right translations are reported.** Each of these should pass.
+    - en "25,000 tonnes", zh "两万五吨" is reported with `[20005]`, and the wrong "20,005 tonnes" passes. "5‰" is reported against "千分之五", though "5 per cent" agrees with "百分之五".
+    - en "5 May 2027" is reported against ru "«5» мая 2027 г." and "5-го мая 2027 года", and en "on 5-May-2027" against fr "le 5 mai 2027". So is "from May to July 2027" against zh "2027年5至7月".
+    - Labels en "Annex IA", fr "Annexe IA" aren't understood, nor are "Annex IIa" and "Annexe IIa", so the annex's figures aren't compared. In wording, NOTES.md has these forms read.
+
+### Gaps for the owner to decide
+README.md or NOTES.md names each of these, or leaves it to the conventions. Each was seen, and could hurt a user.
+- **A column of amounts that has slipped by a line outweighs the labels.** Both versions list six States as (a) to (f). English gives them 100 to 600 tonnes, and French 200 to 700. The table pairs Denmark with Canada, and so on. The first and last lines are reported as omissions, and no figure is said to differ.
+- **A paragraph's label isn't compared, even when it's a table's first column.** Continuation lines of a tab, "2028", a tab and "600" agree with those that have "2029". A wrong paragraph number passes too, as in 1, 3, 3, 4 against 1, 2, 3, 4, though other paragraphs may cite it.
+- **An insertion that's set off in a label is taken for a title.** "Article 5" is paired in silence with "СТАТЬЯ 5 БИС", "Статья 5 (бис)" and "Article 5AB", and "ARTICLE 5 UNDECIES" with "ARTICLE 5 DUODECIES". So is "Articles 5 to 7" with "Articles 5 et 7".
+- **One record whose label is typed differently breaks its article in two.** If French has "Article 1" and then "Article 1.", its first paragraph is reported as missing on both sides. So it is for "Artículo 1" with its accent encoded in two ways, where the labels look the same.
+- **A paragraph whose wording is just "..." is no omission.** It passed against 200 characters of English with no figure.
+- **A multiplier by itself is doubtful, even in a table's heading.** "(in thousands of dollars)" agrees with "(en millions de dollars)".
+- **Letters and Roman numerals only count next to a listed word.** "Annexes I, II and, where relevant, III" agrees with "annexes I, II et, le cas échéant, IV", "Category II" with "catégorie III", and "rule 5(a)" with "règle 5 b)".
+- **A Cyrillic letter that looks like a Latin one is counted in the Russian alphabet.** "Annex B" is reported against "приложение В", which agrees with "Annex C". "subparagraph (c)" is reported against "подпункт с)", as item 17.
+- **A schedule with many figures is slower than README.md suggests.** Two versions of one article took 27 s for 3,000 paragraphs of 20 figures, where README.md gives 3 s for 3,000. With 8,000 paragraphs of six figures, they took 92 s.
