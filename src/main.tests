@@ -658,3 +658,98 @@ test "wherever the disk fails, each sheet is whole, and no findings are printed"
     }
   })
 }
+
+const five_languages: [u8] = embed "../test/five_languages.json"
+
+test "a version that begins at paragraph 2 lacks paragraph 1" with scenarios {
+  versions = [
+    (
+      "en.tsv",
+      """
+        Article 1|1.|Each Party shall keep a register.
+        Article 1|2.|Each Party shall inspect its vessels.
+        Article 2|1.|Each Party shall keep a register of its vessels.
+        Article 2|2.|The register shall be public.
+        Article 2|3.|Any Party may withdraw.
+        """,
+    ),
+    (
+      "fr.tsv",
+      """
+        Article 1|2.|Chaque Partie inspecte ses navires.
+        Article 1|3.|Chaque Partie fait rapport chaque année.
+        Article 2|2.|Le registre est tenu à la disposition du public.
+        Article 2|3.|Toute Partie peut se retirer.
+        """,
+    ),
+  ]
+  expect_findings(each(five_languages, example_conventions), versions, """
+    row 1: missing from fr
+      en Article 1, 1. (line 1): "Each Party shall keep a register."
+    row 3: missing from en
+      fr Article 1, 3. (line 2): "Chaque Partie fait rapport chaque année."
+    row 4: missing from fr
+      en Article 2, 1. (line 3): "Each Party shall keep a register of its vessels."
+
+    """)
+}
+
+test "a third version doesn't hide that another lacks paragraph 1" with scenarios {
+  versions = [
+    (
+      "en.tsv",
+      """
+        Article 1|1.|Each Party shall keep a register.
+        Article 1|2.|Each Party shall inspect its vessels.
+        """,
+    ),
+    (
+      "fr.tsv",
+      """
+        Article 1|2.|Chaque Partie inspecte ses navires.
+        Article 1|3.|Chaque Partie fait rapport chaque année.
+        """,
+    ),
+    (
+      "es.tsv",
+      """
+        Artículo 1|1.|Cada Parte llevará un registro.
+        Artículo 1|2.|Cada Parte inspeccionará sus buques.
+        Artículo 1|3.|Cada Parte informará cada año.
+        """,
+    ),
+  ]
+  expect_findings(each(five_languages, example_conventions), versions, """
+    row 1: missing from fr
+      en Article 1, 1. (line 1): "Each Party shall keep a register."
+    row 3: missing from en
+      fr Article 1, 3. (line 2): "Chaque Partie fait rapport chaque année."
+
+    """)
+}
+
+test "a first number that runs on, or is blank, skips nothing" with scenarios {
+  versions = [
+    (
+      "en.tsv",
+      """
+        Article 1|1.|Each Party shall keep a register.
+        Article 2|1.|Each Party shall inspect its vessels.
+        Article 2|2.|Each Party shall report every year.
+        Article 3|1.|The register shall be public.
+        Article 3|2.|Any Party may withdraw.
+        """,
+    ),
+    (
+      "fr.tsv",
+      """
+        Article 1|1.|Chaque Partie tient un registre.
+        Article 2|2.|Chaque Partie inspecte ses navires.
+        Article 2|3.|Chaque Partie fait rapport chaque année.
+        Article 3||Le registre est ouvert au public.
+        Article 3|2.|Toute Partie peut se retirer.
+        """,
+    ),
+  ]
+  expect_findings(each(five_languages, example_conventions), versions, "")
+}
