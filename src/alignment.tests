@@ -191,3 +191,51 @@ test "at least 95% of a made-up translation's rows are recovered" {
   found = Set.of(rows_of([version("en", ours.join("\n")), version("fr", theirs.join("\n"))]))
   expect 100 * expected.count(row => found.has(row)) / expected.size >= 95
 }
+
+type Small = Int where 1 <= it <= 4
+
+table Numerals | labels: Str {
+  plain        | "1. 2. 3. 4. 5. 6. 7."
+  bracketed    | "(1) (2) (3) (4) (5) (6) (7)"
+  roman        | "I II III IV V VI VII"
+  chinese      | "一、 二、 三、 四、 五、 六、 七、"
+  with_article | "9.1 9.2 9.3 9.4 9.5 9.6 9.7"
+}
+
+fn Numerals.label(self, number: Int) -> Text { @labels.words().list()[number - 1] }
+
+// Paragraphs with the same `topic` share so many figures that those would pair them.
+data Content { length: u8, topic: Few }
+
+fn Content.text(self) -> Text {
+  "{@length} {List.filled_by(10 * Int(@topic), at => "{100 * Int(@topic) + at}").join(", ")}"
+}
+
+// Article 9 is numbered from `first`. Article 8 has one paragraph, whose number is `before`.
+data Draft { numerals: Numerals, before: Small, first: Small, contents: List<Content> }
+  where 1 <= contents.size <= 4
+
+fn Draft.file(self) -> Text {
+  var file = "8|{@numerals.label(@before).replace("9.", "8.")}|50"
+  for at, content in @contents {
+    file.add(";9|{@numerals.label(@first + at)}|{content.text()}")
+  }
+
+  file
+}
+
+test "the numbers below a version's first are missing from it, whatever the wording" (
+  drafts: [Draft; 3],
+) {
+  files = drafts.map(draft => draft.file())
+  rows = layout(files.map(file => file[..]))
+  for row in rows.words() {
+    lines = row.split('=').map(cell => cell.split('+').filter_map(line => line.to_int()))
+    for at, draft in drafts {
+      if draft.first == draft.before + 1 or lines[at].all(line => line == 1) { continue }
+      for other, own in lines {
+        expect (row, own.all(line => drafts[other].first + line - 2 >= draft.first)) == (row, true)
+      }
+    }
+  }
+}
