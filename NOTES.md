@@ -17,6 +17,7 @@ None.
 11. A doubtful word never hides an amount that the other version has in digits.
 12. With `--queries`, every printed entry is, word for word, in the sheet of each language that it concerns, and in no other.
 13. When a run with `--queries` exits with 0 or 1, its table, its printed findings and its exit code are the same as without it.
+14. If one version's article begins at paragraph 1, and another's begins higher without running on, paragraph 1 is reported as missing.
 
 ## Other rules
 - No text is taken as authentic. Each version's figures are compared with those of the first version on the command line that has the paragraph, and a finding doesn't say which is right.
@@ -30,6 +31,8 @@ None.
 - A division's name doesn't begin a title after a comma, and nor does "Article" in a label that has no article yet. The next word could be its number, as in "Annex I, Chapter Umpteen", so such a label isn't understood.
 - "Annex I" is the first, except in a label that comes after a lettered one such as "Annex A". In a cross-reference, only an item's (i), (v) or (x) may also be a letter.
 - A paragraph's label is its position, so (c), в), iii. and 3 are alike. A difference in labels isn't a finding.
+- A paragraph's number is in digits, Roman numerals or Chinese numerals, as its article's first label is. A letter isn't one, and nor is the 1) under a paragraph 1. If all of article 5's numbers are such as 5.1 and 5.2, they're 1 and 2.
+- A version that lacks an article's first numbers also lacks the items under them, unless those could be the paragraph that it begins with.
 - A paragraph may be split in two. A third piece is reported as missing from the other versions.
 - A split is listed after its row's other findings, with the start of each of its paragraphs.
 - If neither labels, lengths nor figures speak for a split, the extra paragraph is reported as an omission.

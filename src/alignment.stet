@@ -3,6 +3,7 @@ import ./article_keys { ArticleKey }
 import ./conventions { Conventions }
 import ./costs { Profile }
 import ./grid { ArticleGrid, Grid, Point }
+import ./numbering
 import ./records { Article, Paragraph }
 
 pub data Version { language: Text, rules: Conventions, articles: List<Article> }
@@ -158,6 +159,7 @@ fn row_cost(profiles: [List<Profile>], so_far: Grid, from: Point, to: Point) -> 
 
     // To join two rows when a version has only one of them would hide its omission.
     if cuts[from.row + 1] == start or cuts[to.row - 1] == end { return none }
+    if costs.are_kept_apart(profiles[earlier][start..end], added) { return none }
     total += costs.of_pairing(profiles[earlier][start..end], added)
     count += 1
   }
@@ -222,7 +224,7 @@ pub fn align(versions: [Version]) -> List<Section> {
   Matched { keys, articles: matched } =
     match_articles(versions, versions.map(version => version.keys()))
   scales = matched.map(articles => length_scale(matched[0], articles))
-  var sections = List<Section>()
+  var sections = List<Section>(), last_numbers = List<Int?>.filled(versions.size, none)
   for section in 0..keys.size {
     invariant sections.size == section
     invariant every done, made in sections {
@@ -233,7 +235,11 @@ pub fn align(versions: [Version]) -> List<Section> {
 
     articles = matched.map(each => each[section])
     profiles = List.filled_by(versions.size, index => {
-      costs.profiles(paragraphs_of(articles[index]), versions[index].rules, scales[index])
+      article = articles[index] else return []
+      rules = versions[index].rules
+      labels = numbering.read(article.paragraphs, rules, keys[section], last_numbers[index])
+      last_numbers[index] = numbering.last_number(labels)
+      costs.profiles(article.paragraphs, labels, rules, scales[index])
     })
 
     sections.push(align_paragraphs(keys[section], articles, profiles))

@@ -239,3 +239,20 @@ test "the numbers below a version's first are missing from it, whatever the word
     }
   }
 }
+
+test "what's under a missing first paragraph is missing too" {
+  expect layout(["1||50;1|1|50;1|(a)|90 7;1|2|50", "1|2|90 7"]) == "1=- 2=- 3=- 4=1"
+  expect layout(["1|1.|50;1|1)|50;1|2)|90 7;1|2.|50", "1|2.|90 7"]) == "1=- 2=- 3=- 4=1"
+  expect layout(["1|1|50;1||50", "1|2|50"]) == "1=- 2=1"
+}
+
+test "a number runs on past items, and past an article that only another version has" {
+  item = each("(a)", "1)", "", "2 bis")
+  expect layout(["1|1|50;1|2|50;1|{item}|50;2||50;3|1|50", "1|1|50;1|2|50;1|{item}|50;3|3|50"])
+    == "1=1 2=2 3=3 4=- 5=4"
+}
+
+test "a letter, or the article's own number, isn't a first number above 1" {
+  (first, second) = each(("(b)", "(c)"), ("5.1", "5.2"), ("5(1)", "5(2)"), ("5", "5.1"))
+  expect layout(["5|1|50;5|2|50", "5|{first}|50;5|{second}|50"]) == "1=1 2=2"
+}

@@ -4,6 +4,7 @@ import unicode
 import ./conventions { Conventions }
 import ./labels { Place }
 import ./mentions { Placed }
+import ./numbering { Label }
 import ./records { Paragraph }
 import ./wording { Wording }
 
@@ -39,19 +40,19 @@ pub type Profile {
   length: F64,
   values: Set<Text>,
   spelled_values: Set<Text>?,
-  places: List<Place>,
+  label: Label,
   gaps: List<Place>,
 }
 
 // Whether the labels first differ in one list, where this paragraph's is the earlier.
 pub fn Profile.comes_before(self, other: Profile) -> Bool {
-  for level, ours in @places {
-    theirs = other.places.get(level) else return false
+  for level, ours in @label.places {
+    theirs = other.label.places.get(level) else return false
     if ours.style != theirs.style { return false }
     if ours.readings[0] != theirs.readings[0] { return ours.readings[0] < theirs.readings[0] }
   }
 
-  @places.size < other.places.size
+  @label.places.size < other.label.places.size
 }
 
 // A length in Latin letters. A Chinese character says about as much as three of them.
@@ -87,19 +88,24 @@ fn values_of(found: [Placed]) -> Set<Text> {
 }
 
 // Describes an article's paragraphs. `scale` makes their lengths comparable with other languages'.
-pub fn profiles(paragraphs: [Paragraph], rules: Conventions, scale: F64) -> List<Profile> {
+pub fn profiles(
+  paragraphs: [Paragraph],
+  own: [Label],
+  rules: Conventions,
+  scale: F64,
+) -> List<Profile> {
   var all = List<Profile>(), seen = Set<(labels.Style, Int)>()
-  for paragraph in paragraphs {
+  for at, paragraph in paragraphs {
     text = Wording([paragraph.wording], rules)
     var profile = Profile {
       length: F64(length(paragraph.wording)) * scale,
       values: values_of(text.found),
       spelled_values: text.found_with_numerals().map(found => values_of(found)),
-      places: labels.paragraph_places(paragraph.label, rules),
+      label: own[at],
       gaps: [],
     }
 
-    if profile.places.last() is some(place) {
+    if profile.label.places.last() is some(place) {
       if skipped_before(place, seen) is some(gap) {
         all[all.size - 1].gaps.push(gap)
         profile.gaps.push(gap)
@@ -163,7 +169,7 @@ fn of_gaps(ours: [Profile], theirs: [Profile]) -> F64 {
   for our in ours {
     for gap in our.gaps {
       for their in theirs {
-        place = their.places.last() else continue
+        place = their.label.places.last() else continue
         if place.style == gap.style and place.readings.has(gap.readings[0]) {
           return if gap.style == :digits { skipped_number } else { skipped_letter }
         }
@@ -187,14 +193,21 @@ fn is_marked_split(whole: [Place], first: [Place], second: [Place]) -> Bool {
 
 fn of_split(whole: [Profile], pieces: [Profile]) -> F64 {
   if pieces.size <= whole.size { return 0.0 }
-  is_marked = is_marked_split(whole[0].places, pieces[0].places, pieces[1].places)
+  is_marked = is_marked_split(whole[0].label.places, pieces[0].label.places, pieces[1].label.places)
   F64(pieces.size - whole.size) * (if is_marked { marked_split } else { unmarked_split })
+}
+
+// Whether either version begins above one of the other's paragraphs. No cost would be high enough
+// to keep those apart, since each shared figure lowers it.
+pub fn are_kept_apart(ours: [Profile], theirs: [Profile]) -> Bool {
+  // If a version lacks any of some paragraphs, it lacks the first.
+  ours[0].label.is_lacked_by(theirs[0].label) or theirs[0].label.is_lacked_by(ours[0].label)
 }
 
 pub fn of_pairing(ours: [Profile], theirs: [Profile]) -> F64 {
   require ours.size > 0 and theirs.size > 0
 
-  of_labels(ours[0].places, theirs[0].places)
+  of_labels(ours[0].label.places, theirs[0].label.places)
     + of_gaps(ours, theirs)
     + of_gaps(theirs, ours)
     + of_lengths(ours.sum(our => our.length), theirs.sum(their => their.length))

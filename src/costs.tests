@@ -1,9 +1,13 @@
 import ./helpers { few_words, language }
 
+fn profiles_of(paragraphs: [Paragraph], rules: Conventions) -> List<Profile> {
+  profiles(paragraphs, numbering.read(paragraphs, rules, :known([]), before: none), rules, 1.0)
+}
+
 // The paragraphs of one article, from lines of "label|wording".
 fn article(lines: Str) -> List<Profile> {
   file = lines.lines().map(line => "1\t" + line.replace("|", "\t")).join("\n")
-  profiles(records.parse(file)[0].paragraphs, language("en"), 1.0)
+  profiles_of(records.parse(file)[0].paragraphs, language("en"))
 }
 
 fn cost(ours: Str, theirs: Str) -> F64 { of_pairing(article(ours), article(theirs)) }
@@ -34,7 +38,7 @@ fn cost_between(english: Str, code: Str, other: Str) -> F64 {
     Paragraph { label: "1", wording: english.pad_end(40, '.'), line: 1 },
     Paragraph { label: "1", wording: other.pad_end(40, '.'), line: 1 },
   )
-  of_pairing(profiles([ours], few_words("en"), 1.0), profiles([theirs], few_words(code), 1.0))
+  of_pairing(profiles_of([ours], few_words("en")), profiles_of([theirs], few_words(code)))
 }
 
 test "a spelled number counts as its digits do, if both languages have number words" {
