@@ -753,3 +753,53 @@ test "a first number that runs on, or is blank, skips nothing" with scenarios {
   ]
   expect_findings(each(five_languages, example_conventions), versions, "")
 }
+
+test "2a and 2b are a split of 2, and a lone 2(a) is 2" with scenarios {
+  versions = [
+    (
+      "en.tsv",
+      """
+        Article 1|1.|Each Party shall keep a register.
+        Article 1|2.|The quota is 500 tonnes. It is reviewed every 3 years.
+        Article 1|3.|Any Party may withdraw.
+        Article 2|1.|Each Party shall keep a register.
+        Article 2|2.|The fee is 80 francs. It is paid within 30 days.
+        Article 2|3.|Any Party may withdraw.
+        Article 3|1.|Each Party shall keep a register.
+        Article 3|2.|The quota is 500 tonnes.
+        Article 3|3.|Any Party may withdraw.
+        """,
+    ),
+    (
+      "fr.tsv",
+      """
+        Article 1|1.|Chaque Partie tient un registre.
+        Article 1|2a|Le quota est de 500 tonnes.
+        Article 1|2b|Il est révisé tous les 4 ans.
+        Article 1|3.|Toute Partie peut se retirer.
+        Article 2|1.|Chaque Partie tient un registre.
+        Article 2|2(a)|Le droit est de 80 francs.
+        Article 2|2(b)|Il est payé sous 30 jours.
+        Article 2|3.|Toute Partie peut se retirer.
+        Article 3|1.|Chaque Partie tient un registre.
+        Article 3|2(a)|Le quota est de 600 tonnes.
+        Article 3|3.|Toute Partie peut se retirer.
+        """,
+    ),
+  ]
+  expect_findings(each(five_languages, example_conventions), versions, """
+    row 2: figures differ
+      en Article 1, 2. (line 2): "3"
+      fr Article 1, 2a (line 2): "4"
+    row 2: split in fr
+      fr Article 1, 2a (line 2): "Le quota est de 500 tonnes."
+      fr Article 1, 2b (line 3): "Il est révisé tous les 4 ans."
+    row 5: split in fr
+      fr Article 2, 2(a) (line 6): "Le droit est de 80 francs."
+      fr Article 2, 2(b) (line 7): "Il est payé sous 30 jours."
+    row 8: figures differ
+      en Article 3, 2. (line 8): "500"
+      fr Article 3, 2(a) (line 10): "600"
+
+    """)
+}
