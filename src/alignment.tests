@@ -192,6 +192,11 @@ test "at least 95% of a made-up translation's rows are recovered" {
   expect 100 * expected.count(row => found.has(row)) / expected.size >= 95
 }
 
+// Each version's line numbers in a row such as 2=2+3.
+fn lines_in(row: Str) -> List<List<Int>> {
+  row.split('=').map(cell => cell.split('+').filter_map(line => line.to_int()))
+}
+
 type Small = Int where 1 <= it <= 4
 
 table Numerals | labels: Str {
@@ -230,7 +235,7 @@ test "the numbers below a version's first are missing from it, whatever the word
   files = drafts.map(draft => draft.file())
   rows = layout(files.map(file => file[..]))
   for row in rows.words() {
-    lines = row.split('=').map(cell => cell.split('+').filter_map(line => line.to_int()))
+    lines = lines_in(row)
     for at, draft in drafts {
       if draft.first == draft.before + 1 or lines[at].all(line => line == 1) { continue }
       for other, own in lines {
@@ -255,4 +260,50 @@ test "a number runs on past items, and past an article that only another version
 test "a letter, or the article's own number, isn't a first number above 1" {
   (first, second) = each(("(b)", "(c)"), ("5.1", "5.2"), ("5(1)", "5(2)"), ("5", "5.1"))
   expect layout(["5|1|50;5|2|50", "5|{first}|50;5|{second}|50"]) == "1=1 2=2"
+}
+
+table Lettering | first: Str | second: Str {
+  closed_up     | "a"        | "b"
+  bracketed     | "(a)"      | "(b)"
+  half_open     | ". a)"     | ". b)"
+  dotted        | ".1"       | ".2"
+}
+
+type Treatment = kept | left_out | lone(Lettering) | split(Lettering)
+
+// A paragraph, and what a translator made of it.
+data Translated { original: Content, treatment: Treatment, pieces: [Content; 2] }
+type Translation = List<Translated> where it.size <= 5
+
+test "a number's pieces share its row, whatever the wording and whatever follows" (
+  paragraphs: Translation,
+) {
+  var ours: List<Text> = ["9|1|50"], theirs: List<Text> = ["9|1|50"], wanted = List<List<Size>>()
+  for at, each in paragraphs {
+    ours.push("9|{at + 2}|{each.original.text()}")
+    endings: List<Str> = match each.treatment {
+      :kept => [""]
+      :left_out => []
+      :lone(lettering) => [lettering.first]
+      :split(lettering) => [lettering.first, lettering.second]
+    }
+
+    var lines = List<Size>()
+    for piece, ending in endings {
+      theirs.push("9|{at + 2}{ending}|{each.pieces[piece].text()}")
+      if ending != "" { lines.push(theirs.size) }
+    }
+
+    wanted.push(lines)
+  }
+
+  (whole, pieces) = (ours.join(";"), theirs.join(";"))
+  for (rows, side) in [(layout([whole, pieces]), 0), (layout([pieces, whole]), 1)] {
+    for row in rows.words() {
+      lines = lines_in(row)
+      for line in lines[side].filter(line => line > 1) {
+        expect (row, wanted[line - 2].all(piece => lines[1 - side].has(piece))) == (row, true)
+      }
+    }
+  }
 }
