@@ -31,9 +31,10 @@ None.
 - A division's name doesn't begin a title after a comma, and nor does "Article" in a label that has no article yet. The next word could be its number, as in "Annex I, Chapter Umpteen", so such a label isn't understood.
 - "Annex I" is the first, except in a label that comes after a lettered one such as "Annex A". In a cross-reference, only an item's (i), (v) or (x) may also be a letter.
 - A paragraph's label is its position, so (c), в), iii. and 3 are alike. A difference in labels isn't a finding.
-- A paragraph's number is in digits, Roman numerals or Chinese numerals, as its article's first label is. A letter isn't one, and nor is the 1) under a paragraph 1. If all of article 5's numbers are such as 5.1 and 5.2, they're 1 and 2.
+- A paragraph's number is in digits, capital Roman numerals or Chinese numerals, as its article's first label is. A letter isn't one, and nor is (ii), or the 1) under a paragraph 1. If all of article 5's numbers are such as 5.1 and 5.2, they're 1 and 2.
 - A version that lacks an article's first numbers also lacks the items under them, unless those could be the paragraph that it begins with.
 - A paragraph may be split in two. A third piece is reported as missing from the other versions.
+- 2a and 2b, or a lone 2(a), share the row of another version's plain 2 whatever their lengths and figures, and 2c is then missing from it. Lengths and figures still decide for 2.1 and 2.2, if the pieces follow a 2 of their own, if the plain 2 has items or a blank label after it, or if the versions count from different numbers by running on. "2 bis" with no 2 before it skips 2.
 - A split is listed after its row's other findings, with the start of each of its paragraphs.
 - If neither labels, lengths nor figures speak for a split, the extra paragraph is reported as an omission.
 - A record with blank wording is an omission if another version has wording there. A sentence that's missing from a paragraph only shows if it has a figure.

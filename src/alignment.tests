@@ -266,7 +266,7 @@ table Lettering | first: Str | second: Str {
   closed_up     | "a"        | "b"
   bracketed     | "(a)"      | "(b)"
   half_open     | ". a)"     | ". b)"
-  dotted        | ".1"       | ".2"
+  numerals      | "(i)"      | "(ii)"
 }
 
 type Treatment = kept | left_out | lone(Lettering) | split(Lettering)
@@ -306,4 +306,31 @@ test "a number's pieces share its row, whatever the wording and whatever follows
       }
     }
   }
+}
+
+test "a piece doesn't skip its number, but an insertion does" {
+  expect layout(["1|1|50;1|2|50;1|(b)|50;1|3|50", "1|1|50;1|2(a)|50;1|2(b)|50;1|3|50"])
+    == "1=1 2=2 3=3 4=4"
+  expect layout(["1|1|50;1|2|50;1|3|50", "1|1|50;1|2(a)(i)|50;1|3|50"]) == "1=1 2=2 3=3"
+  expect layout(["2|1|50;2|2|50;2|3|50", "2|2.1|50;2|3|50"]) == "1=- 2=1 3=2"
+  expect layout(["1|1|50;1|2|50;1|3|50", "1|1|50;1|2 bis|50;1|3|50"]) == "1=1 2=- -=2 3=3"
+}
+
+test "a lower level's pieces aren't held to a paragraph's number" {
+  expect layout(["7|(i)|50;7|(ii)|50", "7|1(i)|50;7|1(ii)|50"]) == "1=1 2=2"
+  expect layout(["7|1|50;7|2|50", "7|1.1|50;7|1.2|50"]) == "1=1 2=2"
+  expect layout(["7|1.|50;7|(2)|50;7|2.|90", "7|1.|50;7|(2)(a)|50;7|2.|90"]) == "1=1 2=2 3=3"
+}
+
+test "pieces that are numbered are a split if their lengths fit" {
+  expect layout(["7|1|50;7|2|50;7|3|99;7|4|50", "7|1|50;7|2|50;7|3.1|50;7|3.2|50;7|4|50"])
+    == "1=1 2=2 3=3+4 4=5"
+}
+
+test "a third piece is missing from the other version" {
+  expect layout(["1|2|99;1|3|50", "1|2a|10;1|2b|50;1|2c|50;1|3|50"]) == "1=1+2 -=3 2=4"
+}
+
+test "pieces aren't held to a number that the versions count differently" {
+  expect layout(["1|1|50;2|1|200;2|2|50", "1|1|50;2|2a|100;2|2b|100;2|3|50"]) == "1=1 2=2+3 3=4"
 }

@@ -26,6 +26,9 @@ const different_labels = 0.7
 const skipped_number = 9.0
 const skipped_letter = 3.0
 
+// Labels such as 2a and 2b say that they're the other version's 2. This outweighs all the rest.
+const labeled_pieces = -1_000_000.0
+
 const shared_figure = -2.0
 const unshared_figure = 0.5
 
@@ -114,6 +117,11 @@ pub fn profiles(
       for number in place.readings { seen.add((place.style, number)) }
     }
 
+    // 2a doesn't skip 2.
+    if own[at].extent is :first_piece | :first_of_two and own[at].number is some(number) {
+      seen.add((own[at].places[0].style, number))
+    }
+
     all.push(profile)
   }
 
@@ -191,17 +199,21 @@ fn is_marked_split(whole: [Place], first: [Place], second: [Place]) -> Bool {
     and labels.agree(whole, first[..first.size - 1])
 }
 
+fn of_pieces(whole: [Profile], pieces: [Profile]) -> F64 {
+  if pieces[0].label.divides(whole[0].label, pieces.size) { labeled_pieces } else { 0.0 }
+}
+
 fn of_split(whole: [Profile], pieces: [Profile]) -> F64 {
   if pieces.size <= whole.size { return 0.0 }
   is_marked = is_marked_split(whole[0].label.places, pieces[0].label.places, pieces[1].label.places)
   F64(pieces.size - whole.size) * (if is_marked { marked_split } else { unmarked_split })
 }
 
-// Whether either version begins above one of the other's paragraphs. No cost would be high enough
-// to keep those apart, since each shared figure lowers it.
+// Whether the labels rule a pairing out. No cost would be high enough for that, since each shared
+// figure lowers it.
 pub fn are_kept_apart(ours: [Profile], theirs: [Profile]) -> Bool {
-  // If a version lacks any of some paragraphs, it lacks the first.
-  ours[0].label.is_lacked_by(theirs[0].label) or theirs[0].label.is_lacked_by(ours[0].label)
+  // If a version begins above any of some paragraphs, it begins above the first.
+  ours[0].label.is_apart_from(theirs[0].label) or theirs[0].label.is_apart_from(ours[0].label)
 }
 
 pub fn of_pairing(ours: [Profile], theirs: [Profile]) -> F64 {
@@ -214,4 +226,6 @@ pub fn of_pairing(ours: [Profile], theirs: [Profile]) -> F64 {
     + of_figures(ours, theirs)
     + of_split(ours, theirs)
     + of_split(theirs, ours)
+    + of_pieces(ours, theirs)
+    + of_pieces(theirs, ours)
 }
