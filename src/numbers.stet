@@ -67,6 +67,12 @@ fn ungrouped(run: [Token], rules: Conventions) -> Text? {
     if is_in_threes(run, any_mark) { result is some(digits) and digits == tokens.unmarked(run) }
   }
 
+  // Its last group has three digits, or four in a language that counts in ten thousands.
+  claim if result is not none and run.size > 1 and run[run.size - 1].kind == :digits {
+    run[run.size - 1].text.size == 3
+      or (run[run.size - 1].text.size == 4 and rules.multipliers.has_meaning(4))
+  }
+
   [first, mark, ..] = run else return run[0].text
   if first.text.starts_with("0") { return none }
   if run.any(token => token.kind == :mark and token.text != mark.text) { return none }
@@ -106,6 +112,23 @@ fn read_run(run: [Token], rules: Conventions) -> Digits? {
         and is_in_threes(run[..run.size - 2], grouping)
         and run[run.size - 2].text == rules.decimal
         and not run.any(token => token.kind != :mark and token.text == rules.decimal) {
+      result is some(number)
+        and number.whole == tokens.unmarked(run[..run.size - 2])
+        and number.fraction == run[run.size - 1].text
+    }
+  }
+
+  // Before any number of digits but three, another language's point or comma is a decimal mark too.
+  // Only a language that counts in ten thousands may group four.
+  claim every grouping: Text {
+    if run.size >= 3
+        and is_in_threes(run[..run.size - 2], grouping)
+        and run[run.size - 2].kind == :mark
+        and run[run.size - 2].is_one_of([".", ","])
+        and not run[..run.size - 2].any(token => token.text == run[run.size - 2].text)
+        and run[run.size - 1].kind == :digits
+        and run[run.size - 1].text.size != 3
+        and (run[run.size - 1].text.size != 4 or not rules.multipliers.has_meaning(4)) {
       result is some(number)
         and number.whole == tokens.unmarked(run[..run.size - 2])
         and number.fraction == run[run.size - 1].text

@@ -69,6 +69,43 @@ test "any number has its own value in every style" (
   expect value(style.code, written) == expected
 }
 
+// A number with each count of digits on each side of its decimal mark, other than three after it.
+fn cut_from(digits: [Digit; 7]) -> List<(Int, Text)> {
+  var all = List<(Int, Text)>(), whole = 7
+  for digit in digits {
+    for size in [0, 1, 3, 4, 5] {
+      all.push((whole, digits[..size].map(each => "{each}").join("") + "3"))
+    }
+
+    whole = 10 * whole + Int(digit)
+  }
+
+  all
+}
+
+test "a point and a comma are the same before any number of decimals but three" (
+  digits: [Digit; 7],
+) {
+  languages = conventions.parse(helpers.example_conventions)
+  for code in ["en", "fr", "es", "de", "ru", "ar"] {
+    for (point, grouping) in [
+      (".", ""),
+      (",", ""),
+      (".", " "),
+      (",", " "),
+      (".", ","),
+      (",", "."),
+    ] {
+      if grouping == " " and not languages[code].grouping.has(" ") { continue }
+      for (whole, fraction) in cut_from(digits) {
+        text = "{whole.with_commas().replace(",", grouping)}{point}{fraction}"
+        expect (code, text, read(tokens.split(text), languages[code])?.value)
+          == (code, text, some("{whole}.{fraction}"))
+      }
+    }
+  }
+}
+
 test "taking the grouping out leaves decimals, codes and neighbors alone" {
   words = without_grouping(tokens.split("2 000,125 100 250 et 1.500 200 et 4.10.2"), language("fr"))
   expect words.map(word => word.text).join("|") == "2000|,|125|100|250|et|1500|200|et|4|.|10|.|2"
