@@ -87,8 +87,13 @@ fn ungrouped(run: [Token], rules: Conventions) -> Text? {
   sizes = groups.map(group => group.size)
   is_grouped = has_groups(sizes, 3, last: 3)
     or has_groups(sizes, 2, last: 3)
-    or (rules.grouping.has(mark.text) and has_groups(sizes, 4, last: 4))
+    or (has_groups(sizes, 4, last: 4) and groups_in_fours(mark, rules))
   if is_grouped { groups.join("") } else { none }
+}
+
+// A language groups in fours only if it has a multiplier for ten thousand, such as 万.
+fn groups_in_fours(mark: Token, rules: Conventions) -> Bool {
+  rules.grouping.has(mark.text) and rules.multipliers.has_meaning(4)
 }
 
 fn has_groups(sizes: [Int], width: Int, last: Int) -> Bool {
