@@ -1,4 +1,5 @@
 // Spells numbers by each language's own grammar, and reads them back with the example's words.
+import json
 import ./article_keys
 import ./helpers { agrees_with_english, language }
 import ./wording { Wording }
@@ -341,4 +342,57 @@ test "a deadline isn't doubtful" {
 test "the two Parties still are" {
   (code, text) = each(("fr", "les deux Parties"), ("es", "las dos Partes"))
   expect agrees_with_english(each("both Parties", "the Parties"), code, text)
+}
+
+data Doubtful { doubtful: List<Text> }
+data Listed { number_words: Doubtful }
+
+Listed is json.Json
+
+// Whatever leads up to a number in one of a language's doubtful phrases, such as "les" and "pour".
+fn leads_in(code: Str) -> List<Text> {
+  phrases = json.decode<Map<Text, Listed>>(helpers.example_conventions)[code].number_words.doubtful
+  leads = phrases.filter(phrase => phrase.has(' ')).map(phrase => "{phrase.cut(' ').0}")
+
+  // The "mille" of "mille marin" would be a part of the count.
+  Set.of(leads).keys().filter(lead => lead != "mille")
+}
+
+// Each way to count a period has to be that figure, just as if nothing led up to it. `periods` are
+// what may follow the count.
+fn expect_counted(code: Str, spell: fn(Int) -> Text, thousand: Str, periods: [Str]) {
+  rules = language(code)
+  counts = [2, 3, 9, 10, 21, 100, 200].map(count => (count, spell(count))) + [(1000, "{thousand}")]
+  for lead in leads_in(code) {
+    for (count, word) in counts {
+      for period in periods {
+        text = "{lead} {word} {period}"
+        found = Wording([text], rules).found_with_numerals() else panic("it has number words")
+        sure = found.filter(each => each.mention.role == :spelled)
+        expect (text, sure.any(each => each.mention.figure.value == "{count}")) == (text, true)
+      }
+    }
+  }
+}
+
+test "no count of two or more days, weeks, months or years is doubtful, whatever leads up to it" {
+  expect_counted("fr", french, "mille", [
+    "jours",
+    "journées",
+    "semaines",
+    "mois",
+    "ans",
+    "années",
+    "derniers jours",
+    "dernières années",
+    "prochains mois",
+    "prochaines semaines",
+    "autres mois",
+    "(7) mois",
+    "ou deux mille ans",
+  ])
+  expect_counted("es", spanish, "mil", [
+    "días", "semanas", "meses", "años", "últimos días", "últimas semanas", "próximos años",
+    "siguientes meses", "(7) meses", "o dos mil años",
+  ])
 }
