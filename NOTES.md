@@ -61,6 +61,7 @@ None.
 - Spelled numbers are figures only between two languages that both have `number_words`, in aligning as in comparing. A doubtful one doesn't count in aligning.
 - Nothing is multiplied across a joiner, so "deux et cent" and "twenty and two hundred" are each two numbers. A joiner inside a word or between hyphens never separates, and one separates only if the other version has both numbers and neither is doubtful there.
 - A doubtful phrase that follows an amount ends at a joiner, so "cinq pour cent et dix pour cent" has no 110.
+- A count of periods may have digits in brackets or a second count after it, as in "les deux ou trois mois". "Ambos años" and "pour cent jours" are such counts. "Un mois" and an ordinal stay doubtful.
 - A multiplier by itself is doubtful, as in "des millions", unless it's listed as a cardinal or follows a fraction. So are 百, 千, 万 and 亿.
 - "One fifth" is the ordinal only if the other version has an ordinal or a cross-reference with that number. Digits need an ending or 第 for that, so it's reported against "5%" and "cinq".
 - Between two languages with number words, ½ is 1/2. A fraction isn't added to a whole number or multiplied, so "two and a half" is 2 and 1/2, and is reported against 2.5.

@@ -120,6 +120,11 @@
         "un", "une", "premier", "première", "premiers", "premières", "second", "seconde", "tiers",
         "un tiers", "les deux", "des deux", "aux deux", "tous deux", "toutes deux", "pour cent",
         "pour mille", "cents", "mille marin", "un mille", "à neuf"
+      ],
+      "periods": ["jours", "journées", "semaines", "mois", "ans", "années"],
+      "period_adjectives": [
+        "premiers", "premières", "derniers", "dernières", "prochains", "prochaines", "précédents",
+        "précédentes", "autres", "mêmes", "seuls", "seules", "nouveaux", "nouvelles"
       ]
     }
   },
@@ -190,6 +195,12 @@
         "un", "uno", "una", "ambos", "ambas", "los dos", "las dos", "primer", "primero", "primera",
         "primeros", "primeras", "segundo", "segunda", "tercer", "tercero", "tercera", "terceros", "terceras",
         "terceras partes", "una tercera parte", "medio", "media", "por ciento", "por cien", "por mil"
+      ],
+      "periods": ["días", "semanas", "meses", "años"],
+      "period_adjectives": [
+        "primeros", "primeras", "últimos", "últimas", "próximos", "próximas", "siguientes",
+        "subsiguientes", "anteriores", "precedentes", "pasados", "pasadas", "restantes", "otros", "otras",
+        "mismos", "mismas", "nuevos", "nuevas"
       ]
     }
   },

@@ -396,3 +396,16 @@ test "no count of two or more days, weeks, months or years is doubtful, whatever
     "siguientes meses", "(7) meses", "o dos mil años",
   ])
 }
+
+test "what counts no periods stays doubtful next to one" {
+  (english_text, code, text) = each(
+    ("a month", "fr", "un mois"),
+    ("the opening days", "fr", "les premiers jours"),
+    ("5% or three months", "fr", "5 pour cent ou trois mois"),
+    ("the Parties, three months before", "fr", "les deux Parties trois mois avant"),
+    ("the Parties, days before", "es", "las dos Partes días antes"),
+  )
+  expect agrees_with_english(english_text, code, text)
+}
+
+expect agrees_with_english("the first 2 years", "es", "los dos primeros años")

@@ -12,6 +12,8 @@ pub data Supplied {
   fractions: Map<Text, Text> = Map(),
   joiners: List<Text> = [],
   doubtful: List<Text> = [],
+  periods: List<Text> = [],
+  period_adjectives: List<Text> = [],
   units_first: Bool = false,
 }
 
@@ -33,6 +35,8 @@ pub data NumberWords {
   words: Phrases<Word>,
   joiners: Phrases<Bool>,
   doubtful: Phrases<Bool>,
+  periods: Phrases<Bool>,
+  period_adjectives: Phrases<Bool>,
   units_first: Bool,
   beginnings: Set<Text>,
 }
@@ -188,6 +192,8 @@ pub fn check(supplied: Supplied, multipliers: Map<Text, Exponent>) -> NumberWord
     words: conventions.phrases(listed.map(((phrase, _)) => (phrase, meanings[key_of(phrase)]))),
     joiners: conventions.phrases(supplied.joiners.map(word => (word, true))),
     doubtful: Phrases.new(),
+    periods: conventions.phrases(supplied.periods.map(word => (word, true))),
+    period_adjectives: conventions.phrases(supplied.period_adjectives.map(word => (word, true))),
     units_first: supplied.units_first,
     beginnings: beginnings_of(listed.map(((phrase, _)) => phrase) + supplied.joiners),
   }

@@ -63,14 +63,39 @@ fn Source.figure_at(self, at: Size) -> read Placed? {
   if start < @written[placed.end - 1].end { placed } else { none }
 }
 
-// A doubtful phrase that follows an amount is its unit, so it doesn't run on through a joiner, as
-// in "cinq pour cent et dix pour cent".
-fn Source.limit(self, at: Size) -> Size {
+// A doubtful phrase that follows an amount is its unit.
+fn Source.is_in_unit(self, at: Size) -> Bool {
   Doubt { start, end } = @doubts[at]
-  is_unit = 0 < start < at < end
-    and @words.joiners.find(@all[end..]) is not none
+  0 < start < at < end
     and (@all[start - 1].kind == :digits or @words.words.find_at_end(@all[..start]) is not none)
-  if is_unit { end } else { @all.size }
+}
+
+// A unit doesn't run on through a joiner, as in "cinq pour cent et dix pour cent".
+fn Source.limit(self, at: Size) -> Size {
+  end = @doubts[at].end
+  if @is_in_unit(at) and @words.joiners.find(@all[end..]) is not none { end } else { @all.size }
+}
+
+// Whether the number at `at` counts two or more periods, as in "les deux mois", "les deux (3)
+// mois", "les deux ou trois mois" and "les deux derniers mois".
+fn Source.counts_periods(self, at: Size, number: Found<Number>) -> Bool {
+  if number.value.kind != :cardinal or number.value.value is "0" | "1" { return false }
+  var rest = @all[at + number.size..]
+  if rest is [opening, digits, closing, ..]
+      and opening.is_mark_of(:open_punctuation)
+      and digits.kind == :digits
+      and closing.is_mark_of(:close_punctuation) {
+    rest = rest[3..]
+  }
+
+  if @rules.list_words.find(rest) is some(word)
+      and spelled.read(rest[word.size..], @words) is some(next)
+      and not @is_in_unit(at) {
+    rest = rest[word.size + next.size..]
+  }
+
+  while @words.period_adjectives.find(rest) is some(adjective) { rest = rest[adjective.size..] }
+  @words.periods.find(rest) is not none
 }
 
 fn Source.follows_fraction(self, at: Size) -> Bool {
@@ -84,8 +109,9 @@ fn Source.token_for(self, at: Size, number: Found<Number>) -> Found<Token> {
   // A multiplier by itself is often no amount, as in "millions of people", but not "half a
   // million".
   is_vague = kind == :multiplier and not @follows_fraction(at)
+  is_in_doubt = at + size <= @doubts[at].end and not @counts_periods(at, number)
   numeral = Numeral {
-    standing: if is_vague or at + size <= @doubts[at].end { :doubtful } else { :sure },
+    standing: if is_vague or is_in_doubt { :doubtful } else { :sure },
     is_ordinal: kind == :ordinal or (at > 0 and labels.is_ordinal_prefix(@all[at - 1])),
   }
 
