@@ -185,3 +185,66 @@ test "any wording can be read" (wording: Text) { _ = found(each("fr", "zh"), wor
 
 expect found("en", "No.7 (.5) -.25") == "-0.25, 0.5, 7"
 expect found("en", "45°30'15") == "15, 30, 45"
+
+// Where a level may have an insertion. # is the level's number or letter, and + is the insertion.
+table Slot    | pattern: Str {
+  none_at_all | "(#)"
+  inside      | "(#+)"
+  inside_word | "(# +)"
+  hyphenated  | "(#-+)"
+  after       | "(#) +"
+  closed_up   | "(#)+"
+  after_dash  | "(#)-+"
+}
+
+type Inserted = Int where 1 <= it <= 9
+data Level { slot: Slot, inserted: Inserted }
+
+fn insertion_word(position: Inserted) -> Text {
+  "bis ter quater quinquies sexies septies octies nonies decies".words().list()[position - 1]
+}
+
+// A level as it's written, and what its insertion adds to its figure.
+fn Level.written(self, place: Str) -> (Text, Text) {
+  is_letter = @slot == :inside and place[0].is_digit()
+  insertion = if is_letter {
+    copy "abcdefghi"[@inserted - 1..@inserted]
+  } else {
+    insertion_word(@inserted)
+  }
+
+  slot = if @slot == :inside and not is_letter { Slot.inside_word } else { @slot }
+  text = slot.pattern.replace("#", place).replace("+", insertion)
+  (text, if slot == :none_at_all { "" } else { "+{@inserted}" })
+}
+
+table Ending | text: Str {
+  nothing    | ""
+  stop       | "."
+  word       | " applies"
+  comma      | ", where"
+  bracket    | ")"
+}
+
+test "each level keeps its insertion, wherever that's written" (
+  article: Inserted?,
+  levels: [Level; 2],
+  ending: Ending,
+) {
+  first = if article is some(position) {
+    ("5-{insertion_word(position)}", "+{position}")
+  } else {
+    ("5", "")
+  }
+
+  (second, third) = (levels[0].written("3"), levels[1].written("b"))
+  wanted = ["article 5{first.1}", "paragraph 3{second.1}", "item 2{third.1}"]
+  rules = language("en")
+  for depth in 1..=3 {
+    cited_text = [first.0, second.0, third.0][..depth].join("")
+    for (start, others) in [("article ", ""), ("articles 4 and ", "article 4, ")] {
+      text = "{start}{cited_text}{ending.text}"
+      expect (text, found_by(rules, text)) == (text, others + wanted[..depth].sorted().join(", "))
+    }
+  }
+}
