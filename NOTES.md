@@ -1,7 +1,7 @@
 # Notes
 
 ## Open questions
-None.
+- Rule 16 can't be kept for German "Absatz 1 a) bis gilt", which looks just like "Absatz 1 a) bis zum 1. Mai". After a bracket, an insertion that's also a list word or a range word is read as one only where it can't be that word, as README.md says. Should it count before any word, at the price of a false finding for each "bis zum"?
 
 ## Rules that must always hold
 1. Every paragraph is in the table exactly once, in its original order.
@@ -19,6 +19,7 @@ None.
 13. When a run with `--queries` exits with 0 or 1, its table, its printed findings and its exit code are the same as without it.
 14. If one version's article begins at paragraph 1, and another's begins higher without running on, paragraph 1 is reported as missing.
 15. In languages that don't group in fours, a number with four decimals agrees with itself, whether each version has a point or a comma.
+16. An insertion inside a number's brackets, as a word after a hyphen, or as a word after a bracketed level, is never dropped from a cross-reference.
 
 ## Other rules
 - No text is taken as authentic. Each version's figures are compared with those of the first version on the command line that has the paragraph, and a finding doesn't say which is right.
@@ -49,6 +50,7 @@ None.
 - A date's year is from 1601 to 2199. Any other is compared as a number.
 - A cross-reference is only found by a word in the conventions' `references`. So "(a) above" isn't compared, and with the example's conventions, nor is "Appendix I". Nor is an insertion that they don't list, such as 之二.
 - A cross-reference is compared level by level, by position, so "article 5(2)(c)" matches "alinéa c) du paragraphe 2 de l'article 5". It isn't followed to its target. "5.2(c)" and "V:2(c)" are the same, and so are Annex 2a, 2A, IIA, II A and II.A.
+- A level may have several insertions, as in "5(1a) bis", and all count. A word also counts inside a letter's brackets, as in "(a bis)", and after a level such as the 1 of "XX:1". A small letter after a space, as in "article 5 (10 m)", is a unit, unless the bracket touches what's before it.
 - A rising range of references on one level cites everything from end to end, within the limits that README.md gives. What the other version lacks is quoted as a list's entry is.
 - A range's letters decide what (i), (v) and (x) are, so "(h) to (j)" has (i) inside it, and "(i) to (iv)" has four items. "(v) to (x)" may be letters or numerals.
 - A range's last end is an amount, as in "article 5 to 30 days", only if the other version has that amount. Then nothing between the ends is cited.

@@ -12,9 +12,7 @@ import ./tokens { Found, Token }
 
 fn amount(value: Str) -> Figure { Figure { kind: :number, value } }
 
-fn suffix_of(target: Target) -> Text {
-  if target.insertion is some(position) { "+{position}" } else { "" }
-}
+fn suffix_of(target: Target) -> Text { target.insertions.map(position => "+{position}").join("") }
 
 fn cite(target: Target, written: Str) -> Mention {
   suffix = suffix_of(target)

@@ -248,3 +248,34 @@ test "each level keeps its insertion, wherever that's written" (
     }
   }
 }
+
+test "an insertion counts in any reference's brackets, and after any of its levels" {
+  expect found("en", each("paragraph (1a)", "paragraph (1 A)", "paragraph(1 a)", "paragraph 1-bis"))
+    == "paragraph 1+1"
+  expect found("fr", each("paragraphe 1 a) bis", "paragraphe 1.a) bis", "paragraphe 1 a-bis)"))
+    == "item 1+1, paragraph 1"
+  expect found("en", each("Article XX:1 bis", "Article XX(1a)")) == "article 20, paragraph 1+1"
+  expect found("en", "Annex II-ter") == "annex 2+2"
+  expect found("en", "article 5a-ter(1a) bis") == "article 5+1+2, paragraph 1+1+1"
+  expect found("en", "article 5(1a) to (1c)") == "article 5, paragraph 1+1, paragraph 1+3"
+  expect found("zh", "第5条第(1a)款") == "article 5, paragraph 1+1"
+  expect found("en", "article 5 (10 m)") == "10, article 5"
+}
+
+test "a letter that has an insertion is never just a word" {
+  (code, text) = each(("es", "apartado a-bis"), ("fr", "la partie a) bis"))
+  expect not helpers.agrees_with_english("nothing", code, text)
+}
+
+test "German's bis is an insertion only where it can't lead on" {
+  expect found(
+    "de",
+    each("Artikel 5(1 bis)", "Artikel 5(1) bis", "Artikel 5(1) bis, der", "Artikel 5(1)-bis gilt"),
+  ) == "article 5, paragraph 1+1"
+  expect found("de", "Artikel 5(1) bis (a)") == "article 5, item 1, paragraph 1+1"
+  expect found("de", "Absatz 1 a) bis und b)") == "item 1+1, item 2, paragraph 1"
+  expect found("de", "Artikel 5-bis bis 7") == "article 5+1, article 7"
+  expect found("de", each("Absatz 1 a) bis c)", "Absatz 1 a) bis Buchstabe c"))
+    == "item 1, item 3, paragraph 1"
+  expect found("de", "Absatz 1 a) bis zum 1. Mai") == "--05-01, item 1, paragraph 1"
+}

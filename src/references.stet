@@ -17,7 +17,7 @@ pub data Target {
   division: Division,
   place: Place,
   dotted: Dotted?,
-  insertion: Int?,
+  insertions: List<Int>,
   is_bracketed: Bool,
   is_listed: Bool = false,
   joiner: Joiner? = none,
@@ -28,8 +28,8 @@ pub data Target {
 // The ways in which a range from one target to another can cite what lies between them. There are
 // none unless they're on one level, with no insertion. 5.2 has a lower level, but 5.0 is just 5.
 pub fn spans(first: Target, last: Target) -> List<Span> {
-  is_plain = first.insertion is none
-    and last.insertion is none
+  is_plain = first.insertions.is_empty()
+    and last.insertions.is_empty()
     and (first.dotted is none or first.dotted?.value == "{first.place.readings[0]}")
     and last.dotted is none
   is_one_level = first.division == last.division and first.is_bracketed == last.is_bracketed
@@ -43,12 +43,12 @@ pub fn names_level_below(above: Target, tokens: [Token], rules: Conventions) -> 
   below is :paragraph | :item and above.division != :item and above.division != below
 }
 
-// A place as it's cited: 5, 5.2, (2), a), «б» or IIa. A spelled number says which `division` it
-// cites.
+// A place as it's cited: 5, 5.2, (2), (2a), a), «б» or IIa. A spelled number says which `division`
+// it cites.
 type Citation {
   place: Place,
   dotted: Dotted? = none,
-  insertion: Int? = none,
+  insertions: List<Int> = [],
   is_opened: Bool = false,
   is_closed: Bool = false,
   is_small_letter: Bool = false,
@@ -60,6 +60,8 @@ type Citation {
 fn is_next(tokens: [Token], texts: [Str]) -> Bool {
   tokens.first() is some(token) and token.is_one_of(texts)
 }
+
+fn is_closing(tokens: [Token]) -> Bool { is_next(tokens, [")", "）", "»", "”", "“", "\""]) }
 
 // Whether `tokens` begin with one of these marks, and there's no space on either side of it.
 fn is_link(tokens: [Token], marks: [Str]) -> Bool {
@@ -102,7 +104,7 @@ fn read_inserted_numeral(token: Token, rules: Conventions) -> Citation? {
   letter = if ending.char_count() == 1 { labels.letter_value(ending, rules) } else { none }
   Citation {
     place: (try labels.read_place([Token { ..token, text: numeral }], rules)).value,
-    insertion: try (labels.insertion_value(inserted, rules) else letter),
+    insertions: [try (labels.insertion_value(inserted, rules) else letter)],
     size: 1,
   }
 }
@@ -134,28 +136,100 @@ fn read_citation(tokens: [Token], rules: Conventions) -> Citation? {
     return Citation { place: place.value, size: dotted.words.size, dotted }
   }
 
-  is_closed = is_next(rest[place.size..], [")", "）", "»", "”", "“", "\""])
+  // Only a small letter's bracket needs no opening, as in "a bis)".
+  is_small_letter = place.value.style == :letters and not rest[0].is_capitalized
+  is_closed_up = tokens[0].gap == :joined
+  var inner = read_inner_insertions(rest[place.size..], place.value, is_closed_up, rules)
+  if not (is_opened or is_small_letter) or not is_closing(rest[place.size + inner.size..]) {
+    inner = Found { value: [], size: 0 }
+  }
+
+  end = place.size + inner.size
+  is_closed = is_closing(rest[end..])
   if is_opened and not is_closed { return none }
   Citation {
     place: place.value,
+    insertions: inner.value,
     is_opened,
     is_closed,
-    is_small_letter: place.value.style == :letters and not rest[0].is_capitalized,
+    is_small_letter,
     may_be_word: place.value.style == :letters and not is_closed and is_list_word(rest, rules),
-    size: tokens.size - rest.size + place.size + (if is_closed { 1 } else { 0 }),
+    size: tokens.size - rest.size + end + (if is_closed { 1 } else { 0 }),
   }
 }
 
-// Reads the "bis" of "5 bis" or the "a" of "5a", but not German's "5 bis 9".
-fn read_insertion(tokens: [Token], division: Division, rules: Conventions) -> Int? {
-  token = try tokens.first()
-  if rules.list_words.find(tokens) is not none and token.gap != :joined { return none }
-  if labels.insertion_value(token, rules) is some(position) { return position }
+// Reads the "bis" of "5 bis" or "5-bis".
+fn read_inserted_word(tokens: [Token], rules: Conventions) -> Found<Int>? {
+  start = if is_next(tokens, ["-"]) and tokens[0].gap == :joined { 1 } else { 0 }
+  Found { value: try labels.insertion_value(try tokens.get(start), rules), size: start + 1 }
+}
 
+// Reads what follows a place inside its brackets, as in (1a), (1 A) and (1 ter). A small letter
+// after a space is a unit, as in "article 5 (10 m)", unless the bracket `is_closed_up`.
+fn read_inner_insertions(
+  tokens: [Token],
+  place: Place,
+  is_closed_up: Bool,
+  rules: Conventions,
+) -> Found<List<Int>> {
+  var found = Found { value: List<Int>(), size: 0 }
+  start = if is_link(tokens, ["-"]) { 1 } else { 0 }
+  if place.style == :digits
+      and tokens.get(start) is some(token)
+      and (token.gap == :joined or token.is_capitalized or is_closed_up)
+      and labels.letter_value(token.text, rules) is some(letter) {
+    found = Found { value: [letter], size: start + 1 }
+  }
+
+  while read_inserted_word(tokens[found.size..], rules) is some(word) {
+    found.value.push(word.value)
+    found.size += word.size
+  }
+
+  found
+}
+
+// Whether a list word that these tokens follow could lead on from `targets`. It can't at the end of
+// a clause, or before a lower level, as in "5(1) bis (a)".
+fn may_lead_to(tokens: [Token], targets: [Target], rules: Conventions) -> Bool {
+  next = tokens.first() else return false
+  if next.is_one_of([".", ",", ";", ":", ")", "¶"]) or rules.list_words.find(tokens) is not none {
+    return false
+  }
+
+  level = read_citation(tokens, rules) else return true
+  not level.is_closed or targets.any(target => target.place.style == level.place.style)
+}
+
+// Gives the last target the words that come next, as in "5 bis" and "1(a) bis". German's "bis" is
+// also a range word, as in "5 bis 9" and "a) bis c)".
+fn add_inserted_words(
+  edit found: Found<List<Target>>,
+  tokens: [Token],
+  is_after_bracket: Bool,
+  rules: Conventions,
+) {
+  while read_inserted_word(tokens[found.size..], rules) is some(word) {
+    end = found.size + word.size
+    is_joiner = tokens[end - 1].gap != :joined
+      and rules.list_words.find(tokens[end - 1..]) is not none
+      and (not is_after_bracket or may_lead_to(tokens[end..], found.value, rules))
+    if is_joiner { return }
+
+    edit target = found.value[found.value.size - 1]
+    target.insertions.push(word.value)
+    target.may_be_word = false
+    found.size = end
+  }
+}
+
+// Reads the "a" of "5a".
+fn read_small_letter(tokens: [Token], division: Division, rules: Conventions) -> Found<Int>? {
+  token = try tokens.first()
   letter = try read_citation(tokens, rules)
   is_item = letter.is_opened or (division == :paragraph and letter.is_closed)
   if token.gap != :joined or not letter.is_small_letter or is_item { return none }
-  labels.letter_value(token.text, rules) else letter.place.readings[0]
+  Found { value: labels.letter_value(token.text, rules) else letter.place.readings[0], size: 1 }
 }
 
 // Reads the capital of 5A, 5 A, 5.A or 5-A, which is the same as 5a. "Annexes A-C" is a range.
@@ -178,16 +252,20 @@ fn add_levels(
   rules: Conventions,
 ) {
   found.size += citation.size
-  insertion = citation.insertion.map(value => Found { value, size: 0 })
-    else read_insertion(tokens[found.size..], division, rules)
-      .map(value => Found { value, size: 1 })
-    else read_capital(tokens[found.size..], citation, rules)
-  found.size += insertion?.size else 0
+  var insertions = copy citation.insertions
+  rest = tokens[found.size..]
+  if insertions.is_empty()
+      and (read_small_letter(rest, division, rules) else read_capital(rest, citation, rules))
+        is some(letter) {
+    insertions.push(letter.value)
+    found.size += letter.size
+  }
+
   found.value.push(Target {
     division,
     place: citation.place,
     dotted: citation.dotted,
-    insertion: insertion?.value,
+    insertions,
     is_bracketed: citation.is_opened,
     is_listed: joiner is not none,
     joiner,
@@ -195,6 +273,7 @@ fn add_levels(
     is_numeral: citation.division is not none,
   })
 
+  add_inserted_words(edit found, tokens, is_after_bracket: citation.is_closed, rules)
   add_lower_levels(edit found, tokens, division, rules)
 }
 
@@ -219,12 +298,13 @@ fn add_lower_levels(
       division: above,
       place: level.place,
       dotted: level.dotted,
-      insertion: level.insertion,
+      insertions: level.insertions,
       is_bracketed: level.is_opened,
       is_listed: not is_bracketed,
     })
 
     found.size = start + level.size
+    add_inserted_words(edit found, tokens, is_after_bracket: is_bracketed, rules)
   }
 }
 
@@ -331,7 +411,8 @@ pub fn read(tokens: [Token], rules: Conventions) -> Found<List<Target>>? {
   // "Parties 30 jours avant" and "si une Partie a) signe" cite nothing.
   if rules.has_homonym(tokens) {
     list.value[0].is_listed = true
-    if read_citation(tokens[name.size..], rules)?.is_small_letter == true {
+    if read_citation(tokens[name.size..], rules)?.is_small_letter == true
+        and list.value[0].insertions.is_empty() {
       list.value[0].may_be_word = true
     }
   }
