@@ -925,3 +925,35 @@ test "an inserted provision is the same however it's written" with scenarios {
   ]
   expect_findings(each(five_languages, example_conventions), versions, "")
 }
+
+test "a Spanish ordinal is its plain number" with scenarios {
+  versions = [
+    (
+      "en.tsv",
+      """
+        Article 1|1.|The quota is 500 tonnes.
+        Article 2|1.|Subject to articles 5 to 7.
+        Article 2|2.|Article 5, paragraph 2, and part 2 apply.
+        Article 3|1.|Subject to article 4.
+        """,
+    ),
+    (
+      "es.tsv",
+      """
+        Artículo 1.º|1.º|La cuota es de 600 toneladas.
+        Artículo 2º|1º|Con sujeción a los artículos 5.º a 7.º del Tratado.
+        Artículo 2º|2º|Se aplican el párrafo 2º del artículo 5º y la parte 2.ª del Tratado.
+        Artículo 3.º|1.º|Con sujeción al artículo 3.º del Tratado.
+        """,
+    ),
+  ]
+  expect_findings(each(five_languages, example_conventions), versions, """
+    row 1: figures differ
+      en Article 1, 1. (line 1): "500"
+      es Artículo 1.º, 1.º (line 1): "600"
+    row 4: cross-references differ
+      en Article 3, 1. (line 4): "article 4"
+      es Artículo 3.º, 1.º (line 4): "artículo 3.º" [article 3]
+
+    """)
+}
