@@ -193,7 +193,8 @@ fn Reader.add_place(
   has_ending =
     style == :digits and after.first()?.gap == :joined and labels.read_place(after, rules) is none
   ending = if has_ending { rules.date_words.find(after)?.size else 0 } else { 0 }
-  is_ordinal = rules.number_first or style == :spelled or ending > 0
+  has_sign = words[at + place.size - 1].is_ordinal_sign
+  is_ordinal = rules.number_first or style == :spelled or ending > 0 or has_sign
   @last = if @last == :prefix or (@last != :name and is_ordinal) {
     :leading_number
   } else {

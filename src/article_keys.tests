@@ -232,3 +232,5 @@ test "the usual word for an article may come before a spelled number" {
   rules = Conventions { ..few_words("en"), references: Phrases.new() }
   expect keys_of(["Rule One", "Rule Two"], rules) == [:known([:number(1)]), :known([:number(2)])]
 }
+
+expect key("es", each("2.ª Parte", "Parte 2ª")) == key("en", "Part II")

@@ -279,3 +279,8 @@ test "German's bis is an insertion only where it can't lead on" {
     == "item 1, item 3, paragraph 1"
   expect found("de", "Absatz 1 a) bis zum 1. Mai") == "--05-01, item 1, paragraph 1"
 }
+
+test "a plain o or a after digits is still a letter, and a degree is no ordinal" {
+  expect found("es", "artículo 5o y artículo 6.a)") == "article 5+15, article 6, item 1"
+  expect helpers.agrees_with_english("article 5, 25 °C", "es", "artículo 5, 25ºC")
+}

@@ -93,6 +93,12 @@ fn read_han(tokens: [Token]) -> Found<Int>? {
   if size == 0 { none } else { Found { value: total + digit, size } }
 }
 
+// Counts the tokens of the º or ª that follows some digits, with any point, as in 5º and 2.ª.
+pub fn ordinal_sign_size(tokens: [Token]) -> Size {
+  start = if tokens.first()?.text == "." { 1 } else { 0 }
+  if tokens.get(start)?.is_ordinal_sign == true { start + 1 } else { 0 }
+}
+
 pub fn read_place(tokens: [Token], rules: Conventions) -> Found<Place>? {
   if rules.ordinals.find(tokens) is some(word) {
     return Found { value: Place { style: :spelled, readings: [Int(word.value)] }, size: word.size }
@@ -104,7 +110,8 @@ pub fn read_place(tokens: [Token], rules: Conventions) -> Found<Place>? {
 
   token = try tokens.first()
   if token.kind == :digits {
-    return Found { value: Place { style: :digits, readings: [try token.text.to_int()] }, size: 1 }
+    place = Place { style: :digits, readings: [try token.text.to_int()] }
+    return Found { value: place, size: 1 + ordinal_sign_size(tokens[1..]) }
   }
 
   roman = roman_value(token.text)

@@ -133,7 +133,8 @@ fn read_citation(tokens: [Token], rules: Conventions) -> Citation? {
 
   if place.value.style == :digits and numbers.read_plain(rest, rules) is none {
     dotted = try read_dotted(tokens, rules)
-    return Citation { place: place.value, size: dotted.words.size, dotted }
+    size = dotted.words.size + labels.ordinal_sign_size(tokens[dotted.words.size..])
+    return Citation { place: place.value, size, dotted }
   }
 
   // Only a small letter's bracket needs no opening, as in "a bis)".

@@ -8,7 +8,8 @@ pub type Kind = digits | word | mark
 pub type Gap = joined | space | wide
 
 // `text` has ASCII digits, points and hyphens, and folded case. `start` and `end` are the bytes
-// that it was read from. Only src/numerals.stet gives a token a `numeral`.
+// that it was read from. An ordinal sign, º or ª, has the text "o" or "a". Only src/numerals.stet
+// gives a token a `numeral`.
 pub data Token {
   kind: Kind,
   text: Text,
@@ -16,6 +17,7 @@ pub data Token {
   is_capitalized: Bool,
   start: Size,
   end: Size,
+  is_ordinal_sign: Bool = false,
   numeral: Numeral? = none,
 }
 
@@ -73,7 +75,10 @@ pub fn split(text: Str) -> List<Token> {
     kind = kind_of(char)
     stands_alone = match kind {
       :digits => false
-      :word => is_unspaced(last) or is_unspaced(char)
+      // "5ºbis" has an ordinal sign, and "25ºC" has a unit.
+      :word => is_unspaced(last)
+        or is_unspaced(char)
+        or (tokens.last()?.is_ordinal_sign == true and not unicode.is_upper(char))
       :mark => not (is_superscript(last) and is_superscript(char))
     }
 
@@ -85,6 +90,7 @@ pub fn split(text: Str) -> List<Token> {
 
     edit token = tokens[tokens.size - 1]
     token.end = start + char.utf8_size()
+    token.is_ordinal_sign = token.text.is_empty() and char is 'º' | 'ª'
     if unicode.digit_value(char) is some(digit) {
       token.text.add_int(digit)
     } else {
