@@ -42,7 +42,7 @@
 - A record with blank wording is an omission if another version has wording there. A sentence that's missing from a paragraph only shows if it has a figure.
 - A row's figures are compared in any order, each as often as it appears. So two that have changed places aren't reported: "12/30" agrees with "30/12", and "article 5(2) and article 6(3)" with "article 5(3) and article 6(2)". Units, currencies and per cent signs aren't compared.
 - Leading zeros, and trailing zeros after the decimal mark, don't change a number. A minus sign does. A dash is one if it touches its number and not a word or an amount before it, so "5 -18" has one and "5-18" doesn't. Only − may have a space after it.
-- A point, comma, apostrophe or space is understood even if the language doesn't use it, so 2.5 in Russian is 2,5. Any other mark has to be supplied. Before exactly three digits, such a point or comma groups if it can, as in 1.125, but not in 0.125 or 1 500.125. So 1.125 in Russian or Arabic is 1125: it agrees with an English 1,125, and is reported against 1.125. Before any other number of digits it's a decimal mark, except that a language with a multiplier for ten thousand may group in fours with its own marks, as in Chinese 123,4567. Digits that fit no convention, such as 4.10.2, are compared as they're written.
+- A point, comma, apostrophe or space is understood even if the language doesn't use it, so 2.5 in Russian is 2,5. Any other mark has to be supplied. Before exactly three digits, such a point or comma groups if it can, as in 1.125, but not in 0.125 or 1 500.125. So 1.125 in Russian or Arabic is 1125: it agrees with an English 1,125, and is reported against 1.125. Before any other number of digits it's a decimal mark, except that a language with a multiplier for ten thousand may group in fours with its own marks, as in Chinese 123,4567. With no digit before it, it's only read before exactly four, as in .0825. Digits that fit no convention, such as 4.10.2, are compared as they're written.
 - A single space between digits may lie between two numbers, except before a group such as 000. Nor may a no-break space, in a run of digits that has plain spaces too.
 - If a run of space-grouped digits is partly wrong, just that part is reported, provided that the other version shows where its numbers end. Otherwise the run is quoted whole, as is one that's short enough to be one amount.
 - A run of bare, space-grouped numbers can be reported if its numbers have changed places, as README.md says under its limits.

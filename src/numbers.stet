@@ -184,7 +184,9 @@ fn add_spaced_groups(edit number: Found<Digits>, tokens: [Token], rules: Convent
 }
 
 fn read_digits(tokens: [Token], rules: Conventions) -> Found<Digits>? {
-  if tokens is [mark, digits, ..] and mark.text == rules.decimal {
+  // Another language's point or comma only begins a number before four digits, as in .0825.
+  if tokens is [mark, digits, ..]
+      and (mark.text == rules.decimal or (mark.is_one_of([".", ","]) and digits.text.size == 4)) {
     if digits.kind != :digits or digits.gap != :joined { return none }
     return Found { value: Digits { whole: "", fraction: digits.text }, size: 2 }
   }

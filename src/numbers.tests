@@ -106,6 +106,8 @@ test "a point and a comma are the same before any number of decimals but three" 
   }
 }
 
+expect value(each("en", "es", "ru", "ar"), each(".0825", ",0825")) == "0.0825"
+
 test "taking the grouping out leaves decimals, codes and neighbors alone" {
   words = without_grouping(tokens.split("2 000,125 100 250 et 1.500 200 et 4.10.2"), language("fr"))
   expect words.map(word => word.text).join("|") == "2000|,|125|100|250|et|1500|200|et|4|.|10|.|2"
