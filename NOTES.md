@@ -50,7 +50,7 @@
 - A date's year is from 1601 to 2199. Any other is compared as a number.
 - A cross-reference is only found by a word in the conventions' `references`. So "(a) above" isn't compared, and with the example's conventions, nor is "Appendix I". Nor is an insertion that they don't list, such as 之二.
 - A cross-reference is compared level by level, by position, so "article 5(2)(c)" matches "alinéa c) du paragraphe 2 de l'article 5". It isn't followed to its target. "5.2(c)" and "V:2(c)" are the same, and so are Annex 2a, 2A, IIA, II A and II.A.
-- A level may have several insertions, as in "5(1a) bis", and all count. A word also counts inside a letter's brackets, as in "(a bis)", and after a level such as the 1 of "XX:1". A small letter after a space, as in "article 5 (10 m)", is a unit, unless the bracket touches what's before it.
+- A level may have several insertions, as in "5(1a) bis" and "5(1ab)", and all count. A word also counts inside a letter's brackets, as in "(a bis)", and after a level such as the 1 of "XX:1". Two letters, or a small one after a space, as in "article 5 (10 m)", are a unit, unless the bracket touches what's before it.
 - A rising range of references on one level cites everything from end to end, within the limits that README.md gives. What the other version lacks is quoted as a list's entry is.
 - A range's letters decide what (i), (v) and (x) are, so "(h) to (j)" has (i) inside it, and "(i) to (iv)" has four items. "(v) to (x)" may be letters or numerals.
 - A range's last end is an amount, as in "article 5 to 30 days", only if the other version has that amount. Then nothing between the ends is cited.

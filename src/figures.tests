@@ -259,7 +259,18 @@ test "an insertion counts in any reference's brackets, and after any of its leve
   expect found("en", "article 5a-ter(1a) bis") == "article 5+1+2, paragraph 1+1+1"
   expect found("en", "article 5(1a) to (1c)") == "article 5, paragraph 1+1, paragraph 1+3"
   expect found("zh", "第5条第(1a)款") == "article 5, paragraph 1+1"
-  expect found("en", "article 5 (10 m)") == "10, article 5"
+  expect found("en", "article 5(1ab)") == "article 5, paragraph 1+1+2"
+  expect found("en", each("article 5 (10 m)", "article 5 (10km)", "article 5(10th)"))
+    == "10, article 5"
+}
+
+test "(i) may be a letter, but only with the same insertion" {
+  expect helpers.agrees_with_english("paragraph 1(i) bis", "ru", "пункт 1 и) bis")
+  expect not helpers.agrees_with_english(
+    "paragraph 1(i) bis",
+    "ru",
+    each("пункт 1 и) ter", "пункт 1 и)"),
+  )
 }
 
 test "a letter that has an insertion is never just a word" {

@@ -29,11 +29,11 @@ fn completes(date: Str, partial: Str, number: Str) -> Bool {
     or is_joined(date, partial, if number.size == 1 { "-0" } else { "-" }, number)
 }
 
-// (i), (v) and (x) are also the 9th, 22nd and 24th letters.
-fn is_letter_of(roman: Str, letter: Str) -> Bool {
-  (roman == "1" and letter == "9")
-    or (roman == "5" and letter == "22")
-    or (roman == "10" and letter == "24")
+// (i), (v) and (x) are also the 9th, 22nd and 24th letters, with the same insertions.
+fn is_letter_of(value: Str, other: Str) -> Bool {
+  (roman, inserted) = value.cut('+')
+  (letter, other_inserted) = other.cut('+')
+  inserted == other_inserted and (roman, letter) is ("1", "9") | ("5", "22") | ("10", "24")
 }
 
 fn may_stand_for(figure: Figure, other: Figure) -> Bool {

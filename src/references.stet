@@ -165,8 +165,20 @@ fn read_inserted_word(tokens: [Token], rules: Conventions) -> Found<Int>? {
   Found { value: try labels.insertion_value(try tokens.get(start), rules), size: start + 1 }
 }
 
-// Reads what follows a place inside its brackets, as in (1a), (1 A) and (1 ter). A small letter
-// after a space is a unit, as in "article 5 (10 m)", unless the bracket `is_closed_up`.
+// The insertions that a word stands for after digits in brackets. Unless the bracket
+// `is_closed_up`, two letters or a small one after a space are a unit, as in "article 5 (10 m)".
+fn inner_letters(word: Token, is_closed_up: Bool, rules: Conventions) -> List<Int>? {
+  if labels.letter_value(word.text, rules) is some(letter) {
+    return if word.gap == :joined or word.is_capitalized or is_closed_up { [letter] } else { none }
+  }
+
+  // (1ab) is the second that's inserted after (1a).
+  [first, second] = word.text.char_list() else return none
+  if not is_closed_up or rules.date_words.find([word]) is not none { return none }
+  [try labels.letter_value("{first}", rules), try labels.letter_value("{second}", rules)]
+}
+
+// Reads what follows a place inside its brackets, as in (1a), (1 A) and (1 ter).
 fn read_inner_insertions(
   tokens: [Token],
   place: Place,
@@ -177,9 +189,8 @@ fn read_inner_insertions(
   start = if is_link(tokens, ["-"]) { 1 } else { 0 }
   if place.style == :digits
       and tokens.get(start) is some(token)
-      and (token.gap == :joined or token.is_capitalized or is_closed_up)
-      and labels.letter_value(token.text, rules) is some(letter) {
-    found = Found { value: [letter], size: start + 1 }
+      and inner_letters(token, is_closed_up, rules) is some(letters) {
+    found = Found { value: letters, size: start + 1 }
   }
 
   while read_inserted_word(tokens[found.size..], rules) is some(word) {
