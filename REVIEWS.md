@@ -1,5 +1,7 @@
 # Reviews
 
+Each review is of the commit that it names. Since then, these have been fixed: the second review's bugs 1, 2 and 3, its bug 4 other than "(ba)", and the Spanish ordinals of the first review's bug 4. The rest stand.
+
 ## 2027-01-09, of e77772e
 
 All runs used the built program and example/conventions.json. A quoted pair is the whole wording of one record in each version, unless it's called a label. "Passes" means that nothing was printed and the exit code was 0.
