@@ -1,8 +1,5 @@
 # Notes
 
-## Open questions
-- Rule 16 can't be kept for German "Absatz 1 a) bis gilt", which looks just like "Absatz 1 a) bis zum 1. Mai". After a bracket, an insertion that's also a list word or a range word is read as one only where it can't be that word, as README.md says. Should it count before any word, at the price of a false finding for each "bis zum"?
-
 ## Rules that must always hold
 1. Every paragraph is in the table exactly once, in its original order.
 2. No paragraph's wording is changed.
@@ -19,7 +16,7 @@
 13. When a run with `--queries` exits with 0 or 1, its table, its printed findings and its exit code are the same as without it.
 14. If one version's article begins at paragraph 1, and another's begins higher without running on, paragraph 1 is reported as missing.
 15. In languages that don't group in fours, a number with four decimals agrees with itself, whether each version has a point or a comma.
-16. An insertion inside a number's brackets, as a word after a hyphen, or as a word after a bracketed level, is never dropped from a cross-reference.
+16. An insertion inside a number's brackets, as a word after a hyphen, or as a word after a bracketed level, is never dropped from a cross-reference. The exception is a word that's also a list word or a range word, as German "bis" is. After a bracket and a space, that's an insertion only where it can't lead on, so it isn't one in "Absatz 1 a) bis gilt".
 
 ## Other rules
 - No text is taken as authentic. Each version's figures are compared with those of the first version on the command line that has the paragraph, and a finding doesn't say which is right.
