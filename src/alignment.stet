@@ -140,7 +140,7 @@ fn length_scale(first: [Article?], articles: [Article?]) -> F64 {
 fn has_item_first(profiles: [List<Profile>], so_far: Grid, at: Point) -> Bool {
   item = profiles[so_far.cuts.size].get(at.item) else return false
   earlier = first_in(so_far, at.row)
-  item.comes_before(profiles[earlier][so_far.cuts[earlier][at.row]])
+  item.label.comes_before(profiles[earlier][so_far.cuts[earlier][at.row]].label)
 }
 
 // The average cost of pairing the added version's paragraphs with each earlier version's.

@@ -2,7 +2,6 @@
 // figures. A cost is roughly a negative log likelihood, so costs add up.
 import unicode
 import ./conventions { Conventions }
-import ./labels { Place }
 import ./mentions { Placed }
 import ./numbering { Label }
 import ./records { Paragraph }
@@ -37,25 +36,13 @@ const unshared_figure = 0.5
 const most_for_figures = 1.5
 const most_for_lengths = 6.0
 
-// What the aligner knows of a paragraph. `gaps` are the labels that are skipped next to it. If its
-// language has number words, `spelled_values` are its figures once those are read too.
+// What the aligner knows of a paragraph. If its language has number words, `spelled_values` are its
+// figures once those are read too.
 pub type Profile {
   length: F64,
   values: Set<Text>,
   spelled_values: Set<Text>?,
-  label: Label,
-  gaps: List<Place>,
-}
-
-// Whether the labels first differ in one list, where this paragraph's is the earlier.
-pub fn Profile.comes_before(self, other: Profile) -> Bool {
-  for level, ours in @label.places {
-    theirs = other.label.places.get(level) else return false
-    if ours.style != theirs.style { return false }
-    if ours.readings[0] != theirs.readings[0] { return ours.readings[0] < theirs.readings[0] }
-  }
-
-  @label.places.size < other.label.places.size
+  pub readonly label: Label,
 }
 
 // A length in Latin letters. A Chinese character says about as much as three of them.
@@ -74,16 +61,6 @@ pub fn length(wording: Str) -> Int {
   total
 }
 
-// The label before `place`, if the article hasn't had it.
-fn skipped_before(place: Place, seen: Set<(labels.Style, Int)>) -> Place? {
-  if seen.is_empty() { return none }
-  if place.readings.any(number => number <= 1 or seen.has((place.style, number - 1))) {
-    return none
-  }
-
-  Place { style: place.style, readings: [place.readings[0] - 1] }
-}
-
 fn values_of(found: [Placed]) -> Set<Text> {
   Set.of(
     found.filter(each => each.mention.role != :doubtful).map(each => each.mention.figure.value)
@@ -97,35 +74,15 @@ pub fn profiles(
   rules: Conventions,
   scale: F64,
 ) -> List<Profile> {
-  var all = List<Profile>(), seen = Set<(labels.Style, Int)>()
-  for at, paragraph in paragraphs {
-    text = Wording([paragraph.wording], rules)
-    var profile = Profile {
-      length: F64(length(paragraph.wording)) * scale,
+  List.filled_by(paragraphs.size, at => {
+    text = Wording([paragraphs[at].wording], rules)
+    Profile {
+      length: F64(length(paragraphs[at].wording)) * scale,
       values: values_of(text.found),
       spelled_values: text.found_with_numerals().map(found => values_of(found)),
       label: own[at],
-      gaps: [],
     }
-
-    if profile.label.places.last() is some(place) {
-      if skipped_before(place, seen) is some(gap) {
-        all[all.size - 1].gaps.push(gap)
-        profile.gaps.push(gap)
-      }
-
-      for number in place.readings { seen.add((place.style, number)) }
-    }
-
-    // 2a doesn't skip 2.
-    if own[at].extent is :first_piece | :first_of_two and own[at].number is some(number) {
-      seen.add((own[at].places[0].style, number))
-    }
-
-    all.push(profile)
-  }
-
-  all
+  })
 }
 
 // Lengths vary less in proportion as they grow, and the tail is heavy, since some translations are
@@ -162,41 +119,22 @@ fn of_figures(ours: [Profile], theirs: [Profile]) -> F64 {
   shared_figure * F64(shared) + min(unshared_figure * F64(unshared), most_for_figures)
 }
 
-// One version may write 2(a) where another has just (a), or 2a for the first half of 2.
-fn of_labels(ours: [Place], theirs: [Place]) -> F64 {
-  size = min(ours.size, theirs.size)
-  is_alike = (size > 0 or ours.size == theirs.size)
-    and (labels.agree(ours[..size], theirs[..size])
-      or labels.agree(ours.last_items(size), theirs.last_items(size)))
-  if is_alike { 0.0 } else { different_labels }
+fn of_labels(ours: Label, theirs: Label) -> F64 {
+  if ours.is_like(theirs) { 0.0 } else { different_labels }
 }
 
 // A version that goes from 1 to 3 says that neither of those is the other version's 2. That's less
 // sure of letters, since a translator may just leave out (j).
-fn of_gaps(ours: [Profile], theirs: [Profile]) -> F64 {
+fn of_skipping(ours: [Profile], theirs: [Profile]) -> F64 {
   for our in ours {
-    for gap in our.gaps {
-      for their in theirs {
-        place = their.label.places.last() else continue
-        if place.style == gap.style and place.readings.has(gap.readings[0]) {
-          return if gap.style == :digits { skipped_number } else { skipped_letter }
-        }
+    for position in our.label.skipped {
+      if theirs.any(their => their.label.is_at(position)) {
+        return if position.style == :digits { skipped_number } else { skipped_letter }
       }
     }
   }
 
   0.0
-}
-
-// Whether the labels show a split: 2 and a blank, 2 and 2, 2 and 2 bis, or 2a and 2b.
-fn is_marked_split(whole: [Place], first: [Place], second: [Place]) -> Bool {
-  if first.is_empty() { return false }
-  if second.is_empty() or labels.agree(first, second) { return true }
-  stem = second[..second.size - 1]
-  if second.last()?.style == :spelled and labels.agree(first, stem) { return true }
-  not whole.is_empty()
-    and labels.agree(whole, stem)
-    and labels.agree(whole, first[..first.size - 1])
 }
 
 fn of_pieces(whole: [Profile], pieces: [Profile]) -> F64 {
@@ -205,7 +143,7 @@ fn of_pieces(whole: [Profile], pieces: [Profile]) -> F64 {
 
 fn of_split(whole: [Profile], pieces: [Profile]) -> F64 {
   if pieces.size <= whole.size { return 0.0 }
-  is_marked = is_marked_split(whole[0].label.places, pieces[0].label.places, pieces[1].label.places)
+  is_marked = numbering.hint_at_split(pieces[0].label, pieces[1].label, whole[0].label)
   F64(pieces.size - whole.size) * (if is_marked { marked_split } else { unmarked_split })
 }
 
@@ -219,9 +157,9 @@ pub fn are_kept_apart(ours: [Profile], theirs: [Profile]) -> Bool {
 pub fn of_pairing(ours: [Profile], theirs: [Profile]) -> F64 {
   require ours.size > 0 and theirs.size > 0
 
-  of_labels(ours[0].label.places, theirs[0].label.places)
-    + of_gaps(ours, theirs)
-    + of_gaps(theirs, ours)
+  of_labels(ours[0].label, theirs[0].label)
+    + of_skipping(ours, theirs)
+    + of_skipping(theirs, ours)
     + of_lengths(ours.sum(our => our.length), theirs.sum(their => their.length))
     + of_figures(ours, theirs)
     + of_split(ours, theirs)
