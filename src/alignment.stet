@@ -159,8 +159,7 @@ fn row_cost(profiles: [List<Profile>], so_far: Grid, from: Point, to: Point) -> 
 
     // To join two rows when a version has only one of them would hide its omission.
     if cuts[from.row + 1] == start or cuts[to.row - 1] == end { return none }
-    if costs.are_kept_apart(profiles[earlier][start..end], added) { return none }
-    total += costs.of_pairing(profiles[earlier][start..end], added)
+    total += try costs.of_pairing(profiles[earlier][start..end], added)
     count += 1
   }
 

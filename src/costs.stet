@@ -25,8 +25,9 @@ const different_labels = 0.7
 const skipped_number = 9.0
 const skipped_letter = 3.0
 
-// Labels such as 2a and 2b say that they're the other version's 2. This outweighs all the rest.
-const labeled_pieces = -1_000_000.0
+// The search can refuse a row, but it can't be made to take one. So a row that the labels hold
+// together gets this reward, which only half a million shared figures could outbid.
+const held_together = -1_000_000.0
 
 const shared_figure = -2.0
 const unshared_figure = 0.5
@@ -137,25 +138,21 @@ fn of_skipping(ours: [Profile], theirs: [Profile]) -> F64 {
   0.0
 }
 
-fn of_pieces(whole: [Profile], pieces: [Profile]) -> F64 {
-  if pieces[0].label.divides(whole[0].label, pieces.size) { labeled_pieces } else { 0.0 }
-}
-
 fn of_split(whole: [Profile], pieces: [Profile]) -> F64 {
   if pieces.size <= whole.size { return 0.0 }
   is_marked = numbering.hint_at_split(pieces[0].label, pieces[1].label, whole[0].label)
   F64(pieces.size - whole.size) * (if is_marked { marked_split } else { unmarked_split })
 }
 
-// Whether the labels rule a pairing out. No cost would be high enough for that, since each shared
-// figure lowers it.
-pub fn are_kept_apart(ours: [Profile], theirs: [Profile]) -> Bool {
-  // If a version begins above any of some paragraphs, it begins above the first.
-  ours[0].label.is_apart_from(theirs[0].label) or theirs[0].label.is_apart_from(ours[0].label)
-}
-
-pub fn of_pairing(ours: [Profile], theirs: [Profile]) -> F64 {
+// The cost of putting these paragraphs in one row, or none if their labels keep them apart.
+pub fn of_pairing(ours: [Profile], theirs: [Profile]) -> F64? {
   require ours.size > 0 and theirs.size > 0
+
+  reward = match numbering.verdict(ours[0].label, ours.size, theirs[0].label, theirs.size) {
+    :apart => return none
+    :together => held_together
+    :open => 0.0
+  }
 
   of_labels(ours[0].label, theirs[0].label)
     + of_skipping(ours, theirs)
@@ -164,6 +161,5 @@ pub fn of_pairing(ours: [Profile], theirs: [Profile]) -> F64 {
     + of_figures(ours, theirs)
     + of_split(ours, theirs)
     + of_split(theirs, ours)
-    + of_pieces(ours, theirs)
-    + of_pieces(theirs, ours)
+    + reward
 }

@@ -10,7 +10,11 @@ fn article(lines: Str) -> List<Profile> {
   profiles_of(records.parse(file)[0].paragraphs, language("en"))
 }
 
-fn cost(ours: Str, theirs: Str) -> F64 { of_pairing(article(ours), article(theirs)) }
+fn cost_of(ours: [Profile], theirs: [Profile]) -> F64 {
+  of_pairing(ours, theirs) else panic("the labels keep them apart")
+}
+
+fn cost(ours: Str, theirs: Str) -> F64 { cost_of(article(ours), article(theirs)) }
 
 expect length("e\u{301}t \n 条约") == 8
 
@@ -30,7 +34,11 @@ test "a split is cheaper than an omission only if its labels show it" {
 }
 
 test "a skipped number isn't paired with its neighbor" {
-  expect of_pairing(article("1|a\n2|a")[1..], article("1|a\n3|a")[1..]) > 2.0 * omission
+  expect cost_of(article("1|a\n2|a")[1..], article("1|a\n3|a")[1..]) > 2.0 * omission
+}
+
+test "paragraphs that the labels keep apart have no cost" {
+  expect of_pairing(article("1|pay 1500 euros"), article("2|pay 1500 euros")) is none
 }
 
 fn cost_between(english: Str, code: Str, other: Str) -> F64 {
@@ -38,7 +46,7 @@ fn cost_between(english: Str, code: Str, other: Str) -> F64 {
     Paragraph { label: "1", wording: english.pad_end(40, '.'), line: 1 },
     Paragraph { label: "1", wording: other.pad_end(40, '.'), line: 1 },
   )
-  of_pairing(profiles_of([ours], few_words("en")), profiles_of([theirs], few_words(code)))
+  cost_of(profiles_of([ours], few_words("en")), profiles_of([theirs], few_words(code)))
 }
 
 test "a spelled number counts as its digits do, if both languages have number words" {

@@ -69,11 +69,28 @@ pub fn Label.comes_before(self, other: Label) -> Bool {
   @places.size < other.places.size
 }
 
+// What labels settle about a row, whatever its lengths and figures.
+pub type Verdict = apart | together | open
+
+// Judges a row by each version's first label in it, and by how many paragraphs each has there.
+pub fn verdict(ours: Label, our_count: Size, theirs: Label, their_count: Size) -> Verdict {
+  if ours.is_apart_from(theirs) or theirs.is_apart_from(ours) { return :apart }
+  if ours.divides(theirs, our_count) or theirs.divides(ours, their_count) { return :together }
+  :open
+}
+
 // Whether this paragraph can't share a row with `other`. Either that version begins above it, or
 // it's a third piece, and 2c is no more the other version's 3 than 2b is.
-pub fn Label.is_apart_from(self, other: Label) -> Bool {
+fn Label.is_apart_from(self, other: Label) -> Bool {
   ((@highest, other.start) is (some(highest), :skipping_to(first)) and highest < first)
     or (@extent == :later_piece and @is_lettered_beside(other))
+}
+
+// Whether `count` paragraphs from this one on take in the 2a and any 2b of `other`, which is 2.
+fn Label.divides(self, other: Label, count: Size) -> Bool {
+  (@extent == :first_piece or (@extent == :first_of_two and count > 1))
+    and @number == other.number
+    and @is_lettered_beside(other)
 }
 
 // Whether this is lettered, and `other` is a whole number that's counted from the same start.
@@ -81,13 +98,6 @@ fn Label.is_lettered_beside(self, other: Label) -> Bool {
   other.extent == :whole
     and @start.counts_from() == other.start.counts_from()
     and @places.last()?.style == :letters
-}
-
-// Whether `count` paragraphs from this one on take in the 2a and any 2b of `other`, which is 2.
-pub fn Label.divides(self, other: Label, count: Size) -> Bool {
-  (@extent == :first_piece or (@extent == :first_of_two and count > 1))
-    and @number == other.number
-    and @is_lettered_beside(other)
 }
 
 // Whether this label only goes on from `first`, as a blank, another 2 or 2 bis does from 2.
@@ -102,7 +112,7 @@ fn Label.is_just_under(self, other: Label) -> Bool {
 }
 
 // Whether two neighbors' labels make it likelier that they're a split of `whole`. Any two that are
-// just under it do, such as 2.1 and 2.2, though they may be paragraphs of their own.
+// just under it do, such as 2.1 and 2.2. Unlike a verdict, lengths and figures can overrule this.
 pub fn hint_at_split(first: Label, second: Label, whole: Label) -> Bool {
   second.continues(first) or (first.is_just_under(whole) and second.is_just_under(whole))
 }
