@@ -10,9 +10,8 @@ import ./wording { Wording }
 
 // The numbers in a figure, which for a date are its year and its day.
 fn numbers_of(mention: Mention) -> List<Text> {
-  value = mention.figure.value
-  if mention.figure.kind != :date { return [value] }
-  fields = value.replace("--", "-").split('-').list()
+  if mention.figure.kind != :date { return [mention.figure.text()] }
+  fields = mention.figure.value.replace("--", "-").split('-').list()
   [fields.get(0), fields.get(2)].filter_map(field => numbers.without_leading_zeros(try field))
 }
 
@@ -44,7 +43,7 @@ fn ordinals_in(side: Wording) -> Set<Text> {
       .filter(
         each => each.mention.figure.kind is :reference(_) or is_ordinal(side.words, each.start)
       )
-      .map(each => each.mention.figure.value)
+      .map(each => each.mention.figure.text())
   )
 }
 

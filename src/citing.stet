@@ -20,7 +20,7 @@ fn cited_by(mention: Mention) -> List<Figure> {
 
   (inside + [mention])
     .flat_map(each => [each.figure] + each.alternatives.flat_map(reading => reading))
-    .map(figure => Figure { ..figure, value: figure.value.cut('+').0 })
+    .map(figure => Figure { ..figure, insertions: [] })
 }
 
 // How many more times they cite each division than we do. What's set off like an amount doesn't

@@ -64,7 +64,7 @@ pub fn length(wording: Str) -> Int {
 
 fn values_of(found: [Placed]) -> Set<Text> {
   Set.of(
-    found.filter(each => each.mention.role != :doubtful).map(each => each.mention.figure.value)
+    found.filter(each => each.mention.role != :doubtful).map(each => each.mention.figure.text())
   )
 }
 

@@ -12,28 +12,29 @@ import ./tokens { Found, Token }
 
 fn amount(value: Str) -> Figure { Figure { kind: :number, value } }
 
-fn suffix_of(target: Target) -> Text { target.insertions.map(position => "+{position}").join("") }
-
 fn cite(target: Target, written: Str) -> Mention {
-  suffix = suffix_of(target)
-  kind = Kind.reference(target.division)
   position = target.place.position(is_article: target.division == :article)
-  figure = Figure { kind, value: "{position}{suffix}" }
+  figure = Figure {
+    kind: :reference(target.division),
+    value: "{position}",
+    insertions: target.insertions,
+  }
+
   var readings = List<Figure>()
 
   // In a list, (i), (v) and (x) may be letters. Annex I is only ever the first.
   if target.division == :item and target.place.readings is [roman, letter] and roman < letter < 26 {
-    readings.push(Figure { kind, value: "{letter}{suffix}" })
+    readings.push(Figure { ..figure, value: "{letter}" })
   }
 
-  if target.place.style == :digits {
-    // "article 5, 30 days later" and "under this article 1500 tonnes" may end with amounts.
-    if target.is_listed or target.place.readings[0] >= 1000 { readings.push(amount(figure.value)) }
+  // "article 5, 30 days later" and "under this article 1500 tonnes" may end with amounts.
+  if target.place.style == :digits and (target.is_listed or target.place.readings[0] >= 1000) {
+    readings.push(Figure { ..figure, kind: :number })
   }
 
   // One language's "point 3" is another's "paragraph 3".
   if target.division == :item and (target.place.style == :digits or target.is_numeral) {
-    readings.push(Figure { kind: :reference(:paragraph), value: figure.value })
+    readings.push(Figure { ..figure, kind: :reference(:paragraph) })
   }
 
   Mention(figure, readings.map(reading => List.filled(1, reading)), written)
@@ -47,17 +48,18 @@ fn quote(wording: Str, words: [Token], size: Size) -> Text {
 fn cite_dotted(target: Target, dotted: Dotted, wording: Str) -> Mention {
   written = quote(wording, dotted.words, dotted.words.size)
   kind = Kind.reference(target.division)
-  number = amount(dotted.value + suffix_of(target))
+  insertions = target.insertions
+  number = Figure { kind: :number, value: dotted.value, insertions }
   if dotted.words is [upper, mark, lower] and mark.text == "." and not lower.text.starts_with("0") {
-    below = lower.text + suffix_of(target)
+    whole = Figure { kind, value: "{upper.text}.{lower.text}", insertions }
     levels: List<Figure> = [
       Figure { kind, value: upper.text },
-      Figure { kind: :reference(:paragraph), value: below },
+      Figure { kind: :reference(:paragraph), value: lower.text, insertions },
     ]
-    return Mention(Figure { kind, value: "{upper.text}.{below}" }, [levels, [number]], written)
+    return Mention(whole, [levels, [number]], written)
   }
 
-  Mention(number, [[Figure { kind, value: number.value }]], written)
+  Mention(number, [[Figure { ..number, kind }]], written)
 }
 
 // A reference, and the tokens that it was read from.

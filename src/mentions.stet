@@ -5,13 +5,21 @@ import ./labels { Span }
 
 pub type Kind = number | date | reference(Division)
 
-// A figure is the same in every language, however it was written.
-pub data Figure { kind: Kind, value: Text }
+// A figure is the same in every language, however it was written. Only what's read from a
+// cross-reference has `insertions`: 5 bis and 5a both have [1], as the first inserted after 5.
+pub data Figure { kind: Kind, value: Text, insertions: List<Int> = [] }
+
+// The value with its insertions, as in 5+1.
+pub fn Figure.text(self) -> Text {
+  var text = copy @value
+  for position in @insertions { text.add("+{position}") }
+  text
+}
 
 pub fn Figure.describe(self) -> Text {
   match @kind {
-    :number | :date => @value
-    :reference(division) => "{division.name} {@value}"
+    :number | :date => @text()
+    :reference(division) => "{division.name} {@text()}"
   }
 }
 
@@ -29,11 +37,9 @@ fn completes(date: Str, partial: Str, number: Str) -> Bool {
     or is_joined(date, partial, if number.size == 1 { "-0" } else { "-" }, number)
 }
 
-// (i), (v) and (x) are also the 9th, 22nd and 24th letters, with the same insertions.
-fn is_letter_of(value: Str, other: Str) -> Bool {
-  (roman, inserted) = value.cut('+')
-  (letter, other_inserted) = other.cut('+')
-  inserted == other_inserted and (roman, letter) is ("1", "9") | ("5", "22") | ("10", "24")
+// (i), (v) and (x) are also the 9th, 22nd and 24th letters.
+fn is_letter_of(roman: Str, letter: Str) -> Bool {
+  (roman, letter) is ("1", "9") | ("5", "22") | ("10", "24")
 }
 
 fn may_stand_for(figure: Figure, other: Figure) -> Bool {
@@ -42,7 +48,9 @@ fn may_stand_for(figure: Figure, other: Figure) -> Bool {
     (:number, :reference(_)) => other.value == figure.value
     // "article 5, 30 days later" and "this article 2.50 tonnes"
     (:reference(_), :number) => other.value == figure.value
-      or (other.value.has('.') and is_joined(figure.value, other.value, "0", ""))
+      or (figure.insertions.is_empty()
+        and other.value.has('.')
+        and is_joined(figure.value, other.value, "0", ""))
     (:reference(:item), :reference(:paragraph)) => other.value == figure.value
     (:reference(:item), :reference(:item)) => is_letter_of(figure.value, other.value)
     else => false
@@ -60,8 +68,17 @@ fn may_divide_into(figure: Figure, first: Figure, second: Figure) -> Bool {
   }
 }
 
-fn is_allowed(figure: Figure, reading: [Figure]) -> Bool {
+// A figure's insertions stay on the last part of any other reading, as in "Article 9.10a".
+fn keeps_insertions(figure: Figure, reading: [Figure]) -> Bool {
   match reading {
+    [only] => only.insertions == figure.insertions
+    [first, last] => first.insertions.is_empty() and last.insertions == figure.insertions
+    else => false
+  }
+}
+
+fn is_allowed(figure: Figure, reading: [Figure]) -> Bool {
+  keeps_insertions(figure, reading) and match reading {
     [other] => may_stand_for(figure, other)
     [first, second] => may_divide_into(figure, first, second)
     else => false
@@ -81,7 +98,7 @@ fn is_day_of(date: Str, day: Figure) -> Bool {
 // A date that took a month or a year from its neighbor may be just what was written: "17 October",
 // "3" or "14, 1992".
 fn may_shrink_to(date: Figure, reading: [Figure]) -> Bool {
-  date.kind == :date and match reading {
+  date.kind == :date and keeps_insertions(date, reading) and match reading {
     [other] if other.kind == :date => is_yearless(date.value, other.value)
     [day] => is_day_of(date.value, day)
     [day, year] => is_day_of(date.value, day)
@@ -157,8 +174,8 @@ pub fn Mention.inside(self, number: Int) -> Mention {
   :range_end(range) = @role else panic("only a range has an inside")
   paragraphs = @alternatives
     .filter(reading => reading[0].kind == :reference(:paragraph))
-    .map(reading => List.filled(1, Figure { ..reading[0], value: "{number}" }))
-  Mention(Figure { ..@figure, value: "{number}" }, paragraphs, range.written)
+    .map(reading => List.filled(1, Figure { kind: reading[0].kind, value: "{number}" }))
+  Mention(Figure { kind: @figure.kind, value: "{number}" }, paragraphs, range.written)
 }
 
 // This mention as the end of a range that has this number there, as (i) has 9 in "(a) to (i)". Once
@@ -168,12 +185,12 @@ pub fn Mention.as_end(self, number: Int, is_spread: Bool) -> Mention {
     if result.can_be(figure) { @can_be(figure) }
   }
 
-  member = Figure { ..@figure, value: "{number}" }
+  member = Figure { kind: @figure.kind, value: "{number}" }
   others = @alternatives.filter(reading => {
     reading[0].kind != member.kind and not (is_spread and reading[0].kind == :number)
   })
 
-  Mention(if @alternatives.has([member]) { member } else { @figure }, others, @written)
+  Mention(if @alternatives.has([member]) { member } else { copy @figure }, others, @written)
 }
 
 // This mention with its reading as an amount first, if it has one.

@@ -37,3 +37,14 @@ test "a wider guess is dropped" {
   )
   expect Mention(number, [[guess], [], [number, guess]], "1,500").alternatives.is_empty()
 }
+
+test "a guess that drops or changes an insertion is dropped" {
+  item = Figure { kind: :reference(:item), value: "1", insertions: [1] }
+  letter = Figure { ..item, value: "9" }
+  guesses: List<List<Figure>> = [
+    [Figure { ..letter, insertions: [] }],
+    [letter],
+    [Figure { ..letter, insertions: [2] }],
+  ]
+  expect Mention(item, guesses, "(i) bis").alternatives == [[letter]]
+}

@@ -128,7 +128,7 @@ fn Source.read_spelled(self, at: Size) -> Found<Token>? {
   :reference(division) = placed.mention.figure.kind else return none
   is_misread = number.value.kind is :cardinal | :ordinal
     and token.value.end >= @written[placed.end - 1].end
-    and number.value.value != placed.mention.figure.value
+    and number.value.value != placed.mention.figure.text()
   if not is_misread { return none }
   token.value.numeral = Numeral { standing: :sure, division }
   token

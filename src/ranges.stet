@@ -21,26 +21,25 @@ pub fn between(span: Span) -> List<Int> {
 }
 
 // An item is counted as a paragraph here, since "point 3" may be "paragraph 3".
-fn member(kind: mentions.Kind, value: Str) -> Figure {
-  Figure { kind: if kind == :reference(:item) { :reference(:paragraph) } else { kind }, value }
+fn member(take figure: Figure) -> Figure {
+  if figure.kind == :reference(:item) { figure.kind = :reference(:paragraph) }
+  figure
 }
 
 fn members(end: Mention, span: Span) -> List<Figure> {
-  between(span).map(number => member(end.figure.kind, "{number}"))
+  between(span).map(number => member(Figure { kind: end.figure.kind, value: "{number}" }))
 }
 
 // How many more times they may cite each member than we name it.
 fn wanted_by(theirs: [Mention], ours: [Mention]) -> Map<Figure, Int> {
   var wanted = Map<Figure, Int>()
-  for our in ours {
-    wanted.get_or_insert(member(our.figure.kind, our.figure.value), 0) -= 1
-  }
+  for our in ours { wanted.get_or_insert(member(our.figure), 0) -= 1 }
 
   for their in theirs {
-    wanted.increment(member(their.figure.kind, their.figure.value))
+    wanted.increment(member(their.figure))
     for reading in their.alternatives {
       if reading is [letter] and letter.kind == their.figure.kind {
-        wanted.increment(member(letter.kind, letter.value))
+        wanted.increment(member(letter))
       }
     }
 
@@ -68,7 +67,8 @@ fn ending_with_amounts(ours: [Mention], theirs: [Mention]) -> Set<Size> {
     amount = Figure { kind: :number, value: end.figure.value }
     if not end.alternatives.has([amount]) or rival_starts.has(ours[each.at - 1].figure) { continue }
     if surplus[end.figure] <= 0 or (surplus.get(amount) else 0) >= 0 { continue }
-    inside = between(each.range.spans[0]).map(number => Figure { ..end.figure, value: "{number}" })
+    inside = between(each.range.spans[0])
+      .map(number => Figure { kind: end.figure.kind, value: "{number}" })
     if inside.size > 0 and inside.all(figure => (surplus.get(figure) else 0) < 0) { continue }
     surplus[end.figure] -= 1
     surplus[amount] += 1
