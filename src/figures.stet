@@ -7,33 +7,30 @@ import ./joiners
 import ./mentions { Figure, Kind, Mention, Placed, Range }
 import ./numbers
 import ./numerals { Numeral }
-import ./references { Dotted, Target }
+import ./references { Dotted, Level, Target }
 import ./tokens { Found, Token }
 
 fn amount(value: Str) -> Figure { Figure { kind: :number, value } }
 
 fn cite(target: Target, written: Str) -> Mention {
-  position = target.place.position(is_article: target.division == :article)
-  figure = Figure {
-    kind: :reference(target.division),
-    value: "{position}",
-    insertions: target.insertions,
-  }
+  Level { place, insertions, spelled_division, .. } = target.level
+  position = place.position(is_article: target.division == :article)
+  figure = Figure { kind: :reference(target.division), value: "{position}", insertions }
 
   var readings = List<Figure>()
 
   // In a list, (i), (v) and (x) may be letters. Annex I is only ever the first.
-  if target.division == :item and target.place.readings is [roman, letter] and roman < letter < 26 {
+  if target.division == :item and place.readings is [roman, letter] and roman < letter < 26 {
     readings.push(Figure { ..figure, value: "{letter}" })
   }
 
   // "article 5, 30 days later" and "under this article 1500 tonnes" may end with amounts.
-  if target.place.style == :digits and (target.is_listed or target.place.readings[0] >= 1000) {
+  if place.style == :digits and (target.is_listed or place.readings[0] >= 1000) {
     readings.push(Figure { ..figure, kind: :number })
   }
 
   // One language's "point 3" is another's "paragraph 3".
-  if target.division == :item and (target.place.style == :digits or target.is_numeral) {
+  if target.division == :item and (place.style == :digits or spelled_division is not none) {
     readings.push(Figure { ..figure, kind: :reference(:paragraph) })
   }
 
@@ -48,7 +45,7 @@ fn quote(wording: Str, words: [Token], size: Size) -> Text {
 fn cite_dotted(target: Target, dotted: Dotted, wording: Str) -> Mention {
   written = quote(wording, dotted.words, dotted.words.size)
   kind = Kind.reference(target.division)
-  insertions = target.insertions
+  insertions = target.level.insertions
   number = Figure { kind: :number, value: dotted.value, insertions }
   if dotted.words is [upper, mark, lower] and mark.text == "." and not lower.text.starts_with("0") {
     whole = Figure { kind, value: "{upper.text}.{lower.text}", insertions }
@@ -137,14 +134,14 @@ fn mention_targets(
   written = excerpt(wording, words[cited.start..cited.end])
   List.filled_by(cited.targets.size, at => {
     target = cited.targets[at]
-    var mention = match target.dotted {
+    var mention = match target.level.dotted {
       some(dotted) => cite_dotted(target, dotted, wording)
       none => cite(target, written)
     }
 
     if range_to(at, cited, earlier, wording, words, rules) is some(range) {
       mention.role = :range_end(range)
-    } else if target.may_be_word and not is_in_range(cited, at) {
+    } else if target.level.may_be_word and not is_in_range(cited, at) {
       mention.role = :letter
     }
 

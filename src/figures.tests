@@ -198,14 +198,14 @@ table Slot    | pattern: Str {
 }
 
 type Inserted = Int where 1 <= it <= 9
-data Level { slot: Slot, inserted: Inserted }
+data Insertion { slot: Slot, inserted: Inserted }
 
 fn insertion_word(position: Inserted) -> Text {
   "bis ter quater quinquies sexies septies octies nonies decies".words().list()[position - 1]
 }
 
 // A level as it's written, and what its insertion adds to its figure.
-fn Level.written(self, place: Str) -> (Text, Text) {
+fn Insertion.written(self, place: Str) -> (Text, Text) {
   is_letter = @slot == :inside and place[0].is_digit()
   insertion = if is_letter {
     copy "abcdefghi"[@inserted - 1..@inserted]
@@ -228,7 +228,7 @@ table Ending | text: Str {
 
 test "each level keeps its insertion, wherever that's written" (
   article: Inserted?,
-  levels: [Level; 2],
+  levels: [Insertion; 2],
   ending: Ending,
 ) {
   first = if article is some(position) {

@@ -11,29 +11,47 @@ import ./tokens { Found, Token }
 // Digits such as 5.2, 5,2 or 4.10.2, which may be levels or an amount. `value` is the amount.
 pub data Dotted { value: Text, words: List<Token> }
 
-// `is_listed` means that it follows a mark, an "and" or a homonym, where it could also be an
-// amount. A list's first entry has no `joiner`, and nor has a lower level.
-pub data Target {
-  division: Division,
+// The brackets or quotation marks around a level: 2, a) or (a).
+pub type Brackets = bare | closing | both
+
+// One level of a reference as it's written: 5, 5.2, (2), (2a), a), «б» or IIa. A spelled number has
+// a `spelled_division`, which it was found to cite.
+pub data Level {
   place: Place,
-  dotted: Dotted?,
-  insertions: List<Int>,
-  is_bracketed: Bool,
-  is_listed: Bool = false,
-  joiner: Joiner? = none,
+  dotted: Dotted? = none,
+  insertions: List<Int> = [],
+  brackets: Brackets = :bare,
+  is_small_letter: Bool = false,
   may_be_word: Bool = false,
-  is_numeral: Bool = false,
+  spelled_division: Division? = none,
 }
+
+pub fn Level.is_opened(self) -> Bool { @brackets == :both }
+
+pub fn Level.is_closed(self) -> Bool { @brackets != :bare }
+
+// Such a letter is usually a word, as in "under this article a State may".
+pub fn Level.is_bare_letter(self) -> Bool { @is_small_letter and not @is_closed() }
+
+// Whether its brackets are enough to make it a lower level, as in "5(2)" and "5 a)". A number's
+// closing bracket alone isn't, since it may end an aside.
+pub fn Level.is_set_off(self) -> Bool { @is_opened() or (@is_closed() and @is_small_letter) }
+
+// A level, and what it cites. `is_listed` means that it follows a mark, an "and" or a homonym,
+// where it could also be an amount. A list's first entry has no `joiner`, and nor has a lower
+// level.
+pub data Target { division: Division, level: Level, is_listed: Bool, joiner: Joiner? = none }
 
 // The ways in which a range from one target to another can cite what lies between them. There are
 // none unless they're on one level, with no insertion. 5.2 has a lower level, but 5.0 is just 5.
 pub fn spans(first: Target, last: Target) -> List<Span> {
-  is_plain = first.insertions.is_empty()
-    and last.insertions.is_empty()
-    and (first.dotted is none or first.dotted?.value == "{first.place.readings[0]}")
-    and last.dotted is none
-  is_one_level = first.division == last.division and first.is_bracketed == last.is_bracketed
-  if is_plain and is_one_level { labels.spans(first.place, last.place, last.division) } else { [] }
+  (from, to) = (first.level, last.level)
+  is_plain = from.insertions.is_empty()
+    and to.insertions.is_empty()
+    and (from.dotted is none or from.dotted?.value == "{from.place.readings[0]}")
+    and to.dotted is none
+  is_one_level = first.division == last.division and from.is_opened() == to.is_opened()
+  if is_plain and is_one_level { labels.spans(from.place, to.place, last.division) } else { [] }
 }
 
 // Whether `tokens` begin with what may be a lower level of `above`, as in "9, paragraph 2".
@@ -41,20 +59,6 @@ pub fn names_level_below(above: Target, tokens: [Token], rules: Conventions) -> 
   next = read(tokens[if is_next(tokens, [","]) { 1 } else { 0 }..], rules) else return false
   below = next.value[0].division
   below is :paragraph | :item and above.division != :item and above.division != below
-}
-
-// A place as it's cited: 5, 5.2, (2), (2a), a), «б» or IIa. A spelled number says which `division`
-// it cites.
-type Citation {
-  place: Place,
-  dotted: Dotted? = none,
-  insertions: List<Int> = [],
-  is_opened: Bool = false,
-  is_closed: Bool = false,
-  is_small_letter: Bool = false,
-  may_be_word: Bool = false,
-  division: Division? = none,
-  size: Size,
 }
 
 fn is_next(tokens: [Token], texts: [Str]) -> Bool {
@@ -96,17 +100,18 @@ fn read_dotted(tokens: [Token], rules: Conventions) -> Dotted? {
 }
 
 // Reads a Roman numeral that has a letter or a "bis" in the same word, as in "Annex IIa".
-fn read_inserted_numeral(token: Token, rules: Conventions) -> Citation? {
+fn read_inserted_numeral(token: Token, rules: Conventions) -> Found<Level>? {
   if not token.is_capitalized { return none }
   (numeral, ending) = unicode.split_prefix_where(token.text, char => char is 'i' | 'v' | 'x')
   if numeral.is_empty() { return none }
   inserted = Token { ..token, text: ending }
   letter = if ending.char_count() == 1 { labels.letter_value(ending, rules) } else { none }
-  Citation {
+  level = Level {
     place: (try labels.read_place([Token { ..token, text: numeral }], rules)).value,
     insertions: [try (labels.insertion_value(inserted, rules) else letter)],
-    size: 1,
   }
+
+  Found { value: level, size: 1 }
 }
 
 // Whether the first token can be a list word. A capital can't, as in "el Anexo A del Convenio",
@@ -117,14 +122,14 @@ fn is_list_word(tokens: [Token], rules: Conventions) -> Bool {
 }
 
 // Reads a spelled number that has been found to cite a division.
-fn read_numeral(tokens: [Token]) -> Citation? {
+fn read_numeral(tokens: [Token]) -> Found<Level>? {
   division = try tokens.first()?.numeral?.division
   place = Place { style: :spelled, readings: [try tokens[0].text.to_int()] }
-  Citation { place, division, size: 1 }
+  Found { value: Level { place, spelled_division: division }, size: 1 }
 }
 
-fn read_citation(tokens: [Token], rules: Conventions) -> Citation? {
-  if read_numeral(tokens) is some(citation) { return citation }
+fn read_level(tokens: [Token], rules: Conventions) -> Found<Level>? {
+  if read_numeral(tokens) is some(level) { return level }
   if begins_word(tokens, rules) { return none }
   is_opened = is_next(tokens, ["(", "（", "«", "“", "„", "\""])
   rest = tokens[if is_opened { 1 } else { 0 }..]
@@ -134,7 +139,7 @@ fn read_citation(tokens: [Token], rules: Conventions) -> Citation? {
   if place.value.style == :digits and numbers.read_plain(rest, rules) is none {
     dotted = try read_dotted(tokens, rules)
     size = dotted.words.size + labels.ordinal_sign_size(tokens[dotted.words.size..])
-    return Citation { place: place.value, size, dotted }
+    return Found { value: Level { place: place.value, dotted }, size }
   }
 
   // Only a small letter's bracket needs no opening, as in "a bis)".
@@ -148,15 +153,15 @@ fn read_citation(tokens: [Token], rules: Conventions) -> Citation? {
   end = place.size + inner.size
   is_closed = is_closing(rest[end..])
   if is_opened and not is_closed { return none }
-  Citation {
+  level = Level {
     place: place.value,
     insertions: inner.value,
-    is_opened,
-    is_closed,
+    brackets: if is_opened { :both } else if is_closed { :closing } else { :bare },
     is_small_letter,
     may_be_word: place.value.style == :letters and not is_closed and is_list_word(rest, rules),
-    size: tokens.size - rest.size + end + (if is_closed { 1 } else { 0 }),
   }
+
+  Found { value: level, size: tokens.size - rest.size + end + (if is_closed { 1 } else { 0 }) }
 }
 
 // Reads the "bis" of "5 bis" or "5-bis".
@@ -209,8 +214,8 @@ fn may_lead_to(tokens: [Token], targets: [Target], rules: Conventions) -> Bool {
     return false
   }
 
-  level = read_citation(tokens, rules) else return true
-  not level.is_closed or targets.any(target => target.place.style == level.place.style)
+  level = read_level(tokens, rules)?.value else return true
+  not level.is_closed() or targets.any(target => target.level.place.style == level.place.style)
 }
 
 // Gives the last target the words that come next, as in "5 bis" and "1(a) bis". German's "bis" is
@@ -228,9 +233,9 @@ fn add_inserted_words(
       and (not is_after_bracket or may_lead_to(tokens[end..], found.value, rules))
     if is_joiner { return }
 
-    edit target = found.value[found.value.size - 1]
-    target.insertions.push(word.value)
-    target.may_be_word = false
+    edit level = found.value[found.value.size - 1].level
+    level.insertions.push(word.value)
+    level.may_be_word = false
     found.size = end
   }
 }
@@ -238,54 +243,43 @@ fn add_inserted_words(
 // Reads the "a" of "5a".
 fn read_small_letter(tokens: [Token], division: Division, rules: Conventions) -> Found<Int>? {
   token = try tokens.first()
-  letter = try read_citation(tokens, rules)
-  is_item = letter.is_opened or (division == :paragraph and letter.is_closed)
+  letter = (try read_level(tokens, rules)).value
+  is_item = letter.is_opened() or (division == :paragraph and letter.is_closed())
   if token.gap != :joined or not letter.is_small_letter or is_item { return none }
   Found { value: labels.letter_value(token.text, rules) else letter.place.readings[0], size: 1 }
 }
 
 // Reads the capital of 5A, 5 A, 5.A or 5-A, which is the same as 5a. "Annexes A-C" is a range.
-fn read_capital(tokens: [Token], after: Citation, rules: Conventions) -> Found<Int>? {
+fn read_capital(tokens: [Token], after: Level, rules: Conventions) -> Found<Int>? {
   is_linked = is_link(tokens, ["."]) or (after.place.style == :digits and is_link(tokens, ["-"]))
   start = if is_linked { 1 } else { 0 }
   token = try tokens.get(start)
-  if after.is_closed or token.gap == :wide or begins_word(tokens[start..], rules) { return none }
+  if after.is_closed() or token.gap == :wide or begins_word(tokens[start..], rules) { return none }
   if not token.is_capitalized or token.text.char_count() > 1 { return none }
   Found { value: try labels.letter_value(token.text, rules), size: start + 1 }
 }
 
-// Adds the citation that comes next, and the levels below it.
+// Adds the top level of a list's entry, which comes next, and the levels below it.
 fn add_levels(
   edit found: Found<List<Target>>,
   tokens: [Token],
   division: Division,
-  citation: Citation,
+  take top: Found<Level>,
   joiner: Joiner?,
   rules: Conventions,
 ) {
-  found.size += citation.size
-  var insertions = copy citation.insertions
+  found.size += top.size
   rest = tokens[found.size..]
-  if insertions.is_empty()
-      and (read_small_letter(rest, division, rules) else read_capital(rest, citation, rules))
+  if top.value.insertions.is_empty()
+      and (read_small_letter(rest, division, rules) else read_capital(rest, top.value, rules))
         is some(letter) {
-    insertions.push(letter.value)
+    top.value.insertions.push(letter.value)
     found.size += letter.size
   }
 
-  found.value.push(Target {
-    division,
-    place: citation.place,
-    dotted: citation.dotted,
-    insertions,
-    is_bracketed: citation.is_opened,
-    is_listed: joiner is not none,
-    joiner,
-    may_be_word: citation.may_be_word,
-    is_numeral: citation.division is not none,
-  })
-
-  add_inserted_words(edit found, tokens, is_after_bracket: citation.is_closed, rules)
+  is_after_bracket = top.value.is_closed()
+  found.value.push(Target { division, level: top.value, is_listed: joiner is not none, joiner })
+  add_inserted_words(edit found, tokens, is_after_bracket, rules)
   add_lower_levels(edit found, tokens, division, rules)
 }
 
@@ -300,23 +294,18 @@ fn add_lower_levels(
   loop {
     is_linked = is_link(tokens[found.size..], [".", ":"])
     start = found.size + (if is_linked { 1 } else { 0 })
-    level = read_citation(tokens[start..], rules) else return
-    is_bracketed = level.is_closed and (level.is_opened or level.is_small_letter)
-    if not is_linked and not is_bracketed { return }
+    var lower = read_level(tokens[start..], rules) else return
+    is_set_off = lower.value.is_set_off()
+    if not is_linked and not is_set_off { return }
 
-    is_paragraph = above is not :paragraph | :item and level.place.style == :digits
+    // Its place under another level settles that it's cited, and as which division.
+    lower.value.may_be_word = false
+    lower.value.spelled_division = none
+    is_paragraph = above is not :paragraph | :item and lower.value.place.style == :digits
     above = if is_paragraph { :paragraph } else { :item }
-    found.value.push(Target {
-      division: above,
-      place: level.place,
-      dotted: level.dotted,
-      insertions: level.insertions,
-      is_bracketed: level.is_opened,
-      is_listed: not is_bracketed,
-    })
-
-    found.size = start + level.size
-    add_inserted_words(edit found, tokens, is_after_bracket: is_bracketed, rules)
+    found.size = start + lower.size
+    found.value.push(Target { division: above, level: lower.value, is_listed: not is_set_off })
+    add_inserted_words(edit found, tokens, is_after_bracket: is_set_off, rules)
   }
 }
 
@@ -329,10 +318,10 @@ fn read_separator(tokens: [Token], rules: Conventions) -> Found<Joiner>? {
   joiner
 }
 
-// Whether `next` is written as `target` is. Digits may follow a word, as in "articles premier à 5".
-fn is_written_like(target: Target, next: Citation) -> Bool {
-  styles = (target.place.style, next.place.style)
-  (styles.0 == styles.1 or styles is (:spelled, :digits)) and target.is_bracketed == next.is_opened
+// Whether `next` is written as this is. Digits may follow a word, as in "articles premier à 5".
+pub fn Level.is_written_like(self, next: Level) -> Bool {
+  styles = (@place.style, next.place.style)
+  (styles.0 == styles.1 or styles is (:spelled, :digits)) and @is_opened() == next.is_opened()
 }
 
 // Adds a list's next entry, if one follows the separator at `at`. It's on the latest level that was
@@ -347,31 +336,29 @@ fn add_entry(
   var separator = read_separator(tokens[at..], rules) else return false
   start = at + separator.size
   if dates.read(tokens[start..], rules) is not none { return false }
-  next = read_citation(tokens[start..], rules) else return false
-  if next.is_small_letter and not next.is_closed and not takes_bare_letters { return false }
-  level = next.division
-    else found.value.last_where(target => is_written_like(target, next))?.division
+  next = read_level(tokens[start..], rules) else return false
+  if next.value.is_bare_letter() and not takes_bare_letters { return false }
+  division = next.value.spelled_division
+    else found.value.last_where(target => target.level.is_written_like(next.value))?.division
     else return false
 
   // A range that repeats the division's name is no surer than a dash.
   if at > found.size and separator.value.kind == :range_word { separator.value.kind = :dash }
   found.size = start
-  add_levels(edit found, tokens, level, next, separator.value, rules)
+  add_levels(edit found, tokens, division, next, separator.value, rules)
   true
 }
 
 // Reads a list such as "5(1) and (2), 6 and 7".
 fn read_list(tokens: [Token], division: Division, rules: Conventions) -> Found<List<Target>>? {
-  first = try read_citation(tokens, rules)
-  if first.division is some(cited) and cited != division { return none }
-
-  // A bare letter is usually a word, as in "under this article a State may".
-  if first.is_small_letter and not first.is_closed and division != :item { return none }
+  first = try read_level(tokens, rules)
+  if first.value.spelled_division is some(cited) and cited != division { return none }
+  if first.value.is_bare_letter() and division != :item { return none }
 
   var found = Found { value: List<Target>(), size: 0 }
-  is_item = division == :paragraph and first.is_small_letter
+  is_item = division == :paragraph and first.value.is_small_letter
+  takes_bare_letters = division == :item and not first.value.is_closed()
   add_levels(edit found, tokens, if is_item { :item } else { division }, first, none, rules)
-  takes_bare_letters = division == :item and not first.is_closed
   while add_entry(edit found, tokens, found.size, takes_bare_letters, rules) {}
   found
 }
@@ -415,17 +402,20 @@ pub fn only_follows_number(name: [Token]) -> Bool {
 }
 
 pub fn read(tokens: [Token], rules: Conventions) -> Found<List<Target>>? {
-  if read_numeral(tokens)?.division is some(division) { return read_list(tokens, division, rules) }
+  if read_numeral(tokens)?.value.spelled_division is some(division) {
+    return read_list(tokens, division, rules)
+  }
+
   name = rules.references.find(tokens) else return read_number_first(tokens, rules)
   if only_follows_number(tokens[..name.size]) { return none }
   var list = try read_list(tokens[name.size..], name.value, rules)
 
   // "Parties 30 jours avant" and "si une Partie a) signe" cite nothing.
   if rules.has_homonym(tokens) {
-    list.value[0].is_listed = true
-    if read_citation(tokens[name.size..], rules)?.is_small_letter == true
-        and list.value[0].insertions.is_empty() {
-      list.value[0].may_be_word = true
+    edit first = list.value[0]
+    first.is_listed = true
+    if first.level.is_small_letter and first.level.insertions.is_empty() {
+      first.level.may_be_word = true
     }
   }
 
