@@ -4,10 +4,11 @@ import ./conventions { Conventions }
 import ./date_ranges
 import ./dates { Date }
 import ./joiners
+import ./levels { Dotted, Level }
 import ./mentions { Figure, Kind, Mention, Placed, Range }
 import ./numbers
 import ./numerals { Numeral }
-import ./references { Dotted, Level, Target }
+import ./references { Target }
 import ./tokens { Found, Token }
 
 fn amount(value: Str) -> Figure { Figure { kind: :number, value } }

@@ -23,6 +23,16 @@ pub data Token {
 
 pub fn Token.is_one_of(self, texts: [Str]) -> Bool { texts.any(text => text == @text) }
 
+// Whether `tokens` begin with one of these.
+pub fn is_next(tokens: [Token], texts: [Str]) -> Bool {
+  tokens.first() is some(token) and token.is_one_of(texts)
+}
+
+// Whether `tokens` begin with one of these marks, and there's no space on either side of it.
+pub fn is_link(tokens: [Token], marks: [Str]) -> Bool {
+  is_next(tokens, marks) and tokens[0].gap == :joined and tokens.get(1)?.gap == :joined
+}
+
 // In these scripts a word isn't set off from its neighbors, so each letter is a token.
 fn is_unspaced(letter: Char) -> Bool {
   unicode.script(letter) is :han | :hiragana | :katakana | :hangul | :thai | :lao | :khmer
