@@ -1,6 +1,7 @@
 // Decides what's missing from one row, and which of its figures disagree.
 import ./mentions { Figure, Mention }
-import ./wording { Reading, Wording }
+import ./readings { Reading }
+import ./wording { Wording }
 
 // What one version has in a row. `blank` is a record with no wording.
 pub type Passage = absent | blank | worded(Wording)
@@ -228,15 +229,15 @@ fn differences(ours: Wording, theirs: Wording) -> (Reading, Unmatched) {
   claim result.1 == unmatched(result.0.ours, result.0.theirs).left
 
   // Other readings never add to what's reported, so the same figures are never a finding.
-  spec first = wording.first_reading(ours, theirs)
+  spec first = readings.first_reading(ours, theirs)
   claim result.1.size() <= unmatched(first.ours, first.theirs).left.size()
-  claim result.0 == first or wording.other_readings(ours, theirs).has(result.0)
+  claim result.0 == first or readings.other_readings(ours, theirs).has(result.0)
 
-  var best = wording.first_reading(ours, theirs)
+  var best = readings.first_reading(ours, theirs)
   var least = unmatched(best.ours, best.theirs).left
   if least.size() == 0 { return (best, least) }
 
-  for reading in wording.other_readings(ours, theirs) {
+  for reading in readings.other_readings(ours, theirs) {
     left = unmatched(reading.ours, reading.theirs).left
     if left.size() <= least.size() { (best, least) = (reading, left) }
   }
@@ -246,12 +247,12 @@ fn differences(ours: Wording, theirs: Wording) -> (Reading, Unmatched) {
 
 // What two wordings leave unmatched, with their spelled numbers if those are to be compared.
 fn left_between(ours: Wording, theirs: Wording) -> Unmatched {
-  claim result == match wording.with_numerals(ours, theirs) {
+  claim result == match readings.with_numerals(ours, theirs) {
     some(both) => differences(both.0, both.1).1
     none => differences(ours, theirs).1
   }
 
-  both = wording.with_numerals(ours, theirs) else return differences(ours, theirs).1
+  both = readings.with_numerals(ours, theirs) else return differences(ours, theirs).1
   differences(both.0, both.1).1
 }
 
