@@ -96,8 +96,10 @@ pub fn mark_spelled_days(edit all: List<Placed>, words: [Token], rules: Conventi
   }
 }
 
+// Whether there may be a month or a year to share, which takes a date and a run.
 pub fn is_any_joined(all: [Placed], words: [Token], rules: Conventions) -> Bool {
-  not runs_in(all, words, rules).is_empty()
+  all.any(placed => placed.mention.figure.kind == :date)
+    and not runs_in(all, words, rules).is_empty()
 }
 
 // Gives a run's last day the year that follows it, as in "June 3-14, 1992".

@@ -1,4 +1,14 @@
-// The ways in which two wordings can be read against each other.
+// The ways in which two wordings can be read against each other. src/findings.stet compares the
+// first reading, and tries the others only if that leaves something unmatched.
+//
+// A reading is made from tokens in these steps, each of which treats both wordings.
+// 1. `with_numerals` makes each spelled number one token. This is done once for all the readings.
+// 2. Digits are grouped as they're written, or in one of the ways that src/groupings.stet proposes.
+// 3. src/figures.stet finds the figures. They're read plainly, or else freely, so that dates that
+//    are joined share their months and years, and a list may end with an amount.
+// 4. `without_doubtful` leaves out the doubtful numbers, and what those make up for.
+// 5. `guarded` keeps the plain and the free reading from hiding a wrong day or an amount.
+// 6. `settled` spreads ranges of references, and leaves out letters and months that are just words.
 import ./choices
 import ./citing
 import ./conventions { Conventions }
@@ -49,6 +59,44 @@ fn without_doubtful(ours: [Mention], theirs: [Mention]) -> Reading {
   }
 }
 
+fn plain_reading(ours: Wording, theirs: Wording) -> Reading {
+  without_doubtful(figures.plainly(ours.found), figures.plainly(theirs.found))
+}
+
+fn free_reading(ours: Wording, theirs: Wording) -> Reading {
+  without_doubtful(
+    figures.freely(ours.found, ours.text, ours.words, ours.rules),
+    figures.freely(theirs.found, theirs.text, theirs.words, theirs.rules),
+  )
+}
+
+// The free reading with no other way to read a range's wrong day, if that day could otherwise pass
+// as some other number. It's enough to ask that of our days, since the row is reported anyway if
+// one of those can't pass. So which version comes first only decides what's quoted.
+fn with_days_fixed(plain: Reading, free: Reading) -> Reading? {
+  written = mentions.surplus(plain.ours, plain.theirs)
+  ours = try date_ranges.with_days_fixed(free.ours, free.theirs, written)
+  theirs = date_ranges.with_days_fixed(free.theirs, free.ours, written) else free.theirs
+  Reading { ours, theirs }
+}
+
+// The plain and the free reading of the same tokens.
+type Pair { plain: Reading, free: Reading }
+
+// Replaces a reading that could hide a disagreement with one that can't.
+fn guarded(take plain: Reading, take free: Reading) -> Pair {
+  if with_days_fixed(plain, free) is some(fixed) { return Pair { plain: fixed, free: fixed } }
+  must_share = date_ranges.would_hide_amount(plain.ours, free.theirs)
+    or date_ranges.would_hide_amount(plain.theirs, free.ours)
+  Pair { plain: if must_share { free } else { plain }, free }
+}
+
+// Our mentions, less those that their wording shows to be just words.
+fn without_plain_words(ours: [Mention], theirs: [Mention], their_side: Wording) -> List<Mention> {
+  kept = plain_words.without_letters(ours, theirs)
+  plain_words.without_names(kept, theirs, their_side.words, their_side.rules)
+}
+
 // Settles what's in doubt among the mentions that were found in each wording, by the other's.
 fn settled(found: Reading, ours: Wording, theirs: Wording, is_free: Bool) -> Reading {
   spread = Reading {
@@ -62,60 +110,43 @@ fn settled(found: Reading, ours: Wording, theirs: Wording, is_free: Bool) -> Rea
   }
 }
 
-// Our mentions, less those that their wording shows to be just words.
-fn without_plain_words(ours: [Mention], theirs: [Mention], their_side: Wording) -> List<Mention> {
-  kept = plain_words.without_letters(ours, theirs)
-  plain_words.without_names(kept, theirs, their_side.words, their_side.rules)
+// Whether `guarded` could replace the plain reading. That takes a range of dates on each side, or a
+// doubtful day on either.
+fn needs_guarding(ours: Wording, theirs: Wording) -> Bool {
+  (has_joined_dates(ours) and has_joined_dates(theirs))
+    or has_doubtful_day(ours)
+    or has_doubtful_day(theirs)
 }
 
-// The mentions of some tokens before their doubts are settled. In the `free` ones, dates share
-// their months and years, and a list may end with an amount.
-type Unsettled { plain: Reading, free: Reading }
-
-fn unsettled(ours: Wording, theirs: Wording, words: Words) -> Unsettled {
-  (our_found, their_found) = (ours.find_in(words.ours), theirs.find_in(words.theirs))
-  plain = without_doubtful(figures.plainly(our_found), figures.plainly(their_found))
-  free = without_doubtful(
-    figures.freely(our_found, ours.text, words.ours, ours.rules),
-    figures.freely(their_found, theirs.text, words.theirs, theirs.rules),
-  )
-
-  must_share = date_ranges.would_hide_amount(plain.ours, free.theirs)
-    or date_ranges.would_hide_amount(plain.theirs, free.ours)
-
-  // No reading may hide a range's wrong day.
-  surplus = mentions.surplus(plain.ours, plain.theirs)
-  fixed = Reading {
-    ours: date_ranges.with_days_fixed(free.ours, free.theirs, surplus)
-      else return Unsettled { plain: if must_share { free } else { plain }, free },
-    theirs: date_ranges.with_days_fixed(free.theirs, free.ours, surplus) else free.theirs,
-  }
-
-  Unsettled { plain: fixed, free: fixed }
+fn has_joined_dates(side: Wording) -> Bool {
+  date_ranges.is_any_joined(side.found, side.words, side.rules)
 }
 
-// Two wordings as they're written.
+fn has_doubtful_day(side: Wording) -> Bool {
+  side.found.any(placed => placed.mention.role == :doubtful_day)
+}
+
+// The plain reading of two wordings as they're written. Most rows are spared a free one.
 pub fn first_reading(ours: Wording, theirs: Wording) -> Reading {
-  // Most rows have no range of dates, and so need no free reading yet.
-  has_range = date_ranges.is_any_joined(ours.found, ours.words, ours.rules)
-    or theirs.found.any(placed => placed.mention.role == :doubtful_day)
-  plain = if has_range {
-    unsettled(ours, theirs, groupings.written_words(ours, theirs)).plain
-  } else {
-    without_doubtful(figures.plainly(ours.found), figures.plainly(theirs.found))
-  }
-
+  var plain = plain_reading(ours, theirs)
+  if needs_guarding(ours, theirs) { plain = guarded(plain, free_reading(ours, theirs)).plain }
   settled(plain, ours, theirs, is_free: false)
 }
 
-// A free reading of each of these tokens, in which a dash may be a range, and then a plain one.
-fn readings_of(ours: Wording, theirs: Wording, all: [Words]) -> List<Reading> {
-  all.flat_map(words => {
-    Unsettled { plain, free } = unsettled(ours, theirs, words)
-    var both: List<Reading> = [settled(free, ours, theirs, is_free: true)]
-    both.push_unique(settled(plain, ours, theirs, is_free: false))
-    both
-  })
+// For each way to group the digits, a free reading, in which a dash may be a range, and a plain
+// one.
+fn readings_of(ours: Wording, theirs: Wording, take all: List<Words>) -> List<Reading> {
+  var found = List<Reading>()
+  for words in take all {
+    var both = (copy ours, copy theirs)
+    revise(edit both, take words.ours, take words.theirs)
+    Pair { plain, free } = guarded(plain_reading(both.0, both.1), free_reading(both.0, both.1))
+    var pair: List<Reading> = [settled(free, ours, theirs, is_free: true)]
+    pair.push_unique(settled(plain, ours, theirs, is_free: false))
+    found.append(pair)
+  }
+
+  found
 }
 
 fn with_space_grouping(rules: Conventions) -> Conventions {

@@ -134,3 +134,10 @@ test "a number that's left out is always a finding" (before: Entries, lost: Entr
   if lost.whole == :zero and lost.fraction == :whole { return }
   expect not findings_of(english(before + [lost] + after), french(before + after)).has(none)
 }
+
+test "a range's wrong day is reported whichever version comes first, though in other words" {
+  (english, french) = ("from 3 to 14 June", "3 navires du 4 au 14 juin")
+  expect helpers.left_over(english, language("en"), french, language("fr"))
+    == `"3" [--06-03] / "3", "4" [--06-04]`
+  expect helpers.left_over(french, language("fr"), english, language("en")) == `"4" / `
+}

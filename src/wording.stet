@@ -20,7 +20,7 @@ pub fn Wording.new(paragraphs: [Text], rules: Conventions) -> Wording {
   Wording { text, rules, words, found }
 }
 
-pub fn Wording.find_in(self, words: List<Token>) -> List<Placed> {
+fn Wording.find_in(self, words: List<Token>) -> List<Placed> {
   if words == @words { @found } else { figures.find_in(@text, words, @rules) }
 }
 
