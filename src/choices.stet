@@ -5,6 +5,7 @@ import ./labels
 import ./mentions { Figure, Mention, Placed }
 import ./numbers
 import ./numerals { Choice }
+import ./surplus { Surplus }
 import ./tokens { Token }
 import ./wording { Wording }
 
@@ -15,17 +16,13 @@ fn numbers_of(mention: Mention) -> List<Text> {
   [fields.get(0), fields.get(2)].filter_map(field => numbers.without_leading_zeros(try field))
 }
 
-// How many more times we have each number than they do.
-fn surplus(ours: Wording, theirs: Wording, with_doubtful: Bool) -> Map<Text, Int> {
-  var counts = Map<Text, Int>()
-  for (found, step) in [(ours.found[..], 1), (theirs.found[..], -1)] {
-    for placed in found {
-      if placed.mention.role == :doubtful and not with_doubtful { continue }
-      for number in numbers_of(placed.mention) { counts.get_or_insert(number, 0) += step }
-    }
+fn numbers_in(side: Wording, with_doubtful: Bool) -> List<Text> {
+  var all = List<Text>()
+  for placed in side.found {
+    if with_doubtful or placed.mention.role != :doubtful { all.append(numbers_of(placed.mention)) }
   }
 
-  counts
+  all
 }
 
 // Digits are an ordinal if they have an ending or a prefix, as in 5th, 5., 5-й and 第5.
@@ -51,14 +48,16 @@ fn ordinals_in(side: Wording) -> Set<Text> {
 fn spare_months(ours: Wording, theirs: Wording) -> List<Token> {
   months = theirs.found.filter(their => their.mention.role == :month)
   if months.is_empty() { return [] }
-  counts = mentions.surplus(figures.plainly(ours.found), figures.plainly(theirs.found))
-  months.filter(month => counts[month.mention.figure] < 0).map(month => theirs.words[month.start])
+  surplus = mentions.figure_surplus(figures.plainly(ours.found), figures.plainly(theirs.found))
+  months
+    .filter(month => surplus.they_have_more(month.mention.figure))
+    .map(month => theirs.words[month.start])
 }
 
 // What's still to be paired off between two wordings, as one's choices are made.
 type Tally {
-  all: Map<Text, Int>,
-  sure: Map<Text, Int>,
+  all: Surplus<Text>,
+  sure: Surplus<Text>,
   their_ordinals: Set<Text>,
   their_months: List<Token>,
 }
@@ -70,25 +69,29 @@ fn Tally.find_namesake(self, word: Token) -> Size? {
   )
 }
 
-fn is_wanted(counts: Map<Text, Int>, number: Token) -> Bool { (counts.get(number.text) else 0) < 0 }
-
 fn Tally.favors(self, choice: Choice) -> Bool {
   last = choice.words[choice.words.size - 1]
   match choice.kind {
-    :two_numbers => is_wanted(@sure, choice.words[0]) and is_wanted(@sure, last)
-    :ordinal => is_wanted(@all, last) and @their_ordinals.has(last.text)
+    :two_numbers => @sure.they_have_more(choice.words[0].text) and @sure.they_have_more(last.text)
+    :ordinal => @all.they_have_more(last.text) and @their_ordinals.has(last.text)
     :name => @find_namesake(last) is not none
   }
 }
 
-fn Tally.count(edit self, word: Token, step: Int) {
-  numeral = word.numeral else {
+fn Tally.remove_number(edit self, number: Token) {
+  @all.remove_ours(number.text)
+  if not numerals.is_doubtful(number) { @sure.remove_ours(number.text) }
+}
+
+// A word that's no number uses up its namesake.
+fn Tally.add_word(edit self, word: Token) {
+  if word.numeral is none {
     if @find_namesake(word) is some(at) { _ = @their_months.swap_remove(at) }
     return
   }
 
-  @all.get_or_insert(word.text, 0) += step
-  if numeral.standing != :doubtful { @sure.get_or_insert(word.text, 0) += step }
+  @all.add_ours(word.text)
+  if not numerals.is_doubtful(word) { @sure.add_ours(word.text) }
 }
 
 // Our tokens, with another reading for each number that they lack, if they have that reading.
@@ -97,18 +100,21 @@ pub fn reread(ours: Wording, choices: Map<Size, List<Choice>>, theirs: Wording) 
   if choices.is_empty() { return none }
   var words = List<Token>()
   var tally = Tally {
-    all: surplus(ours, theirs, with_doubtful: true),
-    sure: surplus(ours, theirs, with_doubtful: false),
+    all: Surplus.of(numbers_in(ours, with_doubtful: true), numbers_in(theirs, with_doubtful: true)),
+    sure: Surplus.of(
+      numbers_in(ours, with_doubtful: false),
+      numbers_in(theirs, with_doubtful: false),
+    ),
     their_ordinals: ordinals_in(theirs),
     their_months: spare_months(ours, theirs),
   }
 
   for at, word in ours.words {
     if choices.get(at) is some(others)
-        and (tally.all.get(word.text) else 0) > 0
+        and tally.all.we_have_more(word.text)
         and others.first_where(each => tally.favors(each)) is some(choice) {
-      tally.count(word, -1)
-      for each in choice.words { tally.count(each, 1) }
+      tally.remove_number(word)
+      for each in choice.words { tally.add_word(each) }
       words.extend(choice.words)
     } else {
       words.push(word)
@@ -124,14 +130,14 @@ pub fn reread(ours: Wording, choices: Map<Size, List<Choice>>, theirs: Wording) 
 fn ends_with_amount(
   date: Placed,
   ours: Wording,
-  counts: Map<Figure, Int>,
+  surplus: Surplus<Figure>,
   doubtful: Set<Text>,
 ) -> Bool {
   last = ours.words[date.end - 1]
   if numerals.is_doubtful(last) and last.numeral?.is_ordinal == false { return true }
   rest = dates.read(ours.words[date.start..date.end - 1], ours.rules) else return false
-  counts[date.mention.figure] > 0
-    and (counts.get(Figure { kind: :date, value: rest.value.text() }) else 0) < 0
+  surplus.we_have_more(date.mention.figure)
+    and surplus.they_have_more(Figure { kind: :date, value: rest.value.text() })
     and (numerals.is_doubtful(last) or doubtful.has(last.text))
 }
 
@@ -144,11 +150,11 @@ pub fn with_dates_shortened(ours: Wording, theirs: Wording) -> List<Token>? {
   })
 
   if open.is_empty() { return none }
-  counts = mentions.surplus(figures.plainly(ours.found), figures.plainly(theirs.found))
+  surplus = mentions.figure_surplus(figures.plainly(ours.found), figures.plainly(theirs.found))
   doubtful = Set.of(theirs.words.filter(word => numerals.is_doubtful(word)).map(word => word.text))
   var words = copy ours.words
   for date in open {
-    if ends_with_amount(date, ours, counts, doubtful)
+    if ends_with_amount(date, ours, surplus, doubtful)
         and edit words[date.end - 1].numeral is some(numeral) {
       numeral.may_be_in_date = false
     }

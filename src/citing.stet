@@ -7,6 +7,7 @@ import ./mentions { Figure, Mention }
 import ./numerals
 import ./ranges
 import ./references
+import ./surplus { Surplus }
 import ./tokens { Token }
 import ./wording { Wording }
 
@@ -21,22 +22,6 @@ fn cited_by(mention: Mention) -> List<Figure> {
   (inside + [mention])
     .flat_map(each => [each.figure] + each.alternatives.flat_map(reading => reading))
     .map(figure => Figure { ..figure, insertions: [] })
-}
-
-// How many more times they cite each division than we do. What's set off like an amount doesn't
-// count, or a doubtful word could hide it.
-fn wanted_by(theirs: Wording, ours: Wording) -> Map<Figure, Int> {
-  var wanted = Map<Figure, Int>()
-  for their in theirs.found {
-    if their.is_like_amount { continue }
-    for figure in cited_by(their.mention) { wanted.increment(figure) }
-  }
-
-  for our in ours.found {
-    for figure in cited_by(our.mention) { wanted.get_or_insert(figure, 0) -= 1 }
-  }
-
-  wanted
 }
 
 // The division whose name comes just before the number at `at`.
@@ -115,13 +100,19 @@ pub fn with_citations(ours: Wording, theirs: Wording) -> List<Token>? {
   if ours.words.all(word => word.numeral is none) { return none }
 
   (after, before) = (after_names(ours), before_names(ours))
-  var wanted = wanted_by(theirs, ours), words = copy ours.words
+
+  // What they set off like an amount doesn't count, or a doubtful word could hide it.
+  var surplus = Surplus.of(
+    ours.found.flat_map(our => cited_by(our.mention)),
+    theirs.found.flat_map(their => if their.is_like_amount { [] } else { cited_by(their.mention) }),
+  )
+  var words = copy ours.words
   for at, placed in ours.found {
     edit word = words[placed.start]
     if not is_spelled(ours, at) { continue }
     for division in [after[at], before[at]].filter_map(each => each) {
-      figure = wanted_as(division, word.text, wanted) else continue
-      wanted[figure] -= 1
+      figure = wanted_as(division, word.text, surplus) else continue
+      surplus.add_ours(figure)
       if edit word.numeral is some(numeral) { numeral.division = division }
       break
     }
@@ -131,9 +122,9 @@ pub fn with_citations(ours: Wording, theirs: Wording) -> List<Token>? {
 }
 
 // One language's "deuxième alinéa" is another's "paragraph 2".
-fn wanted_as(division: Division, number: Str, wanted: Map<Figure, Int>) -> Figure? {
+fn wanted_as(division: Division, number: Str, surplus: Surplus<Figure>) -> Figure? {
   divisions: List<Division> = if division == :item { [:item, :paragraph] } else { [division] }
   divisions
     .map(each => Figure { kind: :reference(each), value: number })
-    .first_where(figure => (wanted.get(figure) else 0) > 0)
+    .first_where(figure => surplus.they_have_more(figure))
 }

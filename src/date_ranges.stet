@@ -4,6 +4,7 @@ import ./dates { Date }
 import ./joiners
 import ./mentions { Figure, Mention, Placed }
 import ./numerals
+import ./surplus { Surplus }
 import ./tokens { Token }
 
 // A date or a day. It's read from the mention at `at`, whose `figures` it takes the place of.
@@ -219,14 +220,16 @@ fn month_of(day: Mention) -> Text { day.figure.value.cut_last('-').0 }
 
 // Our days that they lack, where their range in the same month has a day that we lack.
 fn disputed_days(ours: [Mention], theirs: [Mention]) -> List<Mention> {
-  surplus = mentions.surplus(ours, theirs)
+  surplus = mentions.figure_surplus(ours, theirs)
   months = Set.of(
     theirs
-      .filter(their => bare_day(their) is not none and surplus[their.figure] < 0)
+      .filter(their => bare_day(their) is not none and surplus.they_have_more(their.figure))
       .map(their => month_of(their))
   )
   ours.filter(
-    our => bare_day(our) is not none and surplus[our.figure] > 0 and months.has(month_of(our))
+    our => bare_day(our) is not none
+      and surplus.we_have_more(our.figure)
+      and months.has(month_of(our))
   )
 }
 
@@ -236,11 +239,11 @@ fn disputed_days(ours: [Mention], theirs: [Mention]) -> List<Mention> {
 pub fn with_days_fixed(
   ours: [Mention],
   theirs: [Mention],
-  written_surplus: Map<Figure, Int>,
+  written_surplus: Surplus<Figure>,
 ) -> List<Mention>? {
   disputed = disputed_days(ours, theirs)
   if disputed.is_empty()
-      or disputed.filter_map(day => bare_day(day)).any(day => written_surplus[day] != 0) {
+      or disputed.filter_map(day => bare_day(day)).any(day => not written_surplus.is_even(day)) {
     return none
   }
 

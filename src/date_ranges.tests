@@ -175,6 +175,11 @@ test "a doubtful word that's joined to a date never hides digits" {
   expect agrees_in_words("1 ship from 1 to 12 June", "1 navire du premier au douze juin")
 }
 
+test "a spelled day that a doubtful word makes up for is still compared in its range" {
+  expect left_in_words("on 1 June and two days later", "les deux États, le 1 juin et 3 jours après")
+    == `"two" [--06-02] / "3" [--06-03]`
+}
+
 test "a joiner may separate two days" {
   expect agree("5 to 20 June 1992", few_words("en"), "fünf und zwanzig Juni 1992", few_words("de"))
 }

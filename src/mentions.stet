@@ -2,6 +2,7 @@
 // lists the ones that are allowed, and a mention can't be given any other.
 import ./conventions { Division }
 import ./labels { Span }
+import ./surplus { Surplus }
 
 pub type Kind = number | date | reference(Division)
 
@@ -204,10 +205,10 @@ pub fn Mention.as_amount(self) -> Mention? {
 // if it's set off as an amount would be.
 pub data Placed { mention: Mention, start: Size, end: Size, is_like_amount: Bool = false }
 
-// How many more times we have each figure than they do.
-pub fn surplus(ours: [Mention], theirs: [Mention]) -> Map<Figure, Int> {
-  var counts = Map<Figure, Int>()
-  for our in ours { counts.increment(our.figure) }
-  for their in theirs { counts.get_or_insert(their.figure, 0) -= 1 }
-  counts
+// Counts each mention as its likeliest figure.
+pub fn figure_surplus(ours: [Mention], theirs: [Mention]) -> Surplus<Figure> {
+  var surplus = Surplus<Figure>.new()
+  for our in ours { surplus.add_ours(our.figure) }
+  for their in theirs { surplus.add_theirs(their.figure) }
+  surplus
 }

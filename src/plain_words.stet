@@ -1,20 +1,19 @@
 // Leaves out a figure that may be just a word, if the other version has nothing for it to match.
 import ./conventions { Conventions }
 import ./mentions { Figure, Mention, Role }
+import ./surplus { Surplus }
 import ./tokens { Token }
 
-// How many of each figure we have that they haven't. Their (i) may be our ninth item.
-fn unmatched_counts(ours: [Mention], theirs: [Mention]) -> Map<Figure, Int> {
-  surplus = mentions.surplus(ours, theirs)
-  var counts = copy surplus
+// What they have to spare counts in its other readings too, since their (i) may be our ninth item.
+fn surplus_over_any_reading(ours: [Mention], theirs: [Mention]) -> Surplus<Figure> {
+  var surplus = mentions.figure_surplus(ours, theirs), others = List<Figure>()
   for their in theirs {
-    if surplus[their.figure] >= 0 { continue }
-    for reading in their.alternatives {
-      for figure in reading { counts.get_or_insert(figure, 0) -= 1 }
-    }
+    if their.alternatives.is_empty() or not surplus.they_have_more(their.figure) { continue }
+    for reading in their.alternatives { others.extend(reading) }
   }
 
-  counts
+  for figure in others { surplus.add_theirs(figure) }
+  surplus
 }
 
 // Our mentions, less each letter that's better read as a word, as in "este apartado y el".
@@ -22,10 +21,10 @@ pub fn without_letters(ours: [Mention], theirs: [Mention]) -> List<Mention> {
   claim result.filter(each => each.role != :letter) == ours.filter(each => each.role != :letter)
 
   if ours.all(our => our.role != :letter) { return ours }
-  var spare = unmatched_counts(ours, theirs), kept = List<Mention>()
+  var surplus = surplus_over_any_reading(ours, theirs), kept = List<Mention>()
   for our in ours {
-    if our.role == :letter and spare[our.figure] > 0 {
-      spare[our.figure] -= 1
+    if our.role == :letter and surplus.we_have_more(our.figure) {
+      surplus.remove_ours(our.figure)
     } else {
       kept.push(our)
     }
@@ -82,7 +81,7 @@ pub fn without_doubtful(ours: [Mention], theirs: [Mention]) -> List<Mention> {
   sure = ours.filter(our => our.role != :doubtful)
   proof dropping_doubtful_keeps_digits(ours)
   if sure.all(our => our.role != :spelled) { return sure }
-  var spare = unmatched_counts(sure, theirs.filter(their => their.role != :doubtful))
+  var surplus = surplus_over_any_reading(sure, theirs.filter(their => their.role != :doubtful))
   var doubtful = doubtful_counts(theirs)
   var kept = List<Mention>()
   for done, our in sure {
@@ -94,8 +93,10 @@ pub fn without_doubtful(ours: [Mention], theirs: [Mention]) -> List<Mention> {
           == count_of(sure[..done], :spelled, figure) + (doubtful.get(figure) else 0)
     }
 
-    if our.role == :spelled and spare[our.figure] > 0 and (doubtful.get(our.figure) else 0) > 0 {
-      spare[our.figure] -= 1
+    if our.role == :spelled
+        and surplus.we_have_more(our.figure)
+        and (doubtful.get(our.figure) else 0) > 0 {
+      surplus.remove_ours(our.figure)
       doubtful[our.figure] -= 1
     } else {
       kept.push(our)
@@ -138,21 +139,21 @@ pub fn without_names(
   claim result.filter(each => each.role != :month) == ours.filter(each => each.role != :month)
 
   if ours.all(our => our.role != :month) { return ours }
-  var spare = mentions.surplus(ours, theirs), namesakes = Map<Spelling, Int>()
+  var surplus = mentions.figure_surplus(ours, theirs), namesakes = Map<Spelling, Int>()
   for name in Set.of(ours.filter(our => our.role == :month).map(our => name_of(our))) {
     namesakes[name] = count_as_word(name, their_words, their_rules)
   }
 
   for their in theirs {
-    if their.role != :month or spare[their.figure] >= 0 { continue }
-    spare[their.figure] += 1
+    if their.role != :month or not surplus.they_have_more(their.figure) { continue }
+    surplus.remove_theirs(their.figure)
     namesakes.increment(name_of(their))
   }
 
   var kept = List<Mention>()
   for our in ours {
-    if our.role == :month and spare[our.figure] > 0 and namesakes[name_of(our)] > 0 {
-      spare[our.figure] -= 1
+    if our.role == :month and surplus.we_have_more(our.figure) and namesakes[name_of(our)] > 0 {
+      surplus.remove_ours(our.figure)
       namesakes[name_of(our)] -= 1
     } else {
       kept.push(our)

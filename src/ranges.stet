@@ -2,6 +2,7 @@
 // version cites.
 import ./labels { Span }
 import ./mentions { Figure, Mention, Range }
+import ./surplus { Surplus }
 
 // A range, and the place of its last end among a wording's mentions. Its first end is just before.
 type PlacedRange { at: Size, range: Range }
@@ -30,35 +31,34 @@ fn members(end: Mention, span: Span) -> List<Figure> {
   between(span).map(number => member(Figure { kind: end.figure.kind, value: "{number}" }))
 }
 
-// How many more times they may cite each member than we name it.
-fn wanted_by(theirs: [Mention], ours: [Mention]) -> Map<Figure, Int> {
-  var wanted = Map<Figure, Int>()
-  for our in ours { wanted.get_or_insert(member(our.figure), 0) -= 1 }
-
+// Counts the members that we name against all that they may cite, inside a range or as a letter.
+fn member_surplus(ours: [Mention], theirs: [Mention]) -> Surplus<Figure> {
+  var surplus = Surplus<Figure>.new()
+  for our in ours { surplus.add_ours(member(our.figure)) }
   for their in theirs {
-    wanted.increment(member(their.figure))
+    surplus.add_theirs(member(their.figure))
     for reading in their.alternatives {
       if reading is [letter] and letter.kind == their.figure.kind {
-        wanted.increment(member(letter))
+        surplus.add_theirs(member(letter))
       }
     }
 
     if their.role is :range_end(range) {
-      for each in members(their, range.spans[0]) { wanted.increment(each) }
+      for each in members(their, range.spans[0]) { surplus.add_theirs(each) }
     }
   }
 
-  wanted
+  surplus
 }
 
 // The places of our ranges that end with an amount, as "article 5 to 30 days" does. They have to
 // have that amount to spare, and mustn't list the range's inside, or have a range from the same
 // start to some other end.
 fn ending_with_amounts(ours: [Mention], theirs: [Mention]) -> Set<Size> {
-  var surplus = mentions.surplus(ours, theirs), places = Set<Size>()
+  var surplus = mentions.figure_surplus(ours, theirs), places = Set<Size>()
   rival_starts = Set.of(
     ranges_in(theirs)
-      .filter(each => surplus[theirs[each.at].figure] < 0)
+      .filter(each => surplus.they_have_more(theirs[each.at].figure))
       .map(each => theirs[each.at - 1].figure)
   )
 
@@ -66,12 +66,12 @@ fn ending_with_amounts(ours: [Mention], theirs: [Mention]) -> Set<Size> {
     end = ours[each.at]
     amount = Figure { kind: :number, value: end.figure.value }
     if not end.alternatives.has([amount]) or rival_starts.has(ours[each.at - 1].figure) { continue }
-    if surplus[end.figure] <= 0 or (surplus.get(amount) else 0) >= 0 { continue }
+    if not surplus.we_have_more(end.figure) or not surplus.they_have_more(amount) { continue }
     inside = between(each.range.spans[0])
       .map(number => Figure { kind: end.figure.kind, value: "{number}" })
-    if inside.size > 0 and inside.all(figure => (surplus.get(figure) else 0) < 0) { continue }
-    surplus[end.figure] -= 1
-    surplus[amount] += 1
+    if inside.size > 0 and inside.all(figure => surplus.they_have_more(figure)) { continue }
+    surplus.remove_ours(end.figure)
+    surplus.add_ours(amount)
     places.add(each.at)
   }
 
@@ -85,16 +85,16 @@ fn choose_spans(ours: [Mention], theirs: [Mention], with_unsure: Bool) -> Map<Si
   if ranges.is_empty() { return chosen }
 
   amounts = ending_with_amounts(ours, theirs)
-  var wanted = wanted_by(theirs, ours)
+  var surplus = member_surplus(ours, theirs)
   for each in ranges {
     if amounts.has(each.at) { continue }
     end = ours[each.at]
     counts =
-      each.range.spans.map(span => members(end, span).count(one => (wanted.get(one) else 0) > 0))
+      each.range.spans.map(span => members(end, span).count(one => surplus.they_have_more(one)))
     best = if counts is [first, second] and second > first { 1 } else { 0 }
     span = each.range.spans[best]
     if not each.range.is_sure and 2 * counts[best] < span.to - span.from { continue }
-    for one in members(end, span) { wanted.get_or_insert(one, 0) -= 1 }
+    for one in members(end, span) { surplus.add_ours(one) }
     chosen[each.at] = span
   }
 

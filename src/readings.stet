@@ -74,7 +74,7 @@ fn free_reading(ours: Wording, theirs: Wording) -> Reading {
 // as some other number. It's enough to ask that of our days, since the row is reported anyway if
 // one of those can't pass. So which version comes first only decides what's quoted.
 fn with_days_fixed(plain: Reading, free: Reading) -> Reading? {
-  written = mentions.surplus(plain.ours, plain.theirs)
+  written = mentions.figure_surplus(plain.ours, plain.theirs)
   ours = try date_ranges.with_days_fixed(free.ours, free.theirs, written)
   theirs = date_ranges.with_days_fixed(free.theirs, free.ours, written) else free.theirs
   Reading { ours, theirs }
