@@ -19,7 +19,9 @@ fn numbers_of(mention: Mention) -> List<Text> {
 fn numbers_in(side: Wording, with_doubtful: Bool) -> List<Text> {
   var all = List<Text>()
   for placed in side.found {
-    if with_doubtful or placed.mention.role != :doubtful { all.append(numbers_of(placed.mention)) }
+    if with_doubtful or placed.mention.role != :numeral(:doubtful) {
+      all.append(numbers_of(placed.mention))
+    }
   }
 
   all

@@ -64,7 +64,9 @@ pub fn length(wording: Str) -> Int {
 
 fn values_of(found: [Placed]) -> Set<Text> {
   Set.of(
-    found.filter(each => each.mention.role != :doubtful).map(each => each.mention.figure.text())
+    found
+      .filter(each => each.mention.role != :numeral(:doubtful))
+      .map(each => each.mention.figure.text())
   )
 }
 

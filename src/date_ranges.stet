@@ -83,15 +83,15 @@ fn without_mere_words(run: [Member], words: [Token], rules: Conventions) -> List
 // Has each spelled day of a range compared as its digits would be, so that it's neither left out as
 // doubtful nor made up for by a doubtful word.
 pub fn mark_spelled_days(edit all: List<Placed>, words: [Token], rules: Conventions) {
-  if not all.any(placed => placed.mention.role is :spelled | :doubtful) { return }
+  if not all.any(placed => placed.mention.role is :numeral(:sure | :doubtful)) { return }
   for run in runs_in(all, words, rules) {
     for index, date in completed(run.map(member => member.date)) {
       edit mention = all[run[index].at].mention
       if date.month is none { continue }
-      if mention.role == :doubtful {
+      if mention.role == :numeral(:doubtful) {
         mention.role = :doubtful_day
-      } else if mention.role == :spelled and is_plainly_day(run, index, words, rules) {
-        mention.role = :plain
+      } else if mention.role == :numeral(:sure) and is_plainly_day(run, index, words, rules) {
+        mention.role = :numeral(:like_digits)
       }
     }
   }

@@ -370,7 +370,7 @@ fn expect_counted(code: Str, spell: fn(Int) -> Text, thousand: Str, periods: [St
       for period in periods {
         text = "{lead} {word} {period}"
         found = Wording([text], rules).found_with_numerals() else panic("it has number words")
-        sure = found.filter(each => each.mention.role == :spelled)
+        sure = found.filter(each => each.mention.role == :numeral(:sure))
         expect (text, sure.any(each => each.mention.figure.value == "{count}")) == (text, true)
       }
     }

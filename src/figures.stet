@@ -181,12 +181,7 @@ fn mention_number(value: Str, written: Str, before: [Token], rules: Conventions)
 
 fn mention_numeral(value: Str, numeral: Numeral, written: Str) -> Mention {
   var mention = Mention(amount(value), [], written)
-  mention.role = match numeral.standing {
-    :sure => :spelled
-    :doubtful => :doubtful
-    :like_digits => :plain
-  }
-
+  mention.role = :numeral(numeral.standing)
   mention
 }
 

@@ -2,6 +2,7 @@
 // lists the ones that are allowed, and a mention can't be given any other.
 import ./conventions { Division }
 import ./labels { Span }
+import ./numerals { Standing }
 import ./surplus { Surplus }
 
 pub type Kind = number | date | reference(Division)
@@ -134,12 +135,11 @@ pub data Range { spans: List<Span>, is_sure: Bool, written: Text } where spans.s
 // What a mention may be besides its figure.
 pub type Role =
   | plain
-  | range_end(Range)  // The range begins at the mention before.
-  | letter            // It may cite nothing, as a list word such as "y" doesn't.
-  | month             // It has no day or year, and may be a name.
-  | spelled           // A number in words, which a doubtful one may make up for.
-  | doubtful          // A number in words that may be no figure, as "un" often isn't.
-  | doubtful_day      // Such a word as a day in a range, as in "du premier au 3 juin".
+  | range_end(Range)   // The range begins at the mention before.
+  | letter             // It may cite nothing, as a list word such as "y" doesn't.
+  | month              // It has no day or year, and may be a name.
+  | numeral(Standing)  // A spelled number or a fraction.
+  | doubtful_day       // A doubtful word as a day in a range, as in "du premier au 3 juin".
 
 // `alternatives` are the less likely ways to read the words, each as one figure or two.
 pub type Mention {

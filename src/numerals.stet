@@ -11,8 +11,8 @@ import ./spelled { Number }
 import ./tokens { Found, Token }
 
 pub type Standing =
-  | sure
-  | doubtful     // It may be no figure at all.
+  | sure         // It's a figure, but a doubtful word in the other version may make up for it.
+  | doubtful     // It may be no figure at all, as "un" often isn't.
   | like_digits  // No doubtful word can make up for it.
 
 // What a token is, if it stands for all of a number's words. Its text is then the number's value.

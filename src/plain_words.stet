@@ -1,6 +1,7 @@
 // Leaves out a figure that may be just a word, if the other version has nothing for it to match.
 import ./conventions { Conventions }
-import ./mentions { Figure, Mention, Role }
+import ./mentions { Figure, Mention }
+import ./numerals { Standing }
 import ./surplus { Surplus }
 import ./tokens { Token }
 
@@ -33,10 +34,10 @@ pub fn without_letters(ours: [Mention], theirs: [Mention]) -> List<Mention> {
   kept
 }
 
-fn is_in_words(mention: Mention) -> Bool { mention.role is :spelled | :doubtful }
+fn is_in_words(mention: Mention) -> Bool { mention.role is :numeral(:sure | :doubtful) }
 
-spec fn count_of(all: [Mention], role: Role, figure: Figure) -> Int {
-  all.count(each => each.role == role and each.figure == figure)
+spec fn count_of(all: [Mention], standing: Standing, figure: Figure) -> Int {
+  all.count(each => each.role == :numeral(standing) and each.figure == figure)
 }
 
 fn doubtful_counts(all: [Mention]) -> Map<Figure, Int> {
@@ -50,14 +51,14 @@ fn doubtful_counts(all: [Mention]) -> Map<Figure, Int> {
       (counts.get(figure) else 0) == count_of(all[..done], :doubtful, figure)
     }
 
-    if each.role == :doubtful { counts.increment(each.figure) }
+    if each.role == :numeral(:doubtful) { counts.increment(each.figure) }
   }
 
   counts
 }
 
 proof fn dropping_doubtful_keeps_digits(all: [Mention]) {
-  claim all.filter(each => each.role != :doubtful).filter(each => not is_in_words(each))
+  claim all.filter(each => each.role != :numeral(:doubtful)).filter(each => not is_in_words(each))
     == all.filter(each => not is_in_words(each))
 
   if all.size > 0 { dropping_doubtful_keeps_digits(all[..all.size - 1]) }
@@ -67,21 +68,22 @@ proof fn dropping_doubtful_keeps_digits(all: [Mention]) {
 // ones makes up for.
 pub fn without_doubtful(ours: [Mention], theirs: [Mention]) -> List<Mention> {
   // No doubtful number is left to be reported, or to be paired with digits.
-  claim every our in result { our.role != :doubtful }
+  claim every our in result { our.role != :numeral(:doubtful) }
 
   // And all that's in digits is left to be compared.
   claim result.filter(each => not is_in_words(each)) == ours.filter(each => not is_in_words(each))
 
   // Each of their doubtful numbers makes up for at most one of ours, which is the same number.
   claim every figure: Figure {
-    count_of(result, :spelled, figure)
-      >= count_of(ours, :spelled, figure) - count_of(theirs, :doubtful, figure)
+    count_of(result, :sure, figure)
+      >= count_of(ours, :sure, figure) - count_of(theirs, :doubtful, figure)
   }
 
-  sure = ours.filter(our => our.role != :doubtful)
+  sure = ours.filter(our => our.role != :numeral(:doubtful))
   proof dropping_doubtful_keeps_digits(ours)
-  if sure.all(our => our.role != :spelled) { return sure }
-  var surplus = surplus_over_any_reading(sure, theirs.filter(their => their.role != :doubtful))
+  if sure.all(our => our.role != :numeral(:sure)) { return sure }
+  var surplus =
+    surplus_over_any_reading(sure, theirs.filter(their => their.role != :numeral(:doubtful)))
   var doubtful = doubtful_counts(theirs)
   var kept = List<Mention>()
   for done, our in sure {
@@ -89,11 +91,11 @@ pub fn without_doubtful(ours: [Mention], theirs: [Mention]) -> List<Mention> {
       == sure[..done].filter(each => not is_in_words(each))
     invariant every figure: Figure {
       (doubtful.get(figure) else 0) >= 0
-        and count_of(kept, :spelled, figure) + count_of(theirs, :doubtful, figure)
-          == count_of(sure[..done], :spelled, figure) + (doubtful.get(figure) else 0)
+        and count_of(kept, :sure, figure) + count_of(theirs, :doubtful, figure)
+          == count_of(sure[..done], :sure, figure) + (doubtful.get(figure) else 0)
     }
 
-    if our.role == :spelled
+    if our.role == :numeral(:sure)
         and surplus.we_have_more(our.figure)
         and (doubtful.get(our.figure) else 0) > 0 {
       surplus.remove_ours(our.figure)
