@@ -1,9 +1,15 @@
-// Chinese numerals, which need no listing. Whole numbers combine as any language's words do, so
-// this has their words, and the forms that are Chinese alone.
+// Chinese numerals, which need no listing. They're read in two ways.
+// - In a language that has `number_words`, whole numbers combine as any language's words do, in
+//   src/spelled.stet. So this has their `words`, and the forms that are Chinese alone.
+// - Labels and cross-references need 第十二条 in any language, with number words or without. They
+//   use `read_position`, which needs no conventions.
 import ./number_words { NumberWords, Word }
 import ./numbers
 import ./spelled { Number }
 import ./tokens { Found, Token }
+
+// Each digit is at the place of its value.
+const digit_words: List<Text> = ["零", "一", "二", "三", "四", "五", "六", "七", "八", "九"]
 
 fn cardinal(value: Str) -> Word { Word { whole: value, is_cardinal: true } }
 
@@ -24,9 +30,7 @@ pub fn words() -> List<(Text, Word)> {
     ("亿", multiplier("100000000")),
     ("億", multiplier("100000000")),
   ]
-  for value, digit in "零一二三四五六七八九".char_list() {
-    all.push(("{digit}", cardinal("{value}")))
-  }
+  for value, digit in digit_words { all.push((digit, cardinal("{value}"))) }
 
   all
 }
@@ -39,10 +43,26 @@ pub fn is_compound(phrase: [Text]) -> Bool {
 pub fn is_zero(token: Token) -> Bool { token.is_one_of(["零", "〇", "○"]) }
 
 fn digit_of(token: Token) -> Int? {
-  if is_zero(token) { return 0 }
-  ["一", "二", "三", "四", "五", "六", "七", "八", "九"]
-    .find_where(digit => digit == token.text)
-    .map(at => at + 1)
+  if is_zero(token) { 0 } else { digit_words.find(token.text) }
+}
+
+// Reads the numeral of a label or a cross-reference, such as 一百二十三. It has only digits, tens
+// and hundreds. With number words, a longer one such as 一千零五 is read again as a spelled number.
+pub fn read_position(tokens: [Token]) -> Found<Int>? {
+  var total = 0, digit = 0, size = 0
+  for token in tokens {
+    if token.is_one_of(["十", "百"]) {
+      total += max(digit, 1) * (if token.text == "十" { 10 } else { 100 })
+      digit = 0
+    } else {
+      if digit > 0 { break }
+      digit = digit_words.find(token.text) else break
+    }
+
+    size += 1
+  }
+
+  if size == 0 { none } else { Found { value: total + digit, size } }
 }
 
 // The digits that are written one by one at the start of `tokens`.

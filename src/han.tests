@@ -38,6 +38,13 @@ test "every numeral below 10,000 has its value, alone and in tens of thousands" 
   }
 }
 
+test "every numeral below 1,000 has its value as a position, which needs no number words" {
+  for number in 1..1000 {
+    written = tokens.split(numeral(number))
+    expect read_position(written) == Found { value: number, size: written.size }
+  }
+}
+
 test "Chinese numerals agree with their digits" {
   (english, chinese) = each(
     ("180 days", "一百八十天"),

@@ -1,5 +1,6 @@
 // Reads labels as positions, so that (c), в), iii., 3 and 三 all mean the third.
 import ./conventions { Conventions, Division }
+import ./han
 import ./tokens { Found, Token }
 
 pub type Style = digits | spelled | letters
@@ -73,26 +74,6 @@ pub fn letter_value(word: Str, rules: Conventions) -> Int? {
   26 * (word.size - 1) + Int(first - 'a') + 1
 }
 
-const han_digits: List<Text> = ["零", "一", "二", "三", "四", "五", "六", "七", "八", "九"]
-
-// Reads a Chinese numeral below 1,000, such as 一百二十三.
-fn read_han(tokens: [Token]) -> Found<Int>? {
-  var total = 0, digit = 0, size = 0
-  for token in tokens {
-    if token.is_one_of(["十", "百"]) {
-      total += max(digit, 1) * (if token.text == "十" { 10 } else { 100 })
-      digit = 0
-    } else {
-      if digit > 0 { break }
-      digit = han_digits.find(token.text) else break
-    }
-
-    size += 1
-  }
-
-  if size == 0 { none } else { Found { value: total + digit, size } }
-}
-
 // Counts the tokens of the º or ª that follows some digits, with any point, as in 5º and 2.ª.
 pub fn ordinal_sign_size(tokens: [Token]) -> Size {
   start = if tokens.first()?.text == "." { 1 } else { 0 }
@@ -104,7 +85,7 @@ pub fn read_place(tokens: [Token], rules: Conventions) -> Found<Place>? {
     return Found { value: Place { style: :spelled, readings: [Int(word.value)] }, size: word.size }
   }
 
-  if read_han(tokens) is some(numeral) {
+  if han.read_position(tokens) is some(numeral) {
     return Found { value: Place { style: :spelled, readings: [numeral.value] }, size: numeral.size }
   }
 
