@@ -154,7 +154,7 @@ pub fn with_dates_shortened(ours: Wording, theirs: Wording) -> List<Token>? {
   if open.is_empty() { return none }
   surplus = mentions.figure_surplus(figures.plainly(ours.found), figures.plainly(theirs.found))
   doubtful = Set.of(theirs.words.filter(word => numerals.is_doubtful(word)).map(word => word.text))
-  var words = copy ours.words
+  var words = copy ours.words.value
   for date in open {
     if ends_with_amount(date, ours, surplus, doubtful)
         and edit words[date.end - 1].numeral is some(numeral) {

@@ -106,7 +106,7 @@ pub fn with_citations(ours: Wording, theirs: Wording) -> List<Token>? {
     ours.found.flat_map(our => cited_by(our.mention)),
     theirs.found.flat_map(their => if their.is_like_amount { [] } else { cited_by(their.mention) }),
   )
-  var words = copy ours.words
+  var words = copy ours.words.value
   for at, placed in ours.found {
     edit word = words[placed.start]
     if not is_spelled(ours, at) { continue }

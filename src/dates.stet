@@ -35,9 +35,11 @@ fn Date.read_field(edit self, field: Field, tokens: [Token], rules: Conventions)
 }
 
 fn read_between(low: Int, high: Int, tokens: [Token], rules: Conventions) -> Int? {
-  is_spelled = tokens.first()?.numeral?.may_be_in_date == true
-  number = try if is_spelled { tokens[0].text.to_int() } else { numbers.read_plain(tokens, rules) }
-  if low <= number <= high { number } else { none }
+  first = try tokens.first()
+  number = try first.text.to_int()
+  if number < low or number > high { return none }
+  is_spelled = first.numeral?.may_be_in_date == true
+  if is_spelled or numbers.read_plain(tokens, rules) is not none { number } else { none }
 }
 
 // Counts the tokens between two fields, such as the "th day of" in "5th day of May". A comma may

@@ -54,7 +54,11 @@ fn beyond(ours: [Mention], theirs: [Mention]) -> List<Mention> {
           == max(times(theirs, figure) - times(ours[..done], figure), 0)
     }
 
-    if (spare.get(our.figure) else 0) > 0 { spare[our.figure] -= 1 } else { left.push(our) }
+    if edit spare.get(our.figure) is some(count) and count > 0 {
+      count -= 1
+    } else {
+      left.push(our)
+    }
   }
 
   left

@@ -133,7 +133,7 @@ fn count_as_word(name: Spelling, words: [Token], rules: Conventions) -> Int {
 // Our mentions, less each lone month that they have as the very same word, as in "Jan Mayen". There
 // it has to be no month, or a month that we have nothing else for.
 pub fn without_names(
-  ours: [Mention],
+  take ours: [Mention],
   theirs: [Mention],
   their_words: [Token],
   their_rules: Conventions,

@@ -88,13 +88,12 @@ fn choose_spans(ours: [Mention], theirs: [Mention], with_unsure: Bool) -> Map<Si
   var surplus = member_surplus(ours, theirs)
   for each in ranges {
     if amounts.has(each.at) { continue }
-    end = ours[each.at]
-    counts =
-      each.range.spans.map(span => members(end, span).count(one => surplus.they_have_more(one)))
+    insides = each.range.spans.map(span => members(ours[each.at], span))
+    counts = insides.map(inside => inside.count(one => surplus.they_have_more(one)))
     best = if counts is [first, second] and second > first { 1 } else { 0 }
     span = each.range.spans[best]
     if not each.range.is_sure and 2 * counts[best] < span.to - span.from { continue }
-    for one in members(end, span) { surplus.add_ours(one) }
+    for one in insides[best] { surplus.add_ours(one) }
     chosen[each.at] = span
   }
 
@@ -115,7 +114,7 @@ pub fn spread(ours: [Mention], theirs: [Mention], with_unsure: Bool) -> List<Men
     var own = copy mention
     if span_to(ours, at, chosen) is some(span) {
       if chosen.has(at) {
-        all.extend(between(span).map(number => mention.inside(number)))
+        all.append(between(span).map(number => mention.inside(number)))
       }
 
       own = own.as_end(span.to, is_spread: chosen.has(at))

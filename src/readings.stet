@@ -91,6 +91,8 @@ fn guarded(take plain: Reading, take free: Reading) -> Pair {
   Pair { plain: if must_share { free } else { plain }, free }
 }
 
+fn may_have_plain_word(side: [Mention]) -> Bool { side.any(each => each.role is :letter | :month) }
+
 // Our mentions, less those that their wording shows to be just words.
 fn without_plain_words(ours: [Mention], theirs: [Mention], their_side: Wording) -> List<Mention> {
   kept = plain_words.without_letters(ours, theirs)
@@ -104,18 +106,23 @@ fn settled(found: Reading, ours: Wording, theirs: Wording, is_free: Bool) -> Rea
     theirs: ranges.spread(found.theirs, found.ours, with_unsure: is_free),
   }
 
+  // Most rows have no such word, and this saves copying their mentions.
+  if not may_have_plain_word(spread.ours) and not may_have_plain_word(spread.theirs) {
+    return spread
+  }
+
   Reading {
     ours: without_plain_words(spread.ours, spread.theirs, theirs),
     theirs: without_plain_words(spread.theirs, spread.ours, ours),
   }
 }
 
-// Whether `guarded` could replace the plain reading. That takes a range of dates on each side, or a
-// doubtful day on either.
+// Whether `guarded` could replace the plain reading. That takes a doubtful day on either side, or a
+// range of dates on both.
 fn needs_guarding(ours: Wording, theirs: Wording) -> Bool {
-  (has_joined_dates(ours) and has_joined_dates(theirs))
-    or has_doubtful_day(ours)
+  has_doubtful_day(ours)
     or has_doubtful_day(theirs)
+    or (has_joined_dates(ours) and has_joined_dates(theirs))
 }
 
 fn has_joined_dates(side: Wording) -> Bool {

@@ -5,11 +5,12 @@ import ./mentions { Placed }
 import ./numerals
 import ./tokens { Token }
 
+// Each reading starts from a copy, so copies share their tokens and figures.
 pub type Wording {
   pub readonly text: Text,
   pub readonly rules: read Conventions,
-  pub readonly words: List<Token>,
-  pub readonly found: List<Placed>,
+  pub readonly words: Frozen<List<Token>>,
+  pub readonly found: Frozen<List<Placed>>,
 }
 
 // No figure runs on from one piece of a split paragraph into the next.
@@ -17,21 +18,26 @@ pub fn Wording.new(paragraphs: [Text], rules: Conventions) -> Wording {
   text = paragraphs.join(" ¶ ")
   words = tokens.split(text)
   found = figures.find_in(text, words, rules)
-  Wording { text, rules, words, found }
+  Wording { text, rules, words: Frozen.of(words), found: Frozen.of(found) }
 }
 
 fn Wording.find_in(self, words: List<Token>) -> List<Placed> {
-  if words == @words { @found } else { figures.find_in(@text, words, @rules) }
+  if words == @words.value { @found } else { figures.find_in(@text, words, @rules) }
 }
 
 pub fn Wording.with_rules(self, rules: Conventions) -> Wording {
-  Wording { text: @text, rules, words: @words, found: figures.find_in(@text, @words, rules) }
+  Wording {
+    text: @text,
+    rules,
+    words: @words,
+    found: Frozen.of(figures.find_in(@text, @words, rules)),
+  }
 }
 
 pub fn Wording.set_words(edit self, take words: List<Token>) {
-  if words == @words { return }
-  @found = figures.find_in(@text, words, @rules)
-  @words = words
+  if words == @words.value { return }
+  @found = Frozen.of(figures.find_in(@text, words, @rules))
+  @words = Frozen.of(words)
 }
 
 // The figures with spelled numbers among them, if the language has number words.
