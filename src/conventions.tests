@@ -1,10 +1,4 @@
-import ./helpers { example_conventions, language }
-
-// The complaint about the example file, once `good` in it has become `bad`.
-fn complaint(good: Str, bad: Str) -> Text {
-  _ = parse(example_conventions.replace(good, bad)) catch e { return e.message }
-  "none"
-}
+import ./helpers { complaint, example_conventions, language }
 
 test "a month has several names, and any space groups as a plain one does" {
   expect language("ru").months.find(tokens.split("мая"))?.value == 5
@@ -13,11 +7,15 @@ test "a month has several names, and any space groups as a plain one does" {
 }
 
 test "conventions that are incomplete or contradict themselves are refused" {
-  expect complaint(`[",", " "]`, `["."]`) == `en: "." is both the decimal mark and a grouping mark`
-  expect complaint(`[",", " "]`, `["0"]`) == `en: expected one mark, but found "0"`
-  expect complaint(`["mai"], `, "") == `fr: "months" needs 12 lists, each with at least one name`
-  expect complaint(`["mai"]`, `["mars"]`) == `fr: "mars" has two meanings`
-  expect complaint(`["mai"]`, `[""]`) == "fr: a word is blank"
-  expect complaint(`"annex":`, `"anex":`).starts_with(`en: "anex" isn't one of article, `)
-  expect complaint("list_words", "listwords").contains("listwords")
+  expect complaint(example_conventions, `[",", " "]`, `["."]`)
+    == `en: "." is both the decimal mark and a grouping mark`
+  expect complaint(example_conventions, `[",", " "]`, `["0"]`)
+    == `en: expected one mark, but found "0"`
+  expect complaint(example_conventions, `["mai"], `, "")
+    == `fr: "months" needs 12 lists, each with at least one name`
+  expect complaint(example_conventions, `["mai"]`, `["mars"]`) == `fr: "mars" has two meanings`
+  expect complaint(example_conventions, `["mai"]`, `[""]`) == "fr: a word is blank"
+  expect complaint(example_conventions, `"annex":`, `"anex":`)
+    .starts_with(`en: "anex" isn't one of article, `)
+  expect complaint(example_conventions, "list_words", "listwords").contains("listwords")
 }

@@ -1,7 +1,7 @@
 // Spells numbers by each language's own grammar, and reads them back with the example's words.
 import json
 import ./article_keys
-import ./helpers { agrees_with_english, language }
+import ./helpers { agrees_with_english, language, left_with_english }
 import ./wording { Wording }
 import ./conventions
 import ./labels
@@ -322,18 +322,11 @@ test "common words aren't reported as figures" {
   expect agrees_with_english("5%", code, text)
 }
 
-fn left_against_english(english_text: Str, code: Str, text: Str) -> Text {
-  helpers.left_over(english_text, language("en"), text, language(code))
-}
-
 test "a deadline isn't doubtful" {
-  expect left_against_english(
-    "within one month",
-    "fr",
-    each("dans les deux mois", "sous deux mois"),
-  ) == ` / "deux" [2]`
-  expect left_against_english("within one month", "fr", "porté à neuf mois") == ` / "neuf" [9]`
-  expect left_against_english("within one year", "es", "dentro de los dos años") == ` / "dos" [2]`
+  expect left_with_english("within one month", "fr", each("dans les deux mois", "sous deux mois"))
+    == ` / "deux" [2]`
+  expect left_with_english("within one month", "fr", "porté à neuf mois") == ` / "neuf" [9]`
+  expect left_with_english("within one year", "es", "dentro de los dos años") == ` / "dos" [2]`
   expect agrees_with_english(
     each("within 2 months", "within two months"),
     "fr",

@@ -1,19 +1,8 @@
 import ./conventions { Conventions }
-import ./helpers { agree, language }
-
-fn finding(ours: Str, our_rules: Conventions, theirs: Str, their_rules: Conventions) -> Finding? {
-  compare(:worded(Wording([ours], our_rules)), :worded(Wording([theirs], their_rules)))
-}
-
-// What's left on each side, as "English / French".
-fn difference(english: Str, french: Str) -> Text? {
-  :mismatch(left) =
-    try finding(english, language("en"), french, language("fr")) else return "omission"
-  [left.ours, left.theirs].map(side => side.map(mention => mention.written).join("; ")).join(" / ")
-}
+import ./helpers { agree, agrees_with_english, language, left_over, left_with_english }
 
 test "marks and the order of clauses don't matter" {
-  expect difference("1,500.50 by 5 May", "avant le 5 mai, 1 500,5") is none
+  expect agrees_with_english("1,500.50 by 5 May", "fr", "avant le 5 mai, 1 500,5")
 }
 
 test "the words before an amount don't make its marks matter" {
@@ -27,102 +16,113 @@ test "the words before an amount don't make its marks matter" {
   )
   ours = each("1500", "1,500", "1500.00")
   theirs = each("1500", "1 500", "1.500,0")
-  expect difference("{english} {ours} tonnes", "{french} {theirs} tonnes") is none
+  expect agrees_with_english("{english} {ours} tonnes", "fr", "{french} {theirs} tonnes")
 }
 
 test "marks don't matter in an amount that looks like a year, a day or an article" {
-  expect difference("in May 2000 tonnes", "en mai 2 000 tonnes") is none
-  expect difference("by 31 May, 2000 tonnes", "au 31 mai, 2 000 tonnes") is none
-  expect difference("in May 20 tonnes", "en mai 20,0 tonnes") is none
-  expect difference("this article 5 tonnes", "présent article 5,0 tonnes") is none
-  expect difference("this article 2.50 tonnes", "présent article 2,5 tonnes") is none
-  expect difference("in May 20.0 tonnes, or 20", "en mai 20 tonnes, ou 20") is none
-  expect difference("in May 2000", "en 2000") == "May 2000 / 2000"
+  expect agrees_with_english("in May 2000 tonnes", "fr", "en mai 2 000 tonnes")
+  expect agrees_with_english("by 31 May, 2000 tonnes", "fr", "au 31 mai, 2 000 tonnes")
+  expect agrees_with_english("in May 20 tonnes", "fr", "en mai 20,0 tonnes")
+  expect agrees_with_english("this article 5 tonnes", "fr", "présent article 5,0 tonnes")
+  expect agrees_with_english("this article 2.50 tonnes", "fr", "présent article 2,5 tonnes")
+  expect agrees_with_english("in May 20.0 tonnes, or 20", "fr", "en mai 20 tonnes, ou 20")
+  expect left_with_english("in May 2000", "fr", "en 2000") == `"May 2000" [2000-05] / "2000"`
 }
 
 test "marks don't matter in an amount that comes before a month or a bracket" {
-  expect difference("quota: 2000 May: 300", "quota : 2 000 mai : 300") is none
-  expect difference("this article 1500 (20) tonnes", "présent article 1 500 (20) tonnes") is none
+  expect agrees_with_english("quota: 2000 May: 300", "fr", "quota : 2 000 mai : 300")
+  expect agrees_with_english(
+    "this article 1500 (20) tonnes",
+    "fr",
+    "présent article 1 500 (20) tonnes",
+  )
 }
 
 test "a decimal at the end of a sentence doesn't begin a date" {
-  expect difference("by 1.5. 2000 tonnes", "de 1,5. 2000 tonnes") is none
+  expect agrees_with_english("by 1.5. 2000 tonnes", "fr", "de 1,5. 2000 tonnes")
 }
 
 test "grouping by spaces doesn't make neighbors disagree" {
-  expect difference("article 5, 100,000 tonnes", "article 5 100 000 tonnes") is none
-  expect difference("100,000 200,000", "100 000 200 000") is none
-  expect difference("1,500\n200\n300,000", "1 500\n200\n300 000") is none
-  expect difference("0.125 100", "0,125 ; 100") is none
-  expect difference("100,000 300,000", "100 000 200 000") == "300,000 / 200 000"
+  expect agrees_with_english("article 5, 100,000 tonnes", "fr", "article 5 100 000 tonnes")
+  expect agrees_with_english("100,000 200,000", "fr", "100 000 200 000")
+  expect agrees_with_english("1,500\n200\n300,000", "fr", "1 500\n200\n300 000")
+  expect agrees_with_english("0.125 100", "fr", "0,125 ; 100")
+  expect left_with_english("100,000 300,000", "fr", "100 000 200 000")
+    == `"300,000" [300000] / "200 000" [200000]`
 }
 
 test "any number of space-grouped numbers may be neighbors" {
   french = each("120 500 250 750 310 250", "120\u{202f}500 250\u{202f}750 310\u{202f}250")
-  expect difference("120,500 250,750 310,250", french) is none
-  expect difference("120,500 250,750 310,251", french)?.replace("\u{202f}", " ")
-    == "310,251 / 310 250"
+  expect agrees_with_english("120,500 250,750 310,250", "fr", french)
+  expect left_with_english("120,500 250,750 310,251", "fr", french)
+    == `"310,251" [310251] / "310 250" [310250]`
 }
 
 test "neighbors are cut apart whatever the order of the clauses" {
-  expect difference("310,250, 120,500 and 250,750", "120 500 250 750 310 250") is none
-  expect difference("100,200; 100; 200,300", "100 200 300 100 200") is none
-  expect difference("1.125 100 250.5 1,000; 7", "7 ; 1,125 100.250,5 1 000") is none
-  expect difference("article 5 100 250; 5 100 250", "5 100 250 ; article 5 100250") is none
-  expect difference("7, 1 000 2, 3,000 400", "3 000 400, 1.000 2, 7") is none
+  expect agrees_with_english("310,250, 120,500 and 250,750", "fr", "120 500 250 750 310 250")
+  expect agrees_with_english("100,200; 100; 200,300", "fr", "100 200 300 100 200")
+  expect agrees_with_english("1.125 100 250.5 1,000; 7", "fr", "7 ; 1,125 100.250,5 1 000")
+  expect agrees_with_english("article 5 100 250; 5 100 250", "fr", "5 100 250 ; article 5 100250")
+  expect agrees_with_english("7, 1 000 2, 3,000 400", "fr", "3 000 400, 1.000 2, 7")
 }
 
 test "spaces that may lie between numbers don't hide a real difference" {
-  expect difference("12 500 and 13 600", "12 600 et 13 500") == "12 500; 13 600 / 12 600; 13 500"
-  expect difference("120,500,250 750", "120\u{202f}500 250\u{202f}750") is not none
-  expect difference("500,000", "1 500 000") == "500,000 / 1 500 000"
-  expect difference("500,000,000", "1 500 000 000") == "500,000,000 / 1 500 000 000"
+  expect left_with_english("12 500 and 13 600", "fr", "12 600 et 13 500")
+    == `"12 500" [12500], "13 600" [13600] / "12 600" [12600], "13 500" [13500]`
+  expect not agrees_with_english("120,500,250 750", "fr", "120\u{202f}500 250\u{202f}750")
+  expect left_with_english("500,000", "fr", "1 500 000")
+    == `"500,000" [500000] / "1 500 000" [1500000]`
+  expect left_with_english("500,000,000", "fr", "1 500 000 000")
+    == `"500,000,000" [500000000] / "1 500 000 000" [1500000000]`
 }
 
 test "a dotted cross-reference isn't a decimal" {
-  expect difference("Article 9.10", "article 9.1") == "9.10 / 9.1"
-  expect difference("Article 9.10", "paragraphe 10 de l'article 9") is none
-  expect difference("Article 9.10(a)", "alinéa a) du paragraphe 10 de l'article 9") is none
-  expect difference("article 5, 2.50 (a) and 6", "article 5, 2,5 (a) et 6") is none
+  expect left_with_english("Article 9.10", "fr", "article 9.1")
+    == `"9.10" [article 9.10] / "9.1" [article 9.1]`
+  expect agrees_with_english("Article 9.10", "fr", "paragraphe 10 de l'article 9")
+  expect agrees_with_english("Article 9.10(a)", "fr", "alinéa a) du paragraphe 10 de l'article 9")
+  expect agrees_with_english("article 5, 2.50 (a) and 6", "fr", "article 5, 2,5 (a) et 6")
 }
 
 test "the same marks can be different numbers" {
-  expect difference("1,500 tonnes", "1,500 tonnes") == "1,500 / 1,500"
+  expect left_with_english("1,500 tonnes", "fr", "1,500 tonnes") == `"1,500" [1500] / "1,500" [1.5]`
 }
 
 test "a figure counts as often as it appears" {
-  expect difference("30, 30 or 60", "30, 60 ou 60") == "30 / 60"
-  expect difference("30 days", "un délai") == "30 / "
+  expect left_with_english("30, 30 or 60", "fr", "30, 60 ou 60") == `"30" / "60"`
+  expect left_with_english("30 days", "fr", "un délai") == `"30" / `
 }
 
 test "a cross-reference doesn't stand in for an amount or for another division" {
-  expect difference("article 5 in 6 days", "article 6 en 5 jours") == "article 5; 6 / article 6; 5"
-  expect difference("Annex II", "article 2") == "Annex II / article 2"
+  expect left_with_english("article 5 in 6 days", "fr", "article 6 en 5 jours")
+    == `"article 5", "6" / "article 6", "5"`
+  expect left_with_english("Annex II", "fr", "article 2") == `"Annex II" [annex 2] / "article 2"`
 }
 
 test "words that can be read two ways agree with either reading" {
-  expect difference("article 5, 30 days later", "article 5, dans les 30 jours") is none
-  expect difference("point (i)", each("point 1", "point 9")) is none
+  expect agrees_with_english("article 5, 30 days later", "fr", "article 5, dans les 30 jours")
+  expect agrees_with_english("point (i)", "fr", each("point 1", "point 9"))
 }
 
 test "a Roman numeral isn't taken for a letter outside a list" {
-  (english, french) = each(
-    ("Annex I", "annexe IX"),
-    ("Annex II", "annexe 35"),
-    ("Annex C", "annexe 100"),
-    ("article V", "article XXII"),
-    ("article XX", "article L"),
-    ("article L", "article 12"),
-    ("article 5i", "article 5 bis"),
-    ("point (c)", "point 100"),
+  (english, french, left) = each(
+    ("Annex I", "annexe IX", `"Annex I" [annex 1] / "annexe IX" [annex 9]`),
+    ("Annex II", "annexe 35", `"Annex II" [annex 2] / "annexe 35" [annex 35]`),
+    ("Annex C", "annexe 100", `"Annex C" [annex 3] / "annexe 100" [annex 100]`),
+    ("article V", "article XXII", `"article V" [article 5] / "article XXII" [article 22]`),
+    ("article XX", "article L", `"article XX" [article 20] / "article L" [article 50]`),
+    ("article L", "article 12", `"article L" [article 50] / "article 12"`),
+    ("article 5i", "article 5 bis", `"article 5i" [article 5+9] / "article 5 bis" [article 5+1]`),
+    ("point (c)", "point 100", `"point (c)" [item 3] / "point 100" [item 100]`),
   )
-  expect difference(english, french) == "{english} / {french}"
-  expect difference("articles XX and L, Annex C", "articles 20 et 50, annexe 3") is none
+  expect left_with_english(english, "fr", french) == left
+  expect agrees_with_english("articles XX and L, Annex C", "fr", "articles 20 et 50, annexe 3")
 }
 
 test "a Roman numeral may be typed as one character" {
-  expect difference("Annex Ⅱ", "annexe Ⅲ") == "Annex Ⅱ / annexe Ⅲ"
-  expect difference("Annex XIII", "annexe ⅩⅢ") is none
+  expect left_with_english("Annex Ⅱ", "fr", "annexe Ⅲ")
+    == `"Annex Ⅱ" [annex 2] / "annexe Ⅲ" [annex 3]`
+  expect agrees_with_english("Annex XIII", "fr", "annexe ⅩⅢ")
 }
 
 test "a cross-reference is compared to its end" {
@@ -136,7 +136,7 @@ test "a cross-reference is compared to its end" {
     ("Annex II B", "annexe II A"),
     ("article 5A", "article 5"),
   )
-  expect difference(english, french) is not none
+  expect not agrees_with_english(english, "fr", french)
 }
 
 test "the start of a French word isn't a cross-reference" {
@@ -146,7 +146,7 @@ test "the start of a French word isn't a cross-reference" {
     ("the subparagraph above", "l'alinéa ci-dessus"),
     ("subparagraph a and the State", "l'alinéa a et l'État"),
   )
-  expect difference(english, french) is none
+  expect agrees_with_english(english, "fr", french)
 }
 
 test "a lost minus sign or a changed power of ten is a finding" {
@@ -159,12 +159,13 @@ test "a lost minus sign or a changed power of ten is a finding" {
     ("10⁶", "10⁻⁶"),
     ("10¹²", "10²¹"),
   )
-  expect difference(english, french) is not none
+  expect not agrees_with_english(english, "fr", french)
 }
 
 test "a month that has no day or year is compared" {
-  expect difference("closed from March to June 2027", "fermée de mai à juin 2027") == "March / mai"
-  expect finding("each January", language("en"), "每年1月", language("zh")) is none
+  expect left_with_english("closed from March to June 2027", "fr", "fermée de mai à juin 2027")
+    == `"March" [--03] / "mai" [--05]`
+  expect agrees_with_english("each January", "zh", "每年1月")
 }
 
 test "two months are a finding just when they differ, in any form of date" {
@@ -183,29 +184,24 @@ test "two months are a finding just when they differ, in any form of date" {
   (our_rules, their_rules) = (language("en"), language("fr"))
   for our_month, ours in english.words().list() {
     for their_month, theirs in french.words().list() {
-      found = finding(
-        our_form.replace("_", ours),
-        our_rules,
-        their_form.replace("_", theirs),
-        their_rules,
-      )
-      expect (found is none) == (our_month == their_month)
+      is_agreed =
+        agree(our_form.replace("_", ours), our_rules, their_form.replace("_", theirs), their_rules)
+      expect is_agreed == (our_month == their_month)
     }
   }
 }
 
 test "marks that a language doesn't use aren't a finding" {
   commas_only = Conventions { ..language("en"), grouping: [","] }
-  expect finding("1 500 000", commas_only, "1 500 000", language("fr")) is none
-  expect finding("1,500.125", language("en"), "1 500.125", language("ru")) is none
-  expect finding("12.5", language("en"), "12．5", language("zh")) is none
+  expect agree("1 500 000", commas_only, "1 500 000", language("fr"))
+  expect agrees_with_english("1,500.125", "ru", "1 500.125")
+  expect agrees_with_english("12.5", "zh", "12．5")
 }
 
 test "spaces still lie between numbers in a language that doesn't group by them" {
   rules = Conventions { ..language("en"), grouping: [","] }
-  expect finding("100 200", rules, "200 100", rules) is none
-  some(:mismatch(left)) = finding("5 100", rules, "5 101", rules) else panic("they differ")
-  expect (left.ours + left.theirs).map(mention => mention.written) == ["100", "101"]
+  expect agree("100 200", rules, "200 100", rules)
+  expect left_over("5 100", rules, "5 101", rules) == `"100" / "101"`
 }
 
 test "the example's conventions read large amounts and padded months" {
@@ -216,7 +212,7 @@ test "the example's conventions read large amounts and padded months" {
     ("5 million", "5百万"),
     ("1 May 2027", "2027年05月01日"),
   )
-  expect finding(english, language("en"), chinese, language("zh")) is none
+  expect agrees_with_english(english, "zh", chinese)
 }
 
 test "the base is the first version that has wording" {
@@ -228,10 +224,11 @@ test "the base is the first version that has wording" {
 }
 
 test "an amount may follow a reference that's cited in the other order" {
-  expect difference(
+  expect agrees_with_english(
     "under article 5, paragraph 2, 30 days after notice.",
+    "fr",
     "selon le paragraphe 2 de l'article 5, 30 jours après l'avis.",
-  ) is none
+  )
 }
 
 test "an amount after a reference agrees just when it's the same, however that's cited" {
@@ -265,31 +262,32 @@ test "a list's entry isn't an amount on both sides unless it's set off like one"
     ),
     ("articles 5 to 7.", "articles 5, 7."),
   )
-  expect difference(english, french) is not none
+  expect not agrees_with_english(english, "fr", french)
 }
 
 test "a list that may end with an amount is still a list" {
-  expect difference(
+  expect agrees_with_english(
     "articles 5 to 7 apply on June 3-14, 1992",
+    "fr",
     "les articles 5, 6, 7 valent du 3 au 14 juin 1992",
-  ) is none
+  )
 }
 
 test "a list word after a word for an item isn't a cross-reference" {
-  expect finding(
+  expect agrees_with_english(
     "This subparagraph and the next apply.",
-    language("en"),
+    "es",
     "Se aplican este apartado y el siguiente.",
-    language("es"),
-  ) is none
+  )
 }
 
 test "a name that has a month in it agrees with itself" {
-  expect difference("This includes Jan Mayen.", "Cela comprend Jan Mayen.") is none
+  expect agrees_with_english("This includes Jan Mayen.", "fr", "Cela comprend Jan Mayen.")
 }
 
 test "the example's conventions compare parts" {
-  expect difference("under Part XI", "selon la partie XII") == "Part XI / partie XII"
+  expect left_with_english("under Part XI", "fr", "selon la partie XII")
+    == `"Part XI" [part 11] / "partie XII" [part 12]`
 }
 
 test "parts and sections are compared in each of the example's languages" {
@@ -315,6 +313,6 @@ test "a Party isn't a part" {
     ("the Party 30 to 60 days before", "la partie 30 à 60 jours avant"),
     ("if a Party (a) signs or (b) accedes", "si une Partie a) signe ou b) adhère"),
   )
-  expect difference(english, french) is none
-  expect difference("part 5 in 6 days", "partie 6 en 5 jours") is not none
+  expect agrees_with_english(english, "fr", french)
+  expect not agrees_with_english("part 5 in 6 days", "fr", "partie 6 en 5 jours")
 }

@@ -23,6 +23,12 @@ pub const few_words_file: [u8] = embed "../test/few_words.json"
 
 pub fn few_words(code: Str) -> Conventions { conventions.parse(few_words_file)[code] }
 
+// The complaint about a conventions file, once `good` in it has become `bad`.
+pub fn complaint(file: [u8], good: Str, bad: Str) -> Text {
+  _ = conventions.parse(file.replace(good, bad)) catch e { return e.message }
+  "none"
+}
+
 pub fn find(text: Str, rules: Conventions) -> List<Mention> {
   figures.plainly(Wording([text], rules).found)
 }
@@ -36,17 +42,33 @@ pub fn version(code: Str, file: Str) -> Version {
   }
 }
 
-// Whether two wordings agree, which mustn't depend on which of them comes first.
-pub fn agree(ours: Str, our_rules: Conventions, theirs: Str, their_rules: Conventions) -> Bool {
+// What's quoted on each side when two wordings are compared, as "ours / theirs". It's empty if they
+// agree. Every other helper that compares two wordings is short for this one.
+pub fn left_over(ours: Str, our_rules: Conventions, theirs: Str, their_rules: Conventions) -> Text {
   first = findings.Passage.worded(Wording([ours], our_rules))
   second = findings.Passage.worded(Wording([theirs], their_rules))
-  is_agreed = findings.compare(first, second) is none
-  expect (ours, theirs, findings.compare(second, first) is none) == (ours, theirs, is_agreed)
+  finding = findings.compare(first, second) else return ""
+  :mismatch(left) = finding else panic("neither wording is missing")
+  [left.ours, left.theirs]
+    .map(side => side.map(each => report.quotation(each)).join(", "))
+    .join(" / ")
+}
+
+// Whether nothing is left over, which mustn't depend on which wording comes first.
+pub fn agree(ours: Str, our_rules: Conventions, theirs: Str, their_rules: Conventions) -> Bool {
+  is_agreed = left_over(ours, our_rules, theirs, their_rules) == ""
+  expect (ours, theirs, left_over(theirs, their_rules, ours, our_rules) == "")
+    == (ours, theirs, is_agreed)
   is_agreed
 }
 
+// These two compare English with another language, by the example's conventions.
 pub fn agrees_with_english(english: Str, code: Str, other: Str) -> Bool {
   agree(english, language("en"), other, language(code))
+}
+
+pub fn left_with_english(english: Str, code: Str, other: Str) -> Text {
+  left_over(english, language("en"), other, language(code))
 }
 
 // These two compare English with French, by the conventions that have a few number words.
@@ -56,14 +78,4 @@ pub fn agrees_in_words(english: Str, french: Str) -> Bool {
 
 pub fn left_in_words(english: Str, french: Str) -> Text {
   left_over(english, few_words("en"), french, few_words("fr"))
-}
-
-// What's quoted on each side, as "ours / theirs".
-pub fn left_over(ours: Str, our_rules: Conventions, theirs: Str, their_rules: Conventions) -> Text {
-  first = findings.Passage.worded(Wording([ours], our_rules))
-  second = findings.Passage.worded(Wording([theirs], their_rules))
-  some(:mismatch(left)) = findings.compare(first, second) else return ""
-  [left.ours, left.theirs]
-    .map(side => side.map(each => report.quotation(each)).join(", "))
-    .join(" / ")
 }

@@ -1,7 +1,6 @@
 // Writes the same numbers among the same words in two languages, each with marks of its own.
 import ./conventions { Conventions }
-import ./findings { Finding }
-import ./helpers { language }
+import ./helpers { agree, agrees_with_english, language, left_over }
 
 table Word | english: Str | french: Str {
   article  | "article "   | "article "
@@ -68,20 +67,16 @@ fn french(entries: [Entry]) -> Text {
     .join("")
 }
 
-fn findings_of(ours: Str, theirs: Str) -> List<Finding?> {
-  (our_rules, their_rules) = (language("en"), language("fr"))
-  first = findings.Passage.worded(Wording([ours], our_rules))
-  second = findings.Passage.worded(Wording([theirs], their_rules))
-  [findings.compare(first, second), findings.compare(second, first)]
-}
-
 test "marks are never a finding, whatever surrounds the numbers" (entries: Entries) {
-  expect findings_of(english(entries), french(entries)) == [none, none]
+  expect agrees_with_english(english(entries), "fr", french(entries))
 }
 
 test "marks are never a finding when clauses change places" (first: Entries, second: Entries) {
-  expect findings_of("{english(first)}; {english(second)}", "{french(second)}; {french(first)}")
-    == [none, none]
+  expect agrees_with_english(
+    "{english(first)}; {english(second)}",
+    "fr",
+    "{french(second)}; {french(first)}",
+  )
 }
 
 test "a number agrees in any marks, whichever marks were supplied" {
@@ -95,11 +90,7 @@ test "a number agrees in any marks, whichever marks were supplied" {
           entry = Entry { word: none, whole, fraction, ours: :bare, theirs: :bare }
           text = written(entry, between, point)
           if is_settled_otherwise(text, entry, rules) { continue }
-          found = findings.compare(
-            :worded(Wording([english([entry])], english_rules)),
-            :worded(Wording([text], rules)),
-          )
-          expect (text, found) == (text, none)
+          expect (text, agree(english([entry]), english_rules, text, rules)) == (text, true)
         }
       }
     }
@@ -126,18 +117,18 @@ test "a changed digit is always a finding, whatever the marks" (entries: Entries
   )
   places = List.filled_by(text.size, at => at).filter(at => text[at].is_digit())
   at = places[choice % places.size]
-  expect not findings_of("{english(entries)}5", "{text[..at]}7{text[at + 1..]}").has(none)
+  expect not agrees_with_english("{english(entries)}5", "fr", "{text[..at]}7{text[at + 1..]}")
 }
 
 test "a number that's left out is always a finding" (before: Entries, lost: Entry, after: Entries) {
   // A 0 after decimals, as in "0,125 0", can be read as one more of them.
   if lost.whole == :zero and lost.fraction == :whole { return }
-  expect not findings_of(english(before + [lost] + after), french(before + after)).has(none)
+  expect not agrees_with_english(english(before + [lost] + after), "fr", french(before + after))
 }
 
 test "a range's wrong day is reported whichever version comes first, though in other words" {
   (english, french) = ("from 3 to 14 June", "3 navires du 4 au 14 juin")
-  expect helpers.left_over(english, language("en"), french, language("fr"))
+  expect left_over(english, language("en"), french, language("fr"))
     == `"3" [--06-03] / "3", "4" [--06-04]`
-  expect helpers.left_over(french, language("fr"), english, language("en")) == `"4" / `
+  expect left_over(french, language("fr"), english, language("en")) == `"4" / `
 }
