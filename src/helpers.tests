@@ -7,6 +7,8 @@ import ./records
 import ./report
 import ./wording { Wording }
 
+// Tests have three conventions files. Use this one, which users start from, unless a test has to
+// know just which words are listed.
 pub const example_conventions: [u8] = embed "../example/conventions.json"
 
 pub fn language(code: Str) -> Conventions {
@@ -18,8 +20,11 @@ pub fn without_number_words(code: Str) -> Conventions {
   Conventions { ..language(code), number_words: none }
 }
 
-// Conventions that have just a few number words, and none in Spanish.
-pub const few_words_file: [u8] = embed "../test/few_words.json"
+// For the rules of spelled numbers. It has just a few number words, and none in Spanish.
+pub const few_words_file: [u8] = embed "../test/few_number_words.json"
+
+// For what has to work with plain conventions, which have no number words at all.
+pub const no_words_file: [u8] = embed "../test/no_number_words.json"
 
 pub fn few_words(code: Str) -> Conventions { conventions.parse(few_words_file)[code] }
 

@@ -1,7 +1,7 @@
 // These tests run the real main on a simulated machine.
 import csv
 import server/scenarios { CommandResult, check_all_or_nothing, read_file, run_command, write_file }
-import ./helpers { example_conventions, few_words_file }
+import ./helpers { example_conventions, few_words_file, no_words_file }
 
 const english = "Article 1\t(a)\tPay 1,500.50\nby May 1, 2027.\n"
 const french = "Article premier\ta)\tPayer 1 500,5 le 1er mai 2027.\n"
@@ -391,8 +391,6 @@ test "a word with two values is bad input" with scenarios {
   })
 }
 
-const three_languages: [u8] = embed "../test/three_languages.json"
-
 const quota_en = """
   Article 1|1.|The quota is 1,500 tonnes.
   Article 2|1.|The season opens on 1 May 2027.
@@ -424,7 +422,7 @@ fn write_records(name: Str, records: Str) { write_file(name, records.replace("|"
 // Three versions, and a folder that's left from an earlier round.
 fn with_queries(scene: fn()) {
   with_tool(() => {
-    write_file("c.json", three_languages)
+    write_file("c.json", no_words_file)
     write_records("en.tsv", quota_en)
     write_records("fr.tsv", quota_fr)
     write_records("de.tsv", quota_de)
@@ -512,7 +510,7 @@ test "a sheet is named after its language, and has an entry's advice" with scena
 test "if a sheet can't be written, its path is given and no findings are" with scenarios {
   with_queries(() => {
     write_file("queries/de.txt/note.md", "A folder is in the way.\n")
-    write_file("slash.json", three_languages.replace(`"de":`, `"../de":`))
+    write_file("slash.json", no_words_file.replace(`"de":`, `"../de":`))
     (arguments, message) = each(
       ("-c c.json -q nowhere", "nowhere/en.txt: no such file or folder"),
       ("-c c.json -q queries", "queries/de.txt: it's a folder"),
@@ -634,7 +632,7 @@ test "the sheets are the printed list, cut up, and change nothing else" (files: 
 
 test "a language isn't taken for another whose name it's part of" with scenarios {
   with_queries(() => {
-    write_file("c.json", three_languages.replace(`"de":`, `"en, fr":`))
+    write_file("c.json", no_words_file.replace(`"de":`, `"en, fr":`))
     write_records("en, fr.tsv", quota_de)
     write_records("fr.tsv", quota_fr.replace("1 600", "1 500").replace("\nArticle 4||", " "))
     result = run_command(`-c c.json -o t -q queries en.tsv fr.tsv "en, fr.tsv"`)
@@ -659,8 +657,6 @@ test "wherever the disk fails, each sheet is whole, and no findings are printed"
   })
 }
 
-const five_languages: [u8] = embed "../test/five_languages.json"
-
 test "a version that begins at paragraph 2 lacks paragraph 1" with scenarios {
   versions = [
     (
@@ -683,7 +679,7 @@ test "a version that begins at paragraph 2 lacks paragraph 1" with scenarios {
         """,
     ),
   ]
-  expect_findings(each(five_languages, example_conventions), versions, """
+  expect_findings(each(no_words_file, example_conventions), versions, """
     row 1: missing from fr
       en Article 1, 1. (line 1): "Each Party shall keep a register."
     row 3: missing from en
@@ -719,7 +715,7 @@ test "a third version doesn't hide that another lacks paragraph 1" with scenario
         """,
     ),
   ]
-  expect_findings(each(five_languages, example_conventions), versions, """
+  expect_findings(each(no_words_file, example_conventions), versions, """
     row 1: missing from fr
       en Article 1, 1. (line 1): "Each Party shall keep a register."
     row 3: missing from en
@@ -751,7 +747,7 @@ test "a first number that runs on, or is blank, skips nothing" with scenarios {
         """,
     ),
   ]
-  expect_findings(each(five_languages, example_conventions), versions, "")
+  expect_findings(each(no_words_file, example_conventions), versions, "")
 }
 
 test "2a and 2b are a split of 2, and a lone 2(a) is 2" with scenarios {
@@ -787,7 +783,7 @@ test "2a and 2b are a split of 2, and a lone 2(a) is 2" with scenarios {
         """,
     ),
   ]
-  expect_findings(each(five_languages, example_conventions), versions, """
+  expect_findings(each(no_words_file, example_conventions), versions, """
     row 2: figures differ
       en Article 1, 2. (line 2): "3"
       fr Article 1, 2a (line 2): "4"
@@ -847,7 +843,7 @@ test "four digits after a point or a comma are decimals, except in Chinese" with
         """,
     ),
   ]
-  expect_findings(each(five_languages, example_conventions), versions, """
+  expect_findings(each(no_words_file, example_conventions), versions, """
     row 5: figures differ
       en Article 5, 1. (line 5): "31,416" [31416]
       de Artikel 5, 1. (line 5): "3.1416"
@@ -876,7 +872,7 @@ test "references to different inserted provisions are reported" with scenarios {
         """,
     ),
   ]
-  expect_findings(each(five_languages, example_conventions), versions, """
+  expect_findings(each(no_words_file, example_conventions), versions, """
     row 1: cross-references differ
       en Article 1, 1. (line 1): "Article 5(1a)" [paragraph 1+1]
       fr Article 1, 1. (line 1): "article 5(1 ter)" [paragraph 1+2]
@@ -923,7 +919,7 @@ test "an inserted provision is the same however it's written" with scenarios {
         """,
     ),
   ]
-  expect_findings(each(five_languages, example_conventions), versions, "")
+  expect_findings(each(no_words_file, example_conventions), versions, "")
 }
 
 test "a Spanish ordinal is its plain number" with scenarios {
@@ -947,7 +943,7 @@ test "a Spanish ordinal is its plain number" with scenarios {
         """,
     ),
   ]
-  expect_findings(each(five_languages, example_conventions), versions, """
+  expect_findings(each(no_words_file, example_conventions), versions, """
     row 1: figures differ
       en Article 1, 1. (line 1): "500"
       es Artículo 1.º, 1.º (line 1): "600"
