@@ -124,7 +124,7 @@ test "any files come back in the table, and each gap in it is printed" (files: [
 }
 
 // Runs the command on files that have bars for tabs.
-fn expect_findings(supplied: [u8], versions: [(Str, Str)], findings: Str) {
+pub fn expect_findings(supplied: [u8], versions: [(Str, Str)], findings: Str) {
   with_tool(() => {
     write_file("c.json", supplied)
     for (name, records) in versions { write_file(name, records.replace("|", "\t")) }
@@ -389,149 +389,6 @@ test "a word with two values is bad input" with scenarios {
     expect run_command("-c c.json -o t en.tsv a.fr.tsv")
       == refusal(`c.json: fr: "douze" has two values`)
   })
-}
-
-test "a version that begins at paragraph 2 lacks paragraph 1" with scenarios {
-  versions = [
-    (
-      "en.tsv",
-      """
-        Article 1|1.|Each Party shall keep a register.
-        Article 1|2.|Each Party shall inspect its vessels.
-        Article 2|1.|Each Party shall keep a register of its vessels.
-        Article 2|2.|The register shall be public.
-        Article 2|3.|Any Party may withdraw.
-        """,
-    ),
-    (
-      "fr.tsv",
-      """
-        Article 1|2.|Chaque Partie inspecte ses navires.
-        Article 1|3.|Chaque Partie fait rapport chaque année.
-        Article 2|2.|Le registre est tenu à la disposition du public.
-        Article 2|3.|Toute Partie peut se retirer.
-        """,
-    ),
-  ]
-  expect_findings(each(no_words_file, example_conventions), versions, """
-    row 1: missing from fr
-      en Article 1, 1. (line 1): "Each Party shall keep a register."
-    row 3: missing from en
-      fr Article 1, 3. (line 2): "Chaque Partie fait rapport chaque année."
-    row 4: missing from fr
-      en Article 2, 1. (line 3): "Each Party shall keep a register of its vessels."
-
-    """)
-}
-
-test "a third version doesn't hide that another lacks paragraph 1" with scenarios {
-  versions = [
-    (
-      "en.tsv",
-      """
-        Article 1|1.|Each Party shall keep a register.
-        Article 1|2.|Each Party shall inspect its vessels.
-        """,
-    ),
-    (
-      "fr.tsv",
-      """
-        Article 1|2.|Chaque Partie inspecte ses navires.
-        Article 1|3.|Chaque Partie fait rapport chaque année.
-        """,
-    ),
-    (
-      "es.tsv",
-      """
-        Artículo 1|1.|Cada Parte llevará un registro.
-        Artículo 1|2.|Cada Parte inspeccionará sus buques.
-        Artículo 1|3.|Cada Parte informará cada año.
-        """,
-    ),
-  ]
-  expect_findings(each(no_words_file, example_conventions), versions, """
-    row 1: missing from fr
-      en Article 1, 1. (line 1): "Each Party shall keep a register."
-    row 3: missing from en
-      fr Article 1, 3. (line 2): "Chaque Partie fait rapport chaque année."
-
-    """)
-}
-
-test "a first number that runs on, or is blank, skips nothing" with scenarios {
-  versions = [
-    (
-      "en.tsv",
-      """
-        Article 1|1.|Each Party shall keep a register.
-        Article 2|1.|Each Party shall inspect its vessels.
-        Article 2|2.|Each Party shall report every year.
-        Article 3|1.|The register shall be public.
-        Article 3|2.|Any Party may withdraw.
-        """,
-    ),
-    (
-      "fr.tsv",
-      """
-        Article 1|1.|Chaque Partie tient un registre.
-        Article 2|2.|Chaque Partie inspecte ses navires.
-        Article 2|3.|Chaque Partie fait rapport chaque année.
-        Article 3||Le registre est ouvert au public.
-        Article 3|2.|Toute Partie peut se retirer.
-        """,
-    ),
-  ]
-  expect_findings(each(no_words_file, example_conventions), versions, "")
-}
-
-test "2a and 2b are a split of 2, and a lone 2(a) is 2" with scenarios {
-  versions = [
-    (
-      "en.tsv",
-      """
-        Article 1|1.|Each Party shall keep a register.
-        Article 1|2.|The quota is 500 tonnes. It is reviewed every 3 years.
-        Article 1|3.|Any Party may withdraw.
-        Article 2|1.|Each Party shall keep a register.
-        Article 2|2.|The fee is 80 francs. It is paid within 30 days.
-        Article 2|3.|Any Party may withdraw.
-        Article 3|1.|Each Party shall keep a register.
-        Article 3|2.|The quota is 500 tonnes.
-        Article 3|3.|Any Party may withdraw.
-        """,
-    ),
-    (
-      "fr.tsv",
-      """
-        Article 1|1.|Chaque Partie tient un registre.
-        Article 1|2a|Le quota est de 500 tonnes.
-        Article 1|2b|Il est révisé tous les 4 ans.
-        Article 1|3.|Toute Partie peut se retirer.
-        Article 2|1.|Chaque Partie tient un registre.
-        Article 2|2(a)|Le droit est de 80 francs.
-        Article 2|2(b)|Il est payé sous 30 jours.
-        Article 2|3.|Toute Partie peut se retirer.
-        Article 3|1.|Chaque Partie tient un registre.
-        Article 3|2(a)|Le quota est de 600 tonnes.
-        Article 3|3.|Toute Partie peut se retirer.
-        """,
-    ),
-  ]
-  expect_findings(each(no_words_file, example_conventions), versions, """
-    row 2: figures differ
-      en Article 1, 2. (line 2): "3"
-      fr Article 1, 2a (line 2): "4"
-    row 2: split in fr
-      fr Article 1, 2a (line 2): "Le quota est de 500 tonnes."
-      fr Article 1, 2b (line 3): "Il est révisé tous les 4 ans."
-    row 5: split in fr
-      fr Article 2, 2(a) (line 6): "Le droit est de 80 francs."
-      fr Article 2, 2(b) (line 7): "Il est payé sous 30 jours."
-    row 8: figures differ
-      en Article 3, 2. (line 8): "500"
-      fr Article 3, 2(a) (line 10): "600"
-
-    """)
 }
 
 test "four digits after a point or a comma are decimals, except in Chinese" with scenarios {
