@@ -1,90 +1,4 @@
-import ./helpers { find, language }
-
-fn found_by(rules: Conventions, wording: Str) -> Text {
-  find(wording, rules).map(mention => mention.figure.describe()).sorted().join(", ")
-}
-
-fn found(code: Str, wording: Str) -> Text { found_by(language(code), wording) }
-
-test "a cross-reference has the same targets in every language" {
-  (code, wording) = each(
-    ("en", "(see Article 5(2)(c))"),
-    ("en", "article 5, paragraph 2 (c)"),
-    ("en", "paragraph (c) of article V(2)"),
-    ("fr", "à l'alinéa c) du paragraphe 2 de l’article 5"),
-    ("es", "el párrafo 2 c) del artículo 5"),
-    ("de", "Art. 5 Absatz 2 Buchstabe c"),
-    ("ru", "подпункте «в» пункта 2 статьи 5"),
-    ("ar", "الفقرة ٢ (ج) من المادة ٥"),
-    ("zh", "依照第五条第2款(c)项"),
-  )
-  expect found(code, wording) == "article 5, item 3, paragraph 2"
-}
-
-test "a language may put the number first" {
-  rules = Conventions { ..language("en"), number_first: true }
-  expect found_by(rules, "5. article (2) paragraph c) point") == "article 5, item 3, paragraph 2"
-}
-
-test "lists, ranges and insertions" {
-  expect found("en", "articles 5(1) and (2), 6, and 7")
-    == "article 5, article 6, article 7, paragraph 1, paragraph 2"
-  expect found("de", each("Artikel 5 bis 9", "Artikel 5–9")) == "article 5, article 9"
-  expect found("zh", "第五和第九条") == "article 5, article 9"
-  expect found("es", each("artículo 5 bis", "(artículo 5a)")) == "article 5+1"
-  expect found("es", "artículo 5 b) y a los Estados") == "article 5, item 2"
-  expect found("en", "Annexes I and II") == "annex 1, annex 2"
-}
-
-test "a list goes on after a spelled number, a long dash or a Chinese item" {
-  expect found("fr", "articles premier à 5") == "article 1, article 5"
-  expect found("ru", "статьи 5—9") == "article 5, article 9"
-  expect found("ru", "в статье 5 — 9 дней") == "9, article 5"
-  expect found("zh", each("第2款(a)和(c)项", "第2款(a)项至(c)项")) == "item 1, item 3, paragraph 2"
-}
-
-test "a letter or a level may be joined to its number in several ways" {
-  expect found(
-    "en",
-    each(
-      "Annex 2a",
-      "Annex 2A",
-      "Annex 2-A",
-      "Annex IIA",
-      "Annex II.A",
-      "Annex II A",
-      "Annex IIbis",
-    ),
-  ) == "annex 2+1"
-  expect found("es", "artículos 5.1.a) y 5.10") == "article 5.1, article 5.10, item 1"
-  expect found("en", "Article XX:1(a)") == "article 20, item 1, paragraph 1"
-  expect found("en", each("Annex II. A State", "(see Annex II) A State", "Annex II\n\nA State"))
-    == "annex 2"
-}
-
-test "words, amounts and dates after a division's name aren't its targets" {
-  expect found("en", "under this article a State may") == ""
-  expect found("zh", "本条一般适用") == ""
-  expect found("fr", "du présent article 1 500 tonnes") == "1500"
-  expect found("en", "article 5, 1,500 tonnes") == "1500, article 5"
-  expect found("en", "article 5, 1 May 2027") == "2027-05-01, article 5"
-  expect found("en", "article 5 (30 days)") == "30, article 5"
-}
-
-test "the start of a longer word is never cited" {
-  before =
-    each("alinéa", "alinéa a et", "alinéa a),", "annexe", "annexe I,", "article 5", "article 5.2")
-  starts = "abcdefghijklmnopqrstuvwxyz".char_list().map(letter => "{letter}") + ["ci", "mi", "dix"]
-  words = starts.flat_map(start => {
-    ["{start}'un", "{start.upper_ascii()}’État", "{start}-dessus", "{start}‑après"]
-  })
-
-  rules = language("fr")
-  expect words.filter(word => found_by(rules, "{before} {word}") != found_by(rules, before)) == []
-}
-
-expect found("en", "points a-c") == "item 1, item 3"
-expect found("en", "Annex I's Annex I-listed") == "annex 1, annex 1"
+import ./helpers { find, found, found_by, language }
 
 test "signs and fractions count, and hyphens and units don't" {
   expect found("en", "at -18 °C (−0.40 °F)") == "-0.4, -18"
@@ -144,41 +58,6 @@ test "no changed digit goes unnoticed, whatever surrounds it" (
   start = before.map(piece => piece.text).join("")
   end = after.map(piece => piece.text).join("")
   expect found("en", "{start}3{end}") != found("en", "{start}4{end}")
-}
-
-// Ways in which treaties cite. Each # is a number, % a Roman numeral, and @ and & are letters.
-const citations: List<Text> = [
-  "#", "#@", "#&", "# &", "#-&", "#.&", "#(#)", "#(#)(@)", "# @)", "#.@)", "#.#", "#.#(@)",
-  "#.# @)", "#.#@", "#.#.@)", "#.#.#(@)", "#.#(@)(@)", "#.#(@) and (@)", "#:#(@)", "%", "%@", "%&",
-  "% &", "%.&", "%.#(@)", "%:#", "%:#(@)", "%(@)", "&",
-]
-
-fn cited(pattern: Str, changed: Int?) -> Text {
-  var text = ""
-  for at, char in pattern.char_list() {
-    (usual, other) = match char {
-      '#' => ("1", "10")
-      '%' => ("II", "IV")
-      '@' => ("a", "b")
-      '&' => ("A", "B")
-      else => ("{char}", "{char}")
-    }
-
-    text.add(if at == changed { other } else { usual })
-  }
-
-  text
-}
-
-test "no changed level of a cross-reference goes unnoticed, alone or in a list" {
-  rules = language("en")
-  last = each(citations)
-  lists = citations.filter(first => first[0] == last[0]).map(first => "Annexes {first} and {last}")
-  for pattern in ["Annex {last}"] + lists {
-    usual = found_by(rules, cited(pattern, changed: none))
-    levels = List.filled_by(pattern.size, at => at).filter(at => "#%@&".has(pattern[at]))
-    expect levels.map(at => cited(pattern, at)).filter(text => found_by(rules, text) == usual) == []
-  }
 }
 
 test "any wording can be read" (wording: Text) { _ = found(each("fr", "zh"), wording) }

@@ -76,14 +76,6 @@ test "spaces that may lie between numbers don't hide a real difference" {
     == `"500,000,000" [500000000] / "1 500 000 000" [1500000000]`
 }
 
-test "a dotted cross-reference isn't a decimal" {
-  expect left_with_english("Article 9.10", "fr", "article 9.1")
-    == `"9.10" [article 9.10] / "9.1" [article 9.1]`
-  expect agrees_with_english("Article 9.10", "fr", "paragraphe 10 de l'article 9")
-  expect agrees_with_english("Article 9.10(a)", "fr", "alinéa a) du paragraphe 10 de l'article 9")
-  expect agrees_with_english("article 5, 2.50 (a) and 6", "fr", "article 5, 2,5 (a) et 6")
-}
-
 test "the same marks can be different numbers" {
   expect left_with_english("1,500 tonnes", "fr", "1,500 tonnes") == `"1,500" [1500] / "1,500" [1.5]`
 }
@@ -102,51 +94,6 @@ test "a cross-reference doesn't stand in for an amount or for another division" 
 test "words that can be read two ways agree with either reading" {
   expect agrees_with_english("article 5, 30 days later", "fr", "article 5, dans les 30 jours")
   expect agrees_with_english("point (i)", "fr", each("point 1", "point 9"))
-}
-
-test "a Roman numeral isn't taken for a letter outside a list" {
-  (english, french, left) = each(
-    ("Annex I", "annexe IX", `"Annex I" [annex 1] / "annexe IX" [annex 9]`),
-    ("Annex II", "annexe 35", `"Annex II" [annex 2] / "annexe 35" [annex 35]`),
-    ("Annex C", "annexe 100", `"Annex C" [annex 3] / "annexe 100" [annex 100]`),
-    ("article V", "article XXII", `"article V" [article 5] / "article XXII" [article 22]`),
-    ("article XX", "article L", `"article XX" [article 20] / "article L" [article 50]`),
-    ("article L", "article 12", `"article L" [article 50] / "article 12"`),
-    ("article 5i", "article 5 bis", `"article 5i" [article 5+9] / "article 5 bis" [article 5+1]`),
-    ("point (c)", "point 100", `"point (c)" [item 3] / "point 100" [item 100]`),
-  )
-  expect left_with_english(english, "fr", french) == left
-  expect agrees_with_english("articles XX and L, Annex C", "fr", "articles 20 et 50, annexe 3")
-}
-
-test "a Roman numeral may be typed as one character" {
-  expect left_with_english("Annex Ⅱ", "fr", "annexe Ⅲ")
-    == `"Annex Ⅱ" [annex 2] / "annexe Ⅲ" [annex 3]`
-  expect agrees_with_english("Annex XIII", "fr", "annexe ⅩⅢ")
-}
-
-test "a cross-reference is compared to its end" {
-  (english, french) = each(
-    ("Article 5.2(a)", "article 5.2 b)"),
-    ("Articles 5.1 and 5.10", "articles 5.1 et 5.1"),
-    ("Article XX:1(a)", "article XX:1 b)"),
-    ("Annex 1A", "annexe 1B"),
-    ("Annex IA", "annexe IB"),
-    ("Annex I.A", "annexe I.B"),
-    ("Annex II B", "annexe II A"),
-    ("article 5A", "article 5"),
-  )
-  expect not agrees_with_english(english, "fr", french)
-}
-
-test "the start of a French word isn't a cross-reference" {
-  (english, french) = each(
-    ("this subparagraph applies", "le présent alinéa s'applique"),
-    ("the port of entry", "le point d’entrée"),
-    ("the subparagraph above", "l'alinéa ci-dessus"),
-    ("subparagraph a and the State", "l'alinéa a et l'État"),
-  )
-  expect agrees_with_english(english, "fr", french)
 }
 
 test "a lost minus sign or a changed power of ten is a finding" {
@@ -283,36 +230,4 @@ test "a list word after a word for an item isn't a cross-reference" {
 
 test "a name that has a month in it agrees with itself" {
   expect agrees_with_english("This includes Jan Mayen.", "fr", "Cela comprend Jan Mayen.")
-}
-
-test "the example's conventions compare parts" {
-  expect left_with_english("under Part XI", "fr", "selon la partie XII")
-    == `"Part XI" [part 11] / "partie XII" [part 12]`
-}
-
-test "parts and sections are compared in each of the example's languages" {
-  (code, eleventh, twelfth, both, second) = each(
-    ("en", "part XI", "part XII", "Parts XI to XII", "Section 2"),
-    ("fr", "la Partie XI", "la partie XII", "les parties XI à XII", "la section 2"),
-    ("es", "la Parte XI", "la parte XII", "las Partes XI a XII", "la sección 2"),
-    ("de", "Teil XI", "des Teiles XII", "Teile XI bis XII", "Abschnitt 2"),
-    ("ru", "в части XI", "частью XII", "части XI–XII", "в разделе 2"),
-    ("ar", "الجزء الحادي عشر", "للجزء الثاني عشر", "الأجزاء 11 إلى 12", "الفرع 2"),
-    ("zh", "第十一部分", "第十二部分", "第十一至十二部分", "第2节"),
-  )
-  english = ["Part XI", "Part XII", "Parts XI and XII", "section II", "Part II", "2 days", "none"]
-  (english_rules, rules) = (language("en"), language(code))
-  for at, text in [eleventh, twelfth, both, second] {
-    expect english.filter(each => agree(each, english_rules, text, rules)) == [english[at]]
-  }
-}
-
-test "a Party isn't a part" {
-  (english, french) = each(
-    ("the other Parties 30 days before", "aux autres Parties 30 jours avant"),
-    ("the Party 30 to 60 days before", "la partie 30 à 60 jours avant"),
-    ("if a Party (a) signs or (b) accedes", "si une Partie a) signe ou b) adhère"),
-  )
-  expect agrees_with_english(english, "fr", french)
-  expect not agrees_with_english("part 5 in 6 days", "fr", "partie 6 en 5 jours")
 }

@@ -38,6 +38,13 @@ pub fn find(text: Str, rules: Conventions) -> List<Mention> {
   figures.plainly(Wording([text], rules).found)
 }
 
+// The figures in a wording, as a finding would describe them, in alphabetical order.
+pub fn found_by(rules: Conventions, text: Str) -> Text {
+  find(text, rules).map(mention => mention.figure.describe()).sorted().join(", ")
+}
+
+pub fn found(code: Str, text: Str) -> Text { found_by(language(code), text) }
+
 // A version from records that have bars for tabs.
 pub fn version(code: Str, file: Str) -> Version {
   Version {
