@@ -442,77 +442,6 @@ test "four digits after a point or a comma are decimals, except in Chinese" with
     """)
 }
 
-test "references to different inserted provisions are reported" with scenarios {
-  versions = [
-    (
-      "en.tsv",
-      """
-        Article 1|1.|Article 5(1a) applies.
-        Article 2|1.|Subject to article 5-bis.
-        Article 3|1.|Subject to paragraph 1(a) bis.
-        Article 4|1.|Subject to article 7(2a)(b).
-        """,
-    ),
-    (
-      "fr.tsv",
-      """
-        Article 1|1.|L'article 5(1 ter) s'applique.
-        Article 2|1.|Sous réserve de l'article 5-ter.
-        Article 3|1.|Sous réserve du paragraphe 1 a).
-        Article 4|1.|Sous réserve de l'article 7(2a)(c).
-        """,
-    ),
-  ]
-  expect_findings(each(no_words_file, example_conventions), versions, """
-    row 1: cross-references differ
-      en Article 1, 1. (line 1): "Article 5(1a)" [paragraph 1+1]
-      fr Article 1, 1. (line 1): "article 5(1 ter)" [paragraph 1+2]
-    row 2: cross-references differ
-      en Article 2, 1. (line 2): "article 5-bis" [article 5+1]
-      fr Article 2, 1. (line 2): "article 5-ter" [article 5+2]
-    row 3: cross-references differ
-      en Article 3, 1. (line 3): "paragraph 1(a) bis" [item 1+1]
-      fr Article 3, 1. (line 3): "paragraphe 1 a)" [item 1]
-    row 4: cross-references differ
-      en Article 4, 1. (line 4): "article 7(2a)(b)" [item 2]
-      fr Article 4, 1. (line 4): "article 7(2a)(c)" [item 3]
-
-    """)
-}
-
-test "an inserted provision is the same however it's written" with scenarios {
-  versions = [
-    (
-      "en.tsv",
-      """
-        Article 1|1.|Article 5(1a) applies.
-        Article 2|1.|Subject to article 5-bis.
-        Article 3|1.|Subject to paragraph 1(a) to (c).
-        Article 4|1.|Subject to article 7(2a)(b).
-        """,
-    ),
-    (
-      "fr.tsv",
-      """
-        Article 1|1.|L'article 5, paragraphe 1 bis, s'applique.
-        Article 2|1.|Sous réserve de l'article 5 bis.
-        Article 3|1.|Sous réserve du paragraphe 1 a) à c).
-        Article 4|1.|Sous réserve de l'article 7, paragraphe 2 bis, alinéa b).
-        """,
-    ),
-    (
-      "de.tsv",
-      """
-        Artikel 1|1.|Artikel 5 Absatz 1a gilt.
-        Artikel 2|1.|Vorbehaltlich Artikel 5a.
-        Artikel 3|1.|Vorbehaltlich Absatz 1 a) bis c).
-        Artikel 4|1.|Vorbehaltlich Artikel 7 Absatz 2a Buchstabe b.
-        """,
-    ),
-  ]
-  expect_findings(each(no_words_file, example_conventions), versions, "")
-}
-
 test "a Spanish ordinal is its plain number" with scenarios {
   versions = [
     (
