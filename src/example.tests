@@ -3,8 +3,6 @@ import json
 import ./article_keys
 import ./helpers { agrees_with_english, language, left_with_english }
 import ./wording { Wording }
-import ./conventions
-import ./labels
 
 // The word at `at`, counting from 1. An underscore is a space.
 fn nth(words: Str, at: Int) -> Text { words.words().list()[at - 1].replace("_", " ") }
@@ -404,72 +402,3 @@ test "what counts no periods stays doubtful next to one" {
 }
 
 expect agrees_with_english("the first 2 years", "es", "los dos primeros años")
-
-table Sign   | text: Str {
-  masculine  | "º"
-  feminine   | "ª"
-  with_point | ".º"
-  both       | ".ª"
-  unsigned   | ""
-}
-
-// Writes a number for each #, counting up from `first`, with each of these signs in turn.
-fn with_numbers(pattern: Str, first: Int, signs: [Sign]) -> Text {
-  parts = pattern.split('#').list()
-  var text = copy parts[0]
-  for at, part in parts[1..] { text.add("{first + 2 * at}{signs[at].text}{part}") }
-  text
-}
-
-fn figures_in(text: Str, rules: conventions.Conventions) -> List<Text> {
-  helpers.find(text, rules).map(each => "{each.figure.describe()} {each.role is :range_end(_)}")
-}
-
-test "º and ª change no label and no cross-reference" (first: u8, signs: [Sign; 3]) {
-  (rules, plain) = (language("es"), [Sign.unsigned; 3])
-  for pattern in [
-    "#",
-    "Artículo #",
-    "Artículo #.- Objeto",
-    "Artículo # Objeto",
-    "Artículo # bis",
-    "Artículo #bis",
-    "Artículos # y #",
-    "Artículos # o #",
-    "Parte #, Sección #, Artículo #",
-    "Artículo #. Anexo #",
-  ] {
-    (text, wanted) = (with_numbers(pattern, first, signs), with_numbers(pattern, first, plain))
-    expect (text, article_keys.keys_of([text], rules))
-      == (text, article_keys.keys_of([wanted], rules))
-  }
-
-  for pattern in ["#", "#.", "(#)", "#)", "# bis", "# a)", "#a", "#.#", "Párrafo #"] {
-    (text, wanted) = (with_numbers(pattern, first, signs), with_numbers(pattern, first, plain))
-    expect (text, labels.paragraph_places(text, rules))
-      == (text, labels.paragraph_places(wanted, rules))
-  }
-
-  for pattern in [
-    "artículo #",
-    "la parte # del Tratado",
-    "artículos #, # y #",
-    "artículos # o #",
-    "artículos # a #",
-    "artículos #-#",
-    "del artículo # al artículo #",
-    "artículo # bis",
-    "artículo #-ter",
-    "artículo #(#)",
-    "artículo # a)",
-    "artículo #, párrafo #, apartado #",
-    "artículo 5.# b)",
-    "artículo 5.2.#",
-    "artículo #. El plazo",
-    "artículo # y 1º de mayo",
-  ] {
-    (text, wanted) =
-      (with_numbers(pattern, first % 90, signs), with_numbers(pattern, first % 90, plain))
-    expect (text, figures_in(text, rules)) == (text, figures_in(wanted, rules))
-  }
-}

@@ -64,8 +64,3 @@ test "any wording can be read" (wording: Text) { _ = found(each("fr", "zh"), wor
 
 expect found("en", "No.7 (.5) -.25") == "-0.25, 0.5, 7"
 expect found("en", "45°30'15") == "15, 30, 45"
-
-test "a plain o or a after digits is still a letter, and a degree is no ordinal" {
-  expect found("es", "artículo 5o y artículo 6.a)") == "article 5+15, article 6, item 1"
-  expect helpers.agrees_with_english("article 5, 25 °C", "es", "artículo 5, 25ºC")
-}

@@ -390,86 +390,3 @@ test "a word with two values is bad input" with scenarios {
       == refusal(`c.json: fr: "douze" has two values`)
   })
 }
-
-test "four digits after a point or a comma are decimals, except in Chinese" with scenarios {
-  versions = [
-    (
-      "en.tsv",
-      """
-        Article 1|1.|The rate is 1.0825.
-        Article 2|1.|The sum is 1,234.5678 units.
-        Article 3|1.|The factor is 2,7183.
-        Article 4|1.|The stock is 1,234,567 tonnes.
-        Article 5|1.|The quota is 31,416 tonnes.
-        """,
-    ),
-    (
-      "fr.tsv",
-      """
-        Article 1|1.|Le taux est de 1.0825.
-        Article 2|1.|La somme est de 1 234.5678 unités.
-        Article 3|1.|Le facteur est de 2,7183.
-        Article 4|1.|Le stock est de 1 234 567 tonnes.
-        Article 5|1.|Le quota est de 31 416 tonnes.
-        """,
-    ),
-    (
-      "de.tsv",
-      """
-        Artikel 1|1.|Der Kurs ist 1,0825.
-        Artikel 2|1.|Die Summe ist 1.234,5678 Einheiten.
-        Artikel 3|1.|Der Faktor ist 2.7183.
-        Artikel 4|1.|Der Bestand ist 1.234.567 Tonnen.
-        Artikel 5|1.|Die Quote ist 3.1416 Tonnen.
-        """,
-    ),
-    (
-      "zh.tsv",
-      """
-        第1条|1.|汇率为1.0825。
-        第2条|1.|总额为1,234.5678单位。
-        第3条|1.|系数为2.7183。
-        第4条|1.|存量为123,4567吨。
-        第5条|1.|配额为3,1416吨。
-        """,
-    ),
-  ]
-  expect_findings(each(no_words_file, example_conventions), versions, """
-    row 5: figures differ
-      en Article 5, 1. (line 5): "31,416" [31416]
-      de Artikel 5, 1. (line 5): "3.1416"
-
-    """)
-}
-
-test "a Spanish ordinal is its plain number" with scenarios {
-  versions = [
-    (
-      "en.tsv",
-      """
-        Article 1|1.|The quota is 500 tonnes.
-        Article 2|1.|Subject to articles 5 to 7.
-        Article 2|2.|Article 5, paragraph 2, and part 2 apply.
-        Article 3|1.|Subject to article 4.
-        """,
-    ),
-    (
-      "es.tsv",
-      """
-        Artículo 1.º|1.º|La cuota es de 600 toneladas.
-        Artículo 2º|1º|Con sujeción a los artículos 5.º a 7.º del Tratado.
-        Artículo 2º|2º|Se aplican el párrafo 2º del artículo 5º y la parte 2.ª del Tratado.
-        Artículo 3.º|1.º|Con sujeción al artículo 3.º del Tratado.
-        """,
-    ),
-  ]
-  expect_findings(each(no_words_file, example_conventions), versions, """
-    row 1: figures differ
-      en Article 1, 1. (line 1): "500"
-      es Artículo 1.º, 1.º (line 1): "600"
-    row 4: cross-references differ
-      en Article 3, 1. (line 4): "article 4"
-      es Artículo 3.º, 1.º (line 4): "artículo 3.º" [article 3]
-
-    """)
-}

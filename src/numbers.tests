@@ -1,4 +1,6 @@
-import ./helpers { language }
+import server/scenarios
+import ./helpers { example_conventions, language, no_words_file }
+import ./main { expect_findings }
 
 fn value(code: Str, text: Str) -> Text? { read(tokens.split(text), language(code))?.value }
 
@@ -86,7 +88,7 @@ fn cut_from(digits: [Digit; 7]) -> List<(Int, Text)> {
 test "a point and a comma are the same before any number of decimals but three" (
   digits: [Digit; 7],
 ) {
-  languages = conventions.parse(helpers.example_conventions)
+  languages = conventions.parse(example_conventions)
   for code in ["en", "fr", "es", "de", "ru", "ar"] {
     for (point, grouping) in [
       (".", ""),
@@ -111,4 +113,55 @@ expect value(each("en", "es", "ru", "ar"), each(".0825", ",0825")) == "0.0825"
 test "taking the grouping out leaves decimals, codes and neighbors alone" {
   words = without_grouping(tokens.split("2 000,125 100 250 et 1.500 200 et 4.10.2"), language("fr"))
   expect words.map(word => word.text).join("|") == "2000|,|125|100|250|et|1500|200|et|4|.|10|.|2"
+}
+
+test "four digits after a point or a comma are decimals, except in Chinese" with scenarios {
+  versions = [
+    (
+      "en.tsv",
+      """
+        Article 1|1.|The rate is 1.0825.
+        Article 2|1.|The sum is 1,234.5678 units.
+        Article 3|1.|The factor is 2,7183.
+        Article 4|1.|The stock is 1,234,567 tonnes.
+        Article 5|1.|The quota is 31,416 tonnes.
+        """,
+    ),
+    (
+      "fr.tsv",
+      """
+        Article 1|1.|Le taux est de 1.0825.
+        Article 2|1.|La somme est de 1 234.5678 unités.
+        Article 3|1.|Le facteur est de 2,7183.
+        Article 4|1.|Le stock est de 1 234 567 tonnes.
+        Article 5|1.|Le quota est de 31 416 tonnes.
+        """,
+    ),
+    (
+      "de.tsv",
+      """
+        Artikel 1|1.|Der Kurs ist 1,0825.
+        Artikel 2|1.|Die Summe ist 1.234,5678 Einheiten.
+        Artikel 3|1.|Der Faktor ist 2.7183.
+        Artikel 4|1.|Der Bestand ist 1.234.567 Tonnen.
+        Artikel 5|1.|Die Quote ist 3.1416 Tonnen.
+        """,
+    ),
+    (
+      "zh.tsv",
+      """
+        第1条|1.|汇率为1.0825。
+        第2条|1.|总额为1,234.5678单位。
+        第3条|1.|系数为2.7183。
+        第4条|1.|存量为123,4567吨。
+        第5条|1.|配额为3,1416吨。
+        """,
+    ),
+  ]
+  expect_findings(each(no_words_file, example_conventions), versions, """
+    row 5: figures differ
+      en Article 5, 1. (line 5): "31,416" [31416]
+      de Artikel 5, 1. (line 5): "3.1416"
+
+    """)
 }
