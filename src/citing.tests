@@ -1,5 +1,9 @@
+import server/scenarios
 import ./conventions { Conventions, Division }
-import ./helpers { agree, agrees_in_words, few_words, left_in_words }
+import ./helpers {
+  agree, agrees_in_words, example_conventions, few_words, few_words_file, left_in_words,
+}
+import ./main { expect_findings }
 
 test "a spelled number after a division's name, or an ordinal before one, may cite it" {
   (english, french) = each(
@@ -89,4 +93,32 @@ test "the end of a reference's number isn't taken for all of it" {
 
   references = conventions.phrases([("附件", Division.article)])
   expect agree("article 23", english, "附件二十三", Conventions { ..few_words("zh"), references })
+}
+
+test "labels and references may be spelled" with scenarios {
+  versions = [
+    (
+      "en.tsv",
+      """
+        Article Thirteen|1.|Part II applies.
+        Article Twenty-One. Rights of third States|1.|The second paragraph of article five applies.
+        Article Thirty|1.|No reservation may be made.
+        """,
+    ),
+    (
+      "fr.tsv",
+      """
+        Article 13|1.|La deuxième partie s'applique.
+        Article 21. Droits des autres États|1.|Le deuxième alinéa de l'article 5 s'applique.
+        Article trente et un|1.|Aucune réserve n'est admise.
+        """,
+    ),
+  ]
+  expect_findings(each(few_words_file, example_conventions), versions, """
+    row 3: missing from fr (no such article)
+      en Article Thirty, 1. (line 3): "No reservation may be made."
+    row 4: missing from en (no such article)
+      fr Article trente et un, 1. (line 3): "Aucune réserve n'est admise."
+
+    """)
 }

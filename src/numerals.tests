@@ -1,5 +1,9 @@
+import server/scenarios
 import ./conventions { Conventions }
-import ./helpers { agree, agrees_in_words, few_words, few_words_file, left_in_words, left_over }
+import ./helpers {
+  agree, agrees_in_words, example_conventions, few_words, few_words_file, left_in_words, left_over,
+}
+import ./main { expect_findings }
 
 test "a spelled number is the same figure as its digits" {
   expect agrees_in_words("twelve months", each("12 mois", "douze mois"))
@@ -172,4 +176,187 @@ test "any run of number words agrees with itself, and not with one more number" 
   text = choices.map(each => all[each % all.size] + if each < 200 { " " } else { "" }).join("")
   expect agree(text, rules, text, rules)
   expect not agree(text, rules, "{text}; {each("two", "2")} ships; ninety", rules)
+}
+
+test "spelled numbers that differ are quoted with their values" with scenarios {
+  versions = [
+    (
+      "en.tsv",
+      """
+        Article 1|1.|It enters into force three months after the twentieth ratification.
+        Article 2|1.|It binds a State on the ninetieth day.
+        Article 3|1.|Objections are due within one hundred and eighty days.
+        Article 4|1.|Notice is given twenty days ahead.
+        """,
+    ),
+    (
+      "fr.tsv",
+      """
+        Article 1|1.|Elle entre en vigueur six mois après la vingtième ratification.
+        Article 2|1.|Elle lie l'État le trentième jour.
+        Article 3|1.|Les objections sont reçues dans les cent quatre-vingts jours.
+        Article 4|1.|L'avis est donné vingt et un jours avant.
+        """,
+    ),
+  ]
+  expect_findings(each(few_words_file, example_conventions), versions, """
+    row 1: figures differ
+      en Article 1, 1. (line 1): "three" [3]
+      fr Article 1, 1. (line 1): "six" [6]
+    row 2: figures differ
+      en Article 2, 1. (line 2): "ninetieth" [90]
+      fr Article 2, 1. (line 2): "trentième" [30]
+    row 4: figures differ
+      en Article 4, 1. (line 4): "twenty" [20]
+      fr Article 4, 1. (line 4): "vingt et un" [21]
+
+    """)
+}
+
+test "spelled numbers, digits and Chinese numerals agree" with scenarios {
+  versions = [
+    (
+      "en.tsv",
+      """
+        Article 1|1.|Denunciation takes effect after twelve months.
+        Article 2|1.|Members serve two five-year terms.
+        Article 3|1.|The fleet has between one hundred and two hundred vessels.
+        Article 4|1.|The Fund keeps five per cent of two million dollars.
+        Article 5|1.|A decision under article 5 needs a two-thirds majority by the ninetieth day.
+        Article 6|1.|Done this twenty-third day of May, one thousand nine hundred and sixty-nine.
+        """,
+    ),
+    (
+      "fr.tsv",
+      """
+        Article 1|1.|La dénonciation prend effet après 12 mois.
+        Article 2|1.|Les membres exercent deux mandats de cinq ans.
+        Article 3|1.|La flotte compte de 100 à 200 navires.
+        Article 4|1.|Le Fonds garde cinq pour cent de 2 000 000 de dollars.
+        Article 5|1.|Une décision prise selon l'article 5 exige les deux tiers des voix avant le quatre-vingt-dixième jour.
+        Article 6|1.|Fait le vingt-trois mai mil neuf cent soixante-neuf.
+        """,
+    ),
+    (
+      "zh.tsv",
+      """
+        第1条|1.|退约于十二个月后生效。
+        第2条|1.|成员任期五年，可任两届。
+        第3条|1.|船队有一百至二百艘船。
+        第4条|1.|基金保留二百万美元的百分之五。
+        第5条|1.|根据第五条作出的一项决定须在第九十天前获三分之二多数。
+        第6条|1.|一九六九年五月二十三日订立。
+        """,
+    ),
+  ]
+  expect_findings(each(few_words_file, example_conventions), versions, "")
+}
+
+test "fractions are compared whole" with scenarios {
+  versions = [
+    (
+      "en.tsv",
+      """
+        Article 1|1.|Decisions need a two-thirds majority.
+        Article 2|1.|One third of the members may call a session.
+        Article 3|1.|Amendments need three fourths of the votes.
+        Article 4|1.|A quorum is two thirds of the members.
+        Article 5|1.|Half of the members name a fifth conciliator.
+        """,
+    ),
+    (
+      "fr.tsv",
+      """
+        Article 1|1.|Les décisions sont prises à la majorité des trois quarts.
+        Article 2|1.|Un tiers des membres peut convoquer la session.
+        Article 3|1.|Les amendements exigent les 3/4 des voix.
+        Article 4|1.|Le quorum est de 3/2 des membres.
+        Article 5|1.|La moitié des membres nomme un cinquième conciliateur.
+        """,
+    ),
+  ]
+  expect_findings(each(few_words_file, example_conventions), versions, """
+    row 1: figures differ
+      en Article 1, 1. (line 1): "two-thirds" [2/3]
+      fr Article 1, 1. (line 1): "trois quarts" [3/4]
+    row 4: figures differ
+      en Article 4, 1. (line 4): "two thirds" [2/3]
+      fr Article 4, 1. (line 4): "3", "2"
+
+    """)
+}
+
+test "doubtful words aren't reported, and don't hide digits" with scenarios {
+  versions = [
+    (
+      "en.tsv",
+      """
+        Article 1|1.|A member may refer a dispute with a third State to one or more arbitrators.
+        Article 2|1.|Both States shall sign.
+        Article 3|1.|Withdrawal takes effect after one year.
+        Article 4|1.|A State pays 1% of the budget.
+        Article 5|1.|It needs 100 votes and 5% of the shares.
+        """,
+    ),
+    (
+      "fr.tsv",
+      """
+        Article 1|1.|Un membre peut soumettre un différend avec un État tiers à des arbitres.
+        Article 2|1.|Les deux États signent.
+        Article 3|1.|Le retrait prend effet après deux ans.
+        Article 4|1.|Un État paie une fraction du budget.
+        Article 5|1.|Il faut 5 pour cent des actions.
+        """,
+    ),
+  ]
+  expect_findings(each(few_words_file, example_conventions), versions, """
+    row 3: figures differ
+      en Article 3, 1. (line 3): no counterpart
+      fr Article 3, 1. (line 3): "deux" [2]
+    row 4: figures differ
+      en Article 4, 1. (line 4): "1"
+      fr Article 4, 1. (line 4): no counterpart
+    row 5: figures differ
+      en Article 5, 1. (line 5): "100"
+      fr Article 5, 1. (line 5): no counterpart
+
+    """)
+}
+
+test "a language with no number words is compared by its digits" with scenarios {
+  versions = [
+    (
+      "en.tsv",
+      """
+        Article 1|1.|It lasts twenty-five years.
+        Article 2|1.|Replies are due in one hundred and eighty days.
+        Article 3|1.|Notice is twelve months.
+        """,
+    ),
+    (
+      "es.tsv",
+      """
+        Artículo 1|1.|Dura treinta años.
+        Artículo 2|1.|Se responde en ciento ochenta días.
+        Artículo 3|1.|El preaviso es de 12 meses.
+        """,
+    ),
+    (
+      "de.tsv",
+      """
+        Artikel 1|1.|Es gilt fünfundzwanzig Jahre.
+        Artikel 2|1.|Die Antwort erfolgt binnen hundertachtzehn Tagen.
+        Artikel 3|1.|Die Frist beträgt 12 Monate.
+        """,
+    ),
+  ]
+  expect_findings(few_words_file, versions, """
+    row 2: figures differ
+      en Article 2, 1. (line 2): "one hundred and eighty" [180]
+      de Artikel 2, 1. (line 2): "hundertachtzehn" [118]
+    row 3: figures differ
+      en Article 3, 1. (line 3): no counterpart
+      es Artículo 3, 1. (line 3): "12"
+
+    """)
 }
