@@ -1,5 +1,9 @@
+import server/scenarios
 import ./conventions { Conventions }
-import ./helpers { agree, agrees_with_english, language, left_over, left_with_english }
+import ./helpers {
+  agree, agrees_with_english, language, left_over, left_with_english, no_words_file,
+}
+import ./main { expect_findings }
 
 test "marks and the order of clauses don't matter" {
   expect agrees_with_english("1,500.50 by 5 May", "fr", "avant le 5 mai, 1 500,5")
@@ -230,4 +234,20 @@ test "a list word after a word for an item isn't a cross-reference" {
 
 test "a name that has a month in it agrees with itself" {
   expect agrees_with_english("This includes Jan Mayen.", "fr", "Cela comprend Jan Mayen.")
+}
+
+test "where the first version is blank, the others are compared with the second" with scenarios {
+  versions = [
+    ("en.tsv", "Article 1|1.| \n"),
+    ("fr.tsv", "Article 1|1.|Le stock est gardé à -18 °C.\n"),
+    ("de.tsv", "Artikel 1|1.|Der Bestand wird bei 18 °C gelagert.\n"),
+  ]
+  expect_findings(no_words_file, versions, """
+    row 1: figures differ
+      fr Article 1, 1. (line 1): "-18"
+      de Artikel 1, 1. (line 1): "18"
+    row 1: missing from en
+      fr Article 1, 1. (line 1): "Le stock est gardé à -18 °C."
+
+    """)
 }

@@ -1,6 +1,8 @@
+import server/scenarios
 import ./article_keys
 import ./conventions
-import ./helpers { agree, few_words, few_words_file, left_over }
+import ./helpers { agree, few_words, few_words_file, left_over, no_words_file }
+import ./main { expect_findings }
 
 fn agrees(english: Str, chinese: Str) -> Bool {
   agree(english, few_words("en"), chinese, few_words("zh"))
@@ -94,4 +96,40 @@ test "they make dates, even if the months are listed in digits alone" {
 test "a label may have any numeral" {
   expect article_keys.keys_of(["第一千零五条 一般义务"], few_words("zh"))
     == [:known([:number(1005)])]
+}
+
+test "labels and references have Chinese numerals even with no number words" with scenarios {
+  versions = [
+    (
+      "en.tsv",
+      """
+        Article CXII|(a)|keep a register;
+        Article CXII|(b)|inspect vessels;
+        Article CXII|(c)|apply article 23.
+        """,
+    ),
+    (
+      "ru.tsv",
+      """
+        Статья 112|а)|вести реестр;
+        Статья 112|в)|действует статья 23.
+        """,
+    ),
+    (
+      "zh.tsv",
+      """
+        第一百一十二条|（一）|设立登记册；
+        第一百一十二条|（二）|检查船舶；
+        第一百一十二条|（三）|适用第二十四条。
+        """,
+    ),
+  ]
+  expect_findings(no_words_file, versions, """
+    row 2: missing from ru
+      en Article CXII, (b) (line 2): "inspect vessels;"
+    row 3: cross-references differ
+      en Article CXII, (c) (line 3): "article 23"
+      zh 第一百一十二条, （三） (line 3): "第二十四条" [article 24]
+
+    """)
 }

@@ -175,3 +175,32 @@ test "German's bis is an insertion only where it can't lead on" {
     == "item 1, item 3, paragraph 1"
   expect found("de", "Absatz 1 a) bis zum 1. Mai") == "--05-01, item 1, paragraph 1"
 }
+
+test "bis may be a range word, and letters in brackets may be a unit" with scenarios {
+  versions = [
+    (
+      "en.tsv",
+      """
+        Article 1|1.|Subject to paragraph 1(a) bis.
+        Article 2|1.|Paragraph 1(a) applies until 1 May 2027.
+        Article 3|1.|Subject to article 5(1ab).
+        Article 4|1.|Subject to article 5 (10 m).
+        """,
+    ),
+    (
+      "de.tsv",
+      """
+        Artikel 1|1.|Vorbehaltlich Absatz 1 a) bis.
+        Artikel 2|1.|Es gilt Absatz 1 a) bis zum 1. Mai 2027.
+        Artikel 3|1.|Vorbehaltlich Artikel 5(1a).
+        Artikel 4|1.|Vorbehaltlich Artikel 5 (10 Meter).
+        """,
+    ),
+  ]
+  expect_findings(no_words_file, versions, """
+    row 3: cross-references differ
+      en Article 3, 1. (line 3): "article 5(1ab)" [paragraph 1+1+2]
+      de Artikel 3, 1. (line 3): "Artikel 5(1a)" [paragraph 1+1]
+
+    """)
+}

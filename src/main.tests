@@ -2,7 +2,7 @@
 // files borrow the helpers below to try their own subjects through it.
 import csv
 import server/scenarios { CommandResult, check_all_or_nothing, read_file, run_command, write_file }
-import ./helpers { example_conventions, few_words_file }
+import ./helpers { example_conventions, few_words_file, no_words_file }
 
 const english = "Article 1\t(a)\tPay 1,500.50\nby May 1, 2027.\n"
 const french = "Article premier\ta)\tPayer 1 500,5 le 1er mai 2027.\n"
@@ -54,6 +54,17 @@ test "bad input is refused, and no table is written" with scenarios {
     )
     expect run_command("-c c.json -o t en.tsv {arguments}") == refusal(message)
     expect read_file("t") is none
+  })
+}
+
+test "a record with two fields is refused by its file and line" with scenarios {
+  with_tool(() => {
+    write_file("c.json", no_words_file)
+    write_file("en.tsv", "Article 1\t1.\tIt applies.\n")
+    write_file("fr.tsv", "Article 1\t1.\tElle s'applique.\nArticle 2\tElle dure.\n")
+    expect run_command("-c c.json -o t en.tsv fr.tsv") == refusal(
+      "fr.tsv:2: expected an article label, a paragraph label and wording, with tabs between"
+    )
   })
 }
 

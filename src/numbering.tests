@@ -290,3 +290,48 @@ test "a third piece is missing from the other version" {
 test "pieces aren't held to a number that the versions count differently" {
   expect layout(["1|1|50;2|1|200;2|2|50", "1|1|50;2|2a|100;2|2b|100;2|3|50"]) == "1=1 2=2+3 3=4"
 }
+
+test "a third piece is missing, as is what's below a first 5.2 or IV" with scenarios {
+  versions = [
+    (
+      "en.tsv",
+      """
+        Article 4|1.|Each Party keeps a register.
+        Article 4|2.|It is public. It is free. It is kept up to date.
+        Article 4|3.|Any Party may withdraw.
+        Article 5|5.1|Each Party names an agent.
+        Article 5|5.2|The agent reports yearly.
+        Article 6|I|The seat is in Rome.
+        Article 6|II|It may be moved.
+        """,
+    ),
+    (
+      "fr.tsv",
+      """
+        Article 4|1.|Chaque Partie tient un registre.
+        Article 4|2a|Il est public.
+        Article 4|2b|Il est gratuit.
+        Article 4|2c|Il est tenu à jour.
+        Article 4|3.|Toute Partie peut se retirer.
+        Article 5|5.2|L'agent fait rapport chaque année.
+        Article 6|IV|Le siège est à Rome.
+        """,
+    ),
+  ]
+  expect_findings(no_words_file, versions, """
+    row 2: split in fr
+      fr Article 4, 2a (line 2): "Il est public."
+      fr Article 4, 2b (line 3): "Il est gratuit."
+    row 3: missing from en
+      fr Article 4, 2c (line 4): "Il est tenu à jour."
+    row 5: missing from fr
+      en Article 5, 5.1 (line 4): "Each Party names an agent."
+    row 7: missing from fr
+      en Article 6, I (line 6): "The seat is in Rome."
+    row 8: missing from fr
+      en Article 6, II (line 7): "It may be moved."
+    row 9: missing from en
+      fr Article 6, IV (line 7): "Le siège est à Rome."
+
+    """)
+}

@@ -1,6 +1,8 @@
 // Writes the same numbers among the same words in two languages, each with marks of its own.
+import server/scenarios
 import ./conventions { Conventions }
-import ./helpers { agree, agrees_with_english, language, left_over }
+import ./helpers { agree, agrees_with_english, language, left_over, no_words_file }
+import ./main { expect_findings }
 
 table Word | english: Str | french: Str {
   article  | "article "   | "article "
@@ -131,4 +133,37 @@ test "a range's wrong day is reported whichever version comes first, though in o
   expect left_over(english, language("en"), french, language("fr"))
     == `"3" [--06-03] / "3", "4" [--06-04]`
   expect left_over(french, language("fr"), english, language("en")) == `"4" / `
+}
+
+test "other readings let neighbors agree, but never hide a wrong number or day" with scenarios {
+  versions = [
+    (
+      "en.tsv",
+      """
+        Article 1|1.|The quotas are 120,500 250,750 310,250.
+        Article 2|1.|The quotas are 120,500 250,750 310,251.
+        Article 3|1.|It lets 4 ships fish from 3 to 14 June.
+        """,
+    ),
+    (
+      "fr.tsv",
+      """
+        Article 1|1.|Les quotas sont de 120 500 250 750 310 250.
+        Article 2|1.|Les quotas sont de 120 500 250 750 310 250.
+        Article 3|1.|Elle laisse 3 navires pêcher du 4 au 14 juin.
+        """,
+    ),
+  ]
+  expect_findings(no_words_file, versions, """
+    row 2: figures differ
+      en Article 2, 1. (line 2): "310,251" [310251]
+      fr Article 2, 1. (line 2): "310 250" [310250]
+    row 3: figures differ
+      en Article 3, 1. (line 3): "4"
+      fr Article 3, 1. (line 3): "3"
+    row 3: dates differ
+      en Article 3, 1. (line 3): "3" [--06-03]
+      fr Article 3, 1. (line 3): "4" [--06-04]
+
+    """)
 }

@@ -1,3 +1,7 @@
+import server/scenarios
+import ./helpers { no_words_file }
+import ./main { expect_findings }
+
 fn wordings(file: Str) -> List<Text> {
   parse(file).flat_map(article => article.paragraphs.map(paragraph => paragraph.wording))
 }
@@ -30,4 +34,28 @@ test "any wording is read back untouched" (texts: List<Text>) {
   expected = texts.map(text => text.replace("\r", "\r\n") + ".")
   file = expected.map(wording => "1\t(a)\t" + wording.replace("\n", "\n\t\t")).join("\n")
   expect wordings(file) == expected
+}
+
+test "records may go on over lines, with CR LF or a byte-order mark" with scenarios {
+  english = """
+    Article 1|1.|Each Party keeps a register
+    ||of vessels over 24 metres.
+    |2.|It is public
+    and free.
+    |3.|It is kept up to date.
+
+    """.replace("\n", "\r\n")
+  french = """
+    \u{feff}Article I|1.|Chaque Partie tient un registre des navires de plus de 42 mètres.
+    Article I|3.|Il est tenu à jour.
+
+    """
+  expect_findings(no_words_file, [("en.tsv", english), ("fr.tsv", french)], """
+    row 1: figures differ
+      en Article 1, 1. (line 1): "24"
+      fr Article I, 1. (line 1): "42"
+    row 2: missing from fr
+      en Article 1, 2. (line 3): "It is public and free."
+
+    """)
 }

@@ -1,4 +1,8 @@
-import ./helpers { agree, agrees_with_english, found, found_by, language, left_with_english }
+import server/scenarios
+import ./helpers {
+  agree, agrees_with_english, found, found_by, language, left_with_english, no_words_file,
+}
+import ./main { expect_findings }
 
 test "a cross-reference has the same targets in every language" {
   (code, wording) = each(
@@ -198,4 +202,33 @@ test "a Party isn't a part" {
   )
   expect agrees_with_english(english, "fr", french)
   expect not agrees_with_english("part 5 in 6 days", "fr", "partie 6 en 5 jours")
+}
+
+test "a language may put a reference's number first, or a date's month" with scenarios {
+  american = no_words_file.replace(`"en": {`, `"en": {"date_order": "month_first",`)
+  versions = [
+    (
+      "en.tsv",
+      """
+        Article 1|1.|Article 5 applies from 5/1/2027.
+        Article 2|1.|Article 6 applies from 1/5/2027.
+        """,
+    ),
+    (
+      "hu.tsv",
+      """
+        1. cikk|1.|Az 5. cikk hatályos: 2027. május 1.
+        2. cikk|1.|A 7. cikk hatályos: 2027. május 1.
+        """,
+    ),
+  ]
+  expect_findings(american, versions, """
+    row 2: dates differ
+      en Article 2, 1. (line 2): "1/5/2027" [2027-01-05]
+      hu 2. cikk, 1. (line 2): "2027. május 1" [2027-05-01]
+    row 2: cross-references differ
+      en Article 2, 1. (line 2): "Article 6" [article 6]
+      hu 2. cikk, 1. (line 2): "7. cikk" [article 7]
+
+    """)
 }

@@ -25,7 +25,7 @@
       "item": ["alinéa"], "part": ["partie"]
     },
     "list_words": ["et"],
-    "range_words": ["à"]
+    "range_words": ["à", "au"]
   },
   "es": {
     "decimal": ",",
@@ -64,5 +64,25 @@
     ],
     "multipliers": {"万": 4},
     "references": {"article": ["条"]}
+  },
+  "ru": {
+    "decimal": ",",
+    "grouping": [" "],
+    "months": [
+      ["января"], ["февраля"], ["марта"], ["апреля"], ["мая"], ["июня"],
+      ["июля"], ["августа"], ["сентября"], ["октября"], ["ноября"], ["декабря"]
+    ],
+    "references": {"article": ["статья"], "item": ["подпункт"]},
+    "alphabet": "абвгдежзик"
+  },
+  "hu": {
+    "decimal": ",",
+    "grouping": [" "],
+    "months": [
+      ["január"], ["február"], ["március"], ["április"], ["május"], ["június"],
+      ["július"], ["augusztus"], ["szeptember"], ["október"], ["november"], ["december"]
+    ],
+    "references": {"article": ["cikk"]},
+    "number_first": true
   }
 }
