@@ -1,7 +1,16 @@
 #!/bin/sh
-# Aligns 2,000 articles and an annex of 1,500 paragraphs, with one omission and one wrong figure.
+# Runs the built program, $PROGRAM, on large inputs.
 set -e
+conventions=$(dirname "$0")/../example/conventions.json
 
+# Writes table.tsv and findings.txt, and expects there to be findings.
+align() {
+  code=0
+  "$PROGRAM" -c "$conventions" -o table.tsv "$@" > findings.txt || code=$?
+  test $code = 1
+}
+
+# In 2,000 articles and an annex of 1,500 paragraphs, one omission and one wrong figure are reported.
 write_version() {
   awk -v language="$1" -v mark="$2" 'BEGIN {
     for (n = 0; n < 11500; n++) {
@@ -18,10 +27,7 @@ write_version() {
 
 write_version en ','
 write_version fr ' '
-code=0
-"$PROGRAM" -c "$(dirname "$0")/../example/conventions.json" -o table.tsv en.tsv fr.tsv \
-  > findings.txt || code=$?
-test $code = 1
+align en.tsv fr.tsv
 printf 'row 4322: figures differ\nrow 10701: missing from fr\n' > expected.txt
 grep '^row' findings.txt | diff expected.txt -
 
@@ -32,10 +38,7 @@ tail -n +2 table.tsv | cut -f 5-7 | grep word | cmp fr.tsv -
 # When every row has an entry, each sheet has all of its own.
 sed 's/word/7 t/; s/,/./; s/^Article/Artículo/; s/^Annex/Anexo/' en.tsv > es.tsv
 mkdir queries
-code=0
-"$PROGRAM" -c "$(dirname "$0")/../example/conventions.json" -o table.tsv -q queries \
-  en.tsv fr.tsv es.tsv > findings.txt || code=$?
-test $code = 1
+align -q queries en.tsv fr.tsv es.tsv
 cmp findings.txt queries/en.txt
 grep '^row' queries/fr.txt | diff expected.txt -
 test "$(grep -c '^row' queries/es.txt)" = 11500
@@ -50,10 +53,7 @@ write_run() {
 
 write_run en ',' 0
 write_run fr ' ' 2500
-code=0
-"$PROGRAM" -c "$(dirname "$0")/../example/conventions.json" -o table.tsv en.tsv fr.tsv \
-  > findings.txt || code=$?
-test $code = 1
+align en.tsv fr.tsv
 diff - findings.txt <<'END'
 row 1: figures differ
   en 1, 1 (line 1): "800,506" [800506]
@@ -70,10 +70,7 @@ write_ranges() {
 
 write_ranges en ' to ' 0
 write_ranges fr '-' 500
-code=0
-"$PROGRAM" -c "$(dirname "$0")/../example/conventions.json" -o table.tsv en.tsv fr.tsv \
-  > findings.txt || code=$?
-test $code = 1
+align en.tsv fr.tsv
 diff - findings.txt <<'END'
 row 1: cross-references differ
   en 1, 1 (line 1): "articles 100000 to 100100" [article 100100]
@@ -92,10 +89,7 @@ english='one of them, under Part II, from 1 to 3 June'
 french='selon la deuxième partie, du premier au trois juin'
 write_spelled en "$english, for twenty-one days" "$english, for twenty days"
 write_spelled fr "$french, vingt et un jours" "$french, vingt et un jours"
-code=0
-"$PROGRAM" -c "$(dirname "$0")/../example/conventions.json" -o table.tsv en.tsv fr.tsv \
-  > findings.txt || code=$?
-test $code = 1
+align en.tsv fr.tsv
 diff - findings.txt <<'END'
 row 1: figures differ
   en 1, 1 (line 1): "twenty" [20]
