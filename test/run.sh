@@ -21,6 +21,7 @@ code=0
   "$example/en.tsv" "$example/fr.tsv" "$example/ru.tsv" > findings.txt || code=$?
 test $code = 1
 diff "$example/findings.txt" findings.txt
+sed -n '/^    row /,/^$/s/^    //p' "$example/../README.md" | diff - findings.txt
 
 # Runs the command with sheets in queries/, and expects that exit code.
 with_sheets() {
